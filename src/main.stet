@@ -1,4 +1,4 @@
-// cutfill
+// cutfill [SURVEY]
 //
 // Shows the site on the terminal until the user quits.
 import cli
@@ -7,11 +7,18 @@ import screen_io { ScreenIo }
 import terminal
 import extra/term_ui as ui
 import ./app { App }
-import ./survey { sample_lot }
+import ./survey { Survey, sample_lot }
+import ./survey_file
 import ./view
 
 // Plans building pads on surveyed ground, and works out the earth to haul.
-data Options is cli.Cli {}
+data Options {
+  survey: cli.File?,  // surveyed elevations; without it, a sample lot opens
+}
+
+Options is cli.Cli { survey as "SURVEY" }
+
+type Failure { message: LogLine }
 
 // How long the program has to finish after a signal such as SIGTERM.
 const time_to_stop = 5s
@@ -29,9 +36,20 @@ fn run_on_screen(edit app: App) -> ui.Ending {
   ending
 }
 
+fn read_survey(path: Path) -> Survey {
+  survey_file.parse(io.read(path).utf8_lossy()) catch e {
+    fail Failure { message: "can't read the survey: {e}" }
+  }
+}
+
+fn open(options: Options) -> App {
+  file = options.survey else return App.new("Sample lot", sample_lot())
+  App.new(file.text().split('/').last() else file.text(), read_survey(file.path()))
+}
+
 fn main() -> u8 {
-  _ = cli.read<Options>("cutfill") catch e { return cli.report(e) }
-  var app = App.new("Sample lot", sample_lot())
+  options = cli.read<Options>("cutfill") catch e { return cli.report(e) }
+  var app = open(options) catch failure { return io.report(1, "cutfill: {failure.message}") }
   ending = run_on_screen(edit app) catch e {
     return io.report(1, "cutfill: can't use the terminal: {e}")
   }

@@ -1,0 +1,58 @@
+// These tests run the real main on a simulated machine, where waiting takes no time.
+import extra/tui
+import server/scenarios { CommandResult, HostProcess, becomes_true, run_command, start_command }
+import ./main
+
+const files = [("yard.txt", "0 0 10\n20 0 11\n0 20 10\n20 20 11\n"), ("bad.txt", "0 0 10\n20 0\n")]
+
+fn on_machine(scene: fn()) {
+  scenarios.run(main.main, autostart: false, files: files.map(x => (x.0, x.1.bytes)), scene)
+}
+
+fn screen(program: HostProcess) -> Text {
+  var pane = tui.Pane.new(80, 24, 0)
+  _ = pane.push(program.terminal_output().bytes)
+  pane.frame(0).text()
+}
+
+// Types the keys, and waits for the screen to show the text.
+fn press(program: HostProcess, keys: Str, expected: Str) {
+  program.type_text(keys)
+  expect becomes_true(5s, () => screen(program).contains(expected))
+}
+
+fn start(arguments: Str, expected: Str) -> HostProcess {
+  program = start_command(arguments, has_terminal: true)
+  expect becomes_true(5s, () => screen(program).contains(expected))
+  program
+}
+
+test "it opens a survey or the sample lot, and q quits" with scenarios {
+  on_machine(() => {
+    for (arguments, title) in [("", "Sample lot"), ("yard.txt", "yard.txt")] {
+      program = start(arguments, title)
+      program.type_text("q")
+      expect program.wait_for_exit(5s) == 0
+    }
+  })
+}
+
+test "Ctrl-C isn't a success" with scenarios {
+  on_machine(() => {
+    program = start("yard.txt", "yard.txt")
+    program.type_text("\x03")
+    expect program.wait_for_exit(5s) == 130
+  })
+}
+
+test "it says why it can't start" with scenarios {
+  on_machine(() => {
+    expect run_command("bad.txt") == CommandResult {
+      exit_code: 1,
+      stderr: "cutfill: can't read the survey: line 2: it has the wrong number of columns\n",
+    }
+
+    expect run_command("absent.txt").stderr.contains("no such file")
+    expect run_command("yard.txt").stderr.contains("can't use the terminal")
+  })
+}

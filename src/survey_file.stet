@@ -1,0 +1,122 @@
+// Reads a file of surveyed elevations. README.md describes the layout.
+import csv
+import ./grid { Grid }
+import ./measure { Coordinate, Elevation, Point, Units, unit }
+import ./mesh { Mesh, Shot, max_extent }
+import ./survey { Survey }
+
+pub table LineProblem | message: LogLine {
+  bad_units           | "expected one line of either `units feet` or `units meters`"
+  bad_header          | "expected three numbers, or a header with one easting, northing and elevation"
+  wrong_count         | "it has the wrong number of columns"
+  not_a_number        | "the easting, northing and elevation have to be numbers"
+  out_of_range        | "coordinates have to be within ±1,000,000,000, and elevations ±100,000"
+  conflict            | "an earlier line gives this point a different elevation"
+}
+
+pub type SurveyError = line(Int, LineProblem) | no_area | too_wide
+
+pub SurveyError is Shown {
+  fn text(self) -> LogLine {
+    match self {
+      :line(number, problem) => "line {number}: {problem.message}"
+      :no_area => "its points don't enclose any ground"
+      :too_wide => "its points are more than 1,000,000 feet or meters apart"
+    }
+  }
+}
+
+// Which columns hold what.
+data Layout { x: Size, y: Size, elevation: Size, count: Size }
+
+pub fn parse(text: Str) -> Survey {
+  (units, shots) = read_shots(text)
+  grid = grid_over(shots)
+  var mesh = Mesh.of(shots) else fail SurveyError.no_area
+  Survey.of(units, grid, point => mesh.elevation_at(point)) else fail SurveyError.no_area
+}
+
+fn read_shots(text: Str) -> (Units, List<Shot>) {
+  var units: Units? = none, layout: Layout? = none
+  var elevations = Map<(Coordinate, Coordinate), Elevation>()
+  for index, line in text.trim_prefix("\u{feff}").lines() {
+    cells = cells_of(line)
+    if cells.all(cell => cell.is_empty()) or cells[0].starts_with("#") { continue }
+    {
+      if cells[0].lower_ascii() == "units" {
+        if units is not none { fail LineProblem.bad_units }
+        units = named_units(cells[1..]) else fail LineProblem.bad_units
+      } else if layout is none and not is_bare_shot(cells) {
+        layout = read_header(cells) else fail LineProblem.bad_header
+      } else {
+        columns = layout else Layout { x: 0, y: 1, elevation: 2, count: 3 }
+        layout = columns
+        shot = read_shot(cells, columns)
+        if elevations.get_or_insert((shot.x, shot.y), shot.elevation) != shot.elevation {
+          fail LineProblem.conflict
+        }
+      }
+    } catch problem {
+      fail SurveyError.line(index + 1, problem)
+    }
+  }
+
+  (units else :feet, elevations.map(((x, y), elevation) => Shot { x, y, elevation }))
+}
+
+fn cells_of(line: Str) -> List<Text> {
+  if not line.contains(",") { return line.words().map(word => Text(word)) }
+
+  // Field notes such as `12" oak` aren't valid CSV, so those lines are split at every comma.
+  rows = csv.rows(line, ',') catch csv.ParseError(_) {
+    return line.split(',').map(cell => Text(cell.trim()))
+  }
+
+  rows.flat_map(row => row.map(cell => Text(cell.trim())))
+}
+
+fn named_units(cells: [Text]) -> Units? {
+  [name] = cells.filter(cell => not cell.is_empty()) else return none
+  Units.from_name(name.lower_ascii())
+}
+
+fn is_bare_shot(cells: [Text]) -> Bool {
+  cells.size == 3 and cells.all(cell => cell.to_float() is not none)
+}
+
+fn read_header(cells: [Text]) -> Layout? {
+  Layout {
+    x: try only_column(cells, ["x", "e", "east", "easting"]),
+    y: try only_column(cells, ["y", "n", "north", "northing"]),
+    elevation: try only_column(cells, ["z", "elev", "elevation"]),
+    count: cells.size,
+  }
+}
+
+fn only_column(cells: [Text], names: [Str]) -> Size? {
+  matches = cells.map(cell => names.has(cell.lower_ascii()))
+  if matches.count(is_match => is_match) == 1 { matches.find(true) } else { none }
+}
+
+fn read_shot(cells: [Text], layout: Layout) -> Shot {
+  if cells.size != layout.count { fail LineProblem.wrong_count }
+  Shot {
+    x: Coordinate.of(read_length(cells[layout.x])) else fail LineProblem.out_of_range,
+    y: Coordinate.of(read_length(cells[layout.y])) else fail LineProblem.out_of_range,
+    elevation: Elevation.of(read_length(cells[layout.elevation]))
+      else fail LineProblem.out_of_range,
+  }
+}
+
+fn read_length(cell: Str) -> Int {
+  number = cell.to_float() else fail LineProblem.not_a_number
+  (number * F64(unit)).round().to_int() else fail LineProblem.out_of_range
+}
+
+fn grid_over(shots: [Shot]) -> Grid {
+  (xs, ys) = (shots.map(shot => shot.x), shots.map(shot => shot.y))
+  (some(west), some(east), some(south), some(north)) =
+    (xs.min(), xs.max(), ys.min(), ys.max()) else fail SurveyError.no_area
+  if east - west > max_extent or north - south > max_extent { fail SurveyError.too_wide }
+  Grid.covering(Point { x: west, y: south }, Point { x: east, y: north })
+}

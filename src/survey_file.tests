@@ -1,0 +1,48 @@
+fn elevation_at(site: Survey, x: Int, y: Int) -> Int? {
+  site.grid.blend(Point { x, y }, cell => site.ground[cell])
+}
+
+test "three numbers to a line are an easting, a northing and an elevation in feet" {
+  site = parse("# a wedge, of dirt\n0 0 10\n\n10,0,11\r\n 0\t10  12.0004\n0 0 10")
+  expect site.units == :feet
+  expect elevation_at(site, 2000, 3000) == 10_800
+  expect elevation_at(site, 6000, 6000) is none
+}
+
+test "a header names the columns, as in a surveyor's export" {
+  site = parse("""
+    \u{feff}units meters
+    Point,Northing,Easting,Elevation,Description
+    1,5400000,600000,10,"fence, north"
+    2,5400000,600010,11,12" oak
+    3,5400010,600000,12,
+    """)
+  expect site.units == :meters
+  expect elevation_at(site, 600_002_000, 5_400_003_000) == 10_800
+}
+
+test "a bad line is refused by its number" {
+  expect parse("0 0 1\n1 1") fails SurveyError.line(2, :wrong_count)
+  expect parse("0 0 1\n1 1 high") fails SurveyError.line(2, :not_a_number)
+  expect parse("0 0 1\nx y z") fails SurveyError.line(2, :not_a_number)
+  expect parse("0 0 1\n\n0 0 2") fails SurveyError.line(3, :conflict)
+  expect parse("0 0 100001") fails SurveyError.line(1, :out_of_range)
+  expect parse("1e300 0 0") fails SurveyError.line(1, :out_of_range)
+  expect parse("1,5000,6000,10,oak") fails SurveyError.line(1, :bad_header)
+  expect parse("x,east,y,z") fails SurveyError.line(1, :bad_header)
+  expect parse("units cubits") fails SurveyError.line(1, :bad_units)
+  expect parse("units feet\nunits meters") fails SurveyError.line(2, :bad_units)
+}
+
+test "a survey has to enclose some ground, and not too much" {
+  expect parse(
+    each("", "0 0 1", "0 0 1\n1 1 1\n2 2 1", "0 0 1\n5 0 1\n0 0.001 1")
+  ) fails SurveyError.no_area
+  expect parse("0 0 1\n1000000.001 0 1\n0 5 1") fails SurveyError.too_wide
+}
+
+test "damaged input is read or refused" (position: u8, replacement: u8) {
+  var input = copy "units feet\nx,y,z,note\n0,0,1,\"a,b\"\n2,0,2,\n0,2,3,c\n".bytes
+  input[position % input.size] = replacement
+  _ = parse(input.utf8_lossy()) catch SurveyError(_) { return }
+}
