@@ -17,6 +17,11 @@ pub fn Survey.of(units: Units, grid: Grid, ground_at: fn(Point) -> Elevation?) -
   Survey { units, grid, ground, lowest: try known.min(), highest: try known.max() }
 }
 
+// Whether the cell is beside ground that wasn't surveyed.
+pub fn Survey.is_at_edge(self, cell: Size) -> Bool {
+  @grid.neighbors(cell).any(neighbor => neighbor is not some(other) or @ground[other] is none)
+}
+
 // A made-up lot of 400 by 300 feet. It rises to the northeast, and has a knoll and a swale.
 pub fn sample_lot() -> Survey {
   grid = Grid.covering(Point { x: 0, y: 0 }, Point { x: 400 * unit, y: 300 * unit })
