@@ -1,0 +1,57 @@
+import ./sites { flat_site, rough_pad, rough_site, square_pad }
+
+fn totals_of(pads: [Pad]) -> Totals { Earthwork.of(flat_site(), pads).totals() }
+
+// The change at the cell of a flat site whose southwest corner is here, in feet.
+fn change_at(pads: [Pad], x: Size, y: Size) -> Int {
+  Earthwork.of(flat_site(), pads).demands[y * 100 + x].change()
+}
+
+test "two pads that overlap move the same earth as one of their combined shape" {
+  height = each(4, -4)
+  long = Pad { ..square_pad(50, 50, 20, height), width: 30 * unit }
+  expect totals_of([square_pad(45, 50, 20, height), square_pad(55, 50, 20, height)])
+    == totals_of([long])
+}
+
+test "pads that are apart add up" {
+  (high, low) = (square_pad(25, 25, 10, 3), square_pad(75, 75, 10, -2))
+  both = totals_of([high, low])
+  expect both.fill == totals_of([high]).fill and both.cut == totals_of([low]).cut
+  expect both.fill > 0 and both.cut > 0 and both.is_complete and not both.has_clash
+}
+
+test "a fill slope and a cut slope offset each other, and that's flagged" {
+  pads = [square_pad(35, 50, 20, 4), square_pad(65, 50, 20, -4)]
+  expect change_at(pads, 49, 50) == 1750 - 1250
+  expect totals_of(pads).has_clash
+}
+
+test "a pad keeps its surface under another's slope, and the lower of two pads wins" {
+  pads = [square_pad(40, 50, 20, 6), square_pad(55, 50, 20, 1)]
+  expect change_at(pads, 52, 50) == 1000 and change_at(pads, 47, 50) == 1000
+  expect change_at(pads, 44, 50) == 6000 and totals_of(pads).has_clash
+}
+
+test "one slope off the survey makes the totals incomplete" {
+  earthwork = Earthwork.of(flat_site(), [square_pad(50, 50, 10, 1), square_pad(85, 50, 20, 5)])
+  expect earthwork.runs_off == [false, true] and not earthwork.totals().is_complete
+  expect earthwork.cells_running_off.has(50 * 100 + 99)
+}
+
+test "the order of the pads doesn't matter, and nor does repeating one" (
+  site_seed: u8,
+  seeds: [u16; 3],
+) {
+  ground = rough_site(site_seed)
+  (a, b, c) = (rough_pad(seeds[0]), rough_pad(seeds[1]), rough_pad(seeds[2]))
+  expect Earthwork.of(ground, [a, b, c]).totals() == Earthwork.of(ground, [c, a, b, a, c]).totals()
+}
+
+// The search for a balance depends on this.
+test "raising a pad never lowers any ground" (site_seed: u8, seeds: [u16; 2], lift: u8) {
+  (ground, pad, other) = (rough_site(site_seed), rough_pad(seeds[0]), rough_pad(seeds[1]))
+  before = Earthwork.of(ground, [pad, other])
+  after = Earthwork.of(ground, [Pad { ..pad, height: pad.height + lift }, other])
+  for cell, demand in before.demands { expect demand.change() <= after.demands[cell].change() }
+}

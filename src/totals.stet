@@ -1,0 +1,37 @@
+// The volumes of a plan, and what has to be hauled.
+import ./measure { unit }
+import ./survey { Survey }
+
+// The percentage of its volume that soil loses between the bank that it's dug from and the
+// compacted fill.
+pub type Shrinkage = Int where 0 <= it <= 99
+
+// A volume is a sum of the cells' depths. Cut is measured in the bank, and fill once it's
+// compacted.
+pub data Totals {
+  cut: Int = 0,
+  fill: Int = 0,
+  graded_cells: Int = 0,
+  has_clash: Bool = false,
+  is_complete: Bool = true,  // No pad or slope runs off the survey.
+}
+
+// A hundred times the compacted soil that's left over, which is negative if there's too little.
+pub fn Totals.surplus(self, shrinkage: Shrinkage) -> Int { @cut * (100 - shrinkage) - @fill * 100 }
+
+// The soil that has to leave, or arrive if it's negative. Like cut, it's measured in the bank.
+pub fn Totals.haul(self, shrinkage: Shrinkage) -> Int { @surplus(shrinkage) / (100 - shrinkage) }
+
+// Whether what's left over would be at most a thousandth deep, which is the finest step of a pad's
+// height, if it were spread across the graded ground.
+pub fn Totals.is_balanced(self, shrinkage: Shrinkage) -> Bool {
+  @is_complete and @surplus(shrinkage).abs() <= 100 * @graded_cells
+}
+
+// Writes the size of a volume in cubic yards or meters, as in "1,234.5 cy".
+pub fn volume_text(volume: Int, survey: Survey) -> Text {
+  cubed = i128(volume.abs()) * survey.grid.spacing * survey.grid.spacing
+  tenth = i128(unit * unit * unit / 10 * survey.units.cubes_per_volume)
+  tenths = Int((cubed + tenth / 2) / tenth)
+  "{(tenths / 10).with_commas()}.{tenths % 10} {survey.units.volume}"
+}
