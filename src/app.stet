@@ -1,9 +1,95 @@
-// The program's state. This module knows nothing about the screen.
+// The program's state, and what each action does to it. This module knows nothing about the screen.
+import ./earthwork { Earthwork }
+import ./editing { Direction, Field, Step }
+import ./pad { Pad }
+import ./plan { Plan }
 import ./survey { Survey }
+import ./totals { Shrinkage, Totals }
+
+pub type Action =
+  | add_pad
+  | remove_pad
+  | select(Direction)
+  | adjust(Field, Direction)
+  | shrink(Direction)
+  | next_step
 
 // The state is copied for every key, so its large parts are Frozen.
-pub type App { pub readonly title: Text, pub readonly survey: Frozen<Survey> }
+pub type App {
+  pub readonly title: Text,
+  pub readonly survey: Frozen<Survey>,
+  pub readonly plan: Plan,
+  pub readonly earthwork: Frozen<Earthwork>,
+  pub readonly totals: Totals,
+  pub readonly selected: Size = 0,
+  pub readonly step: Step = :medium,
+  pub notice: Text = "",  // What the last action has to say.
+}
 
-pub fn App.new(take title: Text, take survey: Survey) -> App {
-  App { title, survey: Frozen.of(survey) }
+pub fn App.new(take title: Text, take survey: Survey, take plan: Plan = Plan {}) -> App {
+  earthwork = Earthwork.of(survey, plan.pads)
+  totals = earthwork.totals()
+  App { title, survey: Frozen.of(survey), plan, earthwork: Frozen.of(earthwork), totals }
+}
+
+// It's none only if there are no pads.
+pub fn App.selected_pad(self) -> Pad? { @plan.pads.get(@selected) }
+
+pub fn App.apply(edit self, action: Action) {
+  @notice = ""
+  match action {
+    :add_pad => @add_pad()
+    :remove_pad => @remove_pad()
+    :select(direction) => @select(direction)
+    :adjust(field, direction) => @adjust(field, direction)
+    :shrink(direction) => @shrink(direction)
+    :next_step => @step = @step.next
+  }
+}
+
+fn App.add_pad(edit self) {
+  @set_plan(Plan { ..@plan, pads: @plan.pads + [editing.new_pad(@survey.value, @plan.pads)] })
+  @selected = @plan.pads.size - 1
+}
+
+fn App.remove_pad(edit self) {
+  if @selected_pad() is none { return @ask_for_pad() }
+  var plan = @plan
+  _ = plan.pads.remove(@selected)
+  @selected = max(@selected - 1, 0)
+  @set_plan(plan)
+}
+
+fn App.select(edit self, direction: Direction) {
+  if @selected_pad() is none { return @ask_for_pad() }
+  @selected = (@selected + direction.sign).floor_mod(@plan.pads.size)
+}
+
+fn App.adjust(edit self, field: Field, direction: Direction) {
+  pad = @selected_pad() else return @ask_for_pad()
+  @set_pad(
+    editing.adjusted(pad, field, direction, @step, @survey.value) else return @report_limit()
+  )
+}
+
+fn App.shrink(edit self, direction: Direction) {
+  shrinkage = Shrinkage.of(@plan.shrinkage + direction.sign) else return @report_limit()
+  @set_plan(Plan { ..@plan, shrinkage })
+}
+
+fn App.ask_for_pad(edit self) { @notice = "There's no pad yet. Press a to add one." }
+
+fn App.report_limit(edit self) { @notice = "That can't go a whole step further." }
+
+fn App.set_pad(edit self, pad: Pad) {
+  var plan = @plan
+  plan.pads[@selected] = pad
+  @set_plan(plan)
+}
+
+fn App.set_plan(edit self, take plan: Plan) {
+  earthwork = Earthwork.of(@survey.value, plan.pads)
+  @totals = earthwork.totals()
+  @earthwork = Frozen.of(earthwork)
+  @plan = plan
 }

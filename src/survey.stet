@@ -17,6 +17,15 @@ pub fn Survey.of(units: Units, grid: Grid, ground_at: fn(Point) -> Elevation?) -
   Survey { units, grid, ground, lowest: try known.min(), highest: try known.max() }
 }
 
+pub fn Survey.surveyed_cells(self) -> List<Size> {
+  var cells = List<Size>()
+  for cell, elevation in @ground {
+    if elevation is not none { cells.push(cell) }
+  }
+
+  cells
+}
+
 // Whether the cell is beside ground that wasn't surveyed.
 pub fn Survey.is_at_edge(self, cell: Size) -> Bool {
   @grid.neighbors(cell).any(neighbor => neighbor is not some(other) or @ground[other] is none)
