@@ -35,6 +35,21 @@ pub fn App.new(take title: Text, take survey: Survey, take plan: Plan = Plan {})
 // It's none only if there are no pads.
 pub fn App.selected_pad(self) -> Pad? { @plan.pads.get(@selected) }
 
+// A cell's elevation once the work is done, or none if it wasn't surveyed.
+pub fn App.finished(self, cell: Size) -> Int? {
+  (try @survey.ground[cell]) + @earthwork.demands[cell].change()
+}
+
+// The lowest and highest of the original ground and the pads' heights.
+pub fn App.elevation_range(self) -> (Int, Int) {
+  var lowest: Int = @survey.lowest, highest: Int = @survey.highest
+  for pad in @plan.pads {
+    (lowest, highest) = (min(lowest, pad.height), max(highest, pad.height))
+  }
+
+  (lowest, highest)
+}
+
 pub fn App.apply(edit self, action: Action) {
   @notice = ""
   match action {

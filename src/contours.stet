@@ -58,7 +58,8 @@ fn label(edit sketch: Sketch, crossings: [Crossing], pen: Pen) {
     start = column - text.size / 2
     if row == 0 or start < 1 or start + text.size >= sketch.columns { continue }
     is_alone = every covered in start..start + text.size {
-      levels.get((covered, row)) is not some(others) or others == [crossing.level]
+      not sketch.is_taken(covered, row, pen)
+        and (levels.get((covered, row)) is not some(others) or others == [crossing.level])
     }
 
     if is_alone and not labeled.any(other => is_crowded(crossing, other)) {

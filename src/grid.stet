@@ -47,6 +47,10 @@ pub fn Grid.cell_at(self, column: Int, row: Int) -> Size? {
   if 0 <= column < @columns and 0 <= row < @rows { row * @columns + column } else { none }
 }
 
+pub fn Grid.cell_holding(self, point: Point) -> Size? {
+  @cell_at((point.x - @west).floor_div(@spacing), (point.y - @south).floor_div(@spacing))
+}
+
 // The eight cells around this one, with none for those outside the grid.
 pub fn Grid.neighbors(self, cell: Size) -> [Size?; 8] {
   (column, row) = (cell % @columns, cell / @columns)

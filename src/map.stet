@@ -1,12 +1,17 @@
 // Draws the site from above, with north at the top.
+import extra/tui { Color }
+import ./app { App }
 import ./contours
 import ./grid { Grid }
 import ./measure { Point, round_step, unit }
+import ./pad { Pad }
 import ./palette
 import ./sketch { Pen, Sketch, dots_across, dots_down }
-import ./survey { Survey }
 
 const contour_pen = Pen { color: :rgb(44, 34, 20), rank: 1 }
+const pad_pen = Pen { color: :rgb(20, 20, 20), rank: 3 }
+const selected_pen = Pen { color: :rgb(255, 255, 255), rank: 4 }
+const alarm_pen = Pen { color: :rgb(255, 255, 255), rank: 5 }
 
 // The part of the site that a sketch shows. `scale` is the length of a dot.
 data Window { west: Int, north: Int, scale: Int }
@@ -28,22 +33,79 @@ fn Window.point(self, x: Int, y: Int) -> Point {
   Point { x: @west + x * @scale + @scale / 2, y: @north - y * @scale - @scale / 2 }
 }
 
-// The height between contours. It leaves about two rows for each, on an even hillside.
-pub fn contour_interval(survey: Survey, rows: Size) -> Int {
-  round_step(max(2 * (survey.highest - survey.lowest) / max(rows, 1), unit / 10))
+fn Window.dot(self, point: Point) -> (Int, Int) {
+  ((point.x - @west).floor_div(@scale), (@north - point.y).floor_div(@scale))
 }
 
-pub fn draw_elevations(edit sketch: Sketch, survey: Survey) {
+fn Window.character(self, point: Point) -> (Int, Int) {
+  (x, y) = @dot(point)
+  (x.floor_div(dots_across), y.floor_div(dots_down))
+}
+
+// The height between contours. It leaves a row or two for each, on an even hillside.
+fn contour_interval(app: App, rows: Size) -> Int {
+  (lowest, highest) = app.elevation_range()
+  round_step(max((highest - lowest) * 3 / max(2 * rows, 1), unit / 10))
+}
+
+pub fn draw_elevations(edit sketch: Sketch, app: App) {
+  survey = app.survey.value
   window = Window.fitting(survey.grid, sketch)
+  paint(edit sketch, app, window, cell => {
+    elevation = try app.finished(cell)
+    demand = app.earthwork.demands[cell]
+    if demand.pad is not none { return palette.pad }
+    palette.elevation_color(elevation, survey.lowest, survey.highest, is_graded: demand.is_graded())
+  })
+
+  draw_plan(edit sketch, app, window)
+  contours.draw(edit sketch, contour_interval(app, sketch.rows), contour_pen, (x, y) => {
+    survey.grid.blend(window.point(x, y), cell => app.finished(cell))
+  })
+}
+
+// Colors each character by the cell at its middle.
+fn paint(edit sketch: Sketch, app: App, window: Window, color_of: fn(Size) -> Color?) {
   for row in 0..sketch.rows {
     for column in 0..sketch.columns {
       point = window.point(column * dots_across + 1, row * dots_down + 2)
-      elevation = survey.grid.blend(point, cell => survey.ground[cell]) else continue
-      sketch.paint(column, row, palette.elevation_color(elevation, survey.lowest, survey.highest))
+      cell = app.survey.grid.cell_holding(point) else continue
+      color = color_of(cell) else continue
+      sketch.paint(
+        column,
+        row,
+        if app.earthwork.demands[cell].is_clash() { palette.clash } else { color },
+      )
     }
   }
+}
 
-  contours.draw(edit sketch, contour_interval(survey, sketch.rows), contour_pen, (x, y) => {
-    survey.grid.blend(window.point(x, y), cell => survey.ground[cell])
-  })
+// Outlines the pads, and marks where their slopes run off the survey.
+fn draw_plan(edit sketch: Sketch, app: App, window: Window) {
+  for index, pad in app.plan.pads {
+    pen = if index == app.selected { selected_pen } else { pad_pen }
+    outline(edit sketch, window, pad, pen)
+    (column, row) = window.character(pad.center())
+    sketch.write(column, row, "{index + 1}", pen)
+  }
+
+  for cell in app.earthwork.cells_running_off {
+    (column, row) = window.character(app.survey.grid.center(cell))
+    sketch.paint(column, row, palette.alarm)
+    sketch.write(column, row, "!", alarm_pen)
+  }
+}
+
+fn outline(edit sketch: Sketch, window: Window, pad: Pad, pen: Pen) {
+  (left, bottom) = window.dot(pad.southwest())
+  (right, top) = window.dot(pad.northeast())
+  for x in max(left, 0)..=min(right, sketch.width()) {
+    sketch.dot(x, top, pen)
+    sketch.dot(x, bottom, pen)
+  }
+
+  for y in max(top, 0)..=min(bottom, sketch.height()) {
+    sketch.dot(left, y, pen)
+    sketch.dot(right, y, pen)
+  }
 }

@@ -1,7 +1,9 @@
 // The colors of the maps.
 import extra/tui { Color }
 
-type Rgb = (Int, Int, Int)
+type Rgb = (u8, u8, u8)
+
+const bare_earth: Rgb = (236, 228, 212)
 
 const terrain: [Rgb; 5] = [
   (52, 116, 84),
@@ -11,22 +13,37 @@ const terrain: [Rgb; 5] = [
   (170, 116, 84),
 ]
 
-// Green for the lowest ground through tan to brown for the highest.
-pub fn elevation_color(elevation: Int, lowest: Int, highest: Int) -> Color {
-  along(terrain, F64(elevation - lowest) / F64(max(highest - lowest, 1)))
+pub const pad: Color = :rgb(128, 130, 136)
+pub const clash: Color = :rgb(196, 96, 196)
+pub const alarm: Color = :rgb(220, 20, 20)
+
+// Green for the lowest ground through tan to brown for the highest. Graded ground is paler.
+pub fn elevation_color(
+  elevation: Int,
+  lowest: Int,
+  highest: Int,
+  is_graded: Bool = false,
+) -> Color {
+  natural = along(terrain, F64(elevation - lowest) / F64(max(highest - lowest, 1)))
+  to_color(if is_graded { mix(natural, bare_earth, 0.6) } else { natural })
 }
 
 // Blends the colors of a ramp that runs from 0 to 1. Beyond those it keeps its end colors.
-fn along(ramp: [Rgb], fraction: F64) -> Color {
+fn along(ramp: [Rgb], fraction: F64) -> Rgb {
   position = fraction.clamp(0.0, 1.0) * F64(ramp.size - 1)
   stop = position.floor().to_int_clamped(0, ramp.size - 2)
-  (from, to, part) = (ramp[stop], ramp[stop + 1], position - F64(stop))
-  :rgb(channel(from.0, to.0, part), channel(from.1, to.1, part), channel(from.2, to.2, part))
+  mix(ramp[stop], ramp[stop + 1], position - F64(stop))
 }
 
-fn channel(from: Int, to: Int, part: F64) -> u8 {
-  u8((F64(from) + F64(to - from) * part).round().to_int_clamped(0, 255))
+fn mix(from: Rgb, to: Rgb, part: F64) -> Rgb {
+  (channel(from.0, to.0, part), channel(from.1, to.1, part), channel(from.2, to.2, part))
 }
+
+fn channel(from: u8, to: u8, part: F64) -> u8 {
+  u8((F64(from) + (F64(to) - F64(from)) * part).round().to_int_clamped(0, 255))
+}
+
+fn to_color(rgb: Rgb) -> Color { :rgb(rgb.0, rgb.1, rgb.2) }
 
 expect elevation_color(-5, 0, 80) == :rgb(52, 116, 84)
 expect elevation_color(10, 0, 80) == :rgb(78, 136, 86)

@@ -46,6 +46,11 @@ pub fn Sketch.dot(edit self, x: Int, y: Int, pen: Pen) {
   tile.dots |= dot_bits[y.floor_mod(dots_down)][x.floor_mod(dots_across)]
 }
 
+// Whether a pen with a higher rank has taken this character.
+pub fn Sketch.is_taken(self, column: Int, row: Int, pen: Pen) -> Bool {
+  @tile(column, row) is some(tile) and tile.pen.rank > pen.rank
+}
+
 pub fn Sketch.write(edit self, column: Int, row: Int, text: Str, pen: Pen) {
   for offset, letter in text.char_list() {
     edit tile = @tile(column + offset, row) else continue

@@ -1,19 +1,35 @@
-// What the screen shows, and what each key does.
+// The layout of the screen.
 import extra/term_ui as ui
 import extra/tui { Style }
 import ./app { App }
+import ./keys { bindings }
 import ./map
+import ./panels
 import ./sketch { Sketch }
 
 // This runs again after every key, so it changes the state only inside a handler.
 pub fn show(edit app: App) {
+  for binding in bindings {
+    if ui.is_pressed(binding.key, mods: binding.mods) { app.apply(binding.action) }
+  }
+
+  if ui.is_pressed(:char('q')) { ui.quit() }
+
   ui.label(app.title, style: Style { bold: true })
-  ui.canvas((edit frame) => {
-    var sketch = Sketch.new(frame.columns, frame.rows)
-    map.draw_elevations(edit sketch, app.survey.value)
-    sketch.show(edit frame)
+  panels.volumes(app)
+  ui.row(height: :fill, gap: 1, () => {
+    picture(app)
+    panels.sidebar(app)
   })
 
-  if ui.is_pressed(:char('q'), help: "quit") { ui.quit() }
-  ui.key_help()
+  if not app.notice.is_empty() { ui.text(app.notice, style: Style { color: :yellow }) }
+  ui.label("a add  x remove  q quit", style: Style { color: :cyan })
+}
+
+fn picture(app: App) {
+  ui.canvas((edit frame) => {
+    var sketch = Sketch.new(frame.columns, frame.rows)
+    map.draw_elevations(edit sketch, app)
+    sketch.show(edit frame)
+  })
 }

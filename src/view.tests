@@ -1,14 +1,77 @@
 // A Session runs the view with no terminal.
-import ./survey { sample_lot }
+import ./sites { flat_site, rough_site }
+import ./survey { Survey, sample_lot }
+
+const right = "\x1b[C"
 
 fn render(edit session: ui.Session, edit app: App) -> tui.Frame {
   session.render((edit provider) => with ui.View = edit provider { show(edit app) })
 }
 
+fn frame_after(take survey: Survey, keys: Str) -> tui.Frame {
+  var app = App.new("Test lot", survey), session = ui.Session.new((80, 24))
+  session.send_keys(keys)
+  render(edit session, edit app)
+}
+
+// The words on the screen of a flat site, with one space between each two.
+fn words_after(keys: Str) -> Text {
+  frame_after(flat_site(), keys).text().words().list().join(" ")
+}
+
 test "the sample lot fills the screen with color and contours" {
-  var app = App.new("Sample lot", sample_lot()), session = ui.Session.new((80, 24))
-  frame = render(edit session, edit app)
-  expect frame.text().contains("Sample lot")
+  frame = frame_after(sample_lot(), "")
+  expect frame.text().contains("Test lot")
   expect frame.text().contains("110")
   expect frame.runs()[12].count(run => run.style.background is :rgb(_, _, _)) > 20
+}
+
+test "the volumes follow the pad" {
+  // 20 by 15 by 2 feet, with wedges and a cone 6 feet wide, is 40.6 cubic yards.
+  expect words_after("af++").contains("Cut 0.0 cy Fill 40.6 cy Haul in 47.7 cy")
+  expect words_after("af--").contains("Cut 40.6 cy Fill 0.0 cy Haul out 40.6 cy")
+  expect words_after("af++kkkkk").contains("Haul in 50.7 cy")
+}
+
+test "each key changes its setting" {
+  (keys, expected) = each(
+    (right, "East 50 ft"),
+    ("\x1b[B", "North 48 ft"),
+    ("wwW", "Width 21 ft"),
+    ("LLl", "Length 14 ft"),
+    ("+=", "Height 0.2 ft"),
+    ("eeE", "Tilt east 0.5%"),
+    ("NNn", "Tilt north -0.5%"),
+    ("SSs", "Side slope 2.75:1"),
+    ("K", "Shrinkage 14%"),
+    ("aa\t", "Pad 1 of 3"),
+    ("aa\x1b[Z", "Pad 2 of 3"),
+    ("x", "Press a to add a pad"),
+  )
+  expect words_after("a{keys}").contains(expected)
+}
+
+test "a slope that runs off the survey is flagged beside the totals and on the map" {
+  expect not words_after("af++{right.repeat(7)}").contains("INCOMPLETE")
+  screen = words_after("af++{right.repeat(8)}")
+  expect screen.contains("INCOMPLETE")
+    and screen.contains("Pad 1 runs off")
+    and screen.contains("!")
+}
+
+test "slopes that clash are flagged" { expect words_after("af++++a----").contains("Slopes clash") }
+
+test "any keys can be pressed on a screen of any size" (
+  seed: u8,
+  columns: u8,
+  rows: u8,
+  choices: List<u8>,
+) {
+  var app = App.new("Rough", rough_site(seed)), session = ui.Session.new((columns % 100, rows % 30))
+  _ = render(edit session, edit app)
+  for choice in choices.first_items(20) {
+    events = session.active_events()
+    session.send_event(events[choice % events.size])
+    _ = render(edit session, edit app)
+  }
 }

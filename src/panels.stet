@@ -1,0 +1,100 @@
+// The text around the picture: the volumes above it, and the pad's settings and warnings beside it.
+import extra/term_ui as ui
+import extra/tui { Run, Style }
+import ./app { App }
+import ./measure { length_text }
+import ./pad { Pad }
+import ./totals { volume_text }
+
+const sidebar_columns = 29
+
+const strong = Style { bold: true }
+const alarm = Style { color: :red, bold: true, reverse: true }
+const key_style = Style { color: :cyan }
+
+pub fn volumes(app: App) {
+  (totals, survey) = (app.totals, app.survey.value)
+  haul = totals.haul(app.plan.shrinkage)
+  var runs: List<Run> = [
+    Run {
+      text: "Cut {volume_text(totals.cut, survey)}   ",
+      style: Style { color: :red, bold: true },
+    },
+    Run {
+      text: "Fill {volume_text(totals.fill, survey)}   ",
+      style: Style { color: :blue, bold: true },
+    },
+    Run {
+      text: "Haul {if haul < 0 { "in" } else { "out" }} {volume_text(haul, survey)}   ",
+      style: strong,
+    },
+  ]
+
+  if not totals.is_complete {
+    runs.push(Run { text: "INCOMPLETE", style: alarm })
+  } else if not app.plan.pads.is_empty() and totals.is_balanced(app.plan.shrinkage) {
+    runs.push(Run { text: "BALANCED", style: Style { color: :green, bold: true, reverse: true } })
+  }
+
+  ui.styled_text(runs)
+}
+
+pub fn sidebar(app: App) {
+  ui.column(width: :fixed(sidebar_columns), () => {
+    match app.selected_pad() {
+      some(pad) => pad_settings(app, pad)
+      none => ui.text("Press a to add a pad.", style: strong)
+    }
+
+    ui.separator()
+    setting("Shrinkage", "{app.plan.shrinkage}%", "k K")
+    setting("Step", app.step.name, "f")
+    ui.separator()
+    warnings(app)
+  })
+}
+
+fn pad_settings(app: App, pad: Pad) {
+  units = app.survey.units.length
+  setting("Pad", "{app.selected + 1} of {app.plan.pads.size}", "Tab")
+  setting("East", "{length_text(pad.x)} {units}", "→ ←")
+  setting("North", "{length_text(pad.y)} {units}", "↑ ↓")
+  setting("Width", "{length_text(pad.width)} {units}", "w W")
+  setting("Length", "{length_text(pad.length)} {units}", "l L")
+  setting("Height", "{length_text(pad.height)} {units}", "+ -")
+  setting("Tilt east", "{length_text(pad.tilt_east * 100)}%", "e E")
+  setting("Tilt north", "{length_text(pad.tilt_north * 100)}%", "n N")
+  setting("Side slope", "{length_text(pad.side_slope * 10)}:1", "s S")
+}
+
+fn setting(name: Str, value: Str, keys: Str) {
+  ui.row(gap: 1, () => {
+    ui.label(name)
+    ui.label(value, style: strong, align: :right, width: :fill)
+    ui.label(keys, style: key_style, align: :right, width: :fixed(4))
+  })
+}
+
+fn warnings(app: App) {
+  var numbers = List<Text>()
+  for index, runs_off in app.earthwork.runs_off {
+    if runs_off { numbers.push("{index + 1}") }
+  }
+
+  if not numbers.is_empty() {
+    subject = if numbers.size == 1 {
+      "Pad {numbers[0]} runs"
+    } else {
+      "Pads {numbers.join(", ")} run"
+    }
+
+    ui.text("{subject} off the survey, so the totals are incomplete.", style: Style {
+      color: :red,
+      bold: true,
+    })
+  }
+
+  if app.totals.has_clash {
+    ui.text("Slopes clash between pads. A wall may be needed.", style: Style { color: :magenta })
+  }
+}
