@@ -1,10 +1,12 @@
 // The program's state, and what each action does to it. This module knows nothing about the screen.
+import ./balance { Outcome, balance }
 import ./earthwork { Earthwork }
 import ./editing { Direction, Field, Step }
+import ./measure { length_text }
 import ./pad { Pad }
 import ./plan { Plan }
 import ./survey { Survey }
-import ./totals { Shrinkage, Totals }
+import ./totals { Shrinkage, Totals, volume_text }
 
 pub type Action =
   | add_pad
@@ -13,6 +15,7 @@ pub type Action =
   | adjust(Field, Direction)
   | shrink(Direction)
   | next_step
+  | balance
 
 // The state is copied for every key, so its large parts are Frozen.
 pub type App {
@@ -59,6 +62,7 @@ pub fn App.apply(edit self, action: Action) {
     :adjust(field, direction) => @adjust(field, direction)
     :shrink(direction) => @shrink(direction)
     :next_step => @step = @step.next
+    :balance => @balance()
   }
 }
 
@@ -92,15 +96,33 @@ fn App.shrink(edit self, direction: Direction) {
   @set_plan(Plan { ..@plan, shrinkage })
 }
 
+fn App.balance(edit self) {
+  pad = @selected_pad() else return @ask_for_pad()
+  outcome = balance(@survey.value, @plan, @selected)
+  if outcome is :balanced(trial) { @set_pad(Pad { ..pad, height: trial.height }) }
+  @notice = describe(outcome, @survey.value, @plan.shrinkage)
+}
+
+fn describe(outcome: Outcome, survey: Survey, shrinkage: Shrinkage) -> Text {
+  refusal = "No workable height balances the site."
+  match outcome {
+    :balanced(trial) =>
+      "The site balances with this pad at {length_text(trial.height)} {survey.units.length}."
+    :unbalanced(trial) => {
+      haul = trial.totals.haul(shrinkage)
+      remainder = "{volume_text(haul, survey)} to haul {if haul < 0 { "in" } else { "out" }}"
+      "{refusal} The closest that stays on the survey is {length_text(trial.height)} {survey.units.length}, with {remainder}."
+    }
+    :always_runs_off => "{refusal} This pad runs off the survey at every height."
+    :other_runs_off => "{refusal} Another pad runs off the survey."
+  }
+}
+
 fn App.ask_for_pad(edit self) { @notice = "There's no pad yet. Press a to add one." }
 
 fn App.report_limit(edit self) { @notice = "That can't go a whole step further." }
 
-fn App.set_pad(edit self, pad: Pad) {
-  var plan = @plan
-  plan.pads[@selected] = pad
-  @set_plan(plan)
-}
+fn App.set_pad(edit self, pad: Pad) { @set_plan(@plan.with_pad(@selected, pad)) }
 
 fn App.set_plan(edit self, take plan: Plan) {
   earthwork = Earthwork.of(@survey.value, plan.pads)

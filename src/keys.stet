@@ -30,4 +30,5 @@ pub const bindings: List<Binding> = [
   Binding { key: :char('k'), action: :shrink(:up) },
   Binding { key: :char('K'), action: :shrink(:down) },
   Binding { key: :char('f'), action: :next_step },
+  Binding { key: :char('b'), action: :balance },
 ]

@@ -3,11 +3,12 @@
 
 // One foot or one meter.
 pub const unit = 1000
+pub const max_elevation = 100_000 * unit
 
 type Thousandths = Decimal(3)
 
 pub type Coordinate = Int where -1_000_000_000_000 <= it <= 1_000_000_000_000
-pub type Elevation = Int where -100_000_000 <= it <= 100_000_000
+pub type Elevation = Int where -max_elevation <= it <= max_elevation
 
 // x grows to the east, and y to the north.
 pub data Point { x: Int, y: Int }

@@ -23,7 +23,7 @@ pub fn show(edit app: App) {
   })
 
   if not app.notice.is_empty() { ui.text(app.notice, style: Style { color: :yellow }) }
-  ui.label("a add  x remove  q quit", style: Style { color: :cyan })
+  ui.label("a add  x remove  b balance  q quit", style: Style { color: :cyan })
 }
 
 fn picture(app: App) {

@@ -61,6 +61,19 @@ test "a slope that runs off the survey is flagged beside the totals and on the m
 
 test "slopes that clash are flagged" { expect words_after("af++++a----").contains("Slopes clash") }
 
+test "b sets the height that balances the site" {
+  screen = words_after("aw++++ab")
+  expect screen.contains("BALANCED") and screen.contains("The site balances with this pad at -0.")
+}
+
+test "b says so if no height will do, and leaves the pad where it is" {
+  screen = words_after("af+++++aWWWLLb")
+  expect screen.contains("No workable height balances the site. The closest")
+  expect screen.contains("to haul in")
+    and screen.contains("Height 0 ft")
+    and not screen.contains("BALANCED")
+}
+
 test "any keys can be pressed on a screen of any size" (
   seed: u8,
   columns: u8,
