@@ -2,11 +2,15 @@
 import ./balance { Outcome, balance }
 import ./earthwork { Earthwork }
 import ./editing { Direction, Field, Step }
-import ./measure { length_text }
 import ./pad { Pad }
 import ./plan { Plan }
 import ./survey { Survey }
 import ./totals { Shrinkage, Totals, volume_text }
+
+pub table Picture | title: Str {
+  contours        | "Contours"
+  depths          | "Cut and fill"
+}
 
 pub type Action =
   | add_pad
@@ -16,6 +20,7 @@ pub type Action =
   | shrink(Direction)
   | next_step
   | balance
+  | show(Picture)
 
 // The state is copied for every key, so its large parts are Frozen.
 pub type App {
@@ -26,6 +31,7 @@ pub type App {
   pub readonly totals: Totals,
   pub readonly selected: Size = 0,
   pub readonly step: Step = :medium,
+  pub readonly picture: Picture = :contours,
   pub notice: Text = "",  // What the last action has to say.
 }
 
@@ -63,6 +69,7 @@ pub fn App.apply(edit self, action: Action) {
     :shrink(direction) => @shrink(direction)
     :next_step => @step = @step.next
     :balance => @balance()
+    :show(picture) => @picture = picture
   }
 }
 
@@ -106,12 +113,11 @@ fn App.balance(edit self) {
 fn describe(outcome: Outcome, survey: Survey, shrinkage: Shrinkage) -> Text {
   refusal = "No workable height balances the site."
   match outcome {
-    :balanced(trial) =>
-      "The site balances with this pad at {length_text(trial.height)} {survey.units.length}."
+    :balanced(trial) => "The site balances with this pad at {survey.units.text(trial.height)}."
     :unbalanced(trial) => {
       haul = trial.totals.haul(shrinkage)
       remainder = "{volume_text(haul, survey)} to haul {if haul < 0 { "in" } else { "out" }}"
-      "{refusal} The closest that stays on the survey is {length_text(trial.height)} {survey.units.length}, with {remainder}."
+      "{refusal} The closest that stays on the survey is {survey.units.text(trial.height)}, with {remainder}."
     }
     :always_runs_off => "{refusal} This pad runs off the survey at every height."
     :other_runs_off => "{refusal} Another pad runs off the survey."

@@ -31,4 +31,6 @@ pub const bindings: List<Binding> = [
   Binding { key: :char('K'), action: :shrink(:down) },
   Binding { key: :char('f'), action: :next_step },
   Binding { key: :char('b'), action: :balance },
+  Binding { key: :char('1'), action: :show(:contours) },
+  Binding { key: :char('2'), action: :show(:depths) },
 ]

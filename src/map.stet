@@ -1,5 +1,5 @@
 // Draws the site from above, with north at the top.
-import extra/tui { Color }
+import extra/tui { Color, Run, Style }
 import ./app { App }
 import ./contours
 import ./grid { Grid }
@@ -10,7 +10,8 @@ import ./sketch { Pen, Sketch, dots_across, dots_down }
 
 const contour_pen = Pen { color: :rgb(44, 34, 20), rank: 1 }
 const pad_pen = Pen { color: :rgb(20, 20, 20), rank: 3 }
-const selected_pen = Pen { color: :rgb(255, 255, 255), rank: 4 }
+const white_highlight = Pen { color: :rgb(255, 255, 255), rank: 4 }
+const green_highlight = Pen { color: :rgb(0, 110, 30), rank: 4 }
 const alarm_pen = Pen { color: :rgb(255, 255, 255), rank: 5 }
 
 // The part of the site that a sketch shows. `scale` is the length of a dot.
@@ -42,25 +43,70 @@ fn Window.character(self, point: Point) -> (Int, Int) {
   (x.floor_div(dots_across), y.floor_div(dots_down))
 }
 
-// The height between contours. It leaves a row or two for each, on an even hillside.
-fn contour_interval(app: App, rows: Size) -> Int {
-  (lowest, highest) = app.elevation_range()
-  round_step(max((highest - lowest) * 3 / max(2 * rows, 1), unit / 10))
+// The height between contours. It leaves a row or two for each, if they're spread over `rows`.
+fn contour_interval(range: Int, rows: Size) -> Int {
+  round_step(max(range * 3 / max(2 * rows, 1), unit / 10))
 }
 
-pub fn draw_elevations(edit sketch: Sketch, app: App) {
-  survey = app.survey.value
-  window = Window.fitting(survey.grid, sketch)
+// Draws the finished ground, and returns its legend.
+pub fn draw_elevations(edit sketch: Sketch, app: App) -> List<Run> {
+  window = Window.fitting(app.survey.grid, sketch)
+  (lowest, highest) = (app.survey.lowest, app.survey.highest)
   paint(edit sketch, app, window, cell => {
     elevation = try app.finished(cell)
     demand = app.earthwork.demands[cell]
     if demand.pad is not none { return palette.pad }
-    palette.elevation_color(elevation, survey.lowest, survey.highest, is_graded: demand.is_graded())
+    palette.elevation_color(elevation, lowest, highest, is_graded: demand.is_graded())
   })
 
-  draw_plan(edit sketch, app, window)
-  contours.draw(edit sketch, contour_interval(app, sketch.rows), contour_pen, (x, y) => {
-    survey.grid.blend(window.point(x, y), cell => app.finished(cell))
+  draw_plan(edit sketch, app, window, white_highlight)
+  (bottom, top) = app.elevation_range()
+  interval = contour_interval(top - bottom, sketch.rows)
+  contours.draw(edit sketch, interval, contour_pen, (x, y) => {
+    app.survey.grid.blend(window.point(x, y), cell => app.finished(cell))
+  })
+
+  [Run { text: "{rounded(lowest)} " }]
+    + color_bar(lowest, highest, value => palette.elevation_color(value, lowest, highest))
+    + [Run { text: " {rounded(highest)}, lines every {app.survey.units.text(interval)}" }]
+}
+
+// Draws how deep the cut and fill are, and returns its legend.
+pub fn draw_depths(edit sketch: Sketch, app: App) -> List<Run> {
+  window = Window.fitting(app.survey.grid, sketch)
+  demands = app.earthwork.demands
+  var deepest = 0
+  for demand in demands { deepest = max(deepest, demand.change().abs()) }
+  paint(edit sketch, app, window, cell => {
+    if app.survey.ground[cell] is none { return none }
+    if demands[cell].is_graded() {
+      palette.depth_color(demands[cell].change(), deepest)
+    } else {
+      palette.untouched
+    }
+  })
+
+  draw_plan(edit sketch, app, window, green_highlight)
+  interval = contour_interval(deepest, sketch.rows / 4)
+  contours.draw(edit sketch, interval, contour_pen, (x, y) => {
+    app.survey.grid.blend(window.point(x, y), cell => if demands[cell].is_graded() {
+      demands[cell].change()
+    } else {
+      none
+    })
+  })
+
+  [Run { text: "cut {rounded(deepest)} " }]
+    + color_bar(-deepest, deepest, value => palette.depth_color(value, deepest))
+    + [Run { text: " fill {rounded(deepest)}, lines every {app.survey.units.text(interval)}" }]
+}
+
+fn rounded(length: Int) -> Text { (F64(length) / F64(unit)).to_fixed(1) }
+
+fn color_bar(from: Int, to: Int, color_of: fn(Int) -> Color) -> List<Run> {
+  List.filled_by(11, step => Run {
+    text: " ",
+    style: Style { background: color_of(from + (to - from) * step / 10) },
   })
 }
 
@@ -81,7 +127,7 @@ fn paint(edit sketch: Sketch, app: App, window: Window, color_of: fn(Size) -> Co
 }
 
 // Outlines the pads, and marks where their slopes run off the survey.
-fn draw_plan(edit sketch: Sketch, app: App, window: Window) {
+fn draw_plan(edit sketch: Sketch, app: App, window: Window, selected_pen: Pen) {
   for index, pad in app.plan.pads {
     pen = if index == app.selected { selected_pen } else { pad_pen }
     outline(edit sketch, window, pad, pen)

@@ -23,6 +23,8 @@ pub fn length_text(length: Int) -> Text {
   Thousandths.units(length).text().without_trailing_zeros()
 }
 
+pub fn Units.text(self, length: Int) -> Text { "{length_text(length)} {@length}" }
+
 // Returns the first of 1, 2, 5, 10, 20, 50… that's at least `least`.
 pub fn round_step(least: Int) -> Int {
   var power = 1

@@ -13,6 +13,15 @@ const terrain: [Rgb; 5] = [
   (170, 116, 84),
 ]
 
+const cut_to_fill: [Rgb; 5] = [
+  (200, 56, 44),
+  (238, 150, 118),
+  (238, 232, 222),
+  (128, 182, 220),
+  (52, 110, 196),
+]
+
+pub const untouched: Color = :rgb(92, 98, 92)
 pub const pad: Color = :rgb(128, 130, 136)
 pub const clash: Color = :rgb(196, 96, 196)
 pub const alarm: Color = :rgb(220, 20, 20)
@@ -26,6 +35,11 @@ pub fn elevation_color(
 ) -> Color {
   natural = along(terrain, F64(elevation - lowest) / F64(max(highest - lowest, 1)))
   to_color(if is_graded { mix(natural, bare_earth, 0.6) } else { natural })
+}
+
+// Red for cut and blue for fill, which are strongest at `deepest`.
+pub fn depth_color(change: Int, deepest: Int) -> Color {
+  to_color(along(cut_to_fill, 0.5 + 0.5 * F64(change) / F64(max(deepest, 1))))
 }
 
 // Blends the colors of a ramp that runs from 0 to 1. Beyond those it keeps its end colors.

@@ -1,7 +1,7 @@
 // The text around the picture: the volumes above it, and the pad's settings and warnings beside it.
 import extra/term_ui as ui
 import extra/tui { Run, Style }
-import ./app { App }
+import ./app { App, Picture }
 import ./measure { length_text }
 import ./pad { Pad }
 import ./totals { volume_text }
@@ -11,6 +11,18 @@ const sidebar_columns = 29
 const strong = Style { bold: true }
 const alarm = Style { color: :red, bold: true, reverse: true }
 const key_style = Style { color: :cyan }
+
+pub fn heading(app: App) {
+  ui.row(gap: 2, () => {
+    ui.label(app.title, style: strong, width: :fill)
+    for picture in Picture.all {
+      ui.label("{Int(picture) + 1} {picture.title}", style: Style {
+        ..key_style,
+        reverse: picture == app.picture,
+      })
+    }
+  })
+}
 
 pub fn volumes(app: App) {
   (totals, survey) = (app.totals, app.survey.value)
@@ -55,13 +67,13 @@ pub fn sidebar(app: App) {
 }
 
 fn pad_settings(app: App, pad: Pad) {
-  units = app.survey.units.length
+  units = app.survey.units
   setting("Pad", "{app.selected + 1} of {app.plan.pads.size}", "Tab")
-  setting("East", "{length_text(pad.x)} {units}", "→ ←")
-  setting("North", "{length_text(pad.y)} {units}", "↑ ↓")
-  setting("Width", "{length_text(pad.width)} {units}", "w W")
-  setting("Length", "{length_text(pad.length)} {units}", "l L")
-  setting("Height", "{length_text(pad.height)} {units}", "+ -")
+  setting("East", units.text(pad.x), "→ ←")
+  setting("North", units.text(pad.y), "↑ ↓")
+  setting("Width", units.text(pad.width), "w W")
+  setting("Length", units.text(pad.length), "l L")
+  setting("Height", units.text(pad.height), "+ -")
   setting("Tilt east", "{length_text(pad.tilt_east * 100)}%", "e E")
   setting("Tilt north", "{length_text(pad.tilt_north * 100)}%", "n N")
   setting("Side slope", "{length_text(pad.side_slope * 10)}:1", "s S")

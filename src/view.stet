@@ -15,7 +15,7 @@ pub fn show(edit app: App) {
 
   if ui.is_pressed(:char('q')) { ui.quit() }
 
-  ui.label(app.title, style: Style { bold: true })
+  panels.heading(app)
   panels.volumes(app)
   ui.row(height: :fill, gap: 1, () => {
     picture(app)
@@ -28,8 +28,13 @@ pub fn show(edit app: App) {
 
 fn picture(app: App) {
   ui.canvas((edit frame) => {
-    var sketch = Sketch.new(frame.columns, frame.rows)
-    map.draw_elevations(edit sketch, app)
+    var sketch = Sketch.new(frame.columns, max(frame.rows - 1, 0))
+    legend = match app.picture {
+      :contours => map.draw_elevations(edit sketch, app)
+      :depths => map.draw_depths(edit sketch, app)
+    }
+
     sketch.show(edit frame)
+    frame.put_row(0, sketch.rows, legend)
   })
 }

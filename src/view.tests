@@ -1,4 +1,5 @@
 // A Session runs the view with no terminal.
+import ./palette
 import ./sites { flat_site, rough_site }
 import ./survey { Survey, sample_lot }
 
@@ -72,6 +73,20 @@ test "b says so if no height will do, and leaves the pad where it is" {
   expect screen.contains("to haul in")
     and screen.contains("Height 0 ft")
     and not screen.contains("BALANCED")
+}
+
+// The background colors on the screen, apart from those of the legend.
+fn backgrounds(frame: tui.Frame) -> List<tui.Color> {
+  frame.runs()[..frame.rows - 2].flat_map(row => row.map(run => run.style.background))
+}
+
+test "the depth map shows cut in red and fill in blue, with the volumes still in view" {
+  (red, blue) = (palette.depth_color(-1, 1), palette.depth_color(1, 1))
+  filled = backgrounds(frame_after(flat_site(), "af++2"))
+  dug = backgrounds(frame_after(flat_site(), "af--2"))
+  expect filled.has(blue) and not filled.has(red) and dug.has(red) and not dug.has(blue)
+  expect words_after("af++2").contains("Fill 40.6 cy")
+    and words_after("af++2").contains("cut 2.0 fill 2.0")
 }
 
 test "any keys can be pressed on a screen of any size" (
