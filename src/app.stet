@@ -2,6 +2,7 @@
 import ./balance { Outcome, balance }
 import ./earthwork { Earthwork }
 import ./editing { Direction, Field, Step }
+import ./measure { Point }
 import ./pad { Pad }
 import ./plan { Plan }
 import ./survey { Survey }
@@ -10,7 +11,10 @@ import ./totals { Shrinkage, Totals, volume_text }
 pub table Picture | title: Str {
   contours        | "Contours"
   depths          | "Cut and fill"
+  section         | "Section"
 }
+
+pub type Axis = west_east | south_north
 
 pub type Action =
   | add_pad
@@ -21,6 +25,8 @@ pub type Action =
   | next_step
   | balance
   | show(Picture)
+  | turn_section
+  | move_section(Direction)
 
 // The state is copied for every key, so its large parts are Frozen.
 pub type App {
@@ -32,7 +38,9 @@ pub type App {
   pub readonly selected: Size = 0,
   pub readonly step: Step = :medium,
   pub readonly picture: Picture = :contours,
-  pub notice: Text = "",  // What the last action has to say.
+  pub readonly section_axis: Axis = :west_east,
+  section_offset: Int = 0,  // How far north or east of the focus the section is.
+  pub notice: Text = "",    // What the last action has to say.
 }
 
 pub fn App.new(take title: Text, take survey: Survey, take plan: Plan = Plan {}) -> App {
@@ -59,6 +67,20 @@ pub fn App.elevation_range(self) -> (Int, Int) {
   (lowest, highest)
 }
 
+// The center of the selected pad, or of the site if there are no pads.
+pub fn App.focus(self) -> Point {
+  @selected_pad().map(pad => pad.center()) else @survey.grid.middle()
+}
+
+pub fn App.section_ends(self) -> (Point, Point) {
+  grid = @survey.grid
+  (x, y) = (@focus().x + @section_offset, @focus().y + @section_offset)
+  match @section_axis {
+    :west_east => (Point { x: grid.west, y }, Point { x: grid.west + grid.width(), y })
+    :south_north => (Point { x, y: grid.south }, Point { x, y: grid.south + grid.length() })
+  }
+}
+
 pub fn App.apply(edit self, action: Action) {
   @notice = ""
   match action {
@@ -70,6 +92,8 @@ pub fn App.apply(edit self, action: Action) {
     :next_step => @step = @step.next
     :balance => @balance()
     :show(picture) => @picture = picture
+    :turn_section => @turn_section()
+    :move_section(direction) => @move_section(direction)
   }
 }
 
@@ -89,6 +113,7 @@ fn App.remove_pad(edit self) {
 fn App.select(edit self, direction: Direction) {
   if @selected_pad() is none { return @ask_for_pad() }
   @selected = (@selected + direction.sign).floor_mod(@plan.pads.size)
+  @section_offset = 0
 }
 
 fn App.adjust(edit self, field: Field, direction: Direction) {
@@ -122,6 +147,17 @@ fn describe(outcome: Outcome, survey: Survey, shrinkage: Shrinkage) -> Text {
     :always_runs_off => "{refusal} This pad runs off the survey at every height."
     :other_runs_off => "{refusal} Another pad runs off the survey."
   }
+}
+
+fn App.turn_section(edit self) {
+  @section_axis = if @section_axis is :west_east { :south_north } else { :west_east }
+  @section_offset = 0
+  @picture = :section
+}
+
+fn App.move_section(edit self, direction: Direction) {
+  @section_offset += direction.sign * @step.distance(@survey.value)
+  @picture = :section
 }
 
 fn App.ask_for_pad(edit self) { @notice = "There's no pad yet. Press a to add one." }

@@ -33,4 +33,8 @@ pub const bindings: List<Binding> = [
   Binding { key: :char('b'), action: :balance },
   Binding { key: :char('1'), action: :show(:contours) },
   Binding { key: :char('2'), action: :show(:depths) },
+  Binding { key: :char('3'), action: :show(:section) },
+  Binding { key: :char('r'), action: :turn_section },
+  Binding { key: :char(']'), action: :move_section(:up) },
+  Binding { key: :char('['), action: :move_section(:down) },
 ]

@@ -22,6 +22,10 @@ const cut_to_fill: [Rgb; 5] = [
 ]
 
 pub const untouched: Color = :rgb(92, 98, 92)
+pub const earth: Color = :rgb(150, 116, 76)
+pub const grass: Color = :rgb(120, 190, 96)
+pub const cut: Color = :rgb(226, 84, 68)
+pub const fill: Color = :rgb(76, 140, 226)
 pub const pad: Color = :rgb(128, 130, 136)
 pub const clash: Color = :rgb(196, 96, 196)
 pub const alarm: Color = :rgb(220, 20, 20)

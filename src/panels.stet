@@ -61,6 +61,15 @@ pub fn sidebar(app: App) {
     ui.separator()
     setting("Shrinkage", "{app.plan.shrinkage}%", "k K")
     setting("Step", app.step.name, "f")
+    if app.picture is :section {
+      setting(
+        "Section",
+        if app.section_axis is :west_east { "west-east" } else { "south-north" },
+        "r",
+      )
+      setting("Move the section", "", "] [")
+    }
+
     ui.separator()
     warnings(app)
   })

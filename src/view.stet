@@ -5,6 +5,7 @@ import ./app { App }
 import ./keys { bindings }
 import ./map
 import ./panels
+import ./section
 import ./sketch { Sketch }
 
 // This runs again after every key, so it changes the state only inside a handler.
@@ -32,6 +33,7 @@ fn picture(app: App) {
     legend = match app.picture {
       :contours => map.draw_elevations(edit sketch, app)
       :depths => map.draw_depths(edit sketch, app)
+      :section => section.draw(edit sketch, app)
     }
 
     sketch.show(edit frame)

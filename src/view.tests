@@ -89,6 +89,12 @@ test "the depth map shows cut in red and fill in blue, with the volumes still in
     and words_after("af++2").contains("cut 2.0 fill 2.0")
 }
 
+test "the section says where it is, with the volumes still in view" {
+  expect words_after("af++3").contains("Fill 40.6 cy")
+    and words_after("af++3").contains("at north 49")
+  expect words_after("af++r]][").contains("at east 54")
+}
+
 test "any keys can be pressed on a screen of any size" (
   seed: u8,
   columns: u8,
