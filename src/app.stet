@@ -14,6 +14,13 @@ pub table Picture | title: Str {
   section         | "Section"
 }
 
+pub table Zoom | factor: Int | next: Zoom {
+  whole        | 1           | :near
+  near         | 2           | :nearer
+  nearer       | 4           | :nearest
+  nearest      | 8           | :whole
+}
+
 pub type Axis = west_east | south_north
 
 pub type Action =
@@ -25,6 +32,7 @@ pub type Action =
   | next_step
   | balance
   | show(Picture)
+  | next_zoom
   | turn_section
   | move_section(Direction)
 
@@ -38,6 +46,7 @@ pub type App {
   pub readonly selected: Size = 0,
   pub readonly step: Step = :medium,
   pub readonly picture: Picture = :contours,
+  pub readonly zoom: Zoom = :whole,
   pub readonly section_axis: Axis = :west_east,
   section_offset: Int = 0,  // How far north or east of the focus the section is.
   pub notice: Text = "",    // What the last action has to say.
@@ -72,12 +81,22 @@ pub fn App.focus(self) -> Point {
   @selected_pad().map(pad => pad.center()) else @survey.grid.middle()
 }
 
+// The point in the middle of the picture.
+pub fn App.view_center(self) -> Point {
+  if @zoom is :whole { @survey.grid.middle() } else { @focus() }
+}
+
 pub fn App.section_ends(self) -> (Point, Point) {
-  grid = @survey.grid
-  (x, y) = (@focus().x + @section_offset, @focus().y + @section_offset)
+  center = @view_center()
   match @section_axis {
-    :west_east => (Point { x: grid.west, y }, Point { x: grid.west + grid.width(), y })
-    :south_north => (Point { x, y: grid.south }, Point { x, y: grid.south + grid.length() })
+    :west_east => {
+      (y, half) = (@focus().y + @section_offset, @survey.grid.width() / @zoom.factor / 2)
+      (Point { x: center.x - half, y }, Point { x: center.x + half, y })
+    }
+    :south_north => {
+      (x, half) = (@focus().x + @section_offset, @survey.grid.length() / @zoom.factor / 2)
+      (Point { x, y: center.y - half }, Point { x, y: center.y + half })
+    }
   }
 }
 
@@ -92,6 +111,7 @@ pub fn App.apply(edit self, action: Action) {
     :next_step => @step = @step.next
     :balance => @balance()
     :show(picture) => @picture = picture
+    :next_zoom => @zoom = @zoom.next
     :turn_section => @turn_section()
     :move_section(direction) => @move_section(direction)
   }

@@ -58,11 +58,15 @@ fn label(edit sketch: Sketch, crossings: [Crossing], pen: Pen) {
     start = column - text.size / 2
     if row == 0 or start < 1 or start + text.size >= sketch.columns { continue }
     is_alone = every covered in start..start + text.size {
-      not sketch.is_taken(covered, row, pen)
-        and (levels.get((covered, row)) is not some(others) or others == [crossing.level])
+      levels.get((covered, row)) is not some(others) or others == [crossing.level]
     }
 
-    if is_alone and not labeled.any(other => is_crowded(crossing, other)) {
+    // A number right beside a pad's would read as one with it.
+    has_room = every covered in start - 1..=start + text.size {
+      not sketch.is_taken(covered, row, pen)
+    }
+
+    if is_alone and has_room and not labeled.any(other => is_crowded(crossing, other)) {
       sketch.write(start, row, text, pen)
       labeled.push(crossing)
     }

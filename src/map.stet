@@ -2,7 +2,6 @@
 import extra/tui { Color, Run, Style }
 import ./app { App }
 import ./contours
-import ./grid { Grid }
 import ./measure { Point, round_step, unit }
 import ./pad { Pad }
 import ./palette
@@ -17,12 +16,12 @@ const alarm_pen = Pen { color: :rgb(255, 255, 255), rank: 5 }
 // The part of the site that a sketch shows. `scale` is the length of a dot.
 data Window { west: Int, north: Int, scale: Int }
 
-fn Window.fitting(grid: Grid, sketch: Sketch) -> Window {
+fn Window.of(app: App, sketch: Sketch) -> Window {
+  (grid, middle) = (app.survey.grid, app.view_center())
   scale = max(
-    grid.width().ceil_div(max(sketch.width(), 1)),
-    grid.length().ceil_div(max(sketch.height(), 1)),
+    grid.width().ceil_div(max(sketch.width() * app.zoom.factor, 1)),
+    grid.length().ceil_div(max(sketch.height() * app.zoom.factor, 1)),
   )
-  middle = grid.middle()
   Window {
     west: middle.x - scale * sketch.width() / 2,
     north: middle.y + scale * sketch.height() / 2,
@@ -50,7 +49,7 @@ fn contour_interval(range: Int, rows: Size) -> Int {
 
 // Draws the finished ground, and returns its legend.
 pub fn draw_elevations(edit sketch: Sketch, app: App) -> List<Run> {
-  window = Window.fitting(app.survey.grid, sketch)
+  window = Window.of(app, sketch)
   (lowest, highest) = (app.survey.lowest, app.survey.highest)
   paint(edit sketch, app, window, cell => {
     elevation = try app.finished(cell)
@@ -61,7 +60,7 @@ pub fn draw_elevations(edit sketch: Sketch, app: App) -> List<Run> {
 
   draw_plan(edit sketch, app, window, white_highlight)
   (bottom, top) = app.elevation_range()
-  interval = contour_interval(top - bottom, sketch.rows)
+  interval = contour_interval(top - bottom, sketch.rows * app.zoom.factor.isqrt())
   contours.draw(edit sketch, interval, contour_pen, (x, y) => {
     app.survey.grid.blend(window.point(x, y), cell => app.finished(cell))
   })
@@ -73,7 +72,7 @@ pub fn draw_elevations(edit sketch: Sketch, app: App) -> List<Run> {
 
 // Draws how deep the cut and fill are, and returns its legend.
 pub fn draw_depths(edit sketch: Sketch, app: App) -> List<Run> {
-  window = Window.fitting(app.survey.grid, sketch)
+  window = Window.of(app, sketch)
   demands = app.earthwork.demands
   var deepest = 0
   for demand in demands { deepest = max(deepest, demand.change().abs()) }
@@ -87,7 +86,7 @@ pub fn draw_depths(edit sketch: Sketch, app: App) -> List<Run> {
   })
 
   draw_plan(edit sketch, app, window, green_highlight)
-  interval = contour_interval(deepest, sketch.rows / 4)
+  interval = contour_interval(deepest, sketch.rows * app.zoom.factor.isqrt() / 3)
   contours.draw(edit sketch, interval, contour_pen, (x, y) => {
     app.survey.grid.blend(window.point(x, y), cell => if demands[cell].is_graded() {
       demands[cell].change()

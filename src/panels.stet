@@ -61,6 +61,7 @@ pub fn sidebar(app: App) {
     ui.separator()
     setting("Shrinkage", "{app.plan.shrinkage}%", "k K")
     setting("Step", app.step.name, "f")
+    setting("Zoom", "{app.zoom.factor}×", "z")
     if app.picture is :section {
       setting(
         "Section",

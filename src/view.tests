@@ -95,6 +95,14 @@ test "the section says where it is, with the volumes still in view" {
   expect words_after("af++r]][").contains("at east 54")
 }
 
+test "zooming enlarges the selected pad, in the maps and the section" {
+  whole = backgrounds(frame_after(flat_site(), "a")).count(color => color == palette.pad)
+  near = backgrounds(frame_after(flat_site(), "a{right.repeat(30)}zz"))
+    .count(color => color == palette.pad)
+  expect 0 < 3 * whole <= near
+  expect words_after("a3z").contains("W 24") and words_after("a3zzzz").contains("W 0")
+}
+
 test "any keys can be pressed on a screen of any size" (
   seed: u8,
   columns: u8,
