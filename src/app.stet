@@ -41,6 +41,7 @@ pub type App {
   pub readonly title: Text,
   pub readonly survey: Frozen<Survey>,
   pub readonly plan: Plan,
+  saved_plan: Plan,
   pub readonly earthwork: Frozen<Earthwork>,
   pub readonly totals: Totals,
   pub readonly selected: Size = 0,
@@ -49,14 +50,26 @@ pub type App {
   pub readonly zoom: Zoom = :whole,
   pub readonly section_axis: Axis = :west_east,
   section_offset: Int = 0,  // How far north or east of the focus the section is.
-  pub notice: Text = "",    // What the last action has to say.
+  pub is_confirming_quit: Bool = false,
+  pub notice: Text = "",  // What the last action has to say.
 }
 
 pub fn App.new(take title: Text, take survey: Survey, take plan: Plan = Plan {}) -> App {
   earthwork = Earthwork.of(survey, plan.pads)
   totals = earthwork.totals()
-  App { title, survey: Frozen.of(survey), plan, earthwork: Frozen.of(earthwork), totals }
+  App {
+    title,
+    survey: Frozen.of(survey),
+    plan,
+    saved_plan: plan,
+    earthwork: Frozen.of(earthwork),
+    totals,
+  }
 }
+
+pub fn App.is_saved(self) -> Bool { @plan == @saved_plan }
+
+pub fn App.mark_saved(edit self) { @saved_plan = @plan }
 
 // It's none only if there are no pads.
 pub fn App.selected_pad(self) -> Pad? { @plan.pads.get(@selected) }

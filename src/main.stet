@@ -1,12 +1,15 @@
-// cutfill [SURVEY]
+// cutfill [SURVEY] [--plan FILE]
 //
-// Shows the site on the terminal until the user quits.
+// Opens the survey and its plan, and shows them on the terminal until the user quits.
 import cli
 import io
 import screen_io { ScreenIo }
 import terminal
 import extra/term_ui as ui
 import ./app { App }
+import ./measure { Units }
+import ./plan { Plan }
+import ./plan_file
 import ./survey { Survey, sample_lot }
 import ./survey_file
 import ./view
@@ -14,27 +17,15 @@ import ./view
 // Plans building pads on surveyed ground, and works out the earth to haul.
 data Options {
   survey: cli.File?,  // surveyed elevations; without it, a sample lot opens
+  plan: cli.File?,    // the plan to open and save (default: SURVEY.plan.json in this folder)
 }
 
-Options is cli.Cli { survey as "SURVEY" }
+Options is cli.Cli { survey as "SURVEY", plan as "--plan FILE" }
 
 type Failure { message: LogLine }
 
 // How long the program has to finish after a signal such as SIGTERM.
 const time_to_stop = 5s
-
-// Takes over the terminal, runs the view until it ends, and then puts the terminal back.
-fn run_on_screen(edit app: App) -> ui.Ending {
-  (ending, received) = terminal.full_screen(time_to_stop, screen => with ScreenIo = screen.io() {
-    ui.run(edit app, (edit draft, edit provider) => with ui.View = edit provider {
-      view.show(edit draft)
-    })
-  })
-
-  // If a signal stopped the program, it exits by that signal once main has returned.
-  if received is some(signal) { Signals.exit_with_signal(signal) }
-  ending
-}
 
 fn read_survey(path: Path) -> Survey {
   survey_file.parse(io.read(path).utf8_lossy()) catch e {
@@ -42,18 +33,61 @@ fn read_survey(path: Path) -> Survey {
   }
 }
 
-fn open(options: Options) -> App {
-  file = options.survey else return App.new("Sample lot", sample_lot())
-  App.new(file.text().split('/').last() else file.text(), read_survey(file.path()))
+// Only a missing file gives an empty plan, since a save would erase one that couldn't be read.
+fn read_plan(path: Path, units: Units) -> Plan {
+  {
+    bytes = io.read(path) catch io.Error { reason: :missing, .. } { return Plan {} }
+    plan_file.decode(bytes, units)
+  } catch e {
+    fail Failure { message: "can't read the plan {path.display()}: {e}" }
+  }
+}
+
+fn save_plan(path: Path, edit app: App) {
+  io.save(path, plan_file.encode(app.plan, app.survey.units)) catch e {
+    app.notice = "The plan wasn't saved: {e}"
+    return
+  }
+
+  app.mark_saved()
+  app.notice = "Saved in {path.display()}."
+}
+
+// Takes over the terminal, runs the view until it ends, and then puts the terminal back.
+fn run_on_screen(edit app: App, plan_path: Path) -> ui.Ending {
+  options = ui.Options { uses_mouse: false }
+  (ending, received) = terminal.full_screen(time_to_stop, screen => with ScreenIo = screen.io() {
+    ui.run(edit app, options, (edit draft, edit provider) => with ui.View = edit provider {
+      view.show(edit draft, (edit current) => save_plan(plan_path, edit current))
+    })
+  }) catch e {
+    fail Failure { message: "can't use the terminal: {e}" }
+  }
+
+  // If a signal stopped the program, it exits by that signal once main has returned.
+  if received is some(signal) { Signals.exit_with_signal(signal) }
+  ending
+}
+
+fn file_name(file: cli.File) -> Text { file.text().cut_last('/').1 else file.text() }
+
+fn run(options: Options) -> ui.Ending {
+  name = options.survey.map(file => file_name(file))
+  survey = if options.survey is some(file) { read_survey(file.path()) } else { sample_lot() }
+  plan_path: Path = if options.plan is some(file) {
+    file.path()
+  } else {
+    "./{name else "sample"}.plan.json"
+  }
+
+  plan = read_plan(plan_path, survey.units)
+  var app = App.new(name else "Sample lot", survey, plan)
+  run_on_screen(edit app, plan_path)
 }
 
 fn main() -> u8 {
   options = cli.read<Options>("cutfill") catch e { return cli.report(e) }
-  var app = open(options) catch failure { return io.report(1, "cutfill: {failure.message}") }
-  ending = run_on_screen(edit app) catch e {
-    return io.report(1, "cutfill: can't use the terminal: {e}")
-  }
-
+  ending = run(options) catch failure { return io.report(1, "cutfill: {failure.message}") }
   match ending {
     :quit => 0
     :interrupted => 130  // as a shell reports Ctrl-C

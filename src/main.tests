@@ -1,14 +1,23 @@
 // These tests run the real main on a fake terminal. Time is simulated, so waiting takes no time.
 import sockets { FakeSignals }
-import system { FakeEnv, FakeLog, FakeStdin, FakeStdout }
+import system { FakeDisk, FakeEnv, FakeLog, FakeStdin, FakeStdout }
 import unix { FakeTerminal }
+import extra/tui
 
 with Env = FakeEnv.new(),
+  Fs, Disk = FakeDisk.new(),
   Log = FakeLog.new(),
   Signals = FakeSignals.new(),
   Stdin = FakeStdin { input: [], stays_open: true },
   Stdout, Console = FakeStdout.new(),
   Terminal = FakeTerminal.new()
+
+// What was on the screen just before the terminal was put back.
+fn last_screen() -> Text {
+  var pane = tui.Pane.new(80, 24, 0)
+  _ = pane.push(Stdout.out.cut_bytes("\x1b[?1049l").0)
+  pane.frame(0).text()
+}
 
 test "q quits, and the terminal is put back" {
   // If the q were lost, the program would rightly keep running.
@@ -34,4 +43,15 @@ test "the terminal is put back after SIGTERM" {
 test "it says so if there's no terminal" {
   Terminal.attached = false
   expect main() == 1 and Log.lines.any(line => line.contains("can't use the terminal"))
+}
+
+test "a save that fails keeps the old plan, and the program stays open" {
+  run_as_written()
+  old_plan = plan_file.encode(Plan { shrinkage: 7 }, :feet)
+  Fs.files["sample.plan.json"] = copy old_plan.bytes
+  Fs.free_bytes = 0
+  Stdin.after(1s, "kqy")
+  Stdin.after(2s, "\x03")
+  expect main() == 130 and last_screen().contains("The plan wasn't saved")
+  expect Fs.files["sample.plan.json"] == old_plan
 }

@@ -14,7 +14,11 @@ const key_style = Style { color: :cyan }
 
 pub fn heading(app: App) {
   ui.row(gap: 2, () => {
-    ui.label(app.title, style: strong, width: :fill)
+    ui.label(
+      if app.is_saved() { app.title } else { "{app.title} (not saved)" },
+      style: strong,
+      width: :fill,
+    )
     for picture in Picture.all {
       ui.label("{Int(picture) + 1} {picture.title}", style: Style {
         ..key_style,

@@ -1,7 +1,10 @@
 // These tests run the real main on a simulated machine, where waiting takes no time.
+import sim
+import tasks
 import extra/tui
 import server/scenarios { CommandResult, HostProcess, becomes_true, run_command, start_command }
 import ./main
+import ./plan_file
 
 const files = [("yard.txt", "0 0 10\n20 0 11\n0 20 10\n20 20 11\n"), ("bad.txt", "0 0 10\n20 0\n")]
 
@@ -54,5 +57,43 @@ test "it says why it can't start" with scenarios {
 
     expect run_command("absent.txt").stderr.contains("no such file")
     expect run_command("yard.txt").stderr.contains("can't use the terminal")
+  })
+}
+
+test "a saved plan opens again with its survey" with scenarios {
+  on_machine(() => {
+    (arguments, file) =
+      each(("yard.txt", "yard.txt.plan.json"), ("yard.txt --plan bid.json", "bid.json"))
+    first = start(arguments, "Press a to add")
+    press(first, "aakk", "(not saved)")
+    press(first, "p", "Saved in")
+    first.signal(:kill)
+    expect scenarios.read_file(file) is not none
+    expect screen(start(arguments, "1 of 2")).contains("17%")
+  })
+}
+
+test "a file that isn't a plan is left alone" with scenarios {
+  on_machine(() => {
+    result = run_command("yard.txt --plan yard.txt")
+    expect result.exit_code == 1 and result.stderr.contains("can't read the plan")
+  })
+}
+
+test "two copies that save at once, with a kill and disk faults, leave one whole plan"
+    with scenarios {
+  on_machine(() => {
+    (first, second) = (start("yard.txt", "15%"), start("yard.txt", "15%"))
+    press(first, "kp", "Saved in")
+    simulate(() => {
+      first.type_text("kp")
+      second.type_text("kkkp")
+      _ = tasks.sleep(1ms * Sim.below(20))
+      first.signal(:kill)
+      _ = tasks.sleep(1s)
+    })
+
+    saved = scenarios.read_file("yard.txt.plan.json") else panic("the plan is gone")
+    expect 16 <= plan_file.decode(saved, :feet).shrinkage <= 18
   })
 }

@@ -9,12 +9,15 @@ import ./section
 import ./sketch { Sketch }
 
 // This runs again after every key, so it changes the state only inside a handler.
-pub fn show(edit app: App) {
+pub fn show(edit app: App, save: fn(edit App)) {
   for binding in bindings {
     if ui.is_pressed(binding.key, mods: binding.mods) { app.apply(binding.action) }
   }
 
-  if ui.is_pressed(:char('q')) { ui.quit() }
+  if ui.is_pressed(:char('p')) { save(edit app) }
+  if ui.is_pressed(:char('q')) {
+    if app.is_saved() { ui.quit() } else { app.is_confirming_quit = true }
+  }
 
   panels.heading(app)
   panels.volumes(app)
@@ -23,8 +26,23 @@ pub fn show(edit app: App) {
     panels.sidebar(app)
   })
 
-  if not app.notice.is_empty() { ui.text(app.notice, style: Style { color: :yellow }) }
-  ui.label("a add  x remove  b balance  q quit", style: Style { color: :cyan })
+  ui.text(if app.notice.is_empty() { " " } else { app.notice }, style: Style { color: :yellow })
+  ui.label("a add  x remove  b balance  p save  q quit", style: Style { color: :cyan })
+  if app.is_confirming_quit { quit_dialog(edit app, save) }
+}
+
+fn quit_dialog(edit app: App, save: fn(edit App)) {
+  ui.dialog("quit", "Save the plan before quitting?", () => {
+    if ui.is_pressed(:char('y'), help: "save") {
+      save(edit app)
+      app.is_confirming_quit = false
+      if app.is_saved() { ui.quit() }
+    }
+
+    if ui.is_pressed(:char('d'), help: "discard") { ui.quit() }
+    if ui.is_pressed(:escape, help: "go back") { app.is_confirming_quit = false }
+    ui.key_help()
+  })
 }
 
 fn picture(app: App) {

@@ -6,7 +6,9 @@ import ./survey { Survey, sample_lot }
 const right = "\x1b[C"
 
 fn render(edit session: ui.Session, edit app: App) -> tui.Frame {
-  session.render((edit provider) => with ui.View = edit provider { show(edit app) })
+  session.render((edit provider) => with ui.View = edit provider {
+    show(edit app, (edit current) => current.mark_saved())
+  })
 }
 
 fn frame_after(take survey: Survey, keys: Str) -> tui.Frame {
@@ -75,9 +77,10 @@ test "b says so if no height will do, and leaves the pad where it is" {
     and not screen.contains("BALANCED")
 }
 
-// The background colors on the screen, apart from those of the legend.
+// The background of each character above the legend.
 fn backgrounds(frame: tui.Frame) -> List<tui.Color> {
-  frame.runs()[..frame.rows - 2].flat_map(row => row.map(run => run.style.background))
+  frame.runs()[..frame.rows - 3]
+    .flat_map(row => row.flat_map(run => List.filled(run.text.char_count(), run.style.background)))
 }
 
 test "the depth map shows cut in red and fill in blue, with the volumes still in view" {
@@ -99,8 +102,18 @@ test "zooming enlarges the selected pad, in the maps and the section" {
   whole = backgrounds(frame_after(flat_site(), "a")).count(color => color == palette.pad)
   near = backgrounds(frame_after(flat_site(), "a{right.repeat(30)}zz"))
     .count(color => color == palette.pad)
-  expect 0 < 3 * whole <= near
+  expect 0 < 12 * whole <= near
   expect words_after("a3z").contains("W 24") and words_after("a3zzzz").contains("W 0")
+}
+
+test "q asks first only if there are changes to lose" {
+  (keys, has_quit) =
+    each(("q", true), ("apq", true), ("aq", false), ("aqy", true), ("aqd", true), ("aq\x1b", false))
+  var app = App.new("Flat", flat_site()), session = ui.Session.new((80, 24))
+  session.send_keys(keys)
+  _ = render(edit session, edit app)
+  expect session.has_quit() == has_quit
+    and app.is_confirming_quit == (keys == "aq" or keys == "aqd")
 }
 
 test "any keys can be pressed on a screen of any size" (
