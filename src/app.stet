@@ -31,10 +31,14 @@ pub type Action =
   | shrink(Direction)
   | next_step
   | balance
+  | undo
   | show(Picture)
   | next_zoom
   | turn_section
   | move_section(Direction)
+
+// What an undo goes back to.
+data Version { plan: Plan, selected: Size }
 
 // The state is copied for every key, so its large parts are Frozen.
 pub type App {
@@ -42,6 +46,7 @@ pub type App {
   pub readonly survey: Frozen<Survey>,
   pub readonly plan: Plan,
   saved_plan: Plan,
+  history: List<Frozen<Version>> = [],
   pub readonly earthwork: Frozen<Earthwork>,
   pub readonly totals: Totals,
   pub readonly selected: Size = 0,
@@ -123,6 +128,7 @@ pub fn App.apply(edit self, action: Action) {
     :shrink(direction) => @shrink(direction)
     :next_step => @step = @step.next
     :balance => @balance()
+    :undo => @undo()
     :show(picture) => @picture = picture
     :next_zoom => @zoom = @zoom.next
     :turn_section => @turn_section()
@@ -139,8 +145,8 @@ fn App.remove_pad(edit self) {
   if @selected_pad() is none { return @ask_for_pad() }
   var plan = @plan
   _ = plan.pads.remove(@selected)
-  @selected = max(@selected - 1, 0)
   @set_plan(plan)
+  @selected = max(@selected - 1, 0)
 }
 
 fn App.select(edit self, direction: Direction) {
@@ -182,6 +188,16 @@ fn describe(outcome: Outcome, survey: Survey, shrinkage: Shrinkage) -> Text {
   }
 }
 
+fn App.undo(edit self) {
+  version = @history.pop() else {
+    @notice = "There's nothing to undo."
+    return
+  }
+
+  @regrade(version.plan)
+  @selected = version.selected
+}
+
 fn App.turn_section(edit self) {
   @section_axis = if @section_axis is :west_east { :south_north } else { :west_east }
   @section_offset = 0
@@ -200,6 +216,12 @@ fn App.report_limit(edit self) { @notice = "That can't go a whole step further."
 fn App.set_pad(edit self, pad: Pad) { @set_plan(@plan.with_pad(@selected, pad)) }
 
 fn App.set_plan(edit self, take plan: Plan) {
+  if plan == @plan { return }
+  @history.push(Frozen.of(Version { plan: @plan, selected: @selected }))
+  @regrade(plan)
+}
+
+fn App.regrade(edit self, take plan: Plan) {
   earthwork = Earthwork.of(@survey.value, plan.pads)
   @totals = earthwork.totals()
   @earthwork = Frozen.of(earthwork)

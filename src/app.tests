@@ -35,3 +35,20 @@ test "the totals and the selection always fit the plan" (seed: u8, actions: List
     expect app.plan.pads.is_empty() or app.selected < app.plan.pads.size
   }
 }
+
+test "undo goes back a change at a time" {
+  before = after([:add_pad, :add_pad, :adjust(:height, :up)])
+  app = after([
+    :add_pad,
+    :add_pad,
+    :adjust(:height, :up),
+    :remove_pad,
+    :shrink(:up),
+    :next_step,
+    :undo,
+    :undo,
+  ])
+  expect app.plan == before.plan and app.totals == before.totals and app.selected == 1
+  expect after([:add_pad, :undo]).is_saved()
+  expect after([:undo]).notice.contains("nothing to undo")
+}

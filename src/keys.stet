@@ -31,6 +31,7 @@ pub const bindings: List<Binding> = [
   Binding { key: :char('K'), action: :shrink(:down) },
   Binding { key: :char('f'), action: :next_step },
   Binding { key: :char('b'), action: :balance },
+  Binding { key: :char('u'), action: :undo },
   Binding { key: :char('1'), action: :show(:contours) },
   Binding { key: :char('2'), action: :show(:depths) },
   Binding { key: :char('3'), action: :show(:section) },
