@@ -22,6 +22,9 @@ pub type Outcome =
 
 pub fn balance(survey: Survey, plan: Plan, index: Size) -> Outcome {
   require index < plan.pads.size
+  claim if result is :balanced(trial) {
+    cut_makes_fill(totals_of(survey, plan.with_pad(index, Pad { ..plan.pads[index], height: trial.height })), plan.shrinkage)
+  }
 
   others = Earthwork.of(survey, plan.pads[..index] + plan.pads[index + 1..])
   if others.runs_off.has(true) { return :other_runs_off }
@@ -35,6 +38,12 @@ pub fn balance(survey: Survey, plan: Plan, index: Size) -> Outcome {
   })
 
   judge(trials, plan.shrinkage)
+}
+
+// The cut, once it has shrunk, makes the fill to within a thousandth over the graded ground.
+pub spec fn cut_makes_fill(totals: Totals, shrinkage: Shrinkage) -> Bool {
+  spare = 100 * totals.cut - shrinkage * totals.cut - 100 * totals.fill
+  totals.is_complete and -100 * totals.graded_cells <= spare <= 100 * totals.graded_cells
 }
 
 fn totals_of(survey: Survey, plan: Plan) -> Totals { Earthwork.of(survey, plan.pads).totals() }

@@ -37,6 +37,20 @@ pub fn Demand.is_clash(self) -> Bool {
 
 pub fn Demand.is_graded(self) -> Bool { @pad is not none or @change() != 0 }
 
+// Overlaps never pile up: two pads move no more earth in a cell than one of them would alone.
+pub proof fn overlap_is_not_added(a: Touch, b: Touch) {
+  claim min(min(a.change, b.change), 0) <= Demand {}.including(a).including(b).change() <= max(max(a.change, b.change), 0)
+}
+
+pub proof fn one_pad_has_its_way(touch: Touch) { claim Demand {}.including(touch).change() == touch.change }
+
+pub proof fn repeats_and_order_are_ignored(demand: Demand, a: Touch, b: Touch) {
+  claim demand.including(a).including(a) == demand.including(a)
+  claim demand.including(a).including(b) == demand.including(b).including(a)
+}
+
+spec fn depth_below(change: Int) -> Int { if change < 0 { -change } else { 0 } }
+
 pub type Earthwork {
   pub readonly demands: List<Demand>,      // For each cell.
   pub readonly runs_off: List<Bool> = [],  // For each pad.
@@ -44,12 +58,25 @@ pub type Earthwork {
 }
 
 pub fn Earthwork.of(survey: Survey, pads: [Pad]) -> Earthwork {
+  claim result.demands.size == survey.ground.size
+  claim result.runs_off.size == pads.size
+  claim every at, pad in pads { result.runs_off[at] == Footprint.of(survey, pad).runs_off() }
+
   var earthwork = Earthwork { demands: List.filled(survey.ground.size, Demand {}) }
   for pad in pads { earthwork.add(Footprint.of(survey, pad)) }
   earthwork
 }
 
 pub fn Earthwork.add(edit self, footprint: Footprint) {
+  claim @demands.size == (old @demands).size
+  claim @runs_off == old @runs_off + [footprint.runs_off()]
+
+  // Each cell has what it had, with this pad's demand included.
+  claim every touch in footprint.touches { @demands[touch.cell].including(touch) == @demands[touch.cell] }
+  claim every cell, demand in old @demands {
+    if not footprint.touches.any(touch => touch.cell == cell) { @demands[cell] == demand }
+  }
+
   for touch in footprint.touches {
     @demands[touch.cell] = @demands[touch.cell].including(touch)
     if touch.runs_off() { @cells_running_off.push(touch.cell) }
@@ -59,6 +86,12 @@ pub fn Earthwork.add(edit self, footprint: Footprint) {
 }
 
 pub fn Earthwork.totals(self) -> Totals {
+  // Each cell is counted once, as cut or as fill.
+  claim result.cut == @demands.sum(demand => depth_below(demand.change()))
+  claim result.fill == @demands.sum(demand => depth_below(-demand.change()))
+  claim result.graded_cells == @demands.count(demand => demand.is_graded())
+  claim result.is_complete == every runs_off in @runs_off { not runs_off }
+
   var totals = Totals { is_complete: not @runs_off.has(true) }
   for demand in @demands {
     totals.cut += max(-demand.change(), 0)
