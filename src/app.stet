@@ -1,6 +1,6 @@
 // The program's state, and what each action does to it. This module knows nothing about the screen.
-import ./balance { Outcome, balance }
-import ./earthwork { Earthwork }
+import ./balance { Outcome, balance, cut_makes_fill }
+import ./earthwork { Earthwork, totals_of }
 import ./editing { Direction, Field, Step }
 import ./measure { Point }
 import ./pad { Pad }
@@ -58,6 +58,8 @@ pub type App {
   pub is_confirming_quit: Bool = false,
   pub notice: Text = "",  // What the last action has to say.
 }
+  // The totals on the screen are always those of the present plan.
+  claim @totals == totals_of(@survey.value, @plan.pads)
 
 pub fn App.new(take title: Text, take survey: Survey, take plan: Plan = Plan {}) -> App {
   earthwork = Earthwork.of(survey, plan.pads)
@@ -168,6 +170,8 @@ fn App.shrink(edit self, direction: Direction) {
 }
 
 fn App.balance(edit self) {
+  claim @plan == old @plan or cut_makes_fill(@totals, @plan.shrinkage)
+
   pad = @selected_pad() else return @ask_for_pad()
   outcome = balance(@survey.value, @plan, @selected)
   if outcome is :balanced(trial) { @set_pad(Pad { ..pad, height: trial.height }) }

@@ -4,7 +4,7 @@
 // the surplus only falls, fill only spreads and cut only draws in. The heights that are too low
 // therefore all come before those that are too high, and bisection finds where they meet. That
 // only proposes two heights. They're judged by the same totals that the screen shows.
-import ./earthwork { Earthwork }
+import ./earthwork { Earthwork, totals_of }
 import ./footprint { Footprint }
 import ./measure { Elevation, max_elevation }
 import ./pad { Pad }
@@ -23,7 +23,13 @@ pub type Outcome =
 pub fn balance(survey: Survey, plan: Plan, index: Size) -> Outcome {
   require index < plan.pads.size
   claim if result is :balanced(trial) {
-    cut_makes_fill(totals_of(survey, plan.with_pad(index, Pad { ..plan.pads[index], height: trial.height })), plan.shrinkage)
+    cut_makes_fill(
+      totals_of(
+        survey,
+        plan.with_pad(index, Pad { ..plan.pads[index], height: trial.height }).pads,
+      ),
+      plan.shrinkage,
+    )
   }
 
   others = Earthwork.of(survey, plan.pads[..index] + plan.pads[index + 1..])
@@ -34,7 +40,7 @@ pub fn balance(survey: Survey, plan: Plan, index: Size) -> Outcome {
 
   // The present height is first so that it wins a tie, as when another pad hides this one.
   trials = [pad.height, low, high].map(height => {
-    Trial { height, totals: totals_of(survey, plan.with_pad(index, Pad { ..pad, height })) }
+    Trial { height, totals: totals_of(survey, plan.with_pad(index, Pad { ..pad, height }).pads) }
   })
 
   judge(trials, plan.shrinkage)
@@ -45,8 +51,6 @@ pub spec fn cut_makes_fill(totals: Totals, shrinkage: Shrinkage) -> Bool {
   spare = 100 * totals.cut - shrinkage * totals.cut - 100 * totals.fill
   totals.is_complete and -100 * totals.graded_cells <= spare <= 100 * totals.graded_cells
 }
-
-fn totals_of(survey: Survey, plan: Plan) -> Totals { Earthwork.of(survey, plan.pads).totals() }
 
 // Returns two neighboring heights where the answer turns from false to true, or the two at an end
 // of the range if it never does.

@@ -66,10 +66,13 @@ test "it does as well as trying every height" (
   // No slope of a rough pad stays on a rough site from further up or down than this.
   reach = 9000 * 100 / plan.pads[0].side_slope + 1200
   workable = List
-    .filled_by(2 * reach, step => totals_of(ground, plan.with_pad(0, Pad {
-      ..plan.pads[0],
-      height: step - reach,
-    })))
+    .filled_by(
+      2 * reach,
+      step => totals_of(
+        ground,
+        plan.with_pad(0, Pad { ..plan.pads[0], height: step - reach }).pads,
+      ),
+    )
     .filter(totals => totals.is_complete)
   least = workable.map(totals => totals.surplus(shrinkage).abs()).min()
   expect (outcome is :balanced(_)) == workable.any(totals => totals.is_balanced(shrinkage))

@@ -39,17 +39,23 @@ pub fn Demand.is_graded(self) -> Bool { @pad is not none or @change() != 0 }
 
 // Overlaps never pile up: two pads move no more earth in a cell than one of them would alone.
 pub proof fn overlap_is_not_added(a: Touch, b: Touch) {
-  claim min(min(a.change, b.change), 0) <= Demand {}.including(a).including(b).change() <= max(max(a.change, b.change), 0)
+  claim min(min(a.change, b.change), 0)
+    <= Demand {}.including(a).including(b).change()
+    <= max(max(a.change, b.change), 0)
 }
 
-pub proof fn one_pad_has_its_way(touch: Touch) { claim Demand {}.including(touch).change() == touch.change }
+pub proof fn one_pad_has_its_way(touch: Touch) {
+  claim Demand {}.including(touch).change() == touch.change
+}
 
 pub proof fn repeats_and_order_are_ignored(demand: Demand, a: Touch, b: Touch) {
   claim demand.including(a).including(a) == demand.including(a)
   claim demand.including(a).including(b) == demand.including(b).including(a)
 }
 
-spec fn depth_below(change: Int) -> Int { if change < 0 { -change } else { 0 } }
+spec fn depth_below(change: Int) -> Int {
+  if change < 0 { -change } else { 0 }
+}
 
 pub type Earthwork {
   pub readonly demands: List<Demand>,      // For each cell.
@@ -72,9 +78,21 @@ pub fn Earthwork.add(edit self, footprint: Footprint) {
   claim @runs_off == old @runs_off + [footprint.runs_off()]
 
   // Each cell has what it had, with this pad's demand included.
-  claim every touch in footprint.touches { @demands[touch.cell].including(touch) == @demands[touch.cell] }
+  claim every touch in footprint.touches {
+    @demands[touch.cell].including(touch) == @demands[touch.cell]
+  }
+
   claim every cell, demand in old @demands {
     if not footprint.touches.any(touch => touch.cell == cell) { @demands[cell] == demand }
+  }
+
+  // Depths are never added together. Each is what it was, or what this pad alone asks for.
+  claim every cell, demand in @demands {
+    before = (old @demands)[cell]
+    (demand.fill == before.fill or footprint.asks_for(cell, demand.fill))
+      and (demand.cut == before.cut or footprint.asks_for(cell, -demand.cut))
+      and (demand.pad == before.pad
+        or (demand.pad is some(change) and footprint.asks_for(cell, change)))
   }
 
   for touch in footprint.touches {
@@ -102,3 +120,5 @@ pub fn Earthwork.totals(self) -> Totals {
 
   totals
 }
+
+pub fn totals_of(survey: Survey, pads: [Pad]) -> Totals { Earthwork.of(survey, pads).totals() }

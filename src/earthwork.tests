@@ -1,6 +1,6 @@
 import ./sites { flat_site, rough_pad, rough_site, square_pad }
 
-fn totals_of(pads: [Pad]) -> Totals { Earthwork.of(flat_site(), pads).totals() }
+fn flat_totals(pads: [Pad]) -> Totals { Earthwork.of(flat_site(), pads).totals() }
 
 // The change at the cell of a flat site whose southwest corner is here, in feet.
 fn change_at(pads: [Pad], x: Size, y: Size) -> Int {
@@ -10,27 +10,27 @@ fn change_at(pads: [Pad], x: Size, y: Size) -> Int {
 test "two pads that overlap move the same earth as one of their combined shape" {
   height = each(4, -4)
   long = Pad { ..square_pad(50, 50, 20, height), width: 30 * unit }
-  expect totals_of([square_pad(45, 50, 20, height), square_pad(55, 50, 20, height)])
-    == totals_of([long])
+  expect flat_totals([square_pad(45, 50, 20, height), square_pad(55, 50, 20, height)])
+    == flat_totals([long])
 }
 
 test "pads that are apart add up" {
   (high, low) = (square_pad(25, 25, 10, 3), square_pad(75, 75, 10, -2))
-  both = totals_of([high, low])
-  expect both.fill == totals_of([high]).fill and both.cut == totals_of([low]).cut
+  both = flat_totals([high, low])
+  expect both.fill == flat_totals([high]).fill and both.cut == flat_totals([low]).cut
   expect both.fill > 0 and both.cut > 0 and both.is_complete and not both.has_clash
 }
 
 test "a fill slope and a cut slope offset each other, and that's flagged" {
   pads = [square_pad(35, 50, 20, 4), square_pad(65, 50, 20, -4)]
   expect change_at(pads, 49, 50) == 1750 - 1250
-  expect totals_of(pads).has_clash
+  expect flat_totals(pads).has_clash
 }
 
 test "a pad keeps its surface under another's slope, and the lower of two pads wins" {
   pads = [square_pad(40, 50, 20, 6), square_pad(55, 50, 20, 1)]
   expect change_at(pads, 52, 50) == 1000 and change_at(pads, 47, 50) == 1000
-  expect change_at(pads, 44, 50) == 6000 and totals_of(pads).has_clash
+  expect change_at(pads, 44, 50) == 6000 and flat_totals(pads).has_clash
 }
 
 test "one slope off the survey makes the totals incomplete" {

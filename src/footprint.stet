@@ -17,6 +17,19 @@ pub data Footprint {
 }
 
 pub fn Footprint.of(survey: Survey, pad: Pad) -> Footprint {
+  claim is_faithful(result.touches, survey, pad)
+  claim meets_ground(result.touches, survey, pad)
+  claim extends(result.touches, under_pad(survey, pad).touches)
+
+  // Unless it's flagged, all earth is moved well inside the survey.
+  claim if not result.runs_off() {
+    every touch in result.touches {
+      touch.change == 0 or every neighbor in survey.grid.neighbors(touch.cell) {
+        neighbor is some(cell) and survey.ground[cell] is not none
+      }
+    }
+  }
+
   var footprint = under_pad(survey, pad)
   spread(edit footprint.touches, survey, pad)
   footprint
@@ -24,9 +37,41 @@ pub fn Footprint.of(survey: Survey, pad: Pad) -> Footprint {
 
 pub fn Footprint.runs_off(self) -> Bool { @overhangs or @touches.any(touch => touch.runs_off()) }
 
+pub spec fn Footprint.asks_for(self, cell: Int, change: Int) -> Bool {
+  any touch in @touches { touch.cell == cell and touch.change == change }
+}
+
+// Every touch is what the pad or its side slope needs at that cell.
+spec fn is_faithful(touches: [Touch], survey: Survey, pad: Pad) -> Bool {
+  every touch in touches { touch_at(survey, pad, touch.cell) == touch }
+}
+
+spec fn extends(touches: [Touch], start: [Touch]) -> Bool {
+  touches.size >= start.size and every at, touch in start { touches[at] == touch }
+}
+
+// Whether the slope at `from` still hasn't met the ground at the neighboring cell.
+spec fn goes_on(from: Touch, cell: Size, survey: Survey, pad: Pad) -> Bool {
+  touch_at(survey, pad, cell) is some(next)
+    and (if from.change > 0 { next.change > 0 } else { from.change < 0 and next.change < 0 })
+}
+
+// No slope stops before it meets the ground.
+spec fn meets_ground(touches: [Touch], survey: Survey, pad: Pad) -> Bool {
+  every from in touches {
+    every neighbor in survey.grid.neighbors(from.cell) {
+      if neighbor is some(cell) and goes_on(from, cell, survey, pad) {
+        any touch in touches { touch.cell == cell }
+      }
+    }
+  }
+}
+
 // Returns the smallest block of cells whose centers surround the pad, which is never empty even if
 // the pad is smaller than a cell.
 fn under_pad(survey: Survey, pad: Pad) -> Footprint {
+  claim is_faithful(result.touches, survey, pad)
+
   grid = survey.grid
   (west, south) = grid.center_before(pad.southwest())
   (east, north) = grid.center_before(pad.northeast())
@@ -46,21 +91,65 @@ fn under_pad(survey: Survey, pad: Pad) -> Footprint {
 
 // Adds each cell that fill reaches through fill, or cut through cut. The list is also the queue.
 fn spread(edit touches: List<Touch>, survey: Survey, pad: Pad) {
+  proved require is_faithful(touches, survey, pad)
+  claim is_faithful(touches, survey, pad)
+  claim meets_ground(touches, survey, pad)
+  claim extends(touches, old touches)
+
   var is_reached = List.filled(survey.ground.size, false), next = 0
   for touch in touches { is_reached[touch.cell] = true }
   while next < touches.size {
-    from = touches[next]
-    for neighbor in survey.grid.neighbors(from.cell) {
-      cell = neighbor else continue
-      if is_reached[cell] { continue }
-      touch = touch_at(survey, pad, cell) else continue
-      if is_same_slope(from.change, touch.change) {
-        is_reached[cell] = true
-        touches.push(touch)
-      }
-    }
+    invariant next <= touches.size and is_faithful(touches, survey, pad)
+    invariant is_listed(is_reached, touches)
+    invariant every from in touches[..next] { is_spread(from, 8, is_reached, survey, pad) }
 
+    spread_from(touches[next], edit touches, edit is_reached, survey, pad)
     next += 1
+  }
+}
+
+fn spread_from(
+  from: Touch,
+  edit touches: List<Touch>,
+  edit is_reached: List<Bool>,
+  survey: Survey,
+  pad: Pad,
+) {
+  proved require is_faithful(touches, survey, pad) and is_listed(is_reached, touches)
+  claim is_faithful(touches, survey, pad) and is_listed(is_reached, touches)
+  claim is_spread(from, 8, is_reached, survey, pad)
+  claim extends(touches, old touches)
+  claim is_reached.size == (old is_reached).size and every cell, was_reached in old is_reached {
+    if was_reached { is_reached[cell] }
+  }
+
+  for at, neighbor in survey.grid.neighbors(from.cell) {
+    invariant is_spread(from, at, is_reached, survey, pad)
+
+    cell = neighbor else continue
+    if is_reached[cell] { continue }
+    touch = touch_at(survey, pad, cell) else continue
+    if is_same_slope(from.change, touch.change) {
+      is_reached[cell] = true
+      touches.push(touch)
+    }
+  }
+}
+
+spec fn is_listed(is_reached: [Bool], touches: [Touch]) -> Bool {
+  every cell, is_in in is_reached {
+    if is_in {
+      any touch in touches { touch.cell == cell }
+    }
+  }
+}
+
+// The slope has been carried on to the first `count` neighbors of `from`.
+spec fn is_spread(from: Touch, count: Int, is_reached: [Bool], survey: Survey, pad: Pad) -> Bool {
+  every at, neighbor in survey.grid.neighbors(from.cell) {
+    if at < count and neighbor is some(cell) and goes_on(from, cell, survey, pad) {
+      cell < is_reached.size and is_reached[cell]
+    }
   }
 }
 

@@ -39,6 +39,19 @@ pub fn Pad.change_at(self, point: Point, ground: Elevation) -> Int {
   ground.clamp(level - rise, level + rise) - ground
 }
 
+// Raising a pad lifts its surface everywhere, and by no more than the pad was raised.
+pub proof fn raising_lifts_the_surface(
+  pad: Pad,
+  height: Elevation,
+  point: Point,
+  ground: Elevation,
+) {
+  require height >= pad.height
+  claim 0
+    <= Pad { ..pad, height }.change_at(point, ground) - pad.change_at(point, ground)
+    <= height - pad.height
+}
+
 fn Pad.nearest(self, point: Point) -> Point {
   (low, high) = (@southwest(), @northeast())
   Point { x: point.x.clamp(low.x, high.x), y: point.y.clamp(low.y, high.y) }

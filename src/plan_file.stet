@@ -22,6 +22,10 @@ pub fn decode(bytes: [u8], units: Units) -> Plan {
   file.plan
 }
 
+pub proof fn a_plan_reads_back(plan: Plan, units: Units) {
+  claim decode(encode(plan, units), units) == plan
+}
+
 test "any plan reads back the same" (plan: Plan, units: Units) {
   expect decode(encode(plan, units), units) == plan
 }
