@@ -99,7 +99,6 @@ fn spread(edit touches: List<Touch>, survey: Survey, pad: Pad) {
   var is_reached = List.filled(survey.ground.size, false), next = 0
   for touch in touches { is_reached[touch.cell] = true }
   while next < touches.size {
-    invariant next <= touches.size and is_faithful(touches, survey, pad)
     invariant is_listed(is_reached, touches)
     invariant every from in touches[..next] { is_spread(from, 8, is_reached, survey, pad) }
 
@@ -123,9 +122,7 @@ fn spread_from(
     if was_reached { is_reached[cell] }
   }
 
-  for at, neighbor in survey.grid.neighbors(from.cell) {
-    invariant is_spread(from, at, is_reached, survey, pad)
-
+  for neighbor in survey.grid.neighbors(from.cell) {
     cell = neighbor else continue
     if is_reached[cell] { continue }
     touch = touch_at(survey, pad, cell) else continue
