@@ -6,7 +6,7 @@ import server/scenarios { CommandResult, HostProcess, becomes_true, run_command,
 import ./main
 import ./plan_file
 
-const files = [("yard.txt", "0 0 10\n20 0 11\n0 20 10\n20 20 11\n"), ("bad.txt", "0 0 10\n20 0\n")]
+const files = [("yard.txt", "0 0 10\n4 0 11\n0 4 10\n4 4 11\n"), ("bad.txt", "0 0 10\n20 0\n")]
 
 fn on_machine(scene: fn()) {
   scenarios.run(main.main, autostart: false, files: files.map(x => (x.0, x.1.bytes)), scene)

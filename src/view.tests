@@ -1,5 +1,7 @@
 // A Session runs the view with no terminal.
+import ./pad { Pad }
 import ./palette
+import ./plan { Plan }
 import ./sites { flat_site, rough_site }
 import ./survey { Survey, sample_lot }
 
@@ -128,5 +130,20 @@ test "any keys can be pressed on a screen of any size" (
     events = session.active_events()
     session.send_event(events[choice % events.size])
     _ = render(edit session, edit app)
+  }
+}
+
+test "any plan that a file can hold can be drawn and balanced" (
+  seed: u8,
+  pad: Pad,
+  other: Pad,
+  is_near: Bool,
+) {
+  moved = if is_near { Pad { ..pad, x: 8000, y: 8000 } } else { pad }
+  var app = App.new("Rough", rough_site(seed), Plan { pads: [moved, other] })
+  var session = ui.Session.new((60, 12))
+  for keys in ["1", "2", "3", "z", "1", "\tx", "b"] {
+    session.send_keys(keys)
+    expect render(edit session, edit app).text().contains("Haul")
   }
 }

@@ -1,0 +1,82 @@
+#!/usr/bin/env python3
+"""Runs the built program on large and extreme surveys, and checks its answers against geometry."""
+import fcntl
+import json
+import math
+import os
+import pty
+import random
+import re
+import select
+import struct
+import subprocess
+import termios
+import time
+
+
+class Planner:
+    def __init__(self, survey):
+        self.terminal, child_side = pty.openpty()
+        fcntl.ioctl(self.terminal, termios.TIOCSWINSZ, struct.pack("HHHH", 60, 200, 0, 0))
+        self.process = subprocess.Popen(
+            [os.environ["PROGRAM"], survey], stdin=child_side, stdout=child_side, stderr=child_side
+        )
+        os.close(child_side)
+
+    def __enter__(self):
+        return self
+
+    def __exit__(self, *_):
+        self.process.kill()
+        self.process.wait()
+
+    def press(self, keys, pattern):
+        """Types the keys, then Ctrl-L to have everything drawn again, and waits for the pattern."""
+        start, output = time.time(), b""
+        if keys:
+            os.write(self.terminal, keys.encode() + b"\x0c")
+        while True:
+            text = re.sub(r"(\x1b\[[0-9;?]*[a-zA-Z]| )+", " ", output.decode(errors="replace"))
+            match = re.search(pattern, text)
+            if match:
+                print(f"{time.time() - start:5.2f} s: {match[0]}")
+                return match
+            assert select.select([self.terminal], [], [], 120)[0], f"never saw {pattern}"
+            output += os.read(self.terminal, 1 << 20)
+
+
+def write_site(name, side, shots, elevation, pads):
+    """Writes a square survey of scattered shots, and a plan whose lengths are given in feet."""
+    rng = random.Random(1)
+    points = {(0, 0), (side, 0), (0, side), (side, side)}
+    points |= {(round(rng.uniform(0, side), 2), round(rng.uniform(0, side), 2)) for _ in range(shots)}
+    with open(name, "w") as survey:
+        survey.writelines(f"{x},{y},{elevation(x, y):.3f}\n" for x, y in points)
+    pads = [{key: value * 1000 for key, value in pad.items()} for pad in pads]
+    with open(f"{name}.plan.json", "w") as plan:
+        json.dump({"units": "feet", "plan": {"pads": pads, "shrinkage": 0}}, plan)
+
+
+def number(match):
+    return float(match[1].replace(",", ""))
+
+
+# A pad in the middle of an even hillside balances at the height of the ground there.
+shots = int(os.environ.get("SHOTS", 200_000))
+pad = {"x": 600, "y": 600, "width": 700, "length": 500, "height": 140}
+write_site("hill.csv", 1200, shots, lambda x, y: 100 + x / 25 + y / 50, [pad])
+with Planner("hill.csv") as planner:
+    planner.press("", "Haul in")
+    assert abs(number(planner.press("b", r"pad at ([\d.]+) ft")) - 136) <= 0.001
+    planner.press("2", r"cut 18\.9")  # 19 at the corner, which is a foot from a cell's center
+    planner.press("3", "at north 600")
+    planner.press("p", "Saved in")
+
+# On the widest survey allowed, a pad on flat ground is a block, four wedges and a cone.
+side, height, reach = 400_000, 50_000, 150_000
+pad = {"x": 500_000, "y": 500_000, "width": side, "length": side, "height": height}
+write_site("plain.csv", 1_000_000, 100, lambda x, y: 0, [pad])
+with Planner("plain.csv") as planner:
+    exact = height * (side**2 + 2 * side * reach + math.pi * reach**2 / 3) / 27
+    assert abs(number(planner.press("", r"Fill ([\d,.]+) cy")) / exact - 1) < 0.001
+    planner.press("b", "pad at 0 ft")
