@@ -42,11 +42,13 @@ pub fn draw(edit sketch: Sketch, interval: Int, pen: Pen, value_at: fn(Int, Int)
     }
   }
 
-  label(edit sketch, crossings, Pen { ..pen, rank: pen.rank + 1 })
+  label(edit sketch, crossings, Pen { ..pen, rank: pen.rank + 1 }, (column, row) => {
+    value_at(column * dots_across + 1, row * dots_down + 2) is not none
+  })
 }
 
 // Labels contours where they're alone, so that it's plain which line a number belongs to.
-fn label(edit sketch: Sketch, crossings: [Crossing], pen: Pen) {
+fn label(edit sketch: Sketch, crossings: [Crossing], pen: Pen, is_on_map: fn(Int, Int) -> Bool) {
   var levels = Map<(Int, Int), List<Int>>(), labeled = List<Crossing>()
   for crossing in crossings {
     levels.get_or_insert((crossing.column, crossing.row), []).push_unique(crossing.level)
@@ -66,7 +68,8 @@ fn label(edit sketch: Sketch, crossings: [Crossing], pen: Pen) {
       not sketch.is_taken(covered, row, pen)
     }
 
-    if is_alone and has_room and not labeled.any(other => is_crowded(crossing, other)) {
+    fits = is_on_map(start, row) and is_on_map(start + text.size - 1, row)
+    if is_alone and has_room and fits and not labeled.any(other => is_crowded(crossing, other)) {
       sketch.write(start, row, text, pen)
       labeled.push(crossing)
     }

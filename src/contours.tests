@@ -14,3 +14,8 @@ test "a contour is drawn where its level is passed, and labeled" {
 test "flat ground and unsurveyed ground have no contours" {
   expect lines_of((x, _) => if x < 9 { 105_000 } else { none }).all(line => line.is_empty())
 }
+
+test "a label doesn't hang over the edge of the map" {
+  lines = lines_of((x, _) => if x < 11 { 104_000 + 100 * x } else { none })
+  expect lines[1] == "    ⢸"
+}

@@ -8,7 +8,7 @@ import ./palette
 import ./sketch { Pen, Sketch, dots_across, dots_down }
 
 const contour_pen = Pen { color: :rgb(44, 34, 20), rank: 1 }
-const pad_pen = Pen { color: :rgb(20, 20, 20), rank: 3 }
+const pad_pen = Pen { color: :rgb(60, 60, 72), rank: 3 }
 const white_highlight = Pen { color: :rgb(255, 255, 255), rank: 4 }
 const green_highlight = Pen { color: :rgb(0, 110, 30), rank: 4 }
 const alarm_pen = Pen { color: :rgb(255, 255, 255), rank: 5 }
