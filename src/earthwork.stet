@@ -68,6 +68,13 @@ pub fn Earthwork.of(survey: Survey, pads: [Pad]) -> Earthwork {
   claim result.runs_off.size == pads.size
   claim every at, pad in pads { result.runs_off[at] == Footprint.of(survey, pad).runs_off() }
 
+  // Each depth in a cell is one that a single pad asks for.
+  claim every cell, demand in result.demands {
+    (demand.fill == 0 or any pad in pads { Footprint.of(survey, pad).asks_for(cell, demand.fill) })
+      and (demand.cut == 0
+        or any pad in pads { Footprint.of(survey, pad).asks_for(cell, -demand.cut) })
+  }
+
   var earthwork = Earthwork { demands: List.filled(survey.ground.size, Demand {}) }
   for pad in pads { earthwork.add(Footprint.of(survey, pad)) }
   earthwork
