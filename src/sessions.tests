@@ -1,5 +1,4 @@
 // These tests run the real main on a simulated machine, where waiting takes no time.
-import sim
 import tasks
 import extra/tui
 import server/scenarios { CommandResult, HostProcess, becomes_true, run_command, start_command }
@@ -82,13 +81,15 @@ test "a file that isn't a plan is left alone" with scenarios {
 
 test "two copies that save at once, with a kill and disk faults, leave one whole plan"
     with scenarios {
+  set_time_limit(120s)
   on_machine(() => {
     (first, second) = (start("yard.txt", "15%"), start("yard.txt", "15%"))
     press(first, "kp", "Saved in")
+    delay = 1ms * each(0..20)
     simulate(() => {
       first.type_text("kp")
       second.type_text("kkkp")
-      _ = tasks.sleep(1ms * Sim.below(20))
+      _ = tasks.sleep(delay)
       first.signal(:kill)
       _ = tasks.sleep(1s)
     })
