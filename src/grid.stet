@@ -1,21 +1,9 @@
 // Square cells laid over the survey. Each stands for the ground at its center.
-import arrays
 import ./measure { Point, round_step, unit }
 
 // A key has to recompute every cell, so a larger site gets larger cells and not more of them.
 const max_cells = 400_000
 const finest_spacing = unit / 10
-
-const compass: [(Int, Int); 8] = [
-  (1, 0),
-  (1, 1),
-  (0, 1),
-  (-1, 1),
-  (-1, 0),
-  (-1, -1),
-  (0, -1),
-  (1, -1),
-]
 
 // Cells are numbered row by row from the southwest corner.
 pub data Grid { west: Int, south: Int, spacing: Int, columns: Size, rows: Size }
@@ -54,7 +42,16 @@ pub fn Grid.cell_holding(self, point: Point) -> Size? {
 // The eight cells around this one, with none for those outside the grid.
 pub fn Grid.neighbors(self, cell: Size) -> [Size?; 8] {
   (column, row) = (cell % @columns, cell / @columns)
-  arrays.map(compass, ((east, north)) => @cell_at(column + east, row + north))
+  [
+    @cell_at(column + 1, row),
+    @cell_at(column + 1, row + 1),
+    @cell_at(column, row + 1),
+    @cell_at(column - 1, row + 1),
+    @cell_at(column - 1, row),
+    @cell_at(column - 1, row - 1),
+    @cell_at(column, row - 1),
+    @cell_at(column + 1, row - 1),
+  ]
 }
 
 pub fn Grid.center(self, cell: Size) -> Point {
