@@ -27,6 +27,9 @@ type Failure { message: LogLine }
 // How long the program has to finish after a signal such as SIGTERM.
 const time_to_stop = 5s
 
+// No file is ever changed except by `save_plan`.
+claim never uses files except [files.read, save_plan]
+
 fn read_survey(path: Path) -> Survey {
   survey_file.parse(io.read(path).utf8_lossy()) catch e {
     fail Failure { message: "can't read the survey: {e}" }
@@ -35,6 +38,13 @@ fn read_survey(path: Path) -> Survey {
 
 // Only a missing file gives an empty plan, since a save would erase one that couldn't be read.
 fn read_plan(path: Path, units: Units) -> Plan {
+  claim if succeeds {
+    (result == Plan {} and io.read failed io.Error { reason: :missing, .. })
+      or any io.read(from, _) returned bytes {
+        from == path and plan_file.decode(bytes, units) == result
+      }
+  }
+
   {
     bytes = io.read(path) catch io.Error { reason: :missing, .. } { return Plan {} }
     plan_file.decode(bytes, units)
@@ -44,6 +54,17 @@ fn read_plan(path: Path, units: Units) -> Plan {
 }
 
 fn save_plan(path: Path, edit app: App) {
+  // The file is replaced whole or not at all, by one that this survey opens as the present plan.
+  claim never uses files except [io.save]
+  claim before io.save(to, bytes, is_durable) {
+    to == path and is_durable and plan_file.decode(bytes, old app.survey.units) == old app.plan
+  }
+
+  // Changes count as saved exactly when that has succeeded.
+  claim io.save called
+  claim app.plan == old app.plan
+  claim app.is_saved() == ((old app).is_saved() or io.save returned _)
+
   io.save(path, plan_file.encode(app.plan, app.survey.units)) catch e {
     app.notice = "The plan wasn't saved: {e}"
     return

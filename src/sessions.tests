@@ -5,7 +5,11 @@ import server/scenarios { CommandResult, HostProcess, becomes_true, run_command,
 import ./main
 import ./plan_file
 
-const files = [("yard.txt", "0 0 10\n4 0 11\n0 4 10\n4 4 11\n"), ("bad.txt", "0 0 10\n20 0\n")]
+const files = [
+  ("yard.txt", "0 0 10\n4 0 11\n0 4 10\n4 4 11\n"),
+  ("metric.txt", "units meters\n0 0 10\n4 0 11\n0 4 10\n4 4 11\n"),
+  ("bad.txt", "0 0 10\n20 0\n"),
+]
 
 fn on_machine(scene: fn()) {
   scenarios.run(main.main, autostart: false, files: files.map(x => (x.0, x.1.bytes)), scene)
@@ -69,6 +73,36 @@ test "a saved plan opens again with its survey" with scenarios {
     first.signal(:kill)
     expect scenarios.read_file(file) is not none
     expect screen(start(arguments, "1 of 2")).contains("17%")
+  })
+}
+
+// The rows between the heading and the notice, which show the totals, the map and the pad.
+fn plan_rows(program: HostProcess) -> List<Text> {
+  screen(program).lines()[1..22].map(row => Text(row))
+}
+
+test "every setting comes back after a power loss, in feet or in meters" with scenarios {
+  on_machine(() => {
+    survey = each("yard.txt", "metric.txt")
+    first = start(survey, "Press a to add")
+    press(first, "a\x1b[C\x1b[Bwll+eeNSa-K\tp", "Saved in")
+    shown = plan_rows(first)
+    scenarios.power_loss()
+
+    second = start(survey, "1 of 2")
+    expect plan_rows(second) == shown and not screen(second).contains("(not saved)")
+  })
+}
+
+test "a plan isn't opened on a survey in other units" with scenarios {
+  on_machine(() => {
+    (survey, units, other) =
+      each(("yard.txt", "feet", "metric.txt"), ("metric.txt", "meters", "yard.txt"))
+    press(start("{survey} --plan bid.json", "Press a to add"), "ap", "Saved in")
+    expect run_command("{other} --plan bid.json") == CommandResult {
+      exit_code: 1,
+      stderr: "cutfill: can't read the plan bid.json: it's in {units}, and the survey isn't\n",
+    }
   })
 }
 
