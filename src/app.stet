@@ -172,6 +172,25 @@ fn App.shrink(edit self, direction: Direction) {
 fn App.balance(edit self) {
   claim @plan == old @plan or cut_makes_fill(@totals, @plan.shrinkage)
 
+  // Nothing in the plan changes but the selected pad's height.
+  claim @selected == old @selected and @survey == old @survey
+  claim match (old self).selected_pad() {
+    some(before) => @selected_pad() is some(after)
+      and @plan == (old @plan).with_pad(@selected, Pad { ..before, height: after.height })
+    none => @plan == old @plan
+  }
+
+  // Either the pad is now at the height that's named, and the site balances, or it hasn't moved and
+  // the notice says that no height will do.
+  claim if @selected_pad() is some(after) {
+    if balance(@survey.value, old @plan, @selected) is :balanced(_) {
+      @notice == "The site balances with this pad at {@survey.units.text(after.height)}."
+        and cut_makes_fill(@totals, @plan.shrinkage)
+    } else {
+      @notice.starts_with("No workable height balances the site. ") and @plan == old @plan
+    }
+  }
+
   pad = @selected_pad() else return @ask_for_pad()
   outcome = balance(@survey.value, @plan, @selected)
   if outcome is :balanced(trial) { @set_pad(Pad { ..pad, height: trial.height }) }

@@ -1,4 +1,4 @@
-import ./sites { flat_site, rough_site }
+import ./sites { flat_site, rough_site, square_pad }
 
 fn after(actions: [Action]) -> App {
   var app = App.new("Flat", flat_site())
@@ -51,4 +51,42 @@ test "undo goes back a change at a time" {
   expect app.plan == before.plan and app.totals == before.totals and app.selected == 1
   expect after([:add_pad, :undo]).is_saved()
   expect after([:undo]).notice.contains("nothing to undo")
+}
+
+// Presses b with the last of these pads selected, on a flat site.
+fn after_balancing(take pads: List<Pad>) -> App {
+  var app = App.new("Flat", flat_site(), Plan { pads, shrinkage: 0 })
+  app.apply(:select(:down))
+  app.apply(:balance)
+  app
+}
+
+test "b moves only the selected pad, to the height that it names, and that can be undone" {
+  (mound, pit) = (square_pad(25, 50, 20, 3), square_pad(75, 50, 20, 0))
+  var app = after_balancing([mound, pit])
+  expect app.notice == "The site balances with this pad at -3 ft."
+  expect app.plan == Plan { pads: [mound, Pad { ..pit, height: -3000 }], shrinkage: 0 }
+  app.apply(:undo)
+  expect app.plan.pads == [mound, pit]
+}
+
+test "b gives the reason why no height will do, and changes nothing" {
+  (inside, overhanging) = (square_pad(30, 50, 20, 1), square_pad(95, 50, 20, 0))
+
+  // By geometry, the large pad moves 446.2 cubic yards more than the small one can.
+  (pads, reason) = each<(List<Pad>, Str)>(
+    ([inside, overhanging], "This pad runs off the survey at every height."),
+    ([overhanging, inside], "Another pad runs off the survey."),
+    (
+      [square_pad(35, 50, 40, 5), square_pad(90, 50, 10, 0)],
+      "The closest that stays on the survey is -2.25 ft, with 446.3 cy to haul in.",
+    ),
+    (
+      [square_pad(35, 50, 40, -5), square_pad(90, 50, 10, 0)],
+      "The closest that stays on the survey is 2.25 ft, with 446.3 cy to haul out.",
+    ),
+  )
+  app = after_balancing(pads)
+  expect app.notice == "No workable height balances the site. {reason}"
+  expect app.plan.pads == pads and app.is_saved()
 }
