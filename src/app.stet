@@ -58,7 +58,8 @@ pub type App {
   pub is_confirming_quit: Bool = false,
   pub notice: Text = "",  // What the last action has to say.
 }
-  // The totals on the screen are always those of the present plan.
+  // The totals, the map and the warnings are always those of the present plan.
+  claim @earthwork.value == Earthwork.of(@survey.value, @plan.pads)
   claim @totals == totals_of(@survey.value, @plan.pads)
 
 pub fn App.new(take title: Text, take survey: Survey, take plan: Plan = Plan {}) -> App {

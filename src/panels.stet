@@ -2,6 +2,8 @@
 import extra/term_ui as ui
 import extra/tui { Run, Style }
 import ./app { App, Picture }
+import ./balance { cut_makes_fill }
+import ./earthwork { totals_of }
 import ./measure { length_text }
 import ./pad { Pad }
 import ./totals { volume_text }
@@ -29,6 +31,22 @@ pub fn heading(app: App) {
 }
 
 pub fn volumes(app: App) {
+  // The line has the present plan's volumes, and each badge exactly when it's true of that plan.
+  claim ui.styled_text called
+  claim before ui.styled_text(line) {
+    (survey, plan) = (app.survey.value, app.plan)
+    totals = totals_of(survey, plan.pads)
+    haul = totals.haul(plan.shrinkage)
+    line.size >= 3
+      and line[0].text == "Cut {volume_text(totals.cut, survey)}   "
+      and line[1].text == "Fill {volume_text(totals.fill, survey)}   "
+      and line[2].text
+        == "Haul {if haul < 0 { "in" } else { "out" }} {volume_text(haul, survey)}   "
+      and line[3..].any(run => run.text == "INCOMPLETE") == not totals.is_complete
+      and line[3..].any(run => run.text == "BALANCED")
+        == (plan.pads.size > 0 and cut_makes_fill(totals, plan.shrinkage))
+  }
+
   (totals, survey) = (app.totals, app.survey.value)
   haul = totals.haul(app.plan.shrinkage)
   var runs: List<Run> = [

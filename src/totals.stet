@@ -20,7 +20,12 @@ pub data Totals {
 pub fn Totals.surplus(self, shrinkage: Shrinkage) -> Int { @cut * (100 - shrinkage) - @fill * 100 }
 
 // The soil that has to leave, or arrive if it's negative. Like cut, it's measured in the bank.
-pub fn Totals.haul(self, shrinkage: Shrinkage) -> Int { @surplus(shrinkage) / (100 - shrinkage) }
+pub fn Totals.haul(self, shrinkage: Shrinkage) -> Int {
+  // Once that much has gone or come, the rest of the cut makes the fill, to within the rounding.
+  claim ((@cut - result) * (100 - shrinkage) - @fill * 100).abs() < 100 - shrinkage
+
+  @surplus(shrinkage) / (100 - shrinkage)
+}
 
 // Whether what's left over would be at most a thousandth deep, which is the finest step of a pad's
 // height, if it were spread across the graded ground.

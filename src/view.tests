@@ -2,7 +2,7 @@
 import ./pad { Pad }
 import ./palette
 import ./plan { Plan }
-import ./sites { flat_site, rough_site }
+import ./sites { flat_site, rough_site, square_pad }
 import ./survey { Survey, sample_lot }
 
 const right = "\x1b[C"
@@ -69,6 +69,33 @@ test "slopes that clash are flagged" { expect words_after("af++++a----").contain
 test "b sets the height that balances the site" {
   screen = words_after("aw++++ab")
   expect screen.contains("BALANCED") and screen.contains("The site balances with this pad at -0.")
+}
+
+test "the badge goes by the plan's shrinkage" {
+  (there, back) = each(("kkkkk", "KKKKK"), ("KKKKK", "kkkkk"))
+  expect words_after("aw++++a{there}b").contains("BALANCED")
+  expect not words_after("aw++++a{there}b{back}").contains("BALANCED")
+  expect not words_after("aw++++ab{there}").contains("BALANCED")
+}
+
+test "there's no badge without a pad, and a pad that's off the survey isn't balanced" {
+  expect not words_after("").contains("BALANCED") and words_after("a").contains("BALANCED")
+  screen = words_after("a{right.repeat(45)}")
+  expect screen.contains("Haul out 0.0 cy INCOMPLETE") and not screen.contains("BALANCED")
+}
+
+test "the warning names the pads that run off, and goes when they're back" {
+  expect words_after("aa{right.repeat(90)}").contains("Pad 2 runs off")
+  expect words_after("a{right.repeat(45)}aa{right.repeat(90)}").contains("Pads 1, 3 run off")
+  screen = words_after("af++{right.repeat(8)}u")
+  expect not screen.contains("INCOMPLETE") and not screen.contains("off the")
+}
+
+test "incomplete totals are flagged even on a small screen" {
+  pad = Pad { ..square_pad(50, 50, 60, 0), height: 100_000_000 }
+  var app = App.new("Flat", flat_site(), Plan { pads: [pad] })
+  var session = ui.Session.new((each(20, 40, 60, 80), each(10, 24)))
+  expect render(edit session, edit app).text().contains("INCOMPLETE")
 }
 
 test "b says so if no height will do, and leaves the pad where it is" {
