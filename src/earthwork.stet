@@ -26,9 +26,23 @@ fn Demand.including(self, touch: Touch) -> Demand {
   }
 }
 
+// The fill and the cut are as deep as this touch needs, and no pad that covers the cell is lower
+// than the one that wins.
+pub spec fn Demand.allows_for(self, touch: Touch) -> Bool {
+  -@cut <= touch.change <= @fill
+    and if touch.is_on_pad { @pad is some(lowest) and lowest <= touch.change }
+}
+
 // The finished elevation less the original one. A pad keeps its surface whatever slopes reach it.
 // Elsewhere a fill slope and a cut slope offset each other, which leaves no step between them.
-pub fn Demand.change(self) -> Int { @pad else (@fill - @cut) }
+pub fn Demand.change(self) -> Int {
+  claim match @pad {
+    some(surface) => result == surface
+    none => result + @cut == @fill
+  }
+
+  @pad else (@fill - @cut)
+}
 
 // Whether some slope can't have its way here, so it needs a wall or a steeper bank.
 pub fn Demand.is_clash(self) -> Bool {
@@ -75,6 +89,23 @@ pub fn Earthwork.of(survey: Survey, pads: [Pad]) -> Earthwork {
         or any pad in pads { Footprint.of(survey, pad).asks_for(cell, -demand.cut) })
   }
 
+  claim every demand in result.demands { demand.fill >= 0 and demand.cut >= 0 }
+
+  // No pad's depths are left out.
+  claim every pad in pads {
+    every touch in Footprint.of(survey, pad).touches {
+      touch.cell < result.demands.size and result.demands[touch.cell].allows_for(touch)
+    }
+  }
+
+  // The surface that wins is that of a pad which covers the cell. By the claim above, it's the
+  // lowest.
+  claim every cell, demand in result.demands {
+    if demand.pad is some(change) {
+      any pad in pads { Footprint.of(survey, pad).has_surface(cell, change) }
+    }
+  }
+
   var earthwork = Earthwork { demands: List.filled(survey.ground.size, Demand {}) }
   for pad in pads { earthwork.add(Footprint.of(survey, pad)) }
   earthwork
@@ -99,7 +130,15 @@ pub fn Earthwork.add(edit self, footprint: Footprint) {
     (demand.fill == before.fill or footprint.asks_for(cell, demand.fill))
       and (demand.cut == before.cut or footprint.asks_for(cell, -demand.cut))
       and (demand.pad == before.pad
-        or (demand.pad is some(change) and footprint.asks_for(cell, change)))
+        or (demand.pad is some(change) and footprint.has_surface(cell, change)))
+  }
+
+  // What other pads asked for is kept.
+  claim every cell, demand in @demands {
+    before = (old @demands)[cell]
+    demand.fill >= before.fill
+      and demand.cut >= before.cut
+      and if before.pad is some(was) { demand.pad is some(now) and now <= was }
   }
 
   for touch in footprint.touches {
@@ -115,6 +154,7 @@ pub fn Earthwork.totals(self) -> Totals {
   claim result.cut == @demands.sum(demand => depth_below(demand.change()))
   claim result.fill == @demands.sum(demand => depth_below(-demand.change()))
   claim result.graded_cells == @demands.count(demand => demand.is_graded())
+  claim result.has_clash == any demand in @demands { demand.is_clash() }
   claim result.is_complete == every runs_off in @runs_off { not runs_off }
 
   var totals = Totals { is_complete: not @runs_off.has(true) }
@@ -129,3 +169,13 @@ pub fn Earthwork.totals(self) -> Totals {
 }
 
 pub fn totals_of(survey: Survey, pads: [Pad]) -> Totals { Earthwork.of(survey, pads).totals() }
+
+// Only which pads there are matters, and not their order or how often each is listed.
+pub proof fn same_pads_move_the_same_earth(survey: Survey, pads: [Pad], others: [Pad]) {
+  require every pad in pads { others.has(pad) }, every pad in others { pads.has(pad) }
+  claim if Earthwork.of(survey, pads) returns a and Earthwork.of(survey, others) returns b {
+    a.demands == b.demands
+  }
+
+  claim if totals_of(survey, pads) returns a and totals_of(survey, others) returns b { a == b }
+}

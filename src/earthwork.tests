@@ -21,6 +21,15 @@ test "pads that are apart add up" {
   expect both.fill > 0 and both.cut > 0 and both.is_complete and not both.has_clash
 }
 
+// How close a balance has to be depends on this.
+test "the graded ground is the pad and its slopes" {
+  expect flat_totals([square_pad(50, 50, 20, 0)]).graded_cells == 20 * 20
+
+  // A slope two feet wide has two cells along each side, and three at each corner.
+  expect flat_totals([square_pad(50, 50, 20, each(1, -1))]).graded_cells
+    == 20 * 20 + 4 * 2 * 20 + 4 * 3
+}
+
 test "a fill slope and a cut slope offset each other, and that's flagged" {
   pads = [square_pad(35, 50, 20, 4), square_pad(65, 50, 20, -4)]
   expect change_at(pads, 49, 50) == 1750 - 1250

@@ -41,6 +41,13 @@ pub spec fn Footprint.asks_for(self, cell: Int, change: Int) -> Bool {
   any touch in @touches { touch.cell == cell and touch.change == change }
 }
 
+// The pad itself covers the cell, and its surface is this far above the ground.
+pub spec fn Footprint.has_surface(self, cell: Int, change: Int) -> Bool {
+  any touch in @touches {
+    touch.cell == cell and touch.change == change and touch.is_on_pad
+  }
+}
+
 // Every touch is what the pad or its side slope needs at that cell.
 spec fn is_faithful(touches: [Touch], survey: Survey, pad: Pad) -> Bool {
   every touch in touches { touch_at(survey, pad, touch.cell) == touch }

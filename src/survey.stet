@@ -9,6 +9,7 @@ pub type Survey {
   pub readonly lowest: Elevation,
   pub readonly highest: Elevation,
 }
+  claim @ground.size == @grid.columns * @grid.rows
 
 // Asks `ground_at` about the center of each cell. Returns none if none of them was surveyed.
 pub fn Survey.of(units: Units, grid: Grid, ground_at: fn(Point) -> Elevation?) -> Survey? {
