@@ -2,6 +2,10 @@
 //
 // A side slope spreads out from the pad a cell at a time, and stops where it meets the ground. So
 // it doesn't start again at a ravine or a bluff that lies beyond that line.
+part proofs/footprint
+
+import ./grid { Grid, cells_are_numbered_by_row }
+import ./measure { Point }
 import ./pad { Pad }
 import ./survey { Survey }
 
@@ -20,6 +24,9 @@ pub fn Footprint.of(survey: Survey, pad: Pad) -> Footprint {
   claim is_faithful(result.touches, survey, pad)
   claim meets_ground(result.touches, survey, pad)
   claim extends(result.touches, under_pad(survey, pad).touches)
+  claim stops_at_ground(result.touches, survey, pad)
+  claim holds_base(result.touches, survey, pad)
+  claim result.overhangs == not is_base_surveyed(survey, pad)
 
   // Unless it's flagged, all earth is moved well inside the survey.
   claim if not result.runs_off() {
@@ -27,6 +34,23 @@ pub fn Footprint.of(survey: Survey, pad: Pad) -> Footprint {
       touch.change == 0 or every neighbor in survey.grid.neighbors(touch.cell) {
         neighbor is some(cell) and survey.ground[cell] is not none
       }
+    }
+  }
+
+  // Unless it's flagged, every point of the pad itself is on the survey, even if it moves no earth.
+  claim every point: Point {
+    if pad.covers(point) and not result.runs_off() {
+      survey.grid.cell_holding(point) is some(cell) and survey.ground[cell] is not none
+    }
+  } by {
+    base_holds_pad(survey, pad, point)
+  }
+
+  // No surveyed ground under the pad is left out.
+  claim every cell, ground in survey.ground {
+    center = survey.grid.center(cell)
+    if ground is some(elevation) and pad.covers(center) {
+      result.has_surface(cell, pad.change_at(center, elevation))
     }
   }
 
@@ -74,10 +98,60 @@ spec fn meets_ground(touches: [Touch], survey: Survey, pad: Pad) -> Bool {
   }
 }
 
+// A slope never starts again beyond where it met the ground: away from the pad's base, fill is only
+// placed beside earlier fill, and cut is only dug beside earlier cut.
+spec fn stops_at_ground(touches: [Touch], survey: Survey, pad: Pad) -> Bool {
+  every at, touch in touches {
+    is_base_cell(survey, pad, touch.cell)
+      or any before in 0..at { leads_to(touches[before], touch, survey) }
+  }
+}
+
+spec fn leads_to(from: Touch, next: Touch, survey: Survey) -> Bool {
+  ((from.change > 0 and next.change > 0) or (from.change < 0 and next.change < 0))
+    and any neighbor in survey.grid.neighbors(from.cell) { neighbor == next.cell }
+}
+
+// A pad's base is the cells whose centers it covers, and the next ones on each side. They may be
+// outside the grid.
+spec fn is_base(grid: Grid, pad: Pad, column: Int, row: Int) -> Bool {
+  (west, south) = grid.center_before(pad.southwest())
+  (east, north) = grid.center_before(pad.northeast())
+  west <= column <= east + 1 and south <= row <= north + 1
+}
+
+spec fn is_base_cell(survey: Survey, pad: Pad, cell: Int) -> Bool {
+  is_base(survey.grid, pad, cell % survey.grid.columns, cell / survey.grid.columns)
+}
+
+// All the surveyed ground in the pad's base is there.
+spec fn holds_base(touches: [Touch], survey: Survey, pad: Pad) -> Bool {
+  every cell, ground in survey.ground {
+    if ground is not none and is_base_cell(survey, pad, cell) {
+      any touch in touches { touch.cell == cell }
+    }
+  }
+}
+
+spec fn is_base_in_grid(grid: Grid, pad: Pad) -> Bool {
+  (west, south) = grid.center_before(pad.southwest())
+  (east, north) = grid.center_before(pad.northeast())
+  0 <= west and east + 1 < grid.columns and 0 <= south and north + 1 < grid.rows
+}
+
+spec fn is_base_surveyed(survey: Survey, pad: Pad) -> Bool {
+  is_base_in_grid(survey.grid, pad) and every cell, ground in survey.ground {
+    if is_base_cell(survey, pad, cell) { ground is not none }
+  }
+}
+
 // Returns the smallest block of cells whose centers surround the pad, which is never empty even if
 // the pad is smaller than a cell.
 fn under_pad(survey: Survey, pad: Pad) -> Footprint {
   claim is_faithful(result.touches, survey, pad)
+  claim holds_base(result.touches, survey, pad)
+  claim every touch in result.touches { is_base_cell(survey, pad, touch.cell) }
+  claim result.overhangs == not is_base_surveyed(survey, pad)
 
   grid = survey.grid
   (west, south) = grid.center_before(pad.southwest())
@@ -85,7 +159,18 @@ fn under_pad(survey: Survey, pad: Pad) -> Footprint {
   var touches = List<Touch>()
   var overhangs = grid.cell_at(west, south) is none or grid.cell_at(east + 1, north + 1) is none
   for row in max(south, 0)..min(north + 2, grid.rows) {
+    invariant every touch in touches { is_base_cell(survey, pad, touch.cell) }
+    invariant is_base_listed(row, 0, touches, overhangs, survey, pad)
+    invariant if overhangs { not is_base_surveyed(survey, pad) }
+    invariant overhangs or is_base_in_grid(grid, pad)
+
     for column in max(west, 0)..min(east + 2, grid.columns) {
+      invariant every touch in touches { is_base_cell(survey, pad, touch.cell) }
+      invariant is_base_listed(row, column, touches, overhangs, survey, pad)
+      invariant if overhangs { not is_base_surveyed(survey, pad) }
+      invariant overhangs or is_base_in_grid(grid, pad)
+
+      proof cells_are_numbered_by_row(grid, column, row)
       match touch_at(survey, pad, row * grid.columns + column) {
         some(touch) => touches.push(touch)
         none => overhangs = true
@@ -98,8 +183,8 @@ fn under_pad(survey: Survey, pad: Pad) -> Footprint {
 
 // Adds each cell that fill reaches through fill, or cut through cut. The list is also the queue.
 fn spread(edit touches: List<Touch>, survey: Survey, pad: Pad) {
-  proved require is_faithful(touches, survey, pad)
-  claim is_faithful(touches, survey, pad)
+  proved require is_faithful(touches, survey, pad) and stops_at_ground(touches, survey, pad)
+  claim is_faithful(touches, survey, pad) and stops_at_ground(touches, survey, pad)
   claim meets_ground(touches, survey, pad)
   claim extends(touches, old touches)
 
@@ -122,7 +207,9 @@ fn spread_from(
   pad: Pad,
 ) {
   proved require is_faithful(touches, survey, pad) and is_listed(is_reached, touches)
+  proved require touches.has(from) and stops_at_ground(touches, survey, pad)
   claim is_faithful(touches, survey, pad) and is_listed(is_reached, touches)
+  claim stops_at_ground(touches, survey, pad)
   claim is_spread(from, 8, is_reached, survey, pad)
   claim extends(touches, old touches)
   claim is_reached.size == (old is_reached).size and every cell, was_reached in old is_reached {

@@ -47,6 +47,12 @@ test "a pad that's off the survey is flagged even if it moves no earth" {
     .runs_off()
 }
 
+test "a pad that moves no earth is flagged over a gap in the survey" {
+  gap = site(100, (column, row) => if column == 50 and row == 50 { none } else { 0 })
+  expect Footprint.of(gap, Pad { ..square_pad(50, 50, 1, 0), x: 50_100, y: 50_900 }).runs_off()
+  expect not Footprint.of(gap, square_pad(48, 50, 1, 0)).runs_off()
+}
+
 test "a footprint is all that can be reached from the pad" (site_seed: u8, pad_seed: u16) {
   (ground, pad) = (rough_site(site_seed), rough_pad(pad_seed))
   var changes = Map<(Int, Int), Int>(), reached = Set<(Int, Int)>()

@@ -35,6 +35,13 @@ pub fn Grid.cell_at(self, column: Int, row: Int) -> Size? {
   if 0 <= column < @columns and 0 <= row < @rows { row * @columns + column } else { none }
 }
 
+pub proof fn cells_are_numbered_by_row(grid: Grid, column: Int, row: Int) {
+  require 0 <= column < grid.columns and 0 <= row < grid.rows
+  claim 0 <= row * grid.columns + column < grid.columns * grid.rows
+  claim (row * grid.columns + column) % grid.columns == column
+  claim (row * grid.columns + column) / grid.columns == row
+}
+
 pub fn Grid.cell_holding(self, point: Point) -> Size? {
   @cell_at((point.x - @west).floor_div(@spacing), (point.y - @south).floor_div(@spacing))
 }

@@ -27,16 +27,46 @@ pub fn Pad.southwest(self) -> Point { Point { x: @x - @width / 2, y: @y - @lengt
 
 pub fn Pad.northeast(self) -> Point { Point { x: @x + @width / 2, y: @y + @length / 2 } }
 
-pub fn Pad.covers(self, point: Point) -> Bool { @nearest(point) == point }
+pub fn Pad.covers(self, point: Point) -> Bool {
+  claim result == ((point.x - @x).abs() <= @width / 2 and (point.y - @y).abs() <= @length / 2)
+
+  @nearest(point) == point
+}
 
 // The fill (positive) or cut (negative) that takes the ground at this point to the pad or its side
 // slope. A side slope starts from the nearest point of the pad, so it's a cone around each corner.
 pub fn Pad.change_at(self, point: Point, ground: Elevation) -> Int {
+  // Fill reaches up to the slope that falls from the pad, and cut down to the one that climbs from
+  // it. Ground between those two is left alone.
+  claim -@rise_to(point) <= ground + result - @level_near(point) <= @rise_to(point)
+  claim if result > 0 { ground + result == @level_near(point) - @rise_to(point) }
+  claim if result < 0 { ground + result == @level_near(point) + @rise_to(point) }
+
   start = @nearest(point)
   level = @height + ((start.x - @x) * @tilt_east + (start.y - @y) * @tilt_north) / 1000
   (east, north) = (point.x - start.x, point.y - start.y)
   rise = (east * east + north * north).isqrt() * 100 / @side_slope
+  prove level == @level_near(point)
+  prove east.abs() == max((point.x - @x).abs() - @width / 2, 0)
+  prove north.abs() == max((point.y - @y).abs() - @length / 2, 0)
+  prove east * east + north * north == east.abs() * east.abs() + north.abs() * north.abs()
+  prove rise == @rise_to(point)
   ground.clamp(level - rise, level + rise) - ground
+}
+
+// The pad's elevation where it's nearest to the point.
+pub spec fn Pad.level_near(self, point: Point) -> Int {
+  east = max(-(@width / 2), min(point.x - @x, @width / 2))
+  north = max(-(@length / 2), min(point.y - @y, @length / 2))
+  @height + (east * @tilt_east + north * @tilt_north) / 1000
+}
+
+// How far a side slope has climbed or fallen by the time it's at this point.
+pub spec fn Pad.rise_to(self, point: Point) -> Int {
+  east = max((point.x - @x).abs() - @width / 2, 0)
+  north = max((point.y - @y).abs() - @length / 2, 0)
+  squared = min(east * east + north * north, Int.max_value())  // No survey is wide enough for more.
+  squared.isqrt() * 100 / @side_slope
 }
 
 // Raising a pad lifts its surface everywhere, and by no more than the pad was raised.
