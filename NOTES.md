@@ -2,7 +2,7 @@
 
 ## Open questions
 - **What is a "workable" height?** The spec doesn't say. Here it's one at which every pad and side slope stays on the survey, since otherwise the totals are incomplete and a balance would be a guess. A height that needs a retaining wall between two pads counts as workable, and the wall is flagged.
-- **How close is "really balanced"?** Heights go in thousandths of a foot or meter, so an exact zero is rare. Here the site balances if what's left over, spread across the graded ground, would be at most one thousandth deep. What's left over is always shown.
+- **How close is "really balanced"?** Heights go in thousandths of a foot or meter, so an exact zero is rare. Here the site balances if what's left over, spread across the graded ground, would be at most one thousandth deep. Spare cut is measured in the bank, as the haul is, and missing fill once it's compacted. What's left over is always shown.
 
 ## Rules that must always hold
 1. A suggested height really balances the earth, shrinkage included, by the same totals that I see on the screen.

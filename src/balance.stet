@@ -46,10 +46,12 @@ pub fn balance(survey: Survey, plan: Plan, index: Size) -> Outcome {
   judge(trials, plan.shrinkage)
 }
 
-// The cut, once it has shrunk, makes the fill to within a thousandth over the graded ground.
+// The cut, once it has shrunk, makes the fill. At most a thousandth of fill is missing over the
+// graded ground, and at most a thousandth of cut is left over.
 pub spec fn cut_makes_fill(totals: Totals, shrinkage: Shrinkage) -> Bool {
   spare = 100 * totals.cut - shrinkage * totals.cut - 100 * totals.fill
-  totals.is_complete and -100 * totals.graded_cells <= spare <= 100 * totals.graded_cells
+  totals.is_complete
+    and -100 * totals.graded_cells <= spare <= (100 - shrinkage) * totals.graded_cells
 }
 
 // Returns two neighboring heights where the answer turns from false to true, or the two at an end
@@ -77,7 +79,12 @@ fn is_too_high(survey: Survey, others: Earthwork, pad: Pad, shrinkage: Shrinkage
 
 fn judge(trials: [Trial], shrinkage: Shrinkage) -> Outcome {
   workable = trials.filter(trial => trial.totals.is_complete)
-  best =
-    workable.min_by(trial => trial.totals.surplus(shrinkage).abs()) else return :always_runs_off
+
+  // A height that grades more ground may leave more over, so the closest needn't be one that
+  // balances.
+  best = workable.min_by(trial => {
+    (not trial.totals.is_balanced(shrinkage), trial.totals.surplus(shrinkage).abs())
+  }) else return :always_runs_off
+
   if best.totals.is_balanced(shrinkage) { :balanced(best) } else { :unbalanced(best) }
 }

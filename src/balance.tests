@@ -1,6 +1,7 @@
-import ./sites { flat_site, rough_pad, rough_site, site, square_pad }
+import ./sites { flat_site, rough_pad, rough_site, site, square_pad, tiny_pad, tiny_site }
 import ./survey { sample_lot }
 import ./editing { new_pad }
+import ./measure { Point, unit }
 
 fn hillside() -> Survey { site(100, (column, _) => 100 * column + 50) }
 
@@ -61,23 +62,82 @@ test "it does as well as trying every height" (
     shrinkage,
   }
 
-  outcome = balance(ground, plan, 0)
-
   // No slope of a rough pad stays on a rough site from further up or down than this.
   reach = 9000 * 100 / plan.pads[0].side_slope + 1200
-  workable = List
-    .filled_by(
-      2 * reach,
-      step => totals_of(
-        ground,
-        plan.with_pad(0, Pad { ..plan.pads[0], height: step - reach }).pads,
-      ),
-    )
-    .filter(totals => totals.is_complete)
-  least = workable.map(totals => totals.surplus(shrinkage).abs()).min()
-  expect (outcome is :balanced(_)) == workable.any(totals => totals.is_balanced(shrinkage))
+  compare_with_every_height(ground, plan, 0, -reach, reach)
+}
+
+type PadCount = Int where 1 <= it <= 4
+
+test "it does as well as trying every height for any of several pads, however they tilt" (
+  site_seed: u16,
+  seeds: [u16; 4],
+  count: PadCount,
+  choice: u8,
+  start: Elevation,
+  shrinkage: Shrinkage,
+) {
+  set_time_limit(120s)
+  index = choice % count
+  var plan = Plan { pads: seeds[..count].map(seed => tiny_pad(seed)), shrinkage }
+  plan.pads[index].height = start
+
+  (ground, pad) = (tiny_site(site_seed), plan.pads[index])
+  (from, to) = (height_that_runs_off(ground, pad, -1), height_that_runs_off(ground, pad, 1))
+  compare_with_every_height(ground, plan, index, from, to)
+}
+
+// Goes up from 0 until fill runs off the survey, or with a sign of -1, down until cut does.
+fn height_that_runs_off(ground: Survey, pad: Pad, sign: Int) -> Int {
+  var height = 0
+  loop {
+    height += 100 * sign
+    touches = Footprint.of(ground, Pad { ..pad, height }).touches
+    if touches.any(touch => touch.runs_off() and touch.change.sign() == sign) { return height }
+  }
+}
+
+// A platform that's already there, whose banks are exactly those that `pad` would have over ground
+// at `far`. Moving the pad by one thousandth then grades all of them at once, or none.
+fn banked_site(pad: Pad, far: fn(Int) -> Elevation) -> Survey {
+  site(100, (column, row) => {
+    center = Point { x: column * unit + unit / 2, y: row * unit + unit / 2 }
+    far(column) + pad.change_at(center, far(column))
+  })
+}
+
+test "a height that balances is chosen over a closer one that doesn't" {
+  (pad, pit) = (square_pad(40, 40, 10, 10), Pad { ..square_pad(85, 85, 4, 0), height: -30 })
+  (mound, plan) = (banked_site(pad, _ => 0), Plan { pads: [pad, pit], shrinkage: 0 })
+  compare_with_every_height(mound, plan, 0, 9990, 10_010)
+  expect balance(mound, plan, 0) is :balanced(trial) and trial.height == 10_001
+}
+
+test "digging more doesn't balance a site that has too much cut" {
+  (pad, pit) = (square_pad(40, 40, 10, 0), Pad { ..square_pad(85, 85, 4, 0), height: 9990 })
+  bench = banked_site(pad, column => if column < 40 { -100 * unit } else { 10 * unit })
+  plan = Plan { pads: [pad, pit], shrinkage: 15 }
+  compare_with_every_height(bench, plan, 0, -10, 10)
+  expect balance(bench, plan, 0) is :unbalanced(closest) and closest.height == 0
+}
+
+fn compare_with_every_height(ground: Survey, plan: Plan, index: Size, from: Int, to: Int) {
+  var balanced = List<Int>(), workable = List<Int>()  // What's left over at each such height.
+  for height in from..=to {
+    totals = totals_of(ground, plan.with_pad(index, Pad { ..plan.pads[index], height }).pads)
+    left_over = totals.surplus(plan.shrinkage).abs()
+    if totals.is_complete { workable.push(left_over) }
+    if totals.is_balanced(plan.shrinkage) { balanced.push(left_over) }
+  }
+
+  var others = copy plan.pads
+  _ = others.remove(index)
+  outcome = balance(ground, plan, index)
+  expect (outcome is :balanced(_)) == not balanced.is_empty()
+  expect (outcome is :other_runs_off) == not totals_of(ground, others).is_complete
   match outcome {
-    :balanced(trial) | :unbalanced(trial) => expect least == trial.totals.surplus(shrinkage).abs()
-    :always_runs_off | :other_runs_off => expect least is none
+    :balanced(trial) => expect balanced.min() == trial.totals.surplus(plan.shrinkage).abs()
+    :unbalanced(trial) => expect workable.min() == trial.totals.surplus(plan.shrinkage).abs()
+    :always_runs_off | :other_runs_off => expect workable.is_empty()
   }
 }

@@ -55,3 +55,39 @@ pub fn rough_pad(seed: u16) -> Pad {
     side_slope: 100 + rng.below(900),
   }
 }
+
+// 5 feet square in cells of 3 inches, so that a test can try every height. It slopes, and may have
+// a hole, a bluff, or a cell that wasn't surveyed.
+pub fn tiny_site(seed: u16) -> Survey {
+  var rng = random.new(seed)
+  grid = Grid { west: -2500, south: -2500, spacing: 250, columns: 20, rows: 20 }
+  (east, north, roughness) = (rng.below(200) - 100, rng.below(200) - 100, 1 + rng.below(60))
+  (step_x, step_y) = (rng.below(3000) - 1500, rng.below(3000) - 1500)
+  step = if rng.below(2) == 0 { 0 } else { rng.below(1200) - 600 }
+  gap = rng.below(4 * grid.cell_count())
+  noise = List.filled_by(grid.cell_count(), _ => rng.below(roughness))
+  Survey.of(:feet, grid, point => {
+    cell = try grid.cell_holding(point)
+    if cell == gap { return none }
+    is_stepped = 0 <= point.x - step_x < 750 and 0 <= point.y - step_y < 750
+    (east * point.x + north * point.y) / 1000 + noise[cell] + if is_stepped { step } else { 0 }
+  }) else panic("a test site has some ground")
+}
+
+// Returns a pad for a tiny site. It may have any tilt and any side slope, but most have slopes
+// steep enough to stay on the site.
+pub fn tiny_pad(seed: u16) -> Pad {
+  var rng = random.new(seed)
+  tilt = [0, 100, 1000][rng.below(3)]
+  flattest = [25, 100, 100, 100, 300, 10_000][rng.below(6)]
+  Pad {
+    x: rng.below(2000) - 1000,
+    y: rng.below(2000) - 1000,
+    width: 1000 + rng.below(500),
+    length: 1000 + rng.below(500),
+    height: rng.below(600) - 300,
+    tilt_east: rng.below(2 * tilt + 1) - tilt,
+    tilt_north: rng.below(2 * tilt + 1) - tilt,
+    side_slope: 25 + rng.below(flattest - 24),
+  }
+}

@@ -28,9 +28,11 @@ pub fn Totals.haul(self, shrinkage: Shrinkage) -> Int {
 }
 
 // Whether what's left over would be at most a thousandth deep, which is the finest step of a pad's
-// height, if it were spread across the graded ground.
+// height, if it were spread across the graded ground. Spare cut is measured in the bank, and
+// missing fill once it's compacted. If spare cut were let shrink first, digging a thousandth from
+// more ground could turn too much cut into a balance, and the search would miss that height.
 pub fn Totals.is_balanced(self, shrinkage: Shrinkage) -> Bool {
-  @is_complete and @surplus(shrinkage).abs() <= 100 * @graded_cells
+  @is_complete and -100 * @graded_cells <= @surplus(shrinkage) <= (100 - shrinkage) * @graded_cells
 }
 
 // Writes the size of a volume in cubic yards or meters, as in "1,234.5 cy".

@@ -9,9 +9,9 @@ test "it takes more than a yard of cut to make a yard of fill" {
 }
 
 test "a balance is within a thousandth over the graded ground, and never incomplete" {
-  totals = Totals { cut: 1000, fill: 795, graded_cells: 5 }
+  totals = Totals { cut: 1000, fill: 796, graded_cells: 5 }
   expect totals.is_balanced(20) and Totals { ..totals, fill: 805 }.is_balanced(20)
-  expect not Totals { ..totals, fill: each(794, 806) }.is_balanced(20)
+  expect not Totals { ..totals, fill: each(794, 795, 806) }.is_balanced(20)
   expect not Totals { ..totals, is_complete: false }.is_balanced(20)
 }
 
