@@ -2,7 +2,9 @@
 //
 // Each cell of the survey ends up with one finished elevation, and the totals add up cells and not
 // pads. That's why overlapping ground is counted only once.
-import ./footprint { Footprint, Touch }
+part proofs/earthwork
+
+import ./footprint { Footprint, Touch, raising_lifts_the_footprint }
 import ./measure { unit }
 import ./pad { Pad }
 import ./survey { Survey }
@@ -36,10 +38,7 @@ pub spec fn Demand.allows_for(self, touch: Touch) -> Bool {
 // The finished elevation less the original one. A pad keeps its surface whatever slopes reach it.
 // Elsewhere a fill slope and a cut slope offset each other, which leaves no step between them.
 pub fn Demand.change(self) -> Int {
-  claim match @pad {
-    some(surface) => result == surface
-    none => result + @cut == @fill
-  }
+  claim result == net_depth(self)
 
   @pad else (@fill - @cut)
 }
@@ -67,6 +66,26 @@ pub proof fn repeats_and_order_are_ignored(demand: Demand, a: Touch, b: Touch) {
   claim demand.including(a).including(b) == demand.including(b).including(a)
 }
 
+// How far the finished ground is above the original.
+spec fn net_depth(demand: Demand) -> Int {
+  match demand.pad {
+    some(surface) => surface
+    none => demand.fill - demand.cut
+  }
+}
+
+spec fn cut_volume(demands: [Demand]) -> Int {
+  demands.sum(demand => depth_below(net_depth(demand)))
+}
+
+spec fn fill_volume(demands: [Demand]) -> Int {
+  demands.sum(demand => depth_below(-net_depth(demand)))
+}
+
+spec fn graded_area(demands: [Demand]) -> Int {
+  demands.count(demand => demand.pad is not none or net_depth(demand) != 0)
+}
+
 spec fn depth_below(change: Int) -> Int {
   if change < 0 { -change } else { 0 }
 }
@@ -80,6 +99,7 @@ pub type Earthwork {
 pub fn Earthwork.of(survey: Survey, pads: [Pad]) -> Earthwork {
   claim result.demands.size == survey.ground.size
   claim result.runs_off.size == pads.size
+  claim every at in 0..pads.size { Footprint.of(survey, pads[at]) returns _ }
   claim every at, pad in pads { result.runs_off[at] == Footprint.of(survey, pad).runs_off() }
 
   // Each depth in a cell is one that a single pad asks for.
@@ -124,22 +144,7 @@ pub fn Earthwork.add(edit self, footprint: Footprint) {
     if not footprint.touches.any(touch => touch.cell == cell) { @demands[cell] == demand }
   }
 
-  // Depths are never added together. Each is what it was, or what this pad alone asks for.
-  claim every cell, demand in @demands {
-    before = (old @demands)[cell]
-    (demand.fill == before.fill or footprint.asks_for(cell, demand.fill))
-      and (demand.cut == before.cut or footprint.asks_for(cell, -demand.cut))
-      and (demand.pad == before.pad
-        or (demand.pad is some(change) and footprint.has_surface(cell, change)))
-  }
-
-  // What other pads asked for is kept.
-  claim every cell, demand in @demands {
-    before = (old @demands)[cell]
-    demand.fill >= before.fill
-      and demand.cut >= before.cut
-      and if before.pad is some(was) { demand.pad is some(now) and now <= was }
-  }
+  claim is_overlay(@demands, old @demands, footprint)
 
   for touch in footprint.touches {
     @demands[touch.cell] = @demands[touch.cell].including(touch)
@@ -149,11 +154,30 @@ pub fn Earthwork.add(edit self, footprint: Footprint) {
   @runs_off.push(footprint.runs_off())
 }
 
+// `demands` are `others` with one more pad. Nothing is lost, and depths are never added together:
+// each is what it was, or what this pad alone asks for.
+pub spec fn is_overlay(demands: [Demand], others: [Demand], footprint: Footprint) -> Bool {
+  demands.size == others.size
+    and (every touch in footprint.touches {
+      touch.cell < demands.size and demands[touch.cell].allows_for(touch)
+    })
+    and every cell, demand in demands {
+      before = others[cell]
+      demand.fill >= before.fill
+        and demand.cut >= before.cut
+        and (if before.pad is some(was) { demand.pad is some(now) and now <= was })
+        and (demand.fill == before.fill or footprint.asks_for(cell, demand.fill))
+        and (demand.cut == before.cut or footprint.asks_for(cell, -demand.cut))
+        and (demand.pad == before.pad
+          or (demand.pad is some(change) and footprint.has_surface(cell, change)))
+    }
+}
+
 pub fn Earthwork.totals(self) -> Totals {
   // Each cell is counted once, as cut or as fill.
-  claim result.cut == @demands.sum(demand => depth_below(demand.change()))
-  claim result.fill == @demands.sum(demand => depth_below(-demand.change()))
-  claim result.graded_cells == @demands.count(demand => demand.is_graded())
+  claim result.cut == cut_volume(@demands)
+  claim result.fill == fill_volume(@demands)
+  claim result.graded_cells == graded_area(@demands)
   claim result.has_clash == any demand in @demands { demand.is_clash() }
   claim result.is_complete == every runs_off in @runs_off { not runs_off }
 

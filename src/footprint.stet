@@ -5,7 +5,7 @@
 part proofs/footprint
 
 import ./grid { Grid, cells_are_numbered_by_row }
-import ./measure { Point }
+import ./measure { Elevation, Point }
 import ./pad { Pad }
 import ./survey { Survey }
 
@@ -21,12 +21,8 @@ pub data Footprint {
 }
 
 pub fn Footprint.of(survey: Survey, pad: Pad) -> Footprint {
-  claim is_faithful(result.touches, survey, pad)
-  claim meets_ground(result.touches, survey, pad)
+  claim result.is_of(survey, pad)
   claim extends(result.touches, under_pad(survey, pad).touches)
-  claim stops_at_ground(result.touches, survey, pad)
-  claim holds_base(result.touches, survey, pad)
-  claim result.overhangs == not is_base_surveyed(survey, pad)
 
   // Unless it's flagged, all earth is moved well inside the survey.
   claim if not result.runs_off() {
@@ -60,6 +56,34 @@ pub fn Footprint.of(survey: Survey, pad: Pad) -> Footprint {
 }
 
 pub fn Footprint.runs_off(self) -> Bool { @overhangs or @touches.any(touch => touch.runs_off()) }
+
+// All that makes this the pad's footprint.
+pub spec fn Footprint.is_of(self, survey: Survey, pad: Pad) -> Bool {
+  is_faithful(@touches, survey, pad)
+    and holds_base(@touches, survey, pad)
+    and meets_ground(@touches, survey, pad)
+    and stops_at_ground(@touches, survey, pad)
+    and @overhangs == not is_base_surveyed(survey, pad)
+}
+
+// The higher footprint has all of this one's fill, and this one has all of its cut.
+pub spec fn Footprint.is_below(self, higher: Footprint) -> Bool {
+  @overhangs == higher.overhangs
+    and (every low in @touches {
+      if low.change > 0 or low.is_on_pad {
+        any high in higher.touches { is_lifted(low, high) }
+      }
+    })
+    and every high in higher.touches {
+      if high.change < 0 or high.is_on_pad {
+        any low in @touches { is_lifted(low, high) }
+      }
+    }
+}
+
+spec fn is_lifted(low: Touch, high: Touch) -> Bool {
+  low.change <= high.change and high == Touch { ..low, change: high.change }
+}
 
 pub spec fn Footprint.asks_for(self, cell: Int, change: Int) -> Bool {
   any touch in @touches { touch.cell == cell and touch.change == change }

@@ -35,6 +35,13 @@ pub fn Totals.is_balanced(self, shrinkage: Shrinkage) -> Bool {
   @is_complete and -100 * @graded_cells <= @surplus(shrinkage) <= (100 - shrinkage) * @graded_cells
 }
 
+// How the totals change when ground is raised: there's less cut and more fill. A cell only stops
+// being graded by losing some cut, and only starts by gaining some fill.
+pub spec fn Totals.is_below(self, higher: Totals) -> Bool {
+  (less_cut, more_fill) = (@cut - higher.cut, higher.fill - @fill)
+  less_cut >= 0 and more_fill >= 0 and -less_cut <= higher.graded_cells - @graded_cells <= more_fill
+}
+
 // Writes the size of a volume in cubic yards or meters, as in "1,234.5 cy".
 pub fn volume_text(volume: Int, survey: Survey) -> Text {
   cubed = i128(volume.abs()) * survey.grid.spacing * survey.grid.spacing

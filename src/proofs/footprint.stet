@@ -51,3 +51,94 @@ proof fn base_holds_pad(survey: Survey, pad: Pad, point: Point) {
     cells_are_numbered_by_row(grid, column, row)
   }
 }
+
+// Raising a pad only spreads its fill, and draws in its cut.
+pub proof fn raising_lifts_the_footprint(
+  survey: Survey,
+  pad: Pad,
+  height: Elevation,
+  lower: Footprint,
+  higher: Footprint,
+) {
+  require pad.height <= height
+  require lower.is_of(survey, pad), higher.is_of(survey, Pad { ..pad, height })
+  claim lower.is_below(higher)
+
+  raised = Pad { ..pad, height }
+  prove every at, low in lower.touches {
+    if low.change > 0 or low.is_on_pad {
+      any high in higher.touches { is_lifted(low, high) }
+    }
+  } by {
+    is_still_reached(survey, pad, raised, lower, higher, true, at)
+    raising_lifts_a_touch(survey, pad, height, low.cell)
+  }
+
+  prove every at, high in higher.touches {
+    if high.change < 0 or high.is_on_pad {
+      any low in lower.touches { is_lifted(low, high) }
+    }
+  } by {
+    is_still_reached(survey, raised, pad, higher, lower, false, at)
+    raising_lifts_a_touch(survey, pad, height, high.cell)
+  }
+}
+
+proof fn raising_lifts_a_touch(survey: Survey, pad: Pad, height: Elevation, cell: Size) {
+  require pad.height <= height
+  claim (touch_at(survey, pad, cell) is none)
+    == (touch_at(survey, Pad { ..pad, height }, cell) is none)
+  claim if touch_at(survey, pad, cell) is some(low)
+      and touch_at(survey, Pad { ..pad, height }, cell) is some(high) {
+    is_lifted(low, high)
+  }
+}
+
+proof fn pad_is_in_base(survey: Survey, pad: Pad, cell: Size) {
+  claim if touch_at(survey, pad, cell) is some(touch) and touch.is_on_pad {
+    is_base_cell(survey, pad, cell)
+  }
+}
+
+// The way by which fill reached a cell is still open once the pad is raised, and likewise for cut
+// once it's lowered.
+proof fn is_still_reached(
+  survey: Survey,
+  pad: Pad,
+  moved: Pad,
+  before: Footprint,
+  after: Footprint,
+  is_raised: Bool,
+  at: Int,
+) {
+  require moved == Pad { ..pad, height: moved.height }
+  require if is_raised { pad.height <= moved.height } else { moved.height <= pad.height }
+  require before.is_of(survey, pad), after.is_of(survey, moved), 0 <= at < before.touches.size
+  decreases at
+
+  touch = before.touches[at]
+  is_spreading = if is_raised { touch.change > 0 } else { touch.change < 0 }
+  claim if touch.is_on_pad or is_spreading {
+    any other in after.touches { other.cell == touch.cell }
+  }
+
+  (low, high) = if is_raised { (pad, moved) } else { (moved, pad) }
+  pad_is_in_base(survey, pad, touch.cell)
+  raising_lifts_a_touch(survey, low, high.height, touch.cell)
+  prove touch_at(survey, pad, touch.cell) == touch
+  if is_base_cell(survey, pad, touch.cell) {
+    prove is_base_cell(survey, moved, touch.cell)
+    prove touch.cell < survey.ground.size and survey.ground[touch.cell] is not none
+  } else if is_spreading {
+    if before.touches[..at].find_where(from => leads_to(from, touch, survey)) is some(earlier) {
+      from = before.touches[earlier]
+      is_still_reached(survey, pad, moved, before, after, is_raised, earlier)
+      raising_lifts_a_touch(survey, low, high.height, from.cell)
+      prove touch_at(survey, pad, from.cell) == from
+      if after.touches.first_where(other => other.cell == from.cell) is some(moved_from) {
+        prove touch_at(survey, moved, from.cell) == moved_from
+        prove goes_on(moved_from, touch.cell, survey, moved)
+      }
+    }
+  }
+}
