@@ -3,9 +3,12 @@
 // A height is workable if nothing runs off the survey. Raising a pad never lowers any ground, so
 // the surplus only falls, fill only spreads and cut only draws in. The heights that are too low
 // therefore all come before those that are too high, and bisection finds where they meet. That
-// only proposes two heights. They're judged by the same totals that the screen shows.
+// only proposes two heights. They're judged by the same totals that the screen shows, and
+// proofs/balance.stet shows that no other height could do better.
+part proofs/balance
+
 import ./earthwork { Earthwork, totals_of }
-import ./footprint { Footprint }
+import ./footprint { Footprint, raising_lifts_the_footprint }
 import ./measure { Elevation, max_elevation }
 import ./pad { Pad }
 import ./plan { Plan }
@@ -32,35 +35,108 @@ pub fn balance(survey: Survey, plan: Plan, index: Size) -> Outcome {
     )
   }
 
+  claim if result is :unbalanced(closest) {
+    closest.totals.is_complete and closest.totals == totals_at(survey, plan, index, closest.height)
+  }
+
+  claim (result is :other_runs_off)
+    == Earthwork.of(survey, plan.pads[..index] + plan.pads[index + 1..]).runs_off.has(true)
+
+  // No height does better. If one balances, a balance is found, and if one is workable, so is the
+  // closest.
+  claim every height: Elevation {
+    if totals_at(survey, plan, index, height) returns totals {
+      is_no_worse(result, totals, plan.shrinkage)
+    }
+  }
+
   others = Earthwork.of(survey, plan.pads[..index] + plan.pads[index + 1..])
-  if others.runs_off.has(true) { return :other_runs_off }
+  if others.runs_off.has(true) {
+    prove every height: Elevation {
+      if totals_at(survey, plan, index, height) returns totals { not totals.is_complete }
+    } by {
+      others_must_stay_on(survey, plan, index, others, height)
+    }
+
+    return :other_runs_off
+  }
 
   pad = plan.pads[index]
-  (low, high) = bisect(height => is_too_high(survey, others, Pad { ..pad, height }, plan.shrinkage))
+  (low, high) = bisect(survey, others, pad, plan.shrinkage)
 
   // The present height is first so that it wins a tie, as when another pad hides this one.
   trials = [pad.height, low, high].map(height => {
-    Trial { height, totals: totals_of(survey, plan.with_pad(index, Pad { ..pad, height }).pads) }
+    Trial { height, totals: totals_at(survey, plan, index, height) }
   })
 
+  prove every height: Elevation {
+    if totals_at(survey, plan, index, height) returns totals {
+      if height <= low {
+        is_as_good(trials[1].totals, totals, plan.shrinkage)
+      } else {
+        is_as_good(trials[2].totals, totals, plan.shrinkage)
+      }
+    }
+  } by {
+    nearer_is_better(survey, plan, index, others, low, height, false)
+    nearer_is_better(survey, plan, index, others, high, height, true)
+  }
+
   judge(trials, plan.shrinkage)
+}
+
+fn totals_at(survey: Survey, plan: Plan, index: Size, height: Elevation) -> Totals {
+  totals_of(survey, plan.with_pad(index, Pad { ..plan.pads[index], height }).pads)
+}
+
+// Whether the outcome is true to a height that would give these totals.
+spec fn is_no_worse(outcome: Outcome, totals: Totals, shrinkage: Shrinkage) -> Bool {
+  match outcome {
+    :balanced(_) => true
+    :unbalanced(closest) => not cut_makes_fill(totals, shrinkage)
+      and if totals.is_complete {
+        spare(closest.totals, shrinkage).abs() <= spare(totals, shrinkage).abs()
+      }
+    :always_runs_off | :other_runs_off => not totals.is_complete
+  }
+}
+
+// A hundred times the soil that's left once the cut has shrunk and made the fill.
+spec fn spare(totals: Totals, shrinkage: Shrinkage) -> Int {
+  100 * totals.cut - shrinkage * totals.cut - 100 * totals.fill
 }
 
 // The cut, once it has shrunk, makes the fill. At most a thousandth of fill is missing over the
 // graded ground, and at most a thousandth of cut is left over.
 pub spec fn cut_makes_fill(totals: Totals, shrinkage: Shrinkage) -> Bool {
-  spare = 100 * totals.cut - shrinkage * totals.cut - 100 * totals.fill
   totals.is_complete
-    and -100 * totals.graded_cells <= spare <= (100 - shrinkage) * totals.graded_cells
+    and -100 * totals.graded_cells
+      <= spare(totals, shrinkage)
+      <= (100 - shrinkage) * totals.graded_cells
 }
 
-// Returns two neighboring heights where the answer turns from false to true, or the two at an end
-// of the range if it never does.
-fn bisect(is_high: fn(Elevation) -> Bool) -> (Elevation, Elevation) {
+// Returns two neighboring heights where the pad becomes too high, or the two at an end of the range
+// if it never does.
+fn bisect(
+  survey: Survey,
+  others: Earthwork,
+  pad: Pad,
+  shrinkage: Shrinkage,
+) -> (Elevation, Elevation) {
+  claim result.1 == result.0 + 1
+  claim result.0 == -max_elevation
+    or was_judged(survey, others, Pad { ..pad, height: result.0 }, shrinkage, false)
+  claim result.1 == max_elevation
+    or was_judged(survey, others, Pad { ..pad, height: result.1 }, shrinkage, true)
+
   var low: Elevation = -max_elevation, high: Elevation = max_elevation
   while high - low > 1 {
     middle = low + (high - low) / 2
-    if is_high(middle) { high = middle } else { low = middle }
+    if is_too_high(survey, others, Pad { ..pad, height: middle }, shrinkage) {
+      high = middle
+    } else {
+      low = middle
+    }
   }
 
   (low, high)
@@ -72,12 +148,23 @@ fn is_too_high(survey: Survey, others: Earthwork, pad: Pad, shrinkage: Shrinkage
     return touch.change > 0
   }
 
-  var earthwork = copy others
-  earthwork.add(footprint)
-  earthwork.totals().surplus(shrinkage) < 0
+  overlaid(others, footprint).totals().surplus(shrinkage) < 0
+}
+
+fn overlaid(others: Earthwork, footprint: Footprint) -> Earthwork {
+  claim earthwork.is_overlay(result.demands, others.demands, footprint)
+
+  var all = copy others
+  all.add(footprint)
+  all
 }
 
 fn judge(trials: [Trial], shrinkage: Shrinkage) -> Outcome {
+  claim result is not :other_runs_off
+  claim if result is :balanced(best) { trials.has(best) and cut_makes_fill(best.totals, shrinkage) }
+  claim if result is :unbalanced(best) { trials.has(best) and best.totals.is_complete }
+  claim every trial in trials { is_no_worse(result, trial.totals, shrinkage) }
+
   workable = trials.filter(trial => trial.totals.is_complete)
 
   // A height that grades more ground may leave more over, so the closest needn't be one that
