@@ -93,6 +93,13 @@ fn run_on_screen(edit app: App, plan_path: Path) -> ui.Ending {
 fn file_name(file: cli.File) -> Text { file.text().cut_last('/').1 else file.text() }
 
 fn run(options: Options) -> ui.Ending {
+  // The session starts with the plan that was read from `plan_path`, in its survey's units.
+  claim before run_on_screen(app, path) {
+    any read_plan(from, units) returned plan {
+      from == path and units == app.survey.units and plan == app.plan and app.is_saved()
+    }
+  }
+
   name = options.survey.map(file => file_name(file))
   survey = if options.survey is some(file) { read_survey(file.path()) } else { sample_lot() }
   plan_path: Path = if options.plan is some(file) {

@@ -7,6 +7,7 @@ import ./plan_file
 
 const files = [
   ("yard.txt", "0 0 10\n4 0 11\n0 4 10\n4 4 11\n"),
+  ("surveys/lot.txt", "0 0 10\n4 0 11\n0 4 10\n4 4 11\n"),
   ("metric.txt", "units meters\n0 0 10\n4 0 11\n0 4 10\n4 4 11\n"),
   ("bad.txt", "0 0 10\n20 0\n"),
 ]
@@ -65,8 +66,11 @@ test "it says why it can't start" with scenarios {
 
 test "a saved plan opens again with its survey" with scenarios {
   on_machine(() => {
-    (arguments, file) =
-      each(("yard.txt", "yard.txt.plan.json"), ("yard.txt --plan bid.json", "bid.json"))
+    (arguments, file) = each(
+      ("yard.txt", "yard.txt.plan.json"),
+      ("yard.txt --plan bid.json", "bid.json"),
+      ("surveys/lot.txt", "lot.txt.plan.json"),
+    )
     first = start(arguments, "Press a to add")
     press(first, "aakk", "(not saved)")
     press(first, "p", "Saved in")
