@@ -24,10 +24,14 @@ pub proof fn raising_a_pad_lowers_no_ground(
     each_footprint_is_found(survey, raised, index)
     any_pad_can_come_last(survey, pads, index, others)
     any_pad_can_come_last(survey, raised, index, others)
-    (low_pad, high_pad) = (Footprint.of(survey, pads[index]), Footprint.of(survey, raised[index]))
+    moved = Pad { ..pads[index], height: raised[index].height }
+    prove raised[index] == moved
+    prove Footprint.of(survey, moved) returns _
+    (low_pad, high_pad) = (Footprint.of(survey, pads[index]), Footprint.of(survey, moved))
+    prove high_pad.is_of(survey, moved)
     prove is_overlay(lower.demands, rest.demands, low_pad)
     prove is_overlay(higher.demands, rest.demands, high_pad)
-    raising_lifts_the_footprint(survey, pads[index], raised[index].height, low_pad, high_pad)
+    raising_lifts_the_footprint(survey, pads[index], moved.height, low_pad, high_pad)
     prove low_pad.is_below(high_pad)
     a_higher_overlay_is_no_lower(rest.demands, low_pad, high_pad, lower.demands, higher.demands)
     prove is_no_higher(lower.demands, higher.demands)
