@@ -183,15 +183,11 @@ fn under_pad(survey: Survey, pad: Pad) -> Footprint {
   var touches = List<Touch>()
   var overhangs = grid.cell_at(west, south) is none or grid.cell_at(east + 1, north + 1) is none
   for row in max(south, 0)..min(north + 2, grid.rows) {
-    invariant every touch in touches { is_base_cell(survey, pad, touch.cell) }
-    invariant is_base_listed(row, 0, touches, overhangs, survey, pad)
     invariant if overhangs { not is_base_surveyed(survey, pad) }
-    invariant overhangs or is_base_in_grid(grid, pad)
 
     for column in max(west, 0)..min(east + 2, grid.columns) {
       invariant every touch in touches { is_base_cell(survey, pad, touch.cell) }
       invariant is_base_listed(row, column, touches, overhangs, survey, pad)
-      invariant if overhangs { not is_base_surveyed(survey, pad) }
       invariant overhangs or is_base_in_grid(grid, pad)
 
       proof cells_are_numbered_by_row(grid, column, row)

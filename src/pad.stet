@@ -47,10 +47,7 @@ pub fn Pad.change_at(self, point: Point, ground: Elevation) -> Int {
   (east, north) = (point.x - start.x, point.y - start.y)
   rise = (east * east + north * north).isqrt() * 100 / @side_slope
   prove level == @level_near(point)
-  prove east.abs() == max((point.x - @x).abs() - @width / 2, 0)
-  prove north.abs() == max((point.y - @y).abs() - @length / 2, 0)
   prove east * east + north * north == east.abs() * east.abs() + north.abs() * north.abs()
-  prove rise == @rise_to(point)
   ground.clamp(level - rise, level + rise) - ground
 }
 

@@ -49,6 +49,7 @@ proof fn sums_are_ordered(
   require is_sum(low, lower, others, low_pad), is_sum(high, higher, others, high_pad)
   claim low.is_below(high)
 
+  // No cell is lower, so there's less cut and more fill.
   earthwork.a_higher_overlay_is_no_lower(
     others.demands, low_pad, high_pad, lower.demands, higher.demands,
   )
@@ -86,7 +87,6 @@ proof fn totals_come_from_an_overlay(
       and totals.is_complete == not (others.runs_off.has(true) or footprint.runs_off())
   }
 
-  earthwork.each_footprint_is_found(survey, pads, index)
   earthwork.any_pad_can_come_last(survey, pads, index, plan.pads[..index] + plan.pads[index + 1..])
 }
 
@@ -134,8 +134,6 @@ proof fn nearer_is_better(
     (near_print, far_print) = (Footprint.of(survey, near_pad), Footprint.of(survey, far_pad))
     near_all = Earthwork.of(survey, plan.with_pad(index, near_pad).pads)
     far_all = Earthwork.of(survey, plan.with_pad(index, far_pad).pads)
-    prove is_sum(near_totals, near_all, others, near_print)
-    prove is_sum(far_totals, far_all, others, far_print)
     prove not far_print.runs_off()
     if is_high {
       raising_lifts_the_footprint(survey, near_pad, far, near_print, far_print)
@@ -149,14 +147,9 @@ proof fn nearer_is_better(
 
     // Whatever ran off here would run off further on too.
     prove not near_print.runs_off()
-    prove near_totals.is_complete
 
     // So the search judged this height by the same volumes.
     probe = overlaid(others, near_print)
-    prove overlaid(others, near_print) returns _
-    prove probe.totals() returns _
-    prove is_high == (spare(probe.totals(), plan.shrinkage) < 0)
-    raising_lifts_the_footprint(survey, near_pad, near, near_print, near_print)
     sums_are_ordered(others, near_print, near_print, near_all, probe, near_totals, probe.totals())
     sums_are_ordered(others, near_print, near_print, probe, near_all, probe.totals(), near_totals)
     prove is_high == (spare(near_totals, plan.shrinkage) < 0)

@@ -25,16 +25,9 @@ pub proof fn raising_a_pad_lowers_no_ground(
     any_pad_can_come_last(survey, pads, index, others)
     any_pad_can_come_last(survey, raised, index, others)
     moved = Pad { ..pads[index], height: raised[index].height }
-    prove raised[index] == moved
-    prove Footprint.of(survey, moved) returns _
     (low_pad, high_pad) = (Footprint.of(survey, pads[index]), Footprint.of(survey, moved))
-    prove high_pad.is_of(survey, moved)
-    prove is_overlay(lower.demands, rest.demands, low_pad)
-    prove is_overlay(higher.demands, rest.demands, high_pad)
     raising_lifts_the_footprint(survey, pads[index], moved.height, low_pad, high_pad)
-    prove low_pad.is_below(high_pad)
     a_higher_overlay_is_no_lower(rest.demands, low_pad, high_pad, lower.demands, higher.demands)
-    prove is_no_higher(lower.demands, higher.demands)
   }
 }
 
@@ -96,8 +89,5 @@ pub proof fn each_footprint_is_found(survey: Survey, pads: [Pad], index: Size) {
   require index < pads.size
   claim if Earthwork.of(survey, pads) returns _ { Footprint.of(survey, pads[index]) returns _ }
 
-  if Earthwork.of(survey, pads) returns all {
-    prove all.runs_off.size == pads.size
-    prove every at in 0..pads.size { Footprint.of(survey, pads[at]) returns _ }
-  }
+  if Earthwork.of(survey, pads) returns all { prove all.runs_off.size == pads.size }
 }

@@ -46,10 +46,6 @@ proof fn base_holds_pad(survey: Survey, pad: Pad, point: Point) {
     quotients_are_ordered(point.y - grid.south, high.y - grid.south - half, grid.spacing)
     prove is_base(grid, pad, column, row)
   }
-
-  if 0 <= column < grid.columns and 0 <= row < grid.rows {
-    cells_are_numbered_by_row(grid, column, row)
-  }
 }
 
 // Raising a pad only spreads its fill, and draws in its cut.
