@@ -36,16 +36,20 @@ Each line is an easting, a northing and an elevation, with commas or spaces betw
 - Where a slope runs off the survey, the map has red `!` marks, and the totals say INCOMPLETE.
 
 ## What's proved, and what's tested
-The proofs are about calls that return. That nothing overflows or is out of range is checked as it runs.
+The proofs are about calls that return, and about the survey as a grid of cells. That nothing overflows or is out of range is checked as it runs.
 
 Proved:
-- If `b` moves a pad, the plan's totals are complete, and its cut after shrinkage equals its fill to within 0.001 ft or m over the graded ground. The search's answer is checked for this on every call.
-- The totals that the program holds are always those of the present plan, and count each cell once, as cut or as fill.
-- Overlapping pads' depths in a cell are never added together, and neither their order nor a repeat changes what the cell gets.
-- A side slope never stops before it meets the ground or the survey's edge. A pad that moves earth at that edge is flagged, and any flagged pad makes the totals incomplete.
-- A plan's saved text reads back as the same plan.
+- **A balance is real.** If `b` says that the site balances, the pad is at the height that it names, the totals are complete, and the cut after shrinkage equals the fill to within 0.001 ft or m over the graded ground. The search's answer is checked for this on every call.
+- **A balance is found.** If any height balances the site, `b` finds one. Otherwise it says that none does, and leaves the plan alone. If some height is workable, the search gives the one that leaves least to haul. Nothing in the plan ever changes but the selected pad's height.
+- **The totals are the plan's.** The cut, fill and haul that are sent to the screen are those of the present plan, with each cell counted once. They say BALANCED exactly when there's a pad and the site balances at the plan's shrinkage, and INCOMPLETE exactly when a pad is flagged.
+- **Overlaps count once.** A cell under a pad gets the surface of the lowest pad over it. Any other gets the deepest fill less the deepest cut that a single pad asks for. Neither the pads' order nor a repeat changes any cell or total.
+- **Slopes end at the ground.** A side slope runs from the pad's nearest point at its steepness. It never stops before it meets the ground or the survey's edge, and doesn't start again beyond.
+- **Running off is flagged.** A pad is flagged if any of it is off the survey, or if it moves earth at the survey's edge.
+- **A save is the plan.** What's saved reads back, in the survey's units, as the present plan, and a session starts with what its file holds, or with an empty plan if there's no file. A failed save never marks changes as saved. No file is changed except by one call that replaces it whole.
 
 Only tested:
-- That `b` finds a balance whenever there's a workable one, against trying every height.
-- The shapes and volumes of pads and slopes, against geometry; that a slope stops once it has met the ground; and that a pad which is itself off the survey is flagged.
-- Reading and interpolating surveys, converting volumes to yards or meters, all that's drawn, and that a failed or interrupted save leaves a whole plan.
+- That each key runs its action, the wording of the reasons why `b` refuses, and that a save goes to the file that was opened.
+- Where cells lie and which are neighbors, which the proofs take as given, and that a pad which stays inside the survey isn't flagged. The volumes of pads and slopes are compared with geometry.
+- Reading and interpolating surveys, and converting volumes to yards or meters.
+- All that's drawn, including the warning that names the pads which run off, and where slopes clash.
+- That a save leaves a whole plan after a full disk, a kill, or another copy's save, and that a finished one survives a power loss. The proof relies on Stet's `io.save` for these.
