@@ -8,6 +8,7 @@ import ./plan_file
 const files = [
   ("yard.txt", "0 0 10\n4 0 11\n0 4 10\n4 4 11\n"),
   ("surveys/lot.txt", "0 0 10\n4 0 11\n0 4 10\n4 4 11\n"),
+  ("other/lot.txt", "0 0 20\n5 0 21\n0 5 20\n5 5 21\n"),
   ("metric.txt", "units meters\n0 0 10\n4 0 11\n0 4 10\n4 4 11\n"),
   ("bad.txt", "0 0 10\n20 0\n"),
 ]
@@ -107,6 +108,16 @@ test "a plan isn't opened on a survey in other units" with scenarios {
       exit_code: 1,
       stderr: "cutfill: can't read the plan bid.json: it's in {units}, and the survey isn't\n",
     }
+  })
+}
+
+test "a survey doesn't take over the plan of another that has the same file name" with scenarios {
+  on_machine(() => {
+    press(start("surveys/lot.txt", "Press a to add"), "aap", "Saved in")
+    other = start_command("other/lot.txt", has_terminal: true)
+    other.type_text("xxpq")
+    _ = other.wait_for_exit(5s)
+    _ = start("surveys/lot.txt", "1 of 2")
   })
 }
 
