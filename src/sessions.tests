@@ -7,6 +7,8 @@ import ./plan_file
 
 const files = [
   ("yard.txt", "0 0 10\n4 0 11\n0 4 10\n4 4 11\n"),
+  ("lot.txt", "0 0 5\n3 0 6\n0 3 5\n3 3 6\n"),
+  ("sample", "0 0 5\n3 0 6\n0 3 5\n3 3 6\n"),
   ("surveys/lot.txt", "0 0 10\n4 0 11\n0 4 10\n4 4 11\n"),
   ("other/lot.txt", "0 0 20\n5 0 21\n0 5 20\n5 5 21\n"),
   ("metric.txt", "units meters\n0 0 10\n4 0 11\n0 4 10\n4 4 11\n"),
@@ -118,6 +120,42 @@ test "a survey doesn't take over the plan of another that has the same file name
     other.type_text("xxpq")
     _ = other.wait_for_exit(5s)
     _ = start("surveys/lot.txt", "1 of 2")
+  })
+}
+
+// One way to open a survey. `survey` is the same for all the ways to open one file.
+data Opening { arguments: Text, survey: Int, file_name: Text }
+
+const openings: List<Opening> = [
+  Opening { arguments: "lot.txt", survey: 1, file_name: "lot.txt" },
+  Opening { arguments: "./other/../lot.txt", survey: 1, file_name: "lot.txt" },
+  Opening { arguments: "surveys/lot.txt", survey: 2, file_name: "lot.txt" },
+  Opening { arguments: "other/lot.txt", survey: 3, file_name: "lot.txt" },
+  Opening { arguments: "sample", survey: 4, file_name: "sample" },
+  Opening { arguments: "", survey: 5, file_name: "sample" },
+]
+
+test "of any two surveys, each gets back what it saved, and never the other's plan" with scenarios {
+  set_time_limit(120s)
+  on_machine(() => {
+    (one, two, is_open_meanwhile) = (each(openings), each(openings), each(false, true))
+    is_same = one.survey == two.survey
+    has_rival = not is_same and one.file_name == two.file_name
+
+    first = start(one.arguments, "15%")
+    early = if is_open_meanwhile { start(two.arguments, "15%") } else { none }
+    press(first, "kp", "Saved in")
+    second = early else start_command(two.arguments, has_terminal: true)
+    found = if is_same and not is_open_meanwhile { 16 } else { 15 }
+    expect becomes_true(5s, () => second.exit_code() == 1 or screen(second).contains("{found}%"))
+    second.type_text("KKp")
+    _ = tasks.sleep(1s)
+
+    // Only a survey whose name is taken may be turned away.
+    is_saved = screen(second).contains("Saved in")
+    expect is_saved or has_rival
+    if is_saved { _ = start(two.arguments, "{found - 2}%") }
+    if not is_same { _ = start(one.arguments, "16%") }
   })
 }
 
