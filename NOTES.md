@@ -10,7 +10,7 @@
 3. Ground where pads or slopes overlap is counted only once, whatever order I added them in.
 4. A side slope runs at its steepness until it meets the ground, and stops there.
 5. If a pad or a slope runs off the survey, I'm told that the totals are incomplete.
-6. A saved plan comes back as I left it, and a failed save never damages the one I had.
+6. A saved plan comes back as I left it, and neither a failed save nor work on another survey damages the one I had.
 
 ## Other rules
 - A survey is refused if it gives one point two elevations, has a line with the wrong number of columns, or encloses no ground. Its numbers are rounded to thousandths.
@@ -20,4 +20,5 @@
 - A slope counts as running off once it reaches the outermost surveyed cell.
 - Fill that spills into a hole, or cut that breaks into a bluff, can make the totals jump past a balance. Then `b` says that no height balances, and names the closest.
 - A plan file that can't be read, or is in other units than the survey, stops the program from starting. Its lengths are in thousandths.
+- A plan knows its survey by the path from the working folder, with links followed. So a corrected survey keeps its plan, and one that has moved needs `--plan` for one save. A plan file that names no survey opens with any of that name.
 - `q` asks before it discards changes. Ctrl-C and signals don't. If two copies save one plan, the later save wins.

@@ -24,7 +24,7 @@ Press `a` to add a pad and `b` to balance it. It's best in a color terminal of 8
 | `r` `[` `]` | turn or move the section |
 | `u` `p` `q` | undo, save the plan, quit |
 
-A plan is saved in the working folder under its survey's name, as in ridge.csv.plan.json or sample.plan.json, unless `--plan` names a file. It's opened from there the next time.
+A plan is saved in the working folder under its survey's name, as in ridge.csv.plan.json or sample.plan.json, unless `--plan` names a file. It's opened from there the next time. If that name already holds the plan of a survey in another folder, the program says so and leaves the file alone. `--plan` opens any plan on any survey in the same units.
 
 ## Survey files
 Each line is an easting, a northing and an elevation, with commas or spaces between them. The points may be scattered and in any order. For other columns or another order, begin with a header that names `easting`, `northing` and `elevation` (or `x`, `y` and `z`), as examples/ridge.csv does. Lengths are in feet and volumes in cubic yards, unless a line says `units meters`. A line that starts with `#` is a comment.
@@ -48,7 +48,7 @@ Proved:
 - **A save is the plan.** What's saved reads back, in the survey's units, as the present plan, and a session starts with what its file holds, or with an empty plan if there's no file. A failed save never marks changes as saved. No file is changed except by one call that replaces it whole.
 
 Only tested:
-- That each key runs its action, the wording of the reasons why `b` refuses, and that a save goes to the file that was opened.
+- That each key runs its action, the wording of the reasons why `b` refuses, that a save goes to the file that was opened, and that surveys with the same name keep their plans apart.
 - Where cells lie and which are neighbors, which the proofs take as given, and that a pad which stays inside the survey isn't flagged. The volumes of pads and slopes are compared with geometry.
 - Reading and interpolating surveys, and converting volumes to yards or meters.
 - All that's drawn, including the warning that names the pads which run off, and where slopes clash.

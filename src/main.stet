@@ -24,6 +24,15 @@ Options is cli.Cli { survey as "SURVEY", plan as "--plan FILE" }
 
 type Failure { message: LogLine }
 
+// Where a session's plan is kept.
+data PlanPlace {
+  path: Path,
+  survey_id: Text,  // Tells this survey from others that have the same file name.
+  is_chosen: Bool,  // The user named the file, and so may use it with any survey.
+}
+
+const sample_id = "the sample lot"
+
 // How long the program has to finish after a signal such as SIGTERM.
 const time_to_stop = 5s
 
@@ -33,6 +42,21 @@ claim never uses files except [files.read, save_plan]
 fn read_survey(path: Path) -> Survey {
   survey_file.parse(io.read(path).utf8_lossy()) catch e {
     fail Failure { message: "can't read the survey: {e}" }
+  }
+}
+
+// Surveys that share a file name share a default path, and it stays with the first to save there.
+fn check_not_taken(place: PlanPlace) {
+  if place.is_chosen { return }
+  bytes = io.read(place.path) catch e {
+    if e.reason is :missing { return }
+    fail Failure { message: "can't read the plan {place.path.display()}: {e}" }
+  }
+
+  if plan_file.survey_of(bytes) is some(owner) and owner != place.survey_id {
+    fail Failure {
+      message: "{place.path.display()} is the plan for {owner}. Use --plan to name another file, or to open that one anyway.",
+    }
   }
 }
 
@@ -53,33 +77,44 @@ fn read_plan(path: Path, units: Units) -> Plan {
   }
 }
 
-fn save_plan(path: Path, edit app: App) {
+fn save_plan(place: PlanPlace, edit app: App) {
   // The file is replaced whole or not at all, by one that this survey opens as the present plan.
-  claim never uses files except [io.save]
+  claim never uses files except [files.read, io.save]
   claim before io.save(to, bytes, is_durable) {
-    to == path and is_durable and plan_file.decode(bytes, old app.survey.units) == old app.plan
+    to == place.path
+      and is_durable
+      and plan_file.decode(bytes, old app.survey.units) == old app.plan
+      and plan_file.survey_of(bytes) == place.survey_id
   }
 
+  // The save is tried exactly when the path isn't another survey's.
+  claim before io.save(_, _, _) { check_not_taken(place) returned _ }
+  claim io.save called or check_not_taken(place) failed _
+
   // Changes count as saved exactly when that has succeeded.
-  claim io.save called
   claim app.plan == old app.plan
   claim app.is_saved() == ((old app).is_saved() or io.save returned _)
 
-  io.save(path, plan_file.encode(app.plan, app.survey.units)) catch e {
+  check_not_taken(place) catch failure {
+    app.notice = "The plan wasn't saved: {failure.message}"
+    return
+  }
+
+  io.save(place.path, plan_file.encode(app.plan, app.survey.units, place.survey_id)) catch e {
     app.notice = "The plan wasn't saved: {e}"
     return
   }
 
   app.mark_saved()
-  app.notice = "Saved in {path.display()}."
+  app.notice = "Saved in {place.path.display()}."
 }
 
 // Takes over the terminal, runs the view until it ends, and then puts the terminal back.
-fn run_on_screen(edit app: App, plan_path: Path) -> ui.Ending {
+fn run_on_screen(edit app: App, place: PlanPlace) -> ui.Ending {
   options = ui.Options { uses_mouse: false }
   (ending, received) = terminal.full_screen(time_to_stop, screen => with ScreenIo = screen.io() {
     ui.run(edit app, options, (edit draft, edit provider) => with ui.View = edit provider {
-      view.show(edit draft, (edit current) => save_plan(plan_path, edit current))
+      view.show(edit draft, (edit current) => save_plan(place, edit current))
     })
   }) catch e {
     fail Failure { message: "can't use the terminal: {e}" }
@@ -92,25 +127,52 @@ fn run_on_screen(edit app: App, plan_path: Path) -> ui.Ending {
 
 fn file_name(file: cli.File) -> Text { file.text().cut_last('/').1 else file.text() }
 
+// The way from the working folder to the survey, which is the same however its path was typed, and
+// after the two have moved together.
+fn survey_id(path: Path) -> Text {
+  {
+    if io.stat(path)?.kind != :file { return path.display() }  // A pipe has no lasting path.
+    relative_path(io.real_path("."), io.real_path(path))
+  } catch e {
+    fail Failure { message: "can't read the survey: {e}" }
+  }
+}
+
+// Both paths are absolute.
+fn relative_path(folder: Str, file: Str) -> Text {
+  from = folder.split('/').filter(name => not name.is_empty())
+  to = file.split('/').filter(name => not name.is_empty())
+  var common = 0
+  while common < from.size and to.get(common) == from[common] { common += 1 }
+  "../".repeat(from.size - common) + to[common..].join("/")
+}
+
 fn run(options: Options) -> ui.Ending {
-  // The session starts with the plan that was read from `plan_path`, in its survey's units.
-  claim before run_on_screen(app, path) {
+  // The session starts with the plan that was read from its place, in its survey's units.
+  claim before run_on_screen(app, used) {
     any read_plan(from, units) returned plan {
-      from == path and units == app.survey.units and plan == app.plan and app.is_saved()
+      from == used.path and units == app.survey.units and plan == app.plan and app.is_saved()
     }
   }
 
   name = options.survey.map(file => file_name(file))
   survey = if options.survey is some(file) { read_survey(file.path()) } else { sample_lot() }
-  plan_path: Path = if options.plan is some(file) {
+  path: Path = if options.plan is some(file) {
     file.path()
   } else {
     "./{name else "sample"}.plan.json"
   }
 
-  plan = read_plan(plan_path, survey.units)
+  place = PlanPlace {
+    path,
+    survey_id: if options.survey is some(file) { survey_id(file.path()) } else { sample_id },
+    is_chosen: options.plan is not none,
+  }
+
+  check_not_taken(place)
+  plan = read_plan(place.path, survey.units)
   var app = App.new(name else "Sample lot", survey, plan)
-  run_on_screen(edit app, plan_path)
+  run_on_screen(edit app, place)
 }
 
 fn main() -> u8 {

@@ -47,11 +47,18 @@ test "it says so if there's no terminal" {
 
 test "a save that fails keeps the old plan, and the program stays open" {
   run_as_written()
-  old_plan = plan_file.encode(Plan { shrinkage: 7 }, :feet)
+  old_plan = plan_file.encode(Plan { shrinkage: 7 }, :feet, sample_id)
   Fs.files["sample.plan.json"] = copy old_plan.bytes
   Fs.free_bytes = 0
   Stdin.after(1s, "kqy")
   Stdin.after(2s, "\x03")
   expect main() == 130 and last_screen().contains("The plan wasn't saved")
   expect Fs.files["sample.plan.json"] == old_plan
+}
+
+test relative_path {
+  "/jobs", "/jobs/topo.csv"       => "topo.csv"
+  "/", "/jobs/topo.csv"           => "jobs/topo.csv"
+  "/jobs/a", "/jobs/ab/topo.csv"  => "../ab/topo.csv"
+  "/jobs/a/b", "/mail/a/topo.csv" => "../../../mail/a/topo.csv"
 }

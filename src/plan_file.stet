@@ -3,8 +3,9 @@ import json { Json }
 import ./measure { Units }
 import ./plan { Plan }
 
-// A plan's lengths mean nothing without the units of its survey.
-data PlanFile { units: Units, plan: Plan }
+// A plan's lengths mean nothing without the units of its survey. `survey` says which one that is,
+// and files from the first version leave it out.
+data PlanFile { units: Units, plan: Plan, survey: Text? = none }
 
 PlanFile is Json { is_saved = true }
 
@@ -14,7 +15,9 @@ pub WrongUnits is Shown {
   fn text(self) -> LogLine { "it's in {@saved.name}, and the survey isn't" }
 }
 
-pub fn encode(plan: Plan, units: Units) -> Text { json.encode(PlanFile { units, plan }) }
+pub fn encode(plan: Plan, units: Units, survey: Str) -> Text {
+  json.encode(PlanFile { units, plan, survey: Text(survey) })
+}
 
 pub fn decode(bytes: [u8], units: Units) -> Plan {
   file = json.decode_saved<PlanFile>(bytes)
@@ -22,17 +25,25 @@ pub fn decode(bytes: [u8], units: Units) -> Plan {
   file.plan
 }
 
-pub proof fn a_plan_reads_back(plan: Plan, units: Units) {
-  claim decode(encode(plan, units), units) == plan
+// Returns none if the bytes aren't a plan, or don't say which survey it's for.
+pub fn survey_of(bytes: [u8]) -> Text? {
+  file = json.decode_saved<PlanFile>(bytes) catch json.Error(_) { return none }
+  file.survey
 }
 
-test "any plan reads back the same" (plan: Plan, units: Units) {
-  expect decode(encode(plan, units), units) == plan
+pub proof fn a_plan_reads_back(plan: Plan, units: Units, survey: Text) {
+  claim decode(encode(plan, units, survey), units) == plan
+  claim survey_of(encode(plan, units, survey)) == survey
+}
+
+test "any plan reads back the same" (plan: Plan, units: Units, survey: Text) {
+  expect decode(encode(plan, units, survey), units) == plan
 }
 
 test "a file from the first version still opens" {
   text = `{"units":"feet","plan":{"pads":[{"x":1,"y":2,"width":3000,"length":4000,"height":5,"tilt_east":6,"tilt_north":7,"side_slope":80}],"shrinkage":9}}`
-  expect encode(decode(text, :feet), :feet) == text
+  expect encode(decode(text, :feet), :feet, "a.csv") == text.replace(`9}}`, `9},"survey":"a.csv"}`)
+  expect survey_of(text) is none
   expect decode(text, :meters) fails WrongUnits { saved: :feet }
   expect decode(text.replace(":80", ":0"), :feet) fails json.Error { .. }
 }

@@ -123,6 +123,28 @@ test "a survey doesn't take over the plan of another that has the same file name
   })
 }
 
+test "it says whose plan is in the way, and --plan hands that over" with scenarios {
+  on_machine(() => {
+    press(start("surveys/lot.txt", "Press a to add"), "aap", "Saved in")
+    expect run_command("other/lot.txt") == CommandResult {
+      exit_code: 1,
+      stderr: "cutfill: \"./lot.txt.plan.json\" is the plan for surveys/lot.txt. Use --plan to name another file, or to open that one anyway.\n",
+    }
+
+    press(start("other/lot.txt --plan lot.txt.plan.json", "1 of 2"), "ap", "Saved in")
+    _ = start("other/lot.txt", "1 of 3")
+  })
+}
+
+test "a plan still opens after its survey is corrected, or if it names no survey" with scenarios {
+  on_machine(() => {
+    scenarios.write_file("yard.txt.plan.json", `{"units":"feet","plan":{"pads":[],"shrinkage":9}}`)
+    press(start("yard.txt", "9%"), "kp", "Saved in")
+    scenarios.write_file("yard.txt", "0 0 10\n6 0 12\n0 6 10\n")
+    _ = start("yard.txt", "10%")
+  })
+}
+
 // One way to open a survey. `survey` is the same for all the ways to open one file.
 data Opening { arguments: Text, survey: Int, file_name: Text }
 
