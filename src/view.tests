@@ -4,6 +4,7 @@ import ./palette
 import ./plan { Plan }
 import ./sites { flat_site, rough_site, square_pad }
 import ./survey { Survey, sample_lot }
+import ./survey_file
 
 const right = "\x1b[C"
 
@@ -96,6 +97,17 @@ test "incomplete totals are flagged even on a small screen" {
   var app = App.new("Flat", flat_site(), Plan { pads: [pad] })
   var session = ui.Session.new((each(20, 40, 60, 80), each(10, 24)))
   expect render(edit session, edit app).text().contains("INCOMPLETE")
+}
+
+test "a balance isn't given without a warning where a distant shot has made the cells coarse" {
+  lot = survey_file.parse("0 0 0\n400 0 0\n0 300 0\n400 300 0\n5280 5280 0")
+  pads = [square_pad(100, 100, 50, 0), Pad { ..square_pad(250, 200, 40, 2), width: 60_000 }]
+  var app = App.new("Lot", lot, Plan { pads, shrinkage: 0 }), session = ui.Session.new((80, 24))
+  session.send_keys("b")
+  screen = render(edit session, edit app).text()
+
+  // By geometry, the first pad has to be 1.94 feet deep.
+  expect (app.plan.pads[0].height + 1940).abs() < 100 or screen.contains("ROUGH")
 }
 
 test "b says so if no height will do, and leaves the pad where it is" {
