@@ -1,4 +1,7 @@
 // A Session runs the view with no terminal.
+import math { pi }
+import random
+import ./grid { Grid }
 import ./pad { Pad }
 import ./palette
 import ./plan { Plan }
@@ -108,6 +111,48 @@ test "a balance isn't given without a warning where a distant shot has made the 
 
   // By geometry, the first pad has to be 1.94 feet deep.
   expect (app.plan.pads[0].height + 1940).abs() < 100 or screen.contains("ROUGH")
+}
+
+// A level pad on flat ground at 0 is a block, four wedges and a cone.
+fn cubic_yards(pad: Pad) -> F64 {
+  (width, length) = (F64(pad.width) / 1000.0, F64(pad.length) / 1000.0)
+  depth = F64(pad.height.abs()) / 1000.0
+  reach = depth * F64(pad.side_slope) / 100.0
+  depth * (width * length + (width + length) * reach + pi * reach * reach / 3.0) / 27.0
+}
+
+test "on cells of any size, a volume is within 5% or a yard of geometry, or is marked as rough" (
+  seed: u32,
+) {
+  set_time_limit(120s)
+  var rng = random.new(seed)
+  cell = [200, 1000, 2000, 5000, 10_000, 50_000, 2_000_000][rng.below(7)]
+  grid = Grid { west: -30 * cell, south: -30 * cell, spacing: cell, columns: 60, rows: 60 }
+  ground = Survey.of(:feet, grid, _ => 0) else panic("it has cells")
+  for _ in 0..10 {
+    // Sizes go in half cells, since the worst edges are on a cell's center or halfway between two.
+    (across, reach) = ([2, 12, 60][rng.below(3)], 1 + rng.below([1, 3, 10][rng.below(3)] * cell))
+    side_slope = 25 + rng.below([1, 400, 9976][rng.below(3)])
+    pad = Pad {
+      x: rng.below(4) * cell / 4,
+      y: rng.below(4) * cell / 4,
+      width: max(rng.below(across) * cell / 2, 1000),
+      length: max(rng.below(across) * cell / 2, 1000),
+      height: [-1, 1][rng.below(2)] * (1 + reach * 100 / side_slope),
+      side_slope,
+    }
+
+    var app = App.new("Flat", ground, Plan { pads: [pad] }), session = ui.Session.new((120, 5))
+    words = render(edit session, edit app).text().lines()[1].words().map(word => Text(word))
+    shown = words[if pad.height < 0 { 1 } else { 4 }].replace(",", "").to_float()
+      else panic("a volume follows its name")
+    if words.has("ROUGH") {
+      // A warning that's always on would be no use.
+      expect min(pad.width, pad.length) < 20 * cell or reach < 2 * cell
+    } else {
+      expect (shown - cubic_yards(pad)).abs() <= max(shown / 20.0, 1.0) + 0.05
+    }
+  }
 }
 
 test "b says so if no height will do, and leaves the pad where it is" {
