@@ -31,6 +31,7 @@ Each line is an easting, a northing and an elevation, with commas or spaces betw
 
 ## How the earth is counted
 - The ground is flat across the Delaunay triangles between the points, and the survey ends at their convex outline. Volumes are added up over a grid of at most 400,000 square cells, which are a foot wide on the sample lot.
+- A wider survey has larger cells, even if only one distant shot makes it wide. If they're too coarse for the pads, the totals say ROUGH, and neither they nor a balance should be priced. Crop the survey to the work to get finer cells.
 - Cut and haul are measured in the bank, and fill once it's compacted. At 15% shrinkage, 100 yards of cut make 85 of fill.
 - Where slopes overlap, the deepest fill and the deepest cut count, and they offset each other. A pad keeps its surface under any slope, and of two pads the lower wins. Ground where a slope can't have its way is purple, since it may need a wall.
 - Where a slope runs off the survey, the map has red `!` marks, and the totals say INCOMPLETE.
@@ -49,7 +50,8 @@ Proved:
 
 Only tested:
 - That each key runs its action, the wording of the reasons why `b` refuses, that a save goes to the file that was opened, and that surveys with the same name keep their plans apart.
-- Where cells lie and which are neighbors, which the proofs take as given, and that a pad which stays inside the survey isn't flagged. The volumes of pads and slopes are compared with geometry.
+- Where cells lie and which are neighbors, which the proofs take as given, and that a pad which stays inside the survey isn't flagged.
+- How close the cells come to the true volumes. Unless the totals say ROUGH, a level pad on flat ground is within 5% or a yard of geometry. On uneven ground and where pads meet, that warning is only an estimate.
 - Reading and interpolating surveys, and converting volumes to yards or meters.
 - All that's drawn, including the warning that names the pads which run off, and where slopes clash.
 - That a save leaves a whole plan after a full disk, a kill, or another copy's save, and that a finished one survives a power loss. The proof relies on Stet's `io.save` for these.

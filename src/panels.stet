@@ -1,6 +1,7 @@
 // The text around the picture: the volumes above it, and the pad's settings and warnings beside it.
 import extra/term_ui as ui
 import extra/tui { Run, Style }
+import ./accuracy { is_rough }
 import ./app { App, Picture }
 import ./balance { cut_makes_fill }
 import ./earthwork { totals_of }
@@ -45,6 +46,7 @@ pub fn volumes(app: App) {
       and line[3..].any(run => run.text == "INCOMPLETE") == not totals.is_complete
       and line[3..].any(run => run.text == "BALANCED")
         == (plan.pads.size > 0 and cut_makes_fill(totals, plan.shrinkage))
+      and line[3..].any(run => run.text == "ROUGH") == is_rough(survey, plan.pads, totals)
   }
 
   (totals, survey) = (app.totals, app.survey.value)
@@ -68,6 +70,11 @@ pub fn volumes(app: App) {
     runs.push(Run { text: "INCOMPLETE", style: alarm })
   } else if not app.plan.pads.is_empty() and totals.is_balanced(app.plan.shrinkage) {
     runs.push(Run { text: "BALANCED", style: Style { color: :green, bold: true, reverse: true } })
+  }
+
+  if is_rough(survey, app.plan.pads, totals) {
+    runs.push(Run { text: " " })
+    runs.push(Run { text: "ROUGH", style: Style { ..alarm, color: :yellow } })
   }
 
   ui.styled_text(runs)
@@ -140,5 +147,12 @@ fn warnings(app: App) {
 
   if app.totals.has_clash {
     ui.text("Slopes clash between pads. A wall may be needed.", style: Style { color: :magenta })
+  }
+
+  survey = app.survey.value
+  if is_rough(survey, app.plan.pads, app.totals) {
+    cell = survey.units.text(survey.grid.spacing)
+    advice = "Cells of {cell} are too coarse for this plan. A smaller survey gets finer ones."
+    ui.text(advice, style: Style { color: :yellow })
   }
 }

@@ -111,6 +111,7 @@ test "a balance isn't given without a warning where a distant shot has made the 
 
   // By geometry, the first pad has to be 1.94 feet deep.
   expect (app.plan.pads[0].height + 1940).abs() < 100 or screen.contains("ROUGH")
+  expect screen.contains("Cells of 10 ft")
 }
 
 // A level pad on flat ground at 0 is a block, four wedges and a cone.
