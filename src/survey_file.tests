@@ -21,6 +21,17 @@ test "a header names the columns, as in a surveyor's export" {
   expect elevation_at(site, 600_002_000, 5_400_003_000) == 10_800
 }
 
+test "a shot isn't lost because its note begins with #" {
+  site = parse("""
+    Description,Easting,Northing,Elevation
+    "corner",0,0,10
+    "corner",10,0,10
+    "corner",0,10,10
+    "#5 rebar",2,2,15
+    """)
+  expect site.highest > 14_000
+}
+
 test "a bad line is refused by its number" {
   expect parse("0 0 1\n1 1") fails SurveyError.line(2, :wrong_count)
   expect parse("0 0 1\n1 1 high") fails SurveyError.line(2, :not_a_number)
