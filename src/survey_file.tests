@@ -32,6 +32,29 @@ test "a shot isn't lost because its note begins with #" {
   expect site.highest > 14_000
 }
 
+// Notes are made of what the reader looks for elsewhere.
+const note_pieces = ["#", "units", "Units", "meters", "x", "z", "5", ",", " ", "\"", "oak"]
+
+type NoteColumn = Int where 0 <= it <= 3
+
+test "no quoted note, in any column, changes the shots or their units" (
+  notes: List<List<u8>>,
+  column: NoteColumn,
+) {
+  var header: List<Text> = ["x", "y", "z"], shots = List<Shot>()
+  header.insert(column, "note")
+  var text = "# a comment, with 3 in it\nunits meters\n{header.join(",")}\n"
+  for index, pieces in notes {
+    note = pieces.map(piece => note_pieces[piece % note_pieces.size]).join("")
+    var cells: List<Text> = ["{index}", "7", "9"]
+    cells.insert(column, "\"{note.replace("\"", "\"\"")}\"")
+    text.add("{cells.join(",")}\n")
+    shots.push(Shot { x: index * unit, y: 7 * unit, elevation: 9 * unit })
+  }
+
+  expect read_shots(text) == (:meters, shots)
+}
+
 test "a bad line is refused by its number" {
   expect parse("0 0 1\n1 1") fails SurveyError.line(2, :wrong_count)
   expect parse("0 0 1\n1 1 high") fails SurveyError.line(2, :not_a_number)
