@@ -40,10 +40,11 @@ fn read_shots(text: Str) -> (Units, List<Shot>) {
   var units: Units? = none, layout: Layout? = none
   var elevations = Map<(Coordinate, Coordinate), Elevation>()
   for index, line in text.trim_prefix("\u{feff}").lines() {
+    if line.trim().starts_with("#") { continue }
     cells = cells_of(line)
-    if cells.all(cell => cell.is_empty()) or cells[0].starts_with("#") { continue }
+    if cells.all(cell => cell.is_empty()) { continue }
     {
-      if cells[0].lower_ascii() == "units" {
+      if is_units_line(cells) {
         if units is not none { fail LineProblem.bad_units }
         units = named_units(cells[1..]) else fail LineProblem.bad_units
       } else if layout is none and not is_bare_shot(cells) {
@@ -73,6 +74,11 @@ fn cells_of(line: Str) -> List<Text> {
   }
 
   rows.flat_map(row => row.map(cell => Text(cell.trim())))
+}
+
+// A shot's note may be "units" too, but a shot has numbers.
+fn is_units_line(cells: [Text]) -> Bool {
+  cells[0].lower_ascii() == "units" and cells.all(cell => cell.to_float() is none)
 }
 
 fn named_units(cells: [Text]) -> Units? {

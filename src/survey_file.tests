@@ -32,6 +32,9 @@ test "a shot isn't lost because its note begins with #" {
   expect site.highest > 14_000
 }
 
+expect read_shots("note,x,y,z\nUnits,1,2,3")
+  == (:feet, [Shot { x: 1000, y: 2000, elevation: 3000 }])
+
 // Notes are made of what the reader looks for elsewhere.
 const note_pieces = ["#", "units", "Units", "meters", "x", "z", "5", ",", " ", "\"", "oak"]
 
