@@ -44,8 +44,8 @@ Proved:
 - **A balance is found.** If any height balances the site, `b` finds one. Otherwise it says that none does, and leaves the plan alone. If some height is workable, the search gives the one that leaves least to haul. Nothing in the plan ever changes but the selected pad's height.
 - **The totals are the plan's.** The cut, fill and haul that are sent to the screen are those of the present plan, with each cell counted once. They say BALANCED exactly when there's a pad and the site balances at the plan's shrinkage, and INCOMPLETE exactly when a pad is flagged.
 - **Overlaps count once.** A cell under a pad gets the surface of the lowest pad over it. Any other gets the deepest fill less the deepest cut that a single pad asks for. Neither the pads' order nor a repeat changes any cell or total.
-- **Slopes end at the ground.** A side slope runs from the pad's nearest point at its steepness. It never stops before it meets the ground or the survey's edge, and doesn't start again beyond.
-- **Running off is flagged.** A pad is flagged if any of it is off the survey, or if it moves earth at the survey's edge.
+- **Slopes end at the ground.** A side slope runs from the pad's nearest point at its steepness. It never stops before it meets the ground or the survey's edge, and never jumps to ground that it isn't joined to. But where it breaks into a ravine or a bluff at one spot, it spreads along it, even behind where it has met the ground.
+- **Running off is flagged.** A pad is flagged if any of it is off the survey, or if it moves earth at the survey's edge. That edge is the convex outline, so the notch of an L-shaped lot counts as surveyed.
 - **A save is the plan.** What's saved reads back, in the survey's units, as the present plan, and a session starts with what its file holds, or with an empty plan if there's no file. A failed save never marks changes as saved. No file is changed except by one call that replaces it whole.
 
 Only tested:
