@@ -31,10 +31,15 @@ Each line is an easting, a northing and an elevation, with commas or spaces betw
 
 ## How the earth is counted
 - The ground is flat across the Delaunay triangles between the points, and the survey ends at their convex outline. Volumes are added up over a grid of at most 400,000 square cells, which are a foot wide on the sample lot.
-- A wider survey has larger cells, even if only one distant shot makes it wide. If they're too coarse for the pads, the totals say ROUGH, and neither they nor a balance should be priced. Crop the survey to the work to get finer cells.
 - Cut and haul are measured in the bank, and fill once it's compacted. At 15% shrinkage, 100 yards of cut make 85 of fill.
 - Where slopes overlap, the deepest fill and the deepest cut count, and they offset each other. A pad keeps its surface under any slope, and of two pads the lower wins. Ground where a slope can't have its way is purple, since it may need a wall.
 - Where a slope runs off the survey, the map has red `!` marks, and the totals say INCOMPLETE.
+
+## Limits
+- **One size of cell.** A wider survey has larger cells all over, even if only one distant shot makes it wide. If they're too coarse for the pads, the totals say ROUGH, and neither they nor a balance should be priced. Crop the survey to the work to get finer cells.
+- **The outline is convex.** The notch of an L-shaped lot counts as surveyed, so a pad there gets made-up ground and can say BALANCED with no flag.
+- **Slopes spread along joined ground.** A slope that breaks into a ravine or a bluff at one spot fills or cuts all along it, which can add a lot of earth.
+- **Ctrl-C quits without asking,** and changes that weren't saved are lost.
 
 ## What's proved, and what's tested
 The proofs are about calls that return, and about the survey as a grid of cells. That nothing overflows or is out of range is checked as it runs.
