@@ -91,3 +91,29 @@ pub fn tiny_pad(seed: u16) -> Pad {
     side_slope: 25 + rng.below(flattest - 24),
   }
 }
+
+// Returns a pad that lies within `outer`, and often shares an edge with it. Half are level.
+pub fn inner_pad(outer: Pad, seed: u16) -> Pad {
+  var rng = random.new(seed)
+  width = 1000 + rng.below(max(outer.width * 2 / 3 - 1000, 1))
+  length = 1000 + rng.below(max(outer.length * 2 / 3 - 1000, 1))
+  (east, north) = (outer.width / 2 - width / 2, outer.length / 2 - length / 2)
+  tilt = [0, 100][rng.below(2)]
+  Pad {
+    x: outer.x + if rng.below(5) == 0 { east } else { rng.below(2 * east + 1) - east },
+    y: outer.y + rng.below(2 * north + 1) - north,
+    width,
+    length,
+    height: outer.height + rng.below(1600) - 800,
+    tilt_east: rng.below(2 * tilt + 1) - tilt,
+    tilt_north: rng.below(2 * tilt + 1) - tilt,
+    side_slope: [25, 100, 100, 200, 600][rng.below(5)],
+  }
+}
+
+// Returns `outer` and a pad for each seed, which is inside one of those before it.
+pub fn nest(outer: Pad, seeds: [u16]) -> List<Pad> {
+  var pads: List<Pad> = [outer]
+  for seed in seeds { pads.push(inner_pad(pads[seed % pads.size], seed)) }
+  pads
+}
