@@ -1,17 +1,18 @@
 # Notes
 
 ## Open questions
-- **Should a pad inside a lower one be built?** Here the lower wins, so a raised building pad in a sunken yard adds no earth, and nothing warns of it while both are in cut. `b` can then balance by raising the hidden pad until its slopes come out around the yard, which is flagged only as a clash. The smaller pad could win instead.
+- **Should an inner pad's slope count beyond the outer pad if it has already met that pad?** The ticket says that slopes there count as they did, so here it does. It only shows if the inner pad's slopes are flatter than the outer's, when they can come out again over its bank. The alternative is to count only those that reach the edge.
 - **Should a save ask before it replaces another copy's?** Here the later save of one plan wins. The copy that saved first still looks saved and quits without asking, so its pads are lost.
 - **Is a row such as `#5 rebar,50,50,105` a shot?** Without quotes it's a comment, like a bad shot that was struck out, and is skipped with no message. The program could refuse such rows, or say how many it skipped.
 
 ## Rules that must always hold
-1. A suggested height really balances the earth, shrinkage included, by the same totals that I see on the screen.
+1. A suggested height really balances the earth, whichever pad is selected and shrinkage included, by the same totals that I see on the screen.
 2. If no workable height balances the site, I'm told so and my pad stays where it was. If one does, it's found.
 3. Ground where pads or slopes overlap is counted only once, whatever order I added them in.
 4. A side slope runs at its steepness until it meets the ground, and stops there.
 5. If a pad or a slope runs off the survey, I'm told that the totals are incomplete.
 6. A saved plan comes back as I left it, and neither a failed save nor work on another survey damages the one I had.
+7. A pad inside another is built at its own height, and its earth counts once, whatever order I added them in.
 
 ## Other rules
 - A height is workable if every pad and side slope stays on the survey. One that needs a retaining wall is workable, and the wall is flagged.

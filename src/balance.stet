@@ -50,7 +50,7 @@ pub fn balance(survey: Survey, plan: Plan, index: Size) -> Outcome {
     }
   }
 
-  others = Earthwork.of(survey, plan.pads[..index] + plan.pads[index + 1..])
+  others = Earthwork.on_ground(survey, plan.pads[..index] + plan.pads[index + 1..])
   if others.runs_off.has(true) {
     prove every height: Elevation {
       if totals_at(survey, plan, index, height) returns totals { not totals.is_complete }
@@ -62,7 +62,7 @@ pub fn balance(survey: Survey, plan: Plan, index: Size) -> Outcome {
   }
 
   pad = plan.pads[index]
-  (low, high) = bisect(survey, others, pad, plan.shrinkage)
+  (low, high) = bisect(survey, plan, index, others)
 
   // The present height is first so that it wins a tie, as when another pad hides this one.
   trials = [pad.height, low, high].map(height => {
@@ -117,38 +117,35 @@ pub spec fn cut_makes_fill(totals: Totals, shrinkage: Shrinkage) -> Bool {
 
 // Returns two neighboring heights where the pad becomes too high, or the two at an end of the range
 // if it never does.
-fn bisect(
-  survey: Survey,
-  others: Earthwork,
-  pad: Pad,
-  shrinkage: Shrinkage,
-) -> (Elevation, Elevation) {
+fn bisect(survey: Survey, plan: Plan, index: Size, others: Earthwork) -> (Elevation, Elevation) {
   claim result.1 == result.0 + 1
-  claim result.0 == -max_elevation
-    or was_judged(survey, others, Pad { ..pad, height: result.0 }, shrinkage, false)
-  claim result.1 == max_elevation
-    or was_judged(survey, others, Pad { ..pad, height: result.1 }, shrinkage, true)
+  claim result.0 == -max_elevation or was_judged(survey, plan, index, others, result.0, false)
+  claim result.1 == max_elevation or was_judged(survey, plan, index, others, result.1, true)
 
   var low: Elevation = -max_elevation, high: Elevation = max_elevation
   while high - low > 1 {
     middle = low + (high - low) / 2
-    if is_too_high(survey, others, Pad { ..pad, height: middle }, shrinkage) {
-      high = middle
-    } else {
-      low = middle
-    }
+    if is_too_high(survey, plan, index, others, middle) { high = middle } else { low = middle }
   }
 
   (low, high)
 }
 
-fn is_too_high(survey: Survey, others: Earthwork, pad: Pad, shrinkage: Shrinkage) -> Bool {
+fn is_too_high(
+  survey: Survey,
+  plan: Plan,
+  index: Size,
+  others: Earthwork,
+  height: Elevation,
+) -> Bool {
+  pad = Pad { ..plan.pads[index], height }
   footprint = Footprint.of(survey, pad)
   if footprint.touches.first_where(touch => touch.runs_off()) is some(touch) {
     return touch.change > 0
   }
 
-  overlaid(others, footprint).totals().surplus(shrinkage) < 0
+  all = overlaid(others, footprint).with_nests(survey, plan.with_pad(index, pad).pads)
+  all.totals().surplus(plan.shrinkage) < 0
 }
 
 fn overlaid(others: Earthwork, footprint: Footprint) -> Earthwork {

@@ -1,4 +1,4 @@
-import ./sites { flat_site, rough_pad, rough_site, site, square_pad, tiny_pad, tiny_site }
+import ./sites { flat_site, nest, rough_pad, rough_site, site, square_pad, tiny_pad, tiny_site }
 import ./survey { sample_lot }
 import ./editing { new_pad }
 import ./measure { Point, unit }
@@ -38,8 +38,11 @@ test "a balance isn't claimed where the fill jumps past it by spilling into a ho
   expect balance(hole, plan, 0) is :unbalanced(closest) and closest.height == 1750
 }
 
-test "a pad that another hides stays where it is" {
-  plan = Plan { pads: [square_pad(50, 50, 60, 0), square_pad(50, 50, 10, 2)] }
+test "a pad that others hide stays where it is" {
+  plan = Plan {
+    pads: [square_pad(35, 50, 32, 0), square_pad(50, 50, 10, 2), square_pad(65, 50, 32, 0)],
+  }
+
   expect balance(flat_site(), plan, 1) is :balanced(trial) and trial.height == 2000
 }
 
@@ -85,6 +88,23 @@ test "it does as well as trying every height for any of several pads, however th
   (ground, pad) = (tiny_site(site_seed), plan.pads[index])
   (from, to) = (height_that_runs_off(ground, pad, -1), height_that_runs_off(ground, pad, 1))
   compare_with_every_height(ground, plan, index, from, to)
+}
+
+test "it does as well as trying every height for any pad of a nest" (
+  site_seed: u16,
+  seeds: [u16; 4],
+  count: PadCount,
+  choice: u8,
+  shrinkage: Shrinkage,
+) {
+  set_time_limit(120s)
+  lot = Pad { ..tiny_pad(seeds[0]), x: 0, y: 0, width: 3000, length: 2750 }
+  pads = nest(lot, seeds[1..max(count, 2)])
+    .map(pad => Pad { ..pad, height: pad.height / 4, side_slope: max(pad.side_slope, 100) })
+  (ground, index) = (tiny_site(site_seed), choice % pads.size)
+  (from, to) =
+    (height_that_runs_off(ground, pads[index], -1), height_that_runs_off(ground, pads[index], 1))
+  compare_with_every_height(ground, Plan { pads, shrinkage }, index, from, to)
 }
 
 // Goes up from 0 until fill runs off the survey, or with a sign of -1, down until cut does.

@@ -6,22 +6,26 @@ part proofs/earthwork
 
 import ./footprint { Footprint, Touch, raising_lifts_the_footprint }
 import ./measure { unit }
+import ./nesting { outer_pads, surface_at }
 import ./pad { Pad }
 import ./survey { Survey }
 import ./totals { Totals }
+import ./walls { Spot, needs_wall }
 
 // Smaller disagreements come from rounding, as between two tilted pads in one plane.
-const least_clash = unit / 100
+pub const least_clash = unit / 100
 
 // What the pads ask of one cell.
 pub data Demand {
-  fill: Int = 0,     // The deepest fill.
-  cut: Int = 0,      // The deepest cut.
-  pad: Int? = none,  // The change to the lowest pad that covers the cell.
+  fill: Int = 0,             // The deepest fill.
+  cut: Int = 0,              // The deepest cut.
+  pad: Int? = none,          // The change to the pads' surface, if any covers the cell.
+  needs_wall: Bool? = none,  // It's set under an outer pad, where the depths alone can't tell.
 }
 
 fn Demand.including(self, touch: Touch) -> Demand {
   Demand {
+    ..self,
     fill: max(@fill, touch.change),
     cut: max(@cut, -touch.change),
     pad: if touch.is_on_pad { min(@pad else touch.change, touch.change) } else { @pad },
@@ -45,7 +49,8 @@ pub fn Demand.change(self) -> Int {
 
 // Whether some slope can't have its way here, so it needs a wall or a steeper bank.
 pub fn Demand.is_clash(self) -> Bool {
-  @fill - max(@change(), 0) >= least_clash or @cut - max(-@change(), 0) >= least_clash
+  @needs_wall
+    else (@fill - max(@change(), 0) >= least_clash or @cut - max(-@change(), 0) >= least_clash)
 }
 
 pub fn Demand.is_graded(self) -> Bool { @pad is not none or @change() != 0 }
@@ -97,6 +102,11 @@ pub type Earthwork {
 }
 
 pub fn Earthwork.of(survey: Survey, pads: [Pad]) -> Earthwork {
+  Earthwork.on_ground(survey, pads).with_nests(survey, pads).with_walls(survey, pads)
+}
+
+// Grades every pad into the original ground, even one that's inside another.
+pub fn Earthwork.on_ground(survey: Survey, pads: [Pad]) -> Earthwork {
   claim result.demands.size == survey.ground.size
   claim result.runs_off.size == pads.size
   claim every at in 0..pads.size { Footprint.of(survey, pads[at]) returns _ }
@@ -171,6 +181,40 @@ pub spec fn is_overlay(demands: [Demand], others: [Demand], footprint: Footprint
         and (demand.pad == before.pad
           or (demand.pad is some(change) and footprint.has_surface(cell, change)))
     }
+}
+
+// Gives each cell under an outer pad the surface that the pads inside it leave.
+pub fn Earthwork.with_nests(take self, survey: Survey, pads: [Pad]) -> Earthwork {
+  for cell in nest_cells(survey, outer_pads(pads)) {
+    ground = survey.ground[cell] else continue
+    surface = surface_at(pads, survey.grid.center(cell)) else panic("an outer pad covers it")
+    @demands[cell].pad = surface - ground
+  }
+
+  self
+}
+
+fn Earthwork.with_walls(take self, survey: Survey, pads: [Pad]) -> Earthwork {
+  for cell in nest_cells(survey, outer_pads(pads)) {
+    (ground, demand) = (survey.ground[cell] else continue, @demands[cell])
+    spot = Spot {
+      center: survey.grid.center(cell),
+      width: survey.grid.spacing,
+      ground,
+      finished: ground + demand.change(),
+      demand,
+    }
+
+    @demands[cell].needs_wall = needs_wall(spot, pads)
+  }
+
+  self
+}
+
+fn nest_cells(survey: Survey, outers: [Pad]) -> List<Size> {
+  if outers.is_empty() { return [] }
+  survey.surveyed_cells()
+    .filter(cell => outers.any(outer => outer.covers(survey.grid.center(cell))))
 }
 
 pub fn Earthwork.totals(self) -> Totals {

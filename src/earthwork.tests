@@ -1,4 +1,4 @@
-import ./sites { flat_site, rough_pad, rough_site, square_pad }
+import ./sites { flat_site, nest, rough_pad, rough_site, square_pad }
 
 fn flat_totals(pads: [Pad]) -> Totals { Earthwork.of(flat_site(), pads).totals() }
 
@@ -62,5 +62,14 @@ test "raising a pad never lowers any ground" (site_seed: u8, seeds: [u16; 2], li
   (ground, pad, other) = (rough_site(site_seed), rough_pad(seeds[0]), rough_pad(seeds[1]))
   before = Earthwork.of(ground, [pad, other])
   after = Earthwork.of(ground, [Pad { ..pad, height: pad.height + lift }, other])
+  for cell, demand in before.demands { expect demand.change() <= after.demands[cell].change() }
+}
+
+test "nor does raising any pad of a nest" (site_seed: u8, seeds: [u16; 4], choice: u8, lift: u8) {
+  lot = Pad { ..rough_pad(seeds[0]), x: 8000, y: 8000, width: 12_000, length: 11_000 }
+  (ground, pads) = (rough_site(site_seed), nest(lot, seeds[1..]))
+  var raised = copy pads
+  raised[choice % pads.size].height += lift
+  (before, after) = (Earthwork.of(ground, pads), Earthwork.of(ground, raised))
   for cell, demand in before.demands { expect demand.change() <= after.demands[cell].change() }
 }

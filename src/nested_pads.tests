@@ -1,7 +1,8 @@
 // Pads inside pads, as the contractor sees them.
 import random
 import ./app { App }
-import ./earthwork { Earthwork }
+import ./earthwork { Earthwork, least_clash }
+import ./footprint { Footprint }
 import ./grid { Grid }
 import ./measure { unit }
 import ./pad { Pad }
@@ -65,6 +66,68 @@ test "of two pads that only partly overlap, the lower wins" {
   expect_volumes([lot(101), building(103, x: 290)], 0.0, 1376.7, true)
 }
 
+// The finished elevation in the middle of the cell that's this far east, on the pads' center line.
+fn finished(app: App, x: Size) -> Int? { app.finished(175 * 400 + x) }
+
+test "a pad with the same rectangle isn't inside, but one that shares three edges is" {
+  expect finished(planned([lot(101), lot(103)]), 200) == 101_000
+  expect finished(planned([lot(101), Pad { ..lot(103), width: 199 * unit }]), 200) == 103_000
+}
+
+test "a wall is flagged at a lot's edge exactly when a step is left there" {
+  (lot_height, height, x, has_step) = each(
+    (97, 99, 256, false),  // The slope ends right at the edge.
+    (97, 99, 257, true),
+    (97, 99, 260, true),     // The pads share that edge.
+    (101, 103, 258, false),  // The fill slope goes on to the ground.
+    (101, 103, 260, false),
+    (99, 97, 142, false),  // So does the cut slope.
+    (105, 102, 146, false),
+    (105, 102, 145, true),
+    (105, 102, 140, true),
+  )
+  expect planned([lot(lot_height), building(height, x)]).totals.has_clash == has_step
+}
+
+test "a slope goes on past the edge of a building on a lot, and is flagged if it cuts across that one's" {
+  (building_height, height, expected, has_clash) = each(
+    (103, 105, 103_750, false),
+    (97, 95, 96_250, false),
+    (97, 99, 97_750, true),
+    (105, 103, 104_250, true),
+  )
+  app = planned([lot(101), building(building_height), square_pad(228, 175, 20, height)])
+  expect finished(app, 240) == expected and app.totals.has_clash == has_clash
+}
+
+test "where inner slopes conflict the steeper is built, or else the cut, and a wall is flagged" {
+  // The pads' edges are at 190 and 196.
+  (side_slope, expected) = each((200, 100_750), (100, 101_500), (400, 100_750))
+  app = planned([
+    lot(101),
+    Pad { ..square_pad(180, 175, 20, 104), side_slope },
+    square_pad(206, 175, 20, 99),
+  ])
+  expect finished(app, 192) == expected and app.totals.has_clash
+  expect finished(app, 189) == 104_000 and finished(app, 196) == 99_000
+}
+
+test "a flat slope that has met the lot leaves its neighbor's slope alone" {
+  (lot_height, near, far, expected) = each((97, 98, 105, 104_750), (105, 104, 97, 97_250))
+  apron = Pad { ..square_pad(160, 175, 20, near), side_slope: 1000 }
+  app = planned([lot(lot_height), apron, square_pad(210, 175, 20, far)])
+  expect finished(app, 199) == expected and not app.totals.has_clash
+}
+
+test "a slope from outside the lot still can't have its way there" {
+  (lot_height, height) = each((101, 108), (99, 92))
+  expect planned([
+    lot(lot_height),
+    building(103),
+    square_pad(315, 175, 20, height),
+  ]).totals.has_clash
+}
+
 // A lot that covers most of a rough site.
 fn rough_lot(seed: u16) -> Pad {
   Pad { ..rough_pad(seed), x: 8500, y: 8500, width: 12_000, length: 11_000 }
@@ -118,10 +181,22 @@ test "inner pads grade a lot as they would grade ground of its shape, and a conf
 
   surface = surface_of(outer, ground.grid)
   (built, model) = (Earthwork.of(ground, inner + [outer]), Earthwork.of(surface, inner))
-  is_as_modeled = surface.surveyed_cells().all(cell => {
-    ground.ground[cell].map(elevation => elevation + built.demands[cell].change())
-      == surface.ground[cell].map(elevation => elevation + model.demands[cell].change())
+  touched = inner.map(pad => Set.of(Footprint.of(surface, pad).touches.map(touch => touch.cell)))
+
+  // Slopes that reach neighboring cells may conflict between the two centers.
+  is_apart = is_alone or not touched[0].any(cell => {
+    surface.grid.neighbors(cell).any(neighbor => neighbor is some(other) and touched[1].has(other))
   })
 
-  if model.totals().has_clash { expect built.totals().has_clash } else { expect is_as_modeled }
+  for cell in surface.surveyed_cells() {
+    (demand, modeled) = (built.demands[cell], model.demands[cell])
+    (some(before), some(level)) =
+      (ground.ground[cell], surface.ground[cell]) else panic("the lot is surveyed")
+    error = (before + demand.change() - level - modeled.change()).abs()
+    if is_apart {
+      expect error == 0 and (surface.is_at_edge(cell) or not demand.is_clash())
+    } else {
+      expect demand.is_clash() or (error < least_clash and not modeled.is_clash())
+    }
+  }
 }

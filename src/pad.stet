@@ -33,6 +33,13 @@ pub fn Pad.covers(self, point: Point) -> Bool {
   @nearest(point) == point
 }
 
+// Whether it lies wholly within the other pad, edges included, and isn't the same rectangle.
+pub fn Pad.is_inside(self, outer: Pad) -> Bool {
+  (@x - outer.x).abs() <= outer.width / 2 - @width / 2
+    and (@y - outer.y).abs() <= outer.length / 2 - @length / 2
+    and (@width / 2 < outer.width / 2 or @length / 2 < outer.length / 2)
+}
+
 // The fill (positive) or cut (negative) that takes the ground at this point to the pad or its side
 // slope. A side slope starts from the nearest point of the pad, so it's a cone around each corner.
 pub fn Pad.change_at(self, point: Point, ground: Elevation) -> Int {
@@ -42,13 +49,27 @@ pub fn Pad.change_at(self, point: Point, ground: Elevation) -> Int {
   claim if result > 0 { ground + result == @level_near(point) - @rise_to(point) }
   claim if result < 0 { ground + result == @level_near(point) + @rise_to(point) }
 
-  start = @nearest(point)
-  level = @height + ((start.x - @x) * @tilt_east + (start.y - @y) * @tilt_north) / 1000
+  (floor, ceiling) = @bounds_at(point)
+  ground.clamp(floor, ceiling) - ground
+}
+
+// The elevations at this point of the slope that falls from the pad, and of the one that climbs.
+pub fn Pad.bounds_at(self, point: Point) -> (Int, Int) {
+  claim result.0 == @level_near(point) - @rise_to(point)
+  claim result.1 == @level_near(point) + @rise_to(point)
+
+  (start, level) = (@nearest(point), @level_at(point))
   (east, north) = (point.x - start.x, point.y - start.y)
   rise = (east * east + north * north).isqrt() * 100 / @side_slope
-  prove level == @level_near(point)
   prove east * east + north * north == east.abs() * east.abs() + north.abs() * north.abs()
-  ground.clamp(level - rise, level + rise) - ground
+  (level - rise, level + rise)
+}
+
+pub fn Pad.level_at(self, point: Point) -> Int {
+  claim result == @level_near(point)
+
+  start = @nearest(point)
+  @height + ((start.x - @x) * @tilt_east + (start.y - @y) * @tilt_north) / 1000
 }
 
 // The pad's elevation where it's nearest to the point.
@@ -79,7 +100,7 @@ pub proof fn raising_lifts_the_surface(
     <= height - pad.height
 }
 
-fn Pad.nearest(self, point: Point) -> Point {
+pub fn Pad.nearest(self, point: Point) -> Point {
   (low, high) = (@southwest(), @northeast())
   Point { x: point.x.clamp(low.x, high.x), y: point.y.clamp(low.y, high.y) }
 }

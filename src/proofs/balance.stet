@@ -12,13 +12,14 @@ spec fn is_as_good(near: Totals, far: Totals, shrinkage: Shrinkage) -> Bool {
 
 spec fn was_judged(
   survey: Survey,
+  plan: Plan,
+  index: Size,
   others: Earthwork,
-  pad: Pad,
-  shrinkage: Shrinkage,
+  height: Elevation,
   is_high: Bool,
 ) -> Bool {
-  is_too_high(survey, others, pad, shrinkage) returns _
-    and is_too_high(survey, others, pad, shrinkage) == is_high
+  is_too_high(survey, plan, index, others, height) returns _
+    and is_too_high(survey, plan, index, others, height) == is_high
 }
 
 // `others` is the earthwork of all the pads but this one.
@@ -116,7 +117,7 @@ proof fn nearer_is_better(
   require is_rest_of(others, survey, plan, index)
 
   near_pad = Pad { ..plan.pads[index], height: near }
-  claim if was_judged(survey, others, near_pad, plan.shrinkage, is_high)
+  claim if was_judged(survey, plan, index, others, near, is_high)
       and (if is_high { near <= far } else { far <= near })
       and totals_at(survey, plan, index, near) returns near_totals
       and totals_at(survey, plan, index, far) returns far_totals {
@@ -126,7 +127,7 @@ proof fn nearer_is_better(
   far_pad = Pad { ..near_pad, height: far }
   totals_come_from_an_overlay(survey, plan, index, others, near)
   totals_come_from_an_overlay(survey, plan, index, others, far)
-  if was_judged(survey, others, near_pad, plan.shrinkage, is_high)
+  if was_judged(survey, plan, index, others, near, is_high)
       and (if is_high { near <= far } else { far <= near })
       and totals_at(survey, plan, index, near) returns near_totals
       and totals_at(survey, plan, index, far) returns far_totals
