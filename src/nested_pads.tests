@@ -119,6 +119,13 @@ test "a flat slope that has met the lot leaves its neighbor's slope alone" {
   expect finished(app, 199) == expected and not app.totals.has_clash
 }
 
+test "a slope that has met a steep lot doesn't start again further on" {
+  // The lot is at 106 and 114 under the building's edges, and at 101 and 119 near its own.
+  steep = Pad { ..lot(110), tilt_east: 100 }
+  (height, x, expected) = each((105, 110, 101_050), (115, 290, 119_050))
+  expect finished(planned([steep, Pad { ..building(height), side_slope: 2000 }]), x) == expected
+}
+
 test "a slope from outside the lot still can't have its way there" {
   (lot_height, height) = each((101, 108), (99, 92))
   expect planned([
