@@ -4,8 +4,8 @@ import ./app { App }
 import ./earthwork { Earthwork, least_clash }
 import ./footprint { Footprint }
 import ./grid { Grid }
-import ./measure { unit }
-import ./pad { Pad }
+import ./measure { Point, unit }
+import ./pad { Pad, SideSlope, Tilt }
 import ./plan { Plan }
 import ./sites { inner_pad, nest, rough_pad, rough_site, square_pad }
 import ./survey { Survey }
@@ -206,4 +206,34 @@ test "inner pads grade a lot as they would grade ground of its shape, and a conf
       expect demand.is_clash() or (error < least_clash and not modeled.is_clash())
     }
   }
+}
+
+test "on a lot of any tilt, a slope runs until it meets the lot, and none starts from nothing" (
+  seeds: [u16; 2],
+  tilts: [Tilt; 2],
+  side_slope: SideSlope,
+  rise: i16,
+) {
+  outer = Pad { ..rough_lot(seeds[0]), tilt_east: tilts[0], tilt_north: tilts[1] }
+  inner = Pad { ..inner_pad(outer, seeds[1]), side_slope, height: rise / 4 }
+  surface = surface_of(outer, rough_site(0).grid)
+  built = Earthwork.of(surface, [outer, inner])
+  (low, high) = (inner.southwest(), inner.northeast())
+  corners = [low, high, Point { x: low.x, y: high.y }, Point { x: high.x, y: low.y }]
+  for cell in surface.surveyed_cells() {
+    center = surface.grid.center(cell)
+    (change, slope) =
+      (built.demands[cell].change(), inner.change_at(center, outer.level_at(center)))
+    expect change == slope or change == 0
+
+    // Each surface is rounded to a thousandth, so only a larger lift is sure to be one.
+    if lift(inner, outer, inner.nearest(center)) * slope.sign() > 3 { expect change == slope }
+    if change != 0 {
+      expect corners.any(corner => lift(inner, outer, corner) * change.sign() > -3)
+    }
+  }
+}
+
+fn lift(inner: Pad, outer: Pad, point: Point) -> Int {
+  inner.level_at(point) - outer.level_at(point)
 }
