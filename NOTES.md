@@ -25,6 +25,7 @@
 - The whole survey has one size of cell. The totals say ROUGH if the cells along the pads' edges could put them out by more than 5% of the larger of cut and fill, and by more than a cubic yard or meter. `b` and BALANCED still go by those totals.
 - The survey ends at its convex outline. A slope counts as running off once it reaches the outermost surveyed cell.
 - A slope spreads along any ground that it's joined to, even behind where it has met the ground.
+- On an outer pad that tilts more steeply than an inner pad's side slope, that slope may never meet it, and then runs to its edge.
 - Fill that spills into a hole, or cut that breaks into a bluff, can make the totals jump past a balance. Then `b` says that no height balances, and names the closest.
 - A plan file that can't be read, or is in other units than the survey, stops the program from starting. Its lengths are in thousandths.
 - A plan knows its survey by the path from the working folder, with links followed. So a corrected survey keeps its plan, and one that has moved needs `--plan` for one save. A plan file that names no survey opens with any of that name.

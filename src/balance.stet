@@ -5,10 +5,14 @@
 // therefore all come before those that are too high, and bisection finds where they meet. That
 // only proposes two heights. They're judged by the same totals that the screen shows, and
 // proofs/balance.stet shows that no other height could do better.
+//
+// There's one exception. Raising a steep pad can end an inner pad's endless fill slope, or start a
+// cut slope. So the heights are split where that happens, and each stretch is bisected.
 part proofs/balance
 
 import ./earthwork { Earthwork, totals_of }
 import ./footprint { Footprint, raising_lifts_the_footprint }
+import ./inner_slope { steady_until }
 import ./measure { Elevation, max_elevation }
 import ./pad { Pad }
 import ./plan { Plan }
@@ -61,28 +65,22 @@ pub fn balance(survey: Survey, plan: Plan, index: Size) -> Outcome {
     return :other_runs_off
   }
 
+  // The present height is first so that it wins a tie, as when other pads hide this one.
   pad = plan.pads[index]
-  (low, high) = bisect(survey, plan, index, others)
-
-  // The present height is first so that it wins a tie, as when another pad hides this one.
-  trials = [pad.height, low, high].map(height => {
-    Trial { height, totals: totals_at(survey, plan, index, height) }
-  })
-
-  prove every height: Elevation {
-    if totals_at(survey, plan, index, height) returns totals {
-      if height <= low {
-        is_as_good(trials[1].totals, totals, plan.shrinkage)
-      } else {
-        is_as_good(trials[2].totals, totals, plan.shrinkage)
-      }
-    }
-  } by {
-    nearer_is_better(survey, plan, index, others, low, height, false)
-    nearer_is_better(survey, plan, index, others, high, height, true)
+  var trials: List<Trial> = [trial_at(survey, plan, index, pad.height)], from: Int = -max_elevation
+  while from <= max_elevation {
+    to = steady_until(pad, plan.pads, from)
+    (low, high) = bisect(survey, plan, index, others, from, to)
+    trials.push(trial_at(survey, plan, index, low))
+    trials.push(trial_at(survey, plan, index, high))
+    from = to + 1
   }
 
   judge(trials, plan.shrinkage)
+}
+
+fn trial_at(survey: Survey, plan: Plan, index: Size, height: Elevation) -> Trial {
+  Trial { height, totals: totals_at(survey, plan, index, height) }
 }
 
 fn totals_at(survey: Survey, plan: Plan, index: Size, height: Elevation) -> Totals {
@@ -117,12 +115,20 @@ pub spec fn cut_makes_fill(totals: Totals, shrinkage: Shrinkage) -> Bool {
 
 // Returns two neighboring heights where the pad becomes too high, or the two at an end of the range
 // if it never does.
-fn bisect(survey: Survey, plan: Plan, index: Size, others: Earthwork) -> (Elevation, Elevation) {
-  claim result.1 == result.0 + 1
-  claim result.0 == -max_elevation or was_judged(survey, plan, index, others, result.0, false)
-  claim result.1 == max_elevation or was_judged(survey, plan, index, others, result.1, true)
+fn bisect(
+  survey: Survey,
+  plan: Plan,
+  index: Size,
+  others: Earthwork,
+  from: Elevation,
+  to: Elevation,
+) -> (Elevation, Elevation) {
+  proved require from <= to
+  claim from <= result.0 <= result.1 <= to and result.1 <= result.0 + 1
+  claim result.0 == from or was_judged(survey, plan, index, others, result.0, false)
+  claim result.1 == to or was_judged(survey, plan, index, others, result.1, true)
 
-  var low: Elevation = -max_elevation, high: Elevation = max_elevation
+  var low = from, high = to
   while high - low > 1 {
     middle = low + (high - low) / 2
     if is_too_high(survey, plan, index, others, middle) { high = middle } else { low = middle }

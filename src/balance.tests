@@ -107,6 +107,16 @@ test "it does as well as trying every height for any pad of a nest" (
   compare_with_every_height(ground, Plan { pads, shrinkage }, index, from, to)
 }
 
+test "a balance is found below the height at which an inner pad's endless fill slope ends" {
+  // That's at 0. From there up, the site has too much cut until the lot's fill runs off.
+  lot = Pad { ..square_pad(15, 15, 10, 0), x: 15_400, tilt_east: 500 }
+  building = Pad { ..square_pad(18, 15, 2, 1), x: 18_400, side_slope: 400 }
+  pit = Pad { ..square_pad(3, 3, 2, -3), side_slope: 25 }
+  (ground, plan) = (site(26, (_, _) => 0), Plan { pads: [lot, building, pit], shrinkage: 0 })
+  compare_with_every_height(ground, plan, 0, -400, 100)
+  expect balance(ground, plan, 0) is :balanced(trial) and trial.height < 0
+}
+
 // Goes up from 0 until fill runs off the survey, or with a sign of -1, down until cut does.
 fn height_that_runs_off(ground: Survey, pad: Pad, sign: Int) -> Int {
   var height = 0

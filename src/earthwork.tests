@@ -65,7 +65,12 @@ test "raising a pad never lowers any ground" (site_seed: u8, seeds: [u16; 2], li
   for cell, demand in before.demands { expect demand.change() <= after.demands[cell].change() }
 }
 
-test "nor does raising any pad of a nest" (site_seed: u8, seeds: [u16; 4], choice: u8, lift: u8) {
+test "nor does raising any pad of a nest whose slopes are steeper than its tilts" (
+  site_seed: u8,
+  seeds: [u16; 4],
+  choice: u8,
+  lift: u8,
+) {
   lot = Pad { ..rough_pad(seeds[0]), x: 8000, y: 8000, width: 12_000, length: 11_000 }
   (ground, pads) = (rough_site(site_seed), nest(lot, seeds[1..]))
   var raised = copy pads

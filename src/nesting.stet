@@ -3,6 +3,7 @@
 // An inner pad is graded into the outer pad's surface, and not into the ground. The search for a
 // balance needs that surface never to fall when a pad is raised. So slopes that conflict can't
 // offset each other as they do on the ground, where raising the outer pad would deepen the cut.
+import ./inner_slope { bounds_on }
 import ./measure { Point }
 import ./pad { Pad }
 
@@ -33,7 +34,7 @@ fn is_exposed(pad: Pad, pads: [Pad], point: Point) -> Bool {
 fn graded(outer: Pad, pads: [Pad], point: Point) -> Int {
   var surface = cut_down(outer, outer, pads, point)
   for inner in pads {
-    if inner.is_inside(outer) and inner.bounds_at(point).0 > surface {
+    if inner.is_inside(outer) and bounds_on(inner, outer, point).0 > surface {
       surface = max(surface, cut_down(inner, outer, pads, point))
     }
   }
@@ -43,10 +44,10 @@ fn graded(outer: Pad, pads: [Pad], point: Point) -> Int {
 
 // The elevation of a pad or its fill slope, once the slopes that prevail have cut into it.
 fn cut_down(filled: Pad, outer: Pad, pads: [Pad], point: Point) -> Int {
-  var lowest = filled.bounds_at(point).0
+  var lowest = bounds_on(filled, outer, point).0
   for inner in pads {
     if inner.is_inside(outer) and prevails(inner, filled) {
-      lowest = min(lowest, inner.bounds_at(point).1)
+      lowest = min(lowest, bounds_on(inner, outer, point).1)
     }
   }
 

@@ -1,0 +1,81 @@
+// One inner pad's side slopes, as they run over an outer pad.
+//
+// Where the outer pad falls faster than a fill slope does, that slope never meets it, and is only
+// there if it starts above it. Otherwise it would begin again beyond where the cut has met the
+// outer pad. The same goes for a cut slope where the outer pad climbs.
+import ./measure { Elevation, Point, max_elevation }
+import ./pad { Pad, SideSlope, Tilt }
+
+table Earth | sign: Int {
+  fill      | 1
+  cut       | -1
+}
+
+const corners = [(1, 1), (1, -1), (-1, 1), (-1, -1)]
+
+// The least and the most that the slopes leave of the outer pad's elevation at this point.
+pub fn bounds_on(inner: Pad, outer: Pad, point: Point) -> (Int, Int) {
+  (floor, ceiling) = inner.bounds_at(point)
+  (
+    if is_absent(:fill, inner, outer, point) { Int.min_value() } else { floor },
+    if is_absent(:cut, inner, outer, point) { Int.max_value() } else { ceiling },
+  )
+}
+
+fn is_absent(earth: Earth, inner: Pad, outer: Pad, point: Point) -> Bool {
+  start = inner.nearest(point)
+  (east, north) = (point.x - start.x, point.y - start.y)
+  is_outrun(earth, inner.side_slope, outer.tilt_east, outer.tilt_north, east, north)
+    and not has_endless(earth, inner, outer)
+}
+
+// Whether a slope that runs in this direction gets ever further from a surface with these tilts.
+fn is_outrun(
+  earth: Earth,
+  slope: SideSlope,
+  tilt_east: Tilt,
+  tilt_north: Tilt,
+  east: Int,
+  north: Int,
+) -> Bool {
+  fall = i128(-earth.sign * (east * tilt_east + north * tilt_north)) * slope
+  fall > 0 and fall * fall > i128(east * east + north * north) * 100_000 * 100_000
+}
+
+// Whether such a slope starts from some corner of the inner pad. It then spreads along the outer
+// pad, as it would along the ground.
+fn has_endless(earth: Earth, inner: Pad, outer: Pad) -> Bool {
+  corners.any(((east, north)) => {
+    corner = Point {
+      x: inner.x + east * (inner.width / 2),
+      y: inner.y + north * (inner.length / 2),
+    }
+
+    // Of the directions that fan out from this corner, this one is outrun if any is.
+    way_east = east * max(-earth.sign * east * outer.tilt_east, 0)
+    way_north = north * max(-earth.sign * north * outer.tilt_north, 0)
+    is_outrun(earth, inner.side_slope, outer.tilt_east, outer.tilt_north, way_east, way_north)
+      and earth.sign * (inner.level_at(corner) - outer.level_at(corner)) > 0
+  })
+}
+
+// Whether the pads inside `outer` have the same slopes at both of its heights.
+fn is_steady(outer: Pad, pads: [Pad], from: Elevation, to: Elevation) -> Bool {
+  pads.all(
+    inner => not inner.is_inside(outer) or Earth.all.all(earth => {
+      has_endless(earth, inner, Pad { ..outer, height: from })
+        == has_endless(earth, inner, Pad { ..outer, height: to })
+    })
+  )
+}
+
+// How high `outer` can be raised from this height before a slope of a pad inside it comes or goes.
+pub fn steady_until(outer: Pad, pads: [Pad], from: Elevation) -> Elevation {
+  var low = from, high: Elevation = max_elevation
+  while low < high {
+    middle = high - (high - low) / 2
+    if is_steady(outer, pads, from, middle) { low = middle } else { high = middle - 1 }
+  }
+
+  low
+}
