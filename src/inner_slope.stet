@@ -13,13 +13,13 @@ table Earth | sign: Int {
 
 const corners = [(1, 1), (1, -1), (-1, 1), (-1, -1)]
 
-// The least and the most that the slopes leave of the outer pad's elevation at this point.
-pub fn bounds_on(inner: Pad, outer: Pad, point: Point) -> (Int, Int) {
+// Returns `level` once it's been filled up or cut down to the inner pad or its slope.
+pub fn regraded(level: Int, inner: Pad, outer: Pad, point: Point) -> Int {
+  if inner.is_far_from(point, level) { return level }
   (floor, ceiling) = inner.bounds_at(point)
-  (
-    if is_absent(:fill, inner, outer, point) { Int.min_value() } else { floor },
-    if is_absent(:cut, inner, outer, point) { Int.max_value() } else { ceiling },
-  )
+  if level < floor and not is_absent(:fill, inner, outer, point) { return floor }
+  if level > ceiling and not is_absent(:cut, inner, outer, point) { return ceiling }
+  level
 }
 
 fn is_absent(earth: Earth, inner: Pad, outer: Pad, point: Point) -> Bool {

@@ -3,7 +3,7 @@
 // An inner pad is graded into the outer pad's surface, and not into the ground. The search for a
 // balance needs that surface never to fall when a pad is raised. So slopes that conflict can't
 // offset each other as they do on the ground, where raising the outer pad would deepen the cut.
-import ./inner_slope { bounds_on }
+import ./inner_slope { regraded }
 import ./measure { Point }
 import ./pad { Pad }
 
@@ -32,22 +32,25 @@ fn is_exposed(pad: Pad, pads: [Pad], point: Point) -> Bool {
 
 // The outer pad's surface once the slopes of those inside it are built.
 fn graded(outer: Pad, pads: [Pad], point: Point) -> Int {
-  var surface = cut_down(outer, outer, pads, point)
+  var surface = cut_down(outer.level_at(point), outer, outer, pads, point)
   for inner in pads {
-    if inner.is_inside(outer) and bounds_on(inner, outer, point).0 > surface {
-      surface = max(surface, cut_down(inner, outer, pads, point))
+    if not inner.is_inside(outer) { continue }
+    filled = regraded(surface, inner, outer, point)
+    if filled > surface {
+      surface = max(surface, cut_down(filled, inner, outer, pads, point))
     }
   }
 
   surface
 }
 
-// The elevation of a pad or its fill slope, once the slopes that prevail have cut into it.
-fn cut_down(filled: Pad, outer: Pad, pads: [Pad], point: Point) -> Int {
-  var lowest = bounds_on(filled, outer, point).0
+// Lowers `level`, which is that of `owner` or its fill slope, to the cut slopes that prevail over
+// it.
+fn cut_down(level: Int, owner: Pad, outer: Pad, pads: [Pad], point: Point) -> Int {
+  var lowest = level
   for inner in pads {
-    if inner.is_inside(outer) and prevails(inner, filled) {
-      lowest = min(lowest, bounds_on(inner, outer, point).1)
+    if inner.is_inside(outer) and prevails(inner, owner) {
+      lowest = min(lowest, regraded(lowest, inner, outer, point))
     }
   }
 

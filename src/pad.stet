@@ -65,6 +65,13 @@ pub fn Pad.bounds_at(self, point: Point) -> (Int, Int) {
   (level - rise, level + rise)
 }
 
+// Whether the side slopes plainly stop short of this point, if the ground there is at `level`. It
+// saves a square root for each of a lot's cells and each building on it.
+pub fn Pad.is_far_from(self, point: Point, level: Int) -> Bool {
+  distance = max((point.x - @x).abs() - @width / 2, (point.y - @y).abs() - @length / 2)
+  distance * 100 >= (level - @level_at(point)).abs() * @side_slope
+}
+
 pub fn Pad.level_at(self, point: Point) -> Int {
   claim result == @level_near(point)
 

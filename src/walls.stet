@@ -1,6 +1,6 @@
 // Where a wall may be needed on a pad that has others inside it.
 import ./earthwork { Demand, least_clash }
-import ./inner_slope { bounds_on }
+import ./inner_slope { regraded }
 import ./measure { Elevation, Point }
 import ./pad { Pad }
 
@@ -56,8 +56,8 @@ fn falls_short(change: Int, wanted: Int) -> Bool {
 
 // The fill (positive) or cut (negative) that takes the outer pad to the inner one or its slope.
 fn lift(inner: Pad, outer: Pad, point: Point) -> Int {
-  (floor, ceiling) = bounds_on(inner, outer, point)
-  outer.level_at(point).clamp(floor, ceiling) - outer.level_at(point)
+  level = outer.level_at(point)
+  regraded(level, inner, outer, point) - level
 }
 
 // Whether the pad is inside one that covers the point.
