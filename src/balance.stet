@@ -14,6 +14,7 @@ import ./earthwork { Earthwork, totals_of }
 import ./footprint { Footprint, raising_lifts_the_footprint }
 import ./inner_slope { steady_until }
 import ./measure { Elevation, max_elevation }
+import ./nesting
 import ./pad { Pad }
 import ./plan { Plan }
 import ./survey { Survey }
@@ -44,7 +45,7 @@ pub fn balance(survey: Survey, plan: Plan, index: Size) -> Outcome {
   }
 
   claim (result is :other_runs_off)
-    == Earthwork.of(survey, plan.pads[..index] + plan.pads[index + 1..]).runs_off.has(true)
+    == Earthwork.on_ground(survey, plan.pads[..index] + plan.pads[index + 1..]).runs_off.has(true)
 
   // No height does better. If one balances, a balance is found, and if one is workable, so is the
   // closest.
@@ -69,10 +70,27 @@ pub fn balance(survey: Survey, plan: Plan, index: Size) -> Outcome {
   pad = plan.pads[index]
   var trials: List<Trial> = [trial_at(survey, plan, index, pad.height)], from: Int = -max_elevation
   while from <= max_elevation {
+    invariant -max_elevation <= from
+    invariant every trial in trials {
+      totals_at(survey, plan, index, trial.height) returns _
+        and trial.totals == totals_at(survey, plan, index, trial.height)
+    }
+
+    invariant every height: Elevation {
+      if height < from { is_matched(trials, survey, plan, index, height) }
+    }
+
     to = steady_until(pad, plan.pads, from)
     (low, high) = bisect(survey, plan, index, others, from, to)
-    trials.push(trial_at(survey, plan, index, low))
-    trials.push(trial_at(survey, plan, index, high))
+    ends: List<Trial> = [trial_at(survey, plan, index, low), trial_at(survey, plan, index, high)]
+    prove every height: Elevation {
+      if from <= height <= to { is_matched(ends, survey, plan, index, height) }
+    } by {
+      nearer_is_better(survey, plan, index, others, from, to, low, height, false)
+      nearer_is_better(survey, plan, index, others, from, to, high, height, true)
+    }
+
+    trials += ends
     from = to + 1
   }
 

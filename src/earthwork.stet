@@ -6,7 +6,7 @@ part proofs/earthwork
 
 import ./footprint { Footprint, Touch, raising_lifts_the_footprint }
 import ./measure { unit }
-import ./nesting { outer_pads, surface_at }
+import ./nesting { surface_at }
 import ./pad { Pad }
 import ./survey { Survey }
 import ./totals { Totals }
@@ -102,6 +102,11 @@ pub type Earthwork {
 }
 
 pub fn Earthwork.of(survey: Survey, pads: [Pad]) -> Earthwork {
+  // Only the cells under an outer pad differ from what the pads ask of the ground.
+  claim Earthwork.on_ground(survey, pads) returns _
+  claim result.runs_off == Earthwork.on_ground(survey, pads).runs_off
+  claim has_nests(result.demands, Earthwork.on_ground(survey, pads).demands, survey, pads)
+
   Earthwork.on_ground(survey, pads).with_nests(survey, pads).with_walls(survey, pads)
 }
 
@@ -119,7 +124,9 @@ pub fn Earthwork.on_ground(survey: Survey, pads: [Pad]) -> Earthwork {
         or any pad in pads { Footprint.of(survey, pad).asks_for(cell, -demand.cut) })
   }
 
-  claim every demand in result.demands { demand.fill >= 0 and demand.cut >= 0 }
+  claim every demand in result.demands {
+    demand.fill >= 0 and demand.cut >= 0 and demand.needs_wall is none
+  }
 
   // No pad's depths are left out.
   claim every pad in pads {
@@ -173,7 +180,8 @@ pub spec fn is_overlay(demands: [Demand], others: [Demand], footprint: Footprint
     })
     and every cell, demand in demands {
       before = others[cell]
-      demand.fill >= before.fill
+      demand.needs_wall == before.needs_wall
+        and demand.fill >= before.fill
         and demand.cut >= before.cut
         and (if before.pad is some(was) { demand.pad is some(now) and now <= was })
         and (demand.fill == before.fill or footprint.asks_for(cell, demand.fill))
@@ -185,8 +193,21 @@ pub spec fn is_overlay(demands: [Demand], others: [Demand], footprint: Footprint
 
 // Gives each cell under an outer pad the surface that the pads inside it leave.
 pub fn Earthwork.with_nests(take self, survey: Survey, pads: [Pad]) -> Earthwork {
-  for cell in nest_cells(survey, outer_pads(pads)) {
-    ground = survey.ground[cell] else continue
+  require @demands.size == survey.ground.size
+  claim result.runs_off == old @runs_off
+  claim has_nests(result.demands, old @demands, survey, pads)
+
+  for at, cell in nest_cells(survey, pads) {
+    invariant @demands.size == survey.ground.size
+    invariant every other, demand in @demands {
+      if nest_cells(survey, pads)[..at].has(other) {
+        is_built(demand, (old @demands)[other], other, survey, pads)
+      } else {
+        demand == (old @demands)[other]
+      }
+    }
+
+    ground = survey.ground[cell] else panic("it was surveyed")
     surface = surface_at(pads, survey.grid.center(cell)) else panic("an outer pad covers it")
     @demands[cell].pad = surface - ground
   }
@@ -195,26 +216,91 @@ pub fn Earthwork.with_nests(take self, survey: Survey, pads: [Pad]) -> Earthwork
 }
 
 fn Earthwork.with_walls(take self, survey: Survey, pads: [Pad]) -> Earthwork {
-  for cell in nest_cells(survey, outer_pads(pads)) {
-    (ground, demand) = (survey.ground[cell] else continue, @demands[cell])
-    spot = Spot {
-      center: survey.grid.center(cell),
-      width: survey.grid.spacing,
-      ground,
-      finished: ground + demand.change(),
-      demand,
+  require @demands.size == survey.ground.size
+  claim result.runs_off == old @runs_off and result.demands.size == (old @demands).size
+  claim every cell, before in old @demands {
+    if is_in_nest(cell, survey, pads) {
+      has_wall_found(result.demands[cell], before, cell, survey, pads)
+    } else {
+      result.demands[cell] == before
+    }
+  }
+
+  for at, cell in nest_cells(survey, pads) {
+    invariant @demands.size == survey.ground.size
+    invariant every other, before in old @demands {
+      if nest_cells(survey, pads)[..at].has(other) {
+        has_wall_found(@demands[other], before, other, survey, pads)
+      } else {
+        @demands[other] == before
+      }
     }
 
-    @demands[cell].needs_wall = needs_wall(spot, pads)
+    @demands[cell].needs_wall = needs_wall(@demands[cell].spot(survey, cell), pads)
   }
 
   self
 }
 
-fn nest_cells(survey: Survey, outers: [Pad]) -> List<Size> {
-  if outers.is_empty() { return [] }
-  survey.surveyed_cells()
-    .filter(cell => outers.any(outer => outer.covers(survey.grid.center(cell))))
+fn Demand.spot(self, survey: Survey, cell: Size) -> Spot {
+  ground = survey.ground[cell] else panic("a nest's cells are surveyed")
+  Spot {
+    center: survey.grid.center(cell),
+    width: survey.grid.spacing,
+    ground,
+    finished: ground + @change(),
+    fill: @fill,
+    cut: @cut,
+  }
+}
+
+fn nest_cells(survey: Survey, pads: [Pad]) -> List<Size> {
+  claim every cell in result { cell < survey.ground.size and is_in_nest(cell, survey, pads) }
+  claim every cell in 0..survey.ground.size {
+    if is_in_nest(cell, survey, pads) { result.has(cell) }
+  }
+
+  outers = pads.filter(outer => pads.any(inner => inner.is_inside(outer)))
+  var cells = List<Size>()
+  if outers.is_empty() { return cells }
+  for cell, ground in survey.ground {
+    center = survey.grid.center(cell)
+    if ground is not none and outers.any(outer => outer.covers(center)) { cells.push(cell) }
+  }
+
+  cells
+}
+
+// The cell is surveyed, and under a pad that has another inside it.
+spec fn is_in_nest(cell: Size, survey: Survey, pads: [Pad]) -> Bool {
+  cell < survey.ground.size and survey.ground[cell] is not none and any outer in pads {
+    outer.covers(survey.grid.center(cell)) and any inner in pads { inner.is_inside(outer) }
+  }
+}
+
+// `demands` are `on_ground`, except that each cell under an outer pad has the nest's surface.
+pub spec fn has_nests(demands: [Demand], on_ground: [Demand], survey: Survey, pads: [Pad]) -> Bool {
+  demands.size == on_ground.size == survey.ground.size and every cell, demand in demands {
+    if is_in_nest(cell, survey, pads) {
+      is_built(demand, on_ground[cell], cell, survey, pads)
+    } else {
+      demand == on_ground[cell]
+    }
+  }
+}
+
+spec fn is_built(
+  demand: Demand,
+  on_ground: Demand,
+  cell: Size,
+  survey: Survey,
+  pads: [Pad],
+) -> Bool {
+  demand.fill == on_ground.fill
+    and demand.cut == on_ground.cut
+    and survey.ground.get(cell) is some(some(ground))
+    and demand.pad is some(change)
+    and nesting.is_surface(ground + change, pads, survey.grid.center(cell))
 }
 
 pub fn Earthwork.totals(self) -> Totals {
@@ -246,4 +332,25 @@ pub proof fn same_pads_move_the_same_earth(survey: Survey, pads: [Pad], others: 
   }
 
   claim if totals_of(survey, pads) returns a and totals_of(survey, others) returns b { a == b }
+
+  if Earthwork.of(survey, pads) returns a and Earthwork.of(survey, others) returns b {
+    same_pads_meet_the_ground_alike(survey, pads, others)
+    (first, second) = (Earthwork.on_ground(survey, pads), Earthwork.on_ground(survey, others))
+    (first_built, second_built) =
+      (first.with_nests(survey, pads), second.with_nests(survey, others))
+    prove every cell in 0..a.demands.size { a.demands[cell] == b.demands[cell] } by {
+      same_pads_finish_a_cell_alike(
+        survey,
+        pads,
+        others,
+        cell,
+        first_built.demands[cell],
+        second_built.demands[cell],
+        a.demands[cell],
+        b.demands[cell],
+      )
+    }
+
+    prove a.demands == b.demands
+  }
 }

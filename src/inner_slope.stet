@@ -3,6 +3,8 @@
 // Where the outer pad falls faster than a fill slope does, that slope never meets it, and is only
 // there if it starts above it. Otherwise it would begin again beyond where the cut has met the
 // outer pad. The same goes for a cut slope where the outer pad climbs.
+part proofs/inner_slope
+
 import ./measure { Elevation, Point, max_elevation }
 import ./pad { Pad, SideSlope, Tilt }
 
@@ -15,11 +17,37 @@ const corners = [(1, 1), (1, -1), (-1, 1), (-1, -1)]
 
 // Returns `level` once it's been filled up or cut down to the inner pad or its slope.
 pub fn regraded(level: Int, inner: Pad, outer: Pad, point: Point) -> Int {
+  claim every z: Int {
+    (z <= result)
+      == ((z <= level or fills_to(inner, outer, point, z))
+        and not cuts_below(inner, outer, point, z))
+  }
+
   if inner.is_far_from(point, level) { return level }
   (floor, ceiling) = inner.bounds_at(point)
   if level < floor and not is_absent(:fill, inner, outer, point) { return floor }
   if level > ceiling and not is_absent(:cut, inner, outer, point) { return ceiling }
   level
+}
+
+// The inner pad or its fill slope is at least as high as `z` at this point.
+pub spec fn fills_to(inner: Pad, outer: Pad, point: Point, z: Int) -> Bool {
+  opaque
+  z <= inner.level_near(point) - inner.rise_to(point)
+    and if is_absent(:fill, inner, outer, point) returns absent { not absent }
+}
+
+// The inner pad or its cut slope is lower than `z` at this point.
+pub spec fn cuts_below(inner: Pad, outer: Pad, point: Point, z: Int) -> Bool {
+  opaque
+  inner.level_near(point) + inner.rise_to(point) < z
+    and if is_absent(:cut, inner, outer, point) returns absent { not absent }
+}
+
+// The outer pad is no steeper in any direction than this side slope.
+pub spec fn is_gentle(outer: Pad, slope: SideSlope) -> Bool {
+  (outer.tilt_east * outer.tilt_east + outer.tilt_north * outer.tilt_north) * slope * slope
+    <= 100_000 * 100_000
 }
 
 fn is_absent(earth: Earth, inner: Pad, outer: Pad, point: Point) -> Bool {
@@ -60,7 +88,7 @@ fn has_endless(earth: Earth, inner: Pad, outer: Pad) -> Bool {
 }
 
 // Whether the pads inside `outer` have the same slopes at both of its heights.
-fn is_steady(outer: Pad, pads: [Pad], from: Elevation, to: Elevation) -> Bool {
+pub fn is_steady(outer: Pad, pads: [Pad], from: Elevation, to: Elevation) -> Bool {
   pads.all(
     inner => not inner.is_inside(outer) or Earth.all.all(earth => {
       has_endless(earth, inner, Pad { ..outer, height: from })
@@ -71,6 +99,8 @@ fn is_steady(outer: Pad, pads: [Pad], from: Elevation, to: Elevation) -> Bool {
 
 // How high `outer` can be raised from this height before a slope of a pad inside it comes or goes.
 pub fn steady_until(outer: Pad, pads: [Pad], from: Elevation) -> Elevation {
+  claim from <= result and is_steady(outer, pads, from, result)
+
   var low = from, high: Elevation = max_elevation
   while low < high {
     middle = high - (high - low) / 2

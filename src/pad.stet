@@ -1,6 +1,8 @@
 // A building pad, and the surface that it and its side slopes would have if no ground were there.
 import ./measure { Coordinate, Elevation, Point, unit }
 
+const max_span = 1_000_000 * unit
+
 pub type Span = Int where unit <= it <= 1_000_000 * unit
 
 // The rise in each thousand of run, so 20 is 2%.
@@ -35,6 +37,11 @@ pub fn Pad.covers(self, point: Point) -> Bool {
 
 // Whether it lies wholly within the other pad, edges included, and isn't the same rectangle.
 pub fn Pad.is_inside(self, outer: Pad) -> Bool {
+  claim result
+    == (outer.covers(@southwest())
+      and outer.covers(@northeast())
+      and (@southwest() != outer.southwest() or @northeast() != outer.northeast()))
+
   (@x - outer.x).abs() <= outer.width / 2 - @width / 2
     and (@y - outer.y).abs() <= outer.length / 2 - @length / 2
     and (@width / 2 < outer.width / 2 or @length / 2 < outer.length / 2)
@@ -68,6 +75,9 @@ pub fn Pad.bounds_at(self, point: Point) -> (Int, Int) {
 // Whether the side slopes plainly stop short of this point, if the ground there is at `level`. It
 // saves a square root for each of a lot's cells and each building on it.
 pub fn Pad.is_far_from(self, point: Point, level: Int) -> Bool {
+  require (point.x - @x).abs() <= max_span and (point.y - @y).abs() <= max_span
+  claim if result { (level - @level_near(point)).abs() <= @rise_to(point) }
+
   distance = max((point.x - @x).abs() - @width / 2, (point.y - @y).abs() - @length / 2)
   distance * 100 >= (level - @level_at(point)).abs() * @side_slope
 }

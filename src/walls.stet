@@ -1,11 +1,13 @@
 // Where a wall may be needed on a pad that has others inside it.
-import ./earthwork { Demand, least_clash }
+part proofs/walls
+
+import ./earthwork { least_clash }
 import ./inner_slope { regraded }
 import ./measure { Elevation, Point }
 import ./pad { Pad }
 
-// A cell under an outer pad. `demand` is what the pads would ask of the original ground there.
-pub data Spot { center: Point, width: Int, ground: Elevation, finished: Int, demand: Demand }
+// A cell under an outer pad. `fill` and `cut` are the deepest that any pad asks of its ground.
+pub data Spot { center: Point, width: Int, ground: Elevation, finished: Int, fill: Int, cut: Int }
 
 pub fn needs_wall(spot: Spot, pads: [Pad]) -> Bool {
   is_outsider_thwarted(spot, pads) or pads.any(outer => {
@@ -27,7 +29,7 @@ fn is_thwarted(inner: Pad, outer: Pad, spot: Spot, pads: [Pad]) -> Bool {
 // Whether the deepest fill or cut isn't made, though the pad that asks for it meets the ground
 // here.
 fn is_outsider_thwarted(spot: Spot, pads: [Pad]) -> Bool {
-  [spot.demand.fill, -spot.demand.cut].any(change => {
+  [spot.fill, -spot.cut].any(change => {
     falls_short(spot.finished - spot.ground, change) and not pads.any(pad => {
       (is_nested(pad, pads, spot.center) or is_regraded(pad, pads, spot.center))
         and pad.change_at(spot.center, spot.ground) == change
@@ -43,7 +45,7 @@ fn leaves_step(outer: Pad, spot: Spot, pads: [Pad]) -> Bool {
     not outer.covers(next) and is_regraded(outer, pads, outer.nearest(next))
   })
 
-  beyond = spot.ground + spot.demand.fill - spot.demand.cut
+  beyond = spot.ground + spot.fill - spot.cut
   reaches_edge
     and (beyond - spot.finished).abs() >= least_clash
     and not is_nested(outer, pads, spot.center)

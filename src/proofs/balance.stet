@@ -10,6 +10,19 @@ spec fn is_as_good(near: Totals, far: Totals, shrinkage: Shrinkage) -> Bool {
   }
 }
 
+// One of the trials does as well as this height.
+spec fn is_matched(
+  trials: [Trial],
+  survey: Survey,
+  plan: Plan,
+  index: Size,
+  height: Elevation,
+) -> Bool {
+  if totals_at(survey, plan, index, height) returns totals {
+    any trial in trials { is_as_good(trial.totals, totals, plan.shrinkage) }
+  }
+}
+
 spec fn was_judged(
   survey: Survey,
   plan: Plan,
@@ -25,36 +38,36 @@ spec fn was_judged(
 // `others` is the earthwork of all the pads but this one.
 spec fn is_rest_of(others: Earthwork, survey: Survey, plan: Plan, index: Size) -> Bool {
   index < plan.pads.size
-    and Earthwork.of(survey, plan.pads[..index] + plan.pads[index + 1..]) returns _
-    and Earthwork.of(survey, plan.pads[..index] + plan.pads[index + 1..]) == others
+    and Earthwork.on_ground(survey, plan.pads[..index] + plan.pads[index + 1..]) returns _
+    and Earthwork.on_ground(survey, plan.pads[..index] + plan.pads[index + 1..]) == others
 }
 
-// `all` is the footprint laid over the other pads, and has these totals.
-spec fn is_sum(totals: Totals, all: Earthwork, others: Earthwork, footprint: Footprint) -> Bool {
-  earthwork.is_overlay(all.demands, others.demands, footprint)
-    and all.totals() returns _
-    and all.totals() == totals
+// One way of adding up the site, with the selected pad at one height.
+data Sum { pads: List<Pad>, footprint: Footprint, laid: Earthwork, all: Earthwork, totals: Totals }
+
+// `laid` is the footprint laid over the other pads, and `all` is that with the nests built.
+spec fn Sum.adds_up(self, survey: Survey, others: Earthwork) -> Bool {
+  earthwork.is_overlay(@laid.demands, others.demands, @footprint)
+    and earthwork.has_nests(@all.demands, @laid.demands, survey, @pads)
+    and @all.totals() returns _
+    and @all.totals() == @totals
 }
 
-proof fn sums_are_ordered(
-  others: Earthwork,
-  low_pad: Footprint,
-  high_pad: Footprint,
-  lower: Earthwork,
-  higher: Earthwork,
-  low: Totals,
-  high: Totals,
-) {
+proof fn sums_are_ordered(survey: Survey, others: Earthwork, index: Size, low: Sum, high: Sum) {
   require every demand in others.demands { demand.fill >= 0 and demand.cut >= 0 }
-  require low_pad.is_below(high_pad)
-  require is_sum(low, lower, others, low_pad), is_sum(high, higher, others, high_pad)
-  claim low.is_below(high)
+  require low.footprint.is_below(high.footprint), nesting.is_raised(low.pads, high.pads, index)
+  require low.adds_up(survey, others), high.adds_up(survey, others)
+  claim low.totals.is_below(high.totals)
 
   // No cell is lower, so there's less cut and more fill.
   earthwork.a_higher_overlay_is_no_lower(
-    others.demands, low_pad, high_pad, lower.demands, higher.demands,
+    others.demands, low.footprint, high.footprint, low.laid.demands, high.laid.demands,
   )
-  earthwork.raising_trades_cut_for_fill(lower, higher)
+  earthwork.nests_keep_the_order(
+    survey, low.pads, high.pads, index, low.laid.demands, high.laid.demands, low.all.demands,
+    high.all.demands,
+  )
+  earthwork.raising_trades_cut_for_fill(low.all, high.all)
 }
 
 // Going on in the wrong direction leaves more over, and never enough more graded ground to allow
@@ -78,13 +91,16 @@ proof fn totals_come_from_an_overlay(
   pad = Pad { ..plan.pads[index], height }
   pads = plan.with_pad(index, pad).pads
   claim if totals_at(survey, plan, index, height) returns _ {
-    Earthwork.of(survey, pads) returns _ and Footprint.of(survey, pad) returns _
+    Earthwork.of(survey, pads) returns _
+      and Earthwork.on_ground(survey, pads) returns _
+      and Footprint.of(survey, pad) returns _
   }
 
   claim if totals_at(survey, plan, index, height) returns totals
       and Earthwork.of(survey, pads) returns all
+      and Earthwork.on_ground(survey, pads) returns laid
       and Footprint.of(survey, pad) returns footprint {
-    is_sum(totals, all, others, footprint)
+    Sum { pads, footprint, laid, all, totals }.adds_up(survey, others)
       and totals.is_complete == not (others.runs_off.has(true) or footprint.runs_off())
   }
 
@@ -104,21 +120,46 @@ proof fn others_must_stay_on(
   totals_come_from_an_overlay(survey, plan, index, others, height)
 }
 
-// If `near` is too high, no height above it does better, and otherwise none below it does.
+// Within a steady stretch, the plan at one height is the plan at a lower one, raised.
+proof fn plans_are_ordered(
+  plan: Plan,
+  index: Size,
+  from: Elevation,
+  to: Elevation,
+  low: Elevation,
+  high: Elevation,
+) {
+  require index < plan.pads.size,
+    from <= low <= high <= to,
+    inner_slope.is_steady(plan.pads[index], plan.pads, from, to)
+  claim nesting.is_raised(
+    plan.with_pad(index, Pad { ..plan.pads[index], height: low }).pads,
+    plan.with_pad(index, Pad { ..plan.pads[index], height: high }).pads,
+    index,
+  )
+
+  inner_slope.is_steady_within(plan.pads, index, from, to, low, high)
+}
+
+// If `near` is too high, no height above it in its stretch does better, and otherwise none below it
+// does.
 proof fn nearer_is_better(
   survey: Survey,
   plan: Plan,
   index: Size,
   others: Earthwork,
+  from: Elevation,
+  to: Elevation,
   near: Elevation,
   far: Elevation,
   is_high: Bool,
 ) {
-  require is_rest_of(others, survey, plan, index)
+  require is_rest_of(others, survey, plan, index),
+    inner_slope.is_steady(plan.pads[index], plan.pads, from, to)
 
   near_pad = Pad { ..plan.pads[index], height: near }
   claim if was_judged(survey, plan, index, others, near, is_high)
-      and (if is_high { near <= far } else { far <= near })
+      and (if is_high { from <= near <= far <= to } else { from <= far <= near <= to })
       and totals_at(survey, plan, index, near) returns near_totals
       and totals_at(survey, plan, index, far) returns far_totals {
     is_as_good(near_totals, far_totals, plan.shrinkage)
@@ -128,21 +169,39 @@ proof fn nearer_is_better(
   totals_come_from_an_overlay(survey, plan, index, others, near)
   totals_come_from_an_overlay(survey, plan, index, others, far)
   if was_judged(survey, plan, index, others, near, is_high)
-      and (if is_high { near <= far } else { far <= near })
+      and (if is_high { from <= near <= far <= to } else { from <= far <= near <= to })
       and totals_at(survey, plan, index, near) returns near_totals
       and totals_at(survey, plan, index, far) returns far_totals
       and far_totals.is_complete {
     (near_print, far_print) = (Footprint.of(survey, near_pad), Footprint.of(survey, far_pad))
-    near_all = Earthwork.of(survey, plan.with_pad(index, near_pad).pads)
-    far_all = Earthwork.of(survey, plan.with_pad(index, far_pad).pads)
+    (near_pads, far_pads) =
+      (plan.with_pad(index, near_pad).pads, plan.with_pad(index, far_pad).pads)
+    near_sum = Sum {
+      pads: near_pads,
+      footprint: near_print,
+      laid: Earthwork.on_ground(survey, near_pads),
+      all: Earthwork.of(survey, near_pads),
+      totals: near_totals,
+    }
+
+    far_sum = Sum {
+      pads: far_pads,
+      footprint: far_print,
+      laid: Earthwork.on_ground(survey, far_pads),
+      all: Earthwork.of(survey, far_pads),
+      totals: far_totals,
+    }
+
     prove not far_print.runs_off()
     if is_high {
       raising_lifts_the_footprint(survey, near_pad, far, near_print, far_print)
-      sums_are_ordered(others, near_print, far_print, near_all, far_all, near_totals, far_totals)
+      plans_are_ordered(plan, index, from, to, near, far)
+      sums_are_ordered(survey, others, index, near_sum, far_sum)
       the_gap_only_grows(near_totals, far_totals, plan.shrinkage)
     } else {
       raising_lifts_the_footprint(survey, far_pad, near, far_print, near_print)
-      sums_are_ordered(others, far_print, near_print, far_all, near_all, far_totals, near_totals)
+      plans_are_ordered(plan, index, from, to, far, near)
+      sums_are_ordered(survey, others, index, far_sum, near_sum)
       the_gap_only_grows(far_totals, near_totals, plan.shrinkage)
     }
 
@@ -150,9 +209,12 @@ proof fn nearer_is_better(
     prove not near_print.runs_off()
 
     // So the search judged this height by the same volumes.
-    probe = overlaid(others, near_print)
-    sums_are_ordered(others, near_print, near_print, near_all, probe, near_totals, probe.totals())
-    sums_are_ordered(others, near_print, near_print, probe, near_all, probe.totals(), near_totals)
+    laid = overlaid(others, near_print)
+    all = laid.with_nests(survey, near_pads)
+    probe = Sum { ..near_sum, laid, all, totals: all.totals() }
+    plans_are_ordered(plan, index, from, to, near, near)
+    sums_are_ordered(survey, others, index, near_sum, probe)
+    sums_are_ordered(survey, others, index, probe, near_sum)
     prove is_high == (spare(near_totals, plan.shrinkage) < 0)
   }
 }

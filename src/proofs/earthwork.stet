@@ -7,19 +7,18 @@ pub proof fn raising_a_pad_lowers_no_ground(
   raised: [Pad],
   index: Size,
 ) {
-  require index < pads.size == raised.size, pads[index].height <= raised[index].height
-  require raised == pads.with_item_at(index, Pad { ..pads[index], height: raised[index].height })
+  require nesting.is_raised(pads, raised, index)
 
   others = pads[..index] + pads[index + 1..]
-  claim if Earthwork.of(survey, others) returns _
+  claim if Earthwork.on_ground(survey, others) returns _
       and Earthwork.of(survey, pads) returns lower
       and Earthwork.of(survey, raised) returns higher {
     is_no_higher(lower.demands, higher.demands)
   }
 
-  if Earthwork.of(survey, others) returns rest
-      and Earthwork.of(survey, pads) returns lower
-      and Earthwork.of(survey, raised) returns higher {
+  if Earthwork.on_ground(survey, others) returns rest
+      and Earthwork.on_ground(survey, pads) returns lower
+      and Earthwork.on_ground(survey, raised) returns higher {
     each_footprint_is_found(survey, pads, index)
     each_footprint_is_found(survey, raised, index)
     any_pad_can_come_last(survey, pads, index, others)
@@ -28,13 +27,62 @@ pub proof fn raising_a_pad_lowers_no_ground(
     (low_pad, high_pad) = (Footprint.of(survey, pads[index]), Footprint.of(survey, moved))
     raising_lifts_the_footprint(survey, pads[index], moved.height, low_pad, high_pad)
     a_higher_overlay_is_no_lower(rest.demands, low_pad, high_pad, lower.demands, higher.demands)
+    if Earthwork.of(survey, pads) returns low and Earthwork.of(survey, raised) returns high {
+      nests_keep_the_order(
+        survey, pads, raised, index, lower.demands, higher.demands, low.demands, high.demands,
+      )
+    }
+  }
+}
+
+pub proof fn nests_keep_the_order(
+  survey: Survey,
+  pads: [Pad],
+  raised: [Pad],
+  index: Size,
+  low_ground: [Demand],
+  high_ground: [Demand],
+  lower: [Demand],
+  higher: [Demand],
+) {
+  require nesting.is_raised(pads, raised, index), is_no_higher(low_ground, high_ground)
+  require has_nests(lower, low_ground, survey, pads), has_nests(higher, high_ground, survey, raised)
+  claim is_no_higher(lower, higher)
+
+  prove every cell in 0..lower.size {
+    is_in_nest(cell, survey, pads) == is_in_nest(cell, survey, raised)
+  } by {
+    prove every at in 0..pads.size {
+      pads[at].covers(survey.grid.center(cell)) == raised[at].covers(survey.grid.center(cell))
+    }
+
+    prove every at in 0..pads.size {
+      every inner in 0..pads.size {
+        pads[inner].is_inside(pads[at]) == raised[inner].is_inside(raised[at])
+      }
+    }
+  }
+
+  prove every cell in 0..lower.size {
+    if is_in_nest(cell, survey, pads) { net_depth(lower[cell]) <= net_depth(higher[cell]) }
+  } by {
+    ground = survey.ground[cell] else 0
+    nesting.raising_lifts_the_nest(
+      pads,
+      raised,
+      index,
+      survey.grid.center(cell),
+      ground + net_depth(lower[cell]),
+      ground + net_depth(higher[cell]),
+    )
   }
 }
 
 // The whole site is the other pads' earthwork with this one laid over it, wherever it's listed.
 pub proof fn any_pad_can_come_last(survey: Survey, pads: [Pad], index: Size, others: [Pad]) {
   require index < pads.size, others == pads[..index] + pads[index + 1..]
-  claim if Earthwork.of(survey, pads) returns all and Earthwork.of(survey, others) returns rest {
+  claim if Earthwork.on_ground(survey, pads) returns all
+      and Earthwork.on_ground(survey, others) returns rest {
     footprint = Footprint.of(survey, pads[index])
     is_overlay(all.demands, rest.demands, footprint)
       and all.runs_off.has(true) == (rest.runs_off.has(true) or footprint.runs_off())
@@ -87,7 +135,66 @@ proof fn volumes_follow_the_cells(lower: [Demand], higher: [Demand]) {
 
 pub proof fn each_footprint_is_found(survey: Survey, pads: [Pad], index: Size) {
   require index < pads.size
-  claim if Earthwork.of(survey, pads) returns _ { Footprint.of(survey, pads[index]) returns _ }
+  claim if Earthwork.on_ground(survey, pads) returns _ {
+    Footprint.of(survey, pads[index]) returns _
+  }
 
-  if Earthwork.of(survey, pads) returns all { prove all.runs_off.size == pads.size }
+  if Earthwork.on_ground(survey, pads) returns all { prove all.runs_off.size == pads.size }
+}
+
+spec fn has_wall_found(
+  demand: Demand,
+  before: Demand,
+  cell: Size,
+  survey: Survey,
+  pads: [Pad],
+) -> Bool {
+  opaque
+  demand == Demand { ..before, needs_wall: demand.needs_wall }
+    and before.spot(survey, cell) returns _
+    and needs_wall(before.spot(survey, cell), pads) returns _
+    and demand.needs_wall == needs_wall(before.spot(survey, cell), pads)
+}
+
+proof fn same_pads_meet_the_ground_alike(survey: Survey, pads: [Pad], others: [Pad]) {
+  require every pad in pads { others.has(pad) }, every pad in others { pads.has(pad) }
+  claim if Earthwork.on_ground(survey, pads) returns a
+      and Earthwork.on_ground(survey, others) returns b {
+    a.demands == b.demands and a.runs_off.has(true) == b.runs_off.has(true)
+  }
+}
+
+proof fn same_pads_finish_a_cell_alike(
+  survey: Survey,
+  pads: [Pad],
+  others: [Pad],
+  cell: Size,
+  first: Demand,
+  second: Demand,
+  a: Demand,
+  b: Demand,
+) {
+  require every pad in pads { others.has(pad) }, every pad in others { pads.has(pad) }
+  claim is_in_nest(cell, survey, pads) == is_in_nest(cell, survey, others)
+  claim if is_built(first, first, cell, survey, pads)
+      and is_built(second, first, cell, survey, others)
+      and has_wall_found(a, first, cell, survey, pads)
+      and has_wall_found(b, second, cell, survey, others) {
+    a == b
+  }
+
+  ground = if cell < survey.ground.size { survey.ground[cell] else 0 } else { 0 }
+  if survey.grid.center(cell) returns center {
+    nesting.same_pads_have_one_surface(
+      pads,
+      others,
+      center,
+      ground + net_depth(first),
+      ground + net_depth(second),
+    )
+  }
+
+  if first.spot(survey, cell) returns spot {
+    walls.same_pads_need_the_same_walls(spot, pads, others)
+  }
 }
