@@ -207,3 +207,26 @@ test "two copies that save at once, with a kill and disk faults, leave one whole
     expect 16 <= plan_file.decode(saved, :feet).shrinkage <= 18
   })
 }
+
+fn saved_pad_count() -> Int? {
+  plan_file.decode(try scenarios.read_file("sample.plan.json"), :feet).pads.size
+}
+
+test "a second window doesn't erase the first one's pads until it has been told" with scenarios {
+  on_machine(() => {
+    (first, second) = (start("", "Press a to add"), start("", "Press a to add"))
+    press(first, "aaap", "Saved in")
+    for keys in ["ap", "2p"] {
+      second.type_text(keys)
+      _ = tasks.sleep(1s)
+      expect saved_pad_count() == 3
+      expect screen(second).contains("has changed") and screen(second).contains("(not saved)")
+    }
+
+    press(second, "p", "Saved in")
+    expect saved_pad_count() == 1
+    press(second, "a", "(not saved)")
+    press(second, "p", "Saved in")
+    expect saved_pad_count() == 2
+  })
+}
