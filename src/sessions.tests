@@ -3,6 +3,7 @@ import tasks
 import extra/tui
 import server/scenarios { CommandResult, HostProcess, becomes_true, run_command, start_command }
 import ./main
+import ./plan { Plan }
 import ./plan_file
 
 const files = [
@@ -228,5 +229,126 @@ test "a second window doesn't erase the first one's pads until it has been told"
     press(second, "a", "(not saved)")
     press(second, "p", "Saved in")
     expect saved_pad_count() == 2
+  })
+}
+
+type Deed =
+  | change_and_save
+  | save
+  | save_twice
+  | other_key
+  | quit_and_save
+  | delete_file
+  | edit_file
+
+// What a window has to do, by the ticket's words.
+type Window {
+  program: HostProcess,
+  shrinkage: Int,
+  seen: List<u8>?,         // The file as it last opened or saved it.
+  told: List<u8>? = none,  // The file that its last key warned of.
+}
+
+fn yard_plan() -> List<u8>? { scenarios.read_file_bytes("yard.txt.plan.json") }
+
+fn shrinkage_in(contents: [u8]?) -> Int {
+  contents.map(bytes => plan_file.decode(bytes, :feet).shrinkage) else 15
+}
+
+fn open_window() -> Window {
+  Window {
+    program: start("yard.txt", "Shrinkage"),
+    shrinkage: shrinkage_in(yard_plan()),
+    seen: yard_plan(),
+  }
+}
+
+// Types keys that end in a save, and returns whether it went through.
+fn Window.save(edit self, keys: Str) -> Bool {
+  before = yard_plan()
+  is_held = before is not none and before != @seen and not (keys == "p" and before == @told)
+  @program.type_text(keys)
+  _ = tasks.sleep(1s)
+  if is_held {
+    expect yard_plan() == before and @program.exit_code() is none
+    expect screen(@program).contains("has changed")
+    @told = before
+  } else {
+    expect yard_plan() is not none and shrinkage_in(yard_plan()) == @shrinkage
+    (@seen, @told) = (yard_plan(), none)
+  }
+
+  not is_held
+}
+
+test "a save is held back exactly when it would replace what its window wasn't told of" (
+  steps: [(Bool, Deed); 8],
+) with scenarios {
+  set_time_limit(120s)
+  on_machine(() => {
+    var windows = [open_window(), open_window()]
+    for number, (is_second, deed) in steps {
+      edit window = windows[if is_second { 1 } else { 0 }]
+      match deed {
+        :change_and_save => {
+          window.shrinkage += 1
+          _ = window.save("kp")
+        }
+        :save => _ = window.save("p")
+        :save_twice => expect window.save("p") or window.save("p")
+        :other_key => {
+          window.program.type_text(["2", "j", "\x1b[5~"][number % 3])
+          window.told = none
+        }
+        :quit_and_save => {
+          window.shrinkage += 1
+          if window.save("kqy") {
+            expect window.program.exit_code() == 0
+            window = open_window()
+          }
+        }
+        :delete_file => scenarios.remove_file("yard.txt.plan.json")
+        :edit_file => scenarios.write_file(
+          "yard.txt.plan.json",
+          plan_file.encode(Plan { shrinkage: number }, :feet, "yard.txt"),
+        )
+      }
+    }
+  })
+}
+
+test "of two windows that save at once, one is held back" with scenarios {
+  set_time_limit(120s)
+  on_machine(() => {
+    (first, second) = (start("yard.txt", "15%"), start("yard.txt", "15%"))
+    simulate(only: [:slow], () => {
+      first.type_text("kp")
+      second.type_text("Kp")
+      _ = tasks.sleep(60s)
+    })
+
+    (winner, loser) = if shrinkage_in(yard_plan()) == 16 {
+      (first, second)
+    } else {
+      (second, first)
+    }
+
+    expect screen(winner).contains("Saved in") and screen(loser).contains("has changed")
+  })
+}
+
+test "a window's own failed save doesn't hold back its next" with scenarios {
+  set_time_limit(120s)
+  on_machine(() => {
+    program = start("yard.txt", "15%")
+    press(program, "kp", "Saved in")
+    simulate(only: [:error], () => {
+      program.type_text("kp")
+      _ = tasks.sleep(1s)
+    })
+
+    if program.exit_code() is not none { return }  // The fault was in its terminal.
+    press(program, "k", "18%")
+    press(program, "p", "Saved in")
   })
 }
