@@ -2,7 +2,6 @@
 
 ## Open questions
 - **Should an inner pad's slope count beyond the outer pad if it has already met that pad?** The ticket says that slopes there count as they did, so here it does. It only shows if the inner pad's slopes are flatter than the outer's, when they can come out again over its bank. The alternative is to count only those that reach the edge.
-- **Should a save ask before it replaces another copy's?** Here the later save of one plan wins. The copy that saved first still looks saved and quits without asking, so its pads are lost.
 - **Is a row such as `#5 rebar,50,50,105` a shot?** Without quotes it's a comment, like a bad shot that was struck out, and is skipped with no message. The program could refuse such rows, or say how many it skipped.
 
 ## Rules that must always hold
@@ -13,6 +12,7 @@
 5. If a pad or a slope runs off the survey, I'm told that the totals are incomplete.
 6. A saved plan comes back as I left it, and neither a failed save nor work on another survey damages the one I had.
 7. A pad inside another is built at its own height, and its earth counts once, whatever order I added them in.
+8. A save never replaces changes that this window hasn't seen until I've been told.
 
 ## Other rules
 - A height is workable if every pad and side slope stays on the survey. One that needs a retaining wall is workable, and the wall is flagged.
@@ -29,4 +29,5 @@
 - Fill that spills into a hole, or cut that breaks into a bluff, can make the totals jump past a balance. Then `b` says that no height balances, and names the closest.
 - A plan file that can't be read, or is in other units than the survey, stops the program from starting. Its lengths are in thousandths.
 - A plan knows its survey by the path from the working folder, with links followed. So a corrected survey keeps its plan, and one that has moved needs `--plan` for one save. A plan file that names no survey opens with any of that name.
+- A plan file has changed if its bytes have. If it changes again between the warning and `p`, that save is held back too.
 - `q` asks before it discards changes. Ctrl-C and a closed terminal don't.

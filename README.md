@@ -26,6 +26,8 @@ Press `a` to add a pad and `b` to balance it. It's best in a color terminal of 8
 
 A plan is saved in the working folder under its survey's name, as in ridge.csv.plan.json or sample.plan.json, unless `--plan` names a file. It's opened from there the next time. If that name already holds the plan of a survey in another folder, the program says so and leaves the file alone. `--plan` opens any plan on any survey in the same units.
 
+If the plan file has changed or appeared since this window opened or last saved it, a save writes nothing and says so, and the quit dialog's save doesn't quit. Press `p` as the very next key to replace the file. One that was deleted is just written again.
+
 ## Survey files
 Each line is an easting, a northing and an elevation, with commas or spaces between them. The points may be scattered and in any order. For other columns or another order, begin with a header that names `easting`, `northing` and `elevation` (or `x`, `y` and `z`), as examples/ridge.csv does. Lengths are in feet and volumes in cubic yards, unless a line says `units meters`. A line that starts with `#` is a comment, so a first column such as `"#5 rebar"` needs its quotes.
 
@@ -55,12 +57,14 @@ Proved:
 - **Slopes end at the ground.** On the ground, a side slope runs from the pad's nearest point at its steepness. It never stops before it meets the ground or the survey's edge, and never jumps to ground that it isn't joined to. But where it breaks into a ravine or a bluff at one spot, it spreads along it, even behind where it has met the ground.
 - **Running off is flagged.** A pad is flagged if any of it is off the survey, or if it moves earth at the survey's edge. That edge is the convex outline, so the notch of an L-shaped lot counts as surveyed.
 - **A save is the plan.** What's saved reads back, in the survey's units, as the present plan, and a session starts with what its file holds, or with an empty plan if there's no file. A failed save never marks changes as saved. No file is changed except by one call that replaces it whole.
+- **A save replaces nothing unseen.** It only replaces contents that this window has on record as opened, written or warned of, and no other save is held back, unless the file can't be read or is another survey's.
 
 Only tested:
 - That each key runs its action, the wording of the reasons why `b` refuses, that a save goes to the file that was opened, and that surveys with the same name keep their plans apart.
+- Keeping that record after each save, and that a warning lasts for just one key.
 - Which of two conflicting inner slopes is built, and where an inner slope ends on an outer pad that's steeper than it.
 - Where cells lie and which are neighbors, which the proofs take as given, and that a pad which stays inside the survey isn't flagged.
 - How close the cells come to the true volumes. Unless the totals say ROUGH, a level pad on flat ground is within 5% or a yard of geometry. On uneven ground and where pads meet, that warning is only an estimate.
 - Reading and interpolating surveys, and converting volumes to yards or meters.
 - All that's drawn, including the warning that names the pads which run off, and where a wall may be needed.
-- That a save leaves a whole plan after a full disk, a kill, or another copy's save, and that a finished one survives a power loss. The proof relies on Stet's `io.save` for these.
+- That a save leaves a whole plan after a full disk, a kill, or another copy's save, and that a finished one survives a power loss. So is that of two windows which save at once, one is held back. The proofs rely on Stet's `replace_if_unchanged` for these, which can miss an edit that another program makes at the instant of the save.

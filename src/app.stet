@@ -5,6 +5,7 @@ import ./editing { Direction, Field, Step }
 import ./measure { Point }
 import ./pad { Pad }
 import ./plan { Plan }
+import ./sightings { Sightings }
 import ./survey { Survey }
 import ./totals { Shrinkage, Totals, volume_text }
 
@@ -46,6 +47,7 @@ pub type App {
   pub readonly survey: Frozen<Survey>,
   pub readonly plan: Plan,
   saved_plan: Plan,
+  pub sightings: Sightings = Sightings.of(none),
   history: List<Frozen<Version>> = [],
   pub readonly earthwork: Frozen<Earthwork>,
   pub readonly totals: Totals,

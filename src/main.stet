@@ -2,6 +2,7 @@
 //
 // Opens the survey and its plan, and shows them on the terminal until the user quits.
 import cli
+import file_changes { Snapshot }
 import io
 import screen_io { ScreenIo }
 import terminal
@@ -10,6 +11,7 @@ import ./app { App }
 import ./measure { Units }
 import ./plan { Plan }
 import ./plan_file
+import ./sightings { Sightings }
 import ./survey { Survey, sample_lot }
 import ./survey_file
 import ./view
@@ -45,68 +47,104 @@ fn read_survey(path: Path) -> Survey {
   }
 }
 
-// Surveys that share a file name share a default path, and it stays with the first to save there.
-fn check_not_taken(place: PlanPlace) {
-  if place.is_chosen { return }
-  bytes = io.read(place.path) catch e {
-    if e.reason is :missing { return }
-    fail Failure { message: "can't read the plan {place.path.display()}: {e}" }
-  }
-
-  if plan_file.survey_of(bytes) is some(owner) and owner != place.survey_id {
-    fail Failure {
-      message: "{place.path.display()} is the plan for {owner}. Use --plan to name another file, or to open that one anyway.",
-    }
-  }
-}
-
-// Only a missing file gives an empty plan, since a save would erase one that couldn't be read.
-fn read_plan(path: Path, units: Units) -> Plan {
+// Returns none only if the file is missing, since a save would erase one that couldn't be read.
+fn read_contents(path: Path) -> List<u8>? {
   claim if succeeds {
-    (result == Plan {} and io.read failed io.Error { reason: :missing, .. })
-      or any io.read(from, _) returned bytes {
-        from == path and plan_file.decode(bytes, units) == result
-      }
+    (result is none and io.read failed io.Error { reason: :missing, .. })
+      or any io.read(from, _) returned bytes { from == path and result == bytes }
   }
 
-  {
-    bytes = io.read(path) catch io.Error { reason: :missing, .. } { return Plan {} }
-    plan_file.decode(bytes, units)
-  } catch e {
+  io.read(path) catch e {
+    if e.reason is :missing { return none }
     fail Failure { message: "can't read the plan {path.display()}: {e}" }
   }
 }
 
+// Surveys that share a file name share a default path, and it stays with the first to save there.
+fn read_own_file(place: PlanPlace) -> Snapshot {
+  claim if succeeds {
+    any read_contents(from) returned contents { from == place.path and result.bytes == contents }
+  }
+
+  contents = read_contents(place.path)
+  if not place.is_chosen
+      and contents is some(bytes)
+      and plan_file.survey_of(bytes) is some(owner)
+      and owner != place.survey_id {
+    fail Failure {
+      message: "{place.path.display()} is the plan for {owner}. Use --plan to name another file, or to open that one anyway.",
+    }
+  }
+
+  Snapshot { bytes: contents }
+}
+
+fn decode_plan(path: Path, contents: [u8]?, units: Units) -> Plan {
+  claim if succeeds {
+    result == if contents is some(bytes) { plan_file.decode(bytes, units) } else { Plan {} }
+  }
+
+  bytes = contents else return Plan {}
+  plan_file.decode(bytes, units) catch e {
+    fail Failure { message: "can't read the plan {path.display()}: {e}" }
+  }
+}
+
+const changed_notice = "Not saved: the plan file has changed since this window opened or saved it. Press p now to replace it."
+
 fn save_plan(place: PlanPlace, edit app: App) {
   // The file is replaced whole or not at all, by one that this survey opens as the present plan.
-  claim never uses files except [files.read, io.save]
-  claim before io.save(to, bytes, is_durable) {
+  claim never uses files except [files.read, Snapshot.replace_if_unchanged]
+  claim before Snapshot.replace_if_unchanged(_, to, bytes, _) {
     to == place.path
-      and is_durable
       and plan_file.decode(bytes, old app.survey.units) == old app.plan
       and plan_file.survey_of(bytes) == place.survey_id
   }
 
-  // The save is tried exactly when the path isn't another survey's.
-  claim before io.save(_, _, _) { check_not_taken(place) returned _ }
-  claim io.save called or check_not_taken(place) failed _
+  // What's replaced is nothing, or what this window has seen or been told of, and it isn't another
+  // survey's.
+  claim before Snapshot.replace_if_unchanged(snapshot, _, _, _) {
+    (any read_own_file(from) returned file { from == place and file.bytes == snapshot.bytes })
+      and if snapshot.bytes is some(found) { (old app.sightings).may_replace(found) }
+  }
 
-  // Changes count as saved exactly when that has succeeded.
+  // Nothing else holds a save back.
+  claim Snapshot.replace_if_unchanged called
+    or read_own_file(place) failed _
+    or any read_own_file(from) returned file {
+      from == place and file.bytes is some(found) and not (old app.sightings).may_replace(found)
+    }
+
+  // Changes count as saved exactly when the file has been replaced.
   claim app.plan == old app.plan
-  claim app.is_saved() == ((old app).is_saved() or io.save returned _)
+  claim app.is_saved() == ((old app).is_saved() or Snapshot.replace_if_unchanged returned _)
 
-  check_not_taken(place) catch failure {
-    app.notice = "The plan wasn't saved: {failure.message}"
+  bytes = plan_file.encode(app.plan, app.survey.units, place.survey_id).into_bytes()
+  loop {
+    snapshot = read_own_file(place) catch failure {
+      _ = app.sightings.withdraw_report()
+      app.notice = "The plan wasn't saved: {failure.message}"
+      return
+    }
+
+    if snapshot.bytes is some(found) and not app.sightings.may_replace(found) {
+      app.sightings.report(found)
+      app.notice = changed_notice
+      return
+    }
+
+    snapshot.replace_if_unchanged(place.path, bytes) catch e {
+      if e.reason is :changed { continue }  // Another window got in first, so look again.
+      app.sightings.note_failed_save(bytes)
+      app.notice = "The plan wasn't saved: {e}"
+      return
+    }
+
+    app.mark_saved()
+    app.sightings = Sightings.of(bytes)
+    app.notice = "Saved in {place.path.display()}."
     return
   }
-
-  io.save(place.path, plan_file.encode(app.plan, app.survey.units, place.survey_id)) catch e {
-    app.notice = "The plan wasn't saved: {e}"
-    return
-  }
-
-  app.mark_saved()
-  app.notice = "Saved in {place.path.display()}."
 }
 
 // Takes over the terminal, runs the view until it ends, and then puts the terminal back.
@@ -150,8 +188,11 @@ fn relative_path(folder: Str, file: Str) -> Text {
 fn run(options: Options) -> ui.Ending {
   // The session starts with the plan that was read from its place, in its survey's units.
   claim before run_on_screen(app, used) {
-    any read_plan(from, units) returned plan {
-      from == used.path and units == app.survey.units and plan == app.plan and app.is_saved()
+    any read_own_file(from) returned file {
+      from == used
+        and app.plan == decode_plan(used.path, file.bytes, app.survey.units)
+        and app.is_saved()
+        and app.sightings == Sightings.of(file.bytes)
     }
   }
 
@@ -169,9 +210,10 @@ fn run(options: Options) -> ui.Ending {
     is_chosen: options.plan is not none,
   }
 
-  check_not_taken(place)
-  plan = read_plan(place.path, survey.units)
+  opened = read_own_file(place)
+  plan = decode_plan(place.path, opened.bytes, survey.units)
   var app = App.new(name else "Sample lot", survey, plan)
+  app.sightings = Sightings.of(opened.bytes)
   run_on_screen(edit app, place)
 }
 

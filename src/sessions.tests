@@ -171,7 +171,7 @@ test "of any two surveys, each gets back what it saved, and never the other's pl
     second = early else start_command(two.arguments, has_terminal: true)
     found = if is_same and not is_open_meanwhile { 16 } else { 15 }
     expect becomes_true(5s, () => second.exit_code() == 1 or screen(second).contains("{found}%"))
-    second.type_text("KKp")
+    second.type_text(if is_same and is_open_meanwhile { "KKpp" } else { "KKp" })
     _ = tasks.sleep(1s)
 
     // Only a survey whose name is taken may be turned away.
@@ -198,7 +198,7 @@ test "two copies that save at once, with a kill and disk faults, leave one whole
     delay = 1ms * each(0..20)
     simulate(() => {
       first.type_text("kp")
-      second.type_text("kkkp")
+      second.type_text("kkkpp")
       _ = tasks.sleep(delay)
       first.signal(:kill)
       _ = tasks.sleep(1s)

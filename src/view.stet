@@ -10,6 +10,12 @@ import ./sketch { Sketch }
 
 // This runs again after every key, so it changes the state only inside a handler.
 pub fn show(edit app: App, save: fn(edit App)) {
+  // Only the very next key can answer a warning that the plan file has changed.
+  ui.intercept_keys(event => {
+    if event is not :key(:char('p'), :plain) and app.sightings.withdraw_report() { app.notice = "" }
+    false
+  })
+
   for binding in bindings {
     if ui.is_pressed(binding.key, mods: binding.mods) { app.apply(binding.action) }
   }
