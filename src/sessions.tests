@@ -68,6 +68,23 @@ test "it says why it can't start" with scenarios {
   })
 }
 
+test "it says how many comments read as shots, and nothing if none does" with scenarios {
+  on_machine(() => {
+    corners = "desc,x,y,z\nc,0,0,100\nc,100,0,100\nc,100,100,100\nc,0,100,100\n"
+    (comments, notice) = each(
+      ("#5 rebar,50,50,105", "Skipped 1 comment that reads as a shot, at line 6."),
+      ("# shot in May", ""),
+      (
+        "# May\n#5,1,1,99\n#6,2,2,99",
+        "Skipped 2 comments that read as shots, the first at line 7.",
+      ),
+    )
+    scenarios.write_file("rebar.csv", corners + comments)
+    rows = screen(start("rebar.csv", "100.0 ")).lines().map(row => Text(row.trim()))
+    expect rows[22] == notice and rows.any(row => row.contains(" 100.0, lines every"))
+  })
+}
+
 test "a saved plan opens again with its survey" with scenarios {
   on_machine(() => {
     (arguments, file) = each(
