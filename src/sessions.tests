@@ -85,6 +85,42 @@ test "it says how many comments read as shots, and nothing if none does" with sc
   })
 }
 
+type Row = shot | struck_out | spaced_out | remark | short_row | blank
+
+test "in any layout, each shot is either read or reported" (
+  rows: List<Row>,
+  has_header: Bool,
+  has_commas: Bool,
+) with scenarios {
+  set_time_limit(120s)
+  on_machine(() => {
+    (gap, note) = (if has_commas { "," } else { " " }, if has_header { "pin " } else { "" })
+    var lines: List<Text> = if has_header { ["desc x y z"] } else { [] }, skipped = List<Int>()
+    for row in rows {
+      shot = "{note}0.{lines.size.zero_pad(3)} 1 5".replace(" ", gap)
+      lines.push(match row {
+        :shot => shot
+        :struck_out => "#{shot}"
+        :spaced_out => "  ## {shot}"
+        :remark => "# shot in May, 2 by 2"
+        :short_row => "#{note}1 5"
+        :blank => "#"
+      })
+
+      if row is :struck_out | :spaced_out { skipped.push(lines.size) }
+    }
+
+    for corner in ["-1 0", "3 0", "0 3"] { lines.push("{note}{corner} 5") }
+    scenarios.write_file("rows.txt", lines.join("\n"))
+    notice = screen(start("rows.txt", "q quit")).lines()[22]
+    match skipped.first() {
+      some(first) =>
+        expect notice.starts_with("Skipped {skipped.size} ") and notice.contains(" line {first}.")
+      none => expect notice.is_blank()
+    }
+  })
+}
+
 test "a saved plan opens again with its survey" with scenarios {
   on_machine(() => {
     (arguments, file) = each(
