@@ -2,7 +2,6 @@
 
 ## Open questions
 - **Should an inner pad's slope count beyond the outer pad if it has already met that pad?** The ticket says that slopes there count as they did, so here it does. It only shows if the inner pad's slopes are flatter than the outer's, when they can come out again over its bank. The alternative is to count only those that reach the edge.
-- **Is a row such as `#5 rebar,50,50,105` a shot?** Without quotes it's a comment, like a bad shot that was struck out, and is skipped with no message. The program could refuse such rows, or say how many it skipped.
 
 ## Rules that must always hold
 1. A suggested height really balances the earth, whichever pad is selected and shrinkage included, by the same totals that I see on the screen.
@@ -19,6 +18,7 @@
 - The site balances if what's left over, spread across the graded ground, would be at most a thousandth of a foot or meter deep. Spare cut is measured in the bank, and missing fill once it's compacted. What's left over is always shown.
 - Every elevation in range is taken as ground, even a mark for no data such as -9999.
 - A survey is refused if it gives one point two elevations, has a line with the wrong number of columns, or encloses no ground. Its numbers are rounded to thousandths.
+- A comment reads as a shot if, without the `#`s that begin it, it has the columns that are expected at that line and its numbers are in range.
 - So that the arithmetic is exact, coordinates are within ±1,000,000,000, elevations within ±100,000, and a survey or a pad is at most 1,000,000 across.
 - A pad is square to north and at least 1 ft or m each way. Its height is that of its center. It tilts by up to 100%, and its side slope is from 0.25:1 to 100:1. Shrinkage is from 0 to 99%.
 - A key moves a value to the next multiple of its step. A slide or a resize goes by the size of the site.

@@ -12,8 +12,8 @@ import ./measure { Units }
 import ./plan { Plan }
 import ./plan_file
 import ./sightings { Sightings }
-import ./survey { Survey, sample_lot }
-import ./survey_file
+import ./survey { sample_lot }
+import ./survey_file { Reading }
 import ./view
 
 // Plans building pads on surveyed ground, and works out the earth to haul.
@@ -41,7 +41,7 @@ const time_to_stop = 5s
 // No file is ever changed except by `save_plan`.
 claim never uses files except [files.read, save_plan]
 
-fn read_survey(path: Path) -> Survey {
+fn read_survey(path: Path) -> Reading {
   survey_file.parse(io.read(path).utf8_lossy()) catch e {
     fail Failure { message: "can't read the survey: {e}" }
   }
@@ -197,7 +197,12 @@ fn run(options: Options) -> ui.Ending {
   }
 
   name = options.survey.map(file => file_name(file))
-  survey = if options.survey is some(file) { read_survey(file.path()) } else { sample_lot() }
+  reading = if options.survey is some(file) {
+    read_survey(file.path())
+  } else {
+    Reading { survey: sample_lot() }
+  }
+
   path: Path = if options.plan is some(file) {
     file.path()
   } else {
@@ -211,8 +216,9 @@ fn run(options: Options) -> ui.Ending {
   }
 
   opened = read_own_file(place)
-  plan = decode_plan(place.path, opened.bytes, survey.units)
-  var app = App.new(name else "Sample lot", survey, plan)
+  plan = decode_plan(place.path, opened.bytes, reading.survey.units)
+  var app = App.new(name else "Sample lot", reading.survey, plan)
+  app.notice = reading.notice()
   app.sightings = Sightings.of(opened.bytes)
   run_on_screen(edit app, place)
 }

@@ -29,18 +29,40 @@ pub SurveyError is Shown {
 // Which columns hold what.
 data Layout { x: Size, y: Size, elevation: Size, count: Size }
 
-pub fn parse(text: Str) -> Survey {
-  (units, shots) = read_shots(text)
-  grid = grid_over(shots)
-  var mesh = Mesh.of(shots) else fail SurveyError.no_area
-  Survey.of(units, grid, point => mesh.elevation_at(point)) else fail SurveyError.no_area
+const bare_layout = Layout { x: 0, y: 1, elevation: 2, count: 3 }
+
+pub data Reading {
+  survey: Survey,
+  skipped_lines: List<Int> = [],  // The comments that would read as shots without their #.
 }
 
-fn read_shots(text: Str) -> (Units, List<Shot>) {
+// What to tell the user as the survey opens. It's empty if no shot was skipped.
+pub fn Reading.notice(self) -> Text {
+  match @skipped_lines {
+    [] => ""
+    [only] => "Skipped 1 comment that reads as a shot, at line {only}."
+    [first, ..] =>
+      "Skipped {@skipped_lines.size} comments that read as shots, the first at line {first}."
+  }
+}
+
+pub fn parse(text: Str) -> Reading {
+  (units, shots, skipped_lines) = read_shots(text)
+  grid = grid_over(shots)
+  var mesh = Mesh.of(shots) else fail SurveyError.no_area
+  survey = Survey.of(units, grid, point => mesh.elevation_at(point)) else fail SurveyError.no_area
+  Reading { survey, skipped_lines }
+}
+
+fn read_shots(text: Str) -> (Units, List<Shot>, List<Int>) {
   var units: Units? = none, layout: Layout? = none
-  var elevations = Map<(Coordinate, Coordinate), Elevation>()
+  var elevations = Map<(Coordinate, Coordinate), Elevation>(), skipped_lines = List<Int>()
   for index, line in text.trim_prefix("\u{feff}").lines() {
-    if line.trim().starts_with("#") { continue }
+    if line.trim().starts_with("#") {
+      if hides_shot(line, layout else bare_layout) { skipped_lines.push(index + 1) }
+      continue
+    }
+
     cells = cells_of(line)
     if cells.all(cell => cell.is_empty()) { continue }
     {
@@ -50,7 +72,7 @@ fn read_shots(text: Str) -> (Units, List<Shot>) {
       } else if layout is none and not is_bare_shot(cells) {
         layout = read_header(cells) else fail LineProblem.bad_header
       } else {
-        columns = layout else Layout { x: 0, y: 1, elevation: 2, count: 3 }
+        columns = layout else bare_layout
         layout = columns
         shot = read_shot(cells, columns)
         if elevations.get_or_insert((shot.x, shot.y), shot.elevation) != shot.elevation {
@@ -62,7 +84,13 @@ fn read_shots(text: Str) -> (Units, List<Shot>) {
     }
   }
 
-  (units else :feet, elevations.map(((x, y), elevation) => Shot { x, y, elevation }))
+  (units else :feet, elevations.map(((x, y), elevation) => Shot { x, y, elevation }), skipped_lines)
+}
+
+fn hides_shot(comment: Str, layout: Layout) -> Bool {
+  line = comment.trim()
+  _ = read_shot(cells_of(line[line.skip(0, "#")..]), layout) catch LineProblem(_) { return false }
+  true
 }
 
 fn cells_of(line: Str) -> List<Text> {

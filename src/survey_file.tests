@@ -3,7 +3,7 @@ fn elevation_at(site: Survey, x: Int, y: Int) -> Int? {
 }
 
 test "three numbers to a line are an easting, a northing and an elevation in feet" {
-  site = parse("# a wedge, of dirt\n0 0 10\n\n10,0,11\r\n 0\t10  12.0004\n0 0 10")
+  site = parse("# a wedge, of dirt\n0 0 10\n\n10,0,11\r\n 0\t10  12.0004\n0 0 10").survey
   expect site.units == :feet
   expect elevation_at(site, 2000, 3000) == 10_800
   expect elevation_at(site, 6000, 6000) is none
@@ -16,7 +16,7 @@ test "a header names the columns, as in a surveyor's export" {
     1,5400000,600000,10,"fence, north"
     2,5400000,600010,11,12" oak
     3,5400010,600000,12,
-    """)
+    """).survey
   expect site.units == :meters
   expect elevation_at(site, 600_002_000, 5_400_003_000) == 10_800
 }
@@ -28,12 +28,12 @@ test "a shot isn't lost because its note begins with #" {
     "corner",10,0,10
     "corner",0,10,10
     "#5 rebar",2,2,15
-    """)
+    """).survey
   expect site.highest > 14_000
 }
 
 expect read_shots("note,x,y,z\nUnits,1,2,3")
-  == (:feet, [Shot { x: 1000, y: 2000, elevation: 3000 }])
+  == (:feet, [Shot { x: 1000, y: 2000, elevation: 3000 }], [])
 
 // Notes are made of what the reader looks for elsewhere.
 const note_pieces = ["#", "units", "Units", "meters", "x", "z", "5", ",", " ", "\"", "oak"]
@@ -55,7 +55,7 @@ test "no quoted note, in any column, changes the shots or their units" (
     shots.push(Shot { x: index * unit, y: 7 * unit, elevation: 9 * unit })
   }
 
-  expect read_shots(text) == (:meters, shots)
+  expect read_shots(text) == (:meters, shots, [])
 }
 
 test "a bad line is refused by its number" {

@@ -103,7 +103,7 @@ test "incomplete totals are flagged even on a small screen" {
 }
 
 test "a balance isn't given without a warning where a distant shot has made the cells coarse" {
-  lot = survey_file.parse("0 0 0\n400 0 0\n0 300 0\n400 300 0\n5280 5280 0")
+  lot = survey_file.parse("0 0 0\n400 0 0\n0 300 0\n400 300 0\n5280 5280 0").survey
   pads = [square_pad(100, 100, 50, 0), Pad { ..square_pad(250, 200, 40, 2), width: 60_000 }]
   var app = App.new("Lot", lot, Plan { pads, shrinkage: 0 }), session = ui.Session.new((80, 24))
   session.send_keys("b")
