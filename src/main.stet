@@ -33,6 +33,9 @@ data PlanPlace {
   is_chosen: Bool,  // The user named the file, and so may use it with any survey.
 }
 
+// A new plan file is for anyone to read and write, as far as the umask allows.
+const usual_mode = 0o666
+
 const sample_id = "the sample lot"
 
 // How long the program has to finish after a signal such as SIGTERM.
@@ -133,7 +136,7 @@ fn save_plan(place: PlanPlace, edit app: App) {
       return
     }
 
-    snapshot.replace_if_unchanged(place.path, bytes) catch e {
+    snapshot.replace_if_unchanged(place.path, bytes, mode: usual_mode) catch e {
       if e.reason is :changed { continue }  // Another window got in first, so look again.
       app.sightings.note_failed_save(bytes)
       app.notice = "The plan wasn't saved: {e}"

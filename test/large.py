@@ -72,6 +72,15 @@ with Planner("hill.csv") as planner:
     planner.press("3", "at north 600")
     planner.press("p", "Saved in")
 
+# A lot is cut just deep enough to make the fill for a building on it.
+building = {"x": 600, "y": 600, "width": 200, "length": 100, "height": 102}
+write_site("lot.csv", 1200, 100, lambda x, y: 100, [{**pad, "height": 99}, building])
+with Planner("lot.csv") as planner:
+    planner.press("", "Haul out")
+
+    # By geometry, the building and its slopes are 46,850 cubic feet above a lot at 99.866.
+    assert abs(number(planner.press("b", r"pad at ([\d.]+) ft")) - 99.866) <= 0.002
+
 # On the widest survey allowed, a pad on flat ground is a block, four wedges and a cone.
 side, height, reach = 400_000, 50_000, 150_000
 pad = {"x": 500_000, "y": 500_000, "width": side, "length": side, "height": height}
@@ -80,3 +89,8 @@ with Planner("plain.csv") as planner:
     exact = height * (side**2 + 2 * side * reach + math.pi * reach**2 / 3) / 27
     assert abs(number(planner.press("", r"Fill ([\d,.]+) cy")) / exact - 1) < 0.001
     planner.press("b", "pad at 0 ft")
+
+    # A plan that was deleted is written again, with the permissions that any new file gets.
+    os.remove("plain.csv.plan.json")
+    planner.press("p", "Saved in")
+    assert os.stat("plain.csv.plan.json").st_mode == os.stat("plain.csv").st_mode
