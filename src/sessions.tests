@@ -68,6 +68,20 @@ test "it says why it can't start" with scenarios {
   })
 }
 
+test "a mark for no data is refused by its line, and ground below the sea opens" with scenarios {
+  on_machine(() => {
+    corners = "0,0,100\n100,0,100\n100,100,100\n0,100,100\n"
+    scenarios.write_file("gap.csv", corners + "50,50,-9999")
+    expect run_command("gap.csv") == CommandResult {
+      exit_code: 1,
+      stderr: "cutfill: can't read the survey: line 5: an elevation of -9,999 or lower looks like a mark for no data\n",
+    }
+
+    scenarios.write_file("basin.csv", corners + "50,50,-282")
+    _ = start("basin.csv", "Press a to add")
+  })
+}
+
 test "it says how many comments read as shots, and nothing if none does" with scenarios {
   on_machine(() => {
     corners = "desc,x,y,z\nc,0,0,100\nc,100,0,100\nc,100,100,100\nc,0,100,100\n"
