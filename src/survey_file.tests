@@ -71,6 +71,39 @@ test "a bad line is refused by its number" {
   expect parse("units feet\nunits meters") fails SurveyError.line(2, :bad_units)
 }
 
+// The marks that survey and mapping programs write, some of which are beyond any elevation.
+const usual_marks = ["-9999", "-9999.000", "-9.999e3", "-32768", "-999999", "-3.4028235e38"]
+
+test "on any line and in any layout, an elevation is refused as a mark exactly if it's -9,999 or lower" (
+  shots_before: u8,
+  thousandths: u16,
+  is_mark: Bool,
+) {
+  elevation = if is_mark {
+    each(usual_marks.map(mark => Text(mark)) + [measure.length_text(-9_999_000 - Int(thousandths))])
+  } else {
+    measure.length_text(-9_998_999 + Int(thousandths))
+  }
+
+  (heading, row) = each(
+    ("# feet\n\n", "X 7 Z\n"),
+    ("units meters\n\n", "X,7,Z\n"),
+    ("units feet\nelev,note,n,e\n", "\"Z\",oak,7,X\n"),
+  )
+  var text = Text(heading)
+  for x, z in List.filled(shots_before, Text("100")) + [elevation, "100"] {
+    text.add(row.replace("X", "{-9999 - x}").replace("Z", z))  // An easting is never a mark.
+  }
+
+  (_, shots, _) = read_shots(text) catch e {
+    expect is_mark and "{e}".starts_with("line {Int(shots_before) + 3}: ")
+    expect "{e}".ends_with("looks like a mark for no data")
+    return
+  }
+
+  expect not is_mark and measure.length_text(shots[shots_before].elevation) == elevation
+}
+
 test "a survey has to enclose some ground, and not too much" {
   expect parse(
     each("", "0 0 1", "0 0 1\n1 1 1\n2 2 1", "0 0 1\n5 0 1\n0 0.001 1")
