@@ -16,9 +16,8 @@
 ## Other rules
 - A height is workable if every pad and side slope stays on the survey. One that needs a retaining wall is workable, and the wall is flagged.
 - The site balances if what's left over, spread across the graded ground, would be at most a thousandth of a foot or meter deep. Spare cut is measured in the bank, and missing fill once it's compacted. What's left over is always shown.
-- Every elevation in range is taken as ground, even a mark for no data such as -9999.
 - A survey is refused if it gives one point two elevations, has a line with the wrong number of columns, or encloses no ground. Its numbers are rounded to thousandths.
-- A comment reads as a shot if, without the `#`s that begin it, it has the columns that are expected at that line and its numbers are in range.
+- A comment reads as a shot if, without the `#`s that begin it, it has the columns that are expected at that line and its numbers are in range. So a mark for no data that has been commented out isn't counted.
 - So that the arithmetic is exact, coordinates are within ±1,000,000,000, elevations within ±100,000, and a survey or a pad is at most 1,000,000 across.
 - A pad is square to north and at least 1 ft or m each way. Its height is that of its center. It tilts by up to 100%, and its side slope is from 0.25:1 to 100:1. Shrinkage is from 0 to 99%.
 - A key moves a value to the next multiple of its step. A slide or a resize goes by the size of the site.

@@ -29,7 +29,7 @@ A plan is saved in the working folder under its survey's name, as in ridge.csv.p
 If the plan file has changed or appeared since this window opened or last saved it, a save writes nothing and says so, and the quit dialog's save doesn't quit. Press `p` as the very next key to replace the file. One that was deleted is just written again.
 
 ## Survey files
-Each line is an easting, a northing and an elevation, with commas or spaces between them. The points may be scattered and in any order. For other columns or another order, begin with a header that names `easting`, `northing` and `elevation` (or `x`, `y` and `z`), as examples/ridge.csv does. Lengths are in feet and volumes in cubic yards, unless a line says `units meters`. A line that starts with `#` is a comment, so a first column such as `"#5 rebar"` needs its quotes. If any comments would read as shots without their `#`, the program says how many as it opens, and gives the first one's line.
+Each line is an easting, a northing and an elevation, with commas or spaces between them. The points may be scattered and in any order. For other columns or another order, begin with a header that names `easting`, `northing` and `elevation` (or `x`, `y` and `z`), as examples/ridge.csv does. Lengths are in feet and volumes in cubic yards, unless a line says `units meters`. A line that starts with `#` is a comment, so a first column such as `"#5 rebar"` needs its quotes. If any comments would read as shots without their `#`, the program says how many as it opens, and gives the first one's line. An elevation of -9,999 or lower looks like a mark for no data, so a survey that has one is refused by that line's number.
 
 ## How the earth is counted
 - The ground is flat across the Delaunay triangles between the points, and the survey ends at their convex outline. Volumes are added up over a grid of at most 400,000 square cells, which are a foot wide on the sample lot.

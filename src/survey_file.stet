@@ -5,12 +5,16 @@ import ./measure { Coordinate, Elevation, Point, Units, unit }
 import ./mesh { Mesh, Shot, max_extent }
 import ./survey { Survey }
 
+// Survey programs write this, or something lower, where they have no elevation.
+const highest_no_data_mark = -9999 * unit
+
 pub table LineProblem | message: LogLine {
   bad_units           | "expected one line of either `units feet` or `units meters`"
   bad_header          | "expected three numbers, or a header with one easting, northing and elevation"
   wrong_count         | "it has the wrong number of columns"
   not_a_number        | "the easting, northing and elevation have to be numbers"
   out_of_range        | "coordinates have to be within ±1,000,000,000, and elevations ±100,000"
+  no_data             | "an elevation of -9,999 or lower looks like a mark for no data"
   conflict            | "an earlier line gives this point a different elevation"
 }
 
@@ -134,6 +138,10 @@ fn only_column(cells: [Text], names: [Str]) -> Size? {
 
 fn read_shot(cells: [Text], layout: Layout) -> Shot {
   if cells.size != layout.count { fail LineProblem.wrong_count }
+  if read_thousandths(cells[layout.elevation]) <= F64(highest_no_data_mark) {
+    fail LineProblem.no_data
+  }
+
   Shot {
     x: Coordinate.of(read_length(cells[layout.x])) else fail LineProblem.out_of_range,
     y: Coordinate.of(read_length(cells[layout.y])) else fail LineProblem.out_of_range,
@@ -143,8 +151,13 @@ fn read_shot(cells: [Text], layout: Layout) -> Shot {
 }
 
 fn read_length(cell: Str) -> Int {
+  read_thousandths(cell).to_int() else fail LineProblem.out_of_range
+}
+
+// It's a whole number, but a mark such as -3.4e38 doesn't fit in an Int.
+fn read_thousandths(cell: Str) -> F64 {
   number = cell.to_float() else fail LineProblem.not_a_number
-  (number * F64(unit)).round().to_int() else fail LineProblem.out_of_range
+  (number * F64(unit)).round()
 }
 
 fn grid_over(shots: [Shot]) -> Grid {
