@@ -17,8 +17,10 @@ fn render(edit session: ui.Session, edit app: App) -> tui.Frame {
   })
 }
 
-fn frame_after(take survey: Survey, keys: Str) -> tui.Frame {
-  var app = App.new("Test lot", survey), session = ui.Session.new((80, 24))
+fn frame_after(take survey: Survey, keys: Str) -> tui.Frame { frame_of(survey, [], keys) }
+
+fn frame_of(take survey: Survey, pads: [Pad], keys: Str) -> tui.Frame {
+  var app = App.new("Test lot", survey, Plan { pads }), session = ui.Session.new((80, 24))
   session.send_keys(keys)
   render(edit session, edit app)
 }
@@ -93,6 +95,33 @@ test "the warning names the pads that run off, and goes when they're back" {
   expect words_after("a{right.repeat(45)}aa{right.repeat(90)}").contains("Pads 1, 3 run off")
   screen = words_after("af++{right.repeat(8)}u")
   expect not screen.contains("INCOMPLETE") and not screen.contains("off the")
+}
+
+// The warning of this color, as it reads beside the picture.
+fn warning_in(frame: tui.Frame, color: tui.Color) -> Text {
+  var words = List<Text>()
+  for row in frame.runs()[2..] {
+    for index, run in row {
+      if index > 0 and run.style.color == color {
+        words.append(run.text.words().map(word => Text(word)))
+      }
+    }
+  }
+
+  words.join(" ")
+}
+
+fn reads_whole(warning: Str, gist: Str) -> Bool {
+  warning.contains(gist) and warning.ends_with(".") and not warning.contains("…")
+}
+
+test "beside the section, three warnings read whole" {
+  lot = survey_file.parse("0 0 0\n400 0 0\n0 300 0\n400 300 0\n5280 5280 0").survey
+  pads = [square_pad(100, 100, 50, 3), square_pad(120, 100, 50, -3), square_pad(0, 0, 20, 1)]
+  frame = frame_of(lot, pads, "3")
+  expect reads_whole(warning_in(frame, :yellow), "too coarse")
+  expect reads_whole(warning_in(frame, :red), "Pad 3 runs off")
+  expect reads_whole(warning_in(frame, :magenta), "wall")
 }
 
 test "incomplete totals are flagged even on a small screen" {
