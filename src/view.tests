@@ -1,6 +1,7 @@
 // A Session runs the view with no terminal.
 import math { pi }
 import random
+import ./app { Picture }
 import ./grid { Grid }
 import ./pad { Pad }
 import ./palette
@@ -122,6 +123,33 @@ test "beside the section, three warnings read whole" {
   expect reads_whole(warning_in(frame, :yellow), "too coarse")
   expect reads_whole(warning_in(frame, :red), "Pad 3 runs off")
   expect reads_whole(warning_in(frame, :magenta), "wall")
+}
+
+type StrayPads = Int where 0 <= it <= 30
+type NoticeWords = Int where 0 <= it <= 80
+
+test "at 80 by 24, any warnings read whole in any view, and so does any notice under them" (
+  strays: StrayPads,
+  has_clash: Bool,
+  notice_words: NoticeWords,
+  picture: Picture,
+) {
+  cell = each(1000, 10_000, 2_000_000)
+  grid = Grid { west: -15 * cell, south: -15 * cell, spacing: cell, columns: 30, rows: 30 }
+  mound = Pad { ..square_pad(0, 0, 1, 1), width: 10 * cell, length: 10 * cell }
+  pads = [mound, Pad { ..mound, x: cell, height: if has_clash { -1000 } else { 1000 } }]
+    + List.filled(strays, Pad { ..square_pad(0, 0, 1, 0), x: 20 * cell })
+  var app =
+    App.new("Flat", Survey.of(:feet, grid, _ => 0) else panic("it has cells"), Plan { pads })
+  app.apply(:show(picture))
+  app.notice = "word ".repeat(notice_words)
+  var session = ui.Session.new((80, 24))
+  frame = render(edit session, edit app)
+
+  expect reads_whole(warning_in(frame, :red), "off the survey") == (strays > 0)
+  expect reads_whole(warning_in(frame, :magenta), "wall") == has_clash
+  expect reads_whole(warning_in(frame, :yellow), "too coarse") == frame.text().contains("ROUGH")
+  expect frame.text().count("word") == notice_words
 }
 
 test "incomplete totals are flagged even on a small screen" {
