@@ -29,4 +29,5 @@
 - A plan file that can't be read, or is in other units than the survey, stops the program from starting. Its lengths are in thousandths.
 - A plan knows its survey by the path from the working folder, with links followed. So a corrected survey keeps its plan, and one that has moved needs `--plan` for one save. A plan file that names no survey opens with any of that name.
 - A plan file has changed if its bytes have. If it changes again between the warning and `p`, that save is held back too.
+- If the warnings don't all fit, each is shortened to one row, which counts the pads that run off if there are several. If even those don't fit, the last settings give way.
 - `q` asks before it discards changes. Ctrl-C and a closed terminal don't.

@@ -8,6 +8,7 @@ import ./earthwork { totals_of }
 import ./measure { length_text }
 import ./pad { Pad }
 import ./totals { volume_text }
+import ./warnings
 
 const sidebar_columns = 29
 
@@ -81,28 +82,34 @@ pub fn volumes(app: App) {
 }
 
 pub fn sidebar(app: App) {
-  ui.column(width: :fixed(sidebar_columns), () => {
-    match app.selected_pad() {
-      some(pad) => pad_settings(app, pad)
-      none => ui.text("Press a to add a pad.", style: strong)
-    }
-
-    ui.separator()
-    setting("Shrinkage", "{app.plan.shrinkage}%", "k K")
-    setting("Step", app.step.name, "f")
-    setting("Zoom", "{app.zoom.factor}×", "z")
-    if app.picture is :section {
-      setting(
-        "Section",
-        if app.section_axis is :west_east { "west-east" } else { "south-north" },
-        "r",
-      )
-      setting("Move the section", "", "] [")
-    }
-
-    ui.separator()
-    warnings(app)
+  found = warnings.of(app)
+  ui.with_size(width: :fixed(sidebar_columns), (_, rows) => {
+    // The settings give way before a warning loses its last row.
+    ui.column(height: :at_most(max(rows - found.size, 0)), () => settings(app))
+    warnings.show(found)
   })
+}
+
+fn settings(app: App) {
+  match app.selected_pad() {
+    some(pad) => pad_settings(app, pad)
+    none => ui.text("Press a to add a pad.", style: strong)
+  }
+
+  ui.separator()
+  setting("Shrinkage", "{app.plan.shrinkage}%", "k K")
+  setting("Step", app.step.name, "f")
+  setting("Zoom", "{app.zoom.factor}×", "z")
+  if app.picture is :section {
+    setting(
+      "Section",
+      if app.section_axis is :west_east { "west-east" } else { "south-north" },
+      "r",
+    )
+    setting("Move the section", "", "] [")
+  }
+
+  ui.separator()
 }
 
 fn pad_settings(app: App, pad: Pad) {
@@ -124,35 +131,4 @@ fn setting(name: Str, value: Str, keys: Str) {
     ui.label(value, style: strong, align: :right, width: :fill)
     ui.label(keys, style: key_style, align: :right, width: :fixed(4))
   })
-}
-
-fn warnings(app: App) {
-  var numbers = List<Text>()
-  for index, runs_off in app.earthwork.runs_off {
-    if runs_off { numbers.push("{index + 1}") }
-  }
-
-  if not numbers.is_empty() {
-    subject = if numbers.size == 1 {
-      "Pad {numbers[0]} runs"
-    } else {
-      "Pads {numbers.join(", ")} run"
-    }
-
-    ui.text("{subject} off the survey, so the totals are incomplete.", style: Style {
-      color: :red,
-      bold: true,
-    })
-  }
-
-  if app.totals.has_clash {
-    ui.text("Slopes clash between pads. A wall may be needed.", style: Style { color: :magenta })
-  }
-
-  survey = app.survey.value
-  if is_rough(survey, app.plan.pads, app.totals) {
-    cell = survey.units.text(survey.grid.spacing)
-    advice = "Cells of {cell} are too coarse for this plan. A smaller survey gets finer ones."
-    ui.text(advice, style: Style { color: :yellow })
-  }
 }
