@@ -1,7 +1,8 @@
+import random
 import extra/tui { Frame }
 import ./app { Picture }
 import ./plan { Plan }
-import ./sites { flat_site, square_pad }
+import ./sites { flat_site, inner_pad, site, square_pad }
 
 // A number on the map, with any letters that are joined to it.
 data Label { column: Int, row: Int, text: Text, style: Style }
@@ -62,4 +63,56 @@ test "the label of a contour on a level pad's slope isn't written on the pad" {
   pad = square_pad(50, each(45..55), 60, 3)
   app = App.new("Flat", flat_site(), Plan { pads: [pad] })
   expect labels_on(app, :contours).filter(label => label.is_on(pad, app)).size == 1
+}
+
+// Up to four pads on a hillside, which may be apart, overlapping, nested or the same, at any zoom.
+fn drawn_app(seed: u32) -> App {
+  var rng = random.new(seed), pads = List<Pad>()
+  for _ in 0..=rng.below(4) {
+    alone = Pad {
+      ..square_pad(rng.below(100), rng.below(100), 1 + rng.below(60), rng.below(12)),
+      tilt_east: [0, 0, 150][rng.below(3)],
+    }
+
+    pads.push(match (pads.last(), rng.below(4)) {
+      (some(last), 0) => last
+      (some(last), 1) => inner_pad(last, u16(rng.below(65_536)))
+      else => alone
+    })
+  }
+
+  var app = App.new("Hill", site(100, (column, row) => 80 * column + 40 * row), Plan { pads })
+  for _ in 0..rng.below(4) { app.apply(:select(:up)) }
+  for _ in 0..rng.below(5) { app.apply(:next_zoom) }
+  app
+}
+
+fn brightness(color: Color) -> Int {
+  :rgb(red, green, blue) = color else panic("the terminal chooses this color")
+  (3 * Int(red) + 6 * Int(green) + Int(blue)) / 10
+}
+
+test "on both maps, each pad in view has one tag that stands out, on it or beside it" (seed: u32) {
+  set_time_limit(120s)
+  app = drawn_app(seed)
+  (labels, sketch) = (labels_on(app, each(:contours, :depths)), blank_sketch())
+  window = Window.of(app, sketch)
+  for index, pad in app.plan.pads {
+    (column, row) = window.character(pad.center())
+    if not (0 <= column < sketch.columns and 0 <= row < sketch.rows) { continue }
+    expect labels.filter(label => label.text == "P{index + 1}") is [tag]
+      and (brightness(tag.style.color) - brightness(tag.style.background)).abs() > 180
+      and (tag.is_on(pad, app) or ((tag.column - column).abs() <= 6 and (tag.row - row).abs() <= 3))
+  }
+}
+
+test "no contour is labeled on a level pad, except on a tilted pad inside it" (seed: u32) {
+  set_time_limit(120s)
+  app = drawn_app(seed)
+  for label in labels_on(app, :contours) {
+    if label.text.starts_with("P") { continue }
+    under = app.plan.pads.filter(pad => label.is_on(pad, app))
+    tilted = under.filter(pad => (pad.tilt_east, pad.tilt_north) != (0, 0))
+    expect under.all(pad => tilted.any(other => other == pad or other.is_inside(pad)))
+  }
 }
