@@ -24,6 +24,8 @@ Press `a` to add a pad and `b` to balance it. It's best in a color terminal of 8
 | `r` `[` `]` | turn or move the section |
 | `u` `p` `q` | undo, save the plan, quit |
 
+On both maps, each pad has a tag such as `P1`, which is yellow for the selected pad. The contour map writes no elevations on a level pad.
+
 A plan is saved in the working folder under its survey's name, as in ridge.csv.plan.json or sample.plan.json, unless `--plan` names a file. It's opened from there the next time. If that name already holds the plan of a survey in another folder, the program says so and leaves the file alone. `--plan` opens any plan on any survey in the same units.
 
 If the plan file has changed or appeared since this window opened or last saved it, a save writes nothing and says so, and the quit dialog's save doesn't quit. Press `p` as the very next key to replace the file. One that was deleted is just written again.

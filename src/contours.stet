@@ -10,8 +10,14 @@ const label_gap_rows = 3
 data Crossing { column: Int, row: Int, level: Int }
 
 // Draws a contour at each multiple of `interval`. `value_at` takes a dot's position, and returns
-// none where there's nothing to draw.
-pub fn draw(edit sketch: Sketch, interval: Int, pen: Pen, value_at: fn(Int, Int) -> Int?) {
+// none where there's nothing to draw. `may_label` takes a character's column and row.
+pub fn draw(
+  edit sketch: Sketch,
+  interval: Int,
+  pen: Pen,
+  value_at: fn(Int, Int) -> Int?,
+  may_label: fn(Int, Int) -> Bool,
+) {
   (width, height) = (sketch.width(), sketch.height())
   bands = List.filled_by(width * height, dot => {
     value_at(dot % width, dot / width).map(value => value.floor_div(interval))
@@ -43,12 +49,12 @@ pub fn draw(edit sketch: Sketch, interval: Int, pen: Pen, value_at: fn(Int, Int)
   }
 
   label(edit sketch, crossings, Pen { ..pen, rank: pen.rank + 1 }, (column, row) => {
-    value_at(column * dots_across + 1, row * dots_down + 2) is not none
+    value_at(column * dots_across + 1, row * dots_down + 2) is not none and may_label(column, row)
   })
 }
 
 // Labels contours where they're alone, so that it's plain which line a number belongs to.
-fn label(edit sketch: Sketch, crossings: [Crossing], pen: Pen, is_on_map: fn(Int, Int) -> Bool) {
+fn label(edit sketch: Sketch, crossings: [Crossing], pen: Pen, may_label: fn(Int, Int) -> Bool) {
   var levels = Map<(Int, Int), List<Int>>(), labeled = List<Crossing>()
   for crossing in crossings {
     levels.get_or_insert((crossing.column, crossing.row), []).push_unique(crossing.level)
@@ -68,7 +74,7 @@ fn label(edit sketch: Sketch, crossings: [Crossing], pen: Pen, is_on_map: fn(Int
       not sketch.is_taken(covered, row, pen)
     }
 
-    fits = is_on_map(start, row) and is_on_map(start + text.size - 1, row)
+    fits = every covered in start..start + text.size { may_label(covered, row) }
     if is_alone and has_room and fits and not labeled.any(other => is_crowded(crossing, other)) {
       sketch.write(start, row, text, pen)
       labeled.push(crossing)

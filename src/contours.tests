@@ -2,7 +2,7 @@ import extra/tui { Frame }
 
 fn lines_of(value_at: fn(Int, Int) -> Int?) -> List<Text> {
   var sketch = Sketch.new(12, 3), frame = Frame.new((12, 3))
-  draw(edit sketch, 5000, Pen { color: :black, rank: 1 }, value_at)
+  draw(edit sketch, 5000, Pen { color: :black, rank: 1 }, value_at, (_, _) => true)
   sketch.show(edit frame)
   frame.text().lines().map(line => Text(line.trim_end()))
 }

@@ -12,6 +12,11 @@ const pad_pen = Pen { color: :rgb(60, 60, 72), rank: 3 }
 const white_highlight = Pen { color: :rgb(255, 255, 255), rank: 4 }
 const green_highlight = Pen { color: :rgb(0, 110, 30), rank: 4 }
 const alarm_pen = Pen { color: :rgb(255, 255, 255), rank: 5 }
+const tag_pen = Pen { color: :rgb(255, 255, 255), rank: 5 }
+const selected_tag_pen = Pen { color: :rgb(0, 0, 0), rank: 5 }
+
+// How many characters from its pad a tag may be, if there's no room on it.
+const tag_reach = 3
 
 // The part of the site that a sketch shows. `scale` is the length of a dot.
 data Window { west: Int, north: Int, scale: Int }
@@ -33,6 +38,10 @@ fn Window.point(self, x: Int, y: Int) -> Point {
   Point { x: @west + x * @scale + @scale / 2, y: @north - y * @scale - @scale / 2 }
 }
 
+fn Window.middle_of(self, column: Int, row: Int) -> Point {
+  @point(column * dots_across + 1, row * dots_down + 2)
+}
+
 fn Window.dot(self, point: Point) -> (Int, Int) {
   ((point.x - @west).floor_div(@scale), (@north - point.y).floor_div(@scale))
 }
@@ -40,6 +49,19 @@ fn Window.dot(self, point: Point) -> (Int, Int) {
 fn Window.character(self, point: Point) -> (Int, Int) {
   (x, y) = @dot(point)
   (x.floor_div(dots_across), y.floor_div(dots_down))
+}
+
+// A rectangle of characters, edges included.
+data Patch { left: Int, top: Int, right: Int, bottom: Int }
+
+fn Patch.has(self, column: Int, row: Int) -> Bool {
+  @left <= column <= @right and @top <= row <= @bottom
+}
+
+// The characters that show any of the pad.
+fn Window.patch(self, pad: Pad) -> Patch {
+  ((left, bottom), (right, top)) = (@character(pad.southwest()), @character(pad.northeast()))
+  Patch { left, top, right, bottom }
 }
 
 // The height between contours. It leaves a row or two for each, if they're spread over `rows`.
@@ -61,13 +83,27 @@ pub fn draw_elevations(edit sketch: Sketch, app: App) -> List<Run> {
   draw_plan(edit sketch, app, window, white_highlight)
   (bottom, top) = app.elevation_range()
   interval = contour_interval(top - bottom, sketch.rows * app.zoom.factor.isqrt())
-  contours.draw(edit sketch, interval, contour_pen, (x, y) => {
-    app.survey.grid.blend(window.point(x, y), cell => app.finished(cell))
-  })
+  contours.draw(
+    edit sketch,
+    interval,
+    contour_pen,
+    (x, y) => app.survey.grid.blend(window.point(x, y), cell => app.finished(cell)),
+    may_label: (column, row) => not is_on_level_pad(app.plan.pads, window, column, row),
+  )
 
   [Run { text: "{rounded(lowest)} " }]
     + color_bar(lowest, highest, value => palette.elevation_color(value, lowest, highest))
     + [Run { text: " {rounded(highest)}, lines every {app.survey.units.text(interval)}" }]
+}
+
+// A contour's label there would read as the pad's height. A tilted pad inside it has contours of
+// its own.
+fn is_on_level_pad(pads: [Pad], window: Window, column: Int, row: Int) -> Bool {
+  pads.any(
+    pad => pad.is_level() and window.patch(pad).has(column, row) and not pads.any(inner => {
+      inner.is_inside(pad) and inner.covers(window.middle_of(column, row))
+    })
+  )
 }
 
 // Draws how deep the cut and fill are, and returns its legend.
@@ -87,13 +123,15 @@ pub fn draw_depths(edit sketch: Sketch, app: App) -> List<Run> {
 
   draw_plan(edit sketch, app, window, green_highlight)
   interval = contour_interval(deepest, sketch.rows * app.zoom.factor.isqrt() / 3)
-  contours.draw(edit sketch, interval, contour_pen, (x, y) => {
-    app.survey.grid.blend(window.point(x, y), cell => if demands[cell].is_graded() {
-      demands[cell].change()
-    } else {
-      none
-    })
-  })
+  contours.draw(
+    edit sketch,
+    interval,
+    contour_pen,
+    (x, y) => app.survey.grid.blend(window.point(x, y), cell => {
+      if demands[cell].is_graded() { demands[cell].change() } else { none }
+    }),
+    may_label: (_, _) => true,
+  )
 
   [Run { text: "cut {rounded(deepest)} " }]
     + color_bar(-deepest, deepest, value => palette.depth_color(value, deepest))
@@ -113,8 +151,7 @@ fn color_bar(from: Int, to: Int, color_of: fn(Int) -> Color) -> List<Run> {
 fn paint(edit sketch: Sketch, app: App, window: Window, color_of: fn(Size) -> Color?) {
   for row in 0..sketch.rows {
     for column in 0..sketch.columns {
-      point = window.point(column * dots_across + 1, row * dots_down + 2)
-      cell = app.survey.grid.cell_holding(point) else continue
+      cell = app.survey.grid.cell_holding(window.middle_of(column, row)) else continue
       color = color_of(cell) else continue
       sketch.paint(
         column,
@@ -125,13 +162,10 @@ fn paint(edit sketch: Sketch, app: App, window: Window, color_of: fn(Size) -> Co
   }
 }
 
-// Outlines the pads, and marks where their slopes run off the survey.
+// Outlines and tags the pads, and marks where their slopes run off the survey.
 fn draw_plan(edit sketch: Sketch, app: App, window: Window, selected_pen: Pen) {
   for index, pad in app.plan.pads {
-    pen = if index == app.selected { selected_pen } else { pad_pen }
-    outline(edit sketch, window, pad, pen)
-    (column, row) = window.character(pad.center())
-    sketch.write(column, row, "{index + 1}", pen)
+    outline(edit sketch, window, pad, if index == app.selected { selected_pen } else { pad_pen })
   }
 
   for cell in app.earthwork.cells_running_off {
@@ -139,6 +173,60 @@ fn draw_plan(edit sketch: Sketch, app: App, window: Window, selected_pen: Pen) {
     sketch.paint(column, row, palette.alarm)
     sketch.write(column, row, "!", alarm_pen)
   }
+
+  // The selected pad goes first, in case there isn't room for every tag.
+  if app.selected_pad() is not none {
+    draw_tag(edit sketch, app, window, app.selected, selected_tag_pen, palette.selected_tag)
+  }
+
+  for index in 0..app.plan.pads.size {
+    if index != app.selected {
+      draw_tag(edit sketch, app, window, index, tag_pen, palette.tag)
+    }
+  }
+}
+
+fn draw_tag(edit sketch: Sketch, app: App, window: Window, index: Size, pen: Pen, paper: Color) {
+  (pads, text) = (app.plan.pads, "P{index + 1}")
+  (start, row) = place_for_tag(sketch, window, pads[index], pads, text.size) else return
+  for column in start..start + text.size { sketch.paint(column, row, paper) }
+  sketch.write(start, row, text, pen)
+}
+
+// The free place that's nearest the pad's center. If it can be, it's on the pad, and off any other
+// that's inside it or overlaps it.
+fn place_for_tag(sketch: Sketch, window: Window, pad: Pad, pads: [Pad], size: Size) -> (Int, Int)? {
+  own = window.patch(pad)
+  if own.right < 0 or own.left >= sketch.columns or own.bottom < 0 or own.top >= sketch.rows {
+    return none
+  }
+
+  var free = List<(Int, Int)>()
+  for row in max(own.top - tag_reach, 0)..=min(own.bottom + tag_reach, sketch.rows - 1) {
+    for start in max(own.left - tag_reach - size + 1, 0)..=min(
+      own.right + tag_reach,
+      sketch.columns - size,
+    ) {
+      // It may hide an outline, but it keeps clear of other tags and of alarms.
+      is_free = every column in start - 1..=start + size { not sketch.has_letter(column, row) }
+      if is_free { free.push((start, row)) }
+    }
+  }
+
+  others = pads
+    .filter(other => other != pad and not pad.is_inside(other))
+    .map(other => window.patch(other))
+  (x, y) = window.dot(pad.center())
+  free.min_by(((start, row)) => {
+    end = start + size - 1
+    (across, down) =
+      (start * dots_across + size * dots_across / 2 - x, row * dots_down + dots_down / 2 - y)
+    (
+      not (own.has(start, row) or own.has(end, row)),
+      others.any(other => other.has(start, row) or other.has(end, row)),
+      across * across + down * down,
+    )
+  })
 }
 
 fn outline(edit sketch: Sketch, window: Window, pad: Pad, pen: Pen) {

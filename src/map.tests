@@ -116,3 +116,14 @@ test "no contour is labeled on a level pad, except on a tilted pad inside it" (s
     expect under.all(pad => tilted.any(other => other == pad or other.is_inside(pad)))
   }
 }
+
+test "a tilted pad's contours are labeled, even on a level lot, and so are a level pad's depths" {
+  lot = square_pad(50, 50, 80, 6)
+  (picture, pads) = each(
+    (Picture.contours, [lot, Pad { ..square_pad(50, 50, 70, 6), tilt_east: 100 }]),
+    (Picture.depths, [lot, square_pad(50, 50, 70, 6)]),
+  )
+  app = App.new("Hill", site(100, (column, _) => 120 * column), Plan { pads: copy pads[..] })
+  expect labels_on(app, picture)
+    .any(label => label.is_on(pads[1], app) and not label.text.starts_with("P"))
+}

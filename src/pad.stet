@@ -29,6 +29,8 @@ pub fn Pad.southwest(self) -> Point { Point { x: @x - @width / 2, y: @y - @lengt
 
 pub fn Pad.northeast(self) -> Point { Point { x: @x + @width / 2, y: @y + @length / 2 } }
 
+pub fn Pad.is_level(self) -> Bool { @tilt_east == 0 and @tilt_north == 0 }
+
 pub fn Pad.covers(self, point: Point) -> Bool {
   claim result == ((point.x - @x).abs() <= @width / 2 and (point.y - @y).abs() <= @length / 2)
 

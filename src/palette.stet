@@ -29,6 +29,8 @@ pub const fill: Color = :rgb(76, 140, 226)
 pub const pad: Color = :rgb(128, 130, 136)
 pub const clash: Color = :rgb(196, 96, 196)
 pub const alarm: Color = :rgb(220, 20, 20)
+pub const tag: Color = :rgb(16, 16, 20)
+pub const selected_tag: Color = :rgb(255, 232, 64)
 
 // Green for the lowest ground through tan to brown for the highest. Graded ground is paler.
 pub fn elevation_color(

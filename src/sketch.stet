@@ -51,6 +51,10 @@ pub fn Sketch.is_taken(self, column: Int, row: Int, pen: Pen) -> Bool {
   @tile(column, row) is some(tile) and tile.pen.rank > pen.rank
 }
 
+pub fn Sketch.has_letter(self, column: Int, row: Int) -> Bool {
+  @tile(column, row) is some(tile) and tile.letter is not none
+}
+
 pub fn Sketch.write(edit self, column: Int, row: Int, text: Str, pen: Pen) {
   for offset, letter in text.char_list() {
     edit tile = @tile(column + offset, row) else continue
