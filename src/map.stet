@@ -138,6 +138,18 @@ pub fn draw_depths(edit sketch: Sketch, app: App) -> List<Run> {
     + [Run { text: " fill {rounded(deepest)}, lines every {app.survey.units.text(interval)}" }]
 }
 
+// A north arrow, and a bar of a round length that's from a fifth to half of the map's width. The
+// bar's ends are in the middles of their characters.
+pub fn arrow_and_scale(sketch: Sketch, app: App) -> List<Run> {
+  per_column = Window.of(app, sketch).scale * dots_across
+  length = round_step(per_column * max(sketch.columns / 5, 1))
+  columns = (length + per_column / 2) / per_column
+  [
+    Run { text: "↑ N", style: Style { bold: true } },
+    Run { text: "   {app.survey.units.text(length)} ├{"─".repeat(columns - 1)}┤" },
+  ]
+}
+
 fn rounded(length: Int) -> Text { (F64(length) / F64(unit)).to_fixed(1) }
 
 fn color_bar(from: Int, to: Int, color_of: fn(Int) -> Color) -> List<Run> {

@@ -53,7 +53,8 @@ fn quit_dialog(edit app: App, save: fn(edit App)) {
 
 fn picture(app: App) {
   ui.canvas((edit frame) => {
-    var sketch = Sketch.new(frame.columns, max(frame.rows - 1, 0))
+    is_map = app.picture is not :section
+    var sketch = Sketch.new(frame.columns, max(frame.rows - if is_map { 2 } else { 1 }, 0))
     legend = match app.picture {
       :contours => map.draw_elevations(edit sketch, app)
       :depths => map.draw_depths(edit sketch, app)
@@ -61,6 +62,10 @@ fn picture(app: App) {
     }
 
     sketch.show(edit frame)
-    frame.put_row(0, sketch.rows, legend)
+    if is_map {
+      frame.put_row(0, frame.rows - 2, map.arrow_and_scale(sketch, app))
+    }
+
+    frame.put_row(0, frame.rows - 1, legend)
   })
 }

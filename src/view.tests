@@ -3,6 +3,7 @@ import math { pi }
 import random
 import ./app { Picture }
 import ./grid { Grid }
+import ./measure { Units }
 import ./pad { Pad }
 import ./palette
 import ./plan { Plan }
@@ -249,6 +250,25 @@ test "zooming enlarges the selected pad, in the maps and the section" {
   expect 0 < 12 * whole <= near
   expect words_after("a3z").contains("W 24") and words_after("a3zzzz").contains("W 0")
 }
+
+test "both maps have a north arrow, and a scale bar that measures a pad truly at any zoom" {
+  (zoom, width) = each(("", 80), ("z", 40), ("zz", 20), ("zzz", 10))
+  (units, picture) = (each(Units.all), each("1", "2"))
+  ground = Survey.of(units, flat_site().grid, _ => 0) else panic("it has cells")
+  screen = frame_of(ground, [square_pad(50, 50, width, 0)], "{picture}{zoom}").text()
+  rows = screen.lines()
+  ["↑", "N", number, name, bar] = rows[20].words().list() else panic("no scale in {screen}")
+  length = number.to_int() else panic("the length is round")
+
+  // The pad's sides are the only dots in the row that has its tag.
+  middle = (rows.first_where(row => row.contains("P1")) else panic("the pad has a tag")).char_list()
+  west = middle.find_where(letter => letter is '⠁'..='⣿') else panic("the pad has sides")
+  east = middle.find_last_where(letter => letter is '⠁'..='⣿') else panic("the pad has sides")
+  expect name == units.length
+  expect (F64(bar.char_count() - 1) - F64((east - west) * length) / F64(width)).abs() < 1.0
+}
+
+test "the section has no scale bar" { expect not words_after("a3").contains("├") }
 
 test "q asks first only if there are changes to lose" {
   (keys, has_quit) =
