@@ -70,7 +70,6 @@ pub fn balance(survey: Survey, plan: Plan, index: Size) -> Outcome {
   pad = plan.pads[index]
   var trials: List<Trial> = [trial_at(survey, plan, index, pad.height)], from: Int = -max_elevation
   while from <= max_elevation {
-    invariant -max_elevation <= from
     invariant every trial in trials {
       totals_at(survey, plan, index, trial.height) returns _
         and trial.totals == totals_at(survey, plan, index, trial.height)

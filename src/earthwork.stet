@@ -350,7 +350,5 @@ pub proof fn same_pads_move_the_same_earth(survey: Survey, pads: [Pad], others: 
         b.demands[cell],
       )
     }
-
-    prove a.demands == b.demands
   }
 }

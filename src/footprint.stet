@@ -190,6 +190,7 @@ fn under_pad(survey: Survey, pad: Pad) -> Footprint {
       invariant is_base_listed(row, column, touches, overhangs, survey, pad)
       invariant overhangs or is_base_in_grid(grid, pad)
 
+      // The cell's number gives back this row and column.
       proof cells_are_numbered_by_row(grid, column, row)
       match touch_at(survey, pad, row * grid.columns + column) {
         some(touch) => touches.push(touch)

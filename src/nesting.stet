@@ -17,7 +17,6 @@ pub fn surface_at(pads: [Pad], point: Point) -> Int? {
 
   var lowest: Int? = none
   for at, pad in pads {
-    invariant (lowest is none) == every done in pads[..at] { not is_exposed(done, pads, point) }
     invariant every z: Int {
       (lowest is not some(low) or z <= low) == every done in pads[..at] {
         if is_exposed(done, pads, point) { is_graded_to(z, done, pads, point) }
@@ -100,11 +99,7 @@ fn cut_down(level: Int, owner: Pad, outer: Pad, pads: [Pad], point: Point) -> In
   }
 
   var lowest = level
-  for at, inner in pads {
-    invariant every z: Int {
-      (z <= lowest) == (z <= level and is_uncut(z, owner, outer, pads[..at], point))
-    }
-
+  for inner in pads {
     if inner.is_inside(outer) and prevails(inner, owner) {
       lowest = min(lowest, regraded(lowest, inner, outer, point))
     }

@@ -192,7 +192,6 @@ proof fn nearer_is_better(
       totals: far_totals,
     }
 
-    prove not far_print.runs_off()
     if is_high {
       raising_lifts_the_footprint(survey, near_pad, far, near_print, far_print)
       plans_are_ordered(plan, index, from, to, near, far)
@@ -212,9 +211,7 @@ proof fn nearer_is_better(
     laid = overlaid(others, near_print)
     all = laid.with_nests(survey, near_pads)
     probe = Sum { ..near_sum, laid, all, totals: all.totals() }
-    plans_are_ordered(plan, index, from, to, near, near)
     sums_are_ordered(survey, others, index, near_sum, probe)
     sums_are_ordered(survey, others, index, probe, near_sum)
-    prove is_high == (spare(near_totals, plan.shrinkage) < 0)
   }
 }

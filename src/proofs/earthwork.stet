@@ -19,8 +19,6 @@ pub proof fn raising_a_pad_lowers_no_ground(
   if Earthwork.on_ground(survey, others) returns rest
       and Earthwork.on_ground(survey, pads) returns lower
       and Earthwork.on_ground(survey, raised) returns higher {
-    each_footprint_is_found(survey, pads, index)
-    each_footprint_is_found(survey, raised, index)
     any_pad_can_come_last(survey, pads, index, others)
     any_pad_can_come_last(survey, raised, index, others)
     moved = Pad { ..pads[index], height: raised[index].height }
@@ -116,30 +114,6 @@ pub proof fn a_higher_overlay_is_no_lower(
 pub proof fn raising_trades_cut_for_fill(lower: Earthwork, higher: Earthwork) {
   require is_no_higher(lower.demands, higher.demands)
   claim if lower.totals() returns low and higher.totals() returns high { low.is_below(high) }
-
-  volumes_follow_the_cells(lower.demands, higher.demands)
-}
-
-proof fn volumes_follow_the_cells(lower: [Demand], higher: [Demand]) {
-  require is_no_higher(lower, higher)
-
-  less_cut = cut_volume(lower) - cut_volume(higher)
-  more_fill = fill_volume(higher) - fill_volume(lower)
-  claim less_cut >= 0 and more_fill >= 0
-  claim -less_cut <= graded_area(higher) - graded_area(lower) <= more_fill
-
-  if lower.size > 0 {
-    volumes_follow_the_cells(lower[..lower.size - 1], higher[..lower.size - 1])
-  }
-}
-
-pub proof fn each_footprint_is_found(survey: Survey, pads: [Pad], index: Size) {
-  require index < pads.size
-  claim if Earthwork.on_ground(survey, pads) returns _ {
-    Footprint.of(survey, pads[index]) returns _
-  }
-
-  if Earthwork.on_ground(survey, pads) returns all { prove all.runs_off.size == pads.size }
 }
 
 spec fn has_wall_found(

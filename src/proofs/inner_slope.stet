@@ -98,6 +98,10 @@ proof fn tilts_fall_no_faster(a: Int, b: Int, slope: Int, east: Int, north: Int)
 
   prove along * along + across * across == squared * (a * a + b * b)
   prove along * along <= squared * (a * a + b * b)
+
+  // Scale both sides by the slope.
   prove along * along * (slope * slope) <= squared * (a * a + b * b) * (slope * slope)
+
+  // The tilts are no steeper than the slope, which bounds the right side.
   prove squared * ((a * a + b * b) * slope * slope) <= squared * (100_000 * 100_000)
 }

@@ -29,8 +29,6 @@ pub proof fn raising_lifts_the_nest(
   prove every at in 0..lower.size {
     is_exposed(lower[at], lower, point) == is_exposed(higher[at], higher, point)
   }
-
-  prove if reaches(low, lower, point) { reaches(low, higher, point) }
 }
 
 proof fn raising_lifts_a_lot(
@@ -69,14 +67,6 @@ proof fn raising_lifts_a_lot(
       is_uncut(z, higher[at], raised, higher, point)
     }
   }
-
-  prove every at in 0..lower.size {
-    if is_filled_to(z, lower[at], outer, lower, point) {
-      is_filled_to(z, higher[at], raised, higher, point)
-    }
-  }
-
-  prove outer.level_near(point) <= raised.level_near(point)
 }
 
 pub proof fn same_pads_have_one_surface(pads: [Pad], others: [Pad], point: Point, a: Int, b: Int) {
@@ -92,11 +82,7 @@ pub proof fn same_pads_have_one_surface(pads: [Pad], others: [Pad], point: Point
       and if is_graded_to(b, pad, others, point) { is_graded_to(b, pad, pads, point) }
   } by {
     same_pads_grade_alike(pads, others, pad, point, a)
-    same_pads_grade_alike(others, pads, pad, point, b)
   }
-
-  prove if reaches(a, pads, point) { reaches(a, others, point) }
-  prove if reaches(b, others, point) { reaches(b, pads, point) }
 }
 
 proof fn same_pads_grade_alike(pads: [Pad], others: [Pad], outer: Pad, point: Point, z: Int) {
@@ -117,8 +103,6 @@ proof fn the_innermost_pad_decides(pad: Pad, pads: [Pad], point: Point, surface:
   }
 
   prove every other in pads { is_exposed(other, pads, point) == (other == pad) }
-  prove reaches(z, pads, point) == is_graded_to(z, pad, pads, point)
-  prove reaches(z + 1, pads, point) == is_graded_to(z + 1, pad, pads, point)
 }
 
 proof fn a_lot_stops_at_one_pad(outer: Pad, pads: [Pad], point: Point, z: Int) {
@@ -129,7 +113,6 @@ proof fn a_lot_stops_at_one_pad(outer: Pad, pads: [Pad], point: Point, z: Int) {
     any pad in pads { (z - pad.level_near(point)).abs() == pad.rise_to(point) }
   }
 
-  prove if outer.covers(point) { outer.rise_to(point) == 0 }
   prove every pad in pads {
     (if fills_to(pad, outer, point, z) and not fills_to(pad, outer, point, z + 1) {
       (z - pad.level_near(point)).abs() == pad.rise_to(point)

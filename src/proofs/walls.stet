@@ -46,7 +46,6 @@ proof fn same_thwarted(inner: Pad, outer: Pad, spot: Spot, pads: [Pad], others: 
     a == b
   }
 
-  same_regraded(inner, spot.center, pads, others)
   prove rests_on(inner, outer, pads, spot.center) == rests_on(inner, outer, others, spot.center)
 }
 
@@ -61,8 +60,6 @@ proof fn same_steps(outer: Pad, spot: Spot, pads: [Pad], others: [Pad]) {
     if is_regraded(outer, pads, point) returns a and is_regraded(outer, others, point) returns b {
       a == b
     }
-  } by {
-    same_regraded(outer, point, pads, others)
   }
 }
 
