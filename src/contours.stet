@@ -74,8 +74,13 @@ fn label(edit sketch: Sketch, crossings: [Crossing], pen: Pen, may_label: fn(Int
       not sketch.is_taken(covered, row, pen)
     }
 
+    if not is_alone or not has_room or labeled.any(other => is_crowded(crossing, other)) {
+      continue
+    }
+
+    // This is asked last, since it may look at every pad.
     fits = every covered in start..start + text.size { may_label(covered, row) }
-    if is_alone and has_room and fits and not labeled.any(other => is_crowded(crossing, other)) {
+    if fits {
       sketch.write(start, row, text, pen)
       labeled.push(crossing)
     }
