@@ -52,7 +52,7 @@ The proofs are about calls that return, and about the survey as a grid of cells.
 
 Proved:
 - **A balance is real.** If `b` says that the site balances, the pad is at the height that it names, the totals are complete, and the cut after shrinkage equals the fill to within 0.001 ft or m over the graded ground. The search's answer is checked for this on every call.
-- **A balance is found.** If any height of the selected pad balances the site, `b` finds one, whether that pad is inside another, around another or alone. Otherwise it says that none does, and leaves the plan alone. If some height is workable, the search gives the one that leaves least to haul. Nothing in the plan ever changes but the selected pad's height.
+- **A balance is found.** If any height of the selected pad balances the site, `b` finds one, whether that pad is inside another, around another or alone. Otherwise it says that none does, and leaves the plan alone. If none balances but some are workable, the search gives the one that leaves least to haul. Nothing in the plan ever changes but the selected pad's height.
 - **The totals are the plan's.** The cut, fill and haul that are sent to the screen are those of the present plan, with each cell counted once. They say BALANCED exactly when there's a pad and the site balances at the plan's shrinkage, and INCOMPLETE exactly when a pad is flagged.
 - **Overlaps count once.** Outside the pads that have others inside them, a cell under a pad gets the surface of the lowest pad over it, and any other gets the deepest fill less the deepest cut that a single pad asks for. On a pad that has others inside it, the surface is that of one pad or one slope. Neither the pads' order nor a repeat changes any cell, total or wall warning.
 - **A pad inside a pad is built.** It has its own height and tilt at any depth, except where another partly overlaps it or repeats its rectangle, and under the pads inside it and their slopes. On an outer pad that's no steeper than it, an inner slope is built until it meets that pad, unless another inner slope needs more or conflicts with it.
