@@ -11,16 +11,16 @@ import ./sites { inner_pad, nest, rough_pad, rough_site, square_pad }
 import ./survey { Survey }
 import ./totals { volume_text }
 
-fn lot(height: Int) -> Pad {
+pub fn lot(height: Int) -> Pad {
   Pad { ..square_pad(200, 175, 200, height), length: 150 * unit }
 }
 
-fn building(height: Int, x: Int = 200) -> Pad {
+pub fn building(height: Int, x: Int = 200) -> Pad {
   Pad { ..square_pad(x, 175, 80, height), length: 60 * unit }
 }
 
 // Opens the pads, in either order, on 400 by 350 feet of flat ground at 100.
-fn planned(pads: [Pad]) -> App {
+pub fn planned(pads: [Pad]) -> App {
   grid = Grid { west: 0, south: 0, spacing: unit, columns: 400, rows: 350 }
   ground = Survey.of(:feet, grid, _ => 100 * unit) else panic("it has cells")
   App.new("Flat", ground, Plan { pads: each(copy pads, pads.reversed()), shrinkage: 0 })
@@ -31,8 +31,11 @@ fn yards(volume: Int, app: App) -> F64 {
     else panic("a volume is a number")
 }
 
-fn expect_volumes(pads: [Pad], cut: F64, fill: F64, has_wall: Bool) {
-  app = planned(pads)
+pub fn expect_volumes(pads: [Pad], cut: F64, fill: F64, has_wall: Bool) {
+  expect_totals(planned(pads), cut, fill, has_wall)
+}
+
+pub fn expect_totals(app: App, cut: F64, fill: F64, has_wall: Bool) {
   expect (yards(app.totals.cut, app) - cut).abs() <= 0.2
   expect (yards(app.totals.fill, app) - fill).abs() <= 0.2
   expect app.totals.has_clash == has_wall and app.totals.is_complete
