@@ -1,9 +1,12 @@
 // An inner pad whose slopes are flatter than those of the pads around it.
-import ./measure { unit }
-import ./nested_pads { building, expect_totals, expect_volumes, lot, planned }
+import random
 import ./app { App }
-import ./pad { Pad }
+import ./earthwork { Earthwork }
+import ./measure { unit }
+import ./nested_pads { building, expect_totals, expect_volumes, holds, lot, planned }
+import ./pad { Pad, SideSlope }
 import ./plan_file
+import ./sites { inner_pad, nest, rough_pad, rough_site }
 import ./survey { Survey }
 
 // A building with slopes of 20:1. Its height is in thousandths of a foot.
@@ -61,4 +64,83 @@ test "a slope that's steeper than the lot's goes on over its bank" {
 
 test "a pad that only partly overlaps the lot keeps its gentle slope" {
   expect_volumes([lot(103), Pad { ..building(105, x: 290), side_slope: 600 }], 0.0, 4288.8, true)
+}
+
+// A lot that leaves room for its banks on a rough site.
+fn small_lot(seed: u16) -> Pad {
+  Pad { ..rough_pad(seed), x: 8500, y: 8500, width: 8000, length: 7000 }
+}
+
+// A pad inside a level one, with this side slope, which is no further above or below it than lets
+// all its slopes meet it. Half are just that far.
+fn contained_pad(outer: Pad, side_slope: SideSlope, seed: u16) -> Pad {
+  var rng = random.new(seed), pad = Pad { ..inner_pad(outer, seed), side_slope }
+  margin = min(
+    outer.width / 2 - pad.width / 2 - (pad.x - outer.x).abs(),
+    outer.length / 2 - pad.length / 2 - (pad.y - outer.y).abs(),
+  )
+
+  var room = margin * 100 / side_slope
+  tilted = (pad.width * pad.tilt_east.abs() + pad.length * pad.tilt_north.abs()).ceil_div(2000)
+  if tilted <= room { room -= tilted } else { (pad.tilt_east, pad.tilt_north) = (0, 0) }
+  pad.height = outer.height + [-room, room, rng.below(room + 1), -rng.below(room + 1)][rng.below(4)]
+  pad
+}
+
+fn leveled(pad: Pad) -> Pad { Pad { ..pad, tilt_east: 0, tilt_north: 0 } }
+
+test "on a level lot, a pad whose slopes all meet the lot changes nothing beyond it" (
+  site_seed: u8,
+  seeds: [u16; 3],
+  side_slope: SideSlope,
+  has_neighbor: Bool,
+) {
+  (ground, outer) = (rough_site(site_seed), leveled(small_lot(seeds[0])))
+  var pads: List<Pad> = [outer], rng = random.new(site_seed)
+  if has_neighbor { pads.push(Pad { ..rough_pad(seeds[2]), x: 13_000 }) }
+  before = Earthwork.of(ground, pads)
+  pads.push(contained_pad(outer, side_slope, seeds[1]))
+  rng.shuffle(edit pads)
+  after = Earthwork.of(ground, pads)
+  for cell, demand in before.demands {
+    if outer.covers(ground.grid.center(cell)) { continue }
+    expect after.demands[cell].change() == demand.change()
+    expect after.demands[cell].is_clash() == demand.is_clash()
+  }
+
+  expect Set.of(after.cells_running_off) == Set.of(before.cells_running_off)
+  expect after.totals().is_complete == before.totals().is_complete
+  expect has_neighbor or not after.totals().has_clash
+}
+
+// A nest of any depth, whose inner pads have any side slopes.
+fn gentle_nest(outer: Pad, seeds: [u16]) -> List<Pad> {
+  var pads = nest(outer, seeds)
+  for at, seed in seeds {
+    pads[at + 1].side_slope = [50, 200, 600, 2000, 10_000][seed / 7 % 5]
+  }
+
+  pads
+}
+
+test "on the ground, each pad of a nest acts as it would alone, if no flatter than those around it" (
+  site_seed: u8,
+  lot_seed: u16,
+  seeds: [u16; 3],
+) {
+  ground = rough_site(site_seed)
+  pads = gentle_nest(small_lot(lot_seed), seeds) + [rough_pad(lot_seed / 2)]
+  alone = pads.map(pad => {
+    slopes = pads.filter(other => other == pad or holds(other, pad)).map(other => other.side_slope)
+    Earthwork.of(ground, [Pad { ..pad, side_slope: slopes.min() else panic("it has its own") }])
+  })
+
+  built = Earthwork.of(ground, pads)
+  expect built.runs_off == alone.map(earthwork => earthwork.runs_off[0])
+  for cell, demand in built.demands {
+    if pads.any(pad => pad.covers(ground.grid.center(cell))) { continue }
+    changes = alone.map(earthwork => earthwork.demands[cell].change()) + [0]
+    (some(fill), some(cut)) = (changes.max(), changes.min()) else panic("there's a 0")
+    expect demand.change() == fill + cut
+  }
 }

@@ -143,7 +143,7 @@ fn rough_lot(seed: u16) -> Pad {
   Pad { ..rough_pad(seed), x: 8500, y: 8500, width: 12_000, length: 11_000 }
 }
 
-fn holds(outer: Pad, pad: Pad) -> Bool {
+pub fn holds(outer: Pad, pad: Pad) -> Bool {
   outer.covers(pad.southwest())
     and outer.covers(pad.northeast())
     and not (pad.covers(outer.southwest()) and pad.covers(outer.northeast()))
