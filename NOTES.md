@@ -1,18 +1,18 @@
 # Notes
 
 ## Open questions
-- **Should an inner pad's slope count beyond the outer pad if it has already met that pad?** The ticket says that slopes there count as they did, so here it does. It only shows if the inner pad's slopes are flatter than the outer's, when they can come out again over its bank. The alternative is to count only those that reach the edge.
-- **Should the depth map's numbers stay off level pads too?** The ticket keeps contour labels off them, which is taken to mean the contour map's. The depth of cut or fill does vary across a level pad, so the depth map still labels it there.
+None.
 
 ## Rules that must always hold
 1. A suggested height really balances the earth, whichever pad is selected and shrinkage included, by the same totals that I see on the screen.
 2. If no workable height balances the site, I'm told so and my pad stays where it was. If one does, it's found.
 3. Ground where pads or slopes overlap is counted only once, whatever order I added them in.
-4. A side slope runs at its steepness until it meets the ground, and stops there.
+4. A side slope runs at its steepness until it meets the ground, and stops there. Beyond the pad directly around it, an inner pad's slope counts as no flatter than those of the pads in between.
 5. If a pad or a slope runs off the survey, I'm told that the totals are incomplete.
 6. A saved plan comes back as I left it, and neither a failed save nor work on another survey damages the one I had.
 7. A pad inside another is built at its own height, and its earth counts once, whatever order I added them in.
 8. A save never replaces changes that this window hasn't seen until I've been told.
+9. On a level lot, a pad whose slopes all meet the lot changes nothing beyond it, whatever order I added them in.
 
 ## Other rules
 - A height is workable if every pad and side slope stays on the survey. One that needs a retaining wall is workable, and the wall is flagged.
@@ -30,6 +30,7 @@
 - A plan file that can't be read, or is in other units than the survey, stops the program from starting. Its lengths are in thousandths.
 - A plan knows its survey by the path from the working folder, with links followed. So a corrected survey keeps its plan, and one that has moved needs `--plan` for one save. A plan file that names no survey opens with any of that name.
 - A plan file has changed if its bytes have. If it changes again between the warning and `p`, that save is held back too.
+- The depth map keeps its numbers on level pads, since the depth varies across them.
 - A pad's tag is as near its center as it can be, on a part that no inner or overlapping pad takes if there's one. It never hides another tag or a `!`, so it may be just beside a small pad, or be left out of a crowd. The selected pad's tag is placed first.
 - If the warnings don't all fit, each is shortened to one row, which counts the pads that run off if there are several. If even those don't fit, the last settings give way.
 - `q` asks before it discards changes. Ctrl-C and a closed terminal don't.

@@ -37,7 +37,8 @@ Each line is an easting, a northing and an elevation, with commas or spaces betw
 - The ground is flat across the Delaunay triangles between the points, and the survey ends at their convex outline. Volumes are added up over a grid of at most 400,000 square cells, which are a foot wide on the sample lot.
 - Cut and haul are measured in the bank, and fill once it's compacted. At 15% shrinkage, 100 yards of cut make 85 of fill.
 - Where slopes overlap, the deepest fill and the deepest cut count, and they offset each other. A pad keeps its surface under any slope, and of two pads that partly overlap or are the same rectangle, the lower wins. Ground where a slope can't have its way is purple, since it may need a wall.
-- A pad that lies wholly within another, edges included, is built at its own height and tilt, however deep the nest. Its slopes run over the outer pad until they meet its surface. Beyond the outermost pad they count like any others, and a step that's left at its edge gets the wall warning. Cut and fill are still measured from the surveyed ground.
+- A pad that lies wholly within another, edges included, is built at its own height and tilt, however deep the nest. Its slopes run over the outer pad until they meet its surface. Cut and fill are still measured from the surveyed ground.
+- On the ground, an inner pad's slopes count as if they had been, from its own edge, no flatter than those of every pad that it's inside. So a building's 20:1 slope doesn't come out through its lot's 2:1 bank. The pad still shows and saves the side slope that it was given. A step that's left at the lot's edge gets the wall warning.
 - Where the slopes of two inner pads conflict, the steeper is built, or the lower if they're equally steep, and the wall warning shows. If one of the two pads is inside the other, its slope is the one that's built.
 - Where a slope runs off the survey, the map has red `!` marks, and the totals say INCOMPLETE.
 

@@ -17,6 +17,7 @@ import ./measure { Elevation, max_elevation }
 import ./nesting
 import ./pad { Pad }
 import ./plan { Plan }
+import ./steepening { all_steepened, steepened }
 import ./survey { Survey }
 import ./totals { Shrinkage, Totals }
 
@@ -44,8 +45,7 @@ pub fn balance(survey: Survey, plan: Plan, index: Size) -> Outcome {
     closest.totals.is_complete and closest.totals == totals_at(survey, plan, index, closest.height)
   }
 
-  claim (result is :other_runs_off)
-    == Earthwork.on_ground(survey, plan.pads[..index] + plan.pads[index + 1..]).runs_off.has(true)
+  claim (result is :other_runs_off) == rest_of(survey, plan, index).runs_off.has(true)
 
   // No height does better. If one balances, a balance is found, and if one is workable, so is the
   // closest.
@@ -55,7 +55,7 @@ pub fn balance(survey: Survey, plan: Plan, index: Size) -> Outcome {
     }
   }
 
-  others = Earthwork.on_ground(survey, plan.pads[..index] + plan.pads[index + 1..])
+  others = rest_of(survey, plan, index)
   if others.runs_off.has(true) {
     prove every height: Elevation {
       if totals_at(survey, plan, index, height) returns totals { not totals.is_complete }
@@ -94,6 +94,12 @@ pub fn balance(survey: Survey, plan: Plan, index: Size) -> Outcome {
   }
 
   judge(trials, plan.shrinkage)
+}
+
+// What all the pads but this one ask of the ground. It still steepens those that are inside it.
+fn rest_of(survey: Survey, plan: Plan, index: Size) -> Earthwork {
+  pads = all_steepened(plan.pads)
+  Earthwork.on_ground(survey, pads[..index] + pads[index + 1..])
 }
 
 fn trial_at(survey: Survey, plan: Plan, index: Size, height: Elevation) -> Trial {
@@ -161,13 +167,13 @@ fn is_too_high(
   others: Earthwork,
   height: Elevation,
 ) -> Bool {
-  pad = Pad { ..plan.pads[index], height }
-  footprint = Footprint.of(survey, pad)
+  pads = plan.with_pad(index, Pad { ..plan.pads[index], height }).pads
+  footprint = Footprint.of(survey, steepened(pads[index], pads))
   if footprint.touches.first_where(touch => touch.runs_off()) is some(touch) {
     return touch.change > 0
   }
 
-  all = overlaid(others, footprint).with_nests(survey, plan.with_pad(index, pad).pads)
+  all = overlaid(others, footprint).with_nests(survey, pads)
   all.totals().surplus(plan.shrinkage) < 0
 }
 

@@ -66,7 +66,7 @@ test "it does as well as trying every height" (
   }
 
   // No slope of a rough pad stays on a rough site from further up or down than this.
-  reach = 9000 * 100 / plan.pads[0].side_slope + 1200
+  reach = 9000 * 100 / steepened(plan.pads[0], plan.pads).side_slope + 1200
   compare_with_every_height(ground, plan, 0, -reach, reach)
 }
 
@@ -85,7 +85,7 @@ test "it does as well as trying every height for any of several pads, however th
   var plan = Plan { pads: seeds[..count].map(seed => tiny_pad(seed)), shrinkage }
   plan.pads[index].height = start
 
-  (ground, pad) = (tiny_site(site_seed), plan.pads[index])
+  (ground, pad) = (tiny_site(site_seed), steepened(plan.pads[index], plan.pads))
   (from, to) = (height_that_runs_off(ground, pad, -1), height_that_runs_off(ground, pad, 1))
   compare_with_every_height(ground, plan, index, from, to)
 }
@@ -102,8 +102,8 @@ test "it does as well as trying every height for any pad of a nest" (
   pads = nest(lot, seeds[1..max(count, 2)])
     .map(pad => Pad { ..pad, height: pad.height / 4, side_slope: max(pad.side_slope, 100) })
   (ground, index) = (tiny_site(site_seed), choice % pads.size)
-  (from, to) =
-    (height_that_runs_off(ground, pads[index], -1), height_that_runs_off(ground, pads[index], 1))
+  pad = steepened(pads[index], pads)
+  (from, to) = (height_that_runs_off(ground, pad, -1), height_that_runs_off(ground, pad, 1))
   compare_with_every_height(ground, Plan { pads, shrinkage }, index, from, to)
 }
 
@@ -160,11 +160,11 @@ fn compare_with_every_height(ground: Survey, plan: Plan, index: Size, from: Int,
     if totals.is_balanced(plan.shrinkage) { balanced.push(left_over) }
   }
 
-  var others = copy plan.pads
-  _ = others.remove(index)
+  var others_run_off = copy Earthwork.of(ground, plan.pads).runs_off
+  _ = others_run_off.remove(index)
   outcome = balance(ground, plan, index)
   expect (outcome is :balanced(_)) == not balanced.is_empty()
-  expect (outcome is :other_runs_off) == not totals_of(ground, others).is_complete
+  expect (outcome is :other_runs_off) == others_run_off.has(true)
   match outcome {
     :balanced(trial) => expect balanced.min() == trial.totals.surplus(plan.shrinkage).abs()
     :unbalanced(trial) => expect workable.min() == trial.totals.surplus(plan.shrinkage).abs()

@@ -8,6 +8,7 @@ import ./footprint { Footprint, Touch, raising_lifts_the_footprint }
 import ./measure { unit }
 import ./nesting { surface_at }
 import ./pad { Pad }
+import ./steepening { all_steepened }
 import ./survey { Survey }
 import ./totals { Totals }
 import ./walls { Spot, needs_wall }
@@ -103,14 +104,20 @@ pub type Earthwork {
 
 pub fn Earthwork.of(survey: Survey, pads: [Pad]) -> Earthwork {
   // Only the cells under an outer pad differ from what the pads ask of the ground.
-  claim Earthwork.on_ground(survey, pads) returns _
-  claim result.runs_off == Earthwork.on_ground(survey, pads).runs_off
-  claim has_nests(result.demands, Earthwork.on_ground(survey, pads).demands, survey, pads)
+  claim all_steepened(pads) returns _ and Earthwork.on_ground(survey, all_steepened(pads)) returns _
+  claim result.runs_off == Earthwork.on_ground(survey, all_steepened(pads)).runs_off
+  claim has_nests(
+    result.demands,
+    Earthwork.on_ground(survey, all_steepened(pads)).demands,
+    survey,
+    pads,
+  )
 
-  Earthwork.on_ground(survey, pads).with_nests(survey, pads).with_walls(survey, pads)
+  Earthwork.on_ground(survey, all_steepened(pads)).with_nests(survey, pads).with_walls(survey, pads)
 }
 
-// Grades every pad into the original ground, even one that's inside another.
+// Grades every pad into the original ground at the side slope that it has in `pads`, even one
+// that's inside another.
 pub fn Earthwork.on_ground(survey: Survey, pads: [Pad]) -> Earthwork {
   claim result.demands.size == survey.ground.size
   claim result.runs_off.size == pads.size

@@ -5,6 +5,7 @@ import ./earthwork { least_clash }
 import ./inner_slope { regraded }
 import ./measure { Elevation, Point }
 import ./pad { Pad }
+import ./steepening { steepened }
 
 // A cell under an outer pad. `fill` and `cut` are the deepest that any pad asks of its ground.
 pub data Spot { center: Point, width: Int, ground: Elevation, finished: Int, fill: Int, cut: Int }
@@ -32,7 +33,7 @@ fn is_outsider_thwarted(spot: Spot, pads: [Pad]) -> Bool {
   [spot.fill, -spot.cut].any(change => {
     falls_short(spot.finished - spot.ground, change) and not pads.any(pad => {
       (is_nested(pad, pads, spot.center) or is_regraded(pad, pads, spot.center))
-        and pad.change_at(spot.center, spot.ground) == change
+        and steepened(pad, pads).change_at(spot.center, spot.ground) == change
     })
   })
 }
