@@ -37,6 +37,13 @@ test "the building keeps the side slope that it was given" {
   expect opened.pads.has(drained(105_500, x: 255))
 }
 
+test "a gentle slope doesn't come out beyond a terrace, and needs a wall if it reaches its edge" {
+  (x, fill, has_wall) = each((200, 2738.1, false), (215, 2736.5, true))
+  pads = [lot(101), Pad { ..lot(104), width: 120 * unit, length: 100 * unit }, drained(104_500, x)]
+  first = each(0..3)
+  expect_volumes(pads[first..] + pads[..first], 0.0, fill, has_wall)
+}
+
 // The ground rises evenly from 80 feet at the west edge to 120 at the east.
 fn on_hillside() -> App {
   flat = planned([lot(100), drained(100_500)])
