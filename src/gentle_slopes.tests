@@ -2,11 +2,11 @@
 import random
 import ./app { App }
 import ./earthwork { Earthwork }
-import ./measure { unit }
-import ./nested_pads { building, expect_totals, expect_volumes, holds, lot, planned }
+import ./measure { Point, unit }
+import ./nested_pads { building, expect_totals, expect_volumes, holds, lot, planned, rough_lot }
 import ./pad { Pad, SideSlope }
 import ./plan_file
-import ./sites { inner_pad, nest, rough_pad, rough_site }
+import ./sites { inner_pad, nest, rough_pad, rough_site, site, square_pad }
 import ./survey { Survey }
 
 // A building with slopes of 20:1. Its height is in thousandths of a foot.
@@ -149,5 +149,93 @@ test "on the ground, each pad of a nest acts as it would alone, if no flatter th
     changes = alone.map(earthwork => earthwork.demands[cell].change()) + [0]
     (some(fill), some(cut)) = (changes.max(), changes.min()) else panic("there's a 0")
     expect demand.change() == fill + cut
+  }
+}
+
+test "a lot is graded as if each pad had been no flatter than the terraces around it" (
+  site_seed: u8,
+  lot_seed: u16,
+  seeds: [u16; 4],
+) {
+  (ground, pads) = (rough_site(site_seed), gentle_nest(rough_lot(lot_seed), seeds))
+  built = Earthwork.of(ground, pads)
+  for outer in pads {
+    inner = pads.filter(pad => holds(outer, pad))
+    given = pads.map(pad => {
+      slopes = inner.filter(other => holds(other, pad)).map(other => other.side_slope)
+      Pad { ..pad, side_slope: min(pad.side_slope, slopes.min() else pad.side_slope) }
+    })
+
+    for cell, demand in Earthwork.of(ground, given).demands {
+      center = ground.grid.center(cell)
+      if pads.all(pad => pad.covers(center) == (pad == outer or holds(pad, outer))) {
+        expect built.demands[cell].change() == demand.change()
+      }
+    }
+  }
+}
+
+test "on a level terrace, a pad whose slopes all meet the terrace changes nothing beyond it" (
+  site_seed: u8,
+  seeds: [u16; 3],
+  side_slope: SideSlope,
+) {
+  (ground, outer) = (rough_site(site_seed), leveled(rough_lot(seeds[0])))
+  terrace = Pad { ..leveled(inner_pad(outer, seeds[1])), x: 8500, y: 8500 }
+  before = Earthwork.of(ground, [outer, terrace])
+  after = Earthwork.of(ground, [contained_pad(terrace, side_slope, seeds[2]), outer, terrace])
+  expect after.totals().has_clash == before.totals().has_clash
+  for cell, demand in before.demands {
+    if not terrace.covers(ground.grid.center(cell)) {
+      expect after.demands[cell].change() == demand.change()
+    }
+  }
+}
+
+type Depth = Int where 0 <= it <= 2
+type Gap = Int where 1 <= it <= 6
+
+test "a wall is flagged along any edge that a gentle slope reaches, and nowhere else" (
+  seed: u32,
+  depth: Depth,
+  gap: Gap,
+) {
+  var rng = random.new(seed), pads: List<Pad> = [square_pad(40, 40, 60, rng.below(3) - 1)]
+  (east, north) = [(1, 0), (0, 1), (-1, 0), (0, -1)][rng.below(4)]
+  sign = [1, -1][rng.below(2)]
+
+  // Each terrace may be flush with the pad around it, and may share its edge on that side.
+  for _ in 0..depth {
+    outer = pads[pads.size - 1]
+    shift = rng.below(2) * 7 * unit
+    pads.push(Pad {
+      ..outer,
+      x: outer.x + east * shift,
+      y: outer.y + north * shift,
+      width: outer.width - 14 * unit,
+      length: outer.length - 14 * unit,
+      height: outer.height + sign * rng.below(2) * unit,
+    })
+  }
+
+  // The building's slope falls 0.05 feet in each foot of the gap between it and that edge.
+  (under, rise) = (pads[pads.size - 1], rng.below(8) * 50)
+  shift = under.width / 2 - (gap + 2) * unit
+  pads.push(Pad {
+    ..square_pad(0, 0, 4, 0),
+    x: under.x + east * shift,
+    y: under.y + north * shift,
+    height: under.height + sign * rise,
+    side_slope: 2000,
+  })
+
+  rng.shuffle(edit pads)
+  ground = site(80, (_, _) => 0)
+  earthwork = Earthwork.of(ground, pads)
+  expect earthwork.totals().has_clash == (rise > gap * 50)
+  for cell, demand in earthwork.demands {
+    center = ground.grid.center(cell)
+    next = Point { x: center.x + east * unit, y: center.y + north * unit }
+    if demand.is_clash() { expect under.covers(center) and not under.covers(next) }
   }
 }

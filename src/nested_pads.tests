@@ -139,7 +139,7 @@ test "a slope from outside the lot still can't have its way there" {
 }
 
 // A lot that covers most of a rough site.
-fn rough_lot(seed: u16) -> Pad {
+pub fn rough_lot(seed: u16) -> Pad {
   Pad { ..rough_pad(seed), x: 8500, y: 8500, width: 12_000, length: 11_000 }
 }
 
