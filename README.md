@@ -38,7 +38,7 @@ Each line is an easting, a northing and an elevation, with commas or spaces betw
 - Cut and haul are measured in the bank, and fill once it's compacted. At 15% shrinkage, 100 yards of cut make 85 of fill.
 - Where slopes overlap, the deepest fill and the deepest cut count, and they offset each other. A pad keeps its surface under any slope, and of two pads that partly overlap or are the same rectangle, the lower wins. Ground where a slope can't have its way is purple, since it may need a wall.
 - A pad that lies wholly within another, edges included, is built at its own height and tilt, however deep the nest. Its slopes run over the outer pad until they meet its surface. Cut and fill are still measured from the surveyed ground.
-- On the ground, an inner pad's slopes count as if they had been, from its own edge, no flatter than those of every pad that it's inside. So a building's 20:1 slope doesn't come out through its lot's 2:1 bank. The pad still shows and saves the side slope that it was given. A step that's left at the lot's edge gets the wall warning.
+- Beyond the pad directly around it, an inner pad's slopes count as if they had been, from its own edge, no flatter than those of each pad in between. On the ground that's every pad that it's inside, and on a lot it's any terrace that's inside the lot and around it. So a building's 20:1 slope doesn't come out through a 2:1 bank. The pad still shows and saves the side slope that it was given. A step that's left at the edge of a lot or a terrace gets the wall warning.
 - Where the slopes of two inner pads conflict, the steeper is built, or the lower if they're equally steep, and the wall warning shows. If one of the two pads is inside the other, its slope is the one that's built.
 - Where a slope runs off the survey, the map has red `!` marks, and the totals say INCOMPLETE.
 

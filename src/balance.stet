@@ -14,7 +14,7 @@ import ./earthwork { Earthwork, totals_of }
 import ./footprint { Footprint, raising_lifts_the_footprint }
 import ./inner_slope { steady_until }
 import ./measure { Elevation, max_elevation }
-import ./nesting
+import ./nesting { Nest }
 import ./pad { Pad }
 import ./plan { Plan }
 import ./steepening { all_steepened, steepened }
@@ -68,6 +68,7 @@ pub fn balance(survey: Survey, plan: Plan, index: Size) -> Outcome {
 
   // The present height is first so that it wins a tie, as when other pads hide this one.
   pad = plan.pads[index]
+  nest = Nest.of(pad, plan.pads)
   var trials: List<Trial> = [trial_at(survey, plan, index, pad.height)], from: Int = -max_elevation
   while from <= max_elevation {
     invariant every trial in trials {
@@ -79,7 +80,7 @@ pub fn balance(survey: Survey, plan: Plan, index: Size) -> Outcome {
       if height < from { is_matched(trials, survey, plan, index, height) }
     }
 
-    to = steady_until(pad, plan.pads, from)
+    to = steady_until(pad, nest.inner, from)
     (low, high) = bisect(survey, plan, index, others, from, to)
     ends: List<Trial> = [trial_at(survey, plan, index, low), trial_at(survey, plan, index, high)]
     prove every height: Elevation {

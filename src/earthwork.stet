@@ -6,7 +6,7 @@ part proofs/earthwork
 
 import ./footprint { Footprint, Touch, raising_lifts_the_footprint }
 import ./measure { unit }
-import ./nesting { surface_at }
+import ./nesting { nests_of, surface_at }
 import ./pad { Pad }
 import ./steepening { all_steepened }
 import ./survey { Survey }
@@ -204,6 +204,7 @@ pub fn Earthwork.with_nests(take self, survey: Survey, pads: [Pad]) -> Earthwork
   claim result.runs_off == old @runs_off
   claim has_nests(result.demands, old @demands, survey, pads)
 
+  nests = nests_of(pads)
   for at, cell in nest_cells(survey, pads) {
     invariant @demands.size == survey.ground.size
     invariant every other, demand in @demands {
@@ -215,7 +216,7 @@ pub fn Earthwork.with_nests(take self, survey: Survey, pads: [Pad]) -> Earthwork
     }
 
     ground = survey.ground[cell] else panic("it was surveyed")
-    surface = surface_at(pads, survey.grid.center(cell)) else panic("an outer pad covers it")
+    surface = surface_at(nests, survey.grid.center(cell)) else panic("an outer pad covers it")
     @demands[cell].pad = surface - ground
   }
 
@@ -233,6 +234,7 @@ fn Earthwork.with_walls(take self, survey: Survey, pads: [Pad]) -> Earthwork {
     }
   }
 
+  nests = nests_of(pads)
   for at, cell in nest_cells(survey, pads) {
     invariant @demands.size == survey.ground.size
     invariant every other, before in old @demands {
@@ -243,7 +245,7 @@ fn Earthwork.with_walls(take self, survey: Survey, pads: [Pad]) -> Earthwork {
       }
     }
 
-    @demands[cell].needs_wall = needs_wall(@demands[cell].spot(survey, cell), pads)
+    @demands[cell].needs_wall = needs_wall(@demands[cell].spot(survey, cell), nests)
   }
 
   self
@@ -307,7 +309,7 @@ spec fn is_built(
     and demand.cut == on_ground.cut
     and survey.ground.get(cell) is some(some(ground))
     and demand.pad is some(change)
-    and nesting.is_surface(ground + change, pads, survey.grid.center(cell))
+    and nesting.is_surface_of(ground + change, pads, survey.grid.center(cell))
 }
 
 pub fn Earthwork.totals(self) -> Totals {
@@ -341,8 +343,10 @@ pub proof fn same_pads_move_the_same_earth(survey: Survey, pads: [Pad], others: 
   claim if totals_of(survey, pads) returns a and totals_of(survey, others) returns b { a == b }
 
   if Earthwork.of(survey, pads) returns a and Earthwork.of(survey, others) returns b {
-    same_pads_meet_the_ground_alike(survey, pads, others)
-    (first, second) = (Earthwork.on_ground(survey, pads), Earthwork.on_ground(survey, others))
+    steepening.same_pads_are_steepened_alike(pads, others)
+    same_pads_meet_the_ground_alike(survey, all_steepened(pads), all_steepened(others))
+    first = Earthwork.on_ground(survey, all_steepened(pads))
+    second = Earthwork.on_ground(survey, all_steepened(others))
     (first_built, second_built) =
       (first.with_nests(survey, pads), second.with_nests(survey, others))
     prove every cell in 0..a.demands.size { a.demands[cell] == b.demands[cell] } by {

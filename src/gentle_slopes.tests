@@ -229,13 +229,17 @@ test "a wall is flagged along any edge that a gentle slope reaches, and nowhere 
     side_slope: 2000,
   })
 
-  rng.shuffle(edit pads)
+  // A terrace that shares a lot's edge may leave a step of its own there.
   ground = site(80, (_, _) => 0)
+  before = Earthwork.of(ground, pads[..pads.size - 1])
+  rng.shuffle(edit pads)
   earthwork = Earthwork.of(ground, pads)
-  expect earthwork.totals().has_clash == (rise > gap * 50)
+  expect earthwork.totals().has_clash == (rise > gap * 50 or before.totals().has_clash)
   for cell, demand in earthwork.demands {
     center = ground.grid.center(cell)
     next = Point { x: center.x + east * unit, y: center.y + north * unit }
-    if demand.is_clash() { expect under.covers(center) and not under.covers(next) }
+    if demand.is_clash() != before.demands[cell].is_clash() {
+      expect rise > gap * 50 and under.covers(center) and not under.covers(next)
+    }
   }
 }

@@ -87,24 +87,26 @@ fn has_endless(earth: Earth, inner: Pad, outer: Pad) -> Bool {
   })
 }
 
-// Whether the pads inside `outer` have the same slopes at both of its heights.
-pub fn is_steady(outer: Pad, pads: [Pad], from: Elevation, to: Elevation) -> Bool {
-  pads.all(
-    inner => not inner.is_inside(outer) or Earth.all.all(earth => {
-      has_endless(earth, inner, Pad { ..outer, height: from })
-        == has_endless(earth, inner, Pad { ..outer, height: to })
-    })
-  )
+// Whether the inner pad has the same slopes at both of the outer pad's heights.
+pub fn is_steady(inner: Pad, outer: Pad, from: Elevation, to: Elevation) -> Bool {
+  Earth.all.all(earth => {
+    has_endless(earth, inner, Pad { ..outer, height: from })
+      == has_endless(earth, inner, Pad { ..outer, height: to })
+  })
 }
 
 // How high `outer` can be raised from this height before a slope of a pad inside it comes or goes.
-pub fn steady_until(outer: Pad, pads: [Pad], from: Elevation) -> Elevation {
-  claim from <= result and is_steady(outer, pads, from, result)
+pub fn steady_until(outer: Pad, inside: [Pad], from: Elevation) -> Elevation {
+  claim from <= result and every inner in inside { is_steady(inner, outer, from, result) }
 
   var low = from, high: Elevation = max_elevation
   while low < high {
     middle = high - (high - low) / 2
-    if is_steady(outer, pads, from, middle) { low = middle } else { high = middle - 1 }
+    if inside.all(inner => is_steady(inner, outer, from, middle)) {
+      low = middle
+    } else {
+      high = middle - 1
+    }
   }
 
   low

@@ -6,25 +6,61 @@
 part proofs/nesting
 
 import ./inner_slope { cuts_below, fills_to, regraded }
-import ./measure { Point }
+import ./measure { Elevation, Point }
 import ./pad { Pad }
+import ./steepening { steepened }
+
+// A pad and any that are inside it, however deep.
+pub data Nest {
+  outer: Pad,
+  inner: List<Pad>,  // With the side slopes that they have on the outer pad.
+  on_ground: Pad,    // The outer pad, with the side slope that it has on the ground.
+}
+
+// Returns a nest for each pad. They're worked out once, and not for each cell.
+pub fn nests_of(pads: [Pad]) -> List<Nest> {
+  claim result.size == pads.size and every at, pad in pads { result[at].is_of(pad, pads) }
+
+  pads.map(pad => Nest.of(pad, pads))
+}
+
+pub fn Nest.of(outer: Pad, pads: [Pad]) -> Nest {
+  claim result.is_of(outer, pads)
+
+  inner = pads.filter(pad => pad.is_inside(outer)).map(pad => steepened(pad, pads, outer))
+  Nest { outer, inner, on_ground: steepened(outer, pads) }
+}
+
+// The nest has each pad that's inside `outer`, and no other.
+pub spec fn Nest.is_of(self, outer: Pad, pads: [Pad]) -> Bool {
+  @outer == outer
+    and @on_ground == steepened(outer, pads)
+    and (every pad in pads {
+      if pad.is_inside(outer) { @inner.has(steepened(pad, pads, outer)) }
+    })
+    and every inner in @inner {
+      any pad in pads {
+        pad.is_inside(outer) and inner == steepened(pad, pads, outer)
+      }
+    }
+}
 
 // The finished elevation, or none if no pad covers the point. A pad gives way to those inside it,
 // and of the rest the lowest wins.
-pub fn surface_at(pads: [Pad], point: Point) -> Int? {
-  claim (result is none) == every pad in pads { not is_exposed(pad, pads, point) }
-  claim if result is some(surface) { is_surface(surface, pads, point) }
+pub fn surface_at(nests: [Nest], point: Point) -> Int? {
+  claim (result is none) == every nest in nests { not nest.is_exposed(point) }
+  claim if result is some(surface) { is_surface(surface, nests, point) }
 
   var lowest: Int? = none
-  for at, pad in pads {
+  for at, nest in nests {
     invariant every z: Int {
-      (lowest is not some(low) or z <= low) == every done in pads[..at] {
-        if is_exposed(done, pads, point) { is_graded_to(z, done, pads, point) }
+      (lowest is not some(low) or z <= low) == every done in nests[..at] {
+        if done.is_exposed(point) { is_graded_to(z, done, point) }
       }
     }
 
-    if is_exposed(pad, pads, point) {
-      surface = graded(pad, pads, point)
+    if nest.is_exposed(point) {
+      surface = nest.graded(point)
       lowest = min(lowest else surface, surface)
     }
   }
@@ -32,60 +68,60 @@ pub fn surface_at(pads: [Pad], point: Point) -> Int? {
   lowest
 }
 
-pub spec fn is_surface(z: Int, pads: [Pad], point: Point) -> Bool {
+pub spec fn is_surface_of(z: Int, pads: [Pad], point: Point) -> Bool {
+  nests_of(pads) returns _ and is_surface(z, nests_of(pads), point)
+}
+
+pub spec fn is_surface(z: Int, nests: [Nest], point: Point) -> Bool {
   opaque
   Int.min_value() <= z <= Int.max_value()
-    and every other: Int { reaches(other, pads, point) == (other <= z) }
+    and every other: Int { reaches(other, nests, point) == (other <= z) }
 }
 
 // Every pad that shows at this point is at least as high as `z`.
-spec fn reaches(z: Int, pads: [Pad], point: Point) -> Bool {
-  every pad in pads {
-    if is_exposed(pad, pads, point) { is_graded_to(z, pad, pads, point) }
+spec fn reaches(z: Int, nests: [Nest], point: Point) -> Bool {
+  every nest in nests {
+    if nest.is_exposed(point) { is_graded_to(z, nest, point) }
   }
 }
 
 // The outer pad, or the fill slope of one inside it, is at least as high as `z` and isn't cut
 // lower.
-spec fn is_graded_to(z: Int, outer: Pad, pads: [Pad], point: Point) -> Bool {
+spec fn is_graded_to(z: Int, nest: Nest, point: Point) -> Bool {
   opaque
-  (z <= outer.level_near(point) and is_uncut(z, outer, outer, pads, point))
-    or any inner in pads { is_filled_to(z, inner, outer, pads, point) }
+  (z <= nest.outer.level_near(point) and is_uncut(z, nest.outer, nest, point))
+    or any inner in nest.inner { is_filled_to(z, inner, nest, point) }
 }
 
-spec fn is_filled_to(z: Int, inner: Pad, outer: Pad, pads: [Pad], point: Point) -> Bool {
-  inner.is_inside(outer)
-    and fills_to(inner, outer, point, z)
-    and is_uncut(z, inner, outer, pads, point)
+spec fn is_filled_to(z: Int, inner: Pad, nest: Nest, point: Point) -> Bool {
+  fills_to(inner, nest.outer, point, z) and is_uncut(z, inner, nest, point)
 }
 
-spec fn is_uncut(z: Int, owner: Pad, outer: Pad, pads: [Pad], point: Point) -> Bool {
-  every inner in pads {
-    if inner.is_inside(outer) and prevails(inner, owner) { not cuts_below(inner, outer, point, z) }
+spec fn is_uncut(z: Int, owner: Pad, nest: Nest, point: Point) -> Bool {
+  every inner in nest.inner {
+    if prevails(inner, owner) { not cuts_below(inner, nest.outer, point, z) }
   }
 }
 
-fn is_exposed(pad: Pad, pads: [Pad], point: Point) -> Bool {
-  pad.covers(point) and not pads.any(inner => inner.is_inside(pad) and inner.covers(point))
+// Whether the outer pad covers the point, and none of those inside it does.
+pub fn Nest.is_exposed(self, point: Point) -> Bool {
+  @outer.covers(point) and not @inner.any(inner => inner.covers(point))
 }
 
 // The outer pad's surface once the slopes of those inside it are built.
-fn graded(outer: Pad, pads: [Pad], point: Point) -> Int {
-  claim every z: Int { (z <= result) == is_graded_to(z, outer, pads, point) }
+pub fn Nest.graded(self, point: Point) -> Int {
+  claim every z: Int { (z <= result) == is_graded_to(z, self, point) }
 
-  var surface = cut_down(outer.level_at(point), outer, outer, pads, point)
-  for at, inner in pads {
+  var surface = @cut_down(@outer.level_at(point), @outer, point)
+  for at, inner in @inner {
     invariant every z: Int {
       (z <= surface)
-        == ((z <= outer.level_near(point) and is_uncut(z, outer, outer, pads, point))
-          or any done in pads[..at] { is_filled_to(z, done, outer, pads, point) })
+        == ((z <= @outer.level_near(point) and is_uncut(z, @outer, self, point))
+          or any done in @inner[..at] { is_filled_to(z, done, self, point) })
     }
 
-    if not inner.is_inside(outer) { continue }
-    filled = regraded(surface, inner, outer, point)
-    if filled > surface {
-      surface = max(surface, cut_down(filled, inner, outer, pads, point))
-    }
+    filled = regraded(surface, inner, @outer, point)
+    if filled > surface { surface = max(surface, @cut_down(filled, inner, point)) }
   }
 
   surface
@@ -93,16 +129,14 @@ fn graded(outer: Pad, pads: [Pad], point: Point) -> Int {
 
 // Lowers `level`, which is that of `owner` or its fill slope, to the cut slopes that prevail over
 // it.
-fn cut_down(level: Int, owner: Pad, outer: Pad, pads: [Pad], point: Point) -> Int {
+fn Nest.cut_down(self, level: Int, owner: Pad, point: Point) -> Int {
   claim every z: Int {
-    (z <= result) == (z <= level and is_uncut(z, owner, outer, pads, point))
+    (z <= result) == (z <= level and is_uncut(z, owner, self, point))
   }
 
   var lowest = level
-  for inner in pads {
-    if inner.is_inside(outer) and prevails(inner, owner) {
-      lowest = min(lowest, regraded(lowest, inner, outer, point))
-    }
+  for inner in @inner {
+    if prevails(inner, owner) { lowest = min(lowest, regraded(lowest, inner, @outer, point)) }
   }
 
   lowest
@@ -121,17 +155,19 @@ spec fn is_innermost(pad: Pad, pads: [Pad], point: Point) -> Bool {
   }
 }
 
-// No slope of a pad inside `outer` needs more fill or more cut than `z` gives it.
+// No slope that a pad inside `outer` has on it needs more fill or more cut than `z` gives it.
 spec fn suits_inner_pads(z: Int, outer: Pad, pads: [Pad], point: Point) -> Bool {
   every inner in pads {
-    if inner.is_inside(outer) { (z - inner.level_near(point)).abs() <= inner.rise_to(point) }
+    if inner.is_inside(outer) {
+      (z - inner.level_near(point)).abs() <= steepened(inner, pads, outer).rise_to(point)
+    }
   }
 }
 
 // A pad is built at its own height and tilt, whatever is around it, wherever the slopes of those
 // inside it have met it.
 pub proof fn the_innermost_pad_is_built(pad: Pad, pads: [Pad], point: Point, surface: Int) {
-  require is_surface(surface, pads, point), is_innermost(pad, pads, point)
+  require is_surface_of(surface, pads, point), is_innermost(pad, pads, point)
   claim if suits_inner_pads(pad.level_near(point), pad, pads, point) {
     surface == pad.level_near(point)
   }
@@ -139,8 +175,8 @@ pub proof fn the_innermost_pad_is_built(pad: Pad, pads: [Pad], point: Point, sur
   the_innermost_pad_decides(pad, pads, point, surface, pad.level_near(point))
 }
 
-// Until it meets the outer pad, an inner pad's slope is built unless another's asks for more, or
-// conflicts with it.
+// Until it meets the outer pad, the slope that an inner pad has there is built unless another's
+// asks for more, or conflicts with it.
 pub proof fn an_inner_slope_is_built(
   inner: Pad,
   outer: Pad,
@@ -148,34 +184,45 @@ pub proof fn an_inner_slope_is_built(
   point: Point,
   surface: Int,
 ) {
-  require is_surface(surface, pads, point), is_innermost(outer, pads, point)
-  require pads.has(inner), inner.is_inside(outer), inner_slope.is_gentle(outer, inner.side_slope)
+  require is_surface_of(surface, pads, point), is_innermost(outer, pads, point)
+  require pads.has(inner), inner.is_inside(outer)
+  require inner_slope.is_gentle(outer, steepened(inner, pads, outer).side_slope)
 
-  (level, rise) = (inner.level_near(point), inner.rise_to(point))
+  built = steepened(inner, pads, outer)
+  (level, rise) = (built.level_near(point), built.rise_to(point))
   slope = max(level - rise, min(outer.level_near(point), level + rise))
   claim if suits_inner_pads(slope, outer, pads, point) { surface == slope }
 
-  inner_slope.no_slope_is_absent(inner, outer, point)
+  inner_slope.no_slope_is_absent(built, outer, point)
   the_innermost_pad_decides(outer, pads, point, surface, slope)
+}
+
+// `z` is on a pad that covers the point, or on the slope that one inside it has there.
+spec fn is_one_pads(z: Int, pads: [Pad], point: Point) -> Bool {
+  any outer in pads {
+    outer.covers(point)
+      and (z == outer.level_near(point) or any inner in pads {
+        inner.is_inside(outer)
+          and (z - inner.level_near(point)).abs() == steepened(inner, pads, outer).rise_to(point)
+      })
+  }
 }
 
 // Earth counts once: the surface is that of one pad or one side slope, and never a sum of them.
 pub proof fn the_surface_is_one_pads(pads: [Pad], point: Point, surface: Int) {
-  require is_surface(surface, pads, point), surface < Int.max_value()
-  claim any pad in pads {
-    (surface - pad.level_near(point)).abs() == pad.rise_to(point)
-  }
+  require is_surface_of(surface, pads, point), surface < Int.max_value()
+  claim is_one_pads(surface, pads, point)
 
-  prove reaches(surface, pads, point) and not reaches(surface + 1, pads, point)
-  prove every outer in pads {
-    if outer.covers(point)
-        and is_graded_to(surface, outer, pads, point)
-        and not is_graded_to(surface + 1, outer, pads, point) {
-      any pad in pads {
-        (surface - pad.level_near(point)).abs() == pad.rise_to(point)
-      }
+  nests = nests_of(pads)
+  prove reaches(surface, nests, point) and not reaches(surface + 1, nests, point)
+  prove every at, nest in nests {
+    if nest.outer.covers(point)
+        and is_graded_to(surface, nest, point)
+        and not is_graded_to(surface + 1, nest, point) {
+      is_one_pads(surface, pads, point)
     }
   } by {
-    a_lot_stops_at_one_pad(outer, pads, point, surface)
+    prove nest.is_of(pads[at], pads)
+    a_lot_stops_at_one_pad(nest, pads, point, surface)
   }
 }

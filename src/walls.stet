@@ -4,52 +4,63 @@ part proofs/walls
 import ./earthwork { least_clash }
 import ./inner_slope { regraded }
 import ./measure { Elevation, Point }
+import ./nesting { Nest }
 import ./pad { Pad }
-import ./steepening { steepened }
 
 // A cell under an outer pad. `fill` and `cut` are the deepest that any pad asks of its ground.
 pub data Spot { center: Point, width: Int, ground: Elevation, finished: Int, fill: Int, cut: Int }
 
-pub fn needs_wall(spot: Spot, pads: [Pad]) -> Bool {
-  is_outsider_thwarted(spot, pads) or pads.any(outer => {
-    outer.covers(spot.center)
-      and (leaves_step(outer, spot, pads)
-        or pads.any(inner => is_thwarted(inner, outer, spot, pads)))
+pub fn needs_wall(spot: Spot, nests: [Nest]) -> Bool {
+  is_outsider_thwarted(spot, nests) or nests.any(nest => {
+    nest.outer.covers(spot.center)
+      and (leaves_step(nest, spot, nests)
+        or nest.inner.any(inner => is_thwarted(inner, nest.outer, spot, nests)))
   })
 }
 
 // Whether the inner pad, or its slope, can't have its way on the outer pad.
-fn is_thwarted(inner: Pad, outer: Pad, spot: Spot, pads: [Pad]) -> Bool {
-  if not inner.is_inside(outer) { return false }
+fn is_thwarted(inner: Pad, outer: Pad, spot: Spot, nests: [Nest]) -> Bool {
   level = outer.level_at(spot.center)
   falls_short(spot.finished - level, lift(inner, outer, spot.center))
-    and rests_on(inner, outer, pads, spot.center)
-    and not is_regraded(inner, pads, spot.center)
+    and rests_on(inner, outer, nests, spot.center)
+    and not nests.any(own => {
+      Pad { ..own.outer, side_slope: inner.side_slope } == inner and is_regraded(own, spot.center)
+    })
 }
 
 // Whether the deepest fill or cut isn't made, though the pad that asks for it meets the ground
 // here.
-fn is_outsider_thwarted(spot: Spot, pads: [Pad]) -> Bool {
+fn is_outsider_thwarted(spot: Spot, nests: [Nest]) -> Bool {
   [spot.fill, -spot.cut].any(change => {
-    falls_short(spot.finished - spot.ground, change) and not pads.any(pad => {
-      (is_nested(pad, pads, spot.center) or is_regraded(pad, pads, spot.center))
-        and steepened(pad, pads).change_at(spot.center, spot.ground) == change
+    falls_short(spot.finished - spot.ground, change) and not nests.any(nest => {
+      (is_nested(nest.outer, nests, spot.center) or is_regraded(nest, spot.center))
+        and nest.on_ground.change_at(spot.center, spot.ground) == change
     })
   })
 }
 
 // Whether an inner pad's slope reaches the outer pad's edge beside this cell, at another height
-// than the slopes on the ground beyond. On a pad around them both, it would simply go on.
-fn leaves_step(outer: Pad, spot: Spot, pads: [Pad]) -> Bool {
-  reaches_edge = [(1, 0), (0, 1), (-1, 0), (0, -1)].any(((east, north)) => {
+// than the slopes beyond.
+fn leaves_step(nest: Nest, spot: Spot, nests: [Nest]) -> Bool {
+  [(1, 0), (0, 1), (-1, 0), (0, -1)].any(((east, north)) => {
     next = Point { x: spot.center.x + east * spot.width, y: spot.center.y + north * spot.width }
-    not outer.covers(next) and is_regraded(outer, pads, outer.nearest(next))
+    not nest.outer.covers(next)
+      and is_regraded(nest, nest.outer.nearest(next))
+      and differs_beyond(nest.outer, next, spot, nests)
   })
+}
 
-  beyond = spot.ground + spot.fill - spot.cut
-  reaches_edge
-    and (beyond - spot.finished).abs() >= least_clash
-    and not is_nested(outer, pads, spot.center)
+// Whether the cell would be at another height if it were graded like the lot or the ground that's
+// at `next`, just outside the pad.
+fn differs_beyond(pad: Pad, next: Point, spot: Spot, nests: [Nest]) -> Bool {
+  if not is_nested(pad, nests, next) {
+    return (spot.ground + spot.fill - spot.cut - spot.finished).abs() >= least_clash
+  }
+
+  nests.any(lot => {
+    rests_on(pad, lot.outer, nests, next)
+      and (lot.graded(spot.center) - spot.finished).abs() >= least_clash
+  })
 }
 
 // Whether less fill is placed, or less cut is dug, than is wanted.
@@ -64,21 +75,19 @@ fn lift(inner: Pad, outer: Pad, point: Point) -> Int {
 }
 
 // Whether the pad is inside one that covers the point.
-fn is_nested(pad: Pad, pads: [Pad], point: Point) -> Bool {
-  pads.any(outer => pad.is_inside(outer) and outer.covers(point))
+fn is_nested(pad: Pad, nests: [Nest], point: Point) -> Bool {
+  nests.any(nest => pad.is_inside(nest.outer) and nest.outer.covers(point))
 }
 
 // Whether `outer` is the innermost such pad.
-fn rests_on(pad: Pad, outer: Pad, pads: [Pad], point: Point) -> Bool {
-  pad.is_inside(outer)
-    and outer.covers(point)
-    and not pads.any(
-      other => pad.is_inside(other) and other.is_inside(outer) and other.covers(point)
-    )
+fn rests_on(pad: Pad, outer: Pad, nests: [Nest], point: Point) -> Bool {
+  pad.is_inside(outer) and outer.covers(point) and not nests.any(other => {
+    pad.is_inside(other.outer) and other.outer.is_inside(outer) and other.outer.covers(point)
+  })
 }
 
-// Whether the pad covers the point, and one inside it changes its surface there.
-fn is_regraded(pad: Pad, pads: [Pad], point: Point) -> Bool {
-  pad.covers(point)
-    and pads.any(inner => inner.is_inside(pad) and lift(inner, pad, point).abs() >= least_clash)
+// Whether the outer pad covers the point, and one inside it changes its surface there.
+fn is_regraded(nest: Nest, point: Point) -> Bool {
+  nest.outer.covers(point)
+    and nest.inner.any(inner => lift(inner, nest.outer, point).abs() >= least_clash)
 }

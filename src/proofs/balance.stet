@@ -38,8 +38,8 @@ spec fn was_judged(
 // `others` is the earthwork of all the pads but this one.
 spec fn is_rest_of(others: Earthwork, survey: Survey, plan: Plan, index: Size) -> Bool {
   index < plan.pads.size
-    and Earthwork.on_ground(survey, plan.pads[..index] + plan.pads[index + 1..]) returns _
-    and Earthwork.on_ground(survey, plan.pads[..index] + plan.pads[index + 1..]) == others
+    and rest_of(survey, plan, index) returns _
+    and rest_of(survey, plan, index) == others
 }
 
 // One way of adding up the site, with the selected pad at one height.
@@ -88,23 +88,30 @@ proof fn totals_come_from_an_overlay(
 ) {
   require is_rest_of(others, survey, plan, index)
 
-  pad = Pad { ..plan.pads[index], height }
-  pads = plan.with_pad(index, pad).pads
+  pad = Pad { ..steepened(plan.pads[index], plan.pads), height }
+  pads = plan.with_pad(index, Pad { ..plan.pads[index], height }).pads
+  claim steepened(pads[index], pads) == pad
   claim if totals_at(survey, plan, index, height) returns _ {
     Earthwork.of(survey, pads) returns _
-      and Earthwork.on_ground(survey, pads) returns _
+      and all_steepened(pads) returns _
+      and Earthwork.on_ground(survey, all_steepened(pads)) returns _
       and Footprint.of(survey, pad) returns _
   }
 
   claim if totals_at(survey, plan, index, height) returns totals
       and Earthwork.of(survey, pads) returns all
-      and Earthwork.on_ground(survey, pads) returns laid
+      and all_steepened(pads) returns steep
+      and Earthwork.on_ground(survey, steep) returns laid
       and Footprint.of(survey, pad) returns footprint {
     Sum { pads, footprint, laid, all, totals }.adds_up(survey, others)
       and totals.is_complete == not (others.runs_off.has(true) or footprint.runs_off())
   }
 
-  earthwork.any_pad_can_come_last(survey, pads, index, plan.pads[..index] + plan.pads[index + 1..])
+  steepening.heights_are_ignored_on_the_ground(plan.pads, pads, index, index)
+  steepening.the_other_pads_stay(plan.pads, pads, index)
+  if all_steepened(plan.pads) returns before and all_steepened(pads) returns steep {
+    earthwork.any_pad_can_come_last(survey, steep, index, before[..index] + before[index + 1..])
+  }
 }
 
 proof fn others_must_stay_on(
@@ -131,14 +138,15 @@ proof fn plans_are_ordered(
 ) {
   require index < plan.pads.size,
     from <= low <= high <= to,
-    inner_slope.is_steady(plan.pads[index], plan.pads, from, to)
+    nesting.stays_steady(plan.pads, index, from, to)
   claim nesting.is_raised(
     plan.with_pad(index, Pad { ..plan.pads[index], height: low }).pads,
     plan.with_pad(index, Pad { ..plan.pads[index], height: high }).pads,
     index,
   )
 
-  inner_slope.is_steady_within(plan.pads, index, from, to, low, high)
+  moved = plan.with_pad(index, Pad { ..plan.pads[index], height: low }).pads
+  nesting.stays_steady_within(plan.pads, moved, index, from, to, high)
 }
 
 // If `near` is too high, no height above it in its stretch does better, and otherwise none below it
@@ -154,10 +162,9 @@ proof fn nearer_is_better(
   far: Elevation,
   is_high: Bool,
 ) {
-  require is_rest_of(others, survey, plan, index),
-    inner_slope.is_steady(plan.pads[index], plan.pads, from, to)
+  require is_rest_of(others, survey, plan, index), nesting.stays_steady(plan.pads, index, from, to)
 
-  near_pad = Pad { ..plan.pads[index], height: near }
+  near_pad = Pad { ..steepened(plan.pads[index], plan.pads), height: near }
   claim if was_judged(survey, plan, index, others, near, is_high)
       and (if is_high { from <= near <= far <= to } else { from <= far <= near <= to })
       and totals_at(survey, plan, index, near) returns near_totals
@@ -174,12 +181,12 @@ proof fn nearer_is_better(
       and totals_at(survey, plan, index, far) returns far_totals
       and far_totals.is_complete {
     (near_print, far_print) = (Footprint.of(survey, near_pad), Footprint.of(survey, far_pad))
-    (near_pads, far_pads) =
-      (plan.with_pad(index, near_pad).pads, plan.with_pad(index, far_pad).pads)
+    near_pads = plan.with_pad(index, Pad { ..plan.pads[index], height: near }).pads
+    far_pads = plan.with_pad(index, Pad { ..plan.pads[index], height: far }).pads
     near_sum = Sum {
       pads: near_pads,
       footprint: near_print,
-      laid: Earthwork.on_ground(survey, near_pads),
+      laid: Earthwork.on_ground(survey, all_steepened(near_pads)),
       all: Earthwork.of(survey, near_pads),
       totals: near_totals,
     }
@@ -187,7 +194,7 @@ proof fn nearer_is_better(
     far_sum = Sum {
       pads: far_pads,
       footprint: far_print,
-      laid: Earthwork.on_ground(survey, far_pads),
+      laid: Earthwork.on_ground(survey, all_steepened(far_pads)),
       all: Earthwork.of(survey, far_pads),
       totals: far_totals,
     }

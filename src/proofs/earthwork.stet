@@ -9,27 +9,28 @@ pub proof fn raising_a_pad_lowers_no_ground(
 ) {
   require nesting.is_raised(pads, raised, index)
 
-  others = pads[..index] + pads[index + 1..]
-  claim if Earthwork.on_ground(survey, others) returns _
+  claim if all_steepened(pads) returns steep
+      and Earthwork.on_ground(survey, steep[..index] + steep[index + 1..]) returns _
       and Earthwork.of(survey, pads) returns lower
       and Earthwork.of(survey, raised) returns higher {
     is_no_higher(lower.demands, higher.demands)
   }
 
-  if Earthwork.on_ground(survey, others) returns rest
-      and Earthwork.on_ground(survey, pads) returns lower
-      and Earthwork.on_ground(survey, raised) returns higher {
-    any_pad_can_come_last(survey, pads, index, others)
-    any_pad_can_come_last(survey, raised, index, others)
-    moved = Pad { ..pads[index], height: raised[index].height }
-    (low_pad, high_pad) = (Footprint.of(survey, pads[index]), Footprint.of(survey, moved))
-    raising_lifts_the_footprint(survey, pads[index], moved.height, low_pad, high_pad)
+  if all_steepened(pads) returns steep
+      and Earthwork.on_ground(survey, steep[..index] + steep[index + 1..]) returns rest
+      and Earthwork.of(survey, pads) returns low
+      and Earthwork.of(survey, raised) returns high {
+    steepening.the_other_pads_stay(pads, raised, index)
+    (others, lifted) = (steep[..index] + steep[index + 1..], all_steepened(raised))
+    (lower, higher) = (Earthwork.on_ground(survey, steep), Earthwork.on_ground(survey, lifted))
+    any_pad_can_come_last(survey, steep, index, others)
+    any_pad_can_come_last(survey, lifted, index, others)
+    (low_pad, high_pad) = (Footprint.of(survey, steep[index]), Footprint.of(survey, lifted[index]))
+    raising_lifts_the_footprint(survey, steep[index], raised[index].height, low_pad, high_pad)
     a_higher_overlay_is_no_lower(rest.demands, low_pad, high_pad, lower.demands, higher.demands)
-    if Earthwork.of(survey, pads) returns low and Earthwork.of(survey, raised) returns high {
-      nests_keep_the_order(
-        survey, pads, raised, index, lower.demands, higher.demands, low.demands, high.demands,
-      )
-    }
+    nests_keep_the_order(
+      survey, pads, raised, index, lower.demands, higher.demands, low.demands, high.demands,
+    )
   }
 }
 
@@ -126,8 +127,9 @@ spec fn has_wall_found(
   opaque
   demand == Demand { ..before, needs_wall: demand.needs_wall }
     and before.spot(survey, cell) returns _
-    and needs_wall(before.spot(survey, cell), pads) returns _
-    and demand.needs_wall == needs_wall(before.spot(survey, cell), pads)
+    and nests_of(pads) returns _
+    and needs_wall(before.spot(survey, cell), nests_of(pads)) returns _
+    and demand.needs_wall == needs_wall(before.spot(survey, cell), nests_of(pads))
 }
 
 proof fn same_pads_meet_the_ground_alike(survey: Survey, pads: [Pad], others: [Pad]) {
@@ -168,7 +170,10 @@ proof fn same_pads_finish_a_cell_alike(
     )
   }
 
-  if first.spot(survey, cell) returns spot {
-    walls.same_pads_need_the_same_walls(spot, pads, others)
+  nesting.same_pads_nest_alike(pads, others)
+  if first.spot(survey, cell) returns spot
+      and nests_of(pads) returns nests
+      and nests_of(others) returns other_nests {
+    walls.like_nests_need_the_same_walls(spot, nests, other_nests)
   }
 }

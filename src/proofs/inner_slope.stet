@@ -18,15 +18,8 @@ pub proof fn raising_the_inner_pad_lifts_its_slopes(
   prove if has_endless(:cut, raised, outer) { has_endless(:cut, inner, outer) }
 }
 
-pub proof fn steady_slopes_stay(
-  inner: Pad,
-  outer: Pad,
-  height: Elevation,
-  pads: [Pad],
-  point: Point,
-  z: Int,
-) {
-  require pads.has(inner), inner.is_inside(outer), is_steady(outer, pads, outer.height, height)
+pub proof fn steady_slopes_stay(inner: Pad, outer: Pad, height: Elevation, point: Point, z: Int) {
+  require is_steady(inner, outer, outer.height, height)
 
   moved = Pad { ..outer, height }
   claim fills_to(inner, outer, point, z) == fills_to(inner, moved, point, z)
@@ -38,29 +31,19 @@ pub proof fn steady_slopes_stay(
 
 // A slope that has gone doesn't come back higher up, so a steady stretch is steady throughout.
 pub proof fn is_steady_within(
-  pads: [Pad],
-  index: Size,
+  inner: Pad,
+  outer: Pad,
   from: Elevation,
   to: Elevation,
   low: Elevation,
   high: Elevation,
 ) {
-  require index < pads.size, from <= low <= high <= to, is_steady(pads[index], pads, from, to)
+  require from <= low <= high <= to, is_steady(inner, outer, from, to)
+  claim is_steady(inner, Pad { ..outer, height: low }, low, high)
 
-  moved = Pad { ..pads[index], height: low }
-  claim is_steady(moved, pads.with_item_at(index, moved), low, high)
-
-  prove every inner in pads {
-    if inner.is_inside(moved) {
-      every earth: Earth {
-        has_endless(earth, inner, moved) == has_endless(earth, inner, Pad { ..moved, height: high })
-      }
-    }
-  } by {
-    endless_slopes_are_ordered(inner, moved, from, low)
-    endless_slopes_are_ordered(inner, moved, low, high)
-    endless_slopes_are_ordered(inner, moved, high, to)
-  }
+  endless_slopes_are_ordered(inner, outer, from, low)
+  endless_slopes_are_ordered(inner, outer, low, high)
+  endless_slopes_are_ordered(inner, outer, high, to)
 }
 
 proof fn endless_slopes_are_ordered(inner: Pad, outer: Pad, low: Elevation, high: Elevation) {

@@ -1,82 +1,138 @@
 // Why the order of the pads doesn't change where a wall is needed.
 part of walls
 
-spec fn are_same(pads: [Pad], others: [Pad]) -> Bool {
-  (every pad in pads { others.has(pad) }) and every pad in others { pads.has(pad) }
-}
+pub proof fn like_nests_need_the_same_walls(spot: Spot, nests: [Nest], others: [Nest]) {
+  require nesting.are_alike(nests, others)
+  claim if needs_wall(spot, nests) returns a and needs_wall(spot, others) returns b { a == b }
 
-pub proof fn same_pads_need_the_same_walls(spot: Spot, pads: [Pad], others: [Pad]) {
-  require are_same(pads, others)
-  claim if needs_wall(spot, pads) returns a and needs_wall(spot, others) returns b { a == b }
-
-  same_outsiders(spot, pads, others)
-  prove every outer in pads {
-    if leaves_step(outer, spot, pads) returns a and leaves_step(outer, spot, others) returns b {
-      a == b
-    }
-  } by {
-    same_steps(outer, spot, pads, others)
-  }
-
-  prove every outer in pads {
-    every inner in pads {
-      if is_thwarted(inner, outer, spot, pads) returns a
-          and is_thwarted(inner, outer, spot, others) returns b {
+  same_outsiders(spot, nests, others)
+  prove every nest in nests {
+    every other in others {
+      if nest.is_like(other)
+          and leaves_step(nest, spot, nests) returns a
+          and leaves_step(other, spot, others) returns b {
         a == b
       }
     }
   } by {
-    same_thwarted(inner, outer, spot, pads, others)
+    same_steps(nest, other, spot, nests, others)
+  }
+
+  prove every nest in nests {
+    every inner in nest.inner {
+      if is_thwarted(inner, nest.outer, spot, nests) returns a
+          and is_thwarted(inner, nest.outer, spot, others) returns b {
+        a == b
+      }
+    }
+  } by {
+    same_thwarted(inner, nest.outer, spot, nests, others)
   }
 }
 
-proof fn same_regraded(pad: Pad, point: Point, pads: [Pad], others: [Pad]) {
-  require are_same(pads, others)
-  claim if is_regraded(pad, pads, point) returns a and is_regraded(pad, others, point) returns b {
-    a == b
-  }
-
-  claim is_nested(pad, pads, point) == is_nested(pad, others, point)
+proof fn same_regraded(nest: Nest, other: Nest, point: Point) {
+  require nest.is_like(other)
+  claim if is_regraded(nest, point) returns a and is_regraded(other, point) returns b { a == b }
 }
 
-proof fn same_thwarted(inner: Pad, outer: Pad, spot: Spot, pads: [Pad], others: [Pad]) {
-  require are_same(pads, others)
-  claim if is_thwarted(inner, outer, spot, pads) returns a
+proof fn same_places(pad: Pad, outer: Pad, point: Point, nests: [Nest], others: [Nest]) {
+  require nesting.are_alike(nests, others)
+  claim is_nested(pad, nests, point) == is_nested(pad, others, point)
+  claim rests_on(pad, outer, nests, point) == rests_on(pad, outer, others, point)
+}
+
+proof fn same_thwarted(inner: Pad, outer: Pad, spot: Spot, nests: [Nest], others: [Nest]) {
+  require nesting.are_alike(nests, others)
+  claim if is_thwarted(inner, outer, spot, nests) returns a
       and is_thwarted(inner, outer, spot, others) returns b {
     a == b
   }
 
-  prove rests_on(inner, outer, pads, spot.center) == rests_on(inner, outer, others, spot.center)
+  same_places(inner, outer, spot.center, nests, others)
+  prove every nest in nests {
+    every other in others {
+      if nest.is_like(other)
+          and is_regraded(nest, spot.center) returns a
+          and is_regraded(other, spot.center) returns b {
+        a == b
+      }
+    }
+  } by {
+    same_regraded(nest, other, spot.center)
+  }
 }
 
-proof fn same_steps(outer: Pad, spot: Spot, pads: [Pad], others: [Pad]) {
-  require are_same(pads, others)
-  claim if leaves_step(outer, spot, pads) returns a and leaves_step(outer, spot, others) returns b {
+proof fn same_beyond(pad: Pad, next: Point, spot: Spot, nests: [Nest], others: [Nest]) {
+  require nesting.are_alike(nests, others)
+  claim if differs_beyond(pad, next, spot, nests) returns a
+      and differs_beyond(pad, next, spot, others) returns b {
     a == b
   }
 
-  same_regraded(outer, spot.center, pads, others)
-  prove every point: Point {
-    if is_regraded(outer, pads, point) returns a and is_regraded(outer, others, point) returns b {
-      a == b
+  same_places(pad, pad, next, nests, others)
+  prove every nest in nests {
+    rests_on(pad, nest.outer, nests, next) == rests_on(pad, nest.outer, others, next)
+  } by {
+    same_places(pad, nest.outer, next, nests, others)
+  }
+
+  prove every nest in nests {
+    every other in others {
+      if nest.is_like(other)
+          and nest.graded(spot.center) returns a
+          and other.graded(spot.center) returns b {
+        a == b
+      }
     }
+  } by {
+    nesting.like_nests_grade_alike(nest, other, spot.center)
   }
 }
 
-proof fn same_outsiders(spot: Spot, pads: [Pad], others: [Pad]) {
-  require are_same(pads, others)
-  claim if is_outsider_thwarted(spot, pads) returns a
+proof fn same_steps(nest: Nest, other: Nest, spot: Spot, nests: [Nest], others: [Nest]) {
+  require nesting.are_alike(nests, others), nest.is_like(other)
+  claim if leaves_step(nest, spot, nests) returns a and leaves_step(other, spot, others) returns b {
+    a == b
+  }
+
+  prove every point: Point {
+    if is_regraded(nest, point) returns a and is_regraded(other, point) returns b { a == b }
+  } by {
+    same_regraded(nest, other, point)
+  }
+
+  prove every next: Point {
+    if differs_beyond(nest.outer, next, spot, nests) returns a
+        and differs_beyond(nest.outer, next, spot, others) returns b {
+      a == b
+    }
+  } by {
+    same_beyond(nest.outer, next, spot, nests, others)
+  }
+}
+
+proof fn same_outsiders(spot: Spot, nests: [Nest], others: [Nest]) {
+  require nesting.are_alike(nests, others)
+  claim if is_outsider_thwarted(spot, nests) returns a
       and is_outsider_thwarted(spot, others) returns b {
     a == b
   }
 
-  prove every pad in pads {
-    is_nested(pad, pads, spot.center) == is_nested(pad, others, spot.center)
-      and if is_regraded(pad, pads, spot.center) returns a
-          and is_regraded(pad, others, spot.center) returns b {
-            a == b
-          }
+  prove every nest in nests {
+    is_nested(nest.outer, nests, spot.center) == is_nested(nest.outer, others, spot.center)
   } by {
-    same_regraded(pad, spot.center, pads, others)
+    same_places(nest.outer, nest.outer, spot.center, nests, others)
+  }
+
+  prove every nest in nests {
+    every other in others {
+      if nest.is_like(other)
+          and is_regraded(nest, spot.center) returns a
+          and is_regraded(other, spot.center) returns b {
+        a == b
+      }
+    }
+  } by {
+    same_regraded(nest, other, spot.center)
   }
 }
