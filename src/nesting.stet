@@ -194,6 +194,14 @@ pub proof fn an_inner_slope_is_built(
   claim if suits_inner_pads(slope, outer, pads, point) { surface == slope }
 
   inner_slope.no_slope_is_absent(built, outer, point)
+  prove every nest in nests_of(pads) {
+    if nest.is_of(outer, pads) and suits_inner_pads(slope, outer, pads, point) {
+      is_graded_to(slope, nest, point) and not is_graded_to(slope + 1, nest, point)
+    }
+  } by {
+    a_suiting_slope_is_the_surface(built, nest, pads, point, slope)
+  }
+
   the_innermost_pad_decides(outer, pads, point, surface, slope)
 }
 

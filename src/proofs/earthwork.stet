@@ -25,8 +25,11 @@ pub proof fn raising_a_pad_lowers_no_ground(
     (lower, higher) = (Earthwork.on_ground(survey, steep), Earthwork.on_ground(survey, lifted))
     any_pad_can_come_last(survey, steep, index, others)
     any_pad_can_come_last(survey, lifted, index, others)
-    (low_pad, high_pad) = (Footprint.of(survey, steep[index]), Footprint.of(survey, lifted[index]))
-    raising_lifts_the_footprint(survey, steep[index], raised[index].height, low_pad, high_pad)
+    moved = Pad { ..steep[index], height: raised[index].height }
+    prove lifted[index] == moved
+    prove Footprint.of(survey, steep[index]) returns _ and Footprint.of(survey, moved) returns _
+    (low_pad, high_pad) = (Footprint.of(survey, steep[index]), Footprint.of(survey, moved))
+    raising_lifts_the_footprint(survey, steep[index], moved.height, low_pad, high_pad)
     a_higher_overlay_is_no_lower(rest.demands, low_pad, high_pad, lower.demands, higher.demands)
     nests_keep_the_order(
       survey, pads, raised, index, lower.demands, higher.demands, low.demands, high.demands,

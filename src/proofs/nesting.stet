@@ -270,6 +270,23 @@ proof fn the_innermost_pad_decides(pad: Pad, pads: [Pad], point: Point, surface:
   }
 }
 
+proof fn a_suiting_slope_is_the_surface(built: Pad, nest: Nest, pads: [Pad], point: Point, z: Int) {
+  require nest.is_of(nest.outer, pads), nest.inner.has(built)
+  require suits_inner_pads(z, nest.outer, pads, point),
+    inner_slope.is_gentle(nest.outer, built.side_slope)
+
+  (level, rise) = (built.level_near(point), built.rise_to(point))
+  claim if z == max(level - rise, min(nest.outer.level_near(point), level + rise)) {
+    is_graded_to(z, nest, point) and not is_graded_to(z + 1, nest, point)
+  }
+
+  inner_slope.no_slope_is_absent(built, nest.outer, point)
+  prove every inner in nest.inner { (z - inner.level_near(point)).abs() <= inner.rise_to(point) }
+  prove every inner in nest.inner {
+    not cuts_below(inner, nest.outer, point, z) and not fills_to(inner, nest.outer, point, z + 1)
+  }
+}
+
 proof fn a_lot_stops_at_one_pad(nest: Nest, pads: [Pad], point: Point, z: Int) {
   require pads.has(nest.outer), nest.is_of(nest.outer, pads)
   claim if nest.outer.covers(point)
