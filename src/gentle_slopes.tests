@@ -10,7 +10,7 @@ import ./sites { inner_pad, nest, rough_pad, rough_site, site, square_pad }
 import ./survey { Survey }
 
 // A building with slopes of 20:1. Its height is in thousandths of a foot.
-fn drained(height: Int, x: Int = 200) -> Pad { Pad { ..building(0, x), height, side_slope: 2000 } }
+pub fn drained(height: Int, x: Int = 200) -> Pad { Pad { ..building(0, x), height, side_slope: 2000 } }
 
 test "a building's gentle slope doesn't come out again beyond a filled lot" {
   expect_volumes([lot(105), drained(105_500)], 0.0, 6339.9, false)

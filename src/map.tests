@@ -1,6 +1,8 @@
 import random
 import extra/tui { Frame }
 import ./app { Picture }
+import ./gentle_slopes { drained }
+import ./nested_pads { building, lot, planned }
 import ./plan { Plan }
 import ./sites { flat_site, inner_pad, site, square_pad }
 
@@ -118,12 +120,40 @@ test "no contour is labeled on a level pad, except on a tilted pad inside it" (s
 }
 
 test "a tilted pad's contours are labeled, even on a level lot, and so are a level pad's depths" {
-  lot = square_pad(50, 50, 80, 6)
+  level = square_pad(50, 50, 80, 6)
   (picture, pads) = each(
-    (Picture.contours, [lot, Pad { ..square_pad(50, 50, 70, 6), tilt_east: 100 }]),
-    (Picture.depths, [lot, square_pad(50, 50, 70, 6)]),
+    (Picture.contours, [level, Pad { ..square_pad(50, 50, 70, 6), tilt_east: 100 }]),
+    (Picture.depths, [level, square_pad(50, 50, 70, 6)]),
   )
   app = App.new("Hill", site(100, (column, _) => 120 * column), Plan { pads: copy pads[..] })
   expect labels_on(app, picture)
     .any(label => label.is_on(pads[1], app) and not label.text.starts_with("P"))
+}
+
+// The style of each character of the contour map, by row and then column.
+fn styles_on(app: App) -> List<List<Style>> {
+  var sketch = blank_sketch()
+  var frame = Frame.new((sketch.columns, sketch.rows))
+  _ = draw_elevations(edit sketch, app)
+  sketch.show(edit frame)
+  frame.runs().map(row => row.flat_map(run => List.filled(run.text.char_count(), run.style)))
+}
+
+fn is_easy_to_tell(a: Color, b: Color) -> Bool {
+  (:rgb(red, green, blue), :rgb(other_red, other_green, other_blue)) =
+    (a, b) else panic("the terminal chooses this color")
+  (Int(red) - other_red).abs() + (Int(green) - other_green).abs() + (Int(blue) - other_blue).abs()
+    >= 120
+}
+
+test "at 80 by 24 a lot, a building on it and the building's slope each have a color" {
+  app = planned([lot(105), each(drained(105_500), building(106))])
+  (styles, window) = (styles_on(app), Window.of(app, blank_sketch()))
+  [on_lot, on_slope, on_building] = [120, 155, 175].map(x => {
+    (column, row) = window.character(Point { x: x * unit, y: 160 * unit })
+    styles[row][column].background
+  }) else panic("there are three")
+
+  expect is_easy_to_tell(on_lot, on_building)
+  expect is_easy_to_tell(on_lot, on_slope) and is_easy_to_tell(on_slope, on_building)
 }
