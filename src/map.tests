@@ -157,3 +157,53 @@ test "at 80 by 24 a lot, a building on it and the building's slope each have a c
   expect is_easy_to_tell(on_lot, on_building)
   expect is_easy_to_tell(on_lot, on_slope) and is_easy_to_tell(on_slope, on_building)
 }
+
+// The style of the first character from the middle of the map, in this direction, whose own middle
+// is off the pad, and of the one before it.
+fn across_edge(pad: Pad, east: Int, south: Int, app: App, styles: [List<Style>]) -> (Style, Style) {
+  window = Window.of(app, blank_sketch())
+  var column = styles[0].size / 2, row = styles.size / 2
+  while pad.covers(window.middle_of(column, row)) { (column, row) = (column + east, row + south) }
+  (styles[row - south][column - east], styles[row][column])
+}
+
+test "each inner pad stands out from the one around it, and so does its slope, however narrow" (
+  seed: u32,
+) {
+  set_time_limit(120s)
+  var rng = random.new(seed), pads: List<Pad> = [square_pad(50, 50, 92, 0)]
+  for _ in 0..=rng.below(3) {
+    outer = pads[pads.size - 1]
+    side_slope = [25, 200, 2000][rng.below(3)]
+    pads.push(Pad {
+      ..outer,
+      x: outer.x + rng.below(1000) - 500,
+      y: outer.y + rng.below(1000) - 500,
+      width: outer.width - 26 * unit,
+      length: outer.length - 26 * unit,
+      height: outer.height + (rng.below(7) - 3) * 100_000 / side_slope,  // It runs up to 3 feet.
+      side_slope,
+    })
+  }
+
+  var shuffled = copy pads
+  rng.shuffle(edit shuffled)
+  app = App.new("Flat", flat_site(), Plan { pads: shuffled })
+  styles = styles_on(app)
+  for at in 1..pads.size {
+    (outer, inner) = (pads[at - 1], pads[at])
+    around = across_edge(outer, 1, 0, app, styles).0.background
+    for (east, south) in [(1, 0), (0, 1), (-1, 0), (0, -1)] {
+      (on, beside) = across_edge(inner, east, south, app, styles)
+      expect is_easy_to_tell(on.background, around)
+      expect is_easy_to_tell(on.background, beside.background)
+      expect is_easy_to_tell(beside.background, around) == (inner.height != outer.height)
+    }
+
+    // The outline shows on either color.
+    window = Window.of(app, blank_sketch())
+    (column, row) = window.character(inner.southwest())
+    corner = styles[row][column]
+    expect (brightness(corner.color) - brightness(corner.background)).abs() >= 85
+  }
+}
