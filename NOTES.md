@@ -30,6 +30,7 @@ None.
 - A plan file that can't be read, or is in other units than the survey, stops the program from starting. Its lengths are in thousandths.
 - A plan knows its survey by the path from the working folder, with links followed. So a corrected survey keeps its plan, and one that has moved needs `--plan` for one save. A plan file that names no survey opens with any of that name.
 - A plan file has changed if its bytes have. If it changes again between the warning and `p`, that save is held back too.
+- On the contour map, an inner pad's slope is drawn at least one character wide, so it may look wider than it is. One that's less than 0.01 ft or m deep isn't drawn.
 - The depth map keeps its numbers on level pads, since the depth varies across them.
 - A pad's tag is as near its center as it can be, on a part that no inner or overlapping pad takes if there's one. It never hides another tag or a `!`, so it may be just beside a small pad, or be left out of a crowd. The selected pad's tag is placed first.
 - If the warnings don't all fit, each is shortened to one row, which counts the pads that run off if there are several. If even those don't fit, the last settings give way.

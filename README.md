@@ -24,7 +24,7 @@ Press `a` to add a pad and `b` to balance it. It's best in a color terminal of 8
 | `r` `[` `]` | turn or move the section |
 | `u` `p` `q` | undo, save the plan, quit |
 
-Both maps have a north arrow and a scale bar under them. Each pad has a tag such as `P1`, which is yellow for the selected pad. The contour map writes no elevations on a level pad.
+Both maps have a north arrow and a scale bar under them. Each pad has a tag such as `P1`, which is yellow for the selected pad. The contour map writes no elevations on a level pad. There a pad is gray, one inside it is blue, lighter and darker by turns as they nest, and a slope that runs over a pad is orange.
 
 A plan is saved in the working folder under its survey's name, as in ridge.csv.plan.json or sample.plan.json, unless `--plan` names a file. It's opened from there the next time. If that name already holds the plan of a survey in another folder, the program says so and leaves the file alone. `--plan` opens any plan on any survey in the same units.
 

@@ -4,11 +4,13 @@ import ./app { App }
 import ./contours
 import ./measure { Point, round_step, unit }
 import ./pad { Pad }
+import ./pad_colors { PadColors }
 import ./palette
 import ./sketch { Pen, Sketch, dots_across, dots_down }
 
 const contour_pen = Pen { color: :rgb(44, 34, 20), rank: 1 }
 const pad_pen = Pen { color: :rgb(60, 60, 72), rank: 3 }
+const inner_pad_pen = Pen { color: :rgb(0, 0, 0), rank: 3 }
 const white_highlight = Pen { color: :rgb(255, 255, 255), rank: 4 }
 const green_highlight = Pen { color: :rgb(0, 110, 30), rank: 4 }
 const alarm_pen = Pen { color: :rgb(255, 255, 255), rank: 5 }
@@ -73,14 +75,15 @@ fn contour_interval(range: Int, rows: Size) -> Int {
 pub fn draw_elevations(edit sketch: Sketch, app: App) -> List<Run> {
   window = Window.of(app, sketch)
   (lowest, highest) = (app.survey.lowest, app.survey.highest)
-  paint(edit sketch, app, window, cell => {
+  pad_colors = PadColors.of(app.plan.pads, window.scale * dots_across, window.scale * dots_down)
+  paint(edit sketch, app, window, (cell, middle) => {
     elevation = try app.finished(cell)
     demand = app.earthwork.demands[cell]
-    if demand.pad is not none { return palette.pad }
+    if demand.pad is not none { return pad_colors.at(middle) }
     palette.elevation_color(elevation, lowest, highest, is_graded: demand.is_graded())
   })
 
-  draw_plan(edit sketch, app, window, white_highlight)
+  draw_plan(edit sketch, app, window, white_highlight, inner_pad_pen)
   (bottom, top) = app.elevation_range()
   interval = contour_interval(top - bottom, sketch.rows * app.zoom.factor.isqrt())
   contours.draw(
@@ -112,7 +115,7 @@ pub fn draw_depths(edit sketch: Sketch, app: App) -> List<Run> {
   demands = app.earthwork.demands
   var deepest = 0
   for demand in demands { deepest = max(deepest, demand.change().abs()) }
-  paint(edit sketch, app, window, cell => {
+  paint(edit sketch, app, window, (cell, _) => {
     if app.survey.ground[cell] is none { return none }
     if demands[cell].is_graded() {
       palette.depth_color(demands[cell].change(), deepest)
@@ -121,7 +124,7 @@ pub fn draw_depths(edit sketch: Sketch, app: App) -> List<Run> {
     }
   })
 
-  draw_plan(edit sketch, app, window, green_highlight)
+  draw_plan(edit sketch, app, window, green_highlight, pad_pen)
   interval = contour_interval(deepest, sketch.rows * app.zoom.factor.isqrt() / 3)
   contours.draw(
     edit sketch,
@@ -160,11 +163,12 @@ fn color_bar(from: Int, to: Int, color_of: fn(Int) -> Color) -> List<Run> {
 }
 
 // Colors each character by the cell at its middle.
-fn paint(edit sketch: Sketch, app: App, window: Window, color_of: fn(Size) -> Color?) {
+fn paint(edit sketch: Sketch, app: App, window: Window, color_of: fn(Size, Point) -> Color?) {
   for row in 0..sketch.rows {
     for column in 0..sketch.columns {
-      cell = app.survey.grid.cell_holding(window.middle_of(column, row)) else continue
-      color = color_of(cell) else continue
+      middle = window.middle_of(column, row)
+      cell = app.survey.grid.cell_holding(middle) else continue
+      color = color_of(cell, middle) else continue
       sketch.paint(
         column,
         row,
@@ -175,9 +179,10 @@ fn paint(edit sketch: Sketch, app: App, window: Window, color_of: fn(Size) -> Co
 }
 
 // Outlines and tags the pads, and marks where their slopes run off the survey.
-fn draw_plan(edit sketch: Sketch, app: App, window: Window, selected_pen: Pen) {
+fn draw_plan(edit sketch: Sketch, app: App, window: Window, selected_pen: Pen, inner_pen: Pen) {
   for index, pad in app.plan.pads {
-    outline(edit sketch, window, pad, if index == app.selected { selected_pen } else { pad_pen })
+    pen = if app.plan.pads.any(outer => pad.is_inside(outer)) { inner_pen } else { pad_pen }
+    outline(edit sketch, window, pad, if index == app.selected { selected_pen } else { pen })
   }
 
   for cell in app.earthwork.cells_running_off {

@@ -162,7 +162,7 @@ test "at 80 by 24 a lot, a building on it and the building's slope each have a c
 // is off the pad, and of the one before it.
 fn across_edge(pad: Pad, east: Int, south: Int, app: App, styles: [List<Style>]) -> (Style, Style) {
   window = Window.of(app, blank_sketch())
-  var column = styles[0].size / 2, row = styles.size / 2
+  var column = blank_sketch().columns / 2, row = blank_sketch().rows / 2
   while pad.covers(window.middle_of(column, row)) { (column, row) = (column + east, row + south) }
   (styles[row - south][column - east], styles[row][column])
 }
