@@ -55,9 +55,10 @@ Proved:
 - **A balance is real.** If `b` says that the site balances, the pad is at the height that it names, the totals are complete, and the cut after shrinkage equals the fill to within 0.001 ft or m over the graded ground. The search's answer is checked for this on every call.
 - **A balance is found.** If any height of the selected pad balances the site, `b` finds one, whether that pad is inside another, around another or alone. Otherwise it says that none does, and leaves the plan alone. If none balances but some are workable, the search gives the one that leaves least to haul. Nothing in the plan ever changes but the selected pad's height.
 - **The totals are the plan's.** The cut, fill and haul that are sent to the screen are those of the present plan, with each cell counted once. They say BALANCED exactly when there's a pad and the site balances at the plan's shrinkage, and INCOMPLETE exactly when a pad is flagged.
-- **Overlaps count once.** Outside the pads that have others inside them, a cell under a pad gets the surface of the lowest pad over it, and any other gets the deepest fill less the deepest cut that a single pad asks for. On a pad that has others inside it, the surface is that of one pad or one slope. Neither the pads' order nor a repeat changes any cell, total or wall warning.
+- **Overlaps count once.** Outside the pads that have others inside them, a cell under a pad gets the surface of the lowest pad over it, and any other gets the deepest fill less the deepest cut that a single pad asks for, at the slope that it has on the ground. On a pad that has others inside it, the surface is that of one pad or one slope. Neither the pads' order nor a repeat changes any cell, total or wall warning.
 - **A pad inside a pad is built.** It has its own height and tilt at any depth, except where another partly overlaps it or repeats its rectangle, and under the pads inside it and their slopes. On an outer pad that's no steeper than it, an inner slope is built until it meets that pad, unless another inner slope needs more or conflicts with it.
-- **Slopes end at the ground.** On the ground, a side slope runs from the pad's nearest point at its steepness. It never stops before it meets the ground or the survey's edge, and never jumps to ground that it isn't joined to. But where it breaks into a ravine or a bluff at one spot, it spreads along it, even behind where it has met the ground.
+- **A gentle slope is steepened further out.** On a lot and on the ground, a pad's slope is the steepest of its own and those of the pads in between. That's the slope that the cells, the totals, the flag for running off and `b` go by.
+- **Slopes end at the ground.** On the ground, a side slope runs from the pad's nearest point at the steepness that it has there. It never stops before it meets the ground or the survey's edge, and never jumps to ground that it isn't joined to. But where it breaks into a ravine or a bluff at one spot, it spreads along it, even behind where it has met the ground.
 - **Running off is flagged.** A pad is flagged if any of it is off the survey, or if it moves earth at the survey's edge. That edge is the convex outline, so the notch of an L-shaped lot counts as surveyed.
 - **A save is the plan.** What's saved reads back, in the survey's units, as the present plan, and a session starts with what its file holds, or with an empty plan if there's no file. A failed save never marks changes as saved. No file is changed except by one call that replaces it whole.
 - **A save replaces nothing unseen.** It only replaces contents that this window has on record as opened, written or warned of, and no other save is held back, unless the file can't be read or is another survey's.
@@ -65,6 +66,7 @@ Proved:
 Only tested:
 - That each key runs its action, the wording of the reasons why `b` refuses, that a save goes to the file that was opened, and that surveys with the same name keep their plans apart.
 - Keeping that record after each save, and that a warning lasts for just one key.
+- That on a level lot, a pad whose slopes all meet the lot changes nothing beyond it.
 - Which of two conflicting inner slopes is built, and where an inner slope ends on an outer pad that's steeper than it.
 - Where cells lie and which are neighbors, which the proofs take as given, and that a pad which stays inside the survey isn't flagged.
 - How close the cells come to the true volumes. Unless the totals say ROUGH, a level pad on flat ground is within 5% or a yard of geometry. On uneven ground and where pads meet, that warning is only an estimate.

@@ -81,6 +81,15 @@ with Planner("lot.csv") as planner:
     # By geometry, the building and its slopes are 46,850 cubic feet above a lot at 99.866.
     assert abs(number(planner.press("b", r"pad at ([\d.]+) ft")) - 99.866) <= 0.002
 
+# The building's gentle slope meets its filled lot, and adds nothing to the lot's banks. So the fill
+# is two blocks, each with four wedges and a cone.
+drained = {**building, "height": 108.5, "side_slope": 2}  # It's multiplied like a length, to 20:1.
+write_site("drained.csv", 1200, 100, lambda x, y: 100, [{**pad, "height": 108}, drained])
+with Planner("drained.csv") as planner:
+    exact = (8 * (700 * 500 + 1200 * 24 + math.pi * 24**2 / 3)
+             + 0.5 * (200 * 100 + 300 * 10 + math.pi * 10**2 / 3)) / 27
+    assert abs(number(planner.press("", r"Fill ([\d,.]+) cy")) - exact) < 2
+
 # On the widest survey allowed, a pad on flat ground is a block, four wedges and a cone.
 side, height, reach = 400_000, 50_000, 150_000
 pad = {"x": 500_000, "y": 500_000, "width": side, "length": side, "height": height}
