@@ -1,7 +1,7 @@
 # Notes
 
 ## Open questions
-None.
+- **Should a steep pad on a terrace change nothing beyond the terrace, where a neighbor's slope cuts into the terrace's bank?** Slopes at least as steep as those around them are unchanged, and the steeper of two slopes that conflict is built. So the pad's slope can win there although it has met the terrace, as it did before, with the wall warning. Rule 9 is taken to be about the ground beyond a lot.
 
 ## Rules that must always hold
 1. A suggested height really balances the earth, whichever pad is selected and shrinkage included, by the same totals that I see on the screen.
@@ -30,6 +30,7 @@ None.
 - A plan file that can't be read, or is in other units than the survey, stops the program from starting. Its lengths are in thousandths.
 - A plan knows its survey by the path from the working folder, with links followed. So a corrected survey keeps its plan, and one that has moved needs `--plan` for one save. A plan file that names no survey opens with any of that name.
 - A plan file has changed if its bytes have. If it changes again between the warning and `p`, that save is held back too.
+- A step that an inner pad or its slope leaves at a terrace's edge gets the wall warning even if no slope was steepened.
 - On the contour map, an inner pad's slope is drawn at least one character wide, so it may look wider than it is. One that's less than 0.01 ft or m deep isn't drawn.
 - The depth map keeps its numbers on level pads, since the depth varies across them.
 - A pad's tag is as near its center as it can be, on a part that no inner or overlapping pad takes if there's one. It never hides another tag or a `!`, so it may be just beside a small pad, or be left out of a crowd. The selected pad's tag is placed first.

@@ -10,7 +10,9 @@ import ./sites { inner_pad, nest, rough_pad, rough_site, site, square_pad }
 import ./survey { Survey }
 
 // A building with slopes of 20:1. Its height is in thousandths of a foot.
-pub fn drained(height: Int, x: Int = 200) -> Pad { Pad { ..building(0, x), height, side_slope: 2000 } }
+pub fn drained(height: Int, x: Int = 200) -> Pad {
+  Pad { ..building(0, x), height, side_slope: 2000 }
+}
 
 test "a building's gentle slope doesn't come out again beyond a filled lot" {
   expect_volumes([lot(105), drained(105_500)], 0.0, 6339.9, false)
@@ -42,6 +44,12 @@ test "a gentle slope doesn't come out beyond a terrace, and needs a wall if it r
   pads = [lot(101), Pad { ..lot(104), width: 120 * unit, length: 100 * unit }, drained(104_500, x)]
   first = each(0..3)
   expect_volumes(pads[first..] + pads[..first], 0.0, fill, has_wall)
+}
+
+test "a steep slope needs no wall at a terrace's edge that's less than a cell from the lot's" {
+  terrace = Pad { ..square_pad(289, 175, 20, 0), x: 289_600, height: 97_050 }
+  inner = Pad { ..square_pad(295, 175, 8, 0), x: 295_500, height: 97_200 }
+  expect not planned([lot(97), terrace, inner]).totals.has_clash
 }
 
 // The ground rises evenly from 80 feet at the west edge to 120 at the east.

@@ -44,14 +44,15 @@ fn is_outsider_thwarted(spot: Spot, nests: [Nest]) -> Bool {
 fn leaves_step(nest: Nest, spot: Spot, nests: [Nest]) -> Bool {
   [(1, 0), (0, 1), (-1, 0), (0, -1)].any(((east, north)) => {
     next = Point { x: spot.center.x + east * spot.width, y: spot.center.y + north * spot.width }
-    not nest.outer.covers(next)
-      and is_regraded(nest, nest.outer.nearest(next))
-      and differs_beyond(nest.outer, next, spot, nests)
+    edge = nest.outer.nearest(next)
+    edge != next
+      and is_regraded(nest, edge)
+      and differs_beyond(nest.outer, Point { x: edge.x + east, y: edge.y + north }, spot, nests)
   })
 }
 
 // Whether the cell would be at another height if it were graded like the lot or the ground that's
-// at `next`, just outside the pad.
+// at `next`, just outside the pad. That may be a strip of lot that's narrower than a cell.
 fn differs_beyond(pad: Pad, next: Point, spot: Spot, nests: [Nest]) -> Bool {
   if not is_nested(pad, nests, next) {
     return (spot.ground + spot.fill - spot.cut - spot.finished).abs() >= least_clash
