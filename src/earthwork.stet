@@ -343,6 +343,7 @@ pub proof fn same_pads_move_the_same_earth(survey: Survey, pads: [Pad], others: 
   claim if totals_of(survey, pads) returns a and totals_of(survey, others) returns b { a == b }
 
   if Earthwork.of(survey, pads) returns a and Earthwork.of(survey, others) returns b {
+    // The same pads have the same slopes on the ground, whatever their order.
     steepening.same_pads_are_steepened_alike(pads, others)
     same_pads_meet_the_ground_alike(survey, all_steepened(pads), all_steepened(others))
     first = Earthwork.on_ground(survey, all_steepened(pads))

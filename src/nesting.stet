@@ -193,7 +193,6 @@ pub proof fn an_inner_slope_is_built(
   slope = max(level - rise, min(outer.level_near(point), level + rise))
   claim if suits_inner_pads(slope, outer, pads, point) { surface == slope }
 
-  inner_slope.no_slope_is_absent(built, outer, point)
   prove every nest in nests_of(pads) {
     if nest.is_of(outer, pads) and suits_inner_pads(slope, outer, pads, point) {
       is_graded_to(slope, nest, point) and not is_graded_to(slope + 1, nest, point)

@@ -26,8 +26,9 @@ pub fn PadColors.of(pads: [Pad], width: Int, length: Int) -> PadColors {
 // The color of the character on a pad that has this point in its middle.
 pub fn PadColors.at(self, middle: Point) -> Color {
   shown = @layers
-    .filter(layer => layer.nest.is_exposed(middle))
-    .min_by(layer => layer.nest.graded(middle)) else return palette.pad
+      .filter(layer => layer.nest.is_exposed(middle))
+      .min_by(layer => layer.nest.graded(middle))
+    else return palette.pad
   if @shows_slope(shown.nest, middle) { return palette.inner_slope }
   if shown.depth == 0 { palette.pad } else { palette.inner_pads[(shown.depth - 1) % 2] }
 }

@@ -11,11 +11,13 @@ import ./pad { Pad }
 pub data Spot { center: Point, width: Int, ground: Elevation, finished: Int, fill: Int, cut: Int }
 
 pub fn needs_wall(spot: Spot, nests: [Nest]) -> Bool {
-  is_outsider_thwarted(spot, nests) or nests.any(nest => {
-    nest.outer.covers(spot.center)
-      and (leaves_step(nest, spot, nests)
-        or nest.inner.any(inner => is_thwarted(inner, nest.outer, spot, nests)))
-  })
+  is_outsider_thwarted(spot, nests) or nests.any(nest => needs_wall_on(nest, spot, nests))
+}
+
+fn needs_wall_on(nest: Nest, spot: Spot, nests: [Nest]) -> Bool {
+  nest.outer.covers(spot.center)
+    and (leaves_step(nest, spot, nests)
+      or nest.inner.any(inner => is_thwarted(inner, nest.outer, spot, nests)))
 }
 
 // Whether the inner pad, or its slope, can't have its way on the outer pad.

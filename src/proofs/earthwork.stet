@@ -26,8 +26,6 @@ pub proof fn raising_a_pad_lowers_no_ground(
     any_pad_can_come_last(survey, steep, index, others)
     any_pad_can_come_last(survey, lifted, index, others)
     moved = Pad { ..steep[index], height: raised[index].height }
-    prove lifted[index] == moved
-    prove Footprint.of(survey, steep[index]) returns _ and Footprint.of(survey, moved) returns _
     (low_pad, high_pad) = (Footprint.of(survey, steep[index]), Footprint.of(survey, moved))
     raising_lifts_the_footprint(survey, steep[index], moved.height, low_pad, high_pad)
     a_higher_overlay_is_no_lower(rest.demands, low_pad, high_pad, lower.demands, higher.demands)

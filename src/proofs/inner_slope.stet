@@ -80,6 +80,8 @@ proof fn tilts_fall_no_faster(a: Int, b: Int, slope: Int, east: Int, north: Int)
   claim (along * slope) * (along * slope) <= squared * 100_000 * 100_000
 
   prove along * along + across * across == squared * (a * a + b * b)
+
+  // A square is never negative.
   prove along * along <= squared * (a * a + b * b)
 
   // Scale both sides by the slope.

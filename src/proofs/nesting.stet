@@ -39,7 +39,6 @@ pub proof fn stays_steady_within(
       )
     }
   } by {
-    steepening.heights_are_ignored_on_a_lot(pads, moved, index, at, index)
     inner_slope.is_steady_within(
       steepened(pads[at], pads, pads[index]),
       pads[index],
@@ -71,9 +70,6 @@ pub proof fn raising_lifts_the_nest(
       raising_lifts_a_lot(lower, higher, index, at, before[at], after[at], point, low)
       a_lifted_nest_is_no_lower(before[at], after[at], point, low)
     }
-
-    prove reaches(low, before, point)
-    prove reaches(low, after, point)
   }
 }
 
@@ -146,7 +142,6 @@ proof fn a_lifted_nest_is_no_lower(before: Nest, after: Nest, point: Point, z: I
   claim before.is_exposed(point) == after.is_exposed(point)
   claim if is_graded_to(z, before, point) { is_graded_to(z, after, point) }
 
-  prove if is_uncut(z, before.outer, before, point) { is_uncut(z, after.outer, after, point) }
   prove every low in before.inner {
     every high in after.inner {
       if is_lifted(low, high, before, after, point, z) and is_uncut(z, low, before, point) {
@@ -192,9 +187,6 @@ proof fn same_pads_make_one_nest(outer: Pad, pads: [Pad], others: [Pad], a: Nest
   claim a.is_like(b)
 
   steepening.order_is_ignored(outer, pads, others, none)
-  prove every pad in pads { steepened(pad, pads, outer) == steepened(pad, others, outer) } by {
-    steepening.order_is_ignored(pad, pads, others, outer)
-  }
 }
 
 pub proof fn same_pads_have_one_surface(pads: [Pad], others: [Pad], point: Point, a: Int, b: Int) {
@@ -204,7 +196,6 @@ pub proof fn same_pads_have_one_surface(pads: [Pad], others: [Pad], point: Point
   same_pads_nest_alike(pads, others)
   if is_surface_of(a, pads, point) and is_surface_of(b, others, point) {
     like_nests_reach_alike(nests_of(pads), nests_of(others), point, a)
-    like_nests_reach_alike(nests_of(pads), nests_of(others), point, b)
   }
 }
 
@@ -220,7 +211,6 @@ proof fn like_nests_reach_alike(nests: [Nest], others: [Nest], point: Point, z: 
       }
     }
   } by {
-    like_nests_reach(nest, other, point, z)
     like_nests_reach(other, nest, point, z)
   }
 }
@@ -281,7 +271,6 @@ proof fn a_suiting_slope_is_the_surface(built: Pad, nest: Nest, pads: [Pad], poi
   }
 
   inner_slope.no_slope_is_absent(built, nest.outer, point)
-  prove every inner in nest.inner { (z - inner.level_near(point)).abs() <= inner.rise_to(point) }
   prove every inner in nest.inner {
     not cuts_below(inner, nest.outer, point, z) and not fills_to(inner, nest.outer, point, z + 1)
   }

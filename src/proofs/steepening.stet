@@ -29,11 +29,6 @@ pub proof fn heights_are_ignored_on_the_ground(before: [Pad], after: [Pad], inde
   require is_moved(before, after, index), at < before.size
   claim steepened(after[at], after)
     == Pad { ..steepened(before[at], before), height: after[at].height }
-
-  prove every other in 0..before.size {
-    before[other].side_slope == after[other].side_slope
-      and is_between(before[at], before[other], none) == is_between(after[at], after[other], none)
-  }
 }
 
 pub proof fn the_other_pads_stay(before: [Pad], after: [Pad], index: Size) {
@@ -45,8 +40,6 @@ pub proof fn the_other_pads_stay(before: [Pad], after: [Pad], index: Size) {
 
   prove every at in 0..before.size {
     steepened(after[at], after) == Pad { ..steepened(before[at], before), height: after[at].height }
-  } by {
-    heights_are_ignored_on_the_ground(before, after, index, at)
   }
 }
 
@@ -63,7 +56,5 @@ pub proof fn same_pads_are_steepened_alike(pads: [Pad], others: [Pad]) {
   require are_same(pads, others)
   claim if all_steepened(pads) returns a and all_steepened(others) returns b { are_same(a, b) }
 
-  prove every pad in pads { steepened(pad, pads) == steepened(pad, others) } by {
-    order_is_ignored(pad, pads, others, none)
-  }
+  prove every pad in pads { steepened(pad, pads) == steepened(pad, others) }
 }

@@ -9,21 +9,28 @@ pub proof fn like_nests_need_the_same_walls(spot: Spot, nests: [Nest], others: [
   prove every nest in nests {
     every other in others {
       if nest.is_like(other)
-          and leaves_step(nest, spot, nests) returns a
-          and leaves_step(other, spot, others) returns b {
+          and needs_wall_on(nest, spot, nests) returns a
+          and needs_wall_on(other, spot, others) returns b {
         a == b
       }
     }
   } by {
-    same_steps(nest, other, spot, nests, others)
+    same_walls_on(nest, other, spot, nests, others)
+  }
+}
+
+proof fn same_walls_on(nest: Nest, other: Nest, spot: Spot, nests: [Nest], others: [Nest]) {
+  require nesting.are_alike(nests, others), nest.is_like(other)
+  claim if needs_wall_on(nest, spot, nests) returns a
+      and needs_wall_on(other, spot, others) returns b {
+    a == b
   }
 
-  prove every nest in nests {
-    every inner in nest.inner {
-      if is_thwarted(inner, nest.outer, spot, nests) returns a
-          and is_thwarted(inner, nest.outer, spot, others) returns b {
-        a == b
-      }
+  same_steps(nest, other, spot, nests, others)
+  prove every inner in nest.inner {
+    if is_thwarted(inner, nest.outer, spot, nests) returns a
+        and is_thwarted(inner, nest.outer, spot, others) returns b {
+      a == b
     }
   } by {
     same_thwarted(inner, nest.outer, spot, nests, others)
