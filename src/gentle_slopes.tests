@@ -52,6 +52,11 @@ test "a steep slope needs no wall at a terrace's edge that's less than a cell fr
   expect not planned([lot(97), terrace, inner]).totals.has_clash
 }
 
+test "a gentle slope needs no wall on a terrace that's flush with its lot, or nearly" {
+  terrace = Pad { ..lot(95), width: 120 * unit, length: 100 * unit, height: each(95_000, 95_006) }
+  expect not planned([lot(95), terrace, drained(95_500)]).totals.has_clash
+}
+
 // The ground rises evenly from 80 feet at the west edge to 120 at the east.
 fn on_hillside() -> App {
   flat = planned([lot(100), drained(100_500)])

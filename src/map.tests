@@ -197,7 +197,8 @@ test "each inner pad stands out from the one around it, and so does its slope, h
       (on, beside) = across_edge(inner, east, south, app, styles)
       expect is_easy_to_tell(on.background, around)
       expect is_easy_to_tell(on.background, beside.background)
-      expect is_easy_to_tell(beside.background, around) == (inner.height != outer.height)
+      is_tag = beside.background == palette.tag or beside.background == palette.selected_tag
+      expect is_easy_to_tell(beside.background, around) == (inner.height != outer.height or is_tag)
     }
 
     // The outline shows on either color.

@@ -25,9 +25,7 @@ fn is_thwarted(inner: Pad, outer: Pad, spot: Spot, nests: [Nest]) -> Bool {
   level = outer.level_at(spot.center)
   falls_short(spot.finished - level, lift(inner, outer, spot.center))
     and rests_on(inner, outer, nests, spot.center)
-    and not nests.any(own => {
-      Pad { ..own.outer, side_slope: inner.side_slope } == inner and is_regraded(own, spot.center)
-    })
+    and not is_changed(inner, nests, spot.center)
 }
 
 // Whether the deepest fill or cut isn't made, though the pad that asks for it meets the ground
@@ -35,7 +33,7 @@ fn is_thwarted(inner: Pad, outer: Pad, spot: Spot, nests: [Nest]) -> Bool {
 fn is_outsider_thwarted(spot: Spot, nests: [Nest]) -> Bool {
   [spot.fill, -spot.cut].any(change => {
     falls_short(spot.finished - spot.ground, change) and not nests.any(nest => {
-      (is_nested(nest.outer, nests, spot.center) or is_regraded(nest, spot.center))
+      (is_nested(nest.outer, nests, spot.center) or is_changed(nest.outer, nests, spot.center))
         and nest.on_ground.change_at(spot.center, spot.ground) == change
     })
   })
@@ -48,7 +46,7 @@ fn leaves_step(nest: Nest, spot: Spot, nests: [Nest]) -> Bool {
     next = Point { x: spot.center.x + east * spot.width, y: spot.center.y + north * spot.width }
     edge = nest.outer.nearest(next)
     edge != next
-      and is_regraded(nest, edge)
+      and is_regraded(nest, edge, least_clash)
       and differs_beyond(nest.outer, Point { x: edge.x + east, y: edge.y + north }, spot, nests)
   })
 }
@@ -89,8 +87,19 @@ fn rests_on(pad: Pad, outer: Pad, nests: [Nest], point: Point) -> Bool {
   })
 }
 
-// Whether the outer pad covers the point, and one inside it changes its surface there.
-fn is_regraded(nest: Nest, point: Point) -> Bool {
+// Whether the pads inside this one change its surface at the point. A gentle slope may do so only
+// on a terrace, where it adds to whatever the terrace itself changes.
+fn is_changed(pad: Pad, nests: [Nest], point: Point) -> Bool {
+  nests.any(nest => changes(nest, pad, point))
+}
+
+fn changes(nest: Nest, pad: Pad, point: Point) -> Bool {
+  if nest.outer.is_inside(pad) { return is_regraded(nest, point, 1) }
+  Pad { ..nest.outer, side_slope: pad.side_slope } == pad and is_regraded(nest, point, least_clash)
+}
+
+// Whether the outer pad covers the point, and one inside it moves its surface there by `least`.
+fn is_regraded(nest: Nest, point: Point, least: Int) -> Bool {
   nest.outer.covers(point)
-    and nest.inner.any(inner => lift(inner, nest.outer, point).abs() >= least_clash)
+    and nest.inner.any(inner => lift(inner, nest.outer, point).abs() >= least)
 }

@@ -37,9 +37,32 @@ proof fn same_walls_on(nest: Nest, other: Nest, spot: Spot, nests: [Nest], other
   }
 }
 
-proof fn same_regraded(nest: Nest, other: Nest, point: Point) {
+proof fn same_regraded(nest: Nest, other: Nest, point: Point, least: Int) {
   require nest.is_like(other)
-  claim if is_regraded(nest, point) returns a and is_regraded(other, point) returns b { a == b }
+  claim if is_regraded(nest, point, least) returns a
+      and is_regraded(other, point, least) returns b {
+    a == b
+  }
+}
+
+proof fn same_changed(pad: Pad, point: Point, nests: [Nest], others: [Nest]) {
+  require nesting.are_alike(nests, others)
+  claim if is_changed(pad, nests, point) returns a and is_changed(pad, others, point) returns b {
+    a == b
+  }
+
+  prove every nest in nests {
+    every other in others {
+      if nest.is_like(other)
+          and changes(nest, pad, point) returns a
+          and changes(other, pad, point) returns b {
+        a == b
+      }
+    }
+  } by {
+    same_regraded(nest, other, point, 1)
+    same_regraded(nest, other, point, least_clash)
+  }
 }
 
 proof fn same_places(pad: Pad, outer: Pad, point: Point, nests: [Nest], others: [Nest]) {
@@ -56,17 +79,7 @@ proof fn same_thwarted(inner: Pad, outer: Pad, spot: Spot, nests: [Nest], others
   }
 
   same_places(inner, outer, spot.center, nests, others)
-  prove every nest in nests {
-    every other in others {
-      if nest.is_like(other)
-          and is_regraded(nest, spot.center) returns a
-          and is_regraded(other, spot.center) returns b {
-        a == b
-      }
-    }
-  } by {
-    same_regraded(nest, other, spot.center)
-  }
+  same_changed(inner, spot.center, nests, others)
 }
 
 proof fn same_beyond(pad: Pad, next: Point, spot: Spot, nests: [Nest], others: [Nest]) {
@@ -103,9 +116,12 @@ proof fn same_steps(nest: Nest, other: Nest, spot: Spot, nests: [Nest], others: 
   }
 
   prove every point: Point {
-    if is_regraded(nest, point) returns a and is_regraded(other, point) returns b { a == b }
+    if is_regraded(nest, point, least_clash) returns a
+        and is_regraded(other, point, least_clash) returns b {
+      a == b
+    }
   } by {
-    same_regraded(nest, other, point)
+    same_regraded(nest, other, point, least_clash)
   }
 
   prove every next: Point {
@@ -132,14 +148,11 @@ proof fn same_outsiders(spot: Spot, nests: [Nest], others: [Nest]) {
   }
 
   prove every nest in nests {
-    every other in others {
-      if nest.is_like(other)
-          and is_regraded(nest, spot.center) returns a
-          and is_regraded(other, spot.center) returns b {
-        a == b
-      }
+    if is_changed(nest.outer, nests, spot.center) returns a
+        and is_changed(nest.outer, others, spot.center) returns b {
+      a == b
     }
   } by {
-    same_regraded(nest, other, spot.center)
+    same_changed(nest.outer, spot.center, nests, others)
   }
 }
