@@ -57,6 +57,11 @@ test "a gentle slope needs no wall on a terrace that's flush with its lot, or ne
   expect not planned([lot(95), terrace, drained(95_500)]).totals.has_clash
 }
 
+test "nor does one that ends right at an edge that a terrace shares with its lot" {
+  terrace = Pad { ..lot(94), x: 240 * unit, width: 120 * unit, length: 100 * unit }
+  expect not planned([lot(95), terrace, drained(93_500, x: 250)]).totals.has_clash
+}
+
 // The ground rises evenly from 80 feet at the west edge to 120 at the east.
 fn on_hillside() -> App {
   flat = planned([lot(100), drained(100_500)])

@@ -4,7 +4,7 @@ part proofs/walls
 import ./earthwork { least_clash }
 import ./inner_slope { regraded }
 import ./measure { Elevation, Point }
-import ./nesting { Nest }
+import ./nesting { Nest, surface_at }
 import ./pad { Pad }
 
 // A cell under an outer pad. `fill` and `cut` are the deepest that any pad asks of its ground.
@@ -45,10 +45,20 @@ fn leaves_step(nest: Nest, spot: Spot, nests: [Nest]) -> Bool {
   [(1, 0), (0, 1), (-1, 0), (0, -1)].any(((east, north)) => {
     next = Point { x: spot.center.x + east * spot.width, y: spot.center.y + north * spot.width }
     edge = nest.outer.nearest(next)
-    edge != next
-      and is_regraded(nest, edge, least_clash)
-      and differs_beyond(nest.outer, Point { x: edge.x + east, y: edge.y + north }, spot, nests)
+    edge != next and is_step(nest, edge, Point { x: edge.x + east, y: edge.y + north }, spot, nests)
   })
+}
+
+fn is_step(nest: Nest, edge: Point, next: Point, spot: Spot, nests: [Nest]) -> Bool {
+  if not is_regraded(nest, edge, least_clash) or not differs_beyond(nest.outer, next, spot, nests) {
+    return false
+  }
+
+  if nest.is_exposed(edge) { return true }
+
+  // On a terrace that shares this edge, a slope may end between the cell's center and the edge.
+  finished = surface_at(nests, edge) else panic("a pad covers its edge")
+  differs_beyond(nest.outer, next, Spot { ..spot, finished }, nests)
 }
 
 // Whether the cell would be at another height if it were graded like the lot or the ground that's

@@ -199,6 +199,18 @@ pub proof fn same_pads_have_one_surface(pads: [Pad], others: [Pad], point: Point
   }
 }
 
+pub proof fn like_nests_have_one_surface(nests: [Nest], others: [Nest], point: Point) {
+  require are_alike(nests, others)
+  claim if surface_at(nests, point) returns some(a) and surface_at(others, point) returns some(b) {
+    a == b
+  }
+
+  if surface_at(nests, point) returns some(a) and surface_at(others, point) returns some(b) {
+    like_nests_reach_alike(nests, others, point, a)
+    like_nests_reach_alike(nests, others, point, b)
+  }
+}
+
 proof fn like_nests_reach_alike(nests: [Nest], others: [Nest], point: Point, z: Int) {
   require are_alike(nests, others)
   claim reaches(z, nests, point) == reaches(z, others, point)

@@ -115,22 +115,39 @@ proof fn same_steps(nest: Nest, other: Nest, spot: Spot, nests: [Nest], others: 
     a == b
   }
 
-  prove every point: Point {
-    if is_regraded(nest, point, least_clash) returns a
-        and is_regraded(other, point, least_clash) returns b {
-      a == b
+  prove every edge: Point {
+    every next: Point {
+      if is_step(nest, edge, next, spot, nests) returns a
+          and is_step(other, edge, next, spot, others) returns b {
+        a == b
+      }
     }
   } by {
-    same_regraded(nest, other, point, least_clash)
+    same_step(nest, other, edge, next, spot, nests, others)
+  }
+}
+
+proof fn same_step(
+  nest: Nest,
+  other: Nest,
+  edge: Point,
+  next: Point,
+  spot: Spot,
+  nests: [Nest],
+  others: [Nest],
+) {
+  require nesting.are_alike(nests, others), nest.is_like(other)
+  claim if is_step(nest, edge, next, spot, nests) returns a
+      and is_step(other, edge, next, spot, others) returns b {
+    a == b
   }
 
-  prove every next: Point {
-    if differs_beyond(nest.outer, next, spot, nests) returns a
-        and differs_beyond(nest.outer, next, spot, others) returns b {
-      a == b
-    }
-  } by {
-    same_beyond(nest.outer, next, spot, nests, others)
+  same_regraded(nest, other, edge, least_clash)
+  same_beyond(nest.outer, next, spot, nests, others)
+  prove nest.is_exposed(edge) == other.is_exposed(edge)
+  nesting.like_nests_have_one_surface(nests, others, edge)
+  if surface_at(nests, edge) returns some(finished) {
+    same_beyond(nest.outer, next, Spot { ..spot, finished }, nests, others)
   }
 }
 
