@@ -52,7 +52,7 @@ def write_site(name, side, shots, elevation, pads):
     points |= {(round(rng.uniform(0, side), 2), round(rng.uniform(0, side), 2)) for _ in range(shots)}
     with open(name, "w") as survey:
         survey.writelines(f"{x},{y},{elevation(x, y):.3f}\n" for x, y in points)
-    pads = [{key: value * 1000 for key, value in pad.items()} for pad in pads]
+    pads = [{key: round(value * 1000) for key, value in pad.items()} for pad in pads]
     with open(f"{name}.plan.json", "w") as plan:
         json.dump({"units": "feet", "plan": {"pads": pads, "shrinkage": 0}}, plan)
 
