@@ -1,10 +1,10 @@
 # Notes
 
 ## Open questions
-- **Should a steep pad on a terrace change nothing beyond the terrace, where a neighbor's slope cuts into the terrace's bank?** Slopes at least as steep as those around them are unchanged, and the steeper of two slopes that conflict is built. So the pad's slope can win there although it has met the terrace, as it did before, with the wall warning. Rule 9 is taken to be about the ground beyond a lot.
+- **Should ROUGH also cover the areas, the paving and the topsoil?** It's taken to be about cut and fill, as before. Paving that's just as deep as the topsoil leaves no step in those, so on coarse cells its area and volume can be out by more than 5% with no warning.
 
 ## Rules that must always hold
-1. A suggested height really balances the earth, whichever pad is selected and shrinkage included, by the same totals that I see on the screen.
+1. A suggested height really balances the earth, at any depths, whichever pad is selected and shrinkage included, by the same totals that I see on the screen.
 2. If no workable height balances the site, I'm told so and my pad stays where it was. If one does, it's found.
 3. Ground where pads or slopes overlap is counted only once, whatever order I added them in.
 4. A side slope runs at its steepness until it meets the ground, and stops there. Beyond the pad directly around it, an inner pad's slope counts as no flatter than those of the pads in between.
@@ -13,6 +13,9 @@
 7. A pad inside another is built at its own height, and its earth counts once, whatever order I added them in.
 8. A save never replaces changes that this window hasn't seen until I've been told.
 9. On a level lot, a pad whose slopes all meet the lot changes nothing beyond it, whatever order I added them in.
+10. No material is lost or invented. Before rounding, fill, paving and topsoil put back, less cut and topsoil stripped, equal the net volume from the surveyed ground up to the finished surface.
+11. All graded ground is in exactly one row of the quantities, and the rows add up to the totals, whatever order I added the pads in.
+12. Neither topsoil nor paving changes the finished surface, the contours, where slopes end, the wall warning or INCOMPLETE.
 
 ## Other rules
 - A height is workable if every pad and side slope stays on the survey. One that needs a retaining wall is workable, and the wall is flagged.
@@ -23,6 +26,9 @@
 - A pad is square to north and at least 1 ft or m each way. Its height is that of its center. It tilts by up to 100%, and its side slope is from 0.25:1 to 100:1. Shrinkage is from 0 to 99%.
 - A key moves a value to the next multiple of its step. A slide or a resize goes by the size of the site.
 - The whole survey has one size of cell. The totals say ROUGH if the cells along the pads' edges could put them out by more than 5% of the larger of cut and fill, and by more than a cubic yard or meter. `b` and BALANCED still go by those totals.
+- For ROUGH, the step at a paving's edge is the difference between its depth and that of the topsoil or paving beside it. It counts over the ground that the cells put on the wrong side of that edge, so an edge that runs between cells adds nothing.
+- Ground where a fill slope and a cut slope offset each other exactly isn't graded, so it isn't stripped.
+- Where a neighbor's slope cuts into a terrace's bank, a steeper pad on the terrace can show beyond it, with the wall warning. Rule 9 is about the ground beyond a lot.
 - The survey ends at its convex outline. A slope counts as running off once it reaches the outermost surveyed cell.
 - A slope spreads along any ground that it's joined to, even behind where it has met the ground.
 - On an outer pad that tilts more steeply than an inner pad's side slope, that slope may never meet it, and then runs to its edge.
@@ -34,5 +40,7 @@
 - On the contour map, an inner pad's slope is drawn at least one character wide, so it may look wider than it is. One that's less than 0.01 ft or m deep isn't drawn.
 - The depth map keeps its numbers on level pads, since the depth varies across them.
 - A pad's tag is as near its center as it can be, on a part that no inner or overlapping pad takes if there's one. It never hides another tag or a `!`, so it may be just beside a small pad, or be left out of a crowd. The selected pad's tag is placed first.
+- On the contour map, a lot's tag is on its own gray where there's room, and a terrace's on its own blue. The depth map has neither, so the tag may be elsewhere there.
+- A row of the quantities is listed if it has any ground, even if its area rounds to 0.
 - If the warnings don't all fit, each is shortened to one row, which counts the pads that run off if there are several. If even those don't fit, the last settings give way.
 - `q` asks before it discards changes. Ctrl-C and a closed terminal don't.
