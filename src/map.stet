@@ -83,7 +83,7 @@ pub fn draw_elevations(edit sketch: Sketch, app: App) -> List<Run> {
     palette.elevation_color(elevation, lowest, highest, is_graded: demand.is_graded())
   })
 
-  draw_plan(edit sketch, app, window, white_highlight, inner_pad_pen)
+  draw_plan(edit sketch, app, window, white_highlight, inner_pad_pen, pad => pad_colors.of_lot(pad))
   (bottom, top) = app.elevation_range()
   interval = contour_interval(top - bottom, sketch.rows * app.zoom.factor.isqrt())
   contours.draw(
@@ -124,7 +124,7 @@ pub fn draw_depths(edit sketch: Sketch, app: App) -> List<Run> {
     }
   })
 
-  draw_plan(edit sketch, app, window, green_highlight, pad_pen)
+  draw_plan(edit sketch, app, window, green_highlight, pad_pen, _ => none)
   interval = contour_interval(deepest, sketch.rows * app.zoom.factor.isqrt() / 3)
   contours.draw(
     edit sketch,
@@ -179,7 +179,14 @@ fn paint(edit sketch: Sketch, app: App, window: Window, color_of: fn(Size, Point
 }
 
 // Outlines and tags the pads, and marks where their slopes run off the survey.
-fn draw_plan(edit sketch: Sketch, app: App, window: Window, selected_pen: Pen, inner_pen: Pen) {
+fn draw_plan(
+  edit sketch: Sketch,
+  app: App,
+  window: Window,
+  selected_pen: Pen,
+  inner_pen: Pen,
+  lot_color: fn(Pad) -> Color?,
+) {
   for index, pad in app.plan.pads {
     pen = if app.plan.pads.any(outer => pad.is_inside(outer)) { inner_pen } else { pad_pen }
     outline(edit sketch, window, pad, if index == app.selected { selected_pen } else { pen })
@@ -193,26 +200,51 @@ fn draw_plan(edit sketch: Sketch, app: App, window: Window, selected_pen: Pen, i
 
   // The selected pad goes first, in case there isn't room for every tag.
   if app.selected_pad() is not none {
-    draw_tag(edit sketch, app, window, app.selected, selected_tag_pen, palette.selected_tag)
+    draw_tag(
+      edit sketch,
+      app,
+      window,
+      app.selected,
+      selected_tag_pen,
+      palette.selected_tag,
+      lot_color,
+    )
   }
 
   for index in 0..app.plan.pads.size {
     if index != app.selected {
-      draw_tag(edit sketch, app, window, index, tag_pen, palette.tag)
+      draw_tag(edit sketch, app, window, index, tag_pen, palette.tag, lot_color)
     }
   }
 }
 
-fn draw_tag(edit sketch: Sketch, app: App, window: Window, index: Size, pen: Pen, paper: Color) {
+fn draw_tag(
+  edit sketch: Sketch,
+  app: App,
+  window: Window,
+  index: Size,
+  pen: Pen,
+  paper: Color,
+  lot_color: fn(Pad) -> Color?,
+) {
   (pads, text) = (app.plan.pads, "P{index + 1}")
-  (start, row) = place_for_tag(sketch, window, pads[index], pads, text.size) else return
+  (start, row) =
+    place_for_tag(sketch, window, pads[index], pads, text.size, lot_color(pads[index])) else return
   for column in start..start + text.size { sketch.paint(column, row, paper) }
   sketch.write(start, row, text, pen)
 }
 
 // The free place that's nearest the pad's center. If it can be, it's on the pad, and off any other
-// that's inside it or overlaps it.
-fn place_for_tag(sketch: Sketch, window: Window, pad: Pad, pads: [Pad], size: Size) -> (Int, Int)? {
+// that's inside it or overlaps it. A lot's is on its own color too, or it would seem to name a
+// slope.
+fn place_for_tag(
+  sketch: Sketch,
+  window: Window,
+  pad: Pad,
+  pads: [Pad],
+  size: Size,
+  lot_color: Color?,
+) -> (Int, Int)? {
   own = window.patch(pad)
   if own.right < 0 or own.left >= sketch.columns or own.bottom < 0 or own.top >= sketch.rows {
     return none
@@ -241,6 +273,8 @@ fn place_for_tag(sketch: Sketch, window: Window, pad: Pad, pads: [Pad], size: Si
     (
       not (own.has(start, row) or own.has(end, row)),
       others.any(other => other.has(start, row) or other.has(end, row)),
+      lot_color is some(color)
+        and any column in start..=end { not sketch.has_paper(column, row, color) },
       across * across + down * down,
     )
   })

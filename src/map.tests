@@ -208,3 +208,32 @@ test "each inner pad stands out from the one around it, and so does its slope, h
     expect (brightness(corner.color) - brightness(corner.background)).abs() >= 85
   }
 }
+
+// The colors that the first pad's tag hides on the contour map.
+fn colors_under_tag(app: App) -> List<Color> {
+  window = Window.of(app, blank_sketch())
+  colors = PadColors.of(app.plan.pads, window.scale * dots_across, window.scale * dots_down)
+  tag = labels_on(app, :contours).first_where(label => label.text == "P1")
+    else panic("it has a tag")
+  expect tag.is_on(app.plan.pads[0], app)
+  [0, 1].map(offset => colors.at(window.middle_of(tag.column + offset, tag.row)))
+}
+
+test "a lot's tag is on its own gray, and a terrace's on its own blue" {
+  house = Pad {
+    ..square_pad(each(44, 50), each(47, 50), 16, each(1, -1)),
+    side_slope: each(25, 1200),
+  }
+
+  (first, around) = (square_pad(50, 50, 70, 0), square_pad(50, 50, 90, 0))
+  (pads, color) = each<(List<Pad>, Color)>(
+    ([first, house], palette.pad),
+    ([first, house, around], palette.inner_pads[0]),
+  )
+  expect colors_under_tag(App.new("Flat", flat_site(), Plan { pads })) == [color, color]
+}
+
+test "a lot that's all under its building's slope still has a tag" {
+  pads = [square_pad(50, 50, 70, 0), Pad { ..square_pad(50, 50, 16, 1), side_slope: 10_000 }]
+  expect colors_under_tag(App.new("Flat", flat_site(), Plan { pads })).has(palette.inner_slope)
+}

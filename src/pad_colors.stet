@@ -9,6 +9,10 @@ import ./palette
 // `depth` is 0 for a pad on the ground, and otherwise one more than that of the pad around it.
 data Layer { nest: Nest, depth: Size }
 
+fn Layer.color(self) -> Color {
+  if @depth == 0 { palette.pad } else { palette.inner_pads[(@depth - 1) % 2] }
+}
+
 // `width` and `length` are those of the ground that one character shows.
 pub type PadColors { layers: List<Layer>, width: Int, length: Int }
 
@@ -30,7 +34,14 @@ pub fn PadColors.at(self, middle: Point) -> Color {
       .min_by(layer => layer.nest.graded(middle))
     else return palette.pad
   if @shows_slope(shown.nest, middle) { return palette.inner_slope }
-  if shown.depth == 0 { palette.pad } else { palette.inner_pads[(shown.depth - 1) % 2] }
+  shown.color()
+}
+
+// The color of a lot or a terrace where no slope runs over it, or none if no pad is inside this
+// one.
+pub fn PadColors.of_lot(self, pad: Pad) -> Color? {
+  layer = try @layers.first_where(one => one.nest.outer == pad and not one.nest.inner.is_empty())
+  layer.color()
 }
 
 // A slope is often narrower than a character, so it also gets those that are next to its pad.

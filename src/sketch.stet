@@ -55,6 +55,10 @@ pub fn Sketch.has_letter(self, column: Int, row: Int) -> Bool {
   @tile(column, row) is some(tile) and tile.letter is not none
 }
 
+pub fn Sketch.has_paper(self, column: Int, row: Int, paper: Color) -> Bool {
+  @tile(column, row) is some(tile) and tile.paper == paper
+}
+
 pub fn Sketch.write(edit self, column: Int, row: Int, text: Str, pen: Pen) {
   for offset, letter in text.char_list() {
     edit tile = @tile(column + offset, row) else continue
