@@ -30,6 +30,7 @@ pub type Action =
   | select(Direction)
   | adjust(Field, Direction)
   | shrink(Direction)
+  | adjust_topsoil(Direction)
   | next_step
   | balance
   | undo
@@ -131,6 +132,7 @@ pub fn App.apply(edit self, action: Action) {
     :select(direction) => @select(direction)
     :adjust(field, direction) => @adjust(field, direction)
     :shrink(direction) => @shrink(direction)
+    :adjust_topsoil(direction) => @adjust_topsoil(direction)
     :next_step => @step = @step.next
     :balance => @balance()
     :undo => @undo()
@@ -170,6 +172,11 @@ fn App.adjust(edit self, field: Field, direction: Direction) {
 fn App.shrink(edit self, direction: Direction) {
   shrinkage = Shrinkage.of(@plan.shrinkage + direction.sign) else return @report_limit()
   @set_plan(Plan { ..@plan, shrinkage })
+}
+
+fn App.adjust_topsoil(edit self, direction: Direction) {
+  topsoil = editing.adjusted_depth(@plan.topsoil, direction, @step) else return @report_limit()
+  @set_plan(Plan { ..@plan, topsoil })
 }
 
 fn App.balance(edit self) {

@@ -90,3 +90,17 @@ test "b gives the reason why no height will do, and changes nothing" {
   expect app.notice == "No workable height balances the site. {reason}"
   expect app.plan.pads == pads and app.is_saved()
 }
+
+test "a depth stops at 0, and a change to it is unsaved until it's undone" {
+  (less, more) = each<(Action, Action)>(
+    (:adjust_topsoil(:down), :adjust_topsoil(:up)),
+    (:adjust(:paving, :down), :adjust(:paving, :up)),
+  )
+  var app = App.new("Flat", flat_site(), Plan { pads: [square_pad(50, 50, 20, 1)] })
+  app.apply(less)
+  expect app.is_saved()
+  app.apply(more)
+  expect not app.is_saved()
+  app.apply(:undo)
+  expect app.is_saved()
+}

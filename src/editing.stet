@@ -1,9 +1,9 @@
 // Where a new pad goes, and how far a key changes one.
-import ./measure { Coordinate, Elevation, Point, round_step, unit }
+import ./measure { Coordinate, Depth, Elevation, Point, round_step, unit }
 import ./pad { Pad, SideSlope, Span, Tilt }
 import ./survey { Survey }
 
-pub type Field = x | y | width | length | height | tilt_east | tilt_north | side_slope
+pub type Field = x | y | width | length | height | tilt_east | tilt_north | side_slope | paving
 
 pub table Direction | sign: Int {
   up                | 1
@@ -11,10 +11,11 @@ pub table Direction | sign: Int {
 }
 
 // A slide or a resize goes by the size of the site, which takes about `steps_across` to cross.
-pub table Step | steps_across: Int | height: Int | tilt: Int | side_slope: Int | next: Step {
-  fine         | 1000              | 10          | 1         | 5               | :medium
-  medium       | 100               | 100         | 5         | 25              | :coarse
-  coarse       | 25                | 1000        | 20        | 100             | :fine
+pub table Step | steps_across: Int | height: Int | tilt: Int | side_slope: Int | depth: Int
+    | next: Step {
+  fine   | 1000 | 10   | 1  | 5   | 10  | :medium
+  medium | 100  | 100  | 5  | 25  | 50  | :coarse
+  coarse | 25   | 1000 | 20 | 100 | 250 | :fine
 }
 
 pub fn Step.distance(self, survey: Survey) -> Int {
@@ -35,9 +36,14 @@ pub fn adjusted(pad: Pad, field: Field, direction: Direction, step: Step, survey
     :tilt_north => changed.tilt_north = try Tilt.of(stepped(pad.tilt_north, direction, step.tilt))
     :side_slope =>
       changed.side_slope = try SideSlope.of(stepped(pad.side_slope, direction, step.side_slope))
+    :paving => changed.paving = try adjusted_depth(pad.paving, direction, step)
   }
 
   changed
+}
+
+pub fn adjusted_depth(depth: Depth, direction: Direction, step: Step) -> Depth? {
+  Depth.of(stepped(depth, direction, step.depth))
 }
 
 // The next multiple of the step, so that an odd value such as a balanced height gets round again.

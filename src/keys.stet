@@ -27,6 +27,10 @@ pub const bindings: List<Binding> = [
   Binding { key: :char('N'), action: :adjust(:tilt_north, :down) },
   Binding { key: :char('s'), action: :adjust(:side_slope, :up) },
   Binding { key: :char('S'), action: :adjust(:side_slope, :down) },
+  Binding { key: :char('v'), action: :adjust(:paving, :up) },
+  Binding { key: :char('V'), action: :adjust(:paving, :down) },
+  Binding { key: :char('t'), action: :adjust_topsoil(:up) },
+  Binding { key: :char('T'), action: :adjust_topsoil(:down) },
   Binding { key: :char('k'), action: :shrink(:up) },
   Binding { key: :char('K'), action: :shrink(:down) },
   Binding { key: :char('f'), action: :next_step },

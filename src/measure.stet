@@ -10,6 +10,9 @@ type Thousandths = Decimal(3)
 pub type Coordinate = Int where -1_000_000_000_000 <= it <= 1_000_000_000_000
 pub type Elevation = Int where -max_elevation <= it <= max_elevation
 
+// The thickness of topsoil or paving.
+pub type Depth = Int where 0 <= it <= 10 * unit
+
 // x grows to the east, and y to the north.
 pub data Point { x: Int, y: Int }
 

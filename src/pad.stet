@@ -1,5 +1,5 @@
 // A building pad, and the surface that it and its side slopes would have if no ground were there.
-import ./measure { Coordinate, Elevation, Point, unit }
+import ./measure { Coordinate, Depth, Elevation, Point, unit }
 
 const max_span = 1_000_000 * unit
 
@@ -21,6 +21,7 @@ pub data Pad {
   tilt_east: Tilt = 0,
   tilt_north: Tilt = 0,
   side_slope: SideSlope = 300,
+  paving: Depth = 0,  // It's below the pad's surface. At 0, the pad is unpaved.
 }
 
 pub fn Pad.center(self) -> Point { Point { x: @x, y: @y } }

@@ -97,6 +97,7 @@ fn settings(app: App) {
   }
 
   ui.separator()
+  setting("Topsoil", app.survey.units.text(app.plan.topsoil), "t T")
   setting("Shrinkage", "{app.plan.shrinkage}%", "k K")
   setting("Step", app.step.name, "f")
   setting("Zoom", "{app.zoom.factor}×", "z")
@@ -123,6 +124,7 @@ fn pad_settings(app: App, pad: Pad) {
   setting("Tilt east", "{length_text(pad.tilt_east * 100)}%", "e E")
   setting("Tilt north", "{length_text(pad.tilt_north * 100)}%", "n N")
   setting("Side slope", "{length_text(pad.side_slope * 10)}:1", "s S")
+  setting("Paving", units.text(pad.paving), "v V")
 }
 
 fn setting(name: Str, value: Str, keys: Str) {

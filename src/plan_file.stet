@@ -40,9 +40,10 @@ test "any plan reads back the same" (plan: Plan, units: Units, survey: Text) {
   expect decode(encode(plan, units, survey), units) == plan
 }
 
-test "a file from the first version still opens" {
+test "a file from the first version still opens, with no topsoil or paving" {
   text = `{"units":"feet","plan":{"pads":[{"x":1,"y":2,"width":3000,"length":4000,"height":5,"tilt_east":6,"tilt_north":7,"side_slope":80}],"shrinkage":9}}`
-  expect encode(decode(text, :feet), :feet, "a.csv") == text.replace(`9}}`, `9},"survey":"a.csv"}`)
+  saved = text.replace(`80}`, `80,"paving":0}`).replace(`9}}`, `9,"topsoil":0},"survey":"a.csv"}`)
+  expect encode(decode(text, :feet), :feet, "a.csv") == saved
   expect survey_of(text) is none
   expect decode(text, :meters) fails WrongUnits { saved: :feet }
   expect decode(text.replace(":80", ":0"), :feet) fails json.Error { .. }

@@ -56,6 +56,9 @@ test "each key changes its setting" {
     ("eeE", "Tilt east 0.5%"),
     ("NNn", "Tilt north -0.5%"),
     ("SSs", "Side slope 2.75:1"),
+    ("vvvV", "Paving 0.1 ft"),
+    ("va", "Paving 0 ft"),
+    ("xfttT", "Topsoil 0.25 ft"),
     ("K", "Shrinkage 14%"),
     ("aa\t", "Pad 1 of 3"),
     ("aa\x1b[Z", "Pad 2 of 3"),
@@ -257,7 +260,8 @@ test "both maps have a north arrow, and a scale bar that measures a pad truly at
   ground = Survey.of(units, flat_site().grid, _ => 0) else panic("it has cells")
   screen = frame_of(ground, [square_pad(50, 50, width, 0)], "{picture}{zoom}").text()
   rows = screen.lines()
-  ["↑", "N", number, name, bar] = rows[20].words().list() else panic("no scale in {screen}")
+  under_map = rows[20].char_list().first_items(50).map(letter => "{letter}").join("")
+  ["↑", "N", number, name, bar] = under_map.words().list() else panic("no scale in {screen}")
   length = number.to_int() else panic("the length is round")
 
   // The pad's sides are the only dots in the row that has its tag.
