@@ -1,12 +1,13 @@
 import ./earthwork { totals_of }
 import ./editing { new_pad }
+import ./plan { Plan }
 import ./sites { flat_site, square_pad }
 import ./survey { sample_lot }
 
 test "a new pad on the sample lot isn't rough, however steep its slopes" {
   lot = sample_lot()
   pads = [Pad { ..new_pad(lot, []), side_slope: each(25, 300) }]
-  expect not is_rough(lot, pads, totals_of(lot, pads))
+  expect not is_rough(lot, pads, totals_of(lot, Plan { pads }))
 }
 
 test "the doubts of all the pads add up, and are weighed against the cut or the fill" {

@@ -2,6 +2,7 @@
 import ./balance { Outcome, balance, cut_makes_fill }
 import ./earthwork { Earthwork, totals_of }
 import ./editing { Direction, Field, Step }
+import ./layers { Layers }
 import ./measure { Point }
 import ./pad { Pad }
 import ./plan { Plan }
@@ -51,6 +52,7 @@ pub type App {
   pub sightings: Sightings = Sightings.of(none),
   history: List<Frozen<Version>> = [],
   pub readonly earthwork: Frozen<Earthwork>,
+  pub readonly layers: Frozen<Layers>,
   pub readonly totals: Totals,
   pub readonly selected: Size = 0,
   pub readonly step: Step = :medium,
@@ -63,17 +65,19 @@ pub type App {
 }
   // The totals, the map and the warnings are always those of the present plan.
   claim @earthwork.value == Earthwork.of(@survey.value, @plan.pads)
-  claim @totals == totals_of(@survey.value, @plan.pads)
+  claim @layers.value == Layers.of(@survey.value, @plan)
+  claim @totals == totals_of(@survey.value, @plan)
 
 pub fn App.new(take title: Text, take survey: Survey, take plan: Plan = Plan {}) -> App {
-  earthwork = Earthwork.of(survey, plan.pads)
-  totals = earthwork.totals()
+  (earthwork, layers) = (Earthwork.of(survey, plan.pads), Layers.of(survey, plan))
+  totals = earthwork.totals(layers)
   App {
     title,
     survey: Frozen.of(survey),
     plan,
     saved_plan: plan,
     earthwork: Frozen.of(earthwork),
+    layers: Frozen.of(layers),
     totals,
   }
 }
@@ -255,8 +259,9 @@ fn App.set_plan(edit self, take plan: Plan) {
 }
 
 fn App.regrade(edit self, take plan: Plan) {
-  earthwork = Earthwork.of(@survey.value, plan.pads)
-  @totals = earthwork.totals()
+  (earthwork, layers) = (Earthwork.of(@survey.value, plan.pads), Layers.of(@survey.value, plan))
+  @totals = earthwork.totals(layers)
   @earthwork = Frozen.of(earthwork)
+  @layers = Frozen.of(layers)
   @plan = plan
 }

@@ -31,7 +31,7 @@ test "the totals and the selection always fit the plan" (seed: u8, actions: List
   var app = App.new("Rough", rough_site(seed))
   for action in actions {
     app.apply(action)
-    expect app.totals == Earthwork.of(app.survey.value, app.plan.pads).totals()
+    expect app.totals == totals_of(app.survey.value, app.plan)
     expect app.plan.pads.is_empty() or app.selected < app.plan.pads.size
   }
 }

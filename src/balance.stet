@@ -13,6 +13,7 @@ part proofs/balance
 import ./earthwork { Earthwork, totals_of }
 import ./footprint { Footprint, raising_lifts_the_footprint }
 import ./inner_slope { steady_until }
+import ./layers { Layers }
 import ./measure { Elevation, max_elevation }
 import ./nesting { Nest }
 import ./pad { Pad }
@@ -33,10 +34,7 @@ pub fn balance(survey: Survey, plan: Plan, index: Size) -> Outcome {
   require index < plan.pads.size
   claim if result is :balanced(trial) {
     cut_makes_fill(
-      totals_of(
-        survey,
-        plan.with_pad(index, Pad { ..plan.pads[index], height: trial.height }).pads,
-      ),
+      totals_of(survey, plan.with_pad(index, Pad { ..plan.pads[index], height: trial.height })),
       plan.shrinkage,
     )
   }
@@ -68,7 +66,7 @@ pub fn balance(survey: Survey, plan: Plan, index: Size) -> Outcome {
 
   // The present height is first so that it wins a tie, as when other pads hide this one.
   pad = plan.pads[index]
-  nest = Nest.of(pad, plan.pads)
+  (nest, layers) = (Nest.of(pad, plan.pads), Layers.of(survey, plan))
   var trials: List<Trial> = [trial_at(survey, plan, index, pad.height)], from: Int = -max_elevation
   while from <= max_elevation {
     invariant every trial in trials {
@@ -81,13 +79,13 @@ pub fn balance(survey: Survey, plan: Plan, index: Size) -> Outcome {
     }
 
     to = steady_until(pad, nest.inner, from)
-    (low, high) = bisect(survey, plan, index, others, from, to)
+    (low, high) = bisect(survey, plan, index, others, layers, from, to)
     ends: List<Trial> = [trial_at(survey, plan, index, low), trial_at(survey, plan, index, high)]
     prove every height: Elevation {
       if from <= height <= to { is_matched(ends, survey, plan, index, height) }
     } by {
-      nearer_is_better(survey, plan, index, others, from, to, low, height, false)
-      nearer_is_better(survey, plan, index, others, from, to, high, height, true)
+      nearer_is_better(survey, plan, index, others, layers, from, to, low, height, false)
+      nearer_is_better(survey, plan, index, others, layers, from, to, high, height, true)
     }
 
     trials += ends
@@ -108,7 +106,7 @@ fn trial_at(survey: Survey, plan: Plan, index: Size, height: Elevation) -> Trial
 }
 
 fn totals_at(survey: Survey, plan: Plan, index: Size, height: Elevation) -> Totals {
-  totals_of(survey, plan.with_pad(index, Pad { ..plan.pads[index], height }).pads)
+  totals_of(survey, plan.with_pad(index, Pad { ..plan.pads[index], height }))
 }
 
 // Whether the outcome is true to a height that would give these totals.
@@ -144,18 +142,23 @@ fn bisect(
   plan: Plan,
   index: Size,
   others: Earthwork,
+  layers: Layers,
   from: Elevation,
   to: Elevation,
 ) -> (Elevation, Elevation) {
   proved require from <= to
   claim from <= result.0 <= result.1 <= to and result.1 <= result.0 + 1
-  claim result.0 == from or was_judged(survey, plan, index, others, result.0, false)
-  claim result.1 == to or was_judged(survey, plan, index, others, result.1, true)
+  claim result.0 == from or was_judged(survey, plan, index, others, layers, result.0, false)
+  claim result.1 == to or was_judged(survey, plan, index, others, layers, result.1, true)
 
   var low = from, high = to
   while high - low > 1 {
     middle = low + (high - low) / 2
-    if is_too_high(survey, plan, index, others, middle) { high = middle } else { low = middle }
+    if is_too_high(survey, plan, index, others, layers, middle) {
+      high = middle
+    } else {
+      low = middle
+    }
   }
 
   (low, high)
@@ -166,6 +169,7 @@ fn is_too_high(
   plan: Plan,
   index: Size,
   others: Earthwork,
+  layers: Layers,
   height: Elevation,
 ) -> Bool {
   pads = plan.with_pad(index, Pad { ..plan.pads[index], height }).pads
@@ -175,7 +179,7 @@ fn is_too_high(
   }
 
   all = overlaid(others, footprint).with_nests(survey, pads)
-  all.totals().surplus(plan.shrinkage) < 0
+  all.totals(layers).surplus(plan.shrinkage) < 0
 }
 
 fn overlaid(others: Earthwork, footprint: Footprint) -> Earthwork {

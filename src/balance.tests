@@ -1,4 +1,6 @@
-import ./sites { flat_site, nest, rough_pad, rough_site, site, square_pad, tiny_pad, tiny_site }
+import ./sites {
+  flat_site, nest, rough_pad, rough_site, site, square_pad, tiny_pad, tiny_site, with_depths,
+}
 import ./survey { sample_lot }
 import ./editing { new_pad }
 import ./measure { Point, unit }
@@ -107,6 +109,27 @@ test "it does as well as trying every height for any pad of a nest" (
   compare_with_every_height(ground, Plan { pads, shrinkage }, index, from, to)
 }
 
+test "it does as well as trying every height at any depths of topsoil and paving" (
+  site_seed: u16,
+  seeds: [u16; 4],
+  choice: u8,
+  shrinkage: Shrinkage,
+) {
+  set_time_limit(120s)
+  lot = Pad { ..tiny_pad(seeds[0]), x: 0, y: 0, width: 2000, length: 1750 }
+  pads = nest(lot, [seeds[1]]) + [tiny_pad(seeds[2])]
+  (ground, index) = (tiny_site(site_seed), choice % pads.size)
+  pad = steepened(pads[index], pads)
+  (from, to) = (height_that_runs_off(ground, pad, -1), height_that_runs_off(ground, pad, 1))
+  compare_with_every_height(
+    ground,
+    Plan { ..with_depths(pads, seeds[3]), shrinkage },
+    index,
+    from,
+    to,
+  )
+}
+
 test "a balance is found below the height at which an inner pad's endless fill slope ends" {
   // That's at 0. From there up, the site has too much cut until the lot's fill runs off.
   lot = Pad { ..square_pad(15, 15, 10, 0), x: 15_400, tilt_east: 500 }
@@ -154,7 +177,7 @@ test "digging more doesn't balance a site that has too much cut" {
 fn compare_with_every_height(ground: Survey, plan: Plan, index: Size, from: Int, to: Int) {
   var balanced = List<Int>(), workable = List<Int>()  // What's left over at each such height.
   for height in from..=to {
-    totals = totals_of(ground, plan.with_pad(index, Pad { ..plan.pads[index], height }).pads)
+    totals = totals_of(ground, plan.with_pad(index, Pad { ..plan.pads[index], height }))
     left_over = totals.surplus(plan.shrinkage).abs()
     if totals.is_complete { workable.push(left_over) }
     if totals.is_balanced(plan.shrinkage) { balanced.push(left_over) }

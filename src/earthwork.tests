@@ -1,6 +1,6 @@
-import ./sites { flat_site, nest, rough_pad, rough_site, square_pad }
+import ./sites { flat_site, nest, rough_pad, rough_site, square_pad, with_depths }
 
-fn flat_totals(pads: [Pad]) -> Totals { Earthwork.of(flat_site(), pads).totals() }
+fn flat_totals(pads: [Pad]) -> Totals { totals_of(flat_site(), Plan { pads }) }
 
 // The change at the cell of a flat site whose southwest corner is here, in feet.
 fn change_at(pads: [Pad], x: Size, y: Size) -> Int {
@@ -43,8 +43,9 @@ test "a pad keeps its surface under another's slope, and the lower of two pads w
 }
 
 test "one slope off the survey makes the totals incomplete" {
-  earthwork = Earthwork.of(flat_site(), [square_pad(50, 50, 10, 1), square_pad(85, 50, 20, 5)])
-  expect earthwork.runs_off == [false, true] and not earthwork.totals().is_complete
+  pads = [square_pad(50, 50, 10, 1), square_pad(85, 50, 20, 5)]
+  earthwork = Earthwork.of(flat_site(), pads)
+  expect earthwork.runs_off == [false, true] and not flat_totals(pads).is_complete
   expect earthwork.cells_running_off.has(50 * 100 + 99)
 }
 
@@ -54,7 +55,8 @@ test "the order of the pads doesn't matter, and nor does repeating one" (
 ) {
   ground = rough_site(site_seed)
   (a, b, c) = (rough_pad(seeds[0]), rough_pad(seeds[1]), rough_pad(seeds[2]))
-  expect Earthwork.of(ground, [a, b, c]).totals() == Earthwork.of(ground, [c, a, b, a, c]).totals()
+  expect totals_of(ground, Plan { pads: [a, b, c] })
+    == totals_of(ground, Plan { pads: [c, a, b, a, c] })
 }
 
 // The search for a balance depends on this.
@@ -77,4 +79,14 @@ test "nor does raising any pad of a nest whose slopes are steeper than its tilts
   raised[choice % pads.size].height += lift
   (before, after) = (Earthwork.of(ground, pads), Earthwork.of(ground, raised))
   for cell, demand in before.demands { expect demand.change() <= after.demands[cell].change() }
+}
+
+test "neither depth changes the finished surface, the walls or what runs off" (
+  site_seed: u8,
+  seeds: [u16; 6],
+) {
+  lot = Pad { ..rough_pad(seeds[0]), x: 8000, y: 8000, width: 9000, length: 8000 }
+  (ground, nested) = (rough_site(site_seed), nest(lot, seeds[1..4]))
+  pads = nested + [nested[seeds[4] % nested.size], rough_pad(seeds[4])]
+  expect Earthwork.of(ground, with_depths(pads, seeds[5]).pads) == Earthwork.of(ground, pads)
 }

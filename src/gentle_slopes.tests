@@ -2,12 +2,17 @@
 import random
 import ./app { App }
 import ./earthwork { Earthwork }
+import ./layers { Layers }
 import ./measure { Point, unit }
 import ./nested_pads { building, expect_totals, expect_volumes, holds, lot, planned, rough_lot }
 import ./pad { Pad, SideSlope }
 import ./plan_file
+import ./plan { Plan }
 import ./sites { inner_pad, nest, rough_pad, rough_site, site, square_pad }
 import ./survey { Survey }
+
+// No topsoil and no paving.
+fn bare(ground: Survey) -> Layers { Layers.of(ground, Plan {}) }
 
 // A building with slopes of 20:1. Its height is in thousandths of a foot.
 pub fn drained(height: Int, x: Int = 200) -> Pad {
@@ -134,8 +139,8 @@ test "on a level lot, a pad whose slopes all meet the lot changes nothing beyond
   }
 
   expect Set.of(after.cells_running_off) == Set.of(before.cells_running_off)
-  expect after.totals().is_complete == before.totals().is_complete
-  expect has_neighbor or not after.totals().has_clash
+  expect after.totals(bare(ground)).is_complete == before.totals(bare(ground)).is_complete
+  expect has_neighbor or not after.totals(bare(ground)).has_clash
 }
 
 // A nest of any depth, whose inner pads have any side slopes.
@@ -202,7 +207,7 @@ test "on a level terrace, a pad whose slopes all meet the terrace changes nothin
   terrace = Pad { ..leveled(inner_pad(outer, seeds[1])), x: 8500, y: 8500 }
   before = Earthwork.of(ground, [outer, terrace])
   after = Earthwork.of(ground, [contained_pad(terrace, side_slope, seeds[2]), outer, terrace])
-  expect after.totals().has_clash == before.totals().has_clash
+  expect after.totals(bare(ground)).has_clash == before.totals(bare(ground)).has_clash
   for cell, demand in before.demands {
     if not terrace.covers(ground.grid.center(cell)) {
       expect after.demands[cell].change() == demand.change()
@@ -252,7 +257,8 @@ test "a wall is flagged along any edge that a gentle slope reaches, and nowhere 
   before = Earthwork.of(ground, pads[..pads.size - 1])
   rng.shuffle(edit pads)
   earthwork = Earthwork.of(ground, pads)
-  expect earthwork.totals().has_clash == (rise > gap * 50 or before.totals().has_clash)
+  expect earthwork.totals(bare(ground)).has_clash
+    == (rise > gap * 50 or before.totals(bare(ground)).has_clash)
   for cell, demand in earthwork.demands {
     center = ground.grid.center(cell)
     next = Point { x: center.x + east * unit, y: center.y + north * unit }

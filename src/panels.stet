@@ -37,7 +37,7 @@ pub fn volumes(app: App) {
   claim ui.styled_text called
   claim before ui.styled_text(line) {
     (survey, plan) = (app.survey.value, app.plan)
-    totals = totals_of(survey, plan.pads)
+    totals = totals_of(survey, plan)
     haul = totals.haul(plan.shrinkage)
     line.size >= 3
       and line[0].text == "Cut {volume_text(totals.cut, survey)}   "
@@ -79,6 +79,22 @@ pub fn volumes(app: App) {
   }
 
   ui.styled_text(runs)
+}
+
+// It has a row of its own, since it's no part of the haul.
+pub fn spare_topsoil(app: App) {
+  claim (ui.text called) == (totals_of(app.survey.value, app.plan).spare_topsoil > 0)
+  claim before ui.text(line) {
+    spare = totals_of(app.survey.value, app.plan).spare_topsoil
+    line == "Spare topsoil {volume_text(spare, app.survey.value)}"
+  }
+
+  if app.totals.spare_topsoil > 0 {
+    ui.text(
+      "Spare topsoil {volume_text(app.totals.spare_topsoil, app.survey.value)}",
+      style: strong,
+    )
+  }
 }
 
 pub fn sidebar(app: App) {

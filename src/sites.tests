@@ -1,8 +1,9 @@
 // Small sites and pads for tests.
 import random
 import ./grid { Grid }
-import ./measure { Elevation, unit }
+import ./measure { Depth, Elevation, unit }
 import ./pad { Pad }
+import ./plan { Plan }
 import ./survey { Survey }
 
 // A square of one-foot cells. `ground_at` takes a cell's column and row.
@@ -116,4 +117,14 @@ pub fn nest(outer: Pad, seeds: [u16]) -> List<Pad> {
   var pads: List<Pad> = [outer]
   for seed in seeds { pads.push(inner_pad(pads[seed % pads.size], seed)) }
   pads
+}
+
+// Gives the site topsoil and the pads paving. Depths are often 0 or the same, and may be the most.
+pub fn with_depths(pads: [Pad], seed: u16) -> Plan {
+  var rng = random.new(seed)
+  depths: List<Depth> = [0, 0, 1, 250, 250, rng.below(1000), rng.below(1000), 10_000]
+  Plan {
+    pads: pads.map(pad => Pad { ..pad, paving: depths[rng.below(depths.size)] }),
+    topsoil: depths[rng.below(depths.size)],
+  }
 }

@@ -11,6 +11,7 @@ pub type Shrinkage = Int where 0 <= it <= 99
 pub data Totals {
   cut: Int = 0,
   fill: Int = 0,
+  spare_topsoil: Int = 0,  // It's stripped and not put back, and is no part of the haul.
   graded_cells: Int = 0,
   has_clash: Bool = false,
   is_complete: Bool = true,  // No pad or slope runs off the survey.

@@ -27,6 +27,7 @@ pub fn show(edit app: App, save: fn(edit App)) {
 
   panels.heading(app)
   panels.volumes(app)
+  panels.spare_topsoil(app)
   ui.row(height: :fill, gap: 1, () => {
     picture(app)
     panels.sidebar(app)

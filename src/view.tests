@@ -6,18 +6,13 @@ import ./grid { Grid }
 import ./measure { Units }
 import ./pad { Pad }
 import ./palette
+import ./paved_sites { render }
 import ./plan { Plan }
 import ./sites { flat_site, rough_site, square_pad }
 import ./survey { Survey, sample_lot }
 import ./survey_file
 
 const right = "\x1b[C"
-
-fn render(edit session: ui.Session, edit app: App) -> tui.Frame {
-  session.render((edit provider) => with ui.View = edit provider {
-    show(edit app, (edit current) => current.mark_saved())
-  })
-}
 
 fn frame_after(take survey: Survey, keys: Str) -> tui.Frame { frame_of(survey, [], keys) }
 

@@ -28,11 +28,12 @@ spec fn was_judged(
   plan: Plan,
   index: Size,
   others: Earthwork,
+  layers: Layers,
   height: Elevation,
   is_high: Bool,
 ) -> Bool {
-  is_too_high(survey, plan, index, others, height) returns _
-    and is_too_high(survey, plan, index, others, height) == is_high
+  is_too_high(survey, plan, index, others, layers, height) returns _
+    and is_too_high(survey, plan, index, others, layers, height) == is_high
 }
 
 // `others` is the earthwork of all the pads but this one.
@@ -46,17 +47,24 @@ spec fn is_rest_of(others: Earthwork, survey: Survey, plan: Plan, index: Size) -
 data Sum { pads: List<Pad>, footprint: Footprint, laid: Earthwork, all: Earthwork, totals: Totals }
 
 // `laid` is the footprint laid over the other pads, and `all` is that with the nests built.
-spec fn Sum.adds_up(self, survey: Survey, others: Earthwork) -> Bool {
+spec fn Sum.adds_up(self, survey: Survey, others: Earthwork, layers: Layers) -> Bool {
   earthwork.is_overlay(@laid.demands, others.demands, @footprint)
     and earthwork.has_nests(@all.demands, @laid.demands, survey, @pads)
-    and @all.totals() returns _
-    and @all.totals() == @totals
+    and @all.totals(layers) returns _
+    and @all.totals(layers) == @totals
 }
 
-proof fn sums_are_ordered(survey: Survey, others: Earthwork, index: Size, low: Sum, high: Sum) {
+proof fn sums_are_ordered(
+  survey: Survey,
+  others: Earthwork,
+  layers: Layers,
+  index: Size,
+  low: Sum,
+  high: Sum,
+) {
   require every demand in others.demands { demand.fill >= 0 and demand.cut >= 0 }
   require low.footprint.is_below(high.footprint), nesting.is_raised(low.pads, high.pads, index)
-  require low.adds_up(survey, others), high.adds_up(survey, others)
+  require low.adds_up(survey, others, layers), high.adds_up(survey, others, layers)
   claim low.totals.is_below(high.totals)
 
   // No cell is lower, so there's less cut and more fill.
@@ -67,7 +75,7 @@ proof fn sums_are_ordered(survey: Survey, others: Earthwork, index: Size, low: S
     survey, low.pads, high.pads, index, low.laid.demands, high.laid.demands, low.all.demands,
     high.all.demands,
   )
-  earthwork.raising_trades_cut_for_fill(low.all, high.all)
+  earthwork.raising_trades_cut_for_fill(low.all, high.all, layers)
 }
 
 // Going on in the wrong direction leaves more over, and never enough more graded ground to allow
@@ -102,8 +110,9 @@ proof fn totals_come_from_an_overlay(
       and Earthwork.of(survey, pads) returns all
       and all_steepened(pads) returns steep
       and Earthwork.on_ground(survey, steep) returns laid
-      and Footprint.of(survey, pad) returns footprint {
-    Sum { pads, footprint, laid, all, totals }.adds_up(survey, others)
+      and Footprint.of(survey, pad) returns footprint
+      and Layers.of(survey, plan) returns layers {
+    Sum { pads, footprint, laid, all, totals }.adds_up(survey, others, layers)
       and totals.is_complete == not (others.runs_off.has(true) or footprint.runs_off())
   }
 
@@ -156,6 +165,7 @@ proof fn nearer_is_better(
   plan: Plan,
   index: Size,
   others: Earthwork,
+  layers: Layers,
   from: Elevation,
   to: Elevation,
   near: Elevation,
@@ -163,9 +173,10 @@ proof fn nearer_is_better(
   is_high: Bool,
 ) {
   require is_rest_of(others, survey, plan, index), nesting.stays_steady(plan.pads, index, from, to)
+  require Layers.of(survey, plan) returns _ and layers == Layers.of(survey, plan)
 
   near_pad = Pad { ..steepened(plan.pads[index], plan.pads), height: near }
-  claim if was_judged(survey, plan, index, others, near, is_high)
+  claim if was_judged(survey, plan, index, others, layers, near, is_high)
       and (if is_high { from <= near <= far <= to } else { from <= far <= near <= to })
       and totals_at(survey, plan, index, near) returns near_totals
       and totals_at(survey, plan, index, far) returns far_totals {
@@ -175,7 +186,7 @@ proof fn nearer_is_better(
   far_pad = Pad { ..near_pad, height: far }
   totals_come_from_an_overlay(survey, plan, index, others, near)
   totals_come_from_an_overlay(survey, plan, index, others, far)
-  if was_judged(survey, plan, index, others, near, is_high)
+  if was_judged(survey, plan, index, others, layers, near, is_high)
       and (if is_high { from <= near <= far <= to } else { from <= far <= near <= to })
       and totals_at(survey, plan, index, near) returns near_totals
       and totals_at(survey, plan, index, far) returns far_totals
@@ -202,12 +213,12 @@ proof fn nearer_is_better(
     if is_high {
       raising_lifts_the_footprint(survey, near_pad, far, near_print, far_print)
       plans_are_ordered(plan, index, from, to, near, far)
-      sums_are_ordered(survey, others, index, near_sum, far_sum)
+      sums_are_ordered(survey, others, layers, index, near_sum, far_sum)
       the_gap_only_grows(near_totals, far_totals, plan.shrinkage)
     } else {
       raising_lifts_the_footprint(survey, far_pad, near, far_print, near_print)
       plans_are_ordered(plan, index, from, to, far, near)
-      sums_are_ordered(survey, others, index, far_sum, near_sum)
+      sums_are_ordered(survey, others, layers, index, far_sum, near_sum)
       the_gap_only_grows(far_totals, near_totals, plan.shrinkage)
     }
 
@@ -217,8 +228,8 @@ proof fn nearer_is_better(
     // So the search judged this height by the same volumes.
     laid = overlaid(others, near_print)
     all = laid.with_nests(survey, near_pads)
-    probe = Sum { ..near_sum, laid, all, totals: all.totals() }
-    sums_are_ordered(survey, others, index, near_sum, probe)
-    sums_are_ordered(survey, others, index, probe, near_sum)
+    probe = Sum { ..near_sum, laid, all, totals: all.totals(layers) }
+    sums_are_ordered(survey, others, layers, index, near_sum, probe)
+    sums_are_ordered(survey, others, layers, index, probe, near_sum)
   }
 }

@@ -113,9 +113,11 @@ pub proof fn a_higher_overlay_is_no_lower(
   claim is_no_higher(lower, higher)
 }
 
-pub proof fn raising_trades_cut_for_fill(lower: Earthwork, higher: Earthwork) {
+pub proof fn raising_trades_cut_for_fill(lower: Earthwork, higher: Earthwork, layers: Layers) {
   require is_no_higher(lower.demands, higher.demands)
-  claim if lower.totals() returns low and higher.totals() returns high { low.is_below(high) }
+  claim if lower.totals(layers) returns low and higher.totals(layers) returns high {
+    low.is_below(high)
+  }
 }
 
 spec fn has_wall_found(
