@@ -94,6 +94,12 @@ pub fn App.finished(self, cell: Size) -> Int? {
   (try @survey.ground[cell]) + @earthwork.demands[cell].change()
 }
 
+// A cell's fill (positive) or cut (negative), or none if it isn't graded.
+pub fn App.earth_moved(self, cell: Size) -> Int? {
+  demand = @earthwork.demands[cell]
+  if demand.is_graded() { demand.earth_moved(@layers.topsoil, @layers.paving[cell]) } else { none }
+}
+
 // The lowest and highest of the original ground and the pads' heights.
 pub fn App.elevation_range(self) -> (Int, Int) {
   var lowest: Int = @survey.lowest, highest: Int = @survey.highest

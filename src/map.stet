@@ -112,16 +112,14 @@ fn is_on_level_pad(pads: [Pad], window: Window, column: Int, row: Int) -> Bool {
 // Draws how deep the cut and fill are, and returns its legend.
 pub fn draw_depths(edit sketch: Sketch, app: App) -> List<Run> {
   window = Window.of(app, sketch)
-  demands = app.earthwork.demands
   var deepest = 0
-  for demand in demands { deepest = max(deepest, demand.change().abs()) }
+  for cell in 0..app.survey.ground.size {
+    if app.earth_moved(cell) is some(depth) { deepest = max(deepest, depth.abs()) }
+  }
+
   paint(edit sketch, app, window, (cell, _) => {
     if app.survey.ground[cell] is none { return none }
-    if demands[cell].is_graded() {
-      palette.depth_color(demands[cell].change(), deepest)
-    } else {
-      palette.untouched
-    }
+    app.earth_moved(cell).map(depth => palette.depth_color(depth, deepest)) else palette.untouched
   })
 
   draw_plan(edit sketch, app, window, green_highlight, pad_pen, _ => none)
@@ -130,9 +128,7 @@ pub fn draw_depths(edit sketch: Sketch, app: App) -> List<Run> {
     edit sketch,
     interval,
     contour_pen,
-    (x, y) => app.survey.grid.blend(window.point(x, y), cell => {
-      if demands[cell].is_graded() { demands[cell].change() } else { none }
-    }),
+    (x, y) => app.survey.grid.blend(window.point(x, y), cell => app.earth_moved(cell)),
     may_label: (_, _) => true,
   )
 

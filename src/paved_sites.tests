@@ -7,6 +7,7 @@ import ./grid { Grid }
 import ./measure { Depth, Units, unit }
 import ./nested_pads { building, lot }
 import ./pad { Pad }
+import ./palette
 import ./plan { Plan }
 import ./plan_file
 import ./sites { square_pad }
@@ -123,4 +124,14 @@ test "on a survey in meters, so are the depths" {
   var app = stripped([parking(100)], field(:meters))
   screen = press(edit app, "")
   expect screen.contains("Cut 15,000.0 m³") and screen.contains("Spare topsoil 15,000.0 m³")
+}
+
+test "the depth map goes down to the subgrade" {
+  (paving, sign, legend) =
+    each<(Depth, Int, Str)>((1000, -1, "cut 0.5 fill 0.5"), (200, 1, "cut 0.3 fill 0.3"))
+  var app = stripped([parking(100, paving)]), session = ui.Session.new((80, 24))
+  expect press(edit app, "2").contains(legend)
+  expect render(edit session, edit app)
+    .runs()[12]
+    .any(run => run.style.background == palette.depth_color(sign, 1))
 }
