@@ -26,6 +26,7 @@ pub const earth: Color = :rgb(150, 116, 76)
 pub const grass: Color = :rgb(120, 190, 96)
 pub const cut: Color = :rgb(226, 84, 68)
 pub const fill: Color = :rgb(76, 140, 226)
+pub const paving: Color = :rgb(206, 206, 212)
 pub const pad: Color = :rgb(128, 130, 136)
 pub const inner_slope: Color = :rgb(226, 140, 30)
 pub const inner_pads: [Color; 2] = [:rgb(96, 170, 240), :rgb(44, 108, 190)]  // By turns, inward.

@@ -1,5 +1,6 @@
-// Draws a cross section: the original ground, the finished ground, and the cut and fill between.
-import extra/tui { Run, Style }
+// Draws a cross section: the original ground, the finished ground, the paving, and the cut and
+// fill.
+import extra/tui { Color, Run, Style }
 import ./app { App }
 import ./measure { Point, length_text, round_step, unit }
 import ./palette
@@ -10,10 +11,13 @@ const earth_pen = Pen { color: palette.earth, rank: 2 }
 const grass_pen = Pen { color: palette.grass, rank: 3 }
 const cut_pen = Pen { color: palette.cut, rank: 4 }
 const fill_pen = Pen { color: palette.fill, rank: 4 }
-const text_pen = Pen { color: :usual, rank: 5 }
+const paving_pen = Pen { color: :rgb(40, 40, 46), rank: 5 }
+const text_pen = Pen { color: :usual, rank: 6 }
 
-// The two surfaces at one point of the section.
-data Station { ground: Int, finished: Int }
+const paving_mark = "═"
+
+// The surfaces at one point of the section. Cut and fill go from `stripped` to `subgrade`.
+data Station { ground: Int, stripped: Int, subgrade: Int, finished: Int, is_paved: Bool }
 
 // Converts elevations to rows of dots. `scale` is the height of a dot.
 data Heights { top: Int, scale: Int }
@@ -34,8 +38,9 @@ pub fn draw(edit sketch: Sketch, app: App) -> List<Run> {
     sketch.width(),
     x => station_at(app, between(from, to, 2 * x + 1, 2 * sketch.width())),
   )
-  elevations =
-    stations.filter_map(station => station).flat_map(station => [station.ground, station.finished])
+  elevations = stations
+    .filter_map(station => station)
+    .flat_map(station => [station.ground, station.stripped, station.subgrade, station.finished])
   heights =
     Heights.fitting(elevations, sketch) else return [Run { text: "This line is off the survey." }]
   for x, station in stations {
@@ -68,28 +73,60 @@ fn between(from: Point, to: Point, part: Int, whole: Int) -> Point {
 }
 
 fn station_at(app: App, point: Point) -> Station? {
+  grid = app.survey.grid
+  ground = try grid.blend(point, cell => app.survey.ground[cell])
+  finished = try grid.blend(point, cell => app.finished(cell))
+  nearest = try grid.cell_holding(point)
+  topsoil = if app.earthwork.demands[nearest].is_graded() { app.layers.topsoil } else { 0 }
+  paving = app.layers.paving[nearest]
   Station {
-    ground: try app.survey.grid.blend(point, cell => app.survey.ground[cell]),
-    finished: try app.survey.grid.blend(point, cell => app.finished(cell)),
+    ground,
+    stripped: ground - topsoil,
+    subgrade: finished - if paving > 0 { paving } else { topsoil },
+    finished,
+    is_paved: paving > 0,
   }
 }
 
 // Fill is solid and cut is hatched, so that they differ without color too.
 fn draw_station(edit sketch: Sketch, x: Int, station: Station, heights: Heights) {
-  (ground, finished) = (heights.dot(station.ground), heights.dot(station.finished))
-  for y in finished..ground { sketch.dot(x, y, fill_pen) }
-  for y in ground..finished {
+  (stripped, subgrade) = (heights.dot(station.stripped), heights.dot(station.subgrade))
+  for y in subgrade..stripped { sketch.dot(x, y, fill_pen) }
+  for y in stripped..subgrade {
     if x % dots_across == 0 { sketch.dot(x, y, cut_pen) }
   }
 
-  for y in max(ground, finished)..sketch.height() {
+  for y in max(stripped, subgrade)..sketch.height() {
     if (x + y) % 4 == 0 and y % 2 == 0 { sketch.dot(x, y, earth_pen) }
   }
 
-  change = station.finished - station.ground
+  change = station.subgrade - station.stripped
   pen = if change > 0 { fill_pen } else if change < 0 { cut_pen } else { grass_pen }
-  sketch.dot(x, ground, pen)
-  sketch.dot(x, finished, pen)
+  sketch.dot(x, stripped, pen)
+  sketch.dot(x, subgrade, pen)
+
+  finished = heights.dot(station.finished)
+  sketch.dot(x, heights.dot(station.ground), grass_pen)
+  if station.is_paved {
+    ink = if change == 0 { paving_pen.color } else { pen.color }
+    draw_paving(edit sketch, x, finished, subgrade, ink)
+  } else {
+    sketch.dot(x, finished, grass_pen)
+  }
+}
+
+// Paving is a background, so that the cut that it's laid in shows through. Its top takes a whole
+// character however thin it is, and is in the `ink` of any cut or fill that it may hide.
+fn draw_paving(edit sketch: Sketch, x: Int, top: Int, bottom: Int, ink: Color) {
+  (column, first) = (x / dots_across, top.floor_div(dots_down))
+  for row in first..=bottom.floor_div(dots_down) { sketch.paint(column, row, palette.paving) }
+  sketch.write(column, first, paving_mark, Pen { ..paving_pen, color: ink })
+}
+
+// The legend has no room for this on its own row.
+pub fn paving_legend() -> List<Run> {
+  style = Style { color: paving_pen.color, background: palette.paving }
+  [Run { text: paving_mark.repeat(2), style }, Run { text: " paving" }]
 }
 
 // Labels round elevations, a few rows apart.

@@ -55,7 +55,9 @@ fn quit_dialog(edit app: App, save: fn(edit App)) {
 fn picture(app: App) {
   ui.canvas((edit frame) => {
     is_map = app.picture is not :section
-    var sketch = Sketch.new(frame.columns, max(frame.rows - if is_map { 2 } else { 1 }, 0))
+    has_paving = app.plan.pads.any(pad => pad.paving > 0)
+    rows_below = if is_map or has_paving { 2 } else { 1 }
+    var sketch = Sketch.new(frame.columns, max(frame.rows - rows_below, 0))
     legend = match app.picture {
       :contours => map.draw_elevations(edit sketch, app)
       :depths => map.draw_depths(edit sketch, app)
@@ -65,6 +67,8 @@ fn picture(app: App) {
     sketch.show(edit frame)
     if is_map {
       frame.put_row(0, frame.rows - 2, map.arrow_and_scale(sketch, app))
+    } else if has_paving {
+      frame.put_row(0, frame.rows - 2, section.paving_legend())
     }
 
     frame.put_row(0, frame.rows - 1, legend)

@@ -267,6 +267,10 @@ test "both maps have a north arrow, and a scale bar that measures a pad truly at
   expect (F64(bar.char_count() - 1) - F64((east - west) * length) / F64(width)).abs() < 1.0
 }
 
+test "the section's legend names the paving if there is any" {
+  expect words_after("av3").contains("══ paving") and not words_after("at3").contains("═")
+}
+
 test "the section has no scale bar" { expect not words_after("a3").contains("├") }
 
 test "q asks first only if there are changes to lose" {
