@@ -47,7 +47,7 @@ pub fn volumes(app: App) {
       and line[3..].any(run => run.text == "INCOMPLETE") == not totals.is_complete
       and line[3..].any(run => run.text == "BALANCED")
         == (plan.pads.size > 0 and cut_makes_fill(totals, plan.shrinkage))
-      and line[3..].any(run => run.text == "ROUGH") == is_rough(survey, plan.pads, totals)
+      and line[3..].any(run => run.text == "ROUGH") == is_rough(survey, plan, totals)
   }
 
   (totals, survey) = (app.totals, app.survey.value)
@@ -73,7 +73,7 @@ pub fn volumes(app: App) {
     runs.push(Run { text: "BALANCED", style: Style { color: :green, bold: true, reverse: true } })
   }
 
-  if is_rough(survey, app.plan.pads, totals) {
+  if is_rough(survey, app.plan, totals) {
     runs.push(Run { text: " " })
     runs.push(Run { text: "ROUGH", style: Style { ..alarm, color: :yellow } })
   }

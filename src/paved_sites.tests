@@ -12,6 +12,7 @@ import ./plan { Plan }
 import ./plan_file
 import ./sites { square_pad }
 import ./survey { Survey }
+import ./survey_file
 import ./view
 
 // 400 by 350, at 100 in the middle. It rises eastward by `percent`.
@@ -134,4 +135,13 @@ test "the depth map goes down to the subgrade" {
   expect render(edit session, edit app)
     .runs()[12]
     .any(run => run.style.background == palette.depth_color(sign, 1))
+}
+
+test "a small paved pad on a wide survey is rough, and the lot on its own survey isn't" {
+  wide = survey_file.parse("0 0 100\n4000 0 100\n0 3500 100\n4000 3500 100").survey
+  pad = Pad { ..square_pad(2000, 1750, 25, 100), side_slope: 10_000, paving: unit }
+  var coarse = App.new("Wide", wide, Plan { pads: [pad], shrinkage: 0 })
+  var fine = stripped([parking(100)])
+  expect press(edit coarse, "").contains("ROUGH")
+  expect not press(edit fine, "").contains("ROUGH")
 }

@@ -23,7 +23,7 @@ pub fn of(app: App) -> List<Warning> {
   }
 
   survey = app.survey.value
-  if is_rough(survey, app.plan.pads, app.totals) {
+  if is_rough(survey, app.plan, app.totals) {
     cell = survey.units.text(survey.grid.spacing)
     warnings.push(Warning {
       full: "Cells of {cell} are too coarse for this plan. A smaller survey gets finer ones.",
