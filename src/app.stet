@@ -14,6 +14,7 @@ pub table Picture | title: Str {
   contours        | "Contours"
   depths          | "Cut and fill"
   section         | "Section"
+  quantities      | "Quantities"
 }
 
 pub table Zoom | factor: Int | next: Zoom {

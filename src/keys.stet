@@ -39,6 +39,7 @@ pub const bindings: List<Binding> = [
   Binding { key: :char('1'), action: :show(:contours) },
   Binding { key: :char('2'), action: :show(:depths) },
   Binding { key: :char('3'), action: :show(:section) },
+  Binding { key: :char('4'), action: :show(:quantities) },
   Binding { key: :char('z'), action: :next_zoom },
   Binding { key: :char('r'), action: :turn_section },
   Binding { key: :char(']'), action: :move_section(:up) },

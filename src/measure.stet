@@ -16,9 +16,9 @@ pub type Depth = Int where 0 <= it <= 10 * unit
 // x grows to the east, and y to the north.
 pub data Point { x: Int, y: Int }
 
-pub table Units | length: Str | volume: Str | cubes_per_volume: Int {
-  feet          | "ft"        | "cy"        | 27
-  meters        | "m"         | "m³"        | 1
+pub table Units | length: Str | area: Str | volume: Str | cubes_per_volume: Int {
+  feet          | "ft"        | "sq ft"   | "cy"        | 27
+  meters        | "m"         | "m²"      | "m³"        | 1
 }
 
 // Writes a length without its unit or any trailing zeros, as in "102.5".

@@ -18,11 +18,7 @@ const key_style = Style { color: :cyan }
 
 pub fn heading(app: App) {
   ui.row(gap: 2, () => {
-    ui.label(
-      if app.is_saved() { app.title } else { "{app.title} (not saved)" },
-      style: strong,
-      width: :fill,
-    )
+    title(app)
     for picture in Picture.all {
       ui.label("{Int(picture) + 1} {picture.title}", style: Style {
         ..key_style,
@@ -30,6 +26,15 @@ pub fn heading(app: App) {
       })
     }
   })
+}
+
+// A long name is cut short before the mark for unsaved changes is.
+fn title(app: App) {
+  mark = if app.is_saved() { "" } else { " (not saved)" }
+  ui.with_size(height: :fixed(1), (columns, _) => ui.row(style: strong, () => {
+    ui.label(app.title, width: :at_most(max(columns - mark.size, 0)))
+    ui.label(mark)
+  }))
 }
 
 pub fn volumes(app: App) {

@@ -59,7 +59,7 @@ pub fn press(edit app: App, keys: Str) -> Text {
 
 test "a lot at grade is dug down for its paving, and its topsoil is spare in every view" {
   var app = stripped([parking(100)])
-  for key in ["1", "2", "3"] {
+  for key in ["1", "2", "3", "4"] {
     expect press(edit app, key)
       .contains("Cut 555.6 cy Fill 0.0 cy Haul out 555.6 cy Spare topsoil 555.6 cy")
   }

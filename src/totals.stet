@@ -45,8 +45,18 @@ pub spec fn Totals.is_below(self, higher: Totals) -> Bool {
 
 // Writes the size of a volume in cubic yards or meters, as in "1,234.5 cy".
 pub fn volume_text(volume: Int, survey: Survey) -> Text {
+  "{volume_number(volume, survey)} {survey.units.volume}"
+}
+
+pub fn volume_number(volume: Int, survey: Survey) -> Text {
   cubed = i128(volume.abs()) * survey.grid.spacing * survey.grid.spacing
   tenth = i128(unit * unit * unit / 10 * survey.units.cubes_per_volume)
   tenths = Int((cubed + tenth / 2) / tenth)
-  "{(tenths / 10).with_commas()}.{tenths % 10} {survey.units.volume}"
+  "{(tenths / 10).with_commas()}.{tenths % 10}"
+}
+
+// Writes the area of some cells in whole square feet or meters.
+pub fn area_number(cells: Int, survey: Survey) -> Text {
+  squared = i128(cells) * survey.grid.spacing * survey.grid.spacing
+  Int((squared + unit * unit / 2) / (unit * unit)).with_commas()
 }

@@ -21,3 +21,9 @@ test "volumes are in cubic yards or cubic meters" {
   ground = Survey.of(units, grid, _ => 0) else panic("it has a cell")
   expect volume_text(-10_000 * unit, ground) == expected
 }
+
+test "an area is rounded to the nearest square foot" {
+  grid = Grid { west: 0, south: 0, spacing: unit / 10, columns: 1, rows: 1 }
+  ground = Survey.of(:feet, grid, _ => 0) else panic("it has a cell")
+  expect [49, 50, 123_449].map(cells => area_number(cells, ground)) == ["0", "1", "1,234"]
+}

@@ -1,10 +1,11 @@
 // The layout of the screen.
 import extra/term_ui as ui
-import extra/tui { Style }
+import extra/tui { Run, Style }
 import ./app { App }
 import ./keys { bindings }
 import ./map
 import ./panels
+import ./quantity_table
 import ./section
 import ./sketch { Sketch }
 
@@ -53,24 +54,28 @@ fn quit_dialog(edit app: App, save: fn(edit App)) {
 }
 
 fn picture(app: App) {
+  match app.picture {
+    :contours => show_sketch(2, (edit sketch) => [
+      map.arrow_and_scale(sketch, app),
+      map.draw_elevations(edit sketch, app),
+    ])
+    :depths => show_sketch(2, (edit sketch) => [
+      map.arrow_and_scale(sketch, app),
+      map.draw_depths(edit sketch, app),
+    ])
+    :section if app.plan.pads.any(pad => pad.paving > 0) =>
+      show_sketch(2, (edit sketch) => [section.paving_legend(), section.draw(edit sketch, app)])
+    :section => show_sketch(1, (edit sketch) => [section.draw(edit sketch, app)])
+    :quantities => quantity_table.show(app)
+  }
+}
+
+// `draw` returns the rows of the legend that goes under the sketch.
+fn show_sketch(legend_rows: Size, draw: fn(edit Sketch) -> List<List<Run>>) {
   ui.canvas((edit frame) => {
-    is_map = app.picture is not :section
-    has_paving = app.plan.pads.any(pad => pad.paving > 0)
-    rows_below = if is_map or has_paving { 2 } else { 1 }
-    var sketch = Sketch.new(frame.columns, max(frame.rows - rows_below, 0))
-    legend = match app.picture {
-      :contours => map.draw_elevations(edit sketch, app)
-      :depths => map.draw_depths(edit sketch, app)
-      :section => section.draw(edit sketch, app)
-    }
-
+    var sketch = Sketch.new(frame.columns, max(frame.rows - legend_rows, 0))
+    legend = draw(edit sketch)
     sketch.show(edit frame)
-    if is_map {
-      frame.put_row(0, frame.rows - 2, map.arrow_and_scale(sketch, app))
-    } else if has_paving {
-      frame.put_row(0, frame.rows - 2, section.paving_legend())
-    }
-
-    frame.put_row(0, frame.rows - 1, legend)
+    for at, row in legend { frame.put_row(0, frame.rows - legend_rows + at, row) }
   })
 }

@@ -3,7 +3,7 @@ import math { pi }
 import random
 import ./app { Picture }
 import ./grid { Grid }
-import ./measure { Units }
+import ./measure { Depth, Units }
 import ./pad { Pad }
 import ./palette
 import ./paved_sites { render }
@@ -273,6 +273,13 @@ test "the section's legend names the paving if there is any" {
 
 test "the section has no scale bar" { expect not words_after("a3").contains("├") }
 
+test "a long name leaves room for the four views, and for the mark for unsaved changes" {
+  var app = App.new("north-ridge-phase-two.csv", flat_site()), session = ui.Session.new((80, 24))
+  session.send_keys("a")
+  expect render(edit session, edit app).text().lines()[0]
+    == "north-ridge-ph… (not saved)  1 Contours  2 Cut and fill  3 Section  4 Quantities"
+}
+
 test "q asks first only if there are changes to lose" {
   (keys, has_quit) =
     each(("q", true), ("apq", true), ("aq", false), ("aqy", true), ("aqd", true), ("aq\x1b", false))
@@ -302,12 +309,13 @@ test "any plan that a file can hold can be drawn and balanced" (
   seed: u8,
   pad: Pad,
   other: Pad,
+  topsoil: Depth,
   is_near: Bool,
 ) {
   moved = if is_near { Pad { ..pad, x: 8000, y: 8000 } } else { pad }
-  var app = App.new("Rough", rough_site(seed), Plan { pads: [moved, other] })
+  var app = App.new("Rough", rough_site(seed), Plan { pads: [moved, other], topsoil })
   var session = ui.Session.new((60, 12))
-  for keys in ["1", "2", "3", "z", "1", "\tx", "b"] {
+  for keys in ["1", "2", "4", "3", "z", "1", "\tx", "b"] {
     session.send_keys(keys)
     expect render(edit session, edit app).text().contains("Haul")
   }

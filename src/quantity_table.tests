@@ -1,0 +1,127 @@
+import ./grid { Grid }
+import ./measure { Units, unit }
+import ./nested_pads { lot }
+import ./pad { Pad }
+import ./paved_sites { field, lot_with_apron, lot_with_island, parking, press, render, stripped }
+import ./plan { Plan }
+
+const page_down = "\x1b[6~"
+const page_up = "\x1b[5~"
+
+// The lines that are left of the sidebar, with one space between each two words.
+fn left_of(frame: tui.Frame) -> List<Text> {
+  frame.text()
+    .lines()
+    .map(line => line.char_list().first_items(49).map(letter => "{letter}").join(""))
+    .map(line => line.words().list().join(" "))
+    .filter(line => not line.is_empty())
+}
+
+// Presses the keys in the table, and returns it from its units down.
+fn table_after(take app: App, keys: Str = "") -> List<Text> {
+  var session = ui.Session.new((80, 24))
+  session.send_keys("4{keys}")
+  lines = left_of(render(edit session, edit app))
+  top = lines.find("Area Cut Fill Paving") else panic("the table has a heading")
+  copy lines[top + 1..lines.size - 1]
+}
+
+test "a lot at grade has one row and the total" {
+  expect table_after(stripped([parking(100)])) == [
+    "sq ft cy cy cy",
+    "1 ft of paving 30,000 555.6 0.0 1,111.1",
+    "Total 30,000 555.6 0.0 1,111.1",
+    "Topsoil stripped 555.6 cy",
+    "Topsoil put back 0.0 cy",
+    "Topsoil spare 555.6 cy",
+  ]
+  expect table_after(stripped([parking(100)], field(:meters)))[..2]
+    == ["m² m³ m³ m³", "1 m of paving 30,000 15,000.0 0.0 30,000.0"]
+}
+
+test "side slopes get their topsoil back, and shrinkage changes no figure" {
+  expect table_after(stripped([parking(105)]), "k".repeat(each(0, 20)))[1..] == [
+    "1 ft of paving 30,000 0.0 5,000.0 1,111.1",
+    "Side slopes 7,316 0.0 667.6",
+    "Total 37,316 0.0 5,667.6 1,111.1",
+    "Topsoil stripped 691.0 cy",
+    "Topsoil put back 135.5 cy",
+    "Topsoil spare 555.6 cy",
+  ]
+  expect table_after(stripped([lot(105)])).last_items(2)
+    == ["Topsoil put back 691.0 cy", "Topsoil spare 0.0 cy"]
+}
+
+test "a lot, a building and an island each have a row" {
+  expect table_after(stripped(lot_with_island()))[1..] == [
+    "0.75 ft of paving 4,800 0.0 933.3 133.3",
+    "1 ft of paving 24,800 0.0 4,161.2 918.5",
+    "Unpaved pads 400 0.0 74.1",
+    "Side slopes 7,316 0.0 667.6",
+    "Total 37,316 0.0 5,836.2 1,051.9",
+    "Topsoil stripped 691.0 cy",
+    "Topsoil put back 142.9 cy",
+    "Topsoil spare 548.1 cy",
+  ]
+}
+
+test "an overlap is in the row of the thicker paving" {
+  expect table_after(stripped(lot_with_apron()))[1..3]
+    == ["1 ft of paving 27,500 509.3 0.0 1,018.5", "2 ft of paving 5,000 185.2 0.0 370.4"]
+}
+
+test "the table follows the keys that edit the plan" {
+  (keys, expected) = each(
+    ("v", "1.05 ft of paving 30,000 611.1 0.0 1,166.7"),
+    ("\tvu", "1 ft of paving 30,000 555.6 0.0 1,111.1"),
+    // It's partly off the survey.
+    ("f{"\x1b[B".repeat(6)}", "1 ft of paving 27,000 500.0 0.0 1,000.0"),
+    ("x", "Total 0 0.0 0.0"),
+  )
+  expect table_after(stripped([parking(100)]), keys)[1] == expected
+}
+
+type DepthCount = Int where 1 <= it <= 40
+
+test "at 80 by 24, every figure of any table can be paged to and reads whole" (
+  count: DepthCount,
+  units: Units,
+) {
+  set_time_limit(120s)
+  (cell, height) = each((unit, unit), (100 * unit, 10 * unit), (25_000 * unit, 100_000 * unit))
+  grid = Grid { west: 0, south: 0, spacing: cell, columns: 40, rows: 40 }
+  pads = List.filled_by(count, at => Pad {
+    x: at * cell + cell / 2,
+    y: 20 * cell,
+    width: cell,
+    length: 4 * cell,
+    height: if at % 2 == 0 { height } else { -height },
+    side_slope: 25,
+    paving: 9999 - at,
+  })
+
+  survey = Survey.of(units, grid, _ => 0) else panic("it has cells")
+  var app = App.new("Strips", survey, Plan { pads, topsoil: 500 })
+  var session = ui.Session.new((80, 24))
+  session.send_keys("4")
+  var pages: List<List<Text>> = [left_of(render(edit session, edit app))]
+  loop {
+    session.send_keys(page_down)
+    page = left_of(render(edit session, edit app))
+    if pages.has(page) { break }
+    pages.push(page)
+  }
+
+  seen = pages.map(page => page.join(" ")).join(" ")
+  found = Quantities.of(app.earthwork.value, app.layers.value)
+  expect found.rows.count(row => row.finish is :paved(_)) == count
+  expect seen.contains("PgDn") == (pages.size > 1)
+  for row in found.rows { expect seen.contains(name_of(row.finish, survey)) }
+  for amounts in found.rows.map(row => row.amounts) + [found.total] {
+    for figure in Entry.of("", amounts, survey).figures { expect seen.contains(" {figure} ") }
+  }
+
+  expect seen.contains("Topsoil spare {volume_text(app.totals.spare_topsoil, survey)}")
+  session.send_keys(page_up.repeat(pages.size))
+  expect left_of(render(edit session, edit app)) == pages[0]
+}
