@@ -45,7 +45,7 @@ class Planner:
             output += os.read(self.terminal, 1 << 20)
 
 
-def write_site(name, side, shots, elevation, pads):
+def write_site(name, side, shots, elevation, pads, topsoil=0):
     """Writes a square survey of scattered shots, and a plan whose lengths are given in feet."""
     rng = random.Random(1)
     points = {(0, 0), (side, 0), (0, side), (side, side)}
@@ -53,8 +53,9 @@ def write_site(name, side, shots, elevation, pads):
     with open(name, "w") as survey:
         survey.writelines(f"{x},{y},{elevation(x, y):.3f}\n" for x, y in points)
     pads = [{key: round(value * 1000) for key, value in pad.items()} for pad in pads]
-    with open(f"{name}.plan.json", "w") as plan:
-        json.dump({"units": "feet", "plan": {"pads": pads, "shrinkage": 0}}, plan)
+    plan = {"pads": pads, "shrinkage": 0, "topsoil": round(topsoil * 1000)}
+    with open(f"{name}.plan.json", "w") as file:
+        json.dump({"units": "feet", "plan": plan}, file)
 
 
 def number(match):
@@ -103,3 +104,11 @@ with Planner("plain.csv") as planner:
     os.remove("plain.csv.plan.json")
     planner.press("p", "Saved in")
     assert os.stat("plain.csv.plan.json").st_mode == os.stat("plain.csv").st_mode
+
+# With the deepest paving, that pad is dug 6 ft below the stripped ground.
+write_site("paved.csv", 1_000_000, 100, lambda x, y: 0, [{**pad, "height": 0, "paving": 10}], topsoil=4)
+with Planner("paved.csv") as planner:
+    area = side**2
+    planner.press("", f"Spare topsoil {4 * area / 27:,.1f} cy")
+    planner.press("4", f"Total.*{area:,}.*{6 * area / 27:,.1f}.*{10 * area / 27:,.1f}")
+    planner.press("b", "pad at 6 ft")
