@@ -13,7 +13,7 @@ part proofs/balance
 import ./earthwork { Earthwork, totals_of }
 import ./footprint { Footprint, raising_lifts_the_footprint }
 import ./inner_slope { steady_until }
-import ./layers { Layers }
+import ./layers { Layers, heights_leave_the_layers }
 import ./measure { Elevation, max_elevation }
 import ./nesting { Nest }
 import ./pad { Pad }

@@ -5,7 +5,7 @@
 part proofs/earthwork
 
 import ./footprint { Footprint, Touch, raising_lifts_the_footprint }
-import ./layers { Layers }
+import ./layers { Layers, order_leaves_the_layers }
 import ./measure { Depth, unit }
 import ./nesting { nests_of, surface_at }
 import ./pad { Pad }
@@ -85,7 +85,7 @@ pub proof fn repeats_and_order_are_ignored(demand: Demand, a: Touch, b: Touch) {
 }
 
 // How far the finished ground is above the original.
-spec fn net_depth(demand: Demand) -> Int {
+pub spec fn net_depth(demand: Demand) -> Int {
   match demand.pad {
     some(surface) => surface
     none => demand.fill - demand.cut
@@ -135,11 +135,11 @@ pub spec fn spare_volume(demands: [Demand], layers: Layers, count: Int) -> Int {
   range_list(0, count).sum(cell => spare_depth(demands, layers, cell))
 }
 
-spec fn graded_area(demands: [Demand]) -> Int {
+pub spec fn graded_area(demands: [Demand]) -> Int {
   demands.count(demand => demand.pad is not none or net_depth(demand) != 0)
 }
 
-spec fn depth_below(change: Int) -> Int {
+pub spec fn depth_below(change: Int) -> Int {
   if change < 0 { -change } else { 0 }
 }
 
@@ -360,6 +360,8 @@ spec fn is_built(
 }
 
 pub fn Earthwork.totals(self, layers: Layers) -> Totals {
+  require layers.paving.size == @demands.size
+
   // Each cell is counted once, as cut or as fill.
   claim result.cut == cut_volume(@demands, layers, @demands.size)
   claim result.fill == fill_volume(@demands, layers, @demands.size)
@@ -370,6 +372,10 @@ pub fn Earthwork.totals(self, layers: Layers) -> Totals {
 
   var totals = Totals { is_complete: not @runs_off.has(true) }
   for cell, demand in @demands {
+    invariant totals.cut == cut_volume(@demands, layers, cell)
+    invariant totals.fill == fill_volume(@demands, layers, cell)
+    invariant totals.spare_topsoil == spare_volume(@demands, layers, cell)
+
     moved = demand.earth_moved(layers.topsoil, layers.paving[cell])
     totals.cut += max(-moved, 0)
     totals.fill += max(moved, 0)
@@ -385,6 +391,21 @@ pub fn totals_of(survey: Survey, plan: Plan) -> Totals {
   Earthwork.of(survey, plan.pads).totals(Layers.of(survey, plan))
 }
 
+// A cell counts as a pad's, and so can be paved, exactly if it's surveyed and some pad covers it.
+pub proof fn pads_have_the_cells_that_they_cover(survey: Survey, pads: [Pad], cell: Size) {
+  require cell < survey.ground.size
+  claim if Earthwork.of(survey, pads) returns work and survey.grid.center(cell) returns center {
+    (work.demands[cell].pad is not none)
+      == (survey.ground[cell] is not none and any pad in pads { pad.covers(center) })
+  }
+
+  if Earthwork.of(survey, pads) returns _ and survey.grid.center(cell) returns center {
+    steep = all_steepened(pads)
+    prove every at in 0..pads.size { steep[at].covers(center) == pads[at].covers(center) }
+    pads_cover_the_ground(survey, steep, cell)
+  }
+}
+
 // Only which pads there are matters, and not their order or how often each is listed.
 pub proof fn same_pads_move_the_same_earth(survey: Survey, plan: Plan, other: Plan) {
   require steepening.are_same(plan.pads, other.pads), plan.topsoil == other.topsoil
@@ -397,6 +418,8 @@ pub proof fn same_pads_move_the_same_earth(survey: Survey, plan: Plan, other: Pl
   claim if totals_of(survey, plan) returns a and totals_of(survey, other) returns b { a == b }
 
   if Earthwork.of(survey, pads) returns a and Earthwork.of(survey, others) returns b {
+    order_leaves_the_layers(survey, plan, other)
+
     // The same pads have the same slopes on the ground, whatever their order.
     steepening.same_pads_are_steepened_alike(pads, others)
     same_pads_meet_the_ground_alike(survey, all_steepened(pads), all_steepened(others))

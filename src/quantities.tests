@@ -1,9 +1,7 @@
 import random
 import ./earthwork { totals_of }
 import ./pad { Pad }
-import ./plan { Plan }
 import ./sites { flat_site, nest, rough_pad, rough_site, square_pad, with_depths }
-import ./survey { Survey }
 
 fn quantities_of(ground: Survey, plan: Plan) -> Quantities {
   Quantities.of(Earthwork.of(ground, plan.pads), Layers.of(ground, plan))

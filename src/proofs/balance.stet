@@ -50,6 +50,7 @@ data Sum { pads: List<Pad>, footprint: Footprint, laid: Earthwork, all: Earthwor
 spec fn Sum.adds_up(self, survey: Survey, others: Earthwork, layers: Layers) -> Bool {
   earthwork.is_overlay(@laid.demands, others.demands, @footprint)
     and earthwork.has_nests(@all.demands, @laid.demands, survey, @pads)
+    and layers.paving.size == @all.demands.size
     and @all.totals(layers) returns _
     and @all.totals(layers) == @totals
 }
@@ -110,12 +111,19 @@ proof fn totals_come_from_an_overlay(
       and Earthwork.of(survey, pads) returns all
       and all_steepened(pads) returns steep
       and Earthwork.on_ground(survey, steep) returns laid
-      and Footprint.of(survey, pad) returns footprint
-      and Layers.of(survey, plan) returns layers {
-    Sum { pads, footprint, laid, all, totals }.adds_up(survey, others, layers)
-      and totals.is_complete == not (others.runs_off.has(true) or footprint.runs_off())
+      and Footprint.of(survey, pad) returns footprint {
+    totals.is_complete == not (others.runs_off.has(true) or footprint.runs_off())
+      and if Layers.of(survey, plan) returns layers {
+        Sum { pads, footprint, laid, all, totals }.adds_up(survey, others, layers)
+      }
   }
 
+  heights_leave_the_layers(
+    survey,
+    plan,
+    plan.with_pad(index, Pad { ..plan.pads[index], height }),
+    index,
+  )
   steepening.heights_are_ignored_on_the_ground(plan.pads, pads, index, index)
   steepening.the_other_pads_stay(plan.pads, pads, index)
   if all_steepened(plan.pads) returns before and all_steepened(pads) returns steep {

@@ -114,9 +114,30 @@ pub proof fn a_higher_overlay_is_no_lower(
 }
 
 pub proof fn raising_trades_cut_for_fill(lower: Earthwork, higher: Earthwork, layers: Layers) {
-  require is_no_higher(lower.demands, higher.demands)
+  require is_no_higher(lower.demands, higher.demands), layers.paving.size == lower.demands.size
   claim if lower.totals(layers) returns low and higher.totals(layers) returns high {
     low.is_below(high)
+  }
+
+  first_cells_trade_cut_for_fill(lower.demands, higher.demands, layers, lower.demands.size)
+}
+
+proof fn first_cells_trade_cut_for_fill(
+  lower: [Demand],
+  higher: [Demand],
+  layers: Layers,
+  count: Int,
+) {
+  require is_no_higher(lower, higher), 0 <= count <= lower.size <= layers.paving.size
+  decreases count
+
+  less_cut = cut_volume(lower, layers, count) - cut_volume(higher, layers, count)
+  more_fill = fill_volume(higher, layers, count) - fill_volume(lower, layers, count)
+  claim less_cut >= 0 and more_fill >= 0
+  claim -less_cut <= graded_area(higher[..count]) - graded_area(lower[..count]) <= more_fill
+
+  if count > 0 {
+    first_cells_trade_cut_for_fill(lower, higher, layers, count - 1)
   }
 }
 
@@ -178,5 +199,14 @@ proof fn same_pads_finish_a_cell_alike(
       and nests_of(pads) returns nests
       and nests_of(others) returns other_nests {
     walls.like_nests_need_the_same_walls(spot, nests, other_nests)
+  }
+}
+
+proof fn pads_cover_the_ground(survey: Survey, pads: [Pad], cell: Size) {
+  require cell < survey.ground.size
+  claim if Earthwork.on_ground(survey, pads) returns work
+      and survey.grid.center(cell) returns center {
+    (work.demands[cell].pad is not none)
+      == (survey.ground[cell] is not none and any pad in pads { pad.covers(center) })
   }
 }
