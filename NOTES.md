@@ -43,4 +43,5 @@
 - On the contour map, a lot's tag is on its own gray where there's room, and a terrace's on its own blue. The depth map has neither, so the tag may be elsewhere there.
 - A row of the quantities is listed if it has any ground, even if its area rounds to 0.
 - If the warnings don't all fit, each is shortened to one row, which counts the pads that run off if there are several. If even those don't fit, the last settings give way.
+- A long survey name is cut short in the heading before "(not saved)" is.
 - `q` asks before it discards changes. Ctrl-C and a closed terminal don't.

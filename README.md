@@ -1,6 +1,6 @@
 # Cut and Fill Planner
 
-Place building pads on surveyed ground, in the terminal, and see how much earth has to leave or arrive. Side slopes run out from each pad until they meet the ground, and one key finds the height that balances the site.
+Place building pads on surveyed ground, in the terminal, and see how much earth has to leave or arrive. Side slopes run out from each pad until they meet the ground, and one key finds the height that balances the site. It allows for topsoil and paving, and lists the quantities to price from.
 
     stet build                               # writes tmp/main
     tmp/main                                 # a made-up sample lot
@@ -17,14 +17,21 @@ Press `a` to add a pad and `b` to balance it. It's best in a color terminal of 8
 | `+` `-` | raise or lower it |
 | `e` `E` `n` `N` | tilt its east or north side up or down |
 | `s` `S` | flatten or steepen its side slopes, shown as run to rise |
+| `v` `V` | make its paving thicker or thinner |
+| `t` `T` | more or less topsoil on the site |
 | `k` `K` | more or less shrinkage |
 | `b` | set the pad to the height that balances the site, or say why none does |
 | `f` `z` | change the size of a step, zoom in on the pad |
-| `1` `2` `3` | contours, cut and fill depths, cross section |
+| `1` `2` `3` `4` | contours, cut and fill depths, cross section, quantities |
+| PgDn PgUp | scroll the quantities |
 | `r` `[` `]` | turn or move the section |
 | `u` `p` `q` | undo, save the plan, quit |
 
 Both maps have a north arrow and a scale bar under them. Each pad has a tag such as `P1`, which is yellow for the selected pad. The contour map writes no elevations on a level pad. There a pad is gray, one inside it is blue, lighter and darker by turns as they nest, and a slope that runs over a pad is orange.
+
+In the section, paving is a light gray band with `═` along its top. It's at least one character thick, so it may look thicker than it is, and the `═` is red over cut and blue over fill.
+
+The quantities have a row of area, cut and fill for each depth of paving, with its volume of paving, and then for unpaved pads, side slopes outside every pad, and the total. Below them are the topsoil stripped, put back and spare. Areas are measured flat. Each figure is rounded by itself, so a column may not quite add up. If the figures are too wide for one line, a row takes more.
 
 A plan is saved in the working folder under its survey's name, as in ridge.csv.plan.json or sample.plan.json, unless `--plan` names a file. It's opened from there the next time. If that name already holds the plan of a survey in another folder, the program says so and leaves the file alone. `--plan` opens any plan on any survey in the same units.
 
@@ -36,14 +43,17 @@ Each line is an easting, a northing and an elevation, with commas or spaces betw
 ## How the earth is counted
 - The ground is flat across the Delaunay triangles between the points, and the survey ends at their convex outline. Volumes are added up over a grid of at most 400,000 square cells, which are a foot wide on the sample lot.
 - Cut and haul are measured in the bank, and fill once it's compacted. At 15% shrinkage, 100 yards of cut make 85 of fill.
+- Graded ground is under a pad, or changed by a slope. Topsoil is stripped from all of it, and put back at the same depth wherever it's unpaved. What isn't put back is spare, and is shown under the totals. Topsoil is never cut or fill, doesn't shrink and isn't balanced.
+- A place has the paving of the innermost pad over it, even if that's none. If several are innermost, the thickest counts. Paving is bought, and isn't in the haul.
+- A pad's height is its finished surface. Cut and fill go from the stripped ground to the subgrade, which is that surface less the paving or the topsoil put back. Both depths go from 0 to 10 ft or m, and are 0 in plans that were saved without them.
 - Where slopes overlap, the deepest fill and the deepest cut count, and they offset each other. A pad keeps its surface under any slope, and of two pads that partly overlap or are the same rectangle, the lower wins. Ground where a slope can't have its way is purple, since it may need a wall.
-- A pad that lies wholly within another, edges included, is built at its own height and tilt, however deep the nest. Its slopes run over the outer pad until they meet its surface. Cut and fill are still measured from the surveyed ground.
+- A pad that lies wholly within another, edges included, is built at its own height and tilt, however deep the nest. Its slopes run over the outer pad until they meet its surface. Cut and fill are still measured from the stripped ground, and not from the outer pad.
 - Beyond the pad directly around it, an inner pad's slopes count as if they had been, from its own edge, no flatter than those of each pad in between. On the ground that's every pad that it's inside, and on a lot it's any terrace that's inside the lot and around it. So a building's 20:1 slope doesn't come out through a 2:1 bank. The pad still shows and saves the side slope that it was given. A step that's left at the edge of a lot or a terrace gets the wall warning.
 - Where the slopes of two inner pads conflict, the steeper is built, or the lower if they're equally steep, and the wall warning shows. If one of the two pads is inside the other, its slope is the one that's built.
 - Where a slope runs off the survey, the map has red `!` marks, and the totals say INCOMPLETE.
 
 ## Limits
-- **One size of cell.** A wider survey has larger cells all over, even if only one distant shot makes it wide. If they're too coarse for the pads, the totals say ROUGH, and neither they nor a balance should be priced. Crop the survey to the work to get finer cells.
+- **One size of cell.** A wider survey has larger cells all over, even if only one distant shot makes it wide. If they're too coarse for the pads, the totals say ROUGH, and neither they nor a balance should be priced. Crop the survey to the work to get finer cells. ROUGH goes by the total cut and fill, so a small row's area or paving can be further out without it.
 - **The outline is convex.** The notch of an L-shaped lot counts as surveyed, so a pad there gets made-up ground and can say BALANCED with no flag.
 - **Slopes spread along joined ground.** A slope that breaks into a ravine or a bluff at one spot fills or cuts all along it, which can add a lot of earth.
 - **Ctrl-C quits without asking,** and changes that weren't saved are lost.
@@ -53,8 +63,11 @@ The proofs are about calls that return, and about the survey as a grid of cells.
 
 Proved:
 - **A balance is real.** If `b` says that the site balances, the pad is at the height that it names, the totals are complete, and the cut after shrinkage equals the fill to within 0.001 ft or m over the graded ground. The search's answer is checked for this on every call.
-- **A balance is found.** If any height of the selected pad balances the site, `b` finds one, whether that pad is inside another, around another or alone. Otherwise it says that none does, and leaves the plan alone. If none balances but some are workable, the search gives the one that leaves least to haul. Nothing in the plan ever changes but the selected pad's height.
-- **The totals are the plan's.** The cut, fill and haul that are sent to the screen are those of the present plan, with each cell counted once. They say BALANCED exactly when there's a pad and the site balances at the plan's shrinkage, and INCOMPLETE exactly when a pad is flagged.
+- **A balance is found.** At any depths of topsoil and paving, if any height of the selected pad balances the site, `b` finds one, whether that pad is inside another, around another or alone. Otherwise it says that none does, and leaves the plan alone. If none balances but some are workable, the search gives the one that leaves least to haul. Nothing in the plan ever changes but the selected pad's height.
+- **The totals are the plan's.** The cut, fill, haul and spare topsoil that are sent to the top of the screen are those of the present plan, with each cell counted once, from the stripped ground to the subgrade. They say BALANCED exactly when there's a pad and the site balances at the plan's shrinkage, and INCOMPLETE exactly when a pad is flagged.
+- **Paving is the innermost pad's.** A surveyed cell has the thickest paving of the innermost pads over it, and none if no pad is. That depends on neither their heights nor their order.
+- **No material is lost or invented.** In the quantities, before rounding, fill, paving and topsoil put back, less cut and topsoil stripped, equal the net volume from the surveyed ground up to the finished surface.
+- **The rows add up.** Each graded cell is in the one row for its finish, and no row is empty. The rows add up to the total, which has the cut, fill and spare topsoil of the totals. The pads' order changes none of it.
 - **Overlaps count once.** Outside the pads that have others inside them, a cell under a pad gets the surface of the lowest pad over it, and any other gets the deepest fill less the deepest cut that a single pad asks for, at the slope that it has on the ground. On a pad that has others inside it, the surface is that of one pad or one slope. Neither the pads' order nor a repeat changes any cell, total or wall warning.
 - **A pad inside a pad is built.** It has its own height and tilt at any depth, except where another partly overlaps it or repeats its rectangle, and under the pads inside it and their slopes. On an outer pad that's no steeper than it, an inner slope is built until it meets that pad, unless another inner slope needs more or conflicts with it.
 - **A gentle slope is steepened further out.** On a lot and on the ground, a pad's slope is the steepest of its own and those of the pads in between. That's the slope that the cells, the totals, the flag for running off and `b` go by.
@@ -65,11 +78,13 @@ Proved:
 
 Only tested:
 - That each key runs its action, the wording of the reasons why `b` refuses, that a save goes to the file that was opened, and that surveys with the same name keep their plans apart.
+- That paving changes neither the finished surface, the wall warning nor what runs off. Topsoil plays no part in working those out.
+- The order of the quantities' rows, how their figures are rounded and laid out, and that each can be reached and read whole at 80 by 24.
 - Keeping that record after each save, and that a warning lasts for just one key.
 - That on a level lot, a pad whose slopes all meet the lot changes nothing beyond it.
 - Which of two conflicting inner slopes is built, and where an inner slope ends on an outer pad that's steeper than it.
 - Where cells lie and which are neighbors, which the proofs take as given, and that a pad which stays inside the survey isn't flagged.
-- How close the cells come to the true volumes. Unless the totals say ROUGH, a level pad on flat ground is within 5% or a yard of geometry. On uneven ground and where pads meet, that warning is only an estimate.
+- How close the cells come to the true volumes. Unless the totals say ROUGH, a level pad on flat ground is within 5% or a yard of geometry. With paving, that's tested for a pad at grade. On uneven ground and where pads meet, that warning is only an estimate.
 - Reading and interpolating surveys, and converting volumes to yards or meters.
 - All that's drawn, including the warning that names the pads which run off, and where a wall may be needed.
 - That a save leaves a whole plan after a full disk, a kill, or another copy's save, and that a finished one survives a power loss. So is that of two windows which save at once, one is held back. The proofs rely on Stet's `replace_if_unchanged` for these, which can miss an edit that another program makes at the instant of the save.
