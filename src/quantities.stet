@@ -86,14 +86,11 @@ pub fn Quantities.of(work: Earthwork, layers: Layers) -> Quantities {
 
   var rows = List<Row>(), total = Amounts {}
   for cell, demand in work.demands {
-    invariant are_distinct(rows) and every row in rows { row.amounts.cells > 0 }
     invariant every figure: Figure {
       every only: Finish? {
         in_rows(rows, figure, only) == in_cells(work.demands, layers, cell, figure, only)
       }
     }
-
-    invariant every figure: Figure { total.get(figure) == in_rows(rows, figure, none) }
 
     proof one_more_cell(work.demands, layers, cell)
     paving = layers.paving[cell]

@@ -37,10 +37,6 @@ pub proof fn order_leaves_the_layers(survey: Survey, plan: Plan, other: Plan) {
 proof fn order_leaves_the_paving(pads: [Pad], others: [Pad], point: Point, a: Depth, b: Depth) {
   require steepening.are_same(pads, others)
   claim if is_paving(a, pads, point) and is_paving(b, others, point) { a == b }
-
-  prove every pad in pads {
-    is_innermost(pad, pads, point) == is_innermost(pad, others, point)
-  }
 }
 
 pub proof fn heights_leave_the_layers(survey: Survey, plan: Plan, moved: Plan, index: Size) {
@@ -71,9 +67,4 @@ proof fn heights_leave_the_paving(
 ) {
   require steepening.is_moved(pads, moved, index)
   claim if is_paving(a, pads, point) and is_paving(b, moved, point) { a == b }
-
-  prove every at in 0..pads.size {
-    pads[at].paving == moved[at].paving
-      and is_innermost(pads[at], pads, point) == is_innermost(moved[at], moved, point)
-  }
 }

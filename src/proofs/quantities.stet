@@ -23,10 +23,7 @@ proof fn first_cells_have_the_totals(demands: [Demand], layers: Layers, count: I
       - in_cells(demands, layers, count, :put_back, none)
     == earthwork.spare_volume(demands, layers, count)
 
-  if count > 0 {
-    first_cells_have_the_totals(demands, layers, count - 1)
-    one_more_cell(demands, layers, count - 1)
-  }
+  if count > 0 { first_cells_have_the_totals(demands, layers, count - 1) }
 }
 
 proof fn first_cells_keep_their_material(demands: [Demand], layers: Layers, count: Int) {

@@ -59,9 +59,6 @@ proof fn same_changed(pad: Pad, point: Point, nests: [Nest], others: [Nest]) {
         a == b
       }
     }
-  } by {
-    same_regraded(nest, other, point, 1)
-    same_regraded(nest, other, point, least_clash)
   }
 }
 
@@ -78,7 +75,6 @@ proof fn same_thwarted(inner: Pad, outer: Pad, spot: Spot, nests: [Nest], others
     a == b
   }
 
-  same_places(inner, outer, spot.center, nests, others)
   same_changed(inner, spot.center, nests, others)
 }
 
@@ -92,8 +88,6 @@ proof fn same_beyond(pad: Pad, next: Point, spot: Spot, nests: [Nest], others: [
   same_places(pad, pad, next, nests, others)
   prove every nest in nests {
     rests_on(pad, nest.outer, nests, next) == rests_on(pad, nest.outer, others, next)
-  } by {
-    same_places(pad, nest.outer, next, nests, others)
   }
 
   prove every nest in nests {
@@ -146,9 +140,6 @@ proof fn same_step(
   same_beyond(nest.outer, next, spot, nests, others)
   prove nest.is_exposed(edge) == other.is_exposed(edge)
   nesting.like_nests_have_one_surface(nests, others, edge)
-  if surface_at(nests, edge) returns some(finished) {
-    same_beyond(nest.outer, next, Spot { ..spot, finished }, nests, others)
-  }
 }
 
 proof fn same_outsiders(spot: Spot, nests: [Nest], others: [Nest]) {
