@@ -24,7 +24,7 @@
 - A comment reads as a shot if, without the `#`s that begin it, it has the columns that are expected at that line and its numbers are in range. So a mark for no data that has been commented out isn't counted.
 - So that the arithmetic is exact, coordinates are within ±1,000,000,000, elevations within ±100,000, and a survey or a pad is at most 1,000,000 across.
 - A pad is square to north and at least 1 ft or m each way. Its height is that of its center. It tilts by up to 100%, and its side slope is from 0.25:1 to 100:1. Shrinkage is from 0 to 99%.
-- A key moves a value to the next multiple of its step. A slide or a resize goes by the size of the site.
+- A key moves a value to the next multiple of its step. A slide or a resize goes by the size of the site. Topsoil and paving go by 0.01, 0.05 or 0.25, and start at 0.
 - The whole survey has one size of cell. The totals say ROUGH if the cells along the pads' edges could put them out by more than 5% of the larger of cut and fill, and by more than a cubic yard or meter. `b` and BALANCED still go by those totals.
 - For ROUGH, the step at a paving's edge is the difference between its depth and that of the topsoil or paving beside it. It counts over the ground that the cells put on the wrong side of that edge, so an edge that runs between cells adds nothing.
 - Ground where a fill slope and a cut slope offset each other exactly isn't graded, so it isn't stripped.

@@ -10,16 +10,15 @@ pub table Direction | sign: Int {
   down              | -1
 }
 
-// A slide or a resize goes by the size of the site, which takes about `steps_across` to cross.
-pub table Step | steps_across: Int | height: Int | tilt: Int | side_slope: Int | depth: Int
-    | next: Step {
-  fine   | 1000 | 10   | 1  | 5   | 10  | :medium
-  medium | 100  | 100  | 5  | 25  | 50  | :coarse
-  coarse | 25   | 1000 | 20 | 100 | 250 | :fine
+// A slide or a resize goes by the size of the site, which takes about `across` steps to cross.
+pub table Step | across: Int | height: Int | tilt: Int | side_slope: Int | depth: Int | next: Step {
+  fine         | 1000        | 10          | 1         | 5               | 10         | :medium
+  medium       | 100         | 100         | 5         | 25              | 50         | :coarse
+  coarse       | 25          | 1000        | 20        | 100             | 250        | :fine
 }
 
 pub fn Step.distance(self, survey: Survey) -> Int {
-  round_step(max(survey.grid.width(), survey.grid.length()) / @steps_across)
+  round_step(max(survey.grid.width(), survey.grid.length()) / @across)
 }
 
 // Returns none if the field would leave its range.
