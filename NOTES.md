@@ -1,11 +1,11 @@
 # Notes
 
 ## Open questions
-- **Should ROUGH also cover the areas, the paving and the topsoil?** It's taken to be about cut and fill, as before. Paving that's just as deep as the topsoil leaves no step in those, so on coarse cells its area and volume can be out by more than 5% with no warning.
+- **Should `b` carry the inner pads while Together is on?** The ticket doesn't name `b`, but it's a key that changes the selected pad's height. So it does, and finds the height at which the site balances with all of them moved. Turn Together off to balance with the lot alone.
 
 ## Rules that must always hold
-1. A suggested height really balances the earth, at any depths, whichever pad is selected and shrinkage included, by the same totals that I see on the screen.
-2. If no workable height balances the site, I'm told so and my pad stays where it was. If one does, it's found.
+1. A suggested height really balances the earth, at any depths, whichever pad is selected, with Together on or off and shrinkage included, by the same totals that I see on the screen.
+2. If no workable height balances the site, I'm told so and my pads stay where they were. If one does, it's found.
 3. Ground where pads or slopes overlap is counted only once, whatever order I added them in.
 4. A side slope runs at its steepness until it meets the ground, and stops there. Beyond the pad directly around it, an inner pad's slope counts as no flatter than those of the pads in between.
 5. If a pad or a slope runs off the survey, I'm told that the totals are incomplete.
@@ -16,15 +16,17 @@
 10. No material is lost or invented. Before rounding, fill, paving and topsoil put back, less cut and topsoil stripped, equal the net volume from the surveyed ground up to the finished surface.
 11. All graded ground is in exactly one row of the quantities, and the rows add up to the totals, whatever order I added the pads in.
 12. Neither topsoil nor paving changes the finished surface, the contours, where slopes end, the wall warning or INCOMPLETE.
+13. With Together on, a pad that's carried keeps its exact place and height relative to the selected pad.
+14. Such a move changes nothing else in the plan, and the same pads are carried whatever order I added them in.
 
 ## Other rules
-- A height is workable if every pad and side slope stays on the survey. One that needs a retaining wall is workable, and the wall is flagged.
+- A height is workable if every pad and side slope stays on the survey, and every pad that's carried stays within the limit on elevations. One that needs a retaining wall is workable, and the wall is flagged.
 - The site balances if what's left over, spread across the graded ground, would be at most a thousandth of a foot or meter deep. Spare cut is measured in the bank, and missing fill once it's compacted. What's left over is always shown.
 - A survey is refused if it gives one point two elevations, has a line with the wrong number of columns, or encloses no ground. Its numbers are rounded to thousandths.
 - A comment reads as a shot if, without the `#`s that begin it, it has the columns that are expected at that line and its numbers are in range. So a mark for no data that has been commented out isn't counted.
 - So that the arithmetic is exact, coordinates are within ±1,000,000,000, elevations within ±100,000, and a survey or a pad is at most 1,000,000 across.
 - A pad is square to north and at least 1 ft or m each way. Its height is that of its center. It tilts by up to 100%, and its side slope is from 0.25:1 to 100:1. Shrinkage is from 0 to 99%.
-- A key moves a value to the next multiple of its step. A slide or a resize goes by the size of the site. Topsoil and paving go by 0.01, 0.05 or 0.25, and start at 0.
+- A key moves a value to the next multiple of its step, but a pad that's carried isn't rounded. A slide or a resize goes by the size of the site. Topsoil and paving go by 0.01, 0.05 or 0.25, and start at 0.
 - The whole survey has one size of cell. The totals say ROUGH if the cells along the pads' edges could put them out by more than 5% of the larger of cut and fill, and by more than a cubic yard or meter. `b` and BALANCED still go by those totals.
 - For ROUGH, the step at a paving's edge is the difference between its depth and that of the topsoil or paving beside it. It counts over the ground that the cells put on the wrong side of that edge, so an edge that runs between cells adds nothing.
 - Ground where a fill slope and a cut slope offset each other exactly isn't graded, so it isn't stripped.
@@ -41,6 +43,7 @@
 - The depth map keeps its numbers on level pads, since the depth varies across them.
 - A pad's tag is as near its center as it can be, on a part that no inner or overlapping pad takes if there's one. It never hides another tag or a `!`, so it may be just beside a small pad, or be left out of a crowd. The selected pad's tag is placed first.
 - On the contour map, a lot's tag is on its own gray where there's room, and a terrace's on its own blue. The depth map has neither, so the tag may be elsewhere there.
+- Which pads are carried is judged just before each key. So a lot that slides over a pad picks it up, and the opposite arrow then carries it too, where `u` would leave it.
 - A row of the quantities is listed if it has any ground, even if its area rounds to 0.
 - If the warnings don't all fit, each is shortened to one row, which counts the pads that run off if there are several. If even those don't fit, the last settings give way.
 - A long survey name is cut short in the heading before "(not saved)" is.
