@@ -44,7 +44,10 @@ pub fn show(app: App) {
   ui.component("quantities", () => ui.with_size((columns, rows) => {
     // The last column is the scrollbar's.
     sheet = in_columns(entries, units, columns - 1) else in_list(entries, units)
-    lines = sheet.body + [Run { text: " " }] + topsoil_lines(found.total, survey)
+    lines = sheet.body
+      + [Run { text: " " }]
+      + topsoil_lines(found.total, survey)
+      + [Run { text: "Measured on {survey.units.text(survey.grid.spacing)} cells" }]
     for line in sheet.heading { ui.label(line.text, style: line.style) }
     ui.scroll_list(
       "rows",

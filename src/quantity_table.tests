@@ -4,6 +4,7 @@ import ./nested_pads { lot }
 import ./pad { Pad }
 import ./paved_sites { field, lot_with_apron, lot_with_island, parking, press, render, stripped }
 import ./plan { Plan }
+import ./survey_file
 
 const page_down = "\x1b[6~"
 const page_up = "\x1b[5~"
@@ -34,6 +35,7 @@ test "a lot at grade has one row and the total" {
     "Topsoil stripped 555.6 cy",
     "Topsoil put back 0.0 cy",
     "Topsoil spare 555.6 cy",
+    "Measured on 1 ft cells",
   ]
   expect table_after(stripped([parking(100)], field(:meters)))[..2]
     == ["m² m³ m³ m³", "1 m of paving 30,000 15,000.0 0.0 30,000.0"]
@@ -47,9 +49,10 @@ test "side slopes get their topsoil back, and shrinkage changes no figure" {
     "Topsoil stripped 691.0 cy",
     "Topsoil put back 135.5 cy",
     "Topsoil spare 555.6 cy",
+    "Measured on 1 ft cells",
   ]
-  expect table_after(stripped([lot(105)])).last_items(2)
-    == ["Topsoil put back 691.0 cy", "Topsoil spare 0.0 cy"]
+  expect table_after(stripped([lot(105)])).last_items(3)
+    == ["Topsoil put back 691.0 cy", "Topsoil spare 0.0 cy", "Measured on 1 ft cells"]
 }
 
 test "a lot, a building and an island each have a row" {
@@ -62,6 +65,7 @@ test "a lot, a building and an island each have a row" {
     "Topsoil stripped 691.0 cy",
     "Topsoil put back 142.9 cy",
     "Topsoil spare 548.1 cy",
+    "Measured on 1 ft cells",
   ]
 }
 
@@ -79,6 +83,17 @@ test "the table follows the keys that edit the plan" {
     ("x", "Total 0 0.0 0.0"),
   )
   expect table_after(stripped([parking(100)]), keys)[1] == expected
+}
+
+test "the size of the cells is below the quantities" {
+  (units, width, length, expected) = each(
+    ("feet", 400, 350, "Measured on 1 ft cells"),
+    ("feet", 1200, 1050, "Measured on 2 ft cells"),
+    ("meters", 400, 350, "Measured on 1 m cells"),
+    ("feet", 40, 35, "Measured on 0.1 ft cells"),
+  )
+  shots = "units {units}\n0 0 100\n{width} 0 100\n0 {length} 100\n{width} {length} 100"
+  expect table_after(stripped([parking(105)], survey_file.parse(shots).survey)).last() == expected
 }
 
 type DepthCount = Int where 1 <= it <= 40
@@ -122,6 +137,7 @@ test "at 80 by 24, every figure of any table can be paged to and reads whole" (
   }
 
   expect seen.contains("Topsoil spare {volume_text(app.totals.spare_topsoil, survey)}")
+  expect seen.contains("Measured on {cell / unit} {units.length} cells")
   session.send_keys(page_up.repeat(pages.size))
   expect left_of(render(edit session, edit app)) == pages[0]
 }
