@@ -15,6 +15,7 @@ Press `a` to add a pad and `b` to balance it. It's best in a color terminal of 8
 | arrows | slide the pad |
 | `w` `W` `l` `L` | make it wider, narrower, longer, shorter |
 | `+` `-` | raise or lower it |
+| `g` | turn Together on or off, so that the pad carries those inside it |
 | `e` `E` `n` `N` | tilt its east or north side up or down |
 | `s` `S` | flatten or steepen its side slopes, shown as run to rise |
 | `v` `V` | make its paving thicker or thinner |
@@ -27,11 +28,13 @@ Press `a` to add a pad and `b` to balance it. It's best in a color terminal of 8
 | `r` `[` `]` | turn or move the section |
 | `u` `p` `q` | undo, save the plan, quit |
 
+While Together is on, the arrows, `+` and `-` move every pad that's inside the selected one by exactly as much as it moves, however deep the nest. Pads that are around it, partly overlap it or are the same rectangle stay put, and the other settings and `x` apply to the selected pad alone. If a step would take any of the pads past a limit, none moves. One `u` takes back the whole move. Together starts off, is shown on the bottom line, and isn't saved or undone.
+
 Both maps have a north arrow and a scale bar under them. Each pad has a tag such as `P1`, which is yellow for the selected pad. The contour map writes no elevations on a level pad. There a pad is gray, one inside it is blue, lighter and darker by turns as they nest, and a slope that runs over a pad is orange.
 
 In the section, paving is a light gray band with `═` along its top. It's at least one character thick, so it may look thicker than it is, and the `═` is red over cut and blue over fill.
 
-The quantities have a row of area, cut and fill for each depth of paving, with its volume of paving, and then for unpaved pads, side slopes outside every pad, and the total. Below them are the topsoil stripped, put back and spare. Areas are measured flat. Each figure is rounded by itself, so a column may not quite add up. If the figures are too wide for one line, a row takes more.
+The quantities have a row of area, cut and fill for each depth of paving, with its volume of paving, and then for unpaved pads, side slopes outside every pad, and the total. Below them are the topsoil stripped, put back and spare, and the size of the cells that it was all measured on. Areas are measured flat. Each figure is rounded by itself, so a column may not quite add up. If the figures are too wide for one line, a row takes more.
 
 A plan is saved in the working folder under its survey's name, as in ridge.csv.plan.json or sample.plan.json, unless `--plan` names a file. It's opened from there the next time. If that name already holds the plan of a survey in another folder, the program says so and leaves the file alone. `--plan` opens any plan on any survey in the same units.
 

@@ -2,6 +2,7 @@
 import ./balance { Outcome, balance, cut_makes_fill }
 import ./earthwork { Earthwork, totals_of }
 import ./editing { Direction, Field, Step }
+import ./group { Group }
 import ./layers { Layers }
 import ./measure { Point }
 import ./pad { Pad }
@@ -34,6 +35,7 @@ pub type Action =
   | shrink(Direction)
   | adjust_topsoil(Direction)
   | next_step
+  | toggle_together
   | balance
   | undo
   | show(Picture)
@@ -57,6 +59,7 @@ pub type App {
   pub readonly totals: Totals,
   pub readonly selected: Size = 0,
   pub readonly step: Step = :medium,
+  pub readonly is_together: Bool = false,  // The selected pad carries those inside it.
   pub readonly picture: Picture = :contours,
   pub readonly zoom: Zoom = :whole,
   pub readonly section_axis: Axis = :west_east,
@@ -89,6 +92,8 @@ pub fn App.mark_saved(edit self) { @saved_plan = @plan }
 
 // It's none only if there are no pads.
 pub fn App.selected_pad(self) -> Pad? { @plan.pads.get(@selected) }
+
+fn App.group(self) -> Group { Group { selected: @selected, is_together: @is_together } }
 
 // A cell's elevation once the work is done, or none if it wasn't surveyed.
 pub fn App.finished(self, cell: Size) -> Int? {
@@ -145,6 +150,7 @@ pub fn App.apply(edit self, action: Action) {
     :shrink(direction) => @shrink(direction)
     :adjust_topsoil(direction) => @adjust_topsoil(direction)
     :next_step => @step = @step.next
+    :toggle_together => @is_together = not @is_together
     :balance => @balance()
     :undo => @undo()
     :show(picture) => @picture = picture
@@ -175,9 +181,9 @@ fn App.select(edit self, direction: Direction) {
 
 fn App.adjust(edit self, field: Field, direction: Direction) {
   pad = @selected_pad() else return @ask_for_pad()
-  @set_pad(
+  changed =
     editing.adjusted(pad, field, direction, @step, @survey.value) else return @report_limit()
-  )
+  @set_plan(@group().moved(@plan, changed) else return @report_limit())
 }
 
 fn App.shrink(edit self, direction: Direction) {

@@ -34,6 +34,7 @@ pub const bindings: List<Binding> = [
   Binding { key: :char('k'), action: :shrink(:up) },
   Binding { key: :char('K'), action: :shrink(:down) },
   Binding { key: :char('f'), action: :next_step },
+  Binding { key: :char('g'), action: :toggle_together },
   Binding { key: :char('b'), action: :balance },
   Binding { key: :char('u'), action: :undo },
   Binding { key: :char('1'), action: :show(:contours) },

@@ -1,4 +1,5 @@
-// The text around the picture: the volumes above it, and the pad's settings and warnings beside it.
+// The text around the picture: the volumes above it, the pad's settings and warnings beside it, and
+// the other keys below it.
 import extra/term_ui as ui
 import extra/tui { Run, Style }
 import ./accuracy { is_rough }
@@ -100,6 +101,17 @@ pub fn spare_topsoil(app: App) {
       style: strong,
     )
   }
+}
+
+// Together is here and not in the sidebar, whose settings give way to warnings.
+pub fn footer(app: App) {
+  ui.row(gap: 1, () => {
+    ui.label("a add  x remove  b balance  u undo  p save  q quit  g Together", style: key_style)
+    ui.label(if app.is_together { "on" } else { "off" }, style: Style {
+      ..strong,
+      reverse: app.is_together,
+    })
+  })
 }
 
 pub fn sidebar(app: App) {

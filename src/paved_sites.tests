@@ -25,7 +25,7 @@ pub fn field(units: Units = :feet, percent: Int = 0) -> Survey {
 pub fn parking(height: Int, paving: Depth = unit) -> Pad { Pad { ..lot(height), paving } }
 
 // A building that's half a foot above a lot of this height.
-fn slab(lot_height: Int) -> Pad {
+pub fn slab(lot_height: Int) -> Pad {
   Pad { ..building(0), height: lot_height * unit + 500, side_slope: 2000, paving: 750 }
 }
 

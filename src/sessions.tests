@@ -3,6 +3,7 @@ import tasks
 import extra/tui
 import server/scenarios { CommandResult, HostProcess, becomes_true, run_command, start_command }
 import ./main
+import ./paved_sites { parking, slab }
 import ./plan { Plan }
 import ./plan_file
 
@@ -166,6 +167,22 @@ test "every setting comes back after a power loss, in feet or in meters" with sc
 
     second = start(survey, "1 of 2")
     expect plan_rows(second) == shown and not screen(second).contains("(not saved)")
+  })
+}
+
+test "pads that were carried are saved, and Together isn't" with scenarios {
+  on_machine(() => {
+    plan = Plan { pads: [parking(105), slab(105)], shrinkage: 0, topsoil: 500 }
+    scenarios.write_file("field.txt", "0 0 100\n400 0 100\n0 350 100\n400 350 100")
+    scenarios.write_file("field.txt.plan.json", plan_file.encode(plan, :feet, "field.txt"))
+    first = start("field.txt", "g Together off")
+    press(first, "g", "g Together on")
+    press(first, "\x1b[Cp", "Saved in")
+
+    second = start("field.txt", "g Together off")
+    expect screen(second).contains("205 ft  → ←")
+    press(second, "\t", "2 of 2")
+    expect screen(second).contains("205 ft  → ←")
   })
 }
 

@@ -35,7 +35,7 @@ pub fn show(edit app: App, save: fn(edit App)) {
   })
 
   ui.text(if app.notice.is_empty() { " " } else { app.notice }, style: Style { color: :yellow })
-  ui.label("a add  x remove  b balance  u undo  p save  q quit", style: Style { color: :cyan })
+  panels.footer(app)
   if app.is_confirming_quit { quit_dialog(edit app, save) }
 }
 

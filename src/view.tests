@@ -127,11 +127,12 @@ test "beside the section, three warnings read whole" {
 type StrayPads = Int where 0 <= it <= 30
 type NoticeWords = Int where 0 <= it <= 80
 
-test "at 80 by 24, any warnings read whole in any view, and so does any notice under them" (
+test "at 80 by 24, any warnings read whole in any view, and so do any notice and Together" (
   strays: StrayPads,
   has_clash: Bool,
   notice_words: NoticeWords,
   picture: Picture,
+  is_together: Bool,
 ) {
   cell = each(1000, 10_000, 2_000_000)
   grid = Grid { west: -15 * cell, south: -15 * cell, spacing: cell, columns: 30, rows: 30 }
@@ -141,6 +142,7 @@ test "at 80 by 24, any warnings read whole in any view, and so does any notice u
   var app =
     App.new("Flat", Survey.of(:feet, grid, _ => 0) else panic("it has cells"), Plan { pads })
   app.apply(:show(picture))
+  if is_together { app.apply(:toggle_together) }
   app.notice = "word ".repeat(notice_words)
   var session = ui.Session.new((80, 24))
   frame = render(edit session, edit app)
@@ -149,6 +151,7 @@ test "at 80 by 24, any warnings read whole in any view, and so does any notice u
   expect reads_whole(warning_in(frame, :magenta), "wall") == has_clash
   expect reads_whole(warning_in(frame, :yellow), "too coarse") == frame.text().contains("ROUGH")
   expect frame.text().count("word") == notice_words
+  expect frame.text().contains(if is_together { "g Together on" } else { "g Together off" })
 }
 
 test "incomplete totals are flagged even on a small screen" {

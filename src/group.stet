@@ -1,0 +1,35 @@
+// The pads that slide and rise as one.
+import ./measure { Coordinate, Elevation }
+import ./pad { Pad }
+import ./plan { Plan }
+
+// The selected pad, and with Together on, every pad that's inside it.
+pub data Group { selected: Size, is_together: Bool = false }
+
+pub fn Group.carries(self, pads: [Pad], pad: Pad) -> Bool {
+  @is_together and pad.is_inside(pads[@selected])
+}
+
+// Puts `changed` in the selected pad's place, and moves the pads that it carried by as much as its
+// center has moved. Returns none if that would take one of them past a limit.
+pub fn Group.moved(self, plan: Plan, changed: Pad) -> Plan? {
+  require @selected < plan.pads.size
+
+  var moved = plan.with_pad(@selected, changed)
+  for at, pad in plan.pads {
+    if @carries(plan.pads, pad) {
+      moved.pads[at] = try carried(pad, plan.pads[@selected], changed)
+    }
+  }
+
+  moved
+}
+
+fn carried(pad: Pad, from: Pad, to: Pad) -> Pad? {
+  Pad {
+    ..pad,
+    x: try Coordinate.of(pad.x + to.x - from.x),
+    y: try Coordinate.of(pad.y + to.y - from.y),
+    height: try Elevation.of(pad.height + to.height - from.height),
+  }
+}
