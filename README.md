@@ -28,7 +28,7 @@ Press `a` to add a pad and `b` to balance it. It's best in a color terminal of 8
 | `r` `[` `]` | turn or move the section |
 | `u` `p` `q` | undo, save the plan, quit |
 
-While Together is on, the arrows, `+` and `-` move every pad that's inside the selected one by exactly as much as it moves, however deep the nest. Pads that are around it, partly overlap it or are the same rectangle stay put, and the other settings and `x` apply to the selected pad alone. If a step would take any of the pads past a limit, none moves. One `u` takes back the whole move. Together starts off, is shown on the bottom line, and isn't saved or undone.
+While Together is on, the arrows, `+`, `-` and `b` move every pad that's inside the selected one by exactly as much as it moves, however deep the nest. Pads that are around it, partly overlap it or are the same rectangle stay put, and the other settings and `x` apply to the selected pad alone. So `b` finds the height at which the site balances with all of them moved. If a step would take any of the pads past a limit, none moves. One `u` takes back the whole move. Together starts off, is shown on the bottom line, and isn't saved or undone.
 
 Both maps have a north arrow and a scale bar under them. Each pad has a tag such as `P1`, which is yellow for the selected pad. The contour map writes no elevations on a level pad. There a pad is gray, one inside it is blue, lighter and darker by turns as they nest, and a slope that runs over a pad is orange.
 

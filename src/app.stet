@@ -1,5 +1,5 @@
 // The program's state, and what each action does to it. This module knows nothing about the screen.
-import ./balance { Outcome, balance, cut_makes_fill }
+import ./balance { Outcome, balance, cut_makes_fill, plan_at }
 import ./earthwork { Earthwork, totals_of }
 import ./editing { Direction, Field, Step }
 import ./group { Group }
@@ -199,18 +199,18 @@ fn App.adjust_topsoil(edit self, direction: Direction) {
 fn App.balance(edit self) {
   claim @plan == old @plan or cut_makes_fill(@totals, @plan.shrinkage)
 
-  // Nothing in the plan changes but the selected pad's height.
+  // Nothing in the plan changes but the heights of the selected pad and those that it carries.
   claim @selected == old @selected and @survey == old @survey
   claim match (old self).selected_pad() {
-    some(before) => @selected_pad() is some(after)
-      and @plan == (old @plan).with_pad(@selected, Pad { ..before, height: after.height })
+    some(_) =>
+      @selected_pad() is some(after) and @group().at_height(old @plan, after.height) == @plan
     none => @plan == old @plan
   }
 
   // Either the pad is now at the height that's named, and the site balances, or it hasn't moved and
   // the notice says that no height will do.
   claim if @selected_pad() is some(after) {
-    if balance(@survey.value, old @plan, @selected) is :balanced(_) {
+    if balance(@survey.value, old @plan, @group()) is :balanced(_) {
       @notice == "The site balances with this pad at {@survey.units.text(after.height)}."
         and cut_makes_fill(@totals, @plan.shrinkage)
     } else {
@@ -218,13 +218,14 @@ fn App.balance(edit self) {
     }
   }
 
-  pad = @selected_pad() else return @ask_for_pad()
-  outcome = balance(@survey.value, @plan, @selected)
-  if outcome is :balanced(trial) { @set_pad(Pad { ..pad, height: trial.height }) }
-  @notice = describe(outcome, @survey.value, @plan.shrinkage)
+  if @selected_pad() is none { return @ask_for_pad() }
+  outcome = balance(@survey.value, @plan, @group())
+  if outcome is :balanced(trial) { @set_plan(plan_at(@plan, @group(), trial.height)) }
+  is_carrying = @plan.pads.any(pad => @group().carries(@plan.pads, pad))
+  @notice = describe(outcome, @survey.value, @plan.shrinkage, is_carrying)
 }
 
-fn describe(outcome: Outcome, survey: Survey, shrinkage: Shrinkage) -> Text {
+fn describe(outcome: Outcome, survey: Survey, shrinkage: Shrinkage, is_carrying: Bool) -> Text {
   refusal = "No workable height balances the site."
   match outcome {
     :balanced(trial) => "The site balances with this pad at {survey.units.text(trial.height)}."
@@ -233,6 +234,8 @@ fn describe(outcome: Outcome, survey: Survey, shrinkage: Shrinkage) -> Text {
       remainder = "{volume_text(haul, survey)} to haul {if haul < 0 { "in" } else { "out" }}"
       "{refusal} The closest that stays on the survey is {survey.units.text(trial.height)}, with {remainder}."
     }
+    :always_runs_off if is_carrying =>
+      "{refusal} This pad or one that it carries runs off the survey at every height."
     :always_runs_off => "{refusal} This pad runs off the survey at every height."
     :other_runs_off => "{refusal} Another pad runs off the survey."
   }
@@ -262,8 +265,6 @@ fn App.move_section(edit self, direction: Direction) {
 fn App.ask_for_pad(edit self) { @notice = "There's no pad yet. Press a to add one." }
 
 fn App.report_limit(edit self) { @notice = "That can't go a whole step further." }
-
-fn App.set_pad(edit self, pad: Pad) { @set_plan(@plan.with_pad(@selected, pad)) }
 
 fn App.set_plan(edit self, take plan: Plan) {
   if plan == @plan { return }

@@ -1,4 +1,4 @@
-// Finds the height at which one pad balances the site.
+// Finds the height at which one pad, along with any that it carries, balances the site.
 //
 // A height is workable if nothing runs off the survey. Raising a pad never lowers any ground, so
 // the surplus only falls, fill only spreads and cut only draws in. The heights that are too low
@@ -6,15 +6,17 @@
 // only proposes two heights. They're judged by the same totals that the screen shows, and
 // proofs/balance.stet shows that no other height could do better.
 //
-// There's one exception. Raising a steep pad can end an inner pad's endless fill slope, or start a
-// cut slope. So the heights are split where that happens, and each stretch is bisected.
+// There's one exception. Raising a steep pad without the pads inside it can end an inner pad's
+// endless fill slope, or start a cut slope. So the heights are split where that happens, and each
+// stretch is bisected.
 part proofs/balance
 
 import ./earthwork { Earthwork, totals_of }
 import ./footprint { Footprint, raising_lifts_the_footprint }
+import ./group { Group }
 import ./inner_slope { steady_until }
 import ./layers { Layers, heights_leave_the_layers }
-import ./measure { Elevation, max_elevation }
+import ./measure { Elevation }
 import ./nesting { Nest }
 import ./pad { Pad }
 import ./plan { Plan }
@@ -28,64 +30,62 @@ pub type Outcome =
   | balanced(Trial)
   | unbalanced(Trial)  // This workable height comes closest.
   | always_runs_off
-  | other_runs_off  // The totals are incomplete whatever this pad does.
+  | other_runs_off  // The totals are incomplete whatever this group does.
 
-pub fn balance(survey: Survey, plan: Plan, index: Size) -> Outcome {
-  require index < plan.pads.size
+pub fn balance(survey: Survey, plan: Plan, group: Group) -> Outcome {
+  require group.selected < plan.pads.size
   claim if result is :balanced(trial) {
-    cut_makes_fill(
-      totals_of(survey, plan.with_pad(index, Pad { ..plan.pads[index], height: trial.height })),
-      plan.shrinkage,
-    )
+    group.at_height(plan, trial.height) is some(moved)
+      and cut_makes_fill(totals_of(survey, moved), plan.shrinkage)
   }
 
   claim if result is :unbalanced(closest) {
-    closest.totals.is_complete and closest.totals == totals_at(survey, plan, index, closest.height)
+    closest.totals.is_complete and closest.totals == totals_at(survey, plan, group, closest.height)
   }
 
-  claim (result is :other_runs_off) == rest_of(survey, plan, index).runs_off.has(true)
+  claim (result is :other_runs_off) == rest_of(survey, plan, group).runs_off.has(true)
 
   // No height does better. If one balances, a balance is found, and if one is workable, so is the
   // closest.
   claim every height: Elevation {
-    if totals_at(survey, plan, index, height) returns totals {
+    if group.at_height(plan, height) is some(moved) and totals_of(survey, moved) returns totals {
       is_no_worse(result, totals, plan.shrinkage)
     }
   }
 
-  others = rest_of(survey, plan, index)
+  others = rest_of(survey, plan, group)
   if others.runs_off.has(true) {
     prove every height: Elevation {
-      if totals_at(survey, plan, index, height) returns totals { not totals.is_complete }
+      if totals_at(survey, plan, group, height) returns totals { not totals.is_complete }
     } by {
-      others_must_stay_on(survey, plan, index, others, height)
+      others_must_stay_on(survey, plan, group, others, height)
     }
 
     return :other_runs_off
   }
 
   // The present height is first so that it wins a tie, as when other pads hide this one.
-  pad = plan.pads[index]
+  (pad, (lowest, highest)) = (plan.pads[group.selected], group.height_range(plan.pads))
   (nest, layers) = (Nest.of(pad, plan.pads), Layers.of(survey, plan))
-  var trials: List<Trial> = [trial_at(survey, plan, index, pad.height)], from: Int = -max_elevation
-  while from <= max_elevation {
+  var trials: List<Trial> = [trial_at(survey, plan, group, pad.height)], from: Int = lowest
+  while from <= highest {
     invariant every trial in trials {
-      totals_at(survey, plan, index, trial.height) returns _
-        and trial.totals == totals_at(survey, plan, index, trial.height)
+      totals_at(survey, plan, group, trial.height) returns _
+        and trial.totals == totals_at(survey, plan, group, trial.height)
     }
 
     invariant every height: Elevation {
-      if height < from { is_matched(trials, survey, plan, index, height) }
+      if height < from { is_matched(trials, survey, plan, group, height) }
     }
 
-    to = steady_until(pad, nest.inner, from)
-    (low, high) = bisect(survey, plan, index, others, layers, from, to)
-    ends: List<Trial> = [trial_at(survey, plan, index, low), trial_at(survey, plan, index, high)]
+    to = if group.is_together { highest } else { steady_until(pad, nest.inner, from) }
+    (low, high) = bisect(survey, plan, group, others, layers, from, to)
+    ends: List<Trial> = [trial_at(survey, plan, group, low), trial_at(survey, plan, group, high)]
     prove every height: Elevation {
-      if from <= height <= to { is_matched(ends, survey, plan, index, height) }
+      if from <= height <= to { is_matched(ends, survey, plan, group, height) }
     } by {
-      nearer_is_better(survey, plan, index, others, layers, from, to, low, height, false)
-      nearer_is_better(survey, plan, index, others, layers, from, to, high, height, true)
+      nearer_is_better(survey, plan, group, others, layers, from, to, low, height, false)
+      nearer_is_better(survey, plan, group, others, layers, from, to, high, height, true)
     }
 
     trials += ends
@@ -95,18 +95,26 @@ pub fn balance(survey: Survey, plan: Plan, index: Size) -> Outcome {
   judge(trials, plan.shrinkage)
 }
 
-// What all the pads but this one ask of the ground. It still steepens those that are inside it.
-fn rest_of(survey: Survey, plan: Plan, index: Size) -> Earthwork {
-  pads = all_steepened(plan.pads)
-  Earthwork.on_ground(survey, pads[..index] + pads[index + 1..])
+// What the pads that stay put ask of the ground. The group still steepens any that are inside it.
+fn rest_of(survey: Survey, plan: Plan, group: Group) -> Earthwork {
+  var rest = List<Pad>()
+  for at, pad in all_steepened(plan.pads) {
+    if not group.has(plan.pads, at) { rest.push(pad) }
+  }
+
+  Earthwork.on_ground(survey, rest)
 }
 
-fn trial_at(survey: Survey, plan: Plan, index: Size, height: Elevation) -> Trial {
-  Trial { height, totals: totals_at(survey, plan, index, height) }
+fn trial_at(survey: Survey, plan: Plan, group: Group, height: Elevation) -> Trial {
+  Trial { height, totals: totals_at(survey, plan, group, height) }
 }
 
-fn totals_at(survey: Survey, plan: Plan, index: Size, height: Elevation) -> Totals {
-  totals_of(survey, plan.with_pad(index, Pad { ..plan.pads[index], height }))
+fn totals_at(survey: Survey, plan: Plan, group: Group, height: Elevation) -> Totals {
+  totals_of(survey, plan_at(plan, group, height))
+}
+
+pub fn plan_at(plan: Plan, group: Group, height: Elevation) -> Plan {
+  group.at_height(plan, height) else panic("the search keeps within the group's range")
 }
 
 // Whether the outcome is true to a height that would give these totals.
@@ -140,7 +148,7 @@ pub spec fn cut_makes_fill(totals: Totals, shrinkage: Shrinkage) -> Bool {
 fn bisect(
   survey: Survey,
   plan: Plan,
-  index: Size,
+  group: Group,
   others: Earthwork,
   layers: Layers,
   from: Elevation,
@@ -148,13 +156,13 @@ fn bisect(
 ) -> (Elevation, Elevation) {
   proved require from <= to
   claim from <= result.0 <= result.1 <= to and result.1 <= result.0 + 1
-  claim result.0 == from or was_judged(survey, plan, index, others, layers, result.0, false)
-  claim result.1 == to or was_judged(survey, plan, index, others, layers, result.1, true)
+  claim result.0 == from or was_judged(survey, plan, group, others, layers, result.0, false)
+  claim result.1 == to or was_judged(survey, plan, group, others, layers, result.1, true)
 
   var low = from, high = to
   while high - low > 1 {
     middle = low + (high - low) / 2
-    if is_too_high(survey, plan, index, others, layers, middle) {
+    if is_too_high(survey, plan, group, others, layers, middle) {
       high = middle
     } else {
       low = middle
@@ -167,27 +175,24 @@ fn bisect(
 fn is_too_high(
   survey: Survey,
   plan: Plan,
-  index: Size,
+  group: Group,
   others: Earthwork,
   layers: Layers,
   height: Elevation,
 ) -> Bool {
-  pads = plan.with_pad(index, Pad { ..plan.pads[index], height }).pads
-  footprint = Footprint.of(survey, steepened(pads[index], pads))
-  if footprint.touches.first_where(touch => touch.runs_off()) is some(touch) {
-    return touch.change > 0
+  pads = plan_at(plan, group, height).pads
+  var all = copy others
+  for at, pad in all_steepened(pads) {
+    if not group.has(plan.pads, at) { continue }
+    footprint = Footprint.of(survey, pad)
+    if footprint.touches.first_where(touch => touch.runs_off()) is some(touch) {
+      return touch.change > 0
+    }
+
+    all.add(footprint)
   }
 
-  all = overlaid(others, footprint).with_nests(survey, pads)
-  all.totals(layers).surplus(plan.shrinkage) < 0
-}
-
-fn overlaid(others: Earthwork, footprint: Footprint) -> Earthwork {
-  claim earthwork.is_overlay(result.demands, others.demands, footprint)
-
-  var all = copy others
-  all.add(footprint)
-  all
+  all.with_nests(survey, pads).totals(layers).surplus(plan.shrinkage) < 0
 }
 
 fn judge(trials: [Trial], shrinkage: Shrinkage) -> Outcome {

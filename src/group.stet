@@ -1,5 +1,5 @@
 // The pads that slide and rise as one.
-import ./measure { Coordinate, Elevation }
+import ./measure { Coordinate, Elevation, max_elevation }
 import ./pad { Pad }
 import ./plan { Plan }
 
@@ -8,6 +8,10 @@ pub data Group { selected: Size, is_together: Bool = false }
 
 pub fn Group.carries(self, pads: [Pad], pad: Pad) -> Bool {
   @is_together and pad.is_inside(pads[@selected])
+}
+
+pub fn Group.has(self, pads: [Pad], at: Size) -> Bool {
+  at == @selected or @carries(pads, pads[at])
 }
 
 // Puts `changed` in the selected pad's place, and moves the pads that it carried by as much as its
@@ -23,6 +27,24 @@ pub fn Group.moved(self, plan: Plan, changed: Pad) -> Plan? {
   }
 
   moved
+}
+
+pub fn Group.at_height(self, plan: Plan, height: Elevation) -> Plan? {
+  @moved(plan, Pad { ..plan.pads[@selected], height })
+}
+
+// The lowest and highest that the selected pad can go before it or one that it carries is at the
+// limit.
+pub fn Group.height_range(self, pads: [Pad]) -> (Elevation, Elevation) {
+  var lowest: Elevation = -max_elevation, highest: Elevation = max_elevation
+  for pad in pads {
+    if @carries(pads, pad) {
+      above = pad.height - pads[@selected].height
+      (lowest, highest) = (max(lowest, -max_elevation - above), min(highest, max_elevation - above))
+    }
+  }
+
+  (lowest, highest)
 }
 
 fn carried(pad: Pad, from: Pad, to: Pad) -> Pad? {

@@ -123,6 +123,32 @@ test "if a step would take a carried pad past a limit, none moves" {
   expect press(edit app, "u").contains("nothing to undo")
 }
 
+test "b balances the site with the building carried, and one u takes both back" {
+  var app = together([parking(105), slab(105)], field(percent: 10))
+  expect press(edit app, "b").contains("BALANCED")
+  lot = app.selected_pad() else panic("the lot is selected")
+  expect app.notice == "The site balances with this pad at {app.survey.units.text(lot.height)}."
+  expect_pads(app, [
+    Pad { ..parking(0), height: lot.height },
+    Pad { ..slab(0), height: lot.height + 500 },
+  ])
+  _ = press(edit app, "u")
+  expect_pads(app, [parking(105), slab(105)])
+
+  expect press(edit app, "gb").contains("BALANCED")
+  expect app.plan.pads.has(slab(105))
+}
+
+test "b moves nothing if a pad that's carried would always run off, or one that isn't does" {
+  (pad, reason) = each<(Pad, Str)>(
+    (slab(400), "This pad or one that it carries runs off the survey at every height."),
+    (square_pad(395, 175, 20, 100), "Another pad runs off the survey."),
+  )
+  var app = together([parking(105), pad])
+  _ = press(edit app, "b")
+  expect app.notice == "No workable height balances the site. {reason}" and app.is_saved()
+}
+
 test "g alone leaves the plan saved, with nothing to undo" {
   var app = together([parking(105), slab(105)])
   expect app.is_saved()

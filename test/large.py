@@ -91,6 +91,24 @@ with Planner("drained.csv") as planner:
              + 0.5 * (200 * 100 + 300 * 10 + math.pi * 10**2 / 3)) / 27
     assert abs(number(planner.press("", r"Fill ([\d,.]+) cy")) - exact) < 2
 
+# A lot with 30 buildings is carried to the middle of an even hillside. It balances lower than the
+# ground there by what the buildings and their slopes would add, spread across it.
+buildings = [{"x": 330 + 100 * (n % 6), "y": 440 + 80 * (n // 6), "width": 60, "length": 40, "height": 141}
+             for n in range(30)]
+write_site("estate.csv", 1200, 100, lambda x, y: 100 + x / 25 + y / 50, [{**pad, "x": 580}] + buildings)
+with Planner("estate.csv") as planner:
+    planner.press("", "Together off")
+    planner.press("g\x1b[C", "East 600 ft")
+    height = number(planner.press("b", r"pad at ([\d.]+) ft"))
+    added = 30 * (60 * 40 + 100 * 3 + math.pi * 3**2 / 3)
+    assert 136 - added / (700 * 500) < height < 136 - added / (800 * 600)
+    planner.press("p", "Saved in")
+    with open("estate.csv.plan.json") as file:
+        lot, *carried = json.load(file)["plan"]["pads"]
+    assert [(pad["x"], pad["height"] - lot["height"]) for pad in carried] == [
+        ((building["x"] + 20) * 1000, 1000) for building in buildings
+    ]
+
 # On the widest survey allowed, a pad on flat ground is a block, four wedges and a cone.
 side, height, reach = 400_000, 50_000, 150_000
 pad = {"x": 500_000, "y": 500_000, "width": side, "length": side, "height": height}

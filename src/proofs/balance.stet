@@ -15,10 +15,10 @@ spec fn is_matched(
   trials: [Trial],
   survey: Survey,
   plan: Plan,
-  index: Size,
+  group: Group,
   height: Elevation,
 ) -> Bool {
-  if totals_at(survey, plan, index, height) returns totals {
+  if totals_at(survey, plan, group, height) returns totals {
     any trial in trials { is_as_good(trial.totals, totals, plan.shrinkage) }
   }
 }
@@ -26,21 +26,21 @@ spec fn is_matched(
 spec fn was_judged(
   survey: Survey,
   plan: Plan,
-  index: Size,
+  group: Group,
   others: Earthwork,
   layers: Layers,
   height: Elevation,
   is_high: Bool,
 ) -> Bool {
-  is_too_high(survey, plan, index, others, layers, height) returns _
-    and is_too_high(survey, plan, index, others, layers, height) == is_high
+  is_too_high(survey, plan, group, others, layers, height) returns _
+    and is_too_high(survey, plan, group, others, layers, height) == is_high
 }
 
 // `others` is the earthwork of all the pads but this one.
-spec fn is_rest_of(others: Earthwork, survey: Survey, plan: Plan, index: Size) -> Bool {
-  index < plan.pads.size
-    and rest_of(survey, plan, index) returns _
-    and rest_of(survey, plan, index) == others
+spec fn is_rest_of(others: Earthwork, survey: Survey, plan: Plan, group: Group) -> Bool {
+  group.selected < plan.pads.size
+    and rest_of(survey, plan, group) returns _
+    and rest_of(survey, plan, group) == others
 }
 
 // One way of adding up the site, with the selected pad at one height.
@@ -91,23 +91,23 @@ proof fn the_gap_only_grows(low: Totals, high: Totals, shrinkage: Shrinkage) {
 proof fn totals_come_from_an_overlay(
   survey: Survey,
   plan: Plan,
-  index: Size,
+  group: Group,
   others: Earthwork,
   height: Elevation,
 ) {
-  require is_rest_of(others, survey, plan, index)
+  require is_rest_of(others, survey, plan, group)
 
-  pad = Pad { ..steepened(plan.pads[index], plan.pads), height }
-  pads = plan.with_pad(index, Pad { ..plan.pads[index], height }).pads
-  claim steepened(pads[index], pads) == pad
-  claim if totals_at(survey, plan, index, height) returns _ {
+  pad = Pad { ..steepened(plan.pads[group.selected], plan.pads), height }
+  pads = plan.with_pad(group.selected, Pad { ..plan.pads[group.selected], height }).pads
+  claim steepened(pads[group.selected], pads) == pad
+  claim if totals_at(survey, plan, group, height) returns _ {
     Earthwork.of(survey, pads) returns _
       and all_steepened(pads) returns _
       and Earthwork.on_ground(survey, all_steepened(pads)) returns _
       and Footprint.of(survey, pad) returns _
   }
 
-  claim if totals_at(survey, plan, index, height) returns totals
+  claim if totals_at(survey, plan, group, height) returns totals
       and Earthwork.of(survey, pads) returns all
       and all_steepened(pads) returns steep
       and Earthwork.on_ground(survey, steep) returns laid
@@ -121,49 +121,54 @@ proof fn totals_come_from_an_overlay(
   heights_leave_the_layers(
     survey,
     plan,
-    plan.with_pad(index, Pad { ..plan.pads[index], height }),
-    index,
+    plan.with_pad(group.selected, Pad { ..plan.pads[group.selected], height }),
+    group.selected,
   )
-  steepening.heights_are_ignored_on_the_ground(plan.pads, pads, index, index)
-  steepening.the_other_pads_stay(plan.pads, pads, index)
+  steepening.heights_are_ignored_on_the_ground(plan.pads, pads, group.selected, group.selected)
+  steepening.the_other_pads_stay(plan.pads, pads, group.selected)
   if all_steepened(plan.pads) returns before and all_steepened(pads) returns steep {
-    earthwork.any_pad_can_come_last(survey, steep, index, before[..index] + before[index + 1..])
+    earthwork.any_pad_can_come_last(
+      survey,
+      steep,
+      group.selected,
+      before[..group.selected] + before[group.selected + 1..],
+    )
   }
 }
 
 proof fn others_must_stay_on(
   survey: Survey,
   plan: Plan,
-  index: Size,
+  group: Group,
   others: Earthwork,
   height: Elevation,
 ) {
-  require is_rest_of(others, survey, plan, index), others.runs_off.has(true)
-  claim if totals_at(survey, plan, index, height) returns totals { not totals.is_complete }
+  require is_rest_of(others, survey, plan, group), others.runs_off.has(true)
+  claim if totals_at(survey, plan, group, height) returns totals { not totals.is_complete }
 
-  totals_come_from_an_overlay(survey, plan, index, others, height)
+  totals_come_from_an_overlay(survey, plan, group, others, height)
 }
 
 // Within a steady stretch, the plan at one height is the plan at a lower one, raised.
 proof fn plans_are_ordered(
   plan: Plan,
-  index: Size,
+  group: Group,
   from: Elevation,
   to: Elevation,
   low: Elevation,
   high: Elevation,
 ) {
-  require index < plan.pads.size,
+  require group.selected < plan.pads.size,
     from <= low <= high <= to,
-    nesting.stays_steady(plan.pads, index, from, to)
+    nesting.stays_steady(plan.pads, group.selected, from, to)
   claim nesting.is_raised(
-    plan.with_pad(index, Pad { ..plan.pads[index], height: low }).pads,
-    plan.with_pad(index, Pad { ..plan.pads[index], height: high }).pads,
-    index,
+    plan.with_pad(group.selected, Pad { ..plan.pads[group.selected], height: low }).pads,
+    plan.with_pad(group.selected, Pad { ..plan.pads[group.selected], height: high }).pads,
+    group.selected,
   )
 
-  moved = plan.with_pad(index, Pad { ..plan.pads[index], height: low }).pads
-  nesting.stays_steady_within(plan.pads, moved, index, from, to, high)
+  moved = plan.with_pad(group.selected, Pad { ..plan.pads[group.selected], height: low }).pads
+  nesting.stays_steady_within(plan.pads, moved, group.selected, from, to, high)
 }
 
 // If `near` is too high, no height above it in its stretch does better, and otherwise none below it
@@ -171,7 +176,7 @@ proof fn plans_are_ordered(
 proof fn nearer_is_better(
   survey: Survey,
   plan: Plan,
-  index: Size,
+  group: Group,
   others: Earthwork,
   layers: Layers,
   from: Elevation,
@@ -180,28 +185,30 @@ proof fn nearer_is_better(
   far: Elevation,
   is_high: Bool,
 ) {
-  require is_rest_of(others, survey, plan, index), nesting.stays_steady(plan.pads, index, from, to)
+  require is_rest_of(others, survey, plan, group),
+    nesting.stays_steady(plan.pads, group.selected, from, to)
   require Layers.of(survey, plan) returns _ and layers == Layers.of(survey, plan)
 
-  near_pad = Pad { ..steepened(plan.pads[index], plan.pads), height: near }
-  claim if was_judged(survey, plan, index, others, layers, near, is_high)
+  near_pad = Pad { ..steepened(plan.pads[group.selected], plan.pads), height: near }
+  claim if was_judged(survey, plan, group, others, layers, near, is_high)
       and (if is_high { from <= near <= far <= to } else { from <= far <= near <= to })
-      and totals_at(survey, plan, index, near) returns near_totals
-      and totals_at(survey, plan, index, far) returns far_totals {
+      and totals_at(survey, plan, group, near) returns near_totals
+      and totals_at(survey, plan, group, far) returns far_totals {
     is_as_good(near_totals, far_totals, plan.shrinkage)
   }
 
   far_pad = Pad { ..near_pad, height: far }
-  totals_come_from_an_overlay(survey, plan, index, others, near)
-  totals_come_from_an_overlay(survey, plan, index, others, far)
-  if was_judged(survey, plan, index, others, layers, near, is_high)
+  totals_come_from_an_overlay(survey, plan, group, others, near)
+  totals_come_from_an_overlay(survey, plan, group, others, far)
+  if was_judged(survey, plan, group, others, layers, near, is_high)
       and (if is_high { from <= near <= far <= to } else { from <= far <= near <= to })
-      and totals_at(survey, plan, index, near) returns near_totals
-      and totals_at(survey, plan, index, far) returns far_totals
+      and totals_at(survey, plan, group, near) returns near_totals
+      and totals_at(survey, plan, group, far) returns far_totals
       and far_totals.is_complete {
     (near_print, far_print) = (Footprint.of(survey, near_pad), Footprint.of(survey, far_pad))
-    near_pads = plan.with_pad(index, Pad { ..plan.pads[index], height: near }).pads
-    far_pads = plan.with_pad(index, Pad { ..plan.pads[index], height: far }).pads
+    near_pads =
+      plan.with_pad(group.selected, Pad { ..plan.pads[group.selected], height: near }).pads
+    far_pads = plan.with_pad(group.selected, Pad { ..plan.pads[group.selected], height: far }).pads
     near_sum = Sum {
       pads: near_pads,
       footprint: near_print,
@@ -220,13 +227,13 @@ proof fn nearer_is_better(
 
     if is_high {
       raising_lifts_the_footprint(survey, near_pad, far, near_print, far_print)
-      plans_are_ordered(plan, index, from, to, near, far)
-      sums_are_ordered(survey, others, layers, index, near_sum, far_sum)
+      plans_are_ordered(plan, group, from, to, near, far)
+      sums_are_ordered(survey, others, layers, group.selected, near_sum, far_sum)
       the_gap_only_grows(near_totals, far_totals, plan.shrinkage)
     } else {
       raising_lifts_the_footprint(survey, far_pad, near, far_print, near_print)
-      plans_are_ordered(plan, index, from, to, far, near)
-      sums_are_ordered(survey, others, layers, index, far_sum, near_sum)
+      plans_are_ordered(plan, group, from, to, far, near)
+      sums_are_ordered(survey, others, layers, group.selected, far_sum, near_sum)
       the_gap_only_grows(far_totals, near_totals, plan.shrinkage)
     }
 
@@ -234,10 +241,10 @@ proof fn nearer_is_better(
     prove not near_print.runs_off()
 
     // So the search judged this height by the same volumes.
-    laid = overlaid(others, near_print)
+    laid = near_sum.laid
     all = laid.with_nests(survey, near_pads)
     probe = Sum { ..near_sum, laid, all, totals: all.totals(layers) }
-    sums_are_ordered(survey, others, layers, index, near_sum, probe)
-    sums_are_ordered(survey, others, layers, index, probe, near_sum)
+    sums_are_ordered(survey, others, layers, group.selected, near_sum, probe)
+    sums_are_ordered(survey, others, layers, group.selected, probe, near_sum)
   }
 }
