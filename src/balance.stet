@@ -11,8 +11,8 @@
 // stretch is bisected.
 part proofs/balance
 
-import ./earthwork { Earthwork, totals_of }
-import ./footprint { Footprint, raising_lifts_the_footprint }
+import ./earthwork { Earthwork, footprint_of, totals_of }
+import ./footprint { Footprint }
 import ./group { Group }
 import ./inner_slope { steady_until }
 import ./layers { Layers, heights_leave_the_layers }
@@ -84,8 +84,8 @@ pub fn balance(survey: Survey, plan: Plan, group: Group) -> Outcome {
     prove every height: Elevation {
       if from <= height <= to { is_matched(ends, survey, plan, group, height) }
     } by {
-      nearer_is_better(survey, plan, group, others, layers, from, to, low, height, false)
-      nearer_is_better(survey, plan, group, others, layers, from, to, high, height, true)
+      nearer_is_better(survey, plan, group, from, to, low, height, false)
+      nearer_is_better(survey, plan, group, from, to, high, height, true)
     }
 
     trials += ends
@@ -97,12 +97,22 @@ pub fn balance(survey: Survey, plan: Plan, group: Group) -> Outcome {
 
 // What the pads that stay put ask of the ground. The group still steepens any that are inside it.
 fn rest_of(survey: Survey, plan: Plan, group: Group) -> Earthwork {
-  var rest = List<Pad>()
-  for at, pad in all_steepened(plan.pads) {
-    if not group.has(plan.pads, at) { rest.push(pad) }
+  Earthwork.on_ground(survey, left_behind(plan.pads, group))
+}
+
+fn left_behind(pads: [Pad], group: Group) -> List<Pad> {
+  require group.selected < pads.size
+  claim every at, pad in pads { group.has(pads, at) or result.has(steepened(pad, pads)) }
+  claim every left in result {
+    any at, pad in pads { not group.has(pads, at) and left == steepened(pad, pads) }
   }
 
-  Earthwork.on_ground(survey, rest)
+  var rest = List<Pad>()
+  for at, pad in pads {
+    if not group.has(pads, at) { rest.push(steepened(pad, pads)) }
+  }
+
+  rest
 }
 
 fn trial_at(survey: Survey, plan: Plan, group: Group, height: Elevation) -> Trial {
@@ -154,10 +164,10 @@ fn bisect(
   from: Elevation,
   to: Elevation,
 ) -> (Elevation, Elevation) {
-  proved require from <= to
+  proved require from <= to and is_prepared(others, layers, survey, plan, group)
   claim from <= result.0 <= result.1 <= to and result.1 <= result.0 + 1
-  claim result.0 == from or was_judged(survey, plan, group, others, layers, result.0, false)
-  claim result.1 == to or was_judged(survey, plan, group, others, layers, result.1, true)
+  claim result.0 == from or was_judged(survey, plan, group, result.0, false)
+  claim result.1 == to or was_judged(survey, plan, group, result.1, true)
 
   var low = from, high = to
   while high - low > 1 {
@@ -180,18 +190,35 @@ fn is_too_high(
   layers: Layers,
   height: Elevation,
 ) -> Bool {
-  pads = plan_at(plan, group, height).pads
+  proved require is_prepared(others, layers, survey, plan, group)
+  claim was_judged(survey, plan, group, height, result)
+
+  moved = plan_at(plan, group, height)
+  pads = moved.pads
+  proof the_rest_stays(survey, plan, group, others, height)
   var all = copy others
-  for at, pad in all_steepened(pads) {
+  for at in 0..pads.size {
+    invariant earthwork.comes_from(all.demands, survey, pads)
+    invariant every done in 0..pads.size {
+      if done < at or not group.has(plan.pads, done) {
+        earthwork.includes(all.demands, survey, pads, done) and is_contained(survey, pads, done)
+      }
+    }
+
     if not group.has(plan.pads, at) { continue }
-    footprint = Footprint.of(survey, pad)
+    footprint = footprint_of(survey, pads, at)
     if footprint.touches.first_where(touch => touch.runs_off()) is some(touch) {
+      proof a_spill_decides(survey, moved, at, touch.change > 0)
       return touch.change > 0
     }
 
+    spec before = all.demands
     all.add(footprint)
+    proof earthwork.one_more_pad_is_laid(survey, pads, at, before, all.demands)
   }
 
+  proof heights_leave_the_layers(survey, plan, moved)
+  proof any_order_adds_up(survey, moved, all, layers)
   all.with_nests(survey, pads).totals(layers).surplus(plan.shrinkage) < 0
 }
 

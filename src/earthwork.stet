@@ -10,7 +10,7 @@ import ./measure { Depth, unit }
 import ./nesting { nests_of, surface_at }
 import ./pad { Pad }
 import ./plan { Plan }
-import ./steepening { all_steepened }
+import ./steepening { all_steepened, steepened }
 import ./survey { Survey }
 import ./totals { Totals }
 import ./walls { Spot, needs_wall }
@@ -200,6 +200,11 @@ pub fn Earthwork.on_ground(survey: Survey, pads: [Pad]) -> Earthwork {
   var earthwork = Earthwork { demands: List.filled(survey.ground.size, Demand {}) }
   for pad in pads { earthwork.add(Footprint.of(survey, pad)) }
   earthwork
+}
+
+// What one of the pads does to the ground, at the side slope that it has there.
+pub fn footprint_of(survey: Survey, pads: [Pad], at: Size) -> Footprint {
+  Footprint.of(survey, steepened(pads[at], pads))
 }
 
 pub fn Earthwork.add(edit self, footprint: Footprint) {

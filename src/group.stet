@@ -18,6 +18,8 @@ pub fn Group.has(self, pads: [Pad], at: Size) -> Bool {
 // center has moved. Returns none if that would take one of them past a limit.
 pub fn Group.moved(self, plan: Plan, changed: Pad) -> Plan? {
   require @selected < plan.pads.size
+  claim (result is none) == @is_blocked(plan.pads, changed)
+  claim if result is some(after) { @has_moved(plan, after) and after.pads[@selected] == changed }
 
   var moved = plan.with_pad(@selected, changed)
   for at, pad in plan.pads {
@@ -29,6 +31,35 @@ pub fn Group.moved(self, plan: Plan, changed: Pad) -> Plan? {
   moved
 }
 
+// Each pad that's carried has kept its exact place and height relative to the selected pad, and
+// nothing else has changed but that pad.
+pub spec fn Group.has_moved(self, before: Plan, after: Plan) -> Bool {
+  (some(from), some(to)) = (before.pads.get(@selected), after.pads.get(@selected)) else return false
+  after == Plan { ..before, pads: after.pads }
+    and after.pads.size == before.pads.size
+    and every at, pad in before.pads {
+      now = after.pads[at]
+      if @is_together and pad.is_inside(from) {
+        now == Pad { ..pad, x: now.x, y: now.y, height: now.height }
+          and now.x - to.x == pad.x - from.x
+          and now.y - to.y == pad.y - from.y
+          and now.height - to.height == pad.height - from.height
+      } else {
+        at == @selected or now == pad
+      }
+    }
+}
+
+// Some pad that's carried would be past a limit if the selected one became `to`.
+pub spec fn Group.is_blocked(self, pads: [Pad], to: Pad) -> Bool {
+  @is_together and pads.get(@selected) is some(from) and any pad in pads {
+    pad.is_inside(from)
+      and (Coordinate.of(to.x + (pad.x - from.x)) is none
+        or Coordinate.of(to.y + (pad.y - from.y)) is none
+        or Elevation.of(to.height + (pad.height - from.height)) is none)
+  }
+}
+
 pub fn Group.at_height(self, plan: Plan, height: Elevation) -> Plan? {
   @moved(plan, Pad { ..plan.pads[@selected], height })
 }
@@ -36,6 +67,11 @@ pub fn Group.at_height(self, plan: Plan, height: Elevation) -> Plan? {
 // The lowest and highest that the selected pad can go before it or one that it carries is at the
 // limit.
 pub fn Group.height_range(self, pads: [Pad]) -> (Elevation, Elevation) {
+  require @selected < pads.size
+  claim every height: Elevation {
+    (result.0 <= height <= result.1) == not @is_blocked(pads, Pad { ..pads[@selected], height })
+  }
+
   var lowest: Elevation = -max_elevation, highest: Elevation = max_elevation
   for pad in pads {
     if @carries(pads, pad) {

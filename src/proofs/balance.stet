@@ -23,72 +23,64 @@ spec fn is_matched(
   }
 }
 
+// This pad's fill runs off the survey, or if `is_fill` is false, its cut does.
+spec fn spills(survey: Survey, pads: [Pad], at: Size, is_fill: Bool) -> Bool {
+  opaque
+  at < pads.size
+    and footprint_of(survey, pads, at) returns _
+    and any touch in footprint_of(survey, pads, at).touches {
+      touch.runs_off() and (touch.change > 0) == is_fill
+    }
+}
+
+spec fn is_contained(survey: Survey, pads: [Pad], at: Size) -> Bool {
+  not spills(survey, pads, at, true) and not spills(survey, pads, at, false)
+}
+
+// The plan is too high if fill runs off, and too low if cut does. Otherwise its volumes decide.
+spec fn is_beyond(survey: Survey, plan: Plan, is_high: Bool) -> Bool {
+  opaque
+  (any at in 0..plan.pads.size { spills(survey, plan.pads, at, is_high) })
+    or ((every at in 0..plan.pads.size { is_contained(survey, plan.pads, at) })
+      and if totals_of(survey, plan) returns totals {
+        (spare(totals, plan.shrinkage) < 0) == is_high
+      })
+}
+
 spec fn was_judged(
   survey: Survey,
   plan: Plan,
   group: Group,
-  others: Earthwork,
-  layers: Layers,
   height: Elevation,
   is_high: Bool,
 ) -> Bool {
-  is_too_high(survey, plan, group, others, layers, height) returns _
-    and is_too_high(survey, plan, group, others, layers, height) == is_high
+  plan_at(plan, group, height) returns _
+    and is_beyond(survey, plan_at(plan, group, height), is_high)
 }
 
-// `others` is the earthwork of all the pads but this one.
+// `others` is the earthwork of the pads that stay put.
 spec fn is_rest_of(others: Earthwork, survey: Survey, plan: Plan, group: Group) -> Bool {
   group.selected < plan.pads.size
     and rest_of(survey, plan, group) returns _
     and rest_of(survey, plan, group) == others
 }
 
-// One way of adding up the site, with the selected pad at one height.
-data Sum { pads: List<Pad>, footprint: Footprint, laid: Earthwork, all: Earthwork, totals: Totals }
-
-// `laid` is the footprint laid over the other pads, and `all` is that with the nests built.
-spec fn Sum.adds_up(self, survey: Survey, others: Earthwork, layers: Layers) -> Bool {
-  earthwork.is_overlay(@laid.demands, others.demands, @footprint)
-    and earthwork.has_nests(@all.demands, @laid.demands, survey, @pads)
-    and layers.paving.size == @all.demands.size
-    and @all.totals(layers) returns _
-    and @all.totals(layers) == @totals
-}
-
-proof fn sums_are_ordered(
-  survey: Survey,
+// The parts of the site that are the same at every height, none of which runs off.
+spec fn is_prepared(
   others: Earthwork,
   layers: Layers,
-  index: Size,
-  low: Sum,
-  high: Sum,
-) {
-  require every demand in others.demands { demand.fill >= 0 and demand.cut >= 0 }
-  require low.footprint.is_below(high.footprint), nesting.is_raised(low.pads, high.pads, index)
-  require low.adds_up(survey, others, layers), high.adds_up(survey, others, layers)
-  claim low.totals.is_below(high.totals)
-
-  // No cell is lower, so there's less cut and more fill.
-  earthwork.a_higher_overlay_is_no_lower(
-    others.demands, low.footprint, high.footprint, low.laid.demands, high.laid.demands,
-  )
-  earthwork.nests_keep_the_order(
-    survey, low.pads, high.pads, index, low.laid.demands, high.laid.demands, low.all.demands,
-    high.all.demands,
-  )
-  earthwork.raising_trades_cut_for_fill(low.all, high.all, layers)
+  survey: Survey,
+  plan: Plan,
+  group: Group,
+) -> Bool {
+  is_rest_of(others, survey, plan, group)
+    and not others.runs_off.has(true)
+    and Layers.of(survey, plan) returns _
+    and Layers.of(survey, plan) == layers
 }
 
-// Going on in the wrong direction leaves more over, and never enough more graded ground to allow
-// for it.
-proof fn the_gap_only_grows(low: Totals, high: Totals, shrinkage: Shrinkage) {
-  require low.is_below(high), low.graded_cells >= 0, high.graded_cells >= 0
-  claim if spare(high, shrinkage) >= 0 and high.is_complete { is_as_good(high, low, shrinkage) }
-  claim if spare(low, shrinkage) < 0 and low.is_complete { is_as_good(low, high, shrinkage) }
-}
-
-// The totals at one height, in terms of the other pads' earthwork and this pad's footprint.
-proof fn totals_come_from_an_overlay(
+// The pads that stay put ask the same of the ground wherever the group is.
+proof fn the_rest_stays(
   survey: Survey,
   plan: Plan,
   group: Group,
@@ -96,43 +88,31 @@ proof fn totals_come_from_an_overlay(
   height: Elevation,
 ) {
   require is_rest_of(others, survey, plan, group)
-
-  pad = Pad { ..steepened(plan.pads[group.selected], plan.pads), height }
-  pads = plan.with_pad(group.selected, Pad { ..plan.pads[group.selected], height }).pads
-  claim steepened(pads[group.selected], pads) == pad
-  claim if totals_at(survey, plan, group, height) returns _ {
-    Earthwork.of(survey, pads) returns _
-      and all_steepened(pads) returns _
-      and Earthwork.on_ground(survey, all_steepened(pads)) returns _
-      and Footprint.of(survey, pad) returns _
-  }
-
-  claim if totals_at(survey, plan, group, height) returns totals
-      and Earthwork.of(survey, pads) returns all
-      and all_steepened(pads) returns steep
-      and Earthwork.on_ground(survey, steep) returns laid
-      and Footprint.of(survey, pad) returns footprint {
-    totals.is_complete == not (others.runs_off.has(true) or footprint.runs_off())
-      and if Layers.of(survey, plan) returns layers {
-        Sum { pads, footprint, laid, all, totals }.adds_up(survey, others, layers)
+  claim if plan_at(plan, group, height) returns moved {
+    earthwork.comes_from(others.demands, survey, moved.pads)
+      and (every at in 0..plan.pads.size {
+        group.has(plan.pads, at) or earthwork.includes(others.demands, survey, moved.pads, at)
+      })
+      and others.runs_off.has(true) == any at in 0..plan.pads.size {
+        not group.has(plan.pads, at) and footprint_of(survey, moved.pads, at).runs_off()
       }
   }
 
-  heights_leave_the_layers(
-    survey,
-    plan,
-    plan.with_pad(group.selected, Pad { ..plan.pads[group.selected], height }),
-    group.selected,
-  )
-  steepening.heights_are_ignored_on_the_ground(plan.pads, pads, group.selected, group.selected)
-  steepening.the_other_pads_stay(plan.pads, pads, group.selected)
-  if all_steepened(plan.pads) returns before and all_steepened(pads) returns steep {
-    earthwork.any_pad_can_come_last(
-      survey,
-      steep,
-      group.selected,
-      before[..group.selected] + before[group.selected + 1..],
-    )
+  if plan_at(plan, group, height) returns moved {
+    prove every at in 0..plan.pads.size {
+      group.has(plan.pads, at)
+        or steepened(moved.pads[at], moved.pads) == steepened(plan.pads[at], plan.pads)
+    } by {
+      steepening.heights_are_ignored_on_the_ground(plan.pads, moved.pads, at)
+    }
+  }
+}
+
+proof fn complete_totals_stay_on(survey: Survey, plan: Plan) {
+  claim if totals_of(survey, plan) returns totals {
+    (every at in 0..plan.pads.size { footprint_of(survey, plan.pads, at) returns _ })
+      and totals.is_complete
+        == every at in 0..plan.pads.size { not footprint_of(survey, plan.pads, at).runs_off() }
   }
 }
 
@@ -146,10 +126,61 @@ proof fn others_must_stay_on(
   require is_rest_of(others, survey, plan, group), others.runs_off.has(true)
   claim if totals_at(survey, plan, group, height) returns totals { not totals.is_complete }
 
-  totals_come_from_an_overlay(survey, plan, group, others, height)
+  the_rest_stays(survey, plan, group, others, height)
+  if plan_at(plan, group, height) returns moved { complete_totals_stay_on(survey, moved) }
 }
 
-// Within a steady stretch, the plan at one height is the plan at a lower one, raised.
+// The search adds the pads in another order than the screen does, and gets the same volumes.
+proof fn any_order_adds_up(survey: Survey, plan: Plan, laid: Earthwork, layers: Layers) {
+  require earthwork.is_laid(laid.demands, survey, plan.pads)
+  require if Layers.of(survey, plan) returns own { own == layers }
+  claim if totals_of(survey, plan) returns shown
+      and laid.with_nests(survey, plan.pads) returns built
+      and built.totals(layers) returns totals {
+    totals.cut == shown.cut and totals.fill == shown.fill
+  }
+
+  pads = plan.pads
+  if totals_of(survey, plan) returns _ and laid.with_nests(survey, pads) returns built {
+    (ground, shown) = (Earthwork.on_ground(survey, all_steepened(pads)), Earthwork.of(survey, pads))
+    earthwork.all_pads_are_laid(survey, pads)
+    earthwork.higher_pads_are_laid_no_lower(survey, pads, pads, laid.demands, ground.demands)
+    earthwork.higher_pads_are_laid_no_lower(survey, pads, pads, ground.demands, laid.demands)
+    earthwork.nests_keep_the_order(
+      survey, pads, pads, laid.demands, ground.demands, built.demands, shown.demands,
+    )
+    earthwork.nests_keep_the_order(
+      survey, pads, pads, ground.demands, laid.demands, shown.demands, built.demands,
+    )
+    earthwork.raising_trades_cut_for_fill(built, shown, layers)
+    earthwork.raising_trades_cut_for_fill(shown, built, layers)
+  }
+}
+
+proof fn a_spill_decides(survey: Survey, plan: Plan, at: Size, is_fill: Bool) {
+  require spills(survey, plan.pads, at, is_fill)
+  claim is_beyond(survey, plan, is_fill)
+}
+
+// Going on in the wrong direction leaves more over, and never enough more graded ground to allow
+// for it.
+proof fn the_gap_only_grows(low: Totals, high: Totals, shrinkage: Shrinkage) {
+  require low.is_below(high), low.graded_cells >= 0, high.graded_cells >= 0
+  claim if spare(high, shrinkage) >= 0 and high.is_complete { is_as_good(high, low, shrinkage) }
+  claim if spare(low, shrinkage) < 0 and low.is_complete { is_as_good(low, high, shrinkage) }
+}
+
+// Pads that are carried rise with their lot, so their slopes on it never come or go.
+spec fn is_stretch(plan: Plan, group: Group, from: Elevation, to: Elevation) -> Bool {
+  group.selected < plan.pads.size
+    and (group.is_together or nesting.stays_steady(plan.pads, group.selected, from, to))
+}
+
+spec fn is_raised(low: Plan, high: Plan) -> Bool {
+  nesting.is_raised(low.pads, high.pads) and high == Plan { ..low, pads: high.pads }
+}
+
+// Within a stretch, the plan at one height is the plan at a lower one, raised.
 proof fn plans_are_ordered(
   plan: Plan,
   group: Group,
@@ -158,17 +189,77 @@ proof fn plans_are_ordered(
   low: Elevation,
   high: Elevation,
 ) {
-  require group.selected < plan.pads.size,
-    from <= low <= high <= to,
-    nesting.stays_steady(plan.pads, group.selected, from, to)
-  claim nesting.is_raised(
-    plan.with_pad(group.selected, Pad { ..plan.pads[group.selected], height: low }).pads,
-    plan.with_pad(group.selected, Pad { ..plan.pads[group.selected], height: high }).pads,
-    group.selected,
-  )
+  require from <= low <= high <= to, is_stretch(plan, group, from, to)
+  claim if plan_at(plan, group, low) returns lower and plan_at(plan, group, high) returns higher {
+    is_raised(lower, higher)
+  }
 
-  moved = plan.with_pad(group.selected, Pad { ..plan.pads[group.selected], height: low }).pads
-  nesting.stays_steady_within(plan.pads, moved, group.selected, from, to, high)
+  if plan_at(plan, group, low) returns lower and not group.is_together {
+    nesting.stays_steady_within(plan.pads, lower.pads, group.selected, from, to, high)
+  }
+}
+
+// No cell is lower, so there's less cut and more fill.
+proof fn volumes_are_ordered(survey: Survey, low: Plan, high: Plan) {
+  require is_raised(low, high)
+  claim if totals_of(survey, low) returns lower and totals_of(survey, high) returns higher {
+    lower.is_below(higher) and lower.graded_cells >= 0 and higher.graded_cells >= 0
+  }
+
+  if totals_of(survey, low) returns _ and totals_of(survey, high) returns _ {
+    heights_leave_the_layers(survey, low, high)
+    earthwork.raising_pads_lowers_no_ground(survey, low.pads, high.pads)
+    earthwork.raising_trades_cut_for_fill(
+      Earthwork.of(survey, low.pads),
+      Earthwork.of(survey, high.pads),
+      Layers.of(survey, low),
+    )
+  }
+}
+
+// Whatever runs off would run off further on too.
+proof fn spills_only_grow(survey: Survey, low: [Pad], high: [Pad], at: Size) {
+  require nesting.is_raised(low, high), at < low.size
+  claim if footprint_of(survey, low, at) returns lower
+      and footprint_of(survey, high, at) returns higher {
+    lower.overhangs == higher.overhangs
+      and (if spills(survey, low, at, true) { spills(survey, high, at, true) })
+      and if spills(survey, high, at, false) { spills(survey, low, at, false) }
+  }
+
+  earthwork.raising_lifts_each_footprint(survey, low, high, at)
+}
+
+// If the lower plan is too high, the higher does no better, and likewise the other way around.
+proof fn further_is_no_better(survey: Survey, low: Plan, high: Plan) {
+  require is_raised(low, high)
+  claim if totals_of(survey, low) returns lower and totals_of(survey, high) returns higher {
+    (if is_beyond(survey, low, true) { is_as_good(lower, higher, low.shrinkage) })
+      and if is_beyond(survey, high, false) { is_as_good(higher, lower, low.shrinkage) }
+  }
+
+  if totals_of(survey, low) returns lower and totals_of(survey, high) returns higher {
+    complete_totals_stay_on(survey, low)
+    complete_totals_stay_on(survey, high)
+    prove every at in 0..low.pads.size {
+      footprint_of(survey, low.pads, at).overhangs == footprint_of(survey, high.pads, at).overhangs
+        and (if spills(survey, low.pads, at, true) { spills(survey, high.pads, at, true) })
+        and if spills(survey, high.pads, at, false) { spills(survey, low.pads, at, false) }
+    } by {
+      spills_only_grow(survey, low.pads, high.pads, at)
+    }
+
+    prove if is_beyond(survey, low, true) and higher.is_complete {
+      lower.is_complete and spare(lower, low.shrinkage) < 0
+    }
+
+    prove if is_beyond(survey, high, false) and lower.is_complete {
+      higher.is_complete and spare(higher, low.shrinkage) >= 0
+    }
+
+    volumes_are_ordered(survey, low, high)
+    the_gap_only_grows(lower, higher, low.shrinkage)
+  }
 }
 
 // If `near` is too high, no height above it in its stretch does better, and otherwise none below it
@@ -177,74 +268,26 @@ proof fn nearer_is_better(
   survey: Survey,
   plan: Plan,
   group: Group,
-  others: Earthwork,
-  layers: Layers,
   from: Elevation,
   to: Elevation,
   near: Elevation,
   far: Elevation,
   is_high: Bool,
 ) {
-  require is_rest_of(others, survey, plan, group),
-    nesting.stays_steady(plan.pads, group.selected, from, to)
-  require Layers.of(survey, plan) returns _ and layers == Layers.of(survey, plan)
+  require is_stretch(plan, group, from, to)
 
-  near_pad = Pad { ..steepened(plan.pads[group.selected], plan.pads), height: near }
-  claim if was_judged(survey, plan, group, others, layers, near, is_high)
-      and (if is_high { from <= near <= far <= to } else { from <= far <= near <= to })
+  (low, high) = (if is_high { near } else { far }, if is_high { far } else { near })
+  claim if was_judged(survey, plan, group, near, is_high)
+      and from <= low <= high <= to
       and totals_at(survey, plan, group, near) returns near_totals
       and totals_at(survey, plan, group, far) returns far_totals {
     is_as_good(near_totals, far_totals, plan.shrinkage)
   }
 
-  far_pad = Pad { ..near_pad, height: far }
-  totals_come_from_an_overlay(survey, plan, group, others, near)
-  totals_come_from_an_overlay(survey, plan, group, others, far)
-  if was_judged(survey, plan, group, others, layers, near, is_high)
-      and (if is_high { from <= near <= far <= to } else { from <= far <= near <= to })
-      and totals_at(survey, plan, group, near) returns near_totals
-      and totals_at(survey, plan, group, far) returns far_totals
-      and far_totals.is_complete {
-    (near_print, far_print) = (Footprint.of(survey, near_pad), Footprint.of(survey, far_pad))
-    near_pads =
-      plan.with_pad(group.selected, Pad { ..plan.pads[group.selected], height: near }).pads
-    far_pads = plan.with_pad(group.selected, Pad { ..plan.pads[group.selected], height: far }).pads
-    near_sum = Sum {
-      pads: near_pads,
-      footprint: near_print,
-      laid: Earthwork.on_ground(survey, all_steepened(near_pads)),
-      all: Earthwork.of(survey, near_pads),
-      totals: near_totals,
-    }
-
-    far_sum = Sum {
-      pads: far_pads,
-      footprint: far_print,
-      laid: Earthwork.on_ground(survey, all_steepened(far_pads)),
-      all: Earthwork.of(survey, far_pads),
-      totals: far_totals,
-    }
-
-    if is_high {
-      raising_lifts_the_footprint(survey, near_pad, far, near_print, far_print)
-      plans_are_ordered(plan, group, from, to, near, far)
-      sums_are_ordered(survey, others, layers, group.selected, near_sum, far_sum)
-      the_gap_only_grows(near_totals, far_totals, plan.shrinkage)
-    } else {
-      raising_lifts_the_footprint(survey, far_pad, near, far_print, near_print)
-      plans_are_ordered(plan, group, from, to, far, near)
-      sums_are_ordered(survey, others, layers, group.selected, far_sum, near_sum)
-      the_gap_only_grows(far_totals, near_totals, plan.shrinkage)
-    }
-
-    // Whatever ran off here would run off further on too.
-    prove not near_print.runs_off()
-
-    // So the search judged this height by the same volumes.
-    laid = near_sum.laid
-    all = laid.with_nests(survey, near_pads)
-    probe = Sum { ..near_sum, laid, all, totals: all.totals(layers) }
-    sums_are_ordered(survey, others, layers, group.selected, near_sum, probe)
-    sums_are_ordered(survey, others, layers, group.selected, probe, near_sum)
+  if from <= low <= high <= to
+      and plan_at(plan, group, low) returns lower
+      and plan_at(plan, group, high) returns higher {
+    plans_are_ordered(plan, group, from, to, low, high)
+    further_is_no_better(survey, lower, higher)
   }
 }

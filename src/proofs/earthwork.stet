@@ -1,37 +1,122 @@
-// How the earthwork changes when one pad is raised. The search for a balance depends on this.
+// How the earthwork changes when pads are raised. The search for a balance depends on this.
 part of earthwork
 
-pub proof fn raising_a_pad_lowers_no_ground(
-  survey: Survey,
-  pads: [Pad],
-  raised: [Pad],
-  index: Size,
-) {
-  require nesting.is_raised(pads, raised, index)
-
-  claim if all_steepened(pads) returns steep
-      and Earthwork.on_ground(survey, steep[..index] + steep[index + 1..]) returns _
-      and Earthwork.of(survey, pads) returns lower
+pub proof fn raising_pads_lowers_no_ground(survey: Survey, pads: [Pad], raised: [Pad]) {
+  require nesting.is_raised(pads, raised)
+  claim if Earthwork.of(survey, pads) returns lower
       and Earthwork.of(survey, raised) returns higher {
     is_no_higher(lower.demands, higher.demands)
   }
 
-  if all_steepened(pads) returns steep
-      and Earthwork.on_ground(survey, steep[..index] + steep[index + 1..]) returns rest
-      and Earthwork.of(survey, pads) returns low
-      and Earthwork.of(survey, raised) returns high {
-    steepening.the_other_pads_stay(pads, raised, index)
-    (others, lifted) = (steep[..index] + steep[index + 1..], all_steepened(raised))
-    (lower, higher) = (Earthwork.on_ground(survey, steep), Earthwork.on_ground(survey, lifted))
-    any_pad_can_come_last(survey, steep, index, others)
-    any_pad_can_come_last(survey, lifted, index, others)
-    moved = Pad { ..steep[index], height: raised[index].height }
-    (low_pad, high_pad) = (Footprint.of(survey, steep[index]), Footprint.of(survey, moved))
-    raising_lifts_the_footprint(survey, steep[index], moved.height, low_pad, high_pad)
-    a_higher_overlay_is_no_lower(rest.demands, low_pad, high_pad, lower.demands, higher.demands)
+  if Earthwork.of(survey, pads) returns low and Earthwork.of(survey, raised) returns high {
+    lower = Earthwork.on_ground(survey, all_steepened(pads))
+    higher = Earthwork.on_ground(survey, all_steepened(raised))
+    all_pads_are_laid(survey, pads)
+    all_pads_are_laid(survey, raised)
+    higher_pads_are_laid_no_lower(survey, pads, raised, lower.demands, higher.demands)
     nests_keep_the_order(
-      survey, pads, raised, index, lower.demands, higher.demands, low.demands, high.demands,
+      survey, pads, raised, lower.demands, higher.demands, low.demands, high.demands,
     )
+  }
+}
+
+// Each depth in a cell is one that a single pad asks for.
+pub spec fn comes_from(demands: [Demand], survey: Survey, pads: [Pad]) -> Bool {
+  demands.size == survey.ground.size and every cell, demand in demands {
+    demand.fill >= 0
+      and demand.cut >= 0
+      and (demand.fill == 0 or any at in 0..pads.size {
+        footprint_of(survey, pads, at) returns _
+          and footprint_of(survey, pads, at).asks_for(cell, demand.fill)
+      })
+      and (demand.cut == 0 or any at in 0..pads.size {
+        footprint_of(survey, pads, at) returns _
+          and footprint_of(survey, pads, at).asks_for(cell, -demand.cut)
+      })
+      and if demand.pad is some(change) {
+        any at in 0..pads.size {
+          footprint_of(survey, pads, at) returns _
+            and footprint_of(survey, pads, at).has_surface(cell, change)
+        }
+      }
+  }
+}
+
+// None of this pad's depths is left out.
+pub spec fn includes(demands: [Demand], survey: Survey, pads: [Pad], at: Size) -> Bool {
+  at < pads.size
+    and footprint_of(survey, pads, at) returns _
+    and every touch in footprint_of(survey, pads, at).touches {
+      touch.cell < demands.size and demands[touch.cell].allows_for(touch)
+    }
+}
+
+// `demands` are what all the pads ask of the ground, in whatever order they were added.
+pub spec fn is_laid(demands: [Demand], survey: Survey, pads: [Pad]) -> Bool {
+  comes_from(demands, survey, pads)
+    and every at in 0..pads.size { includes(demands, survey, pads, at) }
+}
+
+pub proof fn all_pads_are_laid(survey: Survey, pads: [Pad]) {
+  claim if all_steepened(pads) returns steep and Earthwork.on_ground(survey, steep) returns work {
+    is_laid(work.demands, survey, pads)
+  }
+}
+
+pub proof fn one_more_pad_is_laid(
+  survey: Survey,
+  pads: [Pad],
+  at: Size,
+  before: [Demand],
+  after: [Demand],
+) {
+  require at < pads.size, comes_from(before, survey, pads)
+  require footprint_of(survey, pads, at) returns _
+    and is_overlay(after, before, footprint_of(survey, pads, at))
+  claim comes_from(after, survey, pads) and includes(after, survey, pads, at)
+  claim every other in 0..pads.size {
+    if includes(before, survey, pads, other) { includes(after, survey, pads, other) }
+  }
+}
+
+pub proof fn raising_lifts_each_footprint(survey: Survey, pads: [Pad], raised: [Pad], at: Size) {
+  require nesting.is_raised(pads, raised), at < pads.size
+  claim if footprint_of(survey, pads, at) returns low
+      and footprint_of(survey, raised, at) returns high {
+    low.is_below(high)
+  }
+
+  steepening.heights_are_ignored_on_the_ground(pads, raised, at)
+  if footprint_of(survey, pads, at) returns low and footprint_of(survey, raised, at) returns high {
+    raising_lifts_the_footprint(survey, steepened(pads[at], pads), raised[at].height, low, high)
+  }
+}
+
+pub proof fn higher_pads_are_laid_no_lower(
+  survey: Survey,
+  pads: [Pad],
+  raised: [Pad],
+  lower: [Demand],
+  higher: [Demand],
+) {
+  require nesting.is_raised(pads, raised)
+  require is_laid(lower, survey, pads), is_laid(higher, survey, raised)
+  claim is_no_higher(lower, higher)
+
+  prove every at in 0..pads.size {
+    footprint_of(survey, pads, at).is_below(footprint_of(survey, raised, at))
+  } by {
+    raising_lifts_each_footprint(survey, pads, raised, at)
+  }
+
+  prove every cell in 0..lower.size { lower[cell].fill <= higher[cell].fill }
+  prove every cell in 0..lower.size { lower[cell].cut >= higher[cell].cut }
+  prove every cell in 0..lower.size {
+    if lower[cell].pad is not none { higher[cell].pad is not none }
+  }
+
+  prove every cell in 0..lower.size {
+    if higher[cell].pad is some(high) { lower[cell].pad is some(low) and low <= high }
   }
 }
 
@@ -39,13 +124,12 @@ pub proof fn nests_keep_the_order(
   survey: Survey,
   pads: [Pad],
   raised: [Pad],
-  index: Size,
   low_ground: [Demand],
   high_ground: [Demand],
   lower: [Demand],
   higher: [Demand],
 ) {
-  require nesting.is_raised(pads, raised, index), is_no_higher(low_ground, high_ground)
+  require nesting.is_raised(pads, raised), is_no_higher(low_ground, high_ground)
   require has_nests(lower, low_ground, survey, pads), has_nests(higher, high_ground, survey, raised)
   claim is_no_higher(lower, higher)
 
@@ -70,26 +154,11 @@ pub proof fn nests_keep_the_order(
     nesting.raising_lifts_the_nest(
       pads,
       raised,
-      index,
       survey.grid.center(cell),
       ground + net_depth(lower[cell]),
       ground + net_depth(higher[cell]),
     )
   }
-}
-
-// The whole site is the other pads' earthwork with this one laid over it, wherever it's listed.
-pub proof fn any_pad_can_come_last(survey: Survey, pads: [Pad], index: Size, others: [Pad]) {
-  require index < pads.size, others == pads[..index] + pads[index + 1..]
-  claim if Earthwork.on_ground(survey, pads) returns all
-      and Earthwork.on_ground(survey, others) returns rest {
-    footprint = Footprint.of(survey, pads[index])
-    is_overlay(all.demands, rest.demands, footprint)
-      and all.runs_off.has(true) == (rest.runs_off.has(true) or footprint.runs_off())
-  }
-
-  prove every pad in others { pads.has(pad) }
-  prove every pad in pads { pad == pads[index] or others.has(pad) }
 }
 
 // No ground is lower in `higher`, and the pads cover the same cells.
@@ -98,19 +167,6 @@ pub spec fn is_no_higher(lower: [Demand], higher: [Demand]) -> Bool {
     net_depth(demand) <= net_depth(higher[cell])
       and (demand.pad is none) == (higher[cell].pad is none)
   }
-}
-
-pub proof fn a_higher_overlay_is_no_lower(
-  others: [Demand],
-  low_pad: Footprint,
-  high_pad: Footprint,
-  lower: [Demand],
-  higher: [Demand],
-) {
-  require every demand in others { demand.fill >= 0 and demand.cut >= 0 }
-  require low_pad.is_below(high_pad)
-  require is_overlay(lower, others, low_pad), is_overlay(higher, others, high_pad)
-  claim is_no_higher(lower, higher)
 }
 
 pub proof fn raising_trades_cut_for_fill(lower: Earthwork, higher: Earthwork, layers: Layers) {

@@ -1,21 +1,23 @@
 // How an inner pad's slopes change when it or the outer pad is raised.
 part of inner_slope
 
+// The outer pad may rise too, so long as the inner one keeps up with it.
 pub proof fn raising_the_inner_pad_lifts_its_slopes(
   inner: Pad,
   height: Elevation,
   outer: Pad,
+  outer_height: Elevation,
   point: Point,
   z: Int,
 ) {
-  require inner.height <= height
+  require 0 <= outer_height - outer.height <= height - inner.height
 
-  raised = Pad { ..inner, height }
-  claim if fills_to(inner, outer, point, z) { fills_to(raised, outer, point, z) }
-  claim if cuts_below(raised, outer, point, z) { cuts_below(inner, outer, point, z) }
+  (raised, lot) = (Pad { ..inner, height }, Pad { ..outer, height: outer_height })
+  claim if fills_to(inner, outer, point, z) { fills_to(raised, lot, point, z) }
+  claim if cuts_below(raised, lot, point, z) { cuts_below(inner, outer, point, z) }
 
-  prove if has_endless(:fill, inner, outer) { has_endless(:fill, raised, outer) }
-  prove if has_endless(:cut, raised, outer) { has_endless(:cut, inner, outer) }
+  prove if has_endless(:fill, inner, outer) { has_endless(:fill, raised, lot) }
+  prove if has_endless(:cut, raised, lot) { has_endless(:cut, inner, outer) }
 }
 
 pub proof fn steady_slopes_stay(inner: Pad, outer: Pad, height: Elevation, point: Point, z: Int) {

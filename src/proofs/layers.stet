@@ -39,8 +39,8 @@ proof fn order_leaves_the_paving(pads: [Pad], others: [Pad], point: Point, a: De
   claim if is_paving(a, pads, point) and is_paving(b, others, point) { a == b }
 }
 
-pub proof fn heights_leave_the_layers(survey: Survey, plan: Plan, moved: Plan, index: Size) {
-  require steepening.is_moved(plan.pads, moved.pads, index), plan.topsoil == moved.topsoil
+pub proof fn heights_leave_the_layers(survey: Survey, plan: Plan, moved: Plan) {
+  require steepening.is_moved(plan.pads, moved.pads), plan.topsoil == moved.topsoil
   claim if Layers.of(survey, plan) returns a and Layers.of(survey, moved) returns b { a == b }
 
   if Layers.of(survey, plan) returns a and Layers.of(survey, moved) returns b {
@@ -48,7 +48,6 @@ pub proof fn heights_leave_the_layers(survey: Survey, plan: Plan, moved: Plan, i
       heights_leave_the_paving(
         plan.pads,
         moved.pads,
-        index,
         survey.grid.center(cell),
         a.paving[cell],
         b.paving[cell],
@@ -57,14 +56,7 @@ pub proof fn heights_leave_the_layers(survey: Survey, plan: Plan, moved: Plan, i
   }
 }
 
-proof fn heights_leave_the_paving(
-  pads: [Pad],
-  moved: [Pad],
-  index: Size,
-  point: Point,
-  a: Depth,
-  b: Depth,
-) {
-  require steepening.is_moved(pads, moved, index)
+proof fn heights_leave_the_paving(pads: [Pad], moved: [Pad], point: Point, a: Depth, b: Depth) {
+  require steepening.is_moved(pads, moved)
   claim if is_paving(a, pads, point) and is_paving(b, moved, point) { a == b }
 }

@@ -10,11 +10,28 @@ pub spec fn stays_steady(pads: [Pad], index: Size, from: Elevation, to: Elevatio
   }
 }
 
-// One pad is higher in the second list, and no slope of a pad inside it has come or gone.
-pub spec fn is_raised(lower: [Pad], higher: [Pad], index: Size) -> Bool {
-  steepening.is_moved(lower, higher, index)
-    and lower[index].height <= higher[index].height
-    and stays_steady(lower, index, lower[index].height, higher[index].height)
+// No pad is lower in the second list, and each inner pad keeps its slopes on those around it.
+pub spec fn is_raised(lower: [Pad], higher: [Pad]) -> Bool {
+  steepening.is_moved(lower, higher) and every lot in 0..lower.size {
+    lower[lot].height <= higher[lot].height and every at in 0..lower.size {
+      if lower[at].is_inside(lower[lot]) { keeps_slopes(lower, higher, at, lot) }
+    }
+  }
+}
+
+// Either the inner pad has risen as far as its lot, or it has stayed put and none of its slopes has
+// come or gone.
+pub spec fn keeps_slopes(lower: [Pad], higher: [Pad], at: Int, lot: Int) -> Bool {
+  (some(inner), some(outer)) = (lower.get(at), lower.get(lot)) else return false
+  (some(inner_after), some(outer_after)) = (higher.get(at), higher.get(lot)) else return false
+  inner_after.height - inner.height >= outer_after.height - outer.height
+    or (inner_after.height == inner.height
+      and inner_slope.is_steady(
+        steepened(inner, lower, outer),
+        outer,
+        outer.height,
+        outer_after.height,
+      ))
 }
 
 pub proof fn stays_steady_within(
@@ -25,7 +42,8 @@ pub proof fn stays_steady_within(
   to: Elevation,
   high: Elevation,
 ) {
-  require steepening.is_moved(pads, moved, index), stays_steady(pads, index, from, to)
+  require steepening.is_moved(pads, moved), stays_steady(pads, index, from, to)
+  require every at in 0..pads.size { at == index or moved[at] == pads[at] }
   require from <= moved[index].height <= high <= to
   claim stays_steady(moved, index, moved[index].height, high)
 
@@ -53,12 +71,11 @@ pub proof fn stays_steady_within(
 pub proof fn raising_lifts_the_nest(
   lower: [Pad],
   higher: [Pad],
-  index: Size,
   point: Point,
   low: Int,
   high: Int,
 ) {
-  require is_raised(lower, higher, index)
+  require is_raised(lower, higher)
   claim if is_surface_of(low, lower, point) and is_surface_of(high, higher, point) { low <= high }
 
   if is_surface_of(low, lower, point) and is_surface_of(high, higher, point) {
@@ -67,7 +84,7 @@ pub proof fn raising_lifts_the_nest(
       before[at].is_exposed(point) == after[at].is_exposed(point)
         and if is_graded_to(low, before[at], point) { is_graded_to(low, after[at], point) }
     } by {
-      raising_lifts_a_lot(lower, higher, index, at, before[at], after[at], point, low)
+      raising_lifts_a_lot(lower, higher, at, before[at], after[at], point, low)
       a_lifted_nest_is_no_lower(before[at], after[at], point, low)
     }
   }
@@ -94,14 +111,13 @@ spec fn is_nest_lifted(before: Nest, after: Nest, point: Point, z: Int) -> Bool 
 proof fn raising_lifts_a_lot(
   lower: [Pad],
   higher: [Pad],
-  index: Size,
   lot: Size,
   before: Nest,
   after: Nest,
   point: Point,
   z: Int,
 ) {
-  require is_raised(lower, higher, index), lot < lower.size
+  require is_raised(lower, higher), lot < lower.size
   require before.is_of(lower[lot], lower), after.is_of(higher[lot], higher)
   claim is_nest_lifted(before, after, point, z)
 
@@ -121,15 +137,16 @@ proof fn raising_lifts_a_lot(
       )
     }
   } by {
-    steepening.heights_are_ignored_on_a_lot(lower, higher, index, at, lot)
+    steepening.heights_are_ignored_on_a_lot(lower, higher, at, lot)
     inner = steepened(lower[at], lower, lower[lot])
-    if lot == index {
+    if higher[at].height - lower[at].height < higher[lot].height - lower[lot].height {
       inner_slope.steady_slopes_stay(inner, lower[lot], higher[lot].height, point, z)
     } else {
       inner_slope.raising_the_inner_pad_lifts_its_slopes(
         inner,
         higher[at].height,
         lower[lot],
+        higher[lot].height,
         point,
         z,
       )

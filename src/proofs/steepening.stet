@@ -1,20 +1,14 @@
 // A steepened slope depends neither on the pads' heights nor on their order.
 part of steepening
 
-// The lists are the same but for one pad's height.
-pub spec fn is_moved(before: [Pad], after: [Pad], index: Size) -> Bool {
-  index < before.size == after.size
-    and after == before.with_item_at(index, Pad { ..before[index], height: after[index].height })
+// The lists are the same but for the pads' heights.
+pub spec fn is_moved(before: [Pad], after: [Pad]) -> Bool {
+  before.size == after.size
+    and every at, pad in before { after[at] == Pad { ..pad, height: after[at].height } }
 }
 
-pub proof fn heights_are_ignored_on_a_lot(
-  before: [Pad],
-  after: [Pad],
-  index: Size,
-  at: Size,
-  lot: Size,
-) {
-  require is_moved(before, after, index), at < before.size, lot < before.size
+pub proof fn heights_are_ignored_on_a_lot(before: [Pad], after: [Pad], at: Size, lot: Size) {
+  require is_moved(before, after), at < before.size, lot < before.size
   claim steepened(after[at], after, after[lot])
     == Pad { ..steepened(before[at], before, before[lot]), height: after[at].height }
 
@@ -25,22 +19,10 @@ pub proof fn heights_are_ignored_on_a_lot(
   }
 }
 
-pub proof fn heights_are_ignored_on_the_ground(before: [Pad], after: [Pad], index: Size, at: Size) {
-  require is_moved(before, after, index), at < before.size
+pub proof fn heights_are_ignored_on_the_ground(before: [Pad], after: [Pad], at: Size) {
+  require is_moved(before, after), at < before.size
   claim steepened(after[at], after)
     == Pad { ..steepened(before[at], before), height: after[at].height }
-}
-
-pub proof fn the_other_pads_stay(before: [Pad], after: [Pad], index: Size) {
-  require is_moved(before, after, index)
-  claim if all_steepened(before) returns a and all_steepened(after) returns b {
-    a[..index] + a[index + 1..] == b[..index] + b[index + 1..]
-      and b[index] == Pad { ..a[index], height: after[index].height }
-  }
-
-  prove every at in 0..before.size {
-    steepened(after[at], after) == Pad { ..steepened(before[at], before), height: after[at].height }
-  }
 }
 
 pub spec fn are_same(pads: [Pad], others: [Pad]) -> Bool {
