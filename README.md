@@ -66,7 +66,8 @@ The proofs are about calls that return, and about the survey as a grid of cells.
 
 Proved:
 - **A balance is real.** If `b` says that the site balances, the pad is at the height that it names, the totals are complete, and the cut after shrinkage equals the fill to within 0.001 ft or m over the graded ground. The search's answer is checked for this on every call.
-- **A balance is found.** At any depths of topsoil and paving, if any height of the selected pad balances the site, `b` finds one, whether that pad is inside another, around another or alone. Otherwise it says that none does, and leaves the plan alone. If none balances but some are workable, the search gives the one that leaves least to haul. Nothing in the plan ever changes but the selected pad's height.
+- **A balance is found.** At any depths of topsoil and paving, if any height of the selected pad balances the site, `b` finds one, whether that pad is inside another, around another or alone. With Together on, that's with the pads that it carries, at any height that keeps them within the limit on elevations. Otherwise it says that none does, and leaves the plan alone. If none balances but some are workable, the search gives the one that leaves least to haul. Nothing in the plan ever changes but the heights of the selected pad and those that it carries.
+- **A carried pad keeps its place.** With Together on, when the selected pad is adjusted or balanced, each pad that was inside it keeps its exact place and height relative to that pad's center, and all its other settings. No other pad changes, and with Together off none but the selected one does. The pads' order changes none of it. A step is refused exactly when it would take one of those pads past a limit, and then nothing moves. Otherwise it's one entry in the history for undo.
 - **The totals are the plan's.** The cut, fill, haul and spare topsoil that are sent to the top of the screen are those of the present plan, with each cell counted once, from the stripped ground to the subgrade. They say BALANCED exactly when there's a pad and the site balances at the plan's shrinkage, and INCOMPLETE exactly when a pad is flagged.
 - **Paving is the innermost pad's.** A surveyed cell has the thickest paving of the innermost pads over it, and none if no pad is. That depends on neither their heights nor their order.
 - **No material is lost or invented.** In the quantities, before rounding, fill, paving and topsoil put back, less cut and topsoil stripped, equal the net volume from the surveyed ground up to the finished surface.
@@ -81,8 +82,9 @@ Proved:
 
 Only tested:
 - That each key runs its action, the wording of the reasons why `b` refuses, that a save goes to the file that was opened, and that surveys with the same name keep their plans apart.
+- That only the arrows, `+`, `-` and `b` move a pad's center, that `u` restores a whole move, and that Together starts off, is always shown, and isn't saved or undone.
 - That paving changes neither the finished surface, the wall warning nor what runs off. Topsoil plays no part in working those out.
-- The order of the quantities' rows, how their figures are rounded and laid out, and that each can be reached and read whole at 80 by 24.
+- The order of the quantities' rows, how their figures are rounded and laid out, the size of cell that they give, and that each can be reached and read whole at 80 by 24.
 - Keeping that record after each save, and that a warning lasts for just one key.
 - That on a level lot, a pad whose slopes all meet the lot changes nothing beyond it.
 - Which of two conflicting inner slopes is built, and where an inner slope ends on an outer pad that's steeper than it.

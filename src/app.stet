@@ -180,6 +180,21 @@ fn App.select(edit self, direction: Direction) {
 }
 
 fn App.adjust(edit self, field: Field, direction: Direction) {
+  // Either the pad takes its step along with all that it carries, and one undo takes that back, or
+  // that would pass a limit and nothing moves.
+  claim if (old self).selected_pad() is some(pad) {
+    if editing.adjusted(pad, field, direction, @step, @survey.value) is some(changed)
+        and not @group().is_blocked((old @plan).pads, changed) {
+      @selected_pad() == changed
+        and @group().has_moved(old @plan, @plan)
+        and if @plan != old @plan {
+          @history.size == (old @history).size + 1 and @history[@history.size - 1].plan == old @plan
+        }
+    } else {
+      @plan == old @plan and @notice == "That can't go a whole step further."
+    }
+  }
+
   pad = @selected_pad() else return @ask_for_pad()
   changed =
     editing.adjusted(pad, field, direction, @step, @survey.value) else return @report_limit()

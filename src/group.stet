@@ -2,6 +2,7 @@
 import ./measure { Coordinate, Elevation, max_elevation }
 import ./pad { Pad }
 import ./plan { Plan }
+import ./steepening
 
 // The selected pad, and with Together on, every pad that's inside it.
 pub data Group { selected: Size, is_together: Bool = false }
@@ -57,6 +58,35 @@ pub spec fn Group.is_blocked(self, pads: [Pad], to: Pad) -> Bool {
       and (Coordinate.of(to.x + (pad.x - from.x)) is none
         or Coordinate.of(to.y + (pad.y - from.y)) is none
         or Elevation.of(to.height + (pad.height - from.height)) is none)
+  }
+}
+
+// With the same pad selected, each pad ends up in the same place, wherever it's listed.
+pub proof fn order_is_ignored(first: Plan, a: Group, second: Plan, b: Group, changed: Pad) {
+  require steepening.are_same(first.pads, second.pads), a.is_together == b.is_together
+  require a.selected < first.pads.size, second.pads.get(b.selected) == first.pads[a.selected]
+  claim (a.moved(first, changed) is none) == (b.moved(second, changed) is none)
+  claim if a.moved(first, changed) is some(one) and b.moved(second, changed) is some(other) {
+    every at, pad in first.pads {
+      every place, same in second.pads {
+        if pad == same and at != a.selected and place != b.selected {
+          one.pads[at] == other.pads[place]
+        }
+      }
+    }
+  }
+}
+
+// A slide never leaves a pad behind, or pulls a nest apart.
+pub proof fn a_nest_stays_whole(group: Group, before: Plan, after: Plan, inner: Size, outer: Size) {
+  require group.has_moved(before, after), inner < before.pads.size, outer < before.pads.size
+
+  (from, to) = (before.pads[group.selected], after.pads[group.selected])
+  claim if group.is_together
+      and (to.width, to.length) == (from.width, from.length)
+      and group.has(before.pads, outer)
+      and before.pads[inner].is_inside(before.pads[outer]) {
+    after.pads[inner].is_inside(after.pads[outer])
   }
 }
 
