@@ -92,6 +92,7 @@ pub fn Quantities.of(work: Earthwork, layers: Layers) -> Quantities {
       }
     }
 
+    // Each volume grows by just this cell's share.
     proof one_more_cell(work.demands, layers, cell)
     paving = layers.paving[cell]
     finish = Finish.of(demand, paving) else continue

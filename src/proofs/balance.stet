@@ -127,7 +127,6 @@ proof fn others_must_stay_on(
   claim if totals_at(survey, plan, group, height) returns totals { not totals.is_complete }
 
   the_rest_stays(survey, plan, group, others, height)
-  if plan_at(plan, group, height) returns moved { complete_totals_stay_on(survey, moved) }
 }
 
 // The search adds the pads in another order than the screen does, and gets the same volumes.
@@ -144,8 +143,10 @@ proof fn any_order_adds_up(survey: Survey, plan: Plan, laid: Earthwork, layers: 
   if totals_of(survey, plan) returns _ and laid.with_nests(survey, pads) returns built {
     (ground, shown) = (Earthwork.on_ground(survey, all_steepened(pads)), Earthwork.of(survey, pads))
     earthwork.all_pads_are_laid(survey, pads)
-    earthwork.higher_pads_are_laid_no_lower(survey, pads, pads, laid.demands, ground.demands)
+
+    // Each way of adding them is no lower than the other.
     earthwork.higher_pads_are_laid_no_lower(survey, pads, pads, ground.demands, laid.demands)
+    earthwork.higher_pads_are_laid_no_lower(survey, pads, pads, laid.demands, ground.demands)
     earthwork.nests_keep_the_order(
       survey, pads, pads, laid.demands, ground.demands, built.demands, shown.demands,
     )

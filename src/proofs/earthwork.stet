@@ -11,8 +11,10 @@ pub proof fn raising_pads_lowers_no_ground(survey: Survey, pads: [Pad], raised: 
   if Earthwork.of(survey, pads) returns low and Earthwork.of(survey, raised) returns high {
     lower = Earthwork.on_ground(survey, all_steepened(pads))
     higher = Earthwork.on_ground(survey, all_steepened(raised))
-    all_pads_are_laid(survey, pads)
+
+    // Both come from their pads' footprints, and each of those is lifted.
     all_pads_are_laid(survey, raised)
+    all_pads_are_laid(survey, pads)
     higher_pads_are_laid_no_lower(survey, pads, raised, lower.demands, higher.demands)
     nests_keep_the_order(
       survey, pads, raised, lower.demands, higher.demands, low.demands, high.demands,

@@ -137,6 +137,7 @@ proof fn raising_lifts_a_lot(
       )
     }
   } by {
+    // The inner pad is as steep on its lot as it was.
     steepening.heights_are_ignored_on_a_lot(lower, higher, at, lot)
     inner = steepened(lower[at], lower, lower[lot])
     if higher[at].height - lower[at].height < higher[lot].height - lower[lot].height {
