@@ -12,7 +12,6 @@
 part proofs/balance
 
 import ./earthwork { Earthwork, footprint_of, totals_of }
-import ./footprint { Footprint }
 import ./group { Group }
 import ./inner_slope { steady_until }
 import ./layers { Layers, heights_leave_the_layers }

@@ -3,6 +3,7 @@ import ./sites {
 }
 import ./survey { sample_lot }
 import ./editing { new_pad }
+import ./footprint { Footprint }
 import ./measure { Point, max_elevation, unit }
 
 fn alone(selected: Size) -> Group { Group { selected } }
