@@ -62,30 +62,32 @@ Each line is an easting, a northing and an elevation, with commas or spaces betw
 - **Ctrl-C quits without asking,** and changes that weren't saved are lost.
 
 ## What's proved, and what's tested
-The proofs are about calls that return, and about the survey as a grid of cells. That nothing overflows or is out of range is checked as it runs.
+The proofs treat the survey as a grid of cells, and say what an answer is, but not how long it takes. That nothing overflows or is out of range is checked as the program runs.
 
 Proved:
-- **A balance is real.** If `b` says that the site balances, the pad is at the height that it names, the totals are complete, and the cut after shrinkage equals the fill to within 0.001 ft or m over the graded ground. The search's answer is checked for this on every call.
-- **A balance is found.** At any depths of topsoil and paving, if any height of the selected pad balances the site, `b` finds one, whether that pad is inside another, around another or alone. With Together on, that's with the pads that it carries, at any height that keeps them within the limit on elevations. Otherwise it says that none does, and leaves the plan alone. If none balances but some are workable, the search gives the one that leaves least to haul. Nothing in the plan ever changes but the heights of the selected pad and those that it carries.
-- **A carried pad keeps its place.** With Together on, when the selected pad is adjusted or balanced, each pad that was inside it keeps its exact place and height relative to that pad's center, and all its other settings. No other pad changes, and with Together off none but the selected one does. The pads' order changes none of it. A step is refused exactly when it would take one of those pads past a limit, and then nothing moves. Otherwise it's one entry in the history for undo.
-- **The totals are the plan's.** The cut, fill, haul and spare topsoil that are sent to the top of the screen are those of the present plan, with each cell counted once, from the stripped ground to the subgrade. They say BALANCED exactly when there's a pad and the site balances at the plan's shrinkage, and INCOMPLETE exactly when a pad is flagged.
+- **A balance is real.** If `b` says that the site balances, the pad is at the height that it names, and nothing runs off the survey. The cut after shrinkage equals the fill, to within a layer 0.001 ft or m deep over the graded ground. The search's answer is checked for this on every call.
+- **A balance is found.** If any height of the selected pad balances the site with nothing running off, `b` finds one. That holds with any topsoil, paving or nesting, and with Together on, where the carried pads have to stay within the limit on elevations. Otherwise `b` says that none does, and leaves the plan alone. It changes only the heights of the selected pad and those that it carries.
+- **The closest height is the closest.** If no height balances, the search picks the one that leaves least to haul, of those where nothing runs off. That the message names it is only tested.
+- **A carried pad keeps its place.** When a pad carries others, each one inside it keeps its exact place and height relative to that pad's center, and all its other settings. No other pad changes, whatever order they're in. If a step would take a carried pad past a limit, nothing moves. A step that's taken is one entry for undo. How far the selected pad steps, and when its own limits stop it, are only tested.
+- **The totals are the plan's.** The cut, fill, haul and spare topsoil that are sent to the top of the screen are those of the present plan, with each cell counted once, from the stripped ground to the subgrade. They say BALANCED exactly when there's a pad and the site balances at the plan's shrinkage, and INCOMPLETE exactly when a pad is flagged as running off.
 - **Paving is the innermost pad's.** A surveyed cell has the thickest paving of the innermost pads over it, and none if no pad is. That depends on neither their heights nor their order.
 - **No material is lost or invented.** In the quantities, before rounding, fill, paving and topsoil put back, less cut and topsoil stripped, equal the net volume from the surveyed ground up to the finished surface.
-- **The rows add up.** Each graded cell is in the one row for its finish, and no row is empty. The rows add up to the total, which has the cut, fill and spare topsoil of the totals. The pads' order changes none of it.
-- **Overlaps count once.** Outside the pads that have others inside them, a cell under a pad gets the surface of the lowest pad over it, and any other gets the deepest fill less the deepest cut that a single pad asks for, at the slope that it has on the ground. On a pad that has others inside it, the surface is that of one pad or one slope. Neither the pads' order nor a repeat changes any cell, total or wall warning.
-- **A pad inside a pad is built.** It has its own height and tilt at any depth, except where another partly overlaps it or repeats its rectangle, and under the pads inside it and their slopes. On an outer pad that's no steeper than it, an inner slope is built until it meets that pad, unless another inner slope needs more or conflicts with it.
-- **A gentle slope is steepened further out.** On a lot and on the ground, a pad's slope is the steepest of its own and those of the pads in between. That's the slope that the cells, the totals, the flag for running off and `b` go by.
-- **Slopes end at the ground.** On the ground, a side slope runs from the pad's nearest point at the steepness that it has there. It never stops before it meets the ground or the survey's edge, and never jumps to ground that it isn't joined to. But where it breaks into a ravine or a bluff at one spot, it spreads along it, even behind where it has met the ground.
-- **Running off is flagged.** A pad is flagged if any of it is off the survey, or if it moves earth at the survey's edge. That edge is the convex outline, so the notch of an L-shaped lot counts as surveyed.
+- **The rows add up.** Each graded cell is in the one row for its finish, and no row is empty. The rows add up to the table's total, whose cut, fill and spare topsoil match the totals at the top. The pads' order changes none of it.
+- **Overlaps count once.** Where pads overlap and none of them has another inside it, the lowest is built. Off the pads, a cell gets the deepest fill that any one slope needs, less the deepest cut. On a pad that has others inside it, the surface is that of one pad or one slope. Reordering or repeating pads changes no cell, volume or wall warning.
+- **A pad inside a pad is built.** It has its own height and tilt, however deep the nest, except under the pads inside it and their slopes. Its slope runs until it meets the outer pad, unless that pad is steeper, or another inner slope needs more or conflicts with it. Neither is promised where pads partly overlap or are the same rectangle, since the lower wins there.
+- **A gentle slope is steepened further out.** Beyond the pad directly around it, a pad's slope is the steepest of its own and those of the pads in between. That's the slope that the totals, the flag for running off and `b` go by.
+- **Slopes end at the ground.** Taken by itself, a side slope runs at its steepness from the pad's nearest point. It never stops before it meets the ground or the survey's edge, and never jumps to ground that it isn't joined to. It can still spread along a ravine, as Limits says. The step that turns its height into each cell's depth is only tested.
+- **Running off is flagged.** A pad is flagged if any of it is off the survey, or if it or its slope moves earth at the survey's edge. That edge is the convex outline, so the notch of an L-shaped lot counts as surveyed.
 - **A save is the plan.** What's saved reads back, in the survey's units, as the present plan, and a session starts with what its file holds, or with an empty plan if there's no file. A failed save never marks changes as saved. No file is changed except by one call that replaces it whole.
-- **A save replaces nothing unseen.** It only replaces contents that this window has on record as opened, written or warned of, and no other save is held back, unless the file can't be read or is another survey's.
+- **A save checks the file first.** It only replaces contents that are in this window's record of what it opened, wrote or warned of. Nothing else holds a save back, unless the file can't be read or written, or is another survey's. Keeping that record after each save, and that a warning lasts for just one key, are only tested.
 
 Only tested:
-- That each key runs its action, the wording of the reasons why `b` refuses, that a save goes to the file that was opened, and that surveys with the same name keep their plans apart.
-- That only the arrows, `+`, `-` and `b` move a pad's center, that `u` restores a whole move, and that Together starts off, is always shown, and isn't saved or undone.
+- That each key runs its action, and the wording of the reasons why `b` refuses.
+- That pads are carried just when Together is on, that only the arrows, `+`, `-` and `b` move a pad's center, and that `u` restores a whole move. So is that Together starts off, is always shown, and isn't saved or undone.
+- That an edit marks the plan as not saved, so that `q` asks first.
+- That a save goes to the file that was opened, and that survey files with the same name keep their plans apart.
 - That paving changes neither the finished surface, the wall warning nor what runs off. Topsoil plays no part in working those out.
-- The order of the quantities' rows, how their figures are rounded and laid out, the size of cell that they give, and that each can be reached and read whole at 80 by 24.
-- Keeping that record after each save, and that a warning lasts for just one key.
+- That the table on the screen shows the present plan's quantities, with each figure in its place, rightly rounded and readable at 80 by 24, and gives the size of the cells.
 - That on a level lot, a pad whose slopes all meet the lot changes nothing beyond it.
 - Which of two conflicting inner slopes is built, and where an inner slope ends on an outer pad that's steeper than it.
 - Where cells lie and which are neighbors, which the proofs take as given, and that a pad which stays inside the survey isn't flagged.
