@@ -44,3 +44,40 @@ These follow the written rules, but could cost a user. Unless it says otherwise,
 - **Should a lot pick up a pad that it slides over?** With Together on, right, left and left took a lot from 200 to 195, and a pad that had only overlapped its edge from 295 to 285.
 
 The limits in README.md are as it says, and still give no warning. A pad in the notch of an L-shaped survey said BALANCED. One narrow ditch to a ravine took a fill from 3,409 to 5,225 cy. A 5 by 200 walk on 2 ft cells showed 1,200 square feet.
+
+## 2027-01-07, second review, at 9f57989
+
+I ran the built program where the first review hadn't looked, and found two more bugs. The code hasn't changed since that review, so its four still stand.
+
+Tried, with nothing wrong:
+- 400 single pads with paving and topsoil, on cells of 1, 2 and 5 ft. The 240 that had no flag were within 5% or a yard of geometry.
+- 60 plans of nested, overlapping and tilted pads on rough ground, each also turned, and mirrored at state plane coordinates. The totals, the warnings and `b` were the same each time.
+- Subdivisions of 100 and 121 pads. An edit took up to 3 s and `b` up to 23 s. Memory didn't grow over 1,200 edits.
+- A save that runs out of room, a working folder that's renamed while open, private and hidden files, and `--plan` in another folder.
+- The maps and the section below sea level in meters, the quantities scrolled while pads are removed, pasted text, and screens down to 60 by 6.
+
+### Bugs
+Lengths are in feet, and a pad's place is its center. Unless it says otherwise, pads are level with 2:1 slopes, and there's no shrinkage or topsoil.
+
+1. **`p` pressed twice while the program is busy erases another window's saved pads, and the warning is never drawn.**
+   - Input: a survey of `0,0,100`, `0,1200,100`, `1200,0,112` and `1200,1200,112`. The saved plan has a lot of 1,000 by 1,000 at 600, 600 and height 106. For i and j from 0 to 4, a building is 50 wide and 40 long, at 220 + 190i, 220 + 190j and height 107. All have 3:1 slopes. Open it in two windows. In A, press `a` `a` `a` `p`. In B, press `g` `b`, which takes about 5 s. Press `p` a second later, and since nothing happens, again a second after that. On the sample lot, `b` `p` `p` at 30 ms apart does the same.
+   - Right answer: B says that the file has changed, and A's 29 pads stay until a `p` that's pressed after that. Rule 8 in NOTES.md says that a save never replaces unseen changes until I've been told.
+   - What it did: the screen went from "The site balances…" straight to "Saved in ./s.csv.plan.json.", and the file had B's 26 pads. The warning was never sent to the terminal. With a single `p`, it shows and the file is kept.
+
+2. **A tab-separated line with an empty cell can be read from the wrong columns, which gives a false balance.**
+   - Input: these lines, with a tab for each `|`, as a spreadsheet exports them: `Point|Northing|Easting|Elevation|Description`, `1|0|0|100|GND`, `2|0|400|100|GND`, `3|350|0|100|GND`, `4|350|400|100|GND` and `CP 5|175|200|100|`. A pad of 100 by 100 is at 200, 175 and height 100.
+   - Right answer: every shot is at 100, so there's no cut or fill, as there is none with commas for the tabs. Or the file is refused, since README.md names only commas and spaces.
+   - What it did: it opened with no notice, and showed 75,569.3 cy of cut. `b` then said BALANCED at 150.309.
+   - With `5|175|200||24 OAK` as the last line, a tree that has no elevation, it took 24 for one. That showed 57,319.4 cy of fill, and balanced at 41.339. With commas, that line is refused.
+   - It takes an empty cell and a two-word cell on one line, in a file whose other lines have neither.
+
+### For the owner to decide
+These follow the written rules, but could cost a user. Unless it says otherwise, the survey is 400 by 350 and flat at 100, and pads are as above.
+
+- **Should a distant shot change the ground under a pad?** Shots are on a 50 ft grid from 0, 0, at 104 where the easting equals the northing and at 100 elsewhere. A pad of 100 by 100 at 200, 175 and height 100 has 376.9 cy of cut, and balances at 100.959. Add the shot `390,10,100`, on flat ground 180 ft away, and it has 645.2 cy and balances at 101.601. Either diagonal of a grid's square is a Delaunay edge, so both answers are allowed. On gently rolling ground, one such shot took a fill from 126.5 to 162.6 cy.
+- **Should rule 9 hold on a tilted lot too?** On a flat survey of 1,200 by 1,200, a lot of 300 by 200 at 600, 600 and height 112 tilts 4% east, with 20:1 slopes. Add a pad of 80 by 180 at 700, 600 and height 116, with that tilt and slope, as one would to mark out paving. It lies in the lot's own plane, 10 ft inside its edges, yet the fill goes from 134,918.2 to 138,921.3 cy, with no warning. With a 5% tilt and 10:1 banks it adds 75 cy, and with 3:1 banks nothing.
+- **Should a pad's edge count as on it when it runs through the cells' centers?** On 1 ft cells, a pad that's centered on a whole foot gains a foot in each size that's odd. The 75 by 55 pad that `a` adds shows 4,256 square feet for 4,125, and a 5 by 200 walk shows 1,200. A trench of 3 by 202 at height 96, across a pad of 200 by 200 at grade, both at 200, 175, has 135.3 cy of cut. Half a foot east it has the true 105.6. Neither says ROUGH.
+- **Should a pond's banks be paved?** A lot of 200 by 150 at height 105 has 1 ft of paving. In its middle is an unpaved pond of 40 by 40 at 99, with 4:1 slopes. Its banks, about 5,650 square feet, stay in the lot's row, which adds about 210 cy of paving.
+- **Should a commented header get a notice?** Under `# Northing,Easting,Elevation`, three columns are read easting first, so the site is mirrored. A pad that balanced without the `#` showed 2,343.1 cy of cut.
+- **Should a step between pads get the wall warning on any cells?** Two abutting pads at 105 and 107.4, with 1:1 slopes, get it on a survey that's 1,200 square, and not on one that's 1,500 square, which has 5 ft cells.
+- **Should there be a way to save elsewhere?** Open s.csv and b/s.csv at once, before either has a plan, and save the first. The second is then told to use `--plan`, which it can't do without quitting and losing its work.
