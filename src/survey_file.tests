@@ -1,3 +1,8 @@
+import ./earthwork { totals_of }
+import ./plan { Plan }
+import ./sites { square_pad }
+import ./totals { volume_number }
+
 fn elevation_at(site: Survey, x: Int, y: Int) -> Int? {
   site.grid.blend(Point { x, y }, cell => site.ground[cell])
 }
@@ -56,6 +61,39 @@ test "no quoted note, in any column, changes the shots or their units" (
   }
 
   expect read_shots(text) == (:meters, shots, [])
+}
+
+// Each | stands for a tab.
+fn tabbed(lines: [Str]) -> Text { lines.join("\n").replace("|", "\t") }
+
+const tabbed_corners: List<Str> = [
+  "Point|Northing|Easting|Elevation|Description",
+  "1|0|0|100|GND",
+  "2|0|400|100|GND",
+  "3|350|0|100|GND",
+  "4|350|400|100|GND",
+]
+
+// The cut and the fill of a pad that's 100 feet square, in the middle of 400 by 350.
+fn yards_for_pad(site: Survey, height: Int) -> (Text, Text) {
+  totals = totals_of(site, Plan { pads: [square_pad(200, 175, 100, height)] })
+  (volume_number(totals.cut, site), volume_number(totals.fill, site))
+}
+
+test "under a header with tabs, a cell may be empty, or hold spaces or commas" {
+  last = each("CP 5|175|200|100|", "5|175|200|100|TOP OF BANK", "5|175|200|100|OAK, 24 IN")
+  expect yards_for_pad(parse(tabbed(tabbed_corners + [last])).survey, 100) == ("0.0", "0.0")
+}
+
+test "a note isn't taken for an elevation that's missing" {
+  text = tabbed(tabbed_corners + ["5|175|200||24 OAK"])
+  expect parse(text) fails SurveyError.line(6, :not_a_number)
+}
+
+test "with no such header, tabs are like spaces" {
+  header = each("", "x y z", "x y|z", "x,|y,|z")
+  site = parse(tabbed([header, "0||0||100", "400||0||100", "0 350|100", "400|350|100|"])).survey
+  expect yards_for_pad(site, 101) == ("0.0", "385.3")
 }
 
 test "a bad line is refused by its number" {
