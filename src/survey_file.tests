@@ -1,3 +1,4 @@
+import random
 import ./earthwork { totals_of }
 import ./plan { Plan }
 import ./sites { square_pad }
@@ -88,6 +89,51 @@ test "under a header with tabs, a cell may be empty, or hold spaces or commas" {
 test "a note isn't taken for an elevation that's missing" {
   text = tabbed(tabbed_corners + ["5|175|200||24 OAK"])
   expect parse(text) fails SurveyError.line(6, :not_a_number)
+}
+
+const loose_cells = [
+  "", "", " ", "oak", "24", "CP 5", "24 OAK", "1, 2", "12\" oak", "units, old", "#5",
+]
+
+// What became of a row of a table.
+type Fate = kept | struck_out | lost_a_number
+
+test "a table with tabs is read by its header's columns, whatever its other cells hold" (
+  seed: u32,
+  fates: List<Fate>,
+) {
+  var rng = random.new(seed), shots = List<Shot>(), skipped = List<Int>()
+  var header: List<Str> = ["x", "y", "z", "note", "Point ID", "kind, size", ""]
+  header.truncate(3 + rng.below(5))
+  rng.shuffle(edit header)
+  var lines: List<Text> = [header.join("\t"), "units meters" + "\t".repeat(rng.below(header.size))]
+  for x, fate in fates {
+    var cells = header.map(name => match name {
+      "x" => "{x}"
+      "y" => Text(" 7")
+      "z" => Text("9 ")
+      else => Text(loose_cells[rng.below(loose_cells.size)])
+    })
+
+    if cells[0].starts_with("#") { cells[0] = "\"{cells[0]}\"" }
+    if fate is :lost_a_number {
+      cells[header.find(["x", "y", "z"][rng.below(3)]) else panic("it has all three")] = ""
+    }
+
+    if fate is :struck_out { cells[0] = "#{cells[0]}" }
+    lines.push(cells.join("\t"))
+    match fate {
+      :kept => shots.push(Shot { x: x * unit, y: 7 * unit, elevation: 9 * unit })
+      :struck_out => skipped.push(lines.size)
+      :lost_a_number => {
+        expect read_shots(lines.join("\n")) fails SurveyError.line(number, :not_a_number)
+          and number == lines.size
+        _ = lines.pop()
+      }
+    }
+  }
+
+  expect read_shots(lines.join("\r\n")) == (:meters, shots, skipped)
 }
 
 test "with no such header, tabs are like spaces" {
