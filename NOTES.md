@@ -23,6 +23,7 @@
 - A height is workable if every pad and side slope stays on the survey, and every pad that's carried stays within the limit on elevations. One that needs a retaining wall is workable, and the wall is flagged.
 - The site balances if what's left over, spread across the graded ground, would be at most a thousandth of a foot or meter deep. Spare cut is measured in the bank, and missing fill once it's compacted. What's left over is always shown.
 - A survey is refused if it gives one point two elevations, has a line with the wrong number of columns, or encloses no ground. Its numbers are rounded to thousandths.
+- A header is separated by tabs if, split at them alone, it names the easting, northing and elevation. Under it, a `units` line reads as in any survey, and a full row of cells whose first is empty isn't a comment, even if the next begins with `#`.
 - A comment reads as a shot if, without the `#`s that begin it, it has the columns that are expected at that line and its numbers are in range. So a mark for no data that has been commented out isn't counted.
 - So that the arithmetic is exact, coordinates are within ±1,000,000,000, elevations within ±100,000, and a survey or a pad is at most 1,000,000 across.
 - A pad is square to north and at least 1 ft or m each way. Its height is that of its center. It tilts by up to 100%, and its side slope is from 0.25:1 to 100:1. Shrinkage is from 0 to 99%.

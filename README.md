@@ -41,7 +41,7 @@ A plan is saved in the working folder under its survey's name, as in ridge.csv.p
 If the plan file has changed or appeared since this window opened or last saved it, a save writes nothing and says so, and the quit dialog's save doesn't quit. Press `p` as the very next key to replace the file. One that was deleted is just written again.
 
 ## Survey files
-Each line is an easting, a northing and an elevation, with commas or spaces between them. The points may be scattered and in any order. For other columns or another order, begin with a header that names `easting`, `northing` and `elevation` (or `x`, `y` and `z`), as examples/ridge.csv does. Lengths are in feet and volumes in cubic yards, unless a line says `units meters`. A line that starts with `#` is a comment, so a first column such as `"#5 rebar"` needs its quotes. If any comments would read as shots without their `#`, the program says how many as it opens, and gives the first one's line. An elevation of -9,999 or lower looks like a mark for no data, so a survey that has one is refused by that line's number.
+Each line is an easting, a northing and an elevation, with commas or spaces between them. The points may be scattered and in any order. For other columns or another order, begin with a header that names `easting`, `northing` and `elevation` (or `x`, `y` and `z`), as examples/ridge.csv does. Under a header that's separated by tabs, as a spreadsheet writes it, a line that has tabs is split at them alone, so a cell may be empty or hold spaces or commas. Lengths are in feet and volumes in cubic yards, unless a line says `units meters`. A line that starts with `#` is a comment, so a first column such as `"#5 rebar"` needs its quotes. If any comments would read as shots without their `#`, the program says how many as it opens, and gives the first one's line. An elevation of -9,999 or lower looks like a mark for no data, so a survey that has one is refused by that line's number.
 
 ## How the earth is counted
 - The ground is flat across the Delaunay triangles between the points, and the survey ends at their convex outline. Volumes are added up over a grid of at most 400,000 square cells, which are a foot wide on the sample lot.
@@ -59,6 +59,7 @@ Each line is an easting, a northing and an elevation, with commas or spaces betw
 - **One size of cell.** A wider survey has larger cells all over, even if only one distant shot makes it wide. If they're too coarse for the pads, the totals say ROUGH, and neither they nor a balance should be priced. Crop the survey to the work to get finer cells. ROUGH goes by the total cut and fill, so a small row's area or paving can be further out without it.
 - **The outline is convex.** The notch of an L-shaped lot counts as surveyed, so a pad there gets made-up ground and can say BALANCED with no flag.
 - **Slopes spread along joined ground.** A slope that breaks into a ravine or a bluff at one spot fills or cuts all along it, which can add a lot of earth.
+- **Spaces can't mark an empty cell.** In a survey that's separated by spaces, a line with an empty cell and a two-word name or note can be read from the wrong columns, with no notice. The same goes for tabs, unless the header is separated by them too. Export the survey with commas, or with tabs throughout.
 - **Ctrl-C quits without asking,** and changes that weren't saved are lost.
 
 ## What's proved, and what's tested

@@ -31,9 +31,13 @@ pub SurveyError is Shown {
 }
 
 // Which columns hold what.
-data Layout { x: Size, y: Size, elevation: Size, count: Size }
+data Layout { x: Size, y: Size, elevation: Size, count: Size, is_tabbed: Bool = false }
 
 const bare_layout = Layout { x: 0, y: 1, elevation: 2, count: 3 }
+
+fn Layout.split(self, line: Str) -> List<Text> {
+  if @is_tabbed and line.contains("\t") { split_at(line, '\t') } else { cells_of(line) }
+}
 
 pub data Reading {
   survey: Survey,
@@ -62,21 +66,21 @@ fn read_shots(text: Str) -> (Units, List<Shot>, List<Int>) {
   var units: Units? = none, layout: Layout? = none
   var elevations = Map<(Coordinate, Coordinate), Elevation>(), skipped_lines = List<Int>()
   for index, line in text.trim_prefix("\u{feff}").lines() {
-    if line.trim().starts_with("#") {
-      if hides_shot(line, layout else bare_layout) { skipped_lines.push(index + 1) }
+    columns = layout else bare_layout
+    cells = columns.split(line)
+    if is_comment(line, cells, columns) {
+      if hides_shot(line, columns) { skipped_lines.push(index + 1) }
       continue
     }
 
-    cells = cells_of(line)
     if cells.all(cell => cell.is_empty()) { continue }
     {
-      if is_units_line(cells) {
+      if is_units_line(line, cells) {
         if units is not none { fail LineProblem.bad_units }
-        units = named_units(cells[1..]) else fail LineProblem.bad_units
+        units = named_units(cells_of(line)[1..]) else fail LineProblem.bad_units
       } else if layout is none and not is_bare_shot(cells) {
-        layout = read_header(cells) else fail LineProblem.bad_header
+        layout = read_header(line) else fail LineProblem.bad_header
       } else {
-        columns = layout else bare_layout
         layout = columns
         shot = read_shot(cells, columns)
         if elevations.get_or_insert((shot.x, shot.y), shot.elevation) != shot.elevation {
@@ -91,9 +95,17 @@ fn read_shots(text: Str) -> (Units, List<Shot>, List<Int>) {
   (units else :feet, elevations.map(((x, y), elevation) => Shot { x, y, elevation }), skipped_lines)
 }
 
+// A comment may be indented, but a tab that begins a whole row of cells ends an empty one.
+fn is_comment(line: Str, cells: [Text], layout: Layout) -> Bool {
+  line.trim().starts_with("#") and not (cells.size == layout.count and cells[0].is_empty())
+}
+
 fn hides_shot(comment: Str, layout: Layout) -> Bool {
-  line = comment.trim()
-  _ = read_shot(cells_of(line[line.skip(0, "#")..]), layout) catch LineProblem(_) { return false }
+  line = comment.trim_start()
+  _ = read_shot(layout.split(line[line.skip(0, "#")..]), layout) catch LineProblem(_) {
+    return false
+  }
+
   true
 }
 
@@ -101,16 +113,18 @@ fn cells_of(line: Str) -> List<Text> {
   if not line.contains(",") { return line.words().map(word => Text(word)) }
 
   // Field notes such as `12" oak` aren't valid CSV, so those lines are split at every comma.
-  rows = csv.rows(line, ',') catch csv.ParseError(_) {
-    return line.split(',').map(cell => Text(cell.trim()))
-  }
-
+  rows = csv.rows(line, ',') catch csv.ParseError(_) { return split_at(line, ',') }
   rows.flat_map(row => row.map(cell => Text(cell.trim())))
 }
 
-// A shot's note may be "units" too, but a shot has numbers.
-fn is_units_line(cells: [Text]) -> Bool {
-  cells[0].lower_ascii() == "units" and cells.all(cell => cell.to_float() is none)
+fn split_at(line: Str, separator: u8) -> List<Text> {
+  line.split(separator).map(cell => Text(cell.trim()))
+}
+
+// A shot's note may be "units" too, but a shot has numbers. The line has no columns, so it's read
+// the same way under any header.
+fn is_units_line(line: Str, cells: [Text]) -> Bool {
+  cells.all(cell => cell.to_float() is none) and cells_of(line)[0].lower_ascii() == "units"
 }
 
 fn named_units(cells: [Text]) -> Units? {
@@ -122,7 +136,15 @@ fn is_bare_shot(cells: [Text]) -> Bool {
   cells.size == 3 and cells.all(cell => cell.to_float() is not none)
 }
 
-fn read_header(cells: [Text]) -> Layout? {
+fn read_header(line: Str) -> Layout? {
+  if named_columns(split_at(line, '\t')) is some(layout) {
+    return Layout { ..layout, is_tabbed: true }
+  }
+
+  named_columns(cells_of(line))
+}
+
+fn named_columns(cells: [Text]) -> Layout? {
   Layout {
     x: try only_column(cells, ["x", "e", "east", "easting"]),
     y: try only_column(cells, ["y", "n", "north", "northing"]),

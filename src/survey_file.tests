@@ -136,6 +136,11 @@ test "a table with tabs is read by its header's columns, whatever its other cell
   expect read_shots(lines.join("\r\n")) == (:meters, shots, skipped)
 }
 
+test "under a header with tabs, a line that has none is split at its commas or spaces" {
+  text = tabbed(["x|y|z|note", "|# indented", each("1,2,3,old oak", "1 2 3 oak")])
+  expect read_shots(text) == (:feet, [Shot { x: 1000, y: 2000, elevation: 3000 }], [])
+}
+
 test "with no such header, tabs are like spaces" {
   header = each("", "x y z", "x y|z", "x,|y,|z")
   site = parse(tabbed([header, "0||0||100", "400||0||100", "0 350|100", "400|350|100|"])).survey
