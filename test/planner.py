@@ -1,0 +1,60 @@
+"""Drives the built program on a terminal of its own, for the scripts in this folder."""
+import fcntl
+import json
+import os
+import pty
+import random
+import re
+import select
+import struct
+import subprocess
+import termios
+import time
+
+
+class Planner:
+    def __init__(self, survey):
+        self.terminal, child_side = pty.openpty()
+        fcntl.ioctl(self.terminal, termios.TIOCSWINSZ, struct.pack("HHHH", 60, 200, 0, 0))
+        self.process = subprocess.Popen(
+            [os.environ["PROGRAM"], survey], stdin=child_side, stdout=child_side, stderr=child_side
+        )
+        os.close(child_side)
+
+    def __enter__(self):
+        return self
+
+    def __exit__(self, *_):
+        self.process.kill()
+        self.process.wait()
+
+    def press(self, keys, pattern):
+        """Types the keys, then Ctrl-L to have everything drawn again, and waits for the pattern."""
+        start, output = time.time(), b""
+        if keys:
+            os.write(self.terminal, keys.encode() + b"\x0c")
+        while True:
+            text = re.sub(r"(\x1b\[[0-9;?]*[a-zA-Z]| )+", " ", output.decode(errors="replace"))
+            match = re.search(pattern, text)
+            if match:
+                print(f"{time.time() - start:5.2f} s: {match[0]}")
+                return match
+            assert select.select([self.terminal], [], [], 120)[0], f"never saw {pattern}"
+            output += os.read(self.terminal, 1 << 20)
+
+
+def write_site(name, side, shots, elevation, pads, topsoil=0):
+    """Writes a square survey of scattered shots, and a plan whose lengths are given in feet."""
+    rng = random.Random(1)
+    points = {(0, 0), (side, 0), (0, side), (side, side)}
+    points |= {(round(rng.uniform(0, side), 2), round(rng.uniform(0, side), 2)) for _ in range(shots)}
+    with open(name, "w") as survey:
+        survey.writelines(f"{x},{y},{elevation(x, y):.3f}\n" for x, y in points)
+    pads = [{key: round(value * 1000) for key, value in pad.items()} for pad in pads]
+    plan = {"pads": pads, "shrinkage": 0, "topsoil": round(topsoil * 1000)}
+    with open(f"{name}.plan.json", "w") as file:
+        json.dump({"units": "feet", "plan": plan}, file)
+
+
+def number(match):
+    return float(match[1].replace(",", ""))
