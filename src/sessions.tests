@@ -316,6 +316,29 @@ test "a second window doesn't erase the first one's pads until it has been told"
   })
 }
 
+// Opens a window whose plan file has changed since, and returns it with what that file holds.
+fn overtaken_window() -> (HostProcess, List<u8>?) {
+  (program, other) = (start("yard.txt", "15%"), start("yard.txt", "15%"))
+  press(other, "kkp", "Saved in")
+  press(program, "K", "14%")
+  (program, yard_plan())
+}
+
+test "a p that's held down or typed ahead doesn't replace a changed file" with scenarios {
+  on_machine(() => {
+    (program, theirs) = overtaken_window()
+    for keys in each(List.filled(100, Text("p")), [Text("qyp")], [Text("bpp")]) {
+      program.type_text(keys)
+      _ = tasks.sleep(30ms)
+    }
+
+    _ = tasks.sleep(2s)
+    expect yard_plan() == theirs and screen(program).contains("has changed")
+    press(program, "p", "Saved in")
+    expect shrinkage_in(yard_plan()) == 14
+  })
+}
+
 type Deed =
   | change_and_save
   | save

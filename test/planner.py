@@ -28,16 +28,27 @@ class Planner:
         self.process.kill()
         self.process.wait()
 
+    def type(self, keys):
+        os.write(self.terminal, keys.encode())
+
     def press(self, keys, pattern):
         """Types the keys, then Ctrl-L to have everything drawn again, and waits for the pattern."""
-        start, output = time.time(), b""
         if keys:
-            os.write(self.terminal, keys.encode() + b"\x0c")
+            self.type(keys + "\x0c")
+        return self.wait_for(pattern)
+
+    def watch(self, seconds):
+        """Takes what's drawn until nothing has been for this long."""
+        while select.select([self.terminal], [], [], seconds)[0]:
+            os.read(self.terminal, 1 << 20)
+
+    def wait_for(self, pattern):
+        start, output = time.time(), b""
         while True:
             text = re.sub(r"(\x1b\[[0-9;?]*[a-zA-Z]| )+", " ", output.decode(errors="replace"))
             match = re.search(pattern, text)
             if match:
-                print(f"{time.time() - start:5.2f} s: {match[0]}")
+                print(f"{time.time() - start:5.2f} s: {match[0][-80:]}")
                 return match
             assert select.select([self.terminal], [], [], 120)[0], f"never saw {pattern}"
             output += os.read(self.terminal, 1 << 20)

@@ -1,0 +1,38 @@
+#!/usr/bin/env python3
+"""Types while the built program is busy. A simulated machine can't, since work takes no time there."""
+import json
+import time
+
+from planner import Planner, write_site
+
+
+def saved_pads(survey):
+    with open(f"{survey}.plan.json") as file:
+        return json.load(file)["plan"]["pads"]
+
+
+# A `p` that was pressed before the warning was drawn, or just after, keeps the other window's pads.
+lot = {"x": 600, "y": 600, "width": 1000, "length": 1000, "height": 106}
+buildings = [{"x": 220 + 190 * i, "y": 220 + 190 * j, "width": 50, "length": 40, "height": 107}
+             for i in range(5) for j in range(5)]
+write_site("shared.csv", 1200, 0, lambda x, y: 100 + x / 100, [lot] + buildings)
+with Planner("shared.csv") as first, Planner("shared.csv") as second:
+    first.wait_for("Haul")
+    second.wait_for("Haul")
+    first.press("aaap", "Saved in")
+    second.type("gb")
+    for _ in range(2):
+        time.sleep(0.1)
+        second.type("p")
+    assert second.wait_for("has changed|Saved in")[0] == "has changed"
+
+    # These keys arrive together, and the work between them doesn't count toward the second.
+    second.type("+b+b+bkp")
+    second.wait_for("1%.*has changed")
+    second.type("p")
+    second.watch(3)
+    assert len(saved_pads("shared.csv")) == 29
+
+    second.type("p")
+    second.wait_for("Saved in")
+    assert len(saved_pads("shared.csv")) == 26
