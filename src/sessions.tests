@@ -339,6 +339,34 @@ test "a p that's held down or typed ahead doesn't replace a changed file" with s
   })
 }
 
+// In steps of 150 ms, so that no sum of them is just a second.
+type Pause = Int where 0 <= it <= 9
+
+test "however keys are timed, a changed file is replaced just when its warning has been up for a quiet second" (
+  steps: [(Pause, u8); 8],
+) with scenarios {
+  set_time_limit(120s)
+  on_machine(() => {
+    (program, theirs) = overtaken_window()
+    for (pause, choice) in steps {
+      keys = ["p", "p", "p", "pp", "jp", "qyp", "bpp", "j"][choice % 8]
+
+      // It goes by what's on the terminal, and not by what the program has in mind.
+      was_up = screen(program).contains("has changed")
+      _ = tasks.sleep(150ms * pause)
+      program.type_text(keys)
+      _ = tasks.sleep(150ms)
+      if keys.starts_with("p") and was_up and 150ms * (pause + 1) > 1s {
+        expect shrinkage_in(yard_plan()) == 14 and screen(program).contains("Saved in")
+        return
+      }
+
+      expect yard_plan() == theirs
+      expect screen(program).contains("has changed") == keys.ends_with("p")
+    }
+  })
+}
+
 type Deed =
   | change_and_save
   | save
