@@ -11,7 +11,7 @@
 5. If a pad or a slope runs off the survey, I'm told that the totals are incomplete.
 6. A saved plan comes back as I left it, and neither a failed save nor work on another survey damages the one I had.
 7. A pad inside another is built at its own height, and its earth counts once, whatever order I added them in.
-8. A save never replaces changes that this window hasn't seen until I've been told.
+8. A save never replaces another survey's plan, or changes that I haven't had time to be warned of.
 9. On a level lot, a pad whose slopes all meet the lot changes nothing beyond it, whatever order I added them in.
 10. No material is lost or invented. Before rounding, fill, paving and topsoil put back, less cut and topsoil stripped, equal the net volume from the surveyed ground up to the finished surface.
 11. All graded ground is in exactly one row of the quantities, and the rows add up to the totals, whatever order I added the pads in.
@@ -38,7 +38,7 @@
 - Fill that spills into a hole, or cut that breaks into a bluff, can make the totals jump past a balance. Then `b` says that no height balances, and names the closest.
 - A plan file that can't be read, or is in other units than the survey, stops the program from starting. Its lengths are in thousandths.
 - A plan knows its survey by the path from the working folder, with links followed. So a corrected survey keeps its plan, and one that has moved needs `--plan` for one save. A plan file that names no survey opens with any of that name.
-- A plan file has changed if its bytes have. If it changes again between the warning and `p`, that save is held back too.
+- A plan file has changed if its bytes have. If it changes again between the warning and `p`, that save is held back too. The warning's second counts from when it's sent to the terminal.
 - A step that an inner pad or its slope leaves at a terrace's edge gets the wall warning even if no slope was steepened.
 - On the contour map, an inner pad's slope is drawn at least one character wide, so it may look wider than it is. One that's less than 0.01 ft or m deep isn't drawn.
 - The depth map keeps its numbers on level pads, since the depth varies across them.

@@ -38,7 +38,7 @@ The quantities have a row of area, cut and fill for each depth of paving, with i
 
 A plan is saved in the working folder under its survey's name, as in ridge.csv.plan.json or sample.plan.json, unless `--plan` names a file. It's opened from there the next time. If that name already holds the plan of a survey in another folder, the program says so and leaves the file alone. `--plan` opens any plan on any survey in the same units.
 
-If the plan file has changed or appeared since this window opened or last saved it, a save writes nothing and says so, and the quit dialog's save doesn't quit. Press `p` as the very next key to replace the file. One that was deleted is just written again.
+If the plan file has changed or appeared since this window opened or last saved it, a save writes nothing and says so, and the quit dialog's save doesn't quit. To replace the file, leave that warning on the screen for a second, and press `p` as the very next key. An earlier `p` writes nothing and starts the second again, and any other key withdraws the warning. A file that was deleted is just written again.
 
 ## Survey files
 Each line is an easting, a northing and an elevation, with commas or spaces between them. The points may be scattered and in any order. For other columns or another order, begin with a header that names `easting`, `northing` and `elevation` (or `x`, `y` and `z`), as examples/ridge.csv does. Under a header that's separated by tabs, as a spreadsheet writes it, a line that has tabs is split at them alone, so a cell may be empty or hold spaces or commas. Lengths are in feet and volumes in cubic yards, unless a line says `units meters`. A line that starts with `#` is a comment, so a first column such as `"#5 rebar"` needs its quotes. If any comments would read as shots without their `#`, the program says how many as it opens, and gives the first one's line. An elevation of -9,999 or lower looks like a mark for no data, so a survey that has one is refused by that line's number.
@@ -80,7 +80,7 @@ Proved:
 - **Slopes end at the ground.** Taken by itself, a side slope runs at its steepness from the pad's nearest point. It never stops before it meets the ground or the survey's edge, and never jumps to ground that it isn't joined to. It can still spread along a ravine, as Limits says. The step that turns its height into each cell's depth is only tested.
 - **Running off is flagged.** A pad is flagged if any of it is off the survey, or if it or its slope moves earth at the survey's edge. That edge is the convex outline, so the notch of an L-shaped lot counts as surveyed.
 - **A save is the plan.** What's saved reads back, in the survey's units, as the present plan, and a session starts with what its file holds, or with an empty plan if there's no file. A failed save never marks changes as saved. No file is changed except by one call that replaces it whole.
-- **A save checks the file first.** It only replaces contents that are in this window's record of what it opened, wrote or warned of. Nothing else holds a save back, unless the file can't be read or written, or is another survey's. Keeping that record after each save, and that a warning lasts for just one key, are only tested.
+- **A save checks the file first.** It only replaces contents that are in this window's record of what it opened, wrote or warned of. Nothing else holds a save back, unless the file can't be read or written, or is another survey's. Keeping that record after each save is only tested, and so is that a warning counts only after a quiet second on the screen, and only for the next key.
 
 Only tested:
 - That each key runs its action, and the wording of the reasons why `b` refuses.

@@ -93,7 +93,7 @@ fn decode_plan(path: Path, contents: [u8]?, units: Units) -> Plan {
   }
 }
 
-const changed_notice = "Not saved: the plan file has changed since this window opened or saved it. Press p now to replace it."
+const changed_notice = "Not saved: the plan file has changed since this window opened or saved it. To replace it, wait a second and press p."
 
 fn save_plan(place: PlanPlace, edit app: App) {
   // The file is replaced whole or not at all, by one that this survey opens as the present plan.

@@ -255,8 +255,10 @@ test "of any two surveys, each gets back what it saved, and never the other's pl
     second = early else start_command(two.arguments, has_terminal: true)
     found = if is_same and not is_open_meanwhile { 16 } else { 15 }
     expect becomes_true(5s, () => second.exit_code() == 1 or screen(second).contains("{found}%"))
-    second.type_text(if is_same and is_open_meanwhile { "KKpp" } else { "KKp" })
-    _ = tasks.sleep(1s)
+    for keys in if is_same and is_open_meanwhile { ["KKp", "p"] } else { ["KK", "p"] } {
+      second.type_text(keys)
+      _ = tasks.sleep(2s)
+    }
 
     // Only a survey whose name is taken may be turned away.
     is_saved = screen(second).contains("Saved in")
@@ -279,10 +281,12 @@ test "two copies that save at once, with a kill and disk faults, leave one whole
   on_machine(() => {
     (first, second) = (start("yard.txt", "15%"), start("yard.txt", "15%"))
     press(first, "kp", "Saved in")
+    press(second, "kkkp", "has changed")
+    _ = tasks.sleep(2s)
     delay = 1ms * each(0..20)
     simulate(() => {
       first.type_text("kp")
-      second.type_text("kkkpp")
+      second.type_text("p")
       _ = tasks.sleep(delay)
       first.signal(:kill)
       _ = tasks.sleep(1s)
@@ -303,7 +307,7 @@ test "a second window doesn't erase the first one's pads until it has been told"
     press(first, "aaap", "Saved in")
     for keys in ["ap", "2p"] {
       second.type_text(keys)
-      _ = tasks.sleep(1s)
+      _ = tasks.sleep(2s)
       expect saved_pad_count() == 3
       expect screen(second).contains("has changed") and screen(second).contains("(not saved)")
     }
@@ -403,7 +407,7 @@ fn Window.save(edit self, keys: Str) -> Bool {
   before = yard_plan()
   is_held = before is not none and before != @seen and not (keys == "p" and before == @told)
   @program.type_text(keys)
-  _ = tasks.sleep(1s)
+  _ = tasks.sleep(2s)
   if is_held {
     expect yard_plan() == before and @program.exit_code() is none
     expect screen(@program).contains("has changed")

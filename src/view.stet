@@ -11,7 +11,12 @@ import ./sketch { Sketch }
 
 // This runs again after every key, so it changes the state only inside a handler.
 pub fn show(edit app: App, save: fn(edit App)) {
-  // Only the very next key can answer a warning that the plan file has changed.
+  // Only the very next key can answer a warning that the plan file has changed, and only once there
+  // has been time to read it.
+  if app.sightings.wait() is some((name, delay)) and ui.after(name, delay) {
+    app.sightings.end_wait()
+  }
+
   ui.intercept_keys(event => {
     if event is not :key(:char('p'), :plain) and app.sightings.withdraw_report() { app.notice = "" }
     false

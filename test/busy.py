@@ -28,7 +28,7 @@ with Planner("shared.csv") as first, Planner("shared.csv") as second:
 
     # These keys arrive together, and the work between them doesn't count toward the second.
     second.type("+b+b+bkp")
-    second.wait_for("1%.*has changed")
+    second.wait_for("Shrinkage 1%")
     second.type("p")
     second.watch(3)
     assert len(saved_pads("shared.csv")) == 29
