@@ -1,9 +1,12 @@
 import ./grid { Grid }
 import ./measure { Units, unit }
-import ./nested_pads { lot }
+import ./nested_pads { expect_volumes, lot, planned }
 import ./pad { Pad }
-import ./paved_sites { field, lot_with_apron, lot_with_island, parking, press, render, stripped }
+import ./paved_sites {
+  field, lot_with_apron, lot_with_island, parking, press, render, slab, stripped,
+}
 import ./plan { Plan }
+import ./sites { square_pad }
 import ./survey_file
 
 const page_down = "\x1b[6~"
@@ -72,6 +75,45 @@ test "a lot, a building and an island each have a row" {
 test "an overlap is in the row of the thicker paving" {
   expect table_after(stripped(lot_with_apron()))[1..3]
     == ["1 ft of paving 27,500 509.3 0.0 1,018.5", "2 ft of paving 5,000 185.2 0.0 370.4"]
+}
+
+// A pad that's level with a field, and has half a foot of paving. Its sizes are in feet.
+fn paved(width: Int, length: Int, x: Int = 200) -> Pad {
+  Pad { ..square_pad(x, 175, width, 100), length: length * unit, paving: 500 }
+}
+
+test "a pad whose edges run through the cells' centers has its own area" {
+  shift = each(0, 500)
+  pad = Pad { ..paved(75, 55), x: 200_000 + shift, y: 175_000 + shift }
+  expect table_after(planned([pad]))[1] == "0.5 ft of paving 4,125 76.4 0.0 76.4"
+  expect table_after(planned([paved(5, 200)]))[1] == "0.5 ft of paving 1,000 18.5 0.0 18.5"
+}
+
+test "so does one on cells of 2 feet" {
+  wide = survey_file.parse("0 0 100\n1200 0 100\n0 1050 100\n1200 1050 100").survey
+  plan = Plan { pads: [Pad { ..paved(50, 30, x: 600), y: 500 * unit }] }
+  expect table_after(App.new("Wide", wide, plan))[1] == "0.5 ft of paving 1,500 27.8 0.0 27.8"
+}
+
+test "so do two that abut" {
+  pads = [paved(75, 55, x: 160), Pad { ..paved(75, 55, x: 235), paving: unit }]
+  expect table_after(planned(pads))[1..4] == [
+    "0.5 ft of paving 4,125 76.4 0.0 76.4",
+    "1 ft of paving 4,125 152.8 0.0 152.8",
+    "Total 8,250 229.2 0.0 229.2",
+  ]
+}
+
+test "so do a building and the lot around it" {
+  building = Pad { ..slab(105), width: 75 * unit, length: 55 * unit }
+  rows = table_after(stripped([parking(105), building]))
+  expect rows[1] == "0.75 ft of paving 4,125 0.0 802.1 114.6"
+  expect rows[2].starts_with("1 ft of paving 25,875 ") and rows[4].contains(" 0.0 5,808.1 ")
+}
+
+test "a trench across a pad has the same cut half a foot further east" {
+  trench = Pad { ..square_pad(0, 175, 3, 96), x: each(200_000, 200_500), length: 202 * unit }
+  expect_volumes([square_pad(200, 175, 200, 100), trench], 105.6, 0.0, true)
 }
 
 test "the table follows the keys that edit the plan" {
