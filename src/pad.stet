@@ -1,4 +1,5 @@
 // A building pad, and the surface that it and its side slopes would have if no ground were there.
+import ./grid { Grid }
 import ./measure { Coordinate, Depth, Elevation, Point, unit }
 
 const max_span = 1_000_000 * unit
@@ -36,6 +37,47 @@ pub fn Pad.covers(self, point: Point) -> Bool {
   claim result == ((point.x - @x).abs() <= @width / 2 and (point.y - @y).abs() <= @length / 2)
 
   @nearest(point) == point
+}
+
+// Wherever it is, a pad that's a whole number of cells each way covers a block of just that many.
+pub proof fn whole_cells_are_covered_exactly(
+  pad: Pad,
+  grid: Grid,
+  columns: Int,
+  rows: Int,
+  cell: Size,
+) {
+  require pad.width == columns * grid.spacing, pad.length == rows * grid.spacing
+
+  // The first column and row whose centers are neither west nor south of it.
+  west = (pad.southwest().x - grid.west - grid.spacing / 2).ceil_div(grid.spacing)
+  south = (pad.southwest().y - grid.south - grid.spacing / 2).ceil_div(grid.spacing)
+  claim if grid.center(cell) returns center {
+    pad.covers(center)
+      == (west <= cell % grid.columns < west + columns
+        and south <= cell / grid.columns < south + rows)
+  }
+}
+
+// Pads that only abut share no ground, and leave no gap.
+pub proof fn abutting_pads_share_out_the_ground(a: Pad, b: Pad, point: Point) {
+  claim if 2 * (b.x - a.x) == a.width + b.width {
+    not (a.covers(point) and b.covers(point))
+      and if a.x <= point.x <= b.x
+          and a.covers(Point { ..point, x: a.x })
+          and b.covers(Point { ..point, x: b.x }) {
+            a.covers(point) or b.covers(point)
+          }
+  }
+
+  claim if 2 * (b.y - a.y) == a.length + b.length {
+    not (a.covers(point) and b.covers(point))
+      and if a.y <= point.y <= b.y
+          and a.covers(Point { ..point, y: a.y })
+          and b.covers(Point { ..point, y: b.y }) {
+            a.covers(point) or b.covers(point)
+          }
+  }
 }
 
 // Whether it lies wholly within the other pad, edges included, and isn't the same rectangle.

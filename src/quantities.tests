@@ -1,7 +1,9 @@
 import random
 import ./earthwork { totals_of }
+import ./grid { Grid }
 import ./pad { Pad }
 import ./sites { flat_site, nest, rough_pad, rough_site, square_pad, with_depths }
+import ./survey { Survey }
 
 fn quantities_of(ground: Survey, plan: Plan) -> Quantities {
   Quantities.of(Earthwork.of(ground, plan.pads), Layers.of(ground, plan))
@@ -16,6 +18,41 @@ test "paving comes first, thinnest first, and a depth that has no ground has no 
   rows = quantities_of(flat_site(), Plan { pads }).rows
   expect rows.map(row => row.finish) == [:paved(200), :paved(900), :unpaved_pad, :side_slope]
   expect rows.map(row => row.amounts.cells) == [100, 200, 100, 4 * 92]
+}
+
+test "pads of whole cells have their exact areas anywhere, whether they abut or nest" (seed: u32) {
+  var rng = random.new(seed)
+  cell = [1000, 2000, 5000, 2_000_000][rng.below(4)]
+  grid = Grid { west: -rng.below(20 * cell), south: 7, spacing: cell, columns: 20, rows: 20 }
+  ground = Survey.of(:feet, grid, _ => 0) else panic("it has cells")
+
+  // Four pads meet at a corner, which is often on a cell's center or just off it.
+  (x, y) = (near_a_center(edit rng, grid.west, cell), near_a_center(edit rng, grid.south, cell))
+  var pads = List<Pad>(), areas = List<Int>()
+  for (east, north) in [(1, 1), (1, -1), (-1, 1), (-1, -1)] {
+    (columns, rows) = (2 + rng.below(7), 2 + rng.below(7))
+
+    // Each has a smaller pad inside it, in that corner.
+    for (across, along) in [(columns, rows), (columns - 1, 1)] {
+      pads.push(Pad {
+        x: x + east * across * cell / 2,
+        y: y + north * along * cell / 2,
+        width: across * cell,
+        length: along * cell,
+        height: 0,
+        paving: pads.size + 1,
+      })
+    }
+
+    areas += [columns * rows - (columns - 1), columns - 1]
+  }
+
+  rng.shuffle(edit pads)
+  expect quantities_of(ground, Plan { pads }).rows.map(row => row.amounts.cells) == areas
+}
+
+fn near_a_center(edit rng: random.Rng, start: Int, cell: Int) -> Int {
+  start + 9 * cell + cell / 2 + [0, 0, -1, 1, rng.below(cell)][rng.below(5)]
 }
 
 // A nest, a repeat of one of its rectangles, and a pad that may overlap them or leave the survey.
