@@ -18,6 +18,7 @@
 12. Neither topsoil nor paving changes the finished surface, the contours, where slopes end, the wall warning or INCOMPLETE.
 13. With Together on, a pad that's carried keeps its exact place and height relative to the selected pad.
 14. Such a move changes nothing else in the plan, and the same pads are carried whatever order I added them in.
+15. A pad whose sides are whole numbers of cells measures its exact area, wherever it is on the survey. Pads that only abut share no ground and leave no gap.
 
 ## Other rules
 - A height is workable if every pad and side slope stays on the survey, and every pad that's carried stays within the limit on elevations. One that needs a retaining wall is workable, and the wall is flagged.
@@ -26,7 +27,7 @@
 - A header is separated by tabs if, split at them alone, it names the easting, northing and elevation. Under it, a `units` line reads as in any survey, and a full row of cells whose first is empty isn't a comment, even if the next begins with `#`.
 - A comment reads as a shot if, without the `#`s that begin it, it has the columns that are expected at that line and its numbers are in range. So a mark for no data that has been commented out isn't counted.
 - So that the arithmetic is exact, coordinates are within ±1,000,000,000, elevations within ±100,000, and a survey or a pad is at most 1,000,000 across.
-- A pad is square to north and at least 1 ft or m each way. Its height is that of its center. It tilts by up to 100%, and its side slope is from 0.25:1 to 100:1. Shrinkage is from 0 to 99%.
+- A pad is square to north and at least 1 ft or m each way. Its edges are rounded toward its center to a thousandth, and that decides which pads abut or are inside others. Its height is that of its center. It tilts by up to 100%, and its side slope is from 0.25:1 to 100:1. Shrinkage is from 0 to 99%.
 - A key moves a value to the next multiple of its step, but a pad that's carried isn't rounded. A slide or a resize goes by the size of the site. Topsoil and paving go by 0.01, 0.05 or 0.25, and start at 0.
 - The whole survey has one size of cell. The totals say ROUGH if the cells along the pads' edges could put them out by more than 5% of the larger of cut and fill, and by more than a cubic yard or meter. `b` and BALANCED still go by those totals.
 - For ROUGH, the step at a paving's edge is the difference between its depth and that of the topsoil or paving beside it. It counts over the ground that the cells put on the wrong side of that edge, so an edge that runs between cells adds nothing.

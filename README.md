@@ -45,6 +45,7 @@ Each line is an easting, a northing and an elevation, with commas or spaces betw
 
 ## How the earth is counted
 - The ground is flat across the Delaunay triangles between the points, and the survey ends at their convex outline. Volumes are added up over a grid of at most 400,000 square cells, which are a foot wide on the sample lot.
+- A cell is a pad's if its center is. A center that's exactly on a west or south edge counts, and one on an east or north edge doesn't. So a pad whose sides are whole numbers of cells has its exact area, and pads that abut share no cell and leave none out.
 - Cut and haul are measured in the bank, and fill once it's compacted. At 15% shrinkage, 100 yards of cut make 85 of fill.
 - Graded ground is under a pad, or changed by a slope. Topsoil is stripped from all of it, and put back at the same depth wherever it's unpaved. What isn't put back is spare, and is shown under the totals. Topsoil is never cut or fill, doesn't shrink and isn't balanced.
 - A place has the paving of the innermost pad over it, even if that's none. If several are innermost, the thickest counts. Paving is bought, and isn't in the haul.
@@ -56,7 +57,7 @@ Each line is an easting, a northing and an elevation, with commas or spaces betw
 - Where a slope runs off the survey, the map has red `!` marks, and the totals say INCOMPLETE.
 
 ## Limits
-- **One size of cell.** A wider survey has larger cells all over, even if only one distant shot makes it wide. If they're too coarse for the pads, the totals say ROUGH, and neither they nor a balance should be priced. Crop the survey to the work to get finer cells. ROUGH goes by the total cut and fill, so a small row's area or paving can be further out without it.
+- **One size of cell.** A wider survey has larger cells all over, even if only one distant shot makes it wide. If they're too coarse for the pads, the totals say ROUGH, and neither they nor a balance should be priced. Crop the survey to the work to get finer cells. ROUGH goes by the total cut and fill, so a small row's area or paving can be further out without it, if a pad's sides aren't whole numbers of cells.
 - **The outline is convex.** The notch of an L-shaped lot counts as surveyed, so a pad there gets made-up ground and can say BALANCED with no flag.
 - **Slopes spread along joined ground.** A slope that breaks into a ravine or a bluff at one spot fills or cuts all along it, which can add a lot of earth.
 - **Spaces can't mark an empty cell.** In a survey that's separated by spaces, a line with an empty cell and a two-word name or note can be read from the wrong columns, with no notice. The same goes for tabs, unless the header is separated by them too. Export the survey with commas, or with tabs throughout.
@@ -71,6 +72,7 @@ Proved:
 - **The closest height is the closest.** If no height balances, the search picks the one that leaves least to haul, of those where nothing runs off. That the message names it is only tested.
 - **A carried pad keeps its place.** When a pad carries others, each one inside it keeps its exact place and height relative to that pad's center, and all its other settings. No other pad changes, whatever order they're in. If a step would take a carried pad past a limit, nothing moves. A step that's taken is one entry for undo. How far the selected pad steps, and when its own limits stop it, are only tested.
 - **The totals are the plan's.** The cut, fill, haul and spare topsoil that are sent to the top of the screen are those of the present plan, with each cell counted once, from the stripped ground to the subgrade. They say BALANCED exactly when there's a pad and the site balances at the plan's shrinkage, and INCOMPLETE exactly when a pad is flagged as running off.
+- **Whole cells are measured exactly.** A pad whose sides are whole numbers of cells covers the centers of a block of just that many, wherever it is. Two pads that abut share no point and leave none between them, and a pad inside another covers none beyond it. That the table then gives each pad's exact area is only tested.
 - **Paving is the innermost pad's.** A surveyed cell has the thickest paving of the innermost pads over it, and none if no pad is. That depends on neither their heights nor their order.
 - **No material is lost or invented.** In the quantities, before rounding, fill, paving and topsoil put back, less cut and topsoil stripped, equal the net volume from the surveyed ground up to the finished surface.
 - **The rows add up.** Each graded cell is in the one row for its finish, and no row is empty. The rows add up to the table's total, whose cut, fill and spare topsoil match the totals at the top. The pads' order changes none of it.

@@ -62,8 +62,7 @@ fn are_touching(a: Pad, b: Pad) -> Bool {
 // in both.
 fn misplaced_volume(pad: Pad, step: Int, grid: Grid) -> Int {
   (low, high) = (pad.southwest(), pad.northeast())
-  from = corner_near(Point { x: low.x - 1, y: low.y - 1 }, grid)  // A pad includes its edges.
-  to = corner_near(high, grid)
+  (from, to) = (corner_near(low, grid), corner_near(high, grid))
   common = area(
     Point { x: max(low.x, from.x), y: max(low.y, from.y) },
     Point { x: min(high.x, to.x), y: min(high.y, to.y) },
@@ -71,9 +70,9 @@ fn misplaced_volume(pad: Pad, step: Int, grid: Grid) -> Int {
   Int((area(low, high) + area(from, to) - 2 * common) * step / (grid.spacing * grid.spacing))
 }
 
-// The northeast corner of the cells whose centers are neither east nor north of the point.
+// The northeast corner of the cells whose centers are both west and south of the point.
 fn corner_near(point: Point, grid: Grid) -> Point {
-  (column, row) = grid.center_before(point)
+  (column, row) = grid.center_before(Point { x: point.x - 1, y: point.y - 1 })
   Point { x: grid.west + (column + 1) * grid.spacing, y: grid.south + (row + 1) * grid.spacing }
 }
 

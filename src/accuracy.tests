@@ -26,7 +26,9 @@ test "paving is misplaced only where its edge runs through cells" {
   (pad, grid) = (square_pad(50, 50, 20, 0), flat_site().grid)
   expect misplaced_volume(pad, 1000, grid) == 0
   expect misplaced_volume(Pad { ..pad, x: 50_250 }, 1000, grid) == 2 * 20 * 250
-  expect misplaced_volume(square_pad(50, 50, 21, 0), 1000, grid) == (22 * 22 - 21 * 21) * 1000
+
+  // The cells are half a foot west and south of this pad, so 20.5 feet square is in both.
+  expect misplaced_volume(square_pad(50, 50, 21, 0), 1000, grid) == 2 * (441_000 - 420_250)
 }
 
 test "the step at a pad's edge is to the topsoil, or to the paving beside it" {

@@ -72,7 +72,7 @@ pub fn new_pad(survey: Survey, others: [Pad]) -> Pad {
       y: middle.y + north * length * 3 / 2,
     }
   )
-  spot = spots.first_where(point => not others.any(other => other.covers(point))) else middle
+  spot = spots.first_where(point => not others.any(other => other.encloses(point))) else middle
   cell = cells.min_by(candidate => squared_distance(survey.grid.center(candidate), spot))
     else panic("a survey has some ground")
   center = survey.grid.center(cell)

@@ -35,7 +35,7 @@ pub fn Footprint.of(survey: Survey, pad: Pad) -> Footprint {
 
   // Unless it's flagged, every point of the pad itself is on the survey, even if it moves no earth.
   claim every point: Point {
-    if pad.covers(point) and not result.runs_off() {
+    if pad.encloses(point) and not result.runs_off() {
       survey.grid.cell_holding(point) is some(cell) and survey.ground[cell] is not none
     }
   } by {

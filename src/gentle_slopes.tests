@@ -143,6 +143,15 @@ test "on a level lot, a pad whose slopes all meet the lot changes nothing beyond
   expect has_neighbor or not after.totals(bare(ground)).has_clash
 }
 
+test "nor does one of an odd size, on an edge of the lot that runs through cells' centers" {
+  outer = Pad { ..square_pad(8, 8, 8, 1), x: 8500 }
+  inner = Pad { ..outer, x: 9932, width: 5137, length: 2511 }
+  (ground, cell) = (site(16, (_, _) => 0), 8 * 16 + 12)
+  expect inner.is_inside(outer)
+  expect Earthwork.of(ground, [outer, inner]).demands[cell]
+    == Earthwork.of(ground, [outer]).demands[cell]
+}
+
 // A nest of any depth, whose inner pads have any side slopes.
 fn gentle_nest(outer: Pad, seeds: [u16]) -> List<Pad> {
   var pads = nest(outer, seeds)

@@ -104,7 +104,7 @@ pub fn draw_elevations(edit sketch: Sketch, app: App) -> List<Run> {
 fn is_on_level_pad(pads: [Pad], window: Window, column: Int, row: Int) -> Bool {
   pads.any(
     pad => pad.is_level() and window.patch(pad).has(column, row) and not pads.any(inner => {
-      inner.is_inside(pad) and inner.covers(window.middle_of(column, row))
+      inner.is_inside(pad) and inner.encloses(window.middle_of(column, row))
     })
   )
 }

@@ -92,6 +92,15 @@ test "a wall is flagged at a lot's edge exactly when a step is left there" {
   expect planned([lot(lot_height), building(height, x)]).totals.has_clash == has_step
 }
 
+test "that holds on any side, if the lot's edges run through the cells' centers" {
+  (east, north) = each((1, 0), (-1, 0), (0, 1), (0, -1))
+  (gap, has_step) = each((4000, false), (3000, true), (0, true))
+  outer = square_pad(200, 175, 101, 97)
+  shift = 40_000 - gap
+  inner = Pad { ..square_pad(0, 0, 21, 99), x: outer.x + east * shift, y: outer.y + north * shift }
+  expect planned([outer, inner]).totals.has_clash == has_step
+}
+
 test "a slope goes on past the edge of a building on a lot, and is flagged if it cuts across that one's" {
   (building_height, height, expected, has_clash) = each(
     (103, 105, 103_750, false),
@@ -144,9 +153,9 @@ pub fn rough_lot(seed: u16) -> Pad {
 }
 
 pub fn holds(outer: Pad, pad: Pad) -> Bool {
-  outer.covers(pad.southwest())
-    and outer.covers(pad.northeast())
-    and not (pad.covers(outer.southwest()) and pad.covers(outer.northeast()))
+  outer.encloses(pad.southwest())
+    and outer.encloses(pad.northeast())
+    and not (pad.encloses(outer.southwest()) and pad.encloses(outer.northeast()))
 }
 
 test "however pads are nested and ordered, each is built at its own height and tilt" (

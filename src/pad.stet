@@ -1,4 +1,6 @@
 // A building pad, and the surface that it and its side slopes would have if no ground were there.
+part proofs/pad
+
 import ./grid { Grid }
 import ./measure { Coordinate, Depth, Elevation, Point, unit }
 
@@ -33,10 +35,21 @@ pub fn Pad.northeast(self) -> Point { Point { x: @x + @width / 2, y: @y + @lengt
 
 pub fn Pad.is_level(self) -> Bool { @tilt_east == 0 and @tilt_north == 0 }
 
-pub fn Pad.covers(self, point: Point) -> Bool {
+// Whether the point is in its rectangle, edges included.
+pub fn Pad.encloses(self, point: Point) -> Bool {
   claim result == ((point.x - @x).abs() <= @width / 2 and (point.y - @y).abs() <= @length / 2)
 
   @nearest(point) == point
+}
+
+// Whether the ground at this point is the pad's. It has its west and south edges and not the other
+// two, so that a cell whose center is on an edge counts on just one side of it.
+pub fn Pad.covers(self, point: Point) -> Bool {
+  claim result
+    == (-(@width / 2) <= point.x - @x < @width / 2 and -(@length / 2) <= point.y - @y < @length / 2)
+
+  (low, high) = (@southwest(), @northeast())
+  low.x <= point.x < high.x and low.y <= point.y < high.y
 }
 
 // Wherever it is, a pad that's a whole number of cells each way covers a block of just that many.
@@ -48,6 +61,7 @@ pub proof fn whole_cells_are_covered_exactly(
   cell: Size,
 ) {
   require pad.width == columns * grid.spacing, pad.length == rows * grid.spacing
+  require grid.spacing % 2 == 0  // A survey's cells are whole tenths.
 
   // The first column and row whose centers are neither west nor south of it.
   west = (pad.southwest().x - grid.west - grid.spacing / 2).ceil_div(grid.spacing)
@@ -57,11 +71,25 @@ pub proof fn whole_cells_are_covered_exactly(
       == (west <= cell % grid.columns < west + columns
         and south <= cell / grid.columns < south + rows)
   }
+
+  half = grid.spacing / 2
+  a_span_holds_its_steps(
+    pad.southwest().x - grid.west - half,
+    columns,
+    grid.spacing,
+    cell % grid.columns,
+  )
+  a_span_holds_its_steps(
+    pad.southwest().y - grid.south - half,
+    rows,
+    grid.spacing,
+    cell / grid.columns,
+  )
 }
 
 // Pads that only abut share no ground, and leave no gap.
 pub proof fn abutting_pads_share_out_the_ground(a: Pad, b: Pad, point: Point) {
-  claim if 2 * (b.x - a.x) == a.width + b.width {
+  claim if a.northeast().x == b.southwest().x {
     not (a.covers(point) and b.covers(point))
       and if a.x <= point.x <= b.x
           and a.covers(Point { ..point, x: a.x })
@@ -70,7 +98,7 @@ pub proof fn abutting_pads_share_out_the_ground(a: Pad, b: Pad, point: Point) {
           }
   }
 
-  claim if 2 * (b.y - a.y) == a.length + b.length {
+  claim if a.northeast().y == b.southwest().y {
     not (a.covers(point) and b.covers(point))
       and if a.y <= point.y <= b.y
           and a.covers(Point { ..point, y: a.y })
@@ -83,13 +111,17 @@ pub proof fn abutting_pads_share_out_the_ground(a: Pad, b: Pad, point: Point) {
 // Whether it lies wholly within the other pad, edges included, and isn't the same rectangle.
 pub fn Pad.is_inside(self, outer: Pad) -> Bool {
   claim result
-    == (outer.covers(@southwest())
-      and outer.covers(@northeast())
+    == (outer.encloses(@southwest())
+      and outer.encloses(@northeast())
       and (@southwest() != outer.southwest() or @northeast() != outer.northeast()))
 
   (@x - outer.x).abs() <= outer.width / 2 - @width / 2
     and (@y - outer.y).abs() <= outer.length / 2 - @length / 2
     and (@width / 2 < outer.width / 2 or @length / 2 < outer.length / 2)
+}
+
+pub proof fn an_inner_pad_covers_nothing_beyond(inner: Pad, outer: Pad, point: Point) {
+  claim if inner.is_inside(outer) and inner.covers(point) { outer.covers(point) }
 }
 
 // The fill (positive) or cut (negative) that takes the ground at this point to the pad or its side
@@ -165,6 +197,13 @@ pub proof fn raising_lifts_the_surface(
 pub fn Pad.nearest(self, point: Point) -> Point {
   (low, high) = (@southwest(), @northeast())
   Point { x: point.x.clamp(low.x, high.x), y: point.y.clamp(low.y, high.y) }
+}
+
+pub fn Pad.nearest_covered(self, point: Point) -> Point {
+  claim @covers(result) and (result == point) == @covers(point)
+
+  (low, high) = (@southwest(), @northeast())
+  Point { x: point.x.clamp(low.x, high.x - 1), y: point.y.clamp(low.y, high.y - 1) }
 }
 
 test "a side slope starts from the tilted edge, and fans out at a corner" {

@@ -1,6 +1,6 @@
 import ./grid { Grid }
 import ./measure { Units, unit }
-import ./nested_pads { expect_volumes, lot, planned }
+import ./nested_pads { expect_totals, expect_volumes, lot, planned }
 import ./pad { Pad }
 import ./paved_sites {
   field, lot_with_apron, lot_with_island, parking, press, render, slab, stripped,
@@ -106,9 +106,11 @@ test "so do two that abut" {
 
 test "so do a building and the lot around it" {
   building = Pad { ..slab(105), width: 75 * unit, length: 55 * unit }
-  rows = table_after(stripped([parking(105), building]))
+  app = stripped([parking(105), building])
+  expect_totals(app, 0.0, 5808.1, false)
+  rows = table_after(app)
   expect rows[1] == "0.75 ft of paving 4,125 0.0 802.1 114.6"
-  expect rows[2].starts_with("1 ft of paving 25,875 ") and rows[4].contains(" 0.0 5,808.1 ")
+  expect rows[2].starts_with("1 ft of paving 25,875 ")
 }
 
 test "a trench across a pad has the same cut half a foot further east" {

@@ -44,7 +44,7 @@ fn is_outsider_thwarted(spot: Spot, nests: [Nest]) -> Bool {
 fn leaves_step(nest: Nest, spot: Spot, nests: [Nest]) -> Bool {
   [(1, 0), (0, 1), (-1, 0), (0, -1)].any(((east, north)) => {
     next = Point { x: spot.center.x + east * spot.width, y: spot.center.y + north * spot.width }
-    edge = nest.outer.nearest(next)
+    edge = nest.outer.nearest_covered(next)
     edge != next and is_step(nest, edge, Point { x: edge.x + east, y: edge.y + north }, spot, nests)
   })
 }

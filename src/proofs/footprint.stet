@@ -34,11 +34,11 @@ proof fn base_holds_pad(survey: Survey, pad: Pad, point: Point) {
   grid = survey.grid
   (column, row) =
     ((point.x - grid.west).floor_div(grid.spacing), (point.y - grid.south).floor_div(grid.spacing))
-  claim if pad.covers(point) and is_base_surveyed(survey, pad) {
+  claim if pad.encloses(point) and is_base_surveyed(survey, pad) {
     survey.grid.cell_holding(point) is some(cell) and survey.ground[cell] is not none
   }
 
-  if pad.covers(point) {
+  if pad.encloses(point) {
     (low, high, half) = (pad.southwest(), pad.northeast(), grid.spacing / 2)
     quotients_are_ordered(low.x - grid.west - half, point.x - grid.west, grid.spacing)
     quotients_are_ordered(low.y - grid.south - half, point.y - grid.south, grid.spacing)
