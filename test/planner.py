@@ -13,11 +13,12 @@ import time
 
 
 class Planner:
-    def __init__(self, survey):
+    def __init__(self, arguments):
         self.terminal, child_side = pty.openpty()
         fcntl.ioctl(self.terminal, termios.TIOCSWINSZ, struct.pack("HHHH", 60, 200, 0, 0))
         self.process = subprocess.Popen(
-            [os.environ["PROGRAM"], survey], stdin=child_side, stdout=child_side, stderr=child_side
+            ["bash", "-c", f'exec "$PROGRAM" {arguments}'],
+            stdin=child_side, stdout=child_side, stderr=child_side,
         )
         os.close(child_side)
 
