@@ -199,6 +199,16 @@ fn run(options: Options) -> ui.Ending {
     }
   }
 
+  // A plan is found by its survey's name only if that name will always mean the same survey. One
+  // that's missing or is a folder can't be read.
+  claim before run_on_screen(_, _) {
+    if options.plan is none and options.survey is some(file) {
+      any io.stat(from) returned found {
+        from == file.path() and if found is some(entry) { entry.kind is :file | :folder }
+      }
+    }
+  }
+
   name = options.survey.map(file => file_name(file))
   reading = if options.survey is some(file) {
     read_survey(file.path())
