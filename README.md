@@ -36,7 +36,7 @@ In the section, paving is a light gray band with `═` along its top. It's at le
 
 The quantities have a row of area, cut and fill for each depth of paving, with its volume of paving, and then for unpaved pads, side slopes outside every pad, and the total. Below them are the topsoil stripped, put back and spare, and the size of the cells that it was all measured on. Areas are measured flat. Each figure is rounded by itself, so a column may not quite add up. If the figures are too wide for one line, a row takes more.
 
-A plan is saved in the working folder under its survey's name, as in ridge.csv.plan.json or sample.plan.json, unless `--plan` names a file. It's opened from there the next time. If that name already holds the plan of a survey in another folder, the program says so and leaves the file alone. `--plan` opens any plan on any survey in the same units.
+A plan is saved in the working folder under its survey's name, as in ridge.csv.plan.json or sample.plan.json, unless `--plan` names a file. It's opened from there the next time. If that name already holds the plan of a survey in another folder, the program says so and leaves the file alone. `--plan` opens any plan on any survey in the same units. A survey that isn't an ordinary file, such as a pipe, has no lasting name, so it's refused without `--plan`.
 
 If the plan file has changed or appeared since this window opened or last saved it, a save writes nothing and says so, and the quit dialog's save doesn't quit. To replace the file, leave that warning on the screen for a second, and press `p` as the very next key. An earlier `p` writes nothing and starts the second again, and any other key withdraws the warning. A file that was deleted is just written again.
 
@@ -82,6 +82,7 @@ Proved:
 - **Slopes end at the ground.** Taken by itself, a side slope runs at its steepness from the pad's nearest point. It never stops before it meets the ground or the survey's edge, and never jumps to ground that it isn't joined to. It can still spread along a ravine, as Limits says. The step that turns its height into each cell's depth is only tested.
 - **Running off is flagged.** A pad is flagged if any of it is off the survey, or if it or its slope moves earth at the survey's edge. That edge is the convex outline, so the notch of an L-shaped lot counts as surveyed.
 - **A save is the plan.** What's saved reads back, in the survey's units, as the present plan, and a session starts with what its file holds, or with an empty plan if there's no file. A failed save never marks changes as saved. No file is changed except by one call that replaces it whole.
+- **A pipe needs `--plan`.** Without it, no session starts on a survey that was a pipe or a device when the program looked. The message and the exit code are only tested.
 - **A save checks the file first.** It only replaces contents that are in this window's record of what it opened, wrote or warned of. Nothing else holds a save back, unless the file can't be read or written, or is another survey's. Keeping that record after each save is only tested, and so is that a warning counts only after a quiet second on the screen, and only for the next key.
 
 Only tested:

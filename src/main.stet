@@ -168,6 +168,16 @@ fn run_on_screen(edit app: App, place: PlanPlace) -> ui.Ending {
 
 fn file_name(file: cli.File) -> Text { file.text().cut_last('/').1 else file.text() }
 
+// It's checked before the survey is read, since a pipe may never end.
+fn check_lasting_name(survey: Path) {
+  found = io.stat(survey) catch e { fail Failure { message: "can't read the survey: {e}" } }
+  if found is some(entry) and entry.kind is not :file | :folder {
+    fail Failure {
+      message: "{survey.display()} isn't an ordinary file, so it has no lasting name to keep a plan under. Use --plan to name the plan's file.",
+    }
+  }
+}
+
 // The way from the working folder to the survey, which is the same however its path was typed, and
 // after the two have moved together.
 fn survey_id(path: Path) -> Text {
@@ -209,6 +219,7 @@ fn run(options: Options) -> ui.Ending {
     }
   }
 
+  if options.plan is none and options.survey is some(file) { check_lasting_name(file.path()) }
   name = options.survey.map(file => file_name(file))
   reading = if options.survey is some(file) {
     read_survey(file.path())

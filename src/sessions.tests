@@ -65,6 +65,12 @@ test "it says why it can't start" with scenarios {
     }
 
     expect run_command("absent.txt").stderr.contains("no such file")
+    expect run_command("surveys").stderr.contains("can't read the survey")
+    expect run_command("/dev/null") == CommandResult {
+      exit_code: 1,
+      stderr: "cutfill: \"/dev/null\" isn't an ordinary file, so it has no lasting name to keep a plan under. Use --plan to name the plan's file.\n",
+    }
+
     expect run_command("yard.txt").stderr.contains("can't use the terminal")
   })
 }
