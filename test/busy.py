@@ -36,3 +36,20 @@ with Planner("shared.csv") as first, Planner("shared.csv") as second:
     second.type("p")
     second.wait_for("Saved in")
     assert len(saved_pads("shared.csv")) == 26
+
+# A tilted lot has 30 buildings whose slopes are gentler than its tilt. That once took minutes.
+lot = {"x": 600, "y": 600, "width": 700, "length": 500, "height": 137, "tilt_east": 0.06, "side_slope": 0.2}
+buildings = [{"x": 350 + 100 * i, "y": 440 + 80 * j, "width": 60, "length": 40,
+              "height": 123 + 6.1 * i + 0.1 * j, "side_slope": 2}
+             for i in range(6) for j in range(5)]
+write_site("tilted.csv", 1200, 0, lambda x, y: 100 + 0.06 * x, [lot] + buildings, shrinkage=15)
+with Planner("tilted.csv") as planner:
+    planner.wait_for("Haul")
+    planner.watch(0.2)
+    before = saved_pads("tilted.csv")
+    planner.type("bp")
+    planner.wait_for("Balancing", seconds=1)
+    planner.wait_for("(?s)BALANCED.*Saved in", seconds=36)
+    after = saved_pads("tilted.csv")
+    before[0]["height"] = after[0]["height"]
+    assert [{key: now[key] for key in was} for was, now in zip(before, after)] == before

@@ -43,7 +43,7 @@ class Planner:
         while select.select([self.terminal], [], [], seconds)[0]:
             os.read(self.terminal, 1 << 20)
 
-    def wait_for(self, pattern):
+    def wait_for(self, pattern, seconds=120):
         start, output = time.time(), b""
         while True:
             text = re.sub(r"(\x1b\[[0-9;?]*[a-zA-Z]| )+", " ", output.decode(errors="replace"))
@@ -51,11 +51,12 @@ class Planner:
             if match:
                 print(f"{time.time() - start:5.2f} s: {match[0][-80:]}")
                 return match
-            assert select.select([self.terminal], [], [], 120)[0], f"never saw {pattern}"
+            left = max(start + seconds - time.time(), 0)
+            assert select.select([self.terminal], [], [], left)[0], f"didn't see {pattern} in {seconds} s"
             output += os.read(self.terminal, 1 << 20)
 
 
-def write_site(name, side, shots, elevation, pads, topsoil=0):
+def write_site(name, side, shots, elevation, pads, topsoil=0, shrinkage=0):
     """Writes a square survey of scattered shots, and a plan whose lengths are given in feet."""
     rng = random.Random(1)
     points = {(0, 0), (side, 0), (0, side), (side, side)}
@@ -63,7 +64,7 @@ def write_site(name, side, shots, elevation, pads, topsoil=0):
     with open(name, "w") as survey:
         survey.writelines(f"{x},{y},{elevation(x, y):.3f}\n" for x, y in points)
     pads = [{key: round(value * 1000) for key, value in pad.items()} for pad in pads]
-    plan = {"pads": pads, "shrinkage": 0, "topsoil": round(topsoil * 1000)}
+    plan = {"pads": pads, "shrinkage": shrinkage, "topsoil": round(topsoil * 1000)}
     with open(f"{name}.plan.json", "w") as file:
         json.dump({"units": "feet", "plan": plan}, file)
 
