@@ -158,6 +158,28 @@ test "a saved plan opens again with its survey" with scenarios {
   })
 }
 
+test "each b is announced, and keys that are typed ahead of it or behind it act in order" (
+  choices: [u8; 6],
+) with scenarios {
+  set_time_limit(120s)
+  on_machine(() => {
+    drawn = choices.map(choice => Text(["b", "a", "+", "k", "u", "\t", "4", "\x1b[C"][choice % 8]))
+    keys = [Text("a")] + drawn[..3] + [Text("b")] + drawn[3..]
+    (patient, hasty) = (start("yard.txt", "15%"), start("yard.txt", "15%"))
+    for key in keys {
+      patient.type_text(key)
+      _ = tasks.sleep(1s)
+    }
+
+    hasty.type_text(keys.join(""))
+    _ = tasks.sleep(1s)
+    expect screen(hasty) == screen(patient) and not screen(hasty).contains("Balancing")
+    for program in [patient, hasty] {
+      expect program.terminal_output().count("Balancing") == keys.count(key => key == "b")
+    }
+  })
+}
+
 // The rows between the heading and the notice, which show the totals, the map and the pad.
 fn plan_rows(program: HostProcess) -> List<Text> {
   screen(program).lines()[1..22].map(row => Text(row))

@@ -53,3 +53,19 @@ with Planner("tilted.csv") as planner:
     after = saved_pads("tilted.csv")
     before[0]["height"] = after[0]["height"]
     assert [{key: now[key] for key in was} for was, now in zip(before, after)] == before
+
+# Nor does it take long for any other group there, or if a mound leaves no height that balances.
+mound = {**lot, "y": 160, "length": 160, "height": 336, "side_slope": 0.025}
+write_site("mound.csv", 1200, 0, lambda x, y: 100 + 0.06 * x, [lot] + buildings + [mound], shrinkage=15)
+for survey, keys, answer in [
+    ("tilted.csv", "g", "The site balances"),
+    ("tilted.csv", "\t" * 14, "The site balances"),
+    ("mound.csv", "", "No workable height"),
+]:
+    write_site("tilted.csv", 1200, 0, lambda x, y: 100 + 0.06 * x, [lot] + buildings, shrinkage=15)
+    with Planner(survey) as planner:
+        planner.press(keys, "Haul")
+        planner.watch(0.5)
+        planner.type("b")
+        planner.wait_for("Balancing", seconds=1)
+        planner.wait_for(answer, seconds=60)
