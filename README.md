@@ -61,6 +61,7 @@ Each line is an easting, a northing and an elevation, with commas or spaces betw
 - **The outline is convex.** The notch of an L-shaped lot counts as surveyed, so a pad there gets made-up ground and can say BALANCED with no flag.
 - **Slopes spread along joined ground.** A slope that breaks into a ravine or a bluff at one spot fills or cuts all along it, which can add a lot of earth.
 - **Spaces can't mark an empty cell.** In a survey that's separated by spaces, a line with an empty cell and a two-word name or note can be read from the wrong columns, with no notice. The same goes for tabs, unless the header is separated by them too. Export the survey with commas, or with tabs throughout.
+- **Keys wait for `b`, and so does Ctrl-C.** The screen says that it's balancing, which can take many seconds on a plan with dozens of pads. Keys pressed meanwhile act afterwards, in order.
 - **Ctrl-C quits without asking,** and changes that weren't saved are lost.
 
 ## What's proved, and what's tested

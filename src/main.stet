@@ -7,6 +7,7 @@ import io
 import screen_io { ScreenIo }
 import terminal
 import extra/term_ui as ui
+import extra/tui
 import ./app { App }
 import ./measure { Units }
 import ./plan { Plan }
@@ -150,12 +151,19 @@ fn save_plan(place: PlanPlace, edit app: App) {
   }
 }
 
+fn announce(app: App, notice: Str) {
+  var display = tui.Display.new(tui.Modes { palette: ScreenIo.palette() })
+
+  // It's only left undrawn if the program is being stopped.
+  _ = ScreenIo.draw(display.draw(view.frame_with(app, notice, ScreenIo.size())))
+}
+
 // Takes over the terminal, runs the view until it ends, and then puts the terminal back.
 fn run_on_screen(edit app: App, place: PlanPlace) -> ui.Ending {
   options = ui.Options { uses_mouse: false }
   (ending, received) = terminal.full_screen(time_to_stop, screen => with ScreenIo = screen.io() {
     ui.run(edit app, options, (edit draft, edit provider) => with ui.View = edit provider {
-      view.show(edit draft, (edit current) => save_plan(place, edit current))
+      view.show(edit draft, (edit current) => save_plan(place, edit current), announce)
     })
   }) catch e {
     fail Failure { message: "can't use the terminal: {e}" }

@@ -46,7 +46,7 @@ pub fn stripped(pads: [Pad], take survey: Survey = field()) -> App {
 
 pub fn render(edit session: ui.Session, edit app: App) -> Frame {
   session.render((edit provider) => with ui.View = edit provider {
-    view.show(edit app, (edit current) => current.mark_saved())
+    view.show(edit app, (edit current) => current.mark_saved(), (_, _) => {})
   })
 }
 

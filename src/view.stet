@@ -9,8 +9,9 @@ import ./quantity_table
 import ./section
 import ./sketch { Sketch }
 
-// This runs again after every key, so it changes the state only inside a handler.
-pub fn show(edit app: App, save: fn(edit App)) {
+// This runs again after every key, so it changes the state only inside a handler. Nothing is
+// drawn until every key that has arrived is handled, so `announce` has to draw a notice by itself.
+pub fn show(edit app: App, save: fn(edit App), announce: fn(App, Str)) {
   // Only the very next key can answer a warning that the plan file has changed, and only once there
   // has been time to read it.
   if app.sightings.wait() is some((name, delay)) and ui.after(name, delay) {
@@ -23,7 +24,14 @@ pub fn show(edit app: App, save: fn(edit App)) {
   })
 
   for binding in bindings {
-    if ui.is_pressed(binding.key, mods: binding.mods) { app.apply(binding.action) }
+    if ui.is_pressed(binding.key, mods: binding.mods) {
+      if binding.action is :balance {
+        announce(app, "Balancing… Any keys that you press will act when it's done.")
+        ui.repaint()
+      }
+
+      app.apply(binding.action)
+    }
   }
 
   if ui.is_pressed(:char('p')) { save(edit app) }
@@ -31,6 +39,17 @@ pub fn show(edit app: App, save: fn(edit App)) {
     if app.is_saved() { ui.quit() } else { app.is_confirming_quit = true }
   }
 
+  layout(app, app.notice)
+  if app.is_confirming_quit { quit_dialog(edit app, save) }
+}
+
+// The whole screen, with this notice.
+pub fn frame_with(app: App, notice: Str, size: (Int, Int)) -> tui.Frame {
+  var session = ui.Session.new(size)
+  session.render((edit provider) => with ui.View = edit provider { layout(app, notice) })
+}
+
+fn layout(app: App, notice: Str) {
   panels.heading(app)
   panels.volumes(app)
   panels.spare_topsoil(app)
@@ -39,9 +58,8 @@ pub fn show(edit app: App, save: fn(edit App)) {
     panels.sidebar(app)
   })
 
-  ui.text(if app.notice.is_empty() { " " } else { app.notice }, style: Style { color: :yellow })
+  ui.text(if notice.is_empty() { " " } else { notice }, style: Style { color: :yellow })
   panels.footer(app)
-  if app.is_confirming_quit { quit_dialog(edit app, save) }
 }
 
 fn quit_dialog(edit app: App, save: fn(edit App)) {
