@@ -7,8 +7,8 @@
 // proofs/balance.stet shows that no other height could do better.
 //
 // There's one exception. Raising a steep pad without the pads inside it can end an inner pad's
-// endless fill slope, or start a cut slope. So the heights are split where that happens, and each
-// stretch is bisected.
+// endless fill slope, or start a cut slope. Bisection still tends to find a balance. If it doesn't,
+// the heights are split where that happens, and each stretch is searched in turn.
 part proofs/balance
 
 import ./earthwork { Earthwork, footprint_of, totals_of }
@@ -66,28 +66,35 @@ pub fn balance(survey: Survey, plan: Plan, group: Group) -> Outcome {
   // The present height is first so that it wins a tie, as when other pads hide this one.
   (pad, (lowest, highest)) = (plan.pads[group.selected], group.height_range(plan.pads))
   (nest, layers) = (Nest.of(pad, plan.pads), Layers.of(survey, plan))
-  var trials: List<Trial> = [trial_at(survey, plan, group, pad.height)], from: Int = lowest
-  while from <= highest {
-    invariant every trial in trials {
-      totals_at(survey, plan, group, trial.height) returns _
-        and trial.totals == totals_at(survey, plan, group, trial.height)
-    }
-
+  (below, above) = bisect(survey, plan, group, others, layers, lowest, highest)
+  var trials = List<Trial>(), from: Int = lowest
+  for height in [pad.height, below, above] { add_trial(edit trials, survey, plan, group, height) }
+  while from <= highest and not trials.any(trial => trial.totals.is_balanced(plan.shrinkage)) {
+    invariant are_true(trials, survey, plan, group)
     invariant every height: Elevation {
       if height < from { is_matched(trials, survey, plan, group, height) }
     }
 
+    // A stretch that's wholly below or above those two is usually too low or too high throughout.
     to = if group.is_together { highest } else { steady_until(pad, nest.inner, from) }
-    (low, high) = bisect(survey, plan, group, others, layers, from, to)
-    ends: List<Trial> = [trial_at(survey, plan, group, low), trial_at(survey, plan, group, high)]
+    (low, high) = if from <= below and above <= to {
+      (below, above)
+    } else if to <= below and not is_too_high(survey, plan, group, others, layers, to) {
+      (to, to)
+    } else if above <= from and is_too_high(survey, plan, group, others, layers, from) {
+      (from, from)
+    } else {
+      bisect(survey, plan, group, others, layers, from, to)
+    }
+
+    for height in [low, high] { add_trial(edit trials, survey, plan, group, height) }
     prove every height: Elevation {
-      if from <= height <= to { is_matched(ends, survey, plan, group, height) }
+      if from <= height <= to { is_matched(trials, survey, plan, group, height) }
     } by {
       nearer_is_better(survey, plan, group, from, to, low, height, false)
       nearer_is_better(survey, plan, group, from, to, high, height, true)
     }
 
-    trials += ends
     from = to + 1
   }
 
@@ -114,8 +121,20 @@ fn left_behind(pads: [Pad], group: Group) -> List<Pad> {
   rest
 }
 
-fn trial_at(survey: Survey, plan: Plan, group: Group, height: Elevation) -> Trial {
-  Trial { height, totals: totals_at(survey, plan, group, height) }
+fn add_trial(
+  edit trials: List<Trial>,
+  survey: Survey,
+  plan: Plan,
+  group: Group,
+  height: Elevation,
+) {
+  proved require are_true(trials, survey, plan, group)
+  claim are_true(trials, survey, plan, group) and any trial in trials { trial.height == height }
+  claim every trial in old trials { trials.has(trial) }
+
+  if not trials.any(trial => trial.height == height) {
+    trials.push(Trial { height, totals: totals_at(survey, plan, group, height) })
+  }
 }
 
 fn totals_at(survey: Survey, plan: Plan, group: Group, height: Elevation) -> Totals {

@@ -222,7 +222,17 @@ fn compare_with_every_height(ground: Survey, plan: Plan, group: Group, from: Int
   expect (outcome is :balanced(_)) == not balanced.is_empty()
   expect (outcome is :other_runs_off) == others_run_off.has(true)
   match outcome {
-    :balanced(trial) => expect balanced.min() == trial.totals.surplus(plan.shrinkage).abs()
+    :balanced(trial) => {
+      left_over = trial.totals.surplus(plan.shrinkage).abs()
+      expect balanced.has(left_over)
+
+      // Where inner slopes come and go, the search stops at the first balance that it finds.
+      pad = plan.pads[group.selected]
+      if group.is_together
+          or steady_until(pad, Nest.of(pad, plan.pads).inner, -max_elevation) == max_elevation {
+        expect balanced.min() == left_over
+      }
+    }
     :unbalanced(trial) => expect workable.min() == trial.totals.surplus(plan.shrinkage).abs()
     :always_runs_off | :other_runs_off => expect workable.is_empty()
   }

@@ -10,6 +10,14 @@ spec fn is_as_good(near: Totals, far: Totals, shrinkage: Shrinkage) -> Bool {
   }
 }
 
+// Each trial has the totals that the screen would show at its height.
+spec fn are_true(trials: [Trial], survey: Survey, plan: Plan, group: Group) -> Bool {
+  every trial in trials {
+    totals_at(survey, plan, group, trial.height) returns _
+      and trial.totals == totals_at(survey, plan, group, trial.height)
+  }
+}
+
 // One of the trials does as well as this height.
 spec fn is_matched(
   trials: [Trial],
