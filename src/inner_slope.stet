@@ -23,11 +23,27 @@ pub fn regraded(level: Int, inner: Pad, outer: Pad, point: Point) -> Int {
         and not cuts_below(inner, outer, point, z))
   }
 
-  if inner.is_far_from(point, level) { return level }
-  (floor, ceiling) = inner.bounds_at(point)
-  if level < floor and not is_absent(:fill, inner, outer, point) { return floor }
-  if level > ceiling and not is_absent(:cut, inner, outer, point) { return ceiling }
-  level
+  after_cut(after_fill(level, inner, outer, point), inner, outer, point)
+}
+
+pub fn after_fill(level: Int, inner: Pad, outer: Pad, point: Point) -> Int {
+  claim every z: Int {
+    (z <= result) == (z <= level or fills_to(inner, outer, point, z))
+  }
+
+  if not inner.may_reach(point, inner.level_at(point) - level) { return level }
+  (floor, _) = inner.bounds_at(point)
+  if level < floor and not is_absent(:fill, inner, outer, point) { floor } else { level }
+}
+
+pub fn after_cut(level: Int, inner: Pad, outer: Pad, point: Point) -> Int {
+  claim every z: Int {
+    (z <= result) == (z <= level and not cuts_below(inner, outer, point, z))
+  }
+
+  if not inner.may_reach(point, level - inner.level_at(point)) { return level }
+  (_, ceiling) = inner.bounds_at(point)
+  if level > ceiling and not is_absent(:cut, inner, outer, point) { ceiling } else { level }
 }
 
 // The inner pad or its fill slope is at least as high as `z` at this point.

@@ -5,7 +5,7 @@
 // offset each other as they do on the ground, where raising the outer pad would deepen the cut.
 part proofs/nesting
 
-import ./inner_slope { cuts_below, fills_to, regraded }
+import ./inner_slope { after_cut, after_fill, cuts_below, fills_to }
 import ./measure { Elevation, Point }
 import ./pad { Pad }
 import ./steepening { steepened }
@@ -112,34 +112,74 @@ pub fn Nest.is_exposed(self, point: Point) -> Bool {
 pub fn Nest.graded(self, point: Point) -> Int {
   claim every z: Int { (z <= result) == is_graded_to(z, self, point) }
 
-  var surface = @cut_down(@outer.level_at(point), @outer, point)
+  // No other fill can do better than the highest, unless that's cut down by a slope that spares it.
+  (top, owner) = @highest_fill(point)
+  (lowered, cutter) = @cut_down(top, owner, point)
+  cut = cutter else return lowered
+  var surface = lowered
+  if not prevails(cut, @outer) {
+    surface = max(surface, @cut_down(@outer.level_at(point), @outer, point).0)
+  }
+
   for at, inner in @inner {
-    invariant every z: Int {
+    invariant surface >= lowered and every z: Int {
       (z <= surface)
-        == ((z <= @outer.level_near(point) and is_uncut(z, @outer, self, point))
+        == (z <= lowered
+          or (z <= @outer.level_near(point) and is_uncut(z, @outer, self, point))
           or any done in @inner[..at] { is_filled_to(z, done, self, point) })
     }
 
-    filled = regraded(surface, inner, @outer, point)
-    if filled > surface { surface = max(surface, @cut_down(filled, inner, point)) }
+    if prevails(cut, inner) { continue }
+    filled = after_fill(surface, inner, @outer, point)
+    if filled > surface { surface = max(surface, @cut_down(filled, inner, point).0) }
   }
 
   surface
 }
 
-// Lowers `level`, which is that of `owner` or its fill slope, to the cut slopes that prevail over
-// it.
-fn Nest.cut_down(self, level: Int, owner: Pad, point: Point) -> Int {
+// The highest of the outer pad and the fill slopes on it, and whose that is.
+fn Nest.highest_fill(self, point: Point) -> (Int, Pad) {
   claim every z: Int {
-    (z <= result) == (z <= level and is_uncut(z, owner, self, point))
+    (z <= result.0)
+      == (z <= @outer.level_near(point)
+        or any inner in @inner { fills_to(inner, @outer, point, z) })
   }
 
-  var lowest = level
+  claim result == (@outer.level_near(point), @outer)
+    or (@inner.has(result.1) and every z: Int {
+      if z <= result.0 { fills_to(result.1, @outer, point, z) }
+    })
+
+  var highest = @outer.level_at(point), owner = @outer
   for inner in @inner {
-    if prevails(inner, owner) { lowest = min(lowest, regraded(lowest, inner, @outer, point)) }
+    filled = after_fill(highest, inner, @outer, point)
+    if filled > highest { (highest, owner) = (filled, inner) }
   }
 
-  lowest
+  (highest, owner)
+}
+
+// Lowers `level`, which is that of `owner` or its fill slope, to the cut slopes that prevail over
+// it. If any does lower it, this also returns the pad whose cut is deepest.
+fn Nest.cut_down(self, level: Int, owner: Pad, point: Point) -> (Int, Pad?) {
+  claim every z: Int {
+    (z <= result.0) == (z <= level and is_uncut(z, owner, self, point))
+  }
+
+  claim match result.1 {
+    some(cutter) => @inner.has(cutter) and every z: Int {
+      if z > result.0 { cuts_below(cutter, @outer, point, z) }
+    }
+    none => result.0 == level
+  }
+
+  var lowest = level, cutter: Pad? = none
+  for inner in @inner {
+    cut = after_cut(lowest, inner, @outer, point)
+    if cut < lowest and prevails(inner, owner) { (lowest, cutter) = (cut, inner) }
+  }
+
+  (lowest, cutter)
 }
 
 // Whether the slope that climbs from one pad is built where it conflicts with the slope that falls

@@ -149,14 +149,14 @@ pub fn Pad.bounds_at(self, point: Point) -> (Int, Int) {
   (level - rise, level + rise)
 }
 
-// Whether the side slopes plainly stop short of this point, if the ground there is at `level`. It
-// saves a square root for each of a lot's cells and each building on it.
-pub fn Pad.is_far_from(self, point: Point, level: Int) -> Bool {
+// It's false if a side slope has plainly climbed or fallen by `rise` before it gets to this point.
+// That saves a square root for each of a lot's cells and each building on it.
+pub fn Pad.may_reach(self, point: Point, rise: Int) -> Bool {
   require (point.x - @x).abs() <= max_span and (point.y - @y).abs() <= max_span
-  claim if result { (level - @level_near(point)).abs() <= @rise_to(point) }
+  claim result or rise <= @rise_to(point)
 
   distance = max((point.x - @x).abs() - @width / 2, (point.y - @y).abs() - @length / 2)
-  distance * 100 >= (level - @level_at(point)).abs() * @side_slope
+  max(distance, 0) * 100 < rise * @side_slope
 }
 
 pub fn Pad.level_at(self, point: Point) -> Int {
