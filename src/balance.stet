@@ -11,6 +11,7 @@
 // the heights are split where that happens, and each stretch is searched in turn.
 part proofs/balance
 
+import ./aim { Aim }
 import ./earthwork { Earthwork, footprint_of, totals_of }
 import ./group { Group }
 import ./inner_slope { steady_until }
@@ -79,9 +80,9 @@ pub fn balance(survey: Survey, plan: Plan, group: Group) -> Outcome {
     to = if group.is_together { highest } else { steady_until(pad, nest.inner, from) }
     (low, high) = if from <= below and above <= to {
       (below, above)
-    } else if to <= below and not is_too_high(survey, plan, group, others, layers, to) {
+    } else if to <= below and not probe(survey, plan, group, others, layers, to).is_too_high {
       (to, to)
-    } else if above <= from and is_too_high(survey, plan, group, others, layers, from) {
+    } else if above <= from and probe(survey, plan, group, others, layers, from).is_too_high {
       (from, from)
     } else {
       bisect(survey, plan, group, others, layers, from, to)
@@ -172,7 +173,7 @@ pub spec fn cut_makes_fill(totals: Totals, shrinkage: Shrinkage) -> Bool {
 }
 
 // Returns two neighboring heights where the pad becomes too high, or the two at an end of the range
-// if it never does.
+// if it never does. It splits the range where the balance seems to be, and not always in half.
 fn bisect(
   survey: Survey,
   plan: Plan,
@@ -187,29 +188,30 @@ fn bisect(
   claim result.0 == from or was_judged(survey, plan, group, result.0, false)
   claim result.1 == to or was_judged(survey, plan, group, result.1, true)
 
-  var low = from, high = to
+  var low = from, high = to, aim = Aim.new(plan.pads[group.selected].height)
   while high - low > 1 {
-    middle = low + (high - low) / 2
-    if is_too_high(survey, plan, group, others, layers, middle) {
-      high = middle
-    } else {
-      low = middle
-    }
+    middle = aim.next(low, high)
+    found = probe(survey, plan, group, others, layers, middle)
+    if found.is_too_high { high = middle } else { low = middle }
+    if found.totals is some(totals) { aim.note(middle, totals, plan.shrinkage) }
   }
 
   (low, high)
 }
 
-fn is_too_high(
+// There are no totals if a slope runs off the survey.
+data Probe { is_too_high: Bool, totals: Totals? = none }
+
+fn probe(
   survey: Survey,
   plan: Plan,
   group: Group,
   others: Earthwork,
   layers: Layers,
   height: Elevation,
-) -> Bool {
+) -> Probe {
   proved require is_prepared(others, layers, survey, plan, group)
-  claim was_judged(survey, plan, group, height, result)
+  claim was_judged(survey, plan, group, height, result.is_too_high)
 
   moved = plan_at(plan, group, height)
   pads = moved.pads
@@ -227,7 +229,7 @@ fn is_too_high(
     footprint = footprint_of(survey, pads, at)
     if footprint.touches.first_where(touch => touch.runs_off()) is some(touch) {
       proof a_spill_decides(survey, moved, at, touch.change > 0)
-      return touch.change > 0
+      return Probe { is_too_high: touch.change > 0 }
     }
 
     spec before = all.demands
@@ -237,7 +239,8 @@ fn is_too_high(
 
   proof heights_leave_the_layers(survey, plan, moved)
   proof any_order_adds_up(survey, moved, all, layers)
-  all.with_nests(survey, pads).totals(layers).surplus(plan.shrinkage) < 0
+  totals = all.with_nests(survey, pads).totals(layers)
+  Probe { is_too_high: totals.surplus(plan.shrinkage) < 0, totals }
 }
 
 fn judge(trials: [Trial], shrinkage: Shrinkage) -> Outcome {
