@@ -37,15 +37,21 @@ with Planner("shared.csv") as first, Planner("shared.csv") as second:
     second.wait_for("Saved in")
     assert len(saved_pads("shared.csv")) == 26
 
-# A tilted lot has 30 buildings whose slopes are gentler than its tilt. That once took minutes.
+# A tilted lot has 30 buildings whose slopes are gentler than its tilt, so each splits its heights.
 lot = {"x": 600, "y": 600, "width": 700, "length": 500, "height": 137, "tilt_east": 0.06, "side_slope": 0.2}
 buildings = [{"x": 350 + 100 * i, "y": 440 + 80 * j, "width": 60, "length": 40,
               "height": 123 + 6.1 * i + 0.1 * j, "side_slope": 2}
              for i in range(6) for j in range(5)]
-write_site("tilted.csv", 1200, 0, lambda x, y: 100 + 0.06 * x, [lot] + buildings, shrinkage=15)
-with Planner("tilted.csv") as planner:
+
+
+def open_tilted(others):
+    write_site("tilted.csv", 1200, 0, lambda x, y: 100 + 0.06 * x, [lot] + buildings + others, shrinkage=15)
+    return Planner("tilted.csv")
+
+
+with open_tilted([]) as planner:
     planner.wait_for("Haul")
-    planner.watch(0.2)
+    planner.watch(0.5)
     before = saved_pads("tilted.csv")
     planner.type("bp")
     planner.wait_for("Balancing", seconds=1)
@@ -56,14 +62,12 @@ with Planner("tilted.csv") as planner:
 
 # Nor does it take long for any other group there, or if a mound leaves no height that balances.
 mound = {**lot, "y": 160, "length": 160, "height": 336, "side_slope": 0.025}
-write_site("mound.csv", 1200, 0, lambda x, y: 100 + 0.06 * x, [lot] + buildings + [mound], shrinkage=15)
-for survey, keys, answer in [
-    ("tilted.csv", "g", "The site balances"),
-    ("tilted.csv", "\t" * 14, "The site balances"),
-    ("mound.csv", "", "No workable height"),
+for others, keys, answer in [
+    ([], "g", "The site balances"),
+    ([], "\t" * 14, "The site balances"),
+    ([mound], "", "No workable height"),
 ]:
-    write_site("tilted.csv", 1200, 0, lambda x, y: 100 + 0.06 * x, [lot] + buildings, shrinkage=15)
-    with Planner(survey) as planner:
+    with open_tilted(others) as planner:
         planner.press(keys, "Haul")
         planner.watch(0.5)
         planner.type("b")
