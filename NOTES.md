@@ -1,7 +1,7 @@
 # Notes
 
 ## Open questions
-- **Should `b` carry the inner pads while Together is on?** The ticket doesn't name `b`, but it's a key that changes the selected pad's height. So it does, and finds the height at which the site balances with all of them moved. Turn Together off to balance with the lot alone.
+None.
 
 ## Rules that must always hold
 1. A suggested height really balances the earth, at any depths, whichever pad is selected, with Together on or off and shrinkage included, by the same totals that I see on the screen.
@@ -23,6 +23,7 @@
 ## Other rules
 - A height is workable if every pad and side slope stays on the survey, and every pad that's carried stays within the limit on elevations. One that needs a retaining wall is workable, and the wall is flagged.
 - The site balances if what's left over, spread across the graded ground, would be at most a thousandth of a foot or meter deep. Spare cut is measured in the bank, and missing fill once it's compacted. What's left over is always shown.
+- If several heights balance the site, `b` may name any of them. While it works, the quantities are shown from their top, and go back to where they were scrolled afterwards.
 - A survey is refused if it gives one point two elevations, has a line with the wrong number of columns, or encloses no ground. Its numbers are rounded to thousandths.
 - A header is separated by tabs if, split at them alone, it names the easting, northing and elevation. Under it, a `units` line reads as in any survey, and a full row of cells whose first is empty isn't a comment, even if the next begins with `#`.
 - A comment reads as a shot if, without the `#`s that begin it, it has the columns that are expected at that line and its numbers are in range. So a mark for no data that has been commented out isn't counted.
@@ -34,6 +35,7 @@
 - Ground where a fill slope and a cut slope offset each other exactly isn't graded, so it isn't stripped.
 - Where a neighbor's slope cuts into a terrace's bank, a steeper pad on the terrace can show beyond it, with the wall warning. Rule 9 is about the ground beyond a lot.
 - The survey ends at its convex outline. A slope counts as running off once it reaches the outermost surveyed cell.
+- Either diagonal of a square of shots may be taken, so on a grid survey one more shot can change the ground far from it.
 - A slope spreads along any ground that it's joined to, even behind where it has met the ground.
 - On an outer pad that tilts more steeply than an inner pad's side slope, that slope may never meet it, and then runs to its edge.
 - Fill that spills into a hole, or cut that breaks into a bluff, can make the totals jump past a balance. Then `b` says that no height balances, and names the closest.
@@ -49,4 +51,4 @@
 - A row of the quantities is listed if it has any ground, even if its area rounds to 0.
 - If the warnings don't all fit, each is shortened to one row, which counts the pads that run off if there are several. If even those don't fit, the last settings give way.
 - A long survey name is cut short in the heading before "(not saved)" is.
-- `q` asks before it discards changes. Ctrl-C and a closed terminal don't.
+- `q` asks before it discards changes. Ctrl-C and a closed terminal don't, and nor does `q` if the plan was saved and another window has replaced it since.

@@ -60,6 +60,9 @@ Each line is an easting, a northing and an elevation, with commas or spaces betw
 - **One size of cell.** A wider survey has larger cells all over, even if only one distant shot makes it wide. If they're too coarse for the pads, the totals say ROUGH, and neither they nor a balance should be priced. Crop the survey to the work to get finer cells. ROUGH goes by the total cut and fill, so a small row's area or paving can be further out without it, if a pad's sides aren't whole numbers of cells.
 - **The outline is convex.** The notch of an L-shaped lot counts as surveyed, so a pad there gets made-up ground and can say BALANCED with no flag.
 - **Slopes spread along joined ground.** A slope that breaks into a ravine or a bluff at one spot fills or cuts all along it, which can add a lot of earth.
+- **A pad that overhangs a lower one at all isn't built over it,** since the lower wins, and there may be no warning. Slide or shrink it until it's wholly inside, or enlarge the lower one. The contour map then shows it in blue.
+- **A plan whose usual name is a link can't be saved,** though it opens. Start with `--plan` and the file that the link leads to.
+- **A link that leads out of the working folder can't be opened,** for a survey or a plan, and the program says that access is denied. Name the file by its real path, as in `../shots/ridge.csv`, or copy it into the working folder.
 - **Spaces can't mark an empty cell.** In a survey that's separated by spaces, a line with an empty cell and a two-word name or note can be read from the wrong columns, with no notice. The same goes for tabs, unless the header is separated by them too. Export the survey with commas, or with tabs throughout.
 - **Keys wait for `b`, and so does Ctrl-C.** The screen says that it's balancing, which can take many seconds on a plan with dozens of pads. Keys pressed meanwhile act afterwards, in order.
 - **Ctrl-C quits without asking,** and changes that weren't saved are lost.
@@ -87,7 +90,7 @@ Proved:
 - **A save checks the file first.** It only replaces contents that are in this window's record of what it opened, wrote or warned of. Nothing else holds a save back, unless the file can't be read or written, or is another survey's. Keeping that record after each save is only tested, and so is that a warning counts only after a quiet second on the screen, and only for the next key.
 
 Only tested:
-- That each key runs its action, and the wording of the reasons why `b` refuses.
+- That each key runs its action, and the wording of the reasons why `b` refuses. So is that the screen says when `b` is working, that keys pressed meanwhile act in order, and how long it takes.
 - That pads are carried just when Together is on, that only the arrows, `+`, `-` and `b` move a pad's center, and that `u` restores a whole move. So is that Together starts off, is always shown, and isn't saved or undone.
 - That an edit marks the plan as not saved, so that `q` asks first.
 - That a save goes to the file that was opened, and that survey files with the same name keep their plans apart.

@@ -1,5 +1,7 @@
 # Reviews
 
+The owner has settled every question in the two reviews of 2027-01-07 as built, except for a pad's edge on the cells' centers, which was mended. Their bugs are fixed too, except the two about links, which README.md gives as limits.
+
 ## 2027-01-07, at fecb966
 
 I ran the built program in a terminal, and found four bugs. None of them is a wrong volume or a false balance.
