@@ -76,8 +76,12 @@ pub fn balance(survey: Survey, plan: Plan, group: Group) -> Outcome {
       if height < from { is_matched(trials, survey, plan, group, height) }
     }
 
-    // A stretch that's wholly below or above those two is usually too low or too high throughout.
     to = if group.is_together { highest } else { steady_until(pad, nest.inner, from) }
+
+    // No inner slope comes or goes between these, so raising the pad lowers no ground.
+    prove is_stretch(plan, group, from, to)
+
+    // A stretch that's wholly below or above the first answer is usually settled by its nearer end.
     (low, high) = if from <= below and above <= to {
       (below, above)
     } else if to <= below and not probe(survey, plan, group, others, layers, to).is_too_high {
@@ -88,7 +92,8 @@ pub fn balance(survey: Survey, plan: Plan, group: Group) -> Outcome {
       bisect(survey, plan, group, others, layers, from, to)
     }
 
-    for height in [low, high] { add_trial(edit trials, survey, plan, group, height) }
+    add_trial(edit trials, survey, plan, group, low)
+    add_trial(edit trials, survey, plan, group, high)
     prove every height: Elevation {
       if from <= height <= to { is_matched(trials, survey, plan, group, height) }
     } by {

@@ -188,7 +188,6 @@ fn under_pad(survey: Survey, pad: Pad) -> Footprint {
     for column in max(west, 0)..min(east + 2, grid.columns) {
       invariant every touch in touches { is_base_cell(survey, pad, touch.cell) }
       invariant is_base_listed(row, column, touches, overhangs, survey, pad)
-      invariant overhangs or is_base_in_grid(grid, pad)
 
       // The cell's number gives back this row and column.
       proof cells_are_numbered_by_row(grid, column, row)

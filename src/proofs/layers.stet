@@ -12,6 +12,7 @@ proof fn paved_nests_decide(pads: [Pad], point: Point) {
       nests[at].outer == pads[at]
         and nests[at].is_exposed(point) == is_innermost(pads[at], pads, point)
     } by {
+      // Steepening the inner pads moves none of their edges.
       nesting.a_nest_shows_with_its_pad(nests[at], pads, point)
     }
   }

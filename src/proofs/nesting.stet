@@ -286,6 +286,7 @@ proof fn the_innermost_pad_decides(pad: Pad, pads: [Pad], point: Point, surface:
 
   nests = nests_of(pads)
   prove every at in 0..pads.size { nests[at].is_exposed(point) == (pads[at] == pad) } by {
+    // Steepening the inner pads moves none of their edges.
     a_nest_shows_with_its_pad(nests[at], pads, point)
   }
 }
