@@ -1,6 +1,7 @@
 #!/usr/bin/env python3
 """Types while the built program is busy. A simulated machine can't, since work takes no time there."""
 import json
+import termios
 import time
 
 from planner import Planner, write_site
@@ -36,6 +37,25 @@ with Planner("shared.csv") as first, Planner("shared.csv") as second:
     second.type("p")
     second.wait_for("Saved in")
     assert len(saved_pads("shared.csv")) == 26
+
+# Nor does a second count while the terminal takes no output.
+for keys in ["p", "qy"]:
+    write_site("stalled.csv", 400, 0, lambda x, y: 100, [])
+    with Planner("stalled.csv") as planner:
+        planner.wait_for("Haul")
+        planner.press("k", "not saved")
+        write_site("stalled.csv", 400, 0, lambda x, y: 100, [lot])
+        planner.set_flow(termios.TCOOFF)
+        planner.type(keys)
+        time.sleep(4)
+        planner.type("p")
+        time.sleep(1)
+        planner.set_flow(termios.TCOON)
+        planner.watch(1)
+        assert len(saved_pads("stalled.csv")) == 1
+        planner.watch(2)
+        planner.type("p")
+        planner.wait_for("Saved in")
 
 # A tilted lot has 30 buildings whose slopes are gentler than its tilt, so each splits its heights.
 lot = {"x": 600, "y": 600, "width": 700, "length": 500, "height": 137, "tilt_east": 0.06, "side_slope": 0.2}

@@ -20,6 +20,7 @@ class Planner:
             ["bash", "-c", f'exec "$PROGRAM" {arguments}'],
             stdin=child_side, stdout=child_side, stderr=child_side,
         )
+        self.device = os.ttyname(child_side)
         os.close(child_side)
 
     def __enter__(self):
@@ -37,6 +38,12 @@ class Planner:
         if keys:
             self.type(keys + "\x0c")
         return self.wait_for(pattern)
+
+    def set_flow(self, action):
+        """Has the terminal stop or start taking output, as a stalled connection would."""
+        device = os.open(self.device, os.O_RDWR | os.O_NOCTTY)
+        termios.tcflow(device, action)
+        os.close(device)
 
     def watch(self, seconds):
         """Takes what's drawn until nothing has been for this long."""
