@@ -41,7 +41,7 @@ None.
 - Fill that spills into a hole, or cut that breaks into a bluff, can make the totals jump past a balance. Then `b` says that no height balances, and names the closest.
 - A plan file that can't be read, or is in other units than the survey, stops the program from starting. Its lengths are in thousandths.
 - A plan knows its survey by the path from the working folder, with links followed. So a corrected survey keeps its plan, and one that has moved needs `--plan` for one save. A plan file that names no survey opens with any of that name.
-- A plan file has changed if its bytes have. If it changes again between the warning and `p`, that save is held back too. The warning's second counts from when it's sent to the terminal.
+- A plan file has changed if its bytes have. If it changes again between the warning and `p`, that save is held back too. The warning's second counts from when the terminal has taken it.
 - A step that an inner pad or its slope leaves at a terrace's edge gets the wall warning even if no slope was steepened.
 - On the contour map, an inner pad's slope is drawn at least one character wide, so it may look wider than it is. One that's less than 0.01 ft or m deep isn't drawn.
 - The depth map keeps its numbers on level pads, since the depth varies across them.

@@ -1,10 +1,10 @@
 // What one window knows of its plan file, and so which contents it may replace.
 
 // What a warning waits for in turn, before it can be answered. The screen's clock stands still
-// while keys are handled, however long they take, and nothing is drawn until they all have been.
-// So a timer of one second, by itself, could run out before the warning was ever shown.
+// while keys are handled, however long they take. So a timer of one second, by itself, could start
+// long before the warning was drawn.
 const waits = [
-  1ms,  // for the frame that has the warning
+  1ms,  // for that clock to catch up
   1s,   // for the user to read it
   1ms,  // for any key that was pressed in that second, and hasn't been handled yet
 ]

@@ -10,7 +10,8 @@ import ./section
 import ./sketch { Sketch }
 
 // This runs again after every key, so it changes the state only inside a handler. Nothing is
-// drawn until every key that has arrived is handled, so `announce` has to draw a notice by itself.
+// drawn until every key that has arrived is handled, so `announce` draws a notice at once, and
+// returns when the terminal has taken it.
 pub fn show(edit app: App, save: fn(edit App), announce: fn(App, Str)) {
   // Only the very next key can answer a warning that the plan file has changed, and only once there
   // has been time to read it.
@@ -34,13 +35,24 @@ pub fn show(edit app: App, save: fn(edit App), announce: fn(App, Str)) {
     }
   }
 
-  if ui.is_pressed(:char('p')) { save(edit app) }
+  if ui.is_pressed(:char('p')) { save_or_warn(edit app, save, announce) }
   if ui.is_pressed(:char('q')) {
     if app.is_saved() { ui.quit() } else { app.is_confirming_quit = true }
   }
 
   layout(app, app.notice)
-  if app.is_confirming_quit { quit_dialog(edit app, save) }
+  if app.is_confirming_quit {
+    quit_dialog(edit app, (edit current) => save_or_warn(edit current, save, announce))
+  }
+}
+
+// Timers go on while the terminal is stalled, so a warning is drawn before its waits start.
+fn save_or_warn(edit app: App, save: fn(edit App), announce: fn(App, Str)) {
+  save(edit app)
+  if app.sightings.wait() is not none {
+    announce(app, app.notice)
+    ui.repaint()
+  }
 }
 
 // The whole screen, with this notice.
