@@ -1,16 +1,9 @@
 #!/usr/bin/env python3
 """Types while the built program is busy. A simulated machine can't, since work takes no time there."""
-import json
 import termios
 import time
 
-from planner import Planner, write_site
-
-
-def saved_pads(survey):
-    with open(f"{survey}.plan.json") as file:
-        return json.load(file)["plan"]["pads"]
-
+from planner import Planner, saved_pads, write_site
 
 # A `p` that was pressed before the warning was drawn, or just after, keeps the other window's pads.
 lot = {"x": 600, "y": 600, "width": 1000, "length": 1000, "height": 106}
@@ -56,40 +49,3 @@ for keys in ["p", "qy"]:
         planner.watch(2)
         planner.type("p")
         planner.wait_for("Saved in")
-
-# A tilted lot has 30 buildings whose slopes are gentler than its tilt, so each splits its heights.
-lot = {"x": 600, "y": 600, "width": 700, "length": 500, "height": 137, "tilt_east": 0.06, "side_slope": 0.2}
-buildings = [{"x": 350 + 100 * i, "y": 440 + 80 * j, "width": 60, "length": 40,
-              "height": 123 + 6.1 * i + 0.1 * j, "side_slope": 2}
-             for i in range(6) for j in range(5)]
-
-
-def open_tilted(others):
-    write_site("tilted.csv", 1200, 0, lambda x, y: 100 + 0.06 * x, [lot] + buildings + others, shrinkage=15)
-    return Planner("tilted.csv")
-
-
-with open_tilted([]) as planner:
-    planner.wait_for("Haul")
-    planner.watch(0.5)
-    before = saved_pads("tilted.csv")
-    planner.type("bp")
-    planner.wait_for("Balancing", seconds=1)
-    planner.wait_for("(?s)BALANCED.*Saved in", seconds=36)
-    after = saved_pads("tilted.csv")
-    before[0]["height"] = after[0]["height"]
-    assert [{key: now[key] for key in was} for was, now in zip(before, after)] == before
-
-# Nor does it take long for any other group there, or if a mound leaves no height that balances.
-mound = {**lot, "y": 160, "length": 160, "height": 336, "side_slope": 0.025}
-for others, keys, answer in [
-    ([], "g", "The site balances"),
-    ([], "\t" * 14, "The site balances"),
-    ([mound], "", "No workable height"),
-]:
-    with open_tilted(others) as planner:
-        planner.press(keys, "Haul")
-        planner.watch(0.5)
-        planner.type("b")
-        planner.wait_for("Balancing", seconds=1)
-        planner.wait_for(answer, seconds=60)

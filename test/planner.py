@@ -78,3 +78,8 @@ def write_site(name, side, shots, elevation, pads, topsoil=0, shrinkage=0):
 
 def number(match):
     return float(match[1].replace(",", ""))
+
+
+def saved_pads(survey):
+    with open(f"{survey}.plan.json") as file:
+        return json.load(file)["plan"]["pads"]
