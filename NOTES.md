@@ -6,19 +6,17 @@ None.
 ## Rules that must always hold
 1. A suggested height really balances the earth, at any depths, whichever pad is selected, with Together on or off and shrinkage included, by the same totals that I see on the screen.
 2. If no workable height balances the site, I'm told so and my pads stay where they were. If one does, it's found.
-3. Ground where pads or slopes overlap is counted only once, whatever order I added them in.
-4. A side slope runs at its steepness until it meets the ground, and stops there. Beyond the pad directly around it, an inner pad's slope counts as no flatter than those of the pads in between.
-5. If a pad or a slope runs off the survey, I'm told that the totals are incomplete.
-6. A saved plan comes back as I left it, and neither a failed save nor work on another survey damages the one I had.
-7. A pad inside another is built at its own height, and its earth counts once, whatever order I added them in.
-8. A save never replaces another survey's plan, or changes that I haven't had time to be warned of.
-9. On a level lot, a pad whose slopes all meet the lot changes nothing beyond it, whatever order I added them in.
+3. Ground where pads or slopes overlap or nest is counted only once. All graded ground is in exactly one row of the quantities, and the rows add up to the totals.
+4. The order in which I added the pads doesn't matter to the ground, the totals, the quantities or which pads are carried.
+5. A side slope runs at its steepness until it meets the ground, and stops there. Beyond the pad directly around it, an inner pad's slope counts as no flatter than those of the pads in between.
+6. If a pad or a slope runs off the survey, I'm told that the totals are incomplete.
+7. A saved plan comes back as I left it, and a failed save doesn't damage it. A save never replaces another survey's plan, or changes that I haven't had time to be warned of.
+8. A pad inside another is built at its own height.
+9. On a level lot, a pad whose slopes all meet the lot changes nothing beyond it.
 10. No material is lost or invented. Before rounding, fill, paving and topsoil put back, less cut and topsoil stripped, equal the net volume from the surveyed ground up to the finished surface.
-11. All graded ground is in exactly one row of the quantities, and the rows add up to the totals, whatever order I added the pads in.
-12. Neither topsoil nor paving changes the finished surface, the contours, where slopes end, the wall warning or INCOMPLETE.
-13. With Together on, a pad that's carried keeps its exact place and height relative to the selected pad.
-14. Such a move changes nothing else in the plan, and the same pads are carried whatever order I added them in.
-15. A pad whose sides are whole numbers of cells measures its exact area, wherever it is on the survey. Pads that only abut share no ground and leave no gap.
+11. Neither topsoil nor paving changes the finished surface, the contours, where slopes end, the wall warning or INCOMPLETE.
+12. With Together on, a pad that's carried keeps its exact place and height relative to the selected pad, and the move changes nothing else in the plan.
+13. A pad whose sides are whole numbers of cells measures its exact area, wherever it is on the survey. Pads that only abut share no ground and leave no gap.
 
 ## Other rules
 - A height is workable if every pad and side slope stays on the survey, and every pad that's carried stays within the limit on elevations. One that needs a retaining wall is workable, and the wall is flagged.
@@ -30,25 +28,21 @@ None.
 - So that the arithmetic is exact, coordinates are within ±1,000,000,000, elevations within ±100,000, and a survey or a pad is at most 1,000,000 across.
 - A pad is square to north and at least 1 ft or m each way. Its edges are rounded toward its center to a thousandth, and that decides which pads abut or are inside others. Its height is that of its center. It tilts by up to 100%, and its side slope is from 0.25:1 to 100:1. Shrinkage is from 0 to 99%.
 - A key moves a value to the next multiple of its step, but a pad that's carried isn't rounded. A slide or a resize goes by the size of the site. Topsoil and paving go by 0.01, 0.05 or 0.25, and start at 0.
-- The whole survey has one size of cell. The totals say ROUGH if the cells along the pads' edges could put them out by more than 5% of the larger of cut and fill, and by more than a cubic yard or meter. `b` and BALANCED still go by those totals.
+- The totals say ROUGH if the cells along the pads' edges could put them out by more than 5% of the larger of cut and fill, and by more than a cubic yard or meter.
 - For ROUGH, the step at a paving's edge is the difference between its depth and that of the topsoil or paving beside it. It counts over the ground that the cells put on the wrong side of that edge, so an edge that runs between cells adds nothing.
 - Ground where a fill slope and a cut slope offset each other exactly isn't graded, so it isn't stripped.
 - Where a neighbor's slope cuts into a terrace's bank, a steeper pad on the terrace can show beyond it, with the wall warning. Rule 9 is about the ground beyond a lot.
-- The survey ends at its convex outline. A slope counts as running off once it reaches the outermost surveyed cell.
-- Either diagonal of a square of shots may be taken, so on a grid survey one more shot can change the ground far from it.
-- A slope spreads along any ground that it's joined to, even behind where it has met the ground.
+- A slope counts as running off once it reaches the outermost surveyed cell.
 - On an outer pad that tilts more steeply than an inner pad's side slope, that slope may never meet it, and then runs to its edge.
 - Fill that spills into a hole, or cut that breaks into a bluff, can make the totals jump past a balance. Then `b` says that no height balances, and names the closest.
 - A plan file that can't be read, or is in other units than the survey, stops the program from starting. Its lengths are in thousandths.
 - A plan knows its survey by the path from the working folder, with links followed. So a corrected survey keeps its plan, and one that has moved needs `--plan` for one save. A plan file that names no survey opens with any of that name.
 - A plan file has changed if its bytes have. If it changes again between the warning and `p`, that save is held back too. The warning's second counts from when the terminal has taken it.
-- A step that an inner pad or its slope leaves at a terrace's edge gets the wall warning even if no slope was steepened.
 - On the contour map, an inner pad's slope is drawn at least one character wide, so it may look wider than it is. One that's less than 0.01 ft or m deep isn't drawn.
-- The depth map keeps its numbers on level pads, since the depth varies across them.
 - A pad's tag is as near its center as it can be, on a part that no inner or overlapping pad takes if there's one. It never hides another tag or a `!`, so it may be just beside a small pad, or be left out of a crowd. The selected pad's tag is placed first.
 - On the contour map, a lot's tag is on its own gray where there's room, and a terrace's on its own blue. The depth map has neither, so the tag may be elsewhere there.
 - Which pads are carried is judged just before each key. So a lot that slides over a pad picks it up, and the opposite arrow then carries it too, where `u` would leave it.
 - A row of the quantities is listed if it has any ground, even if its area rounds to 0.
 - If the warnings don't all fit, each is shortened to one row, which counts the pads that run off if there are several. If even those don't fit, the last settings give way.
 - A long survey name is cut short in the heading before "(not saved)" is.
-- `q` asks before it discards changes. Ctrl-C and a closed terminal don't, and nor does `q` if the plan was saved and another window has replaced it since.
+- Closing the terminal discards changes without asking. `q` doesn't ask either if the plan was saved and another window has replaced it since.

@@ -59,13 +59,17 @@ Each line is an easting, a northing and an elevation, with commas or spaces betw
 ## Limits
 - **One size of cell.** A wider survey has larger cells all over, even if only one distant shot makes it wide. If they're too coarse for the pads, the totals say ROUGH, and neither they nor a balance should be priced. Crop the survey to the work to get finer cells. ROUGH goes by the total cut and fill, so a small row's area or paving can be further out without it, if a pad's sides aren't whole numbers of cells.
 - **The outline is convex.** The notch of an L-shaped lot counts as surveyed, so a pad there gets made-up ground and can say BALANCED with no flag.
-- **Slopes spread along joined ground.** A slope that breaks into a ravine or a bluff at one spot fills or cuts all along it, which can add a lot of earth.
+- **Slopes spread along joined ground.** A slope that breaks into a ravine or a bluff at one spot fills or cuts all along it, even behind where it has met the ground. That can add a lot of earth.
+- **A wrong shot gets no notice,** and nor does a header or a `units` line that's commented out. The survey is then read easting first, or in feet.
+- **Either diagonal of a grid survey's square may be taken,** so one more shot can change the totals far from it.
+- **On coarse cells, a step between pads can miss its wall warning.**
+- **A pad on a tilted lot with gentle banks can add earth beyond the lot,** even if it lies in the lot's own plane.
 - **A pad that overhangs a lower one at all isn't built over it,** since the lower wins, and there may be no warning. Slide or shrink it until it's wholly inside, or enlarge the lower one. The contour map then shows it in blue.
 - **A plan whose usual name is a link can't be saved,** though it opens. Start with `--plan` and the file that the link leads to.
 - **A link that leads out of the working folder can't be opened,** for a survey or a plan, and the program says that access is denied. Name the file by its real path, as in `../shots/ridge.csv`, or copy it into the working folder.
 - **Spaces can't mark an empty cell.** In a survey that's separated by spaces, a line with an empty cell and a two-word name or note can be read from the wrong columns, with no notice. The same goes for tabs, unless the header is separated by them too. Export the survey with commas, or with tabs throughout.
 - **Keys wait for `b`, and so does Ctrl-C.** The screen says that it's balancing, which can take many seconds on a plan with dozens of pads. Keys pressed meanwhile act afterwards, in order.
-- **Ctrl-C quits without asking,** and changes that weren't saved are lost.
+- **Ctrl-C quits without asking,** and changes that weren't saved are lost. `q` asks first.
 
 ## What's proved, and what's tested
 The proofs treat the survey as a grid of cells, and say what an answer is, but not how long it takes. That nothing overflows or is out of range is checked as the program runs.
