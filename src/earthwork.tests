@@ -1,4 +1,4 @@
-import ./sites { flat_site, nest, rough_pad, rough_site, square_pad, with_depths }
+import ./sites { flat_site, nest, rough_lot, rough_pad, rough_site, square_pad, with_depths }
 
 fn flat_totals(pads: [Pad]) -> Totals { totals_of(flat_site(), Plan { pads }) }
 
@@ -73,7 +73,7 @@ test "nor does raising any pad of a nest whose slopes are steeper than its tilts
   choice: u8,
   lift: u8,
 ) {
-  lot = Pad { ..rough_pad(seeds[0]), x: 8000, y: 8000, width: 12_000, length: 11_000 }
+  lot = rough_lot(seeds[0], center: 8000)
   (ground, pads) = (rough_site(site_seed), nest(lot, seeds[1..]))
   var raised = copy pads
   raised[choice % pads.size].height += lift
@@ -85,7 +85,7 @@ test "neither depth changes the finished surface, the walls or what runs off" (
   site_seed: u8,
   seeds: [u16; 6],
 ) {
-  lot = Pad { ..rough_pad(seeds[0]), x: 8000, y: 8000, width: 9000, length: 8000 }
+  lot = rough_lot(seeds[0], width: 9, length: 8, center: 8000)
   (ground, nested) = (rough_site(site_seed), nest(lot, seeds[1..4]))
   pads = nested + [nested[seeds[4] % nested.size], rough_pad(seeds[4])]
   expect Earthwork.of(ground, with_depths(pads, seeds[5]).pads) == Earthwork.of(ground, pads)

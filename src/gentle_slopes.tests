@@ -4,20 +4,17 @@ import ./app { App }
 import ./earthwork { Earthwork }
 import ./layers { Layers }
 import ./measure { Point, unit }
-import ./nested_pads { building, expect_totals, expect_volumes, holds, lot, planned, rough_lot }
 import ./pad { Pad, SideSlope }
 import ./plan_file
 import ./plan { Plan }
-import ./sites { inner_pad, nest, rough_pad, rough_site, site, square_pad }
+import ./sites {
+  building, drained, expect_totals, expect_volumes, field, holds, inner_pad, lot, nest, planned,
+  rough_lot, rough_pad, rough_site, site, square_pad,
+}
 import ./survey { Survey }
 
 // No topsoil and no paving.
 fn bare(ground: Survey) -> Layers { Layers.of(ground, Plan {}) }
-
-// A building with slopes of 20:1. Its height is in thousandths of a foot.
-pub fn drained(height: Int, x: Int = 200) -> Pad {
-  Pad { ..building(0, x), height, side_slope: 2000 }
-}
 
 test "a building's gentle slope doesn't come out again beyond a filled lot" {
   expect_volumes([lot(105), drained(105_500)], 0.0, 6339.9, false)
@@ -68,12 +65,7 @@ test "nor does one that ends right at an edge that a terrace shares with its lot
 }
 
 // The ground rises evenly from 80 feet at the west edge to 120 at the east.
-fn on_hillside() -> App {
-  flat = planned([lot(100), drained(100_500)])
-  ground =
-    Survey.of(:feet, flat.survey.grid, point => 80 * unit + point.x / 10) else panic("it has cells")
-  App.new("Hill", ground, flat.plan)
-}
+fn on_hillside() -> App { planned([lot(100), drained(100_500)], field(percent: 10)) }
 
 test "on a hillside the totals are complete" { expect_totals(on_hillside(), 3767.0, 3883.8, false) }
 
@@ -97,9 +89,7 @@ test "a pad that only partly overlaps the lot keeps its gentle slope" {
 }
 
 // A lot that leaves room for its banks on a rough site.
-fn small_lot(seed: u16) -> Pad {
-  Pad { ..rough_pad(seed), x: 8500, y: 8500, width: 8000, length: 7000 }
-}
+fn small_lot(seed: u16) -> Pad { rough_lot(seed, width: 8, length: 7) }
 
 // A pad inside a level one, with this side slope, which is no further above or below it than lets
 // all its slopes meet it. Half are just that far.

@@ -1,10 +1,8 @@
 import random
 import extra/tui { Frame }
 import ./app { Picture }
-import ./gentle_slopes { drained }
-import ./nested_pads { building, lot, planned }
 import ./plan { Plan }
-import ./sites { flat_site, inner_pad, site, square_pad }
+import ./sites { building, drained, flat_site, inner_pad, lot, planned, site, square_pad }
 
 // A number on the map, with any letters that are joined to it.
 data Label { column: Int, row: Int, text: Text, style: Style }

@@ -6,40 +6,10 @@ import ./footprint { Footprint }
 import ./grid { Grid }
 import ./measure { Point, unit }
 import ./pad { Pad, SideSlope, Tilt }
-import ./plan { Plan }
-import ./sites { inner_pad, nest, rough_pad, rough_site, square_pad }
+import ./sites {
+  building, expect_volumes, holds, inner_pad, lot, nest, planned, rough_lot, rough_site, square_pad,
+}
 import ./survey { Survey }
-import ./totals { volume_text }
-
-pub fn lot(height: Int) -> Pad {
-  Pad { ..square_pad(200, 175, 200, height), length: 150 * unit }
-}
-
-pub fn building(height: Int, x: Int = 200) -> Pad {
-  Pad { ..square_pad(x, 175, 80, height), length: 60 * unit }
-}
-
-// Opens the pads, in either order, on 400 by 350 feet of flat ground at 100.
-pub fn planned(pads: [Pad]) -> App {
-  grid = Grid { west: 0, south: 0, spacing: unit, columns: 400, rows: 350 }
-  ground = Survey.of(:feet, grid, _ => 100 * unit) else panic("it has cells")
-  App.new("Flat", ground, Plan { pads: each(copy pads, pads.reversed()), shrinkage: 0 })
-}
-
-fn yards(volume: Int, app: App) -> F64 {
-  volume_text(volume, app.survey.value).trim_suffix(" cy").replace(",", "").to_float()
-    else panic("a volume is a number")
-}
-
-pub fn expect_volumes(pads: [Pad], cut: F64, fill: F64, has_wall: Bool) {
-  expect_totals(planned(pads), cut, fill, has_wall)
-}
-
-pub fn expect_totals(app: App, cut: F64, fill: F64, has_wall: Bool) {
-  expect (yards(app.totals.cut, app) - cut).abs() <= 0.2
-  expect (yards(app.totals.fill, app) - fill).abs() <= 0.2
-  expect app.totals.has_clash == has_wall and app.totals.is_complete
-}
 
 test "a building on a filled lot is built, and so is a pad inside the building" {
   expect_volumes([lot(101), building(103)], 0.0, 1535.5, false)
@@ -145,17 +115,6 @@ test "a slope from outside the lot still can't have its way there" {
     building(103),
     square_pad(315, 175, 20, height),
   ]).totals.has_clash
-}
-
-// A lot that covers most of a rough site.
-pub fn rough_lot(seed: u16) -> Pad {
-  Pad { ..rough_pad(seed), x: 8500, y: 8500, width: 12_000, length: 11_000 }
-}
-
-pub fn holds(outer: Pad, pad: Pad) -> Bool {
-  outer.encloses(pad.southwest())
-    and outer.encloses(pad.northeast())
-    and not (pad.encloses(outer.southwest()) and pad.encloses(outer.northeast()))
 }
 
 test "however pads are nested and ordered, each is built at its own height and tilt" (

@@ -3,46 +3,14 @@
 import extra/term_ui as ui
 import extra/tui { Frame }
 import ./app { App }
-import ./grid { Grid }
-import ./measure { Depth, Units, unit }
-import ./nested_pads { building, lot }
+import ./measure { Depth, unit }
 import ./pad { Pad }
 import ./palette
 import ./plan { Plan }
 import ./plan_file
-import ./sites { square_pad }
-import ./survey { Survey }
+import ./sites { field, lot, lot_with_apron, lot_with_island, parking, slab, square_pad, stripped }
 import ./survey_file
 import ./view
-
-// 400 by 350, at 100 in the middle. It rises eastward by `percent`.
-pub fn field(units: Units = :feet, percent: Int = 0) -> Survey {
-  grid = Grid { west: 0, south: 0, spacing: unit, columns: 400, rows: 350 }
-  Survey.of(units, grid, point => 100 * unit + (point.x - 200 * unit) * percent / 100)
-    else panic("it has cells")
-}
-
-pub fn parking(height: Int, paving: Depth = unit) -> Pad { Pad { ..lot(height), paving } }
-
-// A building that's half a foot above a lot of this height.
-pub fn slab(lot_height: Int) -> Pad {
-  Pad { ..building(0), height: lot_height * unit + 500, side_slope: 2000, paving: 750 }
-}
-
-pub fn lot_with_island() -> List<Pad> { [parking(105), slab(105), square_pad(125, 125, 20, 105)] }
-
-pub fn lot_with_apron() -> List<Pad> {
-  [parking(100), Pad { ..square_pad(300, 175, 100, 101), length: 50 * unit, paving: 2 * unit }]
-}
-
-// Opens the pads, in either order, under half a foot of topsoil.
-pub fn stripped(pads: [Pad], take survey: Survey = field()) -> App {
-  App.new("Field", survey, Plan {
-    pads: each(copy pads, pads.reversed()),
-    shrinkage: 0,
-    topsoil: 500,
-  })
-}
 
 pub fn render(edit session: ui.Session, edit app: App) -> Frame {
   session.render((edit provider) => with ui.View = edit provider {

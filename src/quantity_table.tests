@@ -1,12 +1,12 @@
 import ./grid { Grid }
 import ./measure { Units, unit }
-import ./nested_pads { expect_totals, expect_volumes, lot, planned }
 import ./pad { Pad }
-import ./paved_sites {
-  field, lot_with_apron, lot_with_island, parking, press, render, slab, stripped,
-}
+import ./paved_sites { render }
 import ./plan { Plan }
-import ./sites { square_pad }
+import ./sites {
+  expect_totals, expect_volumes, field, lot, lot_with_apron, lot_with_island, parking, planned,
+  slab, square_pad, stripped,
+}
 import ./survey_file
 
 const page_down = "\x1b[6~"

@@ -3,9 +3,9 @@ import tasks
 import extra/tui
 import server/scenarios { CommandResult, HostProcess, becomes_true, run_command, start_command }
 import ./main
-import ./paved_sites { parking, slab }
 import ./plan { Plan }
 import ./plan_file
+import ./sites { parking, slab }
 
 const files = [
   ("yard.txt", "0 0 10\n4 0 11\n0 4 10\n4 4 11\n"),

@@ -1,10 +1,13 @@
-// Small sites and pads for tests.
+// The sites and pads that tests share. A pad's sizes and heights are in feet, unless it says
+// otherwise.
 import random
+import ./app { App }
 import ./grid { Grid }
-import ./measure { Depth, Elevation, unit }
+import ./measure { Depth, Elevation, Units, unit }
 import ./pad { Pad }
 import ./plan { Plan }
 import ./survey { Survey }
+import ./totals { volume_text }
 
 // A square of one-foot cells. `ground_at` takes a cell's column and row.
 pub fn site(size: Size, ground_at: fn(Int, Int) -> Elevation?) -> Survey {
@@ -26,6 +29,64 @@ pub fn square_pad(x: Int, y: Int, size: Int, height: Int) -> Pad {
     height: height * unit,
     side_slope: 200,
   }
+}
+
+// 400 by 350, at 100 in the middle. It rises eastward by `percent`.
+pub fn field(units: Units = :feet, percent: Int = 0) -> Survey {
+  grid = Grid { west: 0, south: 0, spacing: unit, columns: 400, rows: 350 }
+  Survey.of(units, grid, point => 100 * unit + (point.x - 200 * unit) * percent / 100)
+    else panic("it has cells")
+}
+
+// 200 by 150, in the middle of the field.
+pub fn lot(height: Int) -> Pad {
+  Pad { ..square_pad(200, 175, 200, height), length: 150 * unit }
+}
+
+pub fn parking(height: Int, paving: Depth = unit) -> Pad { Pad { ..lot(height), paving } }
+
+// 80 by 60, in the middle of the lot unless `x` is given.
+pub fn building(height: Int, x: Int = 200) -> Pad {
+  Pad { ..square_pad(x, 175, 80, height), length: 60 * unit }
+}
+
+// A building with slopes of 20:1. Its height is in thousandths of a foot.
+pub fn drained(height: Int, x: Int = 200) -> Pad {
+  Pad { ..building(0, x), height, side_slope: 2000 }
+}
+
+// That building, paved, and half a foot above a lot of this height.
+pub fn slab(lot_height: Int) -> Pad { Pad { ..drained(lot_height * unit + 500), paving: 750 } }
+
+pub fn lot_with_island() -> List<Pad> { [parking(105), slab(105), square_pad(125, 125, 20, 105)] }
+
+pub fn lot_with_apron() -> List<Pad> {
+  [parking(100), Pad { ..square_pad(300, 175, 100, 101), length: 50 * unit, paving: 2 * unit }]
+}
+
+// Opens the pads, in either order, with no shrinkage.
+pub fn planned(pads: [Pad], take survey: Survey = field(), topsoil: Depth = 0) -> App {
+  App.new("Field", survey, Plan { pads: each(copy pads, pads.reversed()), shrinkage: 0, topsoil })
+}
+
+// Opens them under half a foot of topsoil.
+pub fn stripped(pads: [Pad], take survey: Survey = field()) -> App {
+  planned(pads, survey, topsoil: 500)
+}
+
+pub fn expect_volumes(pads: [Pad], cut: F64, fill: F64, has_wall: Bool) {
+  expect_totals(planned(pads), cut, fill, has_wall)
+}
+
+pub fn expect_totals(app: App, cut: F64, fill: F64, has_wall: Bool) {
+  expect (yards(app.totals.cut, app) - cut).abs() <= 0.2
+  expect (yards(app.totals.fill, app) - fill).abs() <= 0.2
+  expect app.totals.has_clash == has_wall and app.totals.is_complete
+}
+
+fn yards(volume: Int, app: App) -> F64 {
+  volume_text(volume, app.survey.value).trim_suffix(" cy").replace(",", "").to_float()
+    else panic("a volume is a number")
 }
 
 // 16 feet square, with ground that's steep in places and a corner that wasn't surveyed.
@@ -55,6 +116,12 @@ pub fn rough_pad(seed: u16) -> Pad {
     tilt_north: rng.below(200) - 100,
     side_slope: 100 + rng.below(900),
   }
+}
+
+// A lot that covers most of a rough site. `center` is in thousandths. By default it's a cell's, so
+// that two of the lot's edges run through cells' centers.
+pub fn rough_lot(seed: u16, width: Int = 12, length: Int = 11, center: Int = 8500) -> Pad {
+  Pad { ..rough_pad(seed), x: center, y: center, width: width * unit, length: length * unit }
 }
 
 // 5 feet square in cells of 3 inches, so that a test can try every height. It slopes, and may have
@@ -117,6 +184,13 @@ pub fn nest(outer: Pad, seeds: [u16]) -> List<Pad> {
   var pads: List<Pad> = [outer]
   for seed in seeds { pads.push(inner_pad(pads[seed % pads.size], seed)) }
   pads
+}
+
+// Whether the pad is inside `outer`, worked out apart from `Pad.is_inside` so as to check it.
+pub fn holds(outer: Pad, pad: Pad) -> Bool {
+  outer.encloses(pad.southwest())
+    and outer.encloses(pad.northeast())
+    and not (pad.encloses(outer.southwest()) and pad.encloses(outer.northeast()))
 }
 
 // Gives the site topsoil and the pads paving. Depths are often 0 or the same, and may be the most.

@@ -3,9 +3,9 @@ import ./app { App }
 import ./editing { Direction, Field }
 import ./measure { unit }
 import ./pad { Pad }
-import ./paved_sites { field, parking, press, render, slab, stripped }
+import ./paved_sites { press }
 import ./plan { Plan }
-import ./sites { nest, rough_pad, rough_site, square_pad }
+import ./sites { field, nest, parking, rough_pad, rough_site, slab, square_pad, stripped }
 import ./survey { Survey }
 
 const up = "\x1b[A"
