@@ -1,29 +1,14 @@
 // Topsoil and paving, as the contractor sees them. The volumes are those of geometry, except that
 // the cells make the banks of a lot at 105 a tenth of a yard larger.
-import extra/term_ui as ui
-import extra/tui { Frame }
 import ./app { App }
 import ./measure { Depth, unit }
 import ./pad { Pad }
 import ./palette
 import ./plan { Plan }
 import ./plan_file
+import ./screens { frame_after, press }
 import ./sites { field, lot, lot_with_apron, lot_with_island, parking, slab, square_pad, stripped }
 import ./survey_file
-import ./view
-
-pub fn render(edit session: ui.Session, edit app: App) -> Frame {
-  session.render((edit provider) => with ui.View = edit provider {
-    view.show(edit app, (edit current) => current.mark_saved(), (_, _) => {})
-  })
-}
-
-// Presses the keys, and returns the words on an 80 by 24 screen with one space between each two.
-pub fn press(edit app: App, keys: Str) -> Text {
-  var session = ui.Session.new((80, 24))
-  session.send_keys(keys)
-  render(edit session, edit app).text().words().list().join(" ")
-}
 
 test "a lot at grade is dug down for its paving, and its topsoil is spare in every view" {
   var app = stripped([parking(100)])
@@ -98,9 +83,9 @@ test "on a survey in meters, so are the depths" {
 test "the depth map goes down to the subgrade" {
   (paving, sign, legend) =
     each<(Depth, Int, Str)>((1000, -1, "cut 0.5 fill 0.5"), (200, 1, "cut 0.3 fill 0.3"))
-  var app = stripped([parking(100, paving)]), session = ui.Session.new((80, 24))
+  var app = stripped([parking(100, paving)])
   expect press(edit app, "2").contains(legend)
-  expect render(edit session, edit app)
+  expect frame_after(edit app)
     .runs()[12]
     .any(run => run.style.background == palette.depth_color(sign, 1))
 }

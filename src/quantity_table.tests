@@ -1,16 +1,13 @@
 import ./grid { Grid }
 import ./measure { Units, unit }
 import ./pad { Pad }
-import ./paved_sites { render }
 import ./plan { Plan }
+import ./screens { down, frame_after, page_down, page_up, render }
 import ./sites {
   expect_totals, expect_volumes, field, lot, lot_with_apron, lot_with_island, parking, planned,
   slab, square_pad, stripped,
 }
 import ./survey_file
-
-const page_down = "\x1b[6~"
-const page_up = "\x1b[5~"
 
 // The lines that are left of the sidebar, with one space between each two words.
 fn left_of(frame: tui.Frame) -> List<Text> {
@@ -23,9 +20,7 @@ fn left_of(frame: tui.Frame) -> List<Text> {
 
 // Presses the keys in the table, and returns it from its units down.
 fn table_after(take app: App, keys: Str = "") -> List<Text> {
-  var session = ui.Session.new((80, 24))
-  session.send_keys("4{keys}")
-  lines = left_of(render(edit session, edit app))
+  lines = left_of(frame_after(edit app, "4{keys}"))
   top = lines.find("Area Cut Fill Paving") else panic("the table has a heading")
   copy lines[top + 1..lines.size - 1]
 }
@@ -123,7 +118,7 @@ test "the table follows the keys that edit the plan" {
     ("v", "1.05 ft of paving 30,000 611.1 0.0 1,166.7"),
     ("\tvu", "1 ft of paving 30,000 555.6 0.0 1,111.1"),
     // It's partly off the survey.
-    ("f{"\x1b[B".repeat(6)}", "1 ft of paving 27,000 500.0 0.0 1,000.0"),
+    ("f{down.repeat(6)}", "1 ft of paving 27,000 500.0 0.0 1,000.0"),
     ("x", "Total 0 0.0 0.0"),
   )
   expect table_after(stripped([parking(100)]), keys)[1] == expected
@@ -162,11 +157,9 @@ test "at 80 by 24, every figure of any table can be paged to and reads whole" (
   survey = Survey.of(units, grid, _ => 0) else panic("it has cells")
   var app = App.new("Strips", survey, Plan { pads, topsoil: 500 })
   var session = ui.Session.new((80, 24))
-  session.send_keys("4")
-  var pages: List<List<Text>> = [left_of(render(edit session, edit app))]
+  var pages: List<List<Text>> = [left_of(render(edit session, edit app, "4"))]
   loop {
-    session.send_keys(page_down)
-    page = left_of(render(edit session, edit app))
+    page = left_of(render(edit session, edit app, page_down))
     if pages.has(page) { break }
     pages.push(page)
   }
@@ -182,6 +175,5 @@ test "at 80 by 24, every figure of any table can be paged to and reads whole" (
 
   expect seen.contains("Topsoil spare {volume_text(app.totals.spare_topsoil, survey)}")
   expect seen.contains("Measured on {cell / unit} {units.length} cells")
-  session.send_keys(page_up.repeat(pages.size))
-  expect left_of(render(edit session, edit app)) == pages[0]
+  expect left_of(render(edit session, edit app, page_up.repeat(pages.size))) == pages[0]
 }

@@ -3,15 +3,10 @@ import ./app { App }
 import ./editing { Direction, Field }
 import ./measure { unit }
 import ./pad { Pad }
-import ./paved_sites { press }
 import ./plan { Plan }
+import ./screens { down, left, press, right, up }
 import ./sites { field, nest, parking, rough_pad, rough_site, slab, square_pad, stripped }
 import ./survey { Survey }
-
-const up = "\x1b[A"
-const down = "\x1b[B"
-const right = "\x1b[C"
-const left = "\x1b[D"
 
 fn select(edit app: App, pad: Pad) {
   expect app.plan.pads.has(pad)

@@ -1,4 +1,3 @@
-// A Session runs the view with no terminal.
 import math { pi }
 import random
 import ./app { Picture }
@@ -6,29 +5,25 @@ import ./grid { Grid }
 import ./measure { Depth, Units }
 import ./pad { Pad }
 import ./palette
-import ./paved_sites { render }
 import ./plan { Plan }
+import ./screens { down, frame_after, press, render, right }
 import ./sites { flat_site, rough_site, square_pad }
 import ./survey { Survey, sample_lot }
 import ./survey_file
 
-const right = "\x1b[C"
-
-fn frame_after(take survey: Survey, keys: Str) -> tui.Frame { frame_of(survey, [], keys) }
-
 fn frame_of(take survey: Survey, pads: [Pad], keys: Str) -> tui.Frame {
-  var app = App.new("Test lot", survey, Plan { pads }), session = ui.Session.new((80, 24))
-  session.send_keys(keys)
-  render(edit session, edit app)
+  var app = App.new("Test lot", survey, Plan { pads })
+  frame_after(edit app, keys)
 }
 
-// The words on the screen of a flat site, with one space between each two.
+// The words on the screen of a flat site that starts with no pads.
 fn words_after(keys: Str) -> Text {
-  frame_after(flat_site(), keys).text().words().list().join(" ")
+  var app = App.new("Test lot", flat_site())
+  press(edit app, keys)
 }
 
 test "the sample lot fills the screen with color and contours" {
-  frame = frame_after(sample_lot(), "")
+  frame = frame_of(sample_lot(), [], "")
   expect frame.text().contains("Test lot")
   expect frame.text().contains("110")
   expect frame.runs()[12].count(run => run.style.background is :rgb(_, _, _)) > 20
@@ -44,7 +39,7 @@ test "the volumes follow the pad" {
 test "each key changes its setting" {
   (keys, expected) = each(
     (right, "East 50 ft"),
-    ("\x1b[B", "North 48 ft"),
+    (down, "North 48 ft"),
     ("wwW", "Width 21 ft"),
     ("LLl", "Length 14 ft"),
     ("+=", "Height 0.2 ft"),
@@ -144,8 +139,7 @@ test "at 80 by 24, any warnings read whole in any view, and so do any notice and
   app.apply(:show(picture))
   if is_together { app.apply(:toggle_together) }
   app.notice = "word ".repeat(notice_words)
-  var session = ui.Session.new((80, 24))
-  frame = render(edit session, edit app)
+  frame = frame_after(edit app)
 
   expect reads_whole(warning_in(frame, :red), "off the survey") == (strays > 0)
   expect reads_whole(warning_in(frame, :magenta), "wall") == has_clash
@@ -157,16 +151,15 @@ test "at 80 by 24, any warnings read whole in any view, and so do any notice and
 test "incomplete totals are flagged even on a small screen" {
   pad = Pad { ..square_pad(50, 50, 60, 0), height: 100_000_000 }
   var app = App.new("Flat", flat_site(), Plan { pads: [pad] })
-  var session = ui.Session.new((each(20, 40, 60, 80), each(10, 24)))
-  expect render(edit session, edit app).text().contains("INCOMPLETE")
+  size = (each(20, 40, 60, 80), each(10, 24))
+  expect frame_after(edit app, "", size).text().contains("INCOMPLETE")
 }
 
 test "a balance isn't given without a warning where a distant shot has made the cells coarse" {
   lot = survey_file.parse("0 0 0\n400 0 0\n0 300 0\n400 300 0\n5280 5280 0").survey
   pads = [square_pad(100, 100, 50, 0), Pad { ..square_pad(250, 200, 40, 2), width: 60_000 }]
-  var app = App.new("Lot", lot, Plan { pads, shrinkage: 0 }), session = ui.Session.new((80, 24))
-  session.send_keys("b")
-  screen = render(edit session, edit app).text()
+  var app = App.new("Lot", lot, Plan { pads, shrinkage: 0 })
+  screen = frame_after(edit app, "b").text()
 
   // By geometry, the first pad has to be 1.94 feet deep.
   expect (app.plan.pads[0].height + 1940).abs() < 100 or screen.contains("ROUGH")
@@ -202,8 +195,8 @@ test "on cells of any size, a volume is within 5% or a yard of geometry, or is m
       side_slope,
     }
 
-    var app = App.new("Flat", ground, Plan { pads: [pad] }), session = ui.Session.new((120, 5))
-    words = render(edit session, edit app).text().lines()[1].words().map(word => Text(word))
+    var app = App.new("Flat", ground, Plan { pads: [pad] })
+    words = frame_after(edit app, "", (120, 5)).text().lines()[1].words().map(word => Text(word))
     shown = words[if pad.height < 0 { 1 } else { 4 }].replace(",", "").to_float()
       else panic("a volume follows its name")
     if words.has("ROUGH") {
@@ -231,8 +224,8 @@ fn backgrounds(frame: tui.Frame) -> List<tui.Color> {
 
 test "the depth map shows cut in red and fill in blue, with the volumes still in view" {
   (red, blue) = (palette.depth_color(-1, 1), palette.depth_color(1, 1))
-  filled = backgrounds(frame_after(flat_site(), "af++2"))
-  dug = backgrounds(frame_after(flat_site(), "af--2"))
+  filled = backgrounds(frame_of(flat_site(), [], "af++2"))
+  dug = backgrounds(frame_of(flat_site(), [], "af--2"))
   expect filled.has(blue) and not filled.has(red) and dug.has(red) and not dug.has(blue)
   expect words_after("af++2").contains("Fill 40.6 cy")
     and words_after("af++2").contains("cut 2.0 fill 2.0")
@@ -245,8 +238,8 @@ test "the section says where it is, with the volumes still in view" {
 }
 
 test "zooming enlarges the selected pad, in the maps and the section" {
-  whole = backgrounds(frame_after(flat_site(), "a")).count(color => color == palette.pad)
-  near = backgrounds(frame_after(flat_site(), "a{right.repeat(30)}zz"))
+  whole = backgrounds(frame_of(flat_site(), [], "a")).count(color => color == palette.pad)
+  near = backgrounds(frame_of(flat_site(), [], "a{right.repeat(30)}zz"))
     .count(color => color == palette.pad)
   expect 0 < 12 * whole <= near
   expect words_after("a3z").contains("W 24") and words_after("a3zzzz").contains("W 0")
@@ -277,9 +270,8 @@ test "the section's legend names the paving if there is any" {
 test "the section has no scale bar" { expect not words_after("a3").contains("├") }
 
 test "a long name leaves room for the four views, and for the mark for unsaved changes" {
-  var app = App.new("north-ridge-phase-two.csv", flat_site()), session = ui.Session.new((80, 24))
-  session.send_keys("a")
-  expect render(edit session, edit app).text().lines()[0]
+  var app = App.new("north-ridge-phase-two.csv", flat_site())
+  expect frame_after(edit app, "a").text().lines()[0]
     == "north-ridge-ph… (not saved)  1 Contours  2 Cut and fill  3 Section  4 Quantities"
 }
 
@@ -287,8 +279,7 @@ test "q asks first only if there are changes to lose" {
   (keys, has_quit) =
     each(("q", true), ("apq", true), ("aq", false), ("aqy", true), ("aqd", true), ("aq\x1b", false))
   var app = App.new("Flat", flat_site()), session = ui.Session.new((80, 24))
-  session.send_keys(keys)
-  _ = render(edit session, edit app)
+  _ = render(edit session, edit app, keys)
   expect session.has_quit() == has_quit
     and app.is_confirming_quit == (keys == "aq" or keys == "aqd")
 }
@@ -319,7 +310,6 @@ test "any plan that a file can hold can be drawn and balanced" (
   var app = App.new("Rough", rough_site(seed), Plan { pads: [moved, other], topsoil })
   var session = ui.Session.new((60, 12))
   for keys in ["1", "2", "4", "3", "z", "1", "\tx", "b"] {
-    session.send_keys(keys)
-    expect render(edit session, edit app).text().contains("Haul")
+    expect render(edit session, edit app, keys).text().contains("Haul")
   }
 }
