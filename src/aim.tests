@@ -25,7 +25,7 @@ test "a smooth site takes a few tries, where halving takes 28" (offset: i16) {
   expect found == 100_000 and tries <= 8
 }
 
-test "no site takes more than 40" (start: Elevation, balance: Elevation, seed: u32) {
+test "no site takes more than 40 tries" (start: Elevation, balance: Elevation, seed: u32) {
   var rng = random.new(seed)
   (_, tries) =
     search(start, height => (1 + rng.below(1000)) * if height <= balance { 1 } else { -1 })

@@ -57,7 +57,7 @@ test "a new pad on the sample lot balances to within a tenth of a yard" {
     and trial.totals.haul(15).abs() < 2700
 }
 
-test "it does as well as trying every height" (
+test "the search does as well as trying every height on rough ground" (
   site_seed: u8,
   seeds: [u16; 2],
   is_alone: Bool,
@@ -77,7 +77,7 @@ test "it does as well as trying every height" (
 
 type PadCount = Int where 1 <= it <= 4
 
-test "it does as well as trying every height for any of several pads, however they tilt" (
+test "the search does as well as trying every height for any of several pads, however they tilt" (
   site_seed: u16,
   seeds: [u16; 4],
   count: PadCount,
@@ -89,13 +89,10 @@ test "it does as well as trying every height for any of several pads, however th
   index = choice % count
   var plan = Plan { pads: seeds[..count].map(seed => tiny_pad(seed)), shrinkage }
   plan.pads[index].height = start
-
-  (ground, pad) = (tiny_site(site_seed), steepened(plan.pads[index], plan.pads))
-  (from, to) = (height_that_runs_off(ground, pad, -1), height_that_runs_off(ground, pad, 1))
-  compare_with_every_height(ground, plan, alone(index), from, to)
+  compare_on_tiny_site(site_seed, plan, alone(index))
 }
 
-test "it does as well as trying every height for any pad of a nest" (
+test "the search does as well as trying every height for any pad of a nest" (
   site_seed: u16,
   seeds: [u16; 4],
   count: PadCount,
@@ -106,13 +103,10 @@ test "it does as well as trying every height for any pad of a nest" (
   lot = Pad { ..tiny_pad(seeds[0]), x: 0, y: 0, width: 3000, length: 2750 }
   pads = nest(lot, seeds[1..max(count, 2)])
     .map(pad => Pad { ..pad, height: pad.height / 4, side_slope: max(pad.side_slope, 100) })
-  (ground, index) = (tiny_site(site_seed), choice % pads.size)
-  pad = steepened(pads[index], pads)
-  (from, to) = (height_that_runs_off(ground, pad, -1), height_that_runs_off(ground, pad, 1))
-  compare_with_every_height(ground, Plan { pads, shrinkage }, alone(index), from, to)
+  compare_on_tiny_site(site_seed, Plan { pads, shrinkage }, alone(choice % pads.size))
 }
 
-test "it does as well as trying every height at any depths of topsoil and paving" (
+test "the search does as well as trying every height at any depths of topsoil and paving" (
   site_seed: u16,
   seeds: [u16; 4],
   choice: u8,
@@ -121,19 +115,11 @@ test "it does as well as trying every height at any depths of topsoil and paving
   set_time_limit(120s)
   lot = Pad { ..tiny_pad(seeds[0]), x: 0, y: 0, width: 2000, length: 1750 }
   pads = nest(lot, [seeds[1]]) + [tiny_pad(seeds[2])]
-  (ground, index) = (tiny_site(site_seed), choice % pads.size)
-  pad = steepened(pads[index], pads)
-  (from, to) = (height_that_runs_off(ground, pad, -1), height_that_runs_off(ground, pad, 1))
-  compare_with_every_height(
-    ground,
-    Plan { ..with_depths(pads, seeds[3]), shrinkage },
-    alone(index),
-    from,
-    to,
-  )
+  plan = Plan { ..with_depths(pads, seeds[3]), shrinkage }
+  compare_on_tiny_site(site_seed, plan, alone(choice % pads.size))
 }
 
-test "it does as well as trying every height for a pad that carries others" (
+test "the search does as well as trying every height for a pad that carries others" (
   site_seed: u16,
   seeds: [u16; 5],
   has_neighbor: Bool,
@@ -144,11 +130,8 @@ test "it does as well as trying every height for a pad that carries others" (
   lot = Pad { ..tiny_pad(seeds[0]), x: 0, y: 0, width: 2500, length: 2250 }
   var pads = nest(lot, seeds[1..3]).map(pad => Pad { ..pad, height: pad.height / 4 })
   if has_neighbor { pads.push(tiny_pad(seeds[3])) }
-  (ground, selected) = (tiny_site(site_seed), choice % 2)
-  pad = steepened(pads[selected], pads)
-  (from, to) = (height_that_runs_off(ground, pad, -1), height_that_runs_off(ground, pad, 1))
   plan = Plan { ..with_depths(pads, seeds[4]), shrinkage }
-  compare_with_every_height(ground, plan, Group { selected, is_together: true }, from, to)
+  compare_on_tiny_site(site_seed, plan, Group { selected: choice % 2, is_together: true })
 }
 
 test "a height isn't workable if it takes a carried pad past the limit" {
@@ -168,6 +151,13 @@ test "a balance is found below the height at which an inner pad's endless fill s
   (ground, plan) = (site(26, (_, _) => 0), Plan { pads: [lot, building, pit], shrinkage: 0 })
   compare_with_every_height(ground, plan, alone(0), -400, 100)
   expect balance(ground, plan, alone(0)) is :balanced(trial) and trial.height < 0
+}
+
+// Tries every height from where the selected pad's cut runs off the site to where its fill does.
+fn compare_on_tiny_site(site_seed: u16, plan: Plan, group: Group) {
+  (ground, pad) = (tiny_site(site_seed), steepened(plan.pads[group.selected], plan.pads))
+  (from, to) = (height_that_runs_off(ground, pad, -1), height_that_runs_off(ground, pad, 1))
+  compare_with_every_height(ground, plan, group, from, to)
 }
 
 // Goes up from 0 until fill runs off the survey, or with a sign of -1, down until cut does.

@@ -67,7 +67,7 @@ test "raising a pad never lowers any ground" (site_seed: u8, seeds: [u16; 2], li
   for cell, demand in before.demands { expect demand.change() <= after.demands[cell].change() }
 }
 
-test "nor does raising any pad of a nest whose slopes are steeper than its tilts" (
+test "raising any pad of a nest lowers no ground, if its slopes are steeper than its tilts" (
   site_seed: u8,
   seeds: [u16; 4],
   choice: u8,
@@ -81,7 +81,7 @@ test "nor does raising any pad of a nest whose slopes are steeper than its tilts
   for cell, demand in before.demands { expect demand.change() <= after.demands[cell].change() }
 }
 
-test "neither depth changes the finished surface, the walls or what runs off" (
+test "neither topsoil nor paving changes the finished surface, the walls or what runs off" (
   site_seed: u8,
   seeds: [u16; 6],
 ) {

@@ -22,11 +22,11 @@ test "a building's gentle slope doesn't come out again beyond a filled lot" {
   expect_volumes([lot(105)], 0.0, 6223.1, false)
 }
 
-test "nor does it run off the survey" {
+test "a building's gentle slope doesn't run off the survey from a high lot" {
   expect_volumes([lot(108), drained(108_500)], 0.0, 10_744.3, false)
 }
 
-test "nor does it come out beyond a cut lot" {
+test "a building's gentle slope doesn't come out beyond a cut lot" {
   expect_volumes([lot(95), drained(95_500)], 6106.3, 0.0, false)
   expect_volumes([lot(95), drained(94_500)], 6339.9, 0.0, false)
 }
@@ -35,7 +35,7 @@ test "a gentle slope that reaches the lot's edge needs a wall there" {
   expect_volumes([lot(105), drained(105_500, x: 255)], 0.0, 6338.3, true)
 }
 
-test "the building keeps the side slope that it was given" {
+test "a building whose slope is steepened still saves the side slope that it was given" {
   app = planned([lot(105), drained(105_500, x: 255)])
   opened = plan_file.decode(plan_file.encode(app.plan, :feet, "flat.csv"), :feet)
   expect opened.pads.has(drained(105_500, x: 255))
@@ -59,7 +59,7 @@ test "a gentle slope needs no wall on a terrace that's flush with its lot, or ne
   expect not planned([lot(95), terrace, drained(95_500)]).totals.has_clash
 }
 
-test "nor does one that ends right at an edge that a terrace shares with its lot" {
+test "a gentle slope needs no wall if it ends right at an edge that a terrace shares with its lot" {
   terrace = Pad { ..lot(94), x: 240 * unit, width: 120 * unit, length: 100 * unit }
   expect not planned([lot(95), terrace, drained(93_500, x: 250)]).totals.has_clash
 }
@@ -67,7 +67,9 @@ test "nor does one that ends right at an edge that a terrace shares with its lot
 // The ground rises evenly from 80 feet at the west edge to 120 at the east.
 fn on_hillside() -> App { planned([lot(100), drained(100_500)], field(percent: 10)) }
 
-test "on a hillside the totals are complete" { expect_totals(on_hillside(), 3767.0, 3883.8, false) }
+test "a lot and a gently sloped building on a hillside have complete totals" {
+  expect_totals(on_hillside(), 3767.0, 3883.8, false)
+}
 
 test "on a hillside, b balances the site with either the lot or the building" {
   (chosen, expected, tolerance) = each((lot(100), 99_910, 2), (drained(100_500), 100_000, 10))
@@ -133,7 +135,7 @@ test "on a level lot, a pad whose slopes all meet the lot changes nothing beyond
   expect has_neighbor or not after.totals(bare(ground)).has_clash
 }
 
-test "nor does one of an odd size, on an edge of the lot that runs through cells' centers" {
+test "a pad of an odd size changes nothing beyond a lot's edge that runs through cells' centers" {
   outer = Pad { ..square_pad(8, 8, 8, 1), x: 8500 }
   inner = Pad { ..outer, x: 9932, width: 5137, length: 2511 }
   (ground, cell) = (site(16, (_, _) => 0), 8 * 16 + 12)

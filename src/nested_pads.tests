@@ -62,7 +62,7 @@ test "a wall is flagged at a lot's edge exactly when a step is left there" {
   expect planned([lot(lot_height), building(height, x)]).totals.has_clash == has_step
 }
 
-test "that holds on any side, if the lot's edges run through the cells' centers" {
+test "a step is flagged on any side of a lot whose edges run through the cells' centers" {
   (east, north) = each((1, 0), (-1, 0), (0, 1), (0, -1))
   (gap, has_step) = each((4000, false), (3000, true), (0, true))
   outer = square_pad(200, 175, 101, 97)
@@ -108,7 +108,7 @@ test "a slope that has met a steep lot doesn't start again further on" {
   expect finished(planned([steep, Pad { ..building(height), side_slope: 2000 }]), x) == expected
 }
 
-test "a slope from outside the lot still can't have its way there" {
+test "a slope from outside a lot is held back on it, and a wall is flagged" {
   (lot_height, height) = each((101, 108), (99, 92))
   expect planned([
     lot(lot_height),

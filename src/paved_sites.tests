@@ -74,7 +74,7 @@ test "an old plan opens with the same totals, and the depths that it's given are
   expect press(edit app, "u").contains("Paving 1 ft")
 }
 
-test "on a survey in meters, so are the depths" {
+test "on a survey in meters, topsoil and paving are in meters" {
   var app = stripped([parking(100)], field(:meters))
   screen = press(edit app, "")
   expect screen.contains("Cut 15,000.0 m³") and screen.contains("Spare topsoil 15,000.0 m³")

@@ -84,13 +84,13 @@ test "a pad whose edges run through the cells' centers has its own area" {
   expect table_after(planned([paved(5, 200)]))[1] == "0.5 ft of paving 1,000 18.5 0.0 18.5"
 }
 
-test "so does one on cells of 2 feet" {
+test "a pad whose edges run through the centers of 2 ft cells has its own area" {
   wide = survey_file.parse("0 0 100\n1200 0 100\n0 1050 100\n1200 1050 100").survey
   plan = Plan { pads: [Pad { ..paved(50, 30, x: 600), y: 500 * unit }] }
   expect table_after(App.new("Wide", wide, plan))[1] == "0.5 ft of paving 1,500 27.8 0.0 27.8"
 }
 
-test "so do two that abut" {
+test "two pads that abut each have their own area" {
   pads = [paved(75, 55, x: 160), Pad { ..paved(75, 55, x: 235), paving: unit }]
   expect table_after(planned(pads))[1..4] == [
     "0.5 ft of paving 4,125 76.4 0.0 76.4",
@@ -99,7 +99,7 @@ test "so do two that abut" {
   ]
 }
 
-test "so do a building and the lot around it" {
+test "a building of an odd size and the lot around it each have their own area" {
   building = Pad { ..slab(105), width: 75 * unit, length: 55 * unit }
   app = stripped([parking(105), building])
   expect_totals(app, 0.0, 5808.1, false)

@@ -39,7 +39,7 @@ fn start(arguments: Str, expected: Str) -> HostProcess {
   program
 }
 
-test "it opens a survey or the sample lot, and q quits" with scenarios {
+test "the program opens a survey or the sample lot, and q quits" with scenarios {
   on_machine(() => {
     for (arguments, title) in [("", "Sample lot"), ("yard.txt", "yard.txt")] {
       program = start(arguments, title)
@@ -57,7 +57,7 @@ test "Ctrl-C isn't a success" with scenarios {
   })
 }
 
-test "it says why it can't start" with scenarios {
+test "the program says why it can't start" with scenarios {
   on_machine(() => {
     expect run_command("bad.txt") == CommandResult {
       exit_code: 1,
@@ -89,7 +89,7 @@ test "a mark for no data is refused by its line, and ground below the sea opens"
   })
 }
 
-test "it says how many comments read as shots, and nothing if none does" with scenarios {
+test "the program says how many comments read as shots, and nothing if none does" with scenarios {
   on_machine(() => {
     corners = "desc,x,y,z\nc,0,0,100\nc,100,0,100\nc,100,100,100\nc,0,100,100\n"
     (comments, notice) = each(
@@ -236,7 +236,7 @@ test "a survey doesn't take over the plan of another that has the same file name
   })
 }
 
-test "it says whose plan is in the way, and --plan hands that over" with scenarios {
+test "the program says whose plan is in the way, and --plan hands that over" with scenarios {
   on_machine(() => {
     press(start("surveys/lot.txt", "Press a to add"), "aap", "Saved in")
     expect run_command("other/lot.txt") == CommandResult {
@@ -408,7 +408,7 @@ type Deed =
   | delete_file
   | edit_file
 
-// What a window has to do, by the ticket's words.
+// A model of one window, from README.md's rule for a plan file that has changed.
 type Window {
   program: HostProcess,
   shrinkage: Int,

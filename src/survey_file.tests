@@ -141,7 +141,7 @@ test "under a header with tabs, a line that has none is split at its commas or s
   expect read_shots(text) == (:feet, [Shot { x: 1000, y: 2000, elevation: 3000 }], [])
 }
 
-test "with no such header, tabs are like spaces" {
+test "without a header that's separated by tabs, tabs are like spaces" {
   header = each("", "x y z", "x y|z", "x,|y,|z")
   site = parse(tabbed([header, "0||0||100", "400||0||100", "0 350|100", "400|350|100|"])).survey
   expect yards_for_pad(site, 101) == ("0.0", "385.3")
