@@ -3,9 +3,9 @@
 from planner import Planner, saved_pads, write_site
 
 # A tilted lot has 30 buildings whose slopes are gentler than its tilt, so each splits its heights.
-lot = {"x": 600, "y": 600, "width": 700, "length": 500, "height": 137, "tilt_east": 0.06, "side_slope": 0.2}
+lot = {"x": 600, "y": 600, "width": 700, "length": 500, "height": 137, "tilt_east": 6, "side_slope": 2}
 buildings = [{"x": 350 + 100 * i, "y": 440 + 80 * j, "width": 60, "length": 40,
-              "height": 123 + 6.1 * i + 0.1 * j, "side_slope": 2}
+              "height": 123 + 6.1 * i + 0.1 * j, "side_slope": 20}
              for i in range(6) for j in range(5)]
 
 
@@ -26,7 +26,7 @@ with open_tilted([]) as planner:
     assert [{key: now[key] for key in was} for was, now in zip(before, after)] == before
 
 # Nor does it take long for any other group there, or if a mound leaves no height that balances.
-mound = {**lot, "y": 160, "length": 160, "height": 336, "side_slope": 0.025}
+mound = {**lot, "y": 160, "length": 160, "height": 336, "side_slope": 0.25}
 for others, keys, answer in [
     ([], "g", "The site balances"),
     ([], "\t" * 14, "The site balances"),

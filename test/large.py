@@ -28,7 +28,7 @@ with Planner("lot.csv") as planner:
 
 # The building's gentle slope meets its filled lot, and adds nothing to the lot's banks. So the fill
 # is two blocks, each with four wedges and a cone.
-drained = {**building, "height": 108.5, "side_slope": 2}  # It's multiplied like a length, to 20:1.
+drained = {**building, "height": 108.5, "side_slope": 20}
 write_site("drained.csv", 1200, 100, lambda x, y: 100, [{**pad, "height": 108}, drained])
 with Planner("drained.csv") as planner:
     exact = (8 * (700 * 500 + 1200 * 24 + math.pi * 24**2 / 3)

@@ -11,6 +11,13 @@ import subprocess
 import termios
 import time
 
+# What a plan file multiplies each of a pad's settings by. Scripts give them as the screen shows them.
+SCALES = {
+    **dict.fromkeys(["x", "y", "width", "length", "height", "paving"], 1000),  # feet
+    **dict.fromkeys(["tilt_east", "tilt_north"], 10),  # percent
+    "side_slope": 100,  # run to rise, so 2 is 2:1
+}
+
 
 class Planner:
     def __init__(self, arguments):
@@ -64,13 +71,13 @@ class Planner:
 
 
 def write_site(name, side, shots, elevation, pads, topsoil=0, shrinkage=0):
-    """Writes a square survey of scattered shots, and a plan whose lengths are given in feet."""
+    """Writes a square survey of scattered shots, and a plan for it. The topsoil is in feet."""
     rng = random.Random(1)
     points = {(0, 0), (side, 0), (0, side), (side, side)}
     points |= {(round(rng.uniform(0, side), 2), round(rng.uniform(0, side), 2)) for _ in range(shots)}
     with open(name, "w") as survey:
         survey.writelines(f"{x},{y},{elevation(x, y):.3f}\n" for x, y in points)
-    pads = [{key: round(value * 1000) for key, value in pad.items()} for pad in pads]
+    pads = [{key: round(value * SCALES[key]) for key, value in pad.items()} for pad in pads]
     plan = {"pads": pads, "shrinkage": shrinkage, "topsoil": round(topsoil * 1000)}
     with open(f"{name}.plan.json", "w") as file:
         json.dump({"units": "feet", "plan": plan}, file)
