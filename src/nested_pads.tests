@@ -39,6 +39,12 @@ test "of two pads that only partly overlap, the lower wins" {
   expect_volumes([lot(101), building(103, x: 290)], 0.0, 1376.7, true)
 }
 
+test "a building that's flush with a cut lot's edge is built, and one that overhangs it isn't" {
+  flush = building(97, x: 260)
+  expect_volumes([lot(95), flush], 5834.3, 0.0, true)
+  expect_volumes([lot(95), Pad { ..flush, width: 80_500 }], 6223.1, 0.0, false)
+}
+
 // The finished elevation in the middle of the cell that's this far east, on the pads' center line.
 fn finished(app: App, x: Size) -> Int? { app.finished(175 * 400 + x) }
 

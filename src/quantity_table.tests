@@ -18,9 +18,14 @@ fn left_of(frame: tui.Frame) -> List<Text> {
     .filter(line => not line.is_empty())
 }
 
-// Presses the keys in the table, and returns it from its units down.
+// Shows the table, and presses the keys there.
 fn table_after(take app: App, keys: Str = "") -> List<Text> {
-  lines = left_of(frame_after(edit app, "4{keys}"))
+  table_in(frame_after(edit app, "4{keys}"))
+}
+
+// The table from its units down.
+fn table_in(frame: tui.Frame) -> List<Text> {
+  lines = left_of(frame)
   top = lines.find("Area Cut Fill Paving") else panic("the table has a heading")
   copy lines[top + 1..lines.size - 1]
 }
@@ -70,6 +75,22 @@ test "a lot, a building and an island each have a row" {
 test "an overlap is in the row of the thicker paving" {
   expect table_after(stripped(lot_with_apron()))[1..3]
     == ["1 ft of paving 27,500 509.3 0.0 1,018.5", "2 ft of paving 5,000 185.2 0.0 370.4"]
+}
+
+test "the banks of an unpaved pond keep the paving of the lot around it" {
+  pond = Pad { ..square_pad(200, 175, 40, 99), side_slope: 400 }
+  rows = table_after(stripped([parking(105), pond]))
+  expect rows[1..3] == ["1 ft of paving 28,400 28.8 4,201.4 1,051.9", "Unpaved pads 1,600 59.3 0.0"]
+  expect rows.has("Topsoil spare 525.9 cy")
+}
+
+test "ground where a fill slope and a cut slope offset each other exactly isn't graded" {
+  (east, area, topsoil, volume) =
+    each((254, "5,932", "480.2", 1703.7), (255, "6,160", "484.4", 1710.7))
+  app = stripped([square_pad(145, 175, 100, 104), square_pad(east, 175, 100, 96)])
+  expect_totals(app, volume, volume, true)
+  rows = table_after(app)
+  expect rows[2].starts_with("Side slopes {area} ") and rows.has("Topsoil stripped {topsoil} cy")
 }
 
 // A pad that's level with a field, and has half a foot of paving. Its sizes are in feet.
@@ -122,6 +143,20 @@ test "the table follows the keys that edit the plan" {
     ("x", "Total 0 0.0 0.0"),
   )
   expect table_after(stripped([parking(100)]), keys)[1] == expected
+}
+
+test "b leaves the table where it was scrolled" {
+  pads = List.filled_by(24, at => Pad {
+    ..square_pad(20 + 15 * at, 175, 10, 100),
+    paving: 50 * (at + 1),
+  })
+
+  var app = App.new("Field", field(), Plan { pads, shrinkage: 0 })
+  var session = ui.Session.new((80, 24))
+  for keys in ["4", page_down] { _ = render(edit session, edit app, keys) }
+  expect table_in(render(edit session, edit app))[1].starts_with("0.7 ft of paving")
+  expect table_in(render(edit session, edit app, "b"))[1].starts_with("0.7 ft of paving")
+  expect app.notice.starts_with("The site balances")
 }
 
 test "the size of the cells is below the quantities" {

@@ -27,6 +27,8 @@ fn screen(program: HostProcess) -> Text {
   pane.frame(0).text()
 }
 
+fn words_on(program: HostProcess) -> Text { screen(program).words().list().join(" ") }
+
 // Types the keys, and waits for the screen to show the text.
 fn press(program: HostProcess, keys: Str, expected: Str) {
   program.type_text(keys)
@@ -46,6 +48,27 @@ test "the program opens a survey or the sample lot, and q quits" with scenarios 
       program.type_text("q")
       expect program.wait_for_exit(5s) == 0
     }
+  })
+}
+
+const ridge: [u8] = embed "../examples/ridge.csv"
+
+test "README.md's example runs as shown" with scenarios {
+  on_machine(() => {
+    scenarios.write_file("examples/ridge.csv", ridge)
+    program = start("examples/ridge.csv", "15%")
+    press(program, "a", "Cut 3.4 cy   Fill 150.6 cy   Haul in 173.8 cy")
+    for setting in ["East 2180 ft", "North 5125 ft", "Width 60 ft", "Length 45 ft"] {
+      expect words_on(program).contains(setting)
+    }
+
+    press(program, "b", "The site balances with this pad at 655.282 ft.")
+    expect words_on(program).contains("Cut 46.8 cy Fill 39.8 cy Haul out 0.0 cy BALANCED")
+    press(program, "4", "Unpaved pads")
+    expect words_on(program).contains("Unpaved pads 2,700 ")
+    expect words_on(program).contains("Side slopes 995 ")
+    press(program, "p", "Saved in")
+    expect scenarios.read_file("ridge.csv.plan.json") is not none
   })
 }
 
@@ -345,6 +368,26 @@ test "a second window doesn't erase the first one's pads until it has been told"
     press(second, "a", "(not saved)")
     press(second, "p", "Saved in")
     expect saved_pad_count() == 2
+  })
+}
+
+test "a file that changes again after its warning gets a new one" with scenarios {
+  on_machine(() => {
+    press(start("", "Press a to add"), "ap", "Saved in")
+    (first, second) = (start("", "1 of 1"), start("", "1 of 1"))
+    press(first, "ap", "Saved in")
+    press(second, "+p", "has changed")
+    first.type_text("ap")
+    for (pads, notice) in [(3, "has changed"), (1, "Saved in")] {
+      _ = tasks.sleep(2s)
+      second.type_text("p")
+      _ = tasks.sleep(100ms)
+      expect saved_pad_count() == pads and screen(second).contains(notice)
+    }
+
+    // The first window saved its plan, so it doesn't ask.
+    first.type_text("q")
+    expect first.wait_for_exit(5s) == 0
   })
 }
 

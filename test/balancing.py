@@ -1,5 +1,7 @@
 #!/usr/bin/env python3
 """Times `b` on the plans that are hardest for it, and checks that the screen says it's working."""
+from pathlib import Path
+
 from planner import Planner, saved_pads, write_site
 
 # A tilted lot has 30 buildings whose slopes are gentler than its tilt, so each splits its heights.
@@ -25,7 +27,17 @@ with open_tilted([]) as planner:
     before[0]["height"] = after[0]["height"]
     assert [{key: now[key] for key in was} for was, now in zip(before, after)] == before
 
-# Nor does it take long for any other group there, or if a mound leaves no height that balances.
+# Ctrl-C waits for `b`, and then quits without saving.
+with open_tilted([]) as planner:
+    planner.wait_for("Haul")
+    before = Path("tilted.csv.plan.json").read_bytes()
+    planner.type("b")
+    planner.wait_for("Balancing")
+    planner.type("\x03")
+    assert planner.wait_for_exit() == 130
+    assert Path("tilted.csv.plan.json").read_bytes() == before
+
+# `b` is quick for any other group there too, or if a mound leaves no height that balances.
 mound = {**lot, "y": 160, "length": 160, "height": 336, "side_slope": 0.25}
 for others, keys, answer in [
     ([], "g", "The site balances"),

@@ -1,4 +1,5 @@
 """Drives the built program on a terminal of its own, for the scripts in this folder."""
+import contextlib
 import fcntl
 import json
 import os
@@ -56,6 +57,13 @@ class Planner:
         """Takes what's drawn until nothing has been for this long."""
         while select.select([self.terminal], [], [], seconds)[0]:
             os.read(self.terminal, 1 << 20)
+
+    def wait_for_exit(self, seconds=120):
+        """Takes what's drawn until the program closes the terminal, and returns its exit code."""
+        with contextlib.suppress(OSError):
+            while select.select([self.terminal], [], [], seconds)[0] and os.read(self.terminal, 1 << 20):
+                pass
+        return self.process.wait(seconds)
 
     def wait_for(self, pattern, seconds=120):
         start, output = time.time(), b""
