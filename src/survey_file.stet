@@ -30,14 +30,48 @@ pub SurveyError is Shown {
   }
 }
 
-// Which columns hold what.
+type Separator = tabs | commas | spaces
+
+// The separator of a line that no header has any say in.
+fn Separator.usual_for(line: Str) -> Separator {
+  if line.contains(",") { :commas } else { :spaces }
+}
+
+fn Separator.split(self, line: Str) -> List<Text> {
+  match self {
+    :tabs => split_at(line, '\t')
+    :spaces => line.words().map(word => Text(word))
+    :commas => {
+      // Field notes such as `12" oak` aren't valid CSV, so those lines are split at every comma.
+      rows = csv.rows(line, ',') catch csv.ParseError(_) { return split_at(line, ',') }
+      rows.flat_map(row => row.map(cell => Text(cell.trim())))
+    }
+  }
+}
+
+fn split_at(line: Str, separator: u8) -> List<Text> {
+  line.split(separator).map(cell => Text(cell.trim()))
+}
+
+// Which columns hold what. `is_tabbed` says that the header was separated by tabs.
 data Layout { x: Size, y: Size, elevation: Size, count: Size, is_tabbed: Bool = false }
 
 const bare_layout = Layout { x: 0, y: 1, elevation: 2, count: 3 }
 
-fn Layout.split(self, line: Str) -> List<Text> {
-  if @is_tabbed and line.contains("\t") { split_at(line, '\t') } else { cells_of(line) }
+// The separator of a row of the table, or of one that's commented out.
+fn Layout.separator_for(self, line: Str) -> Separator {
+  if @is_tabbed and line.contains("\t") { :tabs } else { Separator.usual_for(line) }
 }
+
+type Line =
+  | remark        // It's blank, or an ordinary comment.
+  | skipped_shot  // It's a comment that would read as a shot without its #.
+  | units(Units)
+  | header(Layout)
+  | shot(Shot)
+
+// What a file's lines say, before they're made into ground.
+data Contents { units: Units, shots: List<Shot>, skipped_lines: List<Int> = [] }
 
 pub data Reading {
   survey: Survey,
@@ -55,44 +89,71 @@ pub fn Reading.notice(self) -> Text {
 }
 
 pub fn parse(text: Str) -> Reading {
-  (units, shots, skipped_lines) = read_shots(text)
+  Contents { units, shots, skipped_lines } = read_contents(text)
   grid = grid_over(shots)
   var mesh = Mesh.of(shots) else fail SurveyError.no_area
   survey = Survey.of(units, grid, point => mesh.elevation_at(point)) else fail SurveyError.no_area
   Reading { survey, skipped_lines }
 }
 
-fn read_shots(text: Str) -> (Units, List<Shot>, List<Int>) {
+fn read_contents(text: Str) -> Contents {
   var units: Units? = none, layout: Layout? = none
   var elevations = Map<(Coordinate, Coordinate), Elevation>(), skipped_lines = List<Int>()
   for index, line in text.trim_prefix("\u{feff}").lines() {
-    columns = layout else bare_layout
-    cells = columns.split(line)
-    if is_comment(line, cells, columns) {
-      if hides_shot(line, columns) { skipped_lines.push(index + 1) }
-      continue
-    }
-
-    if cells.all(cell => cell.is_empty()) { continue }
-    {
-      if is_units_line(line, cells) {
-        if units is not none { fail LineProblem.bad_units }
-        units = named_units(cells_of(line)[1..]) else fail LineProblem.bad_units
-      } else if layout is none and not is_bare_shot(cells) {
-        layout = read_header(line) else fail LineProblem.bad_header
-      } else {
-        layout = columns
-        shot = read_shot(cells, columns)
+    number = index + 1
+    kind = read_line(line, layout) catch problem { fail SurveyError.line(number, problem) }
+    match kind {
+      :remark => {}
+      :skipped_shot => skipped_lines.push(number)
+      :units(_) if units is not none => fail SurveyError.line(number, :bad_units)
+      :units(named) => units = named
+      :header(named) => layout = named
+      :shot(shot) => {
+        layout = layout else bare_layout  // No header can follow a shot.
         if elevations.get_or_insert((shot.x, shot.y), shot.elevation) != shot.elevation {
-          fail LineProblem.conflict
+          fail SurveyError.line(number, :conflict)
         }
       }
-    } catch problem {
-      fail SurveyError.line(index + 1, problem)
     }
   }
 
-  (units else :feet, elevations.map(((x, y), elevation) => Shot { x, y, elevation }), skipped_lines)
+  shots = elevations.map(((x, y), elevation) => Shot { x, y, elevation })
+  Contents { units: units else :feet, shots, skipped_lines }
+}
+
+// Tells what kind of line this is. It's the only function that chooses how a line is split.
+// `settled` is none until there has been a header or a shot.
+fn read_line(line: Str, settled: Layout?) -> Line {
+  layout = settled else bare_layout
+  cells = layout.separator_for(line).split(line)
+  if is_comment(line, cells, layout) {
+    row = uncommented(line)
+    return if is_shot(layout.separator_for(row).split(row), layout) {
+      :skipped_shot
+    } else {
+      :remark
+    }
+  }
+
+  if cells.all(cell => cell.is_empty()) { return :remark }
+
+  // A shot's note may be "units" too, but a shot has numbers. A units line has no columns, so it's
+  // split the same way under any header.
+  if cells.all(cell => cell.to_float() is none) {
+    words = Separator.usual_for(line).split(line)
+    if words[0].lower_ascii() == "units" {
+      return :units(named_units(words[1..]) else fail LineProblem.bad_units)
+    }
+  }
+
+  if settled is not none or is_bare_shot(cells) { return :shot(read_shot(cells, layout)) }
+
+  // A header is separated by tabs if, split at them alone, it names the three columns.
+  if named_columns(Separator.tabs.split(line)) is some(named) {
+    return :header(Layout { ..named, is_tabbed: true })
+  }
+
+  :header(named_columns(cells) else fail LineProblem.bad_header)
 }
 
 // A comment may be indented, but a tab that begins a whole row of cells ends an empty one.
@@ -100,31 +161,14 @@ fn is_comment(line: Str, cells: [Text], layout: Layout) -> Bool {
   line.trim().starts_with("#") and not (cells.size == layout.count and cells[0].is_empty())
 }
 
-fn hides_shot(comment: Str, layout: Layout) -> Bool {
+fn uncommented(comment: Str) -> Str {
   line = comment.trim_start()
-  _ = read_shot(layout.split(line[line.skip(0, "#")..]), layout) catch LineProblem(_) {
-    return false
-  }
+  line[line.skip(0, "#")..]
+}
 
+fn is_shot(cells: [Text], layout: Layout) -> Bool {
+  _ = read_shot(cells, layout) catch LineProblem(_) { return false }
   true
-}
-
-fn cells_of(line: Str) -> List<Text> {
-  if not line.contains(",") { return line.words().map(word => Text(word)) }
-
-  // Field notes such as `12" oak` aren't valid CSV, so those lines are split at every comma.
-  rows = csv.rows(line, ',') catch csv.ParseError(_) { return split_at(line, ',') }
-  rows.flat_map(row => row.map(cell => Text(cell.trim())))
-}
-
-fn split_at(line: Str, separator: u8) -> List<Text> {
-  line.split(separator).map(cell => Text(cell.trim()))
-}
-
-// A shot's note may be "units" too, but a shot has numbers. The line has no columns, so it's read
-// the same way under any header.
-fn is_units_line(line: Str, cells: [Text]) -> Bool {
-  cells.all(cell => cell.to_float() is none) and cells_of(line)[0].lower_ascii() == "units"
 }
 
 fn named_units(cells: [Text]) -> Units? {
@@ -134,14 +178,6 @@ fn named_units(cells: [Text]) -> Units? {
 
 fn is_bare_shot(cells: [Text]) -> Bool {
   cells.size == 3 and cells.all(cell => cell.to_float() is not none)
-}
-
-fn read_header(line: Str) -> Layout? {
-  if named_columns(split_at(line, '\t')) is some(layout) {
-    return Layout { ..layout, is_tabbed: true }
-  }
-
-  named_columns(cells_of(line))
 }
 
 fn named_columns(cells: [Text]) -> Layout? {

@@ -38,8 +38,8 @@ test "a shot isn't lost because its note begins with #" {
   expect site.highest > 14_000
 }
 
-expect read_shots("note,x,y,z\nUnits,1,2,3")
-  == (:feet, [Shot { x: 1000, y: 2000, elevation: 3000 }], [])
+expect read_contents("note,x,y,z\nUnits,1,2,3")
+  == Contents { units: :feet, shots: [Shot { x: 1000, y: 2000, elevation: 3000 }] }
 
 // Notes are made of what the reader looks for elsewhere.
 const note_pieces = ["#", "units", "Units", "meters", "x", "z", "5", ",", " ", "\"", "oak"]
@@ -61,7 +61,7 @@ test "no quoted note, in any column, changes the shots or their units" (
     shots.push(Shot { x: index * unit, y: 7 * unit, elevation: 9 * unit })
   }
 
-  expect read_shots(text) == (:meters, shots, [])
+  expect read_contents(text) == Contents { units: :meters, shots }
 }
 
 // Each | stands for a tab.
@@ -126,19 +126,21 @@ test "a table with tabs is read by its header's columns, whatever its other cell
       :kept => shots.push(Shot { x: x * unit, y: 7 * unit, elevation: 9 * unit })
       :struck_out => skipped.push(lines.size)
       :lost_a_number => {
-        expect read_shots(lines.join("\n")) fails SurveyError.line(number, :not_a_number)
+        expect read_contents(lines.join("\n")) fails SurveyError.line(number, :not_a_number)
           and number == lines.size
         _ = lines.pop()
       }
     }
   }
 
-  expect read_shots(lines.join("\r\n")) == (:meters, shots, skipped)
+  expect read_contents(lines.join("\r\n"))
+    == Contents { units: :meters, shots, skipped_lines: skipped }
 }
 
 test "under a header with tabs, a line that has none is split at its commas or spaces" {
   text = tabbed(["x|y|z|note", "|# indented", each("1,2,3,old oak", "1 2 3 oak")])
-  expect read_shots(text) == (:feet, [Shot { x: 1000, y: 2000, elevation: 3000 }], [])
+  expect read_contents(text)
+    == Contents { units: :feet, shots: [Shot { x: 1000, y: 2000, elevation: 3000 }] }
 }
 
 test "without a header that's separated by tabs, tabs are like spaces" {
@@ -184,13 +186,13 @@ test "on any line and in any layout, an elevation is refused as a mark exactly i
     text.add(row.replace("X", "{-9999 - x}").replace("Z", z))  // An easting is never a mark.
   }
 
-  (_, shots, _) = read_shots(text) catch e {
+  contents = read_contents(text) catch e {
     expect is_mark and "{e}".starts_with("line {Int(shots_before) + 3}: ")
     expect "{e}".ends_with("looks like a mark for no data")
     return
   }
 
-  expect not is_mark and measure.length_text(shots[shots_before].elevation) == elevation
+  expect not is_mark and measure.length_text(contents.shots[shots_before].elevation) == elevation
 }
 
 test "a survey has to enclose some ground, and not too much" {
