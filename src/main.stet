@@ -9,12 +9,14 @@ import terminal
 import extra/term_ui as ui
 import extra/tui
 import ./app { App }
+import ./failure { Failure }
 import ./measure { Units }
 import ./plan { Plan }
 import ./plan_file
 import ./sightings { Sightings }
 import ./survey { sample_lot }
 import ./survey_file { Reading }
+import ./survey_source
 import ./view
 
 // Plans building pads on surveyed ground, and works out the earth to haul.
@@ -24,8 +26,6 @@ data Options {
 }
 
 Options is cli.Cli { survey as "SURVEY", plan as "--plan FILE" }
-
-type Failure { message: LogLine }
 
 // Where a session's plan is kept.
 data PlanPlace {
@@ -44,12 +44,6 @@ const time_to_stop = 5s
 
 // No file is ever changed except by `save_plan`.
 claim never uses files except [files.read, save_plan]
-
-fn read_survey(path: Path) -> Reading {
-  survey_file.parse(io.read(path).utf8_lossy()) catch e {
-    fail Failure { message: "can't read the survey: {e}" }
-  }
-}
 
 // Returns none only if the file is missing, since a save would erase one that couldn't be read.
 fn read_contents(path: Path) -> List<u8>? {
@@ -176,36 +170,6 @@ fn run_on_screen(edit app: App, place: PlanPlace) -> ui.Ending {
 
 fn file_name(file: cli.File) -> Text { file.text().cut_last('/').1 else file.text() }
 
-// It's checked before the survey is read, since a pipe may never end.
-fn check_lasting_name(survey: Path) {
-  found = io.stat(survey) catch e { fail Failure { message: "can't read the survey: {e}" } }
-  if found is some(entry) and entry.kind is not :file | :folder {
-    fail Failure {
-      message: "{survey.display()} isn't an ordinary file, so it has no lasting name to keep a plan under. Use --plan to name the plan's file.",
-    }
-  }
-}
-
-// The way from the working folder to the survey, which is the same however its path was typed, and
-// after the two have moved together.
-fn survey_id(path: Path) -> Text {
-  {
-    if io.stat(path)?.kind != :file { return path.display() }  // A pipe has no lasting path.
-    relative_path(io.real_path("."), io.real_path(path))
-  } catch e {
-    fail Failure { message: "can't read the survey: {e}" }
-  }
-}
-
-// Both paths are absolute.
-fn relative_path(folder: Str, file: Str) -> Text {
-  from = folder.split('/').filter(name => not name.is_empty())
-  to = file.split('/').filter(name => not name.is_empty())
-  var common = 0
-  while common < from.size and to.get(common) == from[common] { common += 1 }
-  "../".repeat(from.size - common) + to[common..].join("/")
-}
-
 fn run(options: Options) -> ui.Ending {
   // The session starts with the plan that was read from its place, in its survey's units.
   claim before run_on_screen(app, used) {
@@ -227,10 +191,13 @@ fn run(options: Options) -> ui.Ending {
     }
   }
 
-  if options.plan is none and options.survey is some(file) { check_lasting_name(file.path()) }
+  if options.plan is none and options.survey is some(file) {
+    survey_source.check_lasting_name(file.path())
+  }
+
   name = options.survey.map(file => file_name(file))
   reading = if options.survey is some(file) {
-    read_survey(file.path())
+    survey_source.read(file.path())
   } else {
     Reading { survey: sample_lot() }
   }
@@ -243,7 +210,11 @@ fn run(options: Options) -> ui.Ending {
 
   place = PlanPlace {
     path,
-    survey_id: if options.survey is some(file) { survey_id(file.path()) } else { sample_id },
+    survey_id: if options.survey is some(file) {
+      survey_source.id_of(file.path())
+    } else {
+      sample_id
+    },
     is_chosen: options.plan is not none,
   }
 

@@ -55,10 +55,3 @@ test "a save that fails keeps the old plan, and the program stays open" {
   expect main() == 130 and last_screen().contains("The plan wasn't saved")
   expect Fs.files["sample.plan.json"] == old_plan
 }
-
-test relative_path {
-  "/jobs", "/jobs/topo.csv"       => "topo.csv"
-  "/", "/jobs/topo.csv"           => "jobs/topo.csv"
-  "/jobs/a", "/jobs/ab/topo.csv"  => "../ab/topo.csv"
-  "/jobs/a/b", "/mail/a/topo.csv" => "../../../mail/a/topo.csv"
-}

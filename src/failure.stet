@@ -1,0 +1,2 @@
+// Why the program can't start or a plan can't be saved, in words for the user.
+pub data Failure { message: LogLine }
