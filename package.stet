@@ -4,6 +4,6 @@ stet 55 sha384:26ddffcae810c9e652173bd82c143449b901fbec22662ef3d37be99e9c436ea6b
 limits src/main.stet
   may read $1
   may edit $--plan, .
-  only src/main may use files except files.read
-  only src/main, src/survey_source may use files.read
-  only src/main may use src/survey_source.stet
+  only src/saving may use files except files.read
+  only src/saving, src/survey_source may use files.read
+  only src/main may use src/saving.stet, src/survey_source.stet

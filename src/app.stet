@@ -7,7 +7,6 @@ import ./layers { Layers }
 import ./measure { Point }
 import ./pad { Pad }
 import ./plan { Plan }
-import ./sightings { Sightings }
 import ./survey { Survey }
 import ./totals { Shrinkage, Totals, volume_text }
 
@@ -52,7 +51,6 @@ pub type App {
   pub readonly survey: Frozen<Survey>,
   pub readonly plan: Plan,
   saved_plan: Plan,
-  pub sightings: Sightings = Sightings.of(none),
   history: List<Frozen<Version>> = [],
   pub readonly earthwork: Frozen<Earthwork>,
   pub readonly layers: Frozen<Layers>,

@@ -1,4 +1,4 @@
-// What each key does to the plan.
+// The keys that only apply an action. view.stet has `b`, `p` and `q`, which do more.
 import extra/tui { Key, Mods }
 import ./app { Action }
 
@@ -35,7 +35,6 @@ pub const bindings: List<Binding> = [
   Binding { key: :char('K'), action: :shrink(:down) },
   Binding { key: :char('f'), action: :next_step },
   Binding { key: :char('g'), action: :toggle_together },
-  Binding { key: :char('b'), action: :balance },
   Binding { key: :char('u'), action: :undo },
   Binding { key: :char('1'), action: :show(:contours) },
   Binding { key: :char('2'), action: :show(:depths) },

@@ -3,6 +3,8 @@ import sockets { FakeSignals }
 import system { FakeDisk, FakeEnv, FakeLog, FakeStdin, FakeStdout }
 import unix { FakeTerminal }
 import extra/tui
+import ./plan { Plan }
+import ./plan_file
 
 with Env = FakeEnv.new(),
   Fs, Disk = FakeDisk.new(),

@@ -1,4 +1,5 @@
-// The layout of the screen.
+// The layout of the screen, and the keys that it takes.
+import screen_io { ScreenIo }
 import extra/term_ui as ui
 import extra/tui { Run, Style }
 import ./app { App }
@@ -9,56 +10,37 @@ import ./quantity_table
 import ./section
 import ./sketch { Sketch }
 
-// This runs again after every key, so it changes the state only inside a handler. Nothing is
-// drawn until every key that has arrived is handled, so `announce` draws a notice at once, and
-// returns when the terminal has taken it.
+// This runs again after every key, so it changes the state only inside a handler. `save` and
+// `announce` reach outside the program, so tests pass their own.
 pub fn show(edit app: App, save: fn(edit App), announce: fn(App, Str)) {
-  // Only the very next key can answer a warning that the plan file has changed, and only once there
-  // has been time to read it.
-  if app.sightings.wait() is some((name, delay)) and ui.after(name, delay) {
-    app.sightings.end_wait()
-  }
-
-  ui.intercept_keys(event => {
-    if event is not :key(:char('p'), :plain) and app.sightings.withdraw_report() { app.notice = "" }
-    false
-  })
-
   for binding in bindings {
-    if ui.is_pressed(binding.key, mods: binding.mods) {
-      if binding.action is :balance {
-        announce(app, "Balancing… Any keys that you press will act when it's done.")
-        ui.repaint()
-      }
-
-      app.apply(binding.action)
-    }
+    if ui.is_pressed(binding.key, mods: binding.mods) { app.apply(binding.action) }
   }
 
-  if ui.is_pressed(:char('p')) { save_or_warn(edit app, save, announce) }
+  if ui.is_pressed(:char('b')) {
+    announce(app, "Balancing… Any keys that you press will act when it's done.")
+    app.apply(:balance)
+  }
+
+  if ui.is_pressed(:char('p')) { save(edit app) }
   if ui.is_pressed(:char('q')) {
     if app.is_saved() { ui.quit() } else { app.is_confirming_quit = true }
   }
 
   layout(app, app.notice)
-  if app.is_confirming_quit {
-    quit_dialog(edit app, (edit current) => save_or_warn(edit current, save, announce))
-  }
+  if app.is_confirming_quit { quit_dialog(edit app, save) }
 }
 
-// Timers go on while the terminal is stalled, so a warning is drawn before its waits start.
-fn save_or_warn(edit app: App, save: fn(edit App), announce: fn(App, Str)) {
-  save(edit app)
-  if app.sightings.wait() is not none {
-    announce(app, app.notice)
-    ui.repaint()
-  }
-}
+// Nothing is usually drawn until every key that has arrived is handled. This draws the screen with
+// a notice at once, and returns when the terminal has taken it.
+pub fn announce(app: App, notice: Str) {
+  var display = tui.Display.new(tui.Modes { palette: ScreenIo.palette() })
+  var session = ui.Session.new(ScreenIo.size())
+  frame = session.render((edit provider) => with ui.View = edit provider { layout(app, notice) })
 
-// The whole screen, with this notice.
-pub fn frame_with(app: App, notice: Str, size: (Int, Int)) -> tui.Frame {
-  var session = ui.Session.new(size)
-  session.render((edit provider) => with ui.View = edit provider { layout(app, notice) })
+  // It's only left undrawn if the program is being stopped.
+  _ = ScreenIo.draw(display.draw(frame))
+  ui.repaint()
 }
 
 fn layout(app: App, notice: Str) {
