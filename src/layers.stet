@@ -54,6 +54,7 @@ spec fn is_paving(depth: Int, pads: [Pad], point: Point) -> Bool {
   }) and (depth == 0 or any pad in pads { is_innermost(pad, pads, point) and pad.paving == depth })
 }
 
+// The pad covers the point, and none inside it does. That may be true of several.
 spec fn is_innermost(pad: Pad, pads: [Pad], point: Point) -> Bool {
   pad.covers(point) and every other in pads {
     if other.is_inside(pad) { not other.covers(point) }

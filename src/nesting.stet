@@ -188,8 +188,9 @@ fn prevails(cut: Pad, filled: Pad) -> Bool {
   cut.is_inside(filled) or (not filled.is_inside(cut) and cut.side_slope <= filled.side_slope)
 }
 
-// The pad covers the point, and any other that does is around it.
-spec fn is_innermost(pad: Pad, pads: [Pad], point: Point) -> Bool {
+// The pad covers the point, and any other that does is around it. Where pads partly overlap,
+// several may be innermost, and then none of them is the only one.
+spec fn is_only_innermost(pad: Pad, pads: [Pad], point: Point) -> Bool {
   pads.has(pad) and pad.covers(point) and every other in pads {
     if other.covers(point) { other == pad or pad.is_inside(other) }
   }
@@ -207,7 +208,7 @@ spec fn suits_inner_pads(z: Int, outer: Pad, pads: [Pad], point: Point) -> Bool 
 // A pad is built at its own height and tilt, whatever is around it, wherever the slopes of those
 // inside it have met it.
 pub proof fn the_innermost_pad_is_built(pad: Pad, pads: [Pad], point: Point, surface: Int) {
-  require is_surface_of(surface, pads, point), is_innermost(pad, pads, point)
+  require is_surface_of(surface, pads, point), is_only_innermost(pad, pads, point)
   claim if suits_inner_pads(pad.level_near(point), pad, pads, point) {
     surface == pad.level_near(point)
   }
@@ -224,7 +225,7 @@ pub proof fn an_inner_slope_is_built(
   point: Point,
   surface: Int,
 ) {
-  require is_surface_of(surface, pads, point), is_innermost(outer, pads, point)
+  require is_surface_of(surface, pads, point), is_only_innermost(outer, pads, point)
   require pads.has(inner), inner.is_inside(outer)
   require inner_slope.is_gentle(outer, steepened(inner, pads, outer).side_slope)
 

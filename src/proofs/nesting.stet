@@ -275,7 +275,7 @@ pub proof fn a_nest_shows_with_its_pad(nest: Nest, pads: [Pad], point: Point) {
 
 // Only the innermost pad's nest shows, so the surface is at least `z` just if that nest is.
 proof fn the_innermost_pad_decides(pad: Pad, pads: [Pad], point: Point, surface: Int, z: Int) {
-  require is_surface_of(surface, pads, point), is_innermost(pad, pads, point)
+  require is_surface_of(surface, pads, point), is_only_innermost(pad, pads, point)
   claim if Int.min_value() <= z < Int.max_value() and every nest in nests_of(pads) {
     if nest.is_of(pad, pads) {
       is_graded_to(z, nest, point) and not is_graded_to(z + 1, nest, point)
