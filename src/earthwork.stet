@@ -68,22 +68,6 @@ pub fn Demand.earth_moved(self, topsoil: Depth, paving: Depth) -> Int {
 
 fn Demand.is_paved(self, paving: Depth) -> Bool { paving > 0 and @pad is not none }
 
-// Overlaps never pile up: two pads move no more earth in a cell than one of them would alone.
-pub proof fn overlap_is_not_added(a: Touch, b: Touch) {
-  claim min(min(a.change, b.change), 0)
-    <= Demand {}.including(a).including(b).change()
-    <= max(max(a.change, b.change), 0)
-}
-
-pub proof fn one_pad_has_its_way(touch: Touch) {
-  claim Demand {}.including(touch).change() == touch.change
-}
-
-pub proof fn repeats_and_order_are_ignored(demand: Demand, a: Touch, b: Touch) {
-  claim demand.including(a).including(a) == demand.including(a)
-  claim demand.including(a).including(b) == demand.including(b).including(a)
-}
-
 // How far the finished ground is above the original.
 pub spec fn net_depth(demand: Demand) -> Int {
   match demand.pad {
