@@ -1,8 +1,8 @@
 import random
-import ./earthwork { totals_of }
 import ./editing { new_pad }
 import ./sites { flat_site, square_pad }
 import ./survey { sample_lot }
+import ./volumes { totals_of }
 
 test "a new pad on the sample lot isn't rough, however steep its slopes" {
   lot = sample_lot()

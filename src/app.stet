@@ -1,14 +1,16 @@
 // The program's state, and what each action does to it. This module knows nothing about the screen.
 import ./balance { Outcome, balance, cut_makes_fill, plan_at }
-import ./earthwork { Earthwork, totals_of }
+import ./earthwork { Earthwork }
 import ./editing { Direction, Field, Step }
 import ./group { Group }
 import ./layers { Layers }
 import ./measure { Point }
 import ./pad { Pad }
 import ./plan { Plan }
+import ./subgrade { earth_moved }
 import ./survey { Survey }
 import ./totals { Shrinkage, Totals, volume_text }
+import ./volumes { add_up, totals_of }
 
 pub table Picture | title: Str {
   contours        | "Contours"
@@ -72,7 +74,7 @@ pub type App {
 
 pub fn App.new(take title: Text, take survey: Survey, take plan: Plan = Plan {}) -> App {
   (earthwork, layers) = (Earthwork.of(survey, plan.pads), Layers.of(survey, plan))
-  totals = earthwork.totals(layers)
+  totals = add_up(earthwork, layers)
   App {
     title,
     survey: Frozen.of(survey),
@@ -101,7 +103,7 @@ pub fn App.finished(self, cell: Size) -> Int? {
 // A cell's fill (positive) or cut (negative), or none if it isn't graded.
 pub fn App.earth_moved(self, cell: Size) -> Int? {
   demand = @earthwork.demands[cell]
-  if demand.is_graded() { demand.earth_moved(@layers.topsoil, @layers.paving[cell]) } else { none }
+  if demand.is_graded() { earth_moved(demand, @layers.topsoil, @layers.paving[cell]) } else { none }
 }
 
 // The lowest and highest of the original ground and the pads' heights.
@@ -287,7 +289,7 @@ fn App.set_plan(edit self, take plan: Plan) {
 
 fn App.regrade(edit self, take plan: Plan) {
   (earthwork, layers) = (Earthwork.of(@survey.value, plan.pads), Layers.of(@survey.value, plan))
-  @totals = earthwork.totals(layers)
+  @totals = add_up(earthwork, layers)
   @earthwork = Frozen.of(earthwork)
   @layers = Frozen.of(layers)
   @plan = plan

@@ -12,7 +12,7 @@
 part proofs/balance
 
 import ./aim { Aim }
-import ./earthwork { Earthwork, footprint_of, totals_of }
+import ./earthwork { Earthwork, footprint_of }
 import ./group { Group }
 import ./inner_slope { steady_until }
 import ./layers { Layers, heights_leave_the_layers }
@@ -23,6 +23,7 @@ import ./plan { Plan }
 import ./steepening { all_steepened, steepened }
 import ./survey { Survey }
 import ./totals { Shrinkage, Totals }
+import ./volumes { add_up, totals_of }
 
 pub data Trial { height: Elevation, totals: Totals }
 
@@ -244,7 +245,7 @@ fn probe(
 
   proof heights_leave_the_layers(survey, plan, moved)
   proof any_order_adds_up(survey, moved, all, layers)
-  totals = all.with_nests(survey, pads).totals(layers)
+  totals = add_up(all.with_nests(survey, pads), layers)
   Probe { is_too_high: totals.surplus(plan.shrinkage) < 0, totals }
 }
 

@@ -1,18 +1,15 @@
 // The earth that all the pads move together.
 //
-// Each cell of the survey ends up with one finished elevation, and the totals add up cells and not
-// pads. That's why overlapping ground is counted only once.
+// Each cell of the survey ends up with one finished elevation, however many pads and slopes reach
+// it.
 part proofs/earthwork
 
 import ./footprint { Footprint, Touch, raising_lifts_the_footprint }
-import ./layers { Layers, order_leaves_the_layers }
-import ./measure { Depth, unit }
+import ./measure { unit }
 import ./nesting { nests_of, surface_at }
 import ./pad { Pad }
-import ./plan { Plan }
 import ./steepening { all_steepened, steepened }
 import ./survey { Survey }
-import ./totals { Totals }
 import ./walls { Spot, needs_wall }
 
 // Smaller disagreements come from rounding, as between two tilted pads in one plane.
@@ -58,73 +55,12 @@ pub fn Demand.is_clash(self) -> Bool {
 
 pub fn Demand.is_graded(self) -> Bool { @pad is not none or @change() != 0 }
 
-// The fill (positive) or cut (negative) from the stripped ground to the subgrade. Unpaved ground
-// gets its topsoil back, so there the two are as far apart as the surfaces above them.
-pub fn Demand.earth_moved(self, topsoil: Depth, paving: Depth) -> Int {
-  claim result == subgrade(self, topsoil, paving) + depth_stripped(self, topsoil)
-
-  if @is_paved(paving) { @change() + topsoil - paving } else { @change() }
-}
-
-fn Demand.is_paved(self, paving: Depth) -> Bool { paving > 0 and @pad is not none }
-
 // How far the finished ground is above the original.
 pub spec fn net_depth(demand: Demand) -> Int {
   match demand.pad {
     some(surface) => surface
     none => demand.fill - demand.cut
   }
-}
-
-// Topsoil is stripped from all graded ground.
-pub spec fn depth_stripped(demand: Demand, topsoil: Depth) -> Int {
-  if demand.pad is not none or net_depth(demand) != 0 { topsoil } else { 0 }
-}
-
-// A cell that wasn't surveyed has no pad, and so no paving.
-pub spec fn depth_paved(demand: Demand, paving: Depth) -> Int {
-  if demand.pad is none { 0 } else { paving }
-}
-
-pub spec fn depth_put_back(demand: Demand, topsoil: Depth, paving: Depth) -> Int {
-  if depth_paved(demand, paving) == 0 { depth_stripped(demand, topsoil) } else { 0 }
-}
-
-// How far the subgrade is above the surveyed ground.
-spec fn subgrade(demand: Demand, topsoil: Depth, paving: Depth) -> Int {
-  net_depth(demand) - depth_paved(demand, paving) - depth_put_back(demand, topsoil, paving)
-}
-
-// How far the subgrade is above the stripped ground.
-pub spec fn earth_depth(demands: [Demand], layers: Layers, cell: Int) -> Int {
-  (some(demand), some(paving)) = (demands.get(cell), layers.paving.get(cell)) else return 0
-  subgrade(demand, layers.topsoil, paving) + depth_stripped(demand, layers.topsoil)
-}
-
-pub spec fn spare_depth(demands: [Demand], layers: Layers, cell: Int) -> Int {
-  (some(demand), some(paving)) = (demands.get(cell), layers.paving.get(cell)) else return 0
-  depth_stripped(demand, layers.topsoil) - depth_put_back(demand, layers.topsoil, paving)
-}
-
-// These three are the volumes in the first `count` cells.
-pub spec fn cut_volume(demands: [Demand], layers: Layers, count: Int) -> Int {
-  range_list(0, count).sum(cell => depth_below(earth_depth(demands, layers, cell)))
-}
-
-pub spec fn fill_volume(demands: [Demand], layers: Layers, count: Int) -> Int {
-  range_list(0, count).sum(cell => depth_below(-earth_depth(demands, layers, cell)))
-}
-
-pub spec fn spare_volume(demands: [Demand], layers: Layers, count: Int) -> Int {
-  range_list(0, count).sum(cell => spare_depth(demands, layers, cell))
-}
-
-pub spec fn graded_area(demands: [Demand]) -> Int {
-  demands.count(demand => demand.pad is not none or net_depth(demand) != 0)
-}
-
-pub spec fn depth_below(change: Int) -> Int {
-  if change < 0 { -change } else { 0 }
 }
 
 pub type Earthwork {
@@ -348,38 +284,6 @@ spec fn is_built(
     and nesting.is_surface_of(ground + change, pads, survey.grid.center(cell))
 }
 
-pub fn Earthwork.totals(self, layers: Layers) -> Totals {
-  require layers.paving.size == @demands.size
-
-  // Each cell is counted once, as cut or as fill.
-  claim result.cut == cut_volume(@demands, layers, @demands.size)
-  claim result.fill == fill_volume(@demands, layers, @demands.size)
-  claim result.spare_topsoil == spare_volume(@demands, layers, @demands.size)
-  claim result.graded_cells == graded_area(@demands)
-  claim result.has_clash == any demand in @demands { demand.is_clash() }
-  claim result.is_complete == every runs_off in @runs_off { not runs_off }
-
-  var totals = Totals { is_complete: not @runs_off.has(true) }
-  for cell, demand in @demands {
-    invariant totals.cut == cut_volume(@demands, layers, cell)
-    invariant totals.fill == fill_volume(@demands, layers, cell)
-    invariant totals.spare_topsoil == spare_volume(@demands, layers, cell)
-
-    moved = demand.earth_moved(layers.topsoil, layers.paving[cell])
-    totals.cut += max(-moved, 0)
-    totals.fill += max(moved, 0)
-    if demand.is_paved(layers.paving[cell]) { totals.spare_topsoil += layers.topsoil }
-    if demand.is_graded() { totals.graded_cells += 1 }
-    if demand.is_clash() { totals.has_clash = true }
-  }
-
-  totals
-}
-
-pub fn totals_of(survey: Survey, plan: Plan) -> Totals {
-  Earthwork.of(survey, plan.pads).totals(Layers.of(survey, plan))
-}
-
 // A cell counts as a pad's, and so can be paved, exactly if it's surveyed and some pad covers it.
 pub proof fn pads_have_the_cells_that_they_cover(survey: Survey, pads: [Pad], cell: Size) {
   require cell < survey.ground.size
@@ -396,19 +300,13 @@ pub proof fn pads_have_the_cells_that_they_cover(survey: Survey, pads: [Pad], ce
 }
 
 // Only which pads there are matters, and not their order or how often each is listed.
-pub proof fn same_pads_move_the_same_earth(survey: Survey, plan: Plan, other: Plan) {
-  require steepening.are_same(plan.pads, other.pads), plan.topsoil == other.topsoil
-
-  (pads, others) = (plan.pads, other.pads)
+pub proof fn same_pads_move_the_same_earth(survey: Survey, pads: [Pad], others: [Pad]) {
+  require steepening.are_same(pads, others)
   claim if Earthwork.of(survey, pads) returns a and Earthwork.of(survey, others) returns b {
-    a.demands == b.demands
+    a.demands == b.demands and a.runs_off.has(true) == b.runs_off.has(true)
   }
 
-  claim if totals_of(survey, plan) returns a and totals_of(survey, other) returns b { a == b }
-
   if Earthwork.of(survey, pads) returns a and Earthwork.of(survey, others) returns b {
-    order_leaves_the_layers(survey, plan, other)
-
     // The same pads have the same slopes on the ground, whatever their order.
     steepening.same_pads_are_steepened_alike(pads, others)
     same_pads_meet_the_ground_alike(survey, all_steepened(pads), all_steepened(others))

@@ -1,4 +1,8 @@
+import ./measure { unit }
+import ./plan { Plan }
 import ./sites { flat_site, nest, rough_lot, rough_pad, rough_site, square_pad, with_depths }
+import ./totals { Totals }
+import ./volumes { totals_of }
 
 fn flat_totals(pads: [Pad]) -> Totals { totals_of(flat_site(), Plan { pads }) }
 

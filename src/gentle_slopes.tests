@@ -12,9 +12,13 @@ import ./sites {
   rough_lot, rough_pad, rough_site, site, square_pad,
 }
 import ./survey { Survey }
+import ./totals { Totals }
+import ./volumes { add_up }
 
-// No topsoil and no paving.
-fn bare(ground: Survey) -> Layers { Layers.of(ground, Plan {}) }
+// The totals with no topsoil and no paving.
+fn bare_totals(work: Earthwork, ground: Survey) -> Totals {
+  add_up(work, Layers.of(ground, Plan {}))
+}
 
 test "a building's gentle slope doesn't come out again beyond a filled lot" {
   expect_volumes([lot(105), drained(105_500)], 0.0, 6339.9, false)
@@ -131,8 +135,8 @@ test "on a level lot, a pad whose slopes all meet the lot changes nothing beyond
   }
 
   expect Set.of(after.cells_running_off) == Set.of(before.cells_running_off)
-  expect after.totals(bare(ground)).is_complete == before.totals(bare(ground)).is_complete
-  expect has_neighbor or not after.totals(bare(ground)).has_clash
+  expect bare_totals(after, ground).is_complete == bare_totals(before, ground).is_complete
+  expect has_neighbor or not bare_totals(after, ground).has_clash
 }
 
 test "a pad of an odd size changes nothing beyond a lot's edge that runs through cells' centers" {
@@ -208,7 +212,7 @@ test "on a level terrace, a pad whose slopes all meet the terrace changes nothin
   terrace = Pad { ..leveled(inner_pad(outer, seeds[1])), x: 8500, y: 8500 }
   before = Earthwork.of(ground, [outer, terrace])
   after = Earthwork.of(ground, [contained_pad(terrace, side_slope, seeds[2]), outer, terrace])
-  expect after.totals(bare(ground)).has_clash == before.totals(bare(ground)).has_clash
+  expect bare_totals(after, ground).has_clash == bare_totals(before, ground).has_clash
   for cell, demand in before.demands {
     if not terrace.covers(ground.grid.center(cell)) {
       expect after.demands[cell].change() == demand.change()
@@ -258,8 +262,8 @@ test "a wall is flagged along any edge that a gentle slope reaches, and nowhere 
   before = Earthwork.of(ground, pads[..pads.size - 1])
   rng.shuffle(edit pads)
   earthwork = Earthwork.of(ground, pads)
-  expect earthwork.totals(bare(ground)).has_clash
-    == (rise > gap * 50 or before.totals(bare(ground)).has_clash)
+  expect bare_totals(earthwork, ground).has_clash
+    == (rise > gap * 50 or bare_totals(before, ground).has_clash)
   for cell, demand in earthwork.demands {
     center = ground.grid.center(cell)
     next = Point { x: center.x + east * unit, y: center.y + north * unit }

@@ -5,10 +5,10 @@ import extra/tui { Run, Style }
 import ./accuracy { is_rough }
 import ./app { App, Picture }
 import ./balance { cut_makes_fill }
-import ./earthwork { totals_of }
 import ./measure { length_text }
 import ./pad { Pad }
 import ./totals { volume_text }
+import ./volumes { totals_of }
 import ./warnings
 
 const sidebar_columns = 29

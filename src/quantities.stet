@@ -1,14 +1,14 @@
 // The graded ground and its volumes, by what it's finished with.
 part proofs/quantities
 
-import ./earthwork {
-  Demand, Earthwork, depth_paved, depth_put_back, depth_stripped, earth_depth, net_depth,
-}
+import ./earthwork { Demand, Earthwork, net_depth }
 import ./layers { Layers, order_leaves_the_layers }
 import ./measure { Depth }
 import ./plan { Plan }
 import ./steepening
+import ./subgrade { depth_paved, depth_put_back, depth_stripped, earth_depth, earth_moved }
 import ./survey { Survey }
+import ./volumes { add_up }
 
 pub type Finish = paved(Depth) | unpaved_pad | side_slope
 
@@ -96,7 +96,7 @@ pub fn Quantities.of(work: Earthwork, layers: Layers) -> Quantities {
     proof one_more_cell(work.demands, layers, cell)
     paving = layers.paving[cell]
     finish = Finish.of(demand, paving) else continue
-    amounts = Amounts.of_cell(finish, demand.earth_moved(layers.topsoil, paving), layers.topsoil)
+    amounts = Amounts.of_cell(finish, earth_moved(demand, layers.topsoil, paving), layers.topsoil)
     add_to_row(edit rows, finish, amounts)
     total = total.plus(amounts)
   }
@@ -124,7 +124,7 @@ fn add_to_row(edit rows: List<Row>, finish: Finish, amounts: Amounts) {
 // The table's total is what the line above it shows.
 pub proof fn the_table_has_the_totals(work: Earthwork, layers: Layers) {
   require layers.paving.size == work.demands.size
-  claim if Quantities.of(work, layers) returns found and work.totals(layers) returns totals {
+  claim if Quantities.of(work, layers) returns found and add_up(work, layers) returns totals {
     found.total.cut == totals.cut
       and found.total.fill == totals.fill
       and found.total.cells == totals.graded_cells
@@ -156,7 +156,7 @@ pub proof fn same_pads_have_the_same_quantities(survey: Survey, plan: Plan, othe
     Quantities.of(work, layers) == Quantities.of(other_work, other_layers)
   }
 
-  earthwork.same_pads_move_the_same_earth(survey, plan, other)
+  earthwork.same_pads_move_the_same_earth(survey, plan.pads, other.pads)
   order_leaves_the_layers(survey, plan, other)
 }
 

@@ -1,9 +1,9 @@
 import random
-import ./earthwork { totals_of }
 import ./grid { Grid }
 import ./pad { Pad }
 import ./sites { flat_site, nest, rough_pad, rough_site, square_pad, with_depths }
 import ./survey { Survey }
+import ./volumes { totals_of }
 
 fn quantities_of(ground: Survey, plan: Plan) -> Quantities {
   Quantities.of(Earthwork.of(ground, plan.pads), Layers.of(ground, plan))

@@ -1,8 +1,8 @@
 import random
-import ./earthwork { totals_of }
 import ./plan { Plan }
 import ./sites { square_pad }
 import ./totals { volume_number }
+import ./volumes { totals_of }
 
 fn elevation_at(site: Survey, x: Int, y: Int) -> Int? {
   site.grid.blend(Point { x, y }, cell => site.ground[cell])

@@ -143,7 +143,7 @@ proof fn any_order_adds_up(survey: Survey, plan: Plan, laid: Earthwork, layers: 
   require if Layers.of(survey, plan) returns own { own == layers }
   claim if totals_of(survey, plan) returns shown
       and laid.with_nests(survey, plan.pads) returns built
-      and built.totals(layers) returns totals {
+      and add_up(built, layers) returns totals {
     totals.cut == shown.cut and totals.fill == shown.fill
   }
 
@@ -161,8 +161,8 @@ proof fn any_order_adds_up(survey: Survey, plan: Plan, laid: Earthwork, layers: 
     earthwork.nests_keep_the_order(
       survey, pads, pads, ground.demands, laid.demands, shown.demands, built.demands,
     )
-    earthwork.raising_trades_cut_for_fill(built, shown, layers)
-    earthwork.raising_trades_cut_for_fill(shown, built, layers)
+    volumes.raising_trades_cut_for_fill(built, shown, layers)
+    volumes.raising_trades_cut_for_fill(shown, built, layers)
   }
 }
 
@@ -218,7 +218,7 @@ proof fn volumes_are_ordered(survey: Survey, low: Plan, high: Plan) {
   if totals_of(survey, low) returns _ and totals_of(survey, high) returns _ {
     heights_leave_the_layers(survey, low, high)
     earthwork.raising_pads_lowers_no_ground(survey, low.pads, high.pads)
-    earthwork.raising_trades_cut_for_fill(
+    volumes.raising_trades_cut_for_fill(
       Earthwork.of(survey, low.pads),
       Earthwork.of(survey, high.pads),
       Layers.of(survey, low),

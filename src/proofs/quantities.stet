@@ -15,13 +15,12 @@ proof fn one_more_cell(demands: [Demand], layers: Layers, cell: Int) {
 proof fn first_cells_have_the_totals(demands: [Demand], layers: Layers, count: Int) {
   require 0 <= count <= demands.size <= layers.paving.size
   decreases count
-  claim in_cells(demands, layers, count, :cut, none) == earthwork.cut_volume(demands, layers, count)
-  claim in_cells(demands, layers, count, :fill, none)
-    == earthwork.fill_volume(demands, layers, count)
-  claim in_cells(demands, layers, count, :cells, none) == earthwork.graded_area(demands[..count])
+  claim in_cells(demands, layers, count, :cut, none) == volumes.cut_volume(demands, layers, count)
+  claim in_cells(demands, layers, count, :fill, none) == volumes.fill_volume(demands, layers, count)
+  claim in_cells(demands, layers, count, :cells, none) == volumes.graded_area(demands[..count])
   claim in_cells(demands, layers, count, :stripped, none)
       - in_cells(demands, layers, count, :put_back, none)
-    == earthwork.spare_volume(demands, layers, count)
+    == volumes.spare_volume(demands, layers, count)
 
   if count > 0 { first_cells_have_the_totals(demands, layers, count - 1) }
 }
