@@ -17,6 +17,7 @@ import ./group { Group }
 import ./inner_slope { steady_until }
 import ./layers { Layers, heights_leave_the_layers }
 import ./measure { Elevation }
+import ./nest_cells
 import ./nesting { Nest }
 import ./pad { Pad }
 import ./plan { Plan }

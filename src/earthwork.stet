@@ -4,64 +4,14 @@
 // it.
 part proofs/earthwork
 
-import ./footprint { Footprint, Touch, raising_lifts_the_footprint }
-import ./measure { unit }
-import ./nesting { nests_of, surface_at }
+import ./demand { Demand, is_no_higher, net_depth }
+import ./footprint { Footprint, raising_lifts_the_footprint }
+import ./nest_cells { build_nests, cells_in_nests, has_nests, is_built, is_in_nest }
+import ./nesting { nests_of }
 import ./pad { Pad }
 import ./steepening { all_steepened, steepened }
 import ./survey { Survey }
 import ./walls { Spot, needs_wall }
-
-// Smaller disagreements come from rounding, as between two tilted pads in one plane.
-pub const least_clash = unit / 100
-
-// What the pads ask of one cell.
-pub data Demand {
-  fill: Int = 0,             // The deepest fill.
-  cut: Int = 0,              // The deepest cut.
-  pad: Int? = none,          // The change to the pads' surface, if any covers the cell.
-  needs_wall: Bool? = none,  // It's set under an outer pad, where the depths alone can't tell.
-}
-
-fn Demand.including(self, touch: Touch) -> Demand {
-  Demand {
-    ..self,
-    fill: max(@fill, touch.change),
-    cut: max(@cut, -touch.change),
-    pad: if touch.is_on_pad { min(@pad else touch.change, touch.change) } else { @pad },
-  }
-}
-
-// The fill and the cut are as deep as this touch needs, and no pad that covers the cell is lower
-// than the one that wins.
-pub spec fn Demand.allows_for(self, touch: Touch) -> Bool {
-  -@cut <= touch.change <= @fill
-    and if touch.is_on_pad { @pad is some(lowest) and lowest <= touch.change }
-}
-
-// The finished elevation less the original one. A pad keeps its surface whatever slopes reach it.
-// Elsewhere a fill slope and a cut slope offset each other, which leaves no step between them.
-pub fn Demand.change(self) -> Int {
-  claim result == net_depth(self)
-
-  @pad else (@fill - @cut)
-}
-
-// Whether some slope can't have its way here, so it needs a wall or a steeper bank.
-pub fn Demand.is_clash(self) -> Bool {
-  @needs_wall
-    else (@fill - max(@change(), 0) >= least_clash or @cut - max(-@change(), 0) >= least_clash)
-}
-
-pub fn Demand.is_graded(self) -> Bool { @pad is not none or @change() != 0 }
-
-// How far the finished ground is above the original.
-pub spec fn net_depth(demand: Demand) -> Int {
-  match demand.pad {
-    some(surface) => surface
-    none => demand.fill - demand.cut
-  }
-}
 
 pub type Earthwork {
   pub readonly demands: List<Demand>,      // For each cell.
@@ -170,28 +120,12 @@ pub spec fn is_overlay(demands: [Demand], others: [Demand], footprint: Footprint
     }
 }
 
-// Gives each cell under an outer pad the surface that the pads inside it leave.
 pub fn Earthwork.with_nests(take self, survey: Survey, pads: [Pad]) -> Earthwork {
   require @demands.size == survey.ground.size
   claim result.runs_off == old @runs_off
   claim has_nests(result.demands, old @demands, survey, pads)
 
-  nests = nests_of(pads)
-  for at, cell in nest_cells(survey, pads) {
-    invariant @demands.size == survey.ground.size
-    invariant every other, demand in @demands {
-      if nest_cells(survey, pads)[..at].has(other) {
-        is_built(demand, (old @demands)[other], other, survey, pads)
-      } else {
-        demand == (old @demands)[other]
-      }
-    }
-
-    ground = survey.ground[cell] else panic("it was surveyed")
-    surface = surface_at(nests, survey.grid.center(cell)) else panic("an outer pad covers it")
-    @demands[cell].pad = surface - ground
-  }
-
+  build_nests(edit @demands, survey, pads)
   self
 }
 
@@ -207,81 +141,32 @@ fn Earthwork.with_walls(take self, survey: Survey, pads: [Pad]) -> Earthwork {
   }
 
   nests = nests_of(pads)
-  for at, cell in nest_cells(survey, pads) {
+  for at, cell in cells_in_nests(survey, pads) {
     invariant @demands.size == survey.ground.size
     invariant every other, before in old @demands {
-      if nest_cells(survey, pads)[..at].has(other) {
+      if cells_in_nests(survey, pads)[..at].has(other) {
         has_wall_found(@demands[other], before, other, survey, pads)
       } else {
         @demands[other] == before
       }
     }
 
-    @demands[cell].needs_wall = needs_wall(@demands[cell].spot(survey, cell), nests)
+    @demands[cell].needs_wall = needs_wall(spot_of(@demands[cell], survey, cell), nests)
   }
 
   self
 }
 
-fn Demand.spot(self, survey: Survey, cell: Size) -> Spot {
+fn spot_of(demand: Demand, survey: Survey, cell: Size) -> Spot {
   ground = survey.ground[cell] else panic("a nest's cells are surveyed")
   Spot {
     center: survey.grid.center(cell),
     width: survey.grid.spacing,
     ground,
-    finished: ground + @change(),
-    fill: @fill,
-    cut: @cut,
+    finished: ground + demand.change(),
+    fill: demand.fill,
+    cut: demand.cut,
   }
-}
-
-fn nest_cells(survey: Survey, pads: [Pad]) -> List<Size> {
-  claim every cell in result { cell < survey.ground.size and is_in_nest(cell, survey, pads) }
-  claim every cell in 0..survey.ground.size {
-    if is_in_nest(cell, survey, pads) { result.has(cell) }
-  }
-
-  outers = pads.filter(outer => pads.any(inner => inner.is_inside(outer)))
-  var cells = List<Size>()
-  if outers.is_empty() { return cells }
-  for cell, ground in survey.ground {
-    center = survey.grid.center(cell)
-    if ground is not none and outers.any(outer => outer.covers(center)) { cells.push(cell) }
-  }
-
-  cells
-}
-
-// The cell is surveyed, and under a pad that has another inside it.
-spec fn is_in_nest(cell: Size, survey: Survey, pads: [Pad]) -> Bool {
-  cell < survey.ground.size and survey.ground[cell] is not none and any outer in pads {
-    outer.covers(survey.grid.center(cell)) and any inner in pads { inner.is_inside(outer) }
-  }
-}
-
-// `demands` are `on_ground`, except that each cell under an outer pad has the nest's surface.
-pub spec fn has_nests(demands: [Demand], on_ground: [Demand], survey: Survey, pads: [Pad]) -> Bool {
-  demands.size == on_ground.size == survey.ground.size and every cell, demand in demands {
-    if is_in_nest(cell, survey, pads) {
-      is_built(demand, on_ground[cell], cell, survey, pads)
-    } else {
-      demand == on_ground[cell]
-    }
-  }
-}
-
-spec fn is_built(
-  demand: Demand,
-  on_ground: Demand,
-  cell: Size,
-  survey: Survey,
-  pads: [Pad],
-) -> Bool {
-  demand.fill == on_ground.fill
-    and demand.cut == on_ground.cut
-    and survey.ground.get(cell) is some(some(ground))
-    and demand.pad is some(change)
-    and nesting.is_surface_of(ground + change, pads, survey.grid.center(cell))
 }
 
 // A cell counts as a pad's, and so can be paved, exactly if it's surveyed and some pad covers it.

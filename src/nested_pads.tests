@@ -1,7 +1,8 @@
 // Pads inside pads, as the contractor sees them.
 import random
 import ./app { App }
-import ./earthwork { Earthwork, least_clash }
+import ./demand { least_clash }
+import ./earthwork { Earthwork }
 import ./footprint { Footprint }
 import ./grid { Grid }
 import ./measure { Point, unit }

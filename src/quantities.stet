@@ -1,7 +1,8 @@
 // The graded ground and its volumes, by what it's finished with.
 part proofs/quantities
 
-import ./earthwork { Demand, Earthwork, net_depth }
+import ./demand { Demand, net_depth }
+import ./earthwork { Earthwork }
 import ./layers { Layers, order_leaves_the_layers }
 import ./measure { Depth }
 import ./plan { Plan }

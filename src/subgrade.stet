@@ -2,7 +2,7 @@
 //
 // Cut and fill go from the stripped ground to the subgrade, which is the finished surface less the
 // paving or the topsoil that's put back.
-import ./earthwork { Demand, net_depth }
+import ./demand { Demand, net_depth }
 import ./layers { Layers }
 import ./measure { Depth }
 

@@ -2,7 +2,8 @@
 // only once.
 part proofs/volumes
 
-import ./earthwork { Demand, Earthwork, is_no_higher, net_depth }
+import ./demand { Demand, is_no_higher, net_depth }
+import ./earthwork { Earthwork }
 import ./layers { Layers, order_leaves_the_layers }
 import ./plan { Plan }
 import ./steepening

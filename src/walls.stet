@@ -1,7 +1,7 @@
 // Where a wall may be needed on a pad that has others inside it.
 part proofs/walls
 
-import ./earthwork { least_clash }
+import ./demand { least_clash }
 import ./inner_slope { regraded }
 import ./measure { Elevation, Point }
 import ./nesting { Nest, surface_at }

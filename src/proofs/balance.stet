@@ -155,10 +155,10 @@ proof fn any_order_adds_up(survey: Survey, plan: Plan, laid: Earthwork, layers: 
     // Each way of adding them is no lower than the other.
     earthwork.higher_pads_are_laid_no_lower(survey, pads, pads, ground.demands, laid.demands)
     earthwork.higher_pads_are_laid_no_lower(survey, pads, pads, laid.demands, ground.demands)
-    earthwork.nests_keep_the_order(
+    nest_cells.nests_keep_the_order(
       survey, pads, pads, laid.demands, ground.demands, built.demands, shown.demands,
     )
-    earthwork.nests_keep_the_order(
+    nest_cells.nests_keep_the_order(
       survey, pads, pads, ground.demands, laid.demands, shown.demands, built.demands,
     )
     volumes.raising_trades_cut_for_fill(built, shown, layers)

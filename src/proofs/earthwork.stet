@@ -16,7 +16,7 @@ pub proof fn raising_pads_lowers_no_ground(survey: Survey, pads: [Pad], raised: 
     all_pads_are_laid(survey, raised)
     all_pads_are_laid(survey, pads)
     higher_pads_are_laid_no_lower(survey, pads, raised, lower.demands, higher.demands)
-    nests_keep_the_order(
+    nest_cells.nests_keep_the_order(
       survey, pads, raised, lower.demands, higher.demands, low.demands, high.demands,
     )
   }
@@ -122,55 +122,6 @@ pub proof fn higher_pads_are_laid_no_lower(
   }
 }
 
-pub proof fn nests_keep_the_order(
-  survey: Survey,
-  pads: [Pad],
-  raised: [Pad],
-  low_ground: [Demand],
-  high_ground: [Demand],
-  lower: [Demand],
-  higher: [Demand],
-) {
-  require nesting.is_raised(pads, raised), is_no_higher(low_ground, high_ground)
-  require has_nests(lower, low_ground, survey, pads), has_nests(higher, high_ground, survey, raised)
-  claim is_no_higher(lower, higher)
-
-  prove every cell in 0..lower.size {
-    is_in_nest(cell, survey, pads) == is_in_nest(cell, survey, raised)
-  } by {
-    prove every at in 0..pads.size {
-      pads[at].covers(survey.grid.center(cell)) == raised[at].covers(survey.grid.center(cell))
-    }
-
-    prove every at in 0..pads.size {
-      every inner in 0..pads.size {
-        pads[inner].is_inside(pads[at]) == raised[inner].is_inside(raised[at])
-      }
-    }
-  }
-
-  prove every cell in 0..lower.size {
-    if is_in_nest(cell, survey, pads) { net_depth(lower[cell]) <= net_depth(higher[cell]) }
-  } by {
-    ground = survey.ground[cell] else 0
-    nesting.raising_lifts_the_nest(
-      pads,
-      raised,
-      survey.grid.center(cell),
-      ground + net_depth(lower[cell]),
-      ground + net_depth(higher[cell]),
-    )
-  }
-}
-
-// No ground is lower in `higher`, and the pads cover the same cells.
-pub spec fn is_no_higher(lower: [Demand], higher: [Demand]) -> Bool {
-  lower.size == higher.size and every cell, demand in lower {
-    net_depth(demand) <= net_depth(higher[cell])
-      and (demand.pad is none) == (higher[cell].pad is none)
-  }
-}
-
 spec fn has_wall_found(
   demand: Demand,
   before: Demand,
@@ -180,10 +131,10 @@ spec fn has_wall_found(
 ) -> Bool {
   opaque
   demand == Demand { ..before, needs_wall: demand.needs_wall }
-    and before.spot(survey, cell) returns _
+    and spot_of(before, survey, cell) returns _
     and nests_of(pads) returns _
-    and needs_wall(before.spot(survey, cell), nests_of(pads)) returns _
-    and demand.needs_wall == needs_wall(before.spot(survey, cell), nests_of(pads))
+    and needs_wall(spot_of(before, survey, cell), nests_of(pads)) returns _
+    and demand.needs_wall == needs_wall(spot_of(before, survey, cell), nests_of(pads))
 }
 
 proof fn same_pads_meet_the_ground_alike(survey: Survey, pads: [Pad], others: [Pad]) {
@@ -225,7 +176,7 @@ proof fn same_pads_finish_a_cell_alike(
   }
 
   nesting.same_pads_nest_alike(pads, others)
-  if first.spot(survey, cell) returns spot
+  if spot_of(first, survey, cell) returns spot
       and nests_of(pads) returns nests
       and nests_of(others) returns other_nests {
     walls.like_nests_need_the_same_walls(spot, nests, other_nests)
