@@ -1,15 +1,10 @@
 // What the pads and their slopes ask of one cell.
 import ./footprint { Touch }
-import ./measure { unit }
-
-// Smaller disagreements come from rounding, as between two tilted pads in one plane.
-pub const least_clash = unit / 100
 
 pub data Demand {
-  fill: Int = 0,             // The deepest fill.
-  cut: Int = 0,              // The deepest cut.
-  pad: Int? = none,          // The change to the pads' surface, if any covers the cell.
-  needs_wall: Bool? = none,  // It's set under an outer pad, where the depths alone can't tell.
+  fill: Int = 0,     // The deepest fill.
+  cut: Int = 0,      // The deepest cut.
+  pad: Int? = none,  // The change to the pads' surface, if any covers the cell.
 }
 
 pub fn Demand.including(self, touch: Touch) -> Demand {
@@ -34,12 +29,6 @@ pub fn Demand.change(self) -> Int {
   claim result == net_depth(self)
 
   @pad else (@fill - @cut)
-}
-
-// Whether some slope can't have its way here, so it needs a wall or a steeper bank.
-pub fn Demand.is_clash(self) -> Bool {
-  @needs_wall
-    else (@fill - max(@change(), 0) >= least_clash or @cut - max(-@change(), 0) >= least_clash)
 }
 
 pub fn Demand.is_graded(self) -> Bool { @pad is not none or @change() != 0 }

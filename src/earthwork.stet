@@ -6,16 +6,17 @@ part proofs/earthwork
 
 import ./demand { Demand, is_no_higher, net_depth }
 import ./footprint { Footprint, raising_lifts_the_footprint }
-import ./nest_cells { build_nests, cells_in_nests, has_nests, is_built, is_in_nest }
-import ./nesting { nests_of }
+import ./nest_cells { build_nests, has_nests }
+import ./nesting
 import ./pad { Pad }
 import ./steepening { all_steepened, steepened }
 import ./survey { Survey }
-import ./walls { Spot, needs_wall }
+import ./walls { find_walls }
 
 pub type Earthwork {
-  pub readonly demands: List<Demand>,      // For each cell.
-  pub readonly runs_off: List<Bool> = [],  // For each pad.
+  pub readonly demands: List<Demand>,        // For each cell.
+  pub readonly needs_wall: List<Bool> = [],  // For each cell. Only `Earthwork.of` works it out.
+  pub readonly runs_off: List<Bool> = [],    // For each pad.
   pub readonly cells_running_off: List<Size> = [],
 }
 
@@ -30,7 +31,12 @@ pub fn Earthwork.of(survey: Survey, pads: [Pad]) -> Earthwork {
     pads,
   )
 
-  Earthwork.on_ground(survey, all_steepened(pads)).with_nests(survey, pads).with_walls(survey, pads)
+  claim find_walls(result.demands, survey, pads) returns _
+    and result.needs_wall == find_walls(result.demands, survey, pads)
+
+  var earthwork = Earthwork.on_ground(survey, all_steepened(pads)).with_nests(survey, pads)
+  earthwork.needs_wall = find_walls(earthwork.demands, survey, pads)
+  earthwork
 }
 
 // Grades every pad into the original ground at the side slope that it has in `pads`, even one
@@ -48,9 +54,7 @@ pub fn Earthwork.on_ground(survey: Survey, pads: [Pad]) -> Earthwork {
         or any pad in pads { Footprint.of(survey, pad).asks_for(cell, -demand.cut) })
   }
 
-  claim every demand in result.demands {
-    demand.fill >= 0 and demand.cut >= 0 and demand.needs_wall is none
-  }
+  claim every demand in result.demands { demand.fill >= 0 and demand.cut >= 0 }
 
   // No pad's depths are left out.
   claim every pad in pads {
@@ -109,8 +113,7 @@ pub spec fn is_overlay(demands: [Demand], others: [Demand], footprint: Footprint
     })
     and every cell, demand in demands {
       before = others[cell]
-      demand.needs_wall == before.needs_wall
-        and demand.fill >= before.fill
+      demand.fill >= before.fill
         and demand.cut >= before.cut
         and (if before.pad is some(was) { demand.pad is some(now) and now <= was })
         and (demand.fill == before.fill or footprint.asks_for(cell, demand.fill))
@@ -127,46 +130,6 @@ pub fn Earthwork.with_nests(take self, survey: Survey, pads: [Pad]) -> Earthwork
 
   build_nests(edit @demands, survey, pads)
   self
-}
-
-fn Earthwork.with_walls(take self, survey: Survey, pads: [Pad]) -> Earthwork {
-  require @demands.size == survey.ground.size
-  claim result.runs_off == old @runs_off and result.demands.size == (old @demands).size
-  claim every cell, before in old @demands {
-    if is_in_nest(cell, survey, pads) {
-      has_wall_found(result.demands[cell], before, cell, survey, pads)
-    } else {
-      result.demands[cell] == before
-    }
-  }
-
-  nests = nests_of(pads)
-  for at, cell in cells_in_nests(survey, pads) {
-    invariant @demands.size == survey.ground.size
-    invariant every other, before in old @demands {
-      if cells_in_nests(survey, pads)[..at].has(other) {
-        has_wall_found(@demands[other], before, other, survey, pads)
-      } else {
-        @demands[other] == before
-      }
-    }
-
-    @demands[cell].needs_wall = needs_wall(spot_of(@demands[cell], survey, cell), nests)
-  }
-
-  self
-}
-
-fn spot_of(demand: Demand, survey: Survey, cell: Size) -> Spot {
-  ground = survey.ground[cell] else panic("a nest's cells are surveyed")
-  Spot {
-    center: survey.grid.center(cell),
-    width: survey.grid.spacing,
-    ground,
-    finished: ground + demand.change(),
-    fill: demand.fill,
-    cut: demand.cut,
-  }
 }
 
 // A cell counts as a pad's, and so can be paved, exactly if it's surveyed and some pad covers it.
@@ -188,28 +151,26 @@ pub proof fn pads_have_the_cells_that_they_cover(survey: Survey, pads: [Pad], ce
 pub proof fn same_pads_move_the_same_earth(survey: Survey, pads: [Pad], others: [Pad]) {
   require steepening.are_same(pads, others)
   claim if Earthwork.of(survey, pads) returns a and Earthwork.of(survey, others) returns b {
-    a.demands == b.demands and a.runs_off.has(true) == b.runs_off.has(true)
+    a.demands == b.demands
+      and a.needs_wall == b.needs_wall
+      and a.runs_off.has(true) == b.runs_off.has(true)
   }
 
   if Earthwork.of(survey, pads) returns a and Earthwork.of(survey, others) returns b {
     // The same pads have the same slopes on the ground, whatever their order.
     steepening.same_pads_are_steepened_alike(pads, others)
     same_pads_meet_the_ground_alike(survey, all_steepened(pads), all_steepened(others))
-    first = Earthwork.on_ground(survey, all_steepened(pads))
-    second = Earthwork.on_ground(survey, all_steepened(others))
-    (first_built, second_built) =
-      (first.with_nests(survey, pads), second.with_nests(survey, others))
     prove every cell in 0..a.demands.size { a.demands[cell] == b.demands[cell] } by {
-      same_pads_finish_a_cell_alike(
+      nest_cells.same_pads_build_a_cell_alike(
         survey,
         pads,
         others,
         cell,
-        first_built.demands[cell],
-        second_built.demands[cell],
         a.demands[cell],
         b.demands[cell],
       )
     }
+
+    walls.same_pads_need_the_same_walls(a.demands, survey, pads, others)
   }
 }

@@ -22,7 +22,7 @@ test "pads that are apart add up" {
   (high, low) = (square_pad(25, 25, 10, 3), square_pad(75, 75, 10, -2))
   both = flat_totals([high, low])
   expect both.fill == flat_totals([high]).fill and both.cut == flat_totals([low]).cut
-  expect both.fill > 0 and both.cut > 0 and both.is_complete and not both.has_clash
+  expect both.fill > 0 and both.cut > 0 and both.is_complete and not both.needs_wall
 }
 
 // How close a balance has to be depends on this.
@@ -37,13 +37,13 @@ test "the graded ground is the pad and its slopes" {
 test "a fill slope and a cut slope offset each other, and that's flagged" {
   pads = [square_pad(35, 50, 20, 4), square_pad(65, 50, 20, -4)]
   expect change_at(pads, 49, 50) == 1750 - 1250
-  expect flat_totals(pads).has_clash
+  expect flat_totals(pads).needs_wall
 }
 
 test "a pad keeps its surface under another's slope, and the lower of two pads wins" {
   pads = [square_pad(40, 50, 20, 6), square_pad(55, 50, 20, 1)]
   expect change_at(pads, 52, 50) == 1000 and change_at(pads, 47, 50) == 1000
-  expect change_at(pads, 44, 50) == 6000 and flat_totals(pads).has_clash
+  expect change_at(pads, 44, 50) == 6000 and flat_totals(pads).needs_wall
 }
 
 test "one slope off the survey makes the totals incomplete" {

@@ -46,26 +46,26 @@ test "a building whose slope is steepened still saves the side slope that it was
 }
 
 test "a gentle slope doesn't come out beyond a terrace, and needs a wall if it reaches its edge" {
-  (x, fill, has_wall) = each((200, 2738.1, false), (215, 2736.5, true))
+  (x, fill, needs_wall) = each((200, 2738.1, false), (215, 2736.5, true))
   pads = [lot(101), Pad { ..lot(104), width: 120 * unit, length: 100 * unit }, drained(104_500, x)]
   first = each(0..3)
-  expect_volumes(pads[first..] + pads[..first], 0.0, fill, has_wall)
+  expect_volumes(pads[first..] + pads[..first], 0.0, fill, needs_wall)
 }
 
 test "a steep slope needs no wall at a terrace's edge that's less than a cell from the lot's" {
   terrace = Pad { ..square_pad(289, 175, 20, 0), x: 289_600, height: 97_050 }
   inner = Pad { ..square_pad(295, 175, 8, 0), x: 295_500, height: 97_200 }
-  expect not planned([lot(97), terrace, inner]).totals.has_clash
+  expect not planned([lot(97), terrace, inner]).totals.needs_wall
 }
 
 test "a gentle slope needs no wall on a terrace that's flush with its lot, or nearly" {
   terrace = Pad { ..lot(95), width: 120 * unit, length: 100 * unit, height: each(95_000, 95_006) }
-  expect not planned([lot(95), terrace, drained(95_500)]).totals.has_clash
+  expect not planned([lot(95), terrace, drained(95_500)]).totals.needs_wall
 }
 
 test "a gentle slope needs no wall if it ends right at an edge that a terrace shares with its lot" {
   terrace = Pad { ..lot(94), x: 240 * unit, width: 120 * unit, length: 100 * unit }
-  expect not planned([lot(95), terrace, drained(93_500, x: 250)]).totals.has_clash
+  expect not planned([lot(95), terrace, drained(93_500, x: 250)]).totals.needs_wall
 }
 
 // The ground rises evenly from 80 feet at the west edge to 120 at the east.
@@ -131,12 +131,12 @@ test "on a level lot, a pad whose slopes all meet the lot changes nothing beyond
   for cell, demand in before.demands {
     if outer.covers(ground.grid.center(cell)) { continue }
     expect after.demands[cell].change() == demand.change()
-    expect after.demands[cell].is_clash() == demand.is_clash()
+    expect after.needs_wall[cell] == before.needs_wall[cell]
   }
 
   expect Set.of(after.cells_running_off) == Set.of(before.cells_running_off)
   expect bare_totals(after, ground).is_complete == bare_totals(before, ground).is_complete
-  expect has_neighbor or not bare_totals(after, ground).has_clash
+  expect has_neighbor or not bare_totals(after, ground).needs_wall
 }
 
 test "a pad of an odd size changes nothing beyond a lot's edge that runs through cells' centers" {
@@ -144,8 +144,9 @@ test "a pad of an odd size changes nothing beyond a lot's edge that runs through
   inner = Pad { ..outer, x: 9932, width: 5137, length: 2511 }
   (ground, cell) = (site(16, (_, _) => 0), 8 * 16 + 12)
   expect inner.is_inside(outer)
-  expect Earthwork.of(ground, [outer, inner]).demands[cell]
-    == Earthwork.of(ground, [outer]).demands[cell]
+  (before, after) = (Earthwork.of(ground, [outer]), Earthwork.of(ground, [outer, inner]))
+  expect after.demands[cell] == before.demands[cell]
+  expect after.needs_wall[cell] == before.needs_wall[cell]
 }
 
 // A nest of any depth, whose inner pads have any side slopes.
@@ -212,7 +213,7 @@ test "on a level terrace, a pad whose slopes all meet the terrace changes nothin
   terrace = Pad { ..leveled(inner_pad(outer, seeds[1])), x: 8500, y: 8500 }
   before = Earthwork.of(ground, [outer, terrace])
   after = Earthwork.of(ground, [contained_pad(terrace, side_slope, seeds[2]), outer, terrace])
-  expect bare_totals(after, ground).has_clash == bare_totals(before, ground).has_clash
+  expect bare_totals(after, ground).needs_wall == bare_totals(before, ground).needs_wall
   for cell, demand in before.demands {
     if not terrace.covers(ground.grid.center(cell)) {
       expect after.demands[cell].change() == demand.change()
@@ -262,12 +263,12 @@ test "a wall is flagged along any edge that a gentle slope reaches, and nowhere 
   before = Earthwork.of(ground, pads[..pads.size - 1])
   rng.shuffle(edit pads)
   earthwork = Earthwork.of(ground, pads)
-  expect bare_totals(earthwork, ground).has_clash
-    == (rise > gap * 50 or bare_totals(before, ground).has_clash)
-  for cell, demand in earthwork.demands {
+  expect bare_totals(earthwork, ground).needs_wall
+    == (rise > gap * 50 or bare_totals(before, ground).needs_wall)
+  for cell, needs_wall in earthwork.needs_wall {
     center = ground.grid.center(cell)
     next = Point { x: center.x + east * unit, y: center.y + north * unit }
-    if demand.is_clash() != before.demands[cell].is_clash() {
+    if needs_wall != before.needs_wall[cell] {
       expect rise > gap * 50 and under.covers(center) and not under.covers(next)
     }
   }

@@ -165,11 +165,7 @@ fn paint(edit sketch: Sketch, app: App, window: Window, color_of: fn(Size, Point
       middle = window.middle_of(column, row)
       cell = app.survey.grid.cell_holding(middle) else continue
       color = color_of(cell, middle) else continue
-      sketch.paint(
-        column,
-        row,
-        if app.earthwork.demands[cell].is_clash() { palette.clash } else { color },
-      )
+      sketch.paint(column, row, if app.earthwork.needs_wall[cell] { palette.wall } else { color })
     }
   }
 }

@@ -63,7 +63,7 @@ pub spec fn has_nests(demands: [Demand], on_ground: [Demand], survey: Survey, pa
   }
 }
 
-pub spec fn is_built(
+spec fn is_built(
   demand: Demand,
   on_ground: Demand,
   cell: Size,

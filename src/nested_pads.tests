@@ -1,7 +1,6 @@
 // Pads inside pads, as the contractor sees them.
 import random
 import ./app { App }
-import ./demand { least_clash }
 import ./earthwork { Earthwork }
 import ./footprint { Footprint }
 import ./grid { Grid }
@@ -66,7 +65,7 @@ test "a wall is flagged at a lot's edge exactly when a step is left there" {
     (105, 102, 145, true),
     (105, 102, 140, true),
   )
-  expect planned([lot(lot_height), building(height, x)]).totals.has_clash == has_step
+  expect planned([lot(lot_height), building(height, x)]).totals.needs_wall == has_step
 }
 
 test "a step is flagged on any side of a lot whose edges run through the cells' centers" {
@@ -75,18 +74,18 @@ test "a step is flagged on any side of a lot whose edges run through the cells' 
   outer = square_pad(200, 175, 101, 97)
   shift = 40_000 - gap
   inner = Pad { ..square_pad(0, 0, 21, 99), x: outer.x + east * shift, y: outer.y + north * shift }
-  expect planned([outer, inner]).totals.has_clash == has_step
+  expect planned([outer, inner]).totals.needs_wall == has_step
 }
 
 test "a slope goes on past the edge of a building on a lot, and is flagged if it cuts across that one's" {
-  (building_height, height, expected, has_clash) = each(
+  (building_height, height, expected, needs_wall) = each(
     (103, 105, 103_750, false),
     (97, 95, 96_250, false),
     (97, 99, 97_750, true),
     (105, 103, 104_250, true),
   )
   app = planned([lot(101), building(building_height), square_pad(228, 175, 20, height)])
-  expect finished(app, 240) == expected and app.totals.has_clash == has_clash
+  expect finished(app, 240) == expected and app.totals.needs_wall == needs_wall
 }
 
 test "where inner slopes conflict the steeper is built, or else the cut, and a wall is flagged" {
@@ -97,7 +96,7 @@ test "where inner slopes conflict the steeper is built, or else the cut, and a w
     Pad { ..square_pad(180, 175, 20, 104), side_slope },
     square_pad(206, 175, 20, 99),
   ])
-  expect finished(app, 192) == expected and app.totals.has_clash
+  expect finished(app, 192) == expected and app.totals.needs_wall
   expect finished(app, 189) == 104_000 and finished(app, 196) == 99_000
 }
 
@@ -105,7 +104,7 @@ test "a flat slope that has met the lot leaves its neighbor's slope alone" {
   (lot_height, near, far, expected) = each((97, 98, 105, 104_750), (105, 104, 97, 97_250))
   apron = Pad { ..square_pad(160, 175, 20, near), side_slope: 1000 }
   app = planned([lot(lot_height), apron, square_pad(210, 175, 20, far)])
-  expect finished(app, 199) == expected and not app.totals.has_clash
+  expect finished(app, 199) == expected and not app.totals.needs_wall
 }
 
 test "a slope that has met a steep lot doesn't start again further on" {
@@ -121,7 +120,7 @@ test "a slope from outside a lot is held back on it, and a wall is flagged" {
     lot(lot_height),
     building(103),
     square_pad(315, 175, 20, height),
-  ]).totals.has_clash
+  ]).totals.needs_wall
 }
 
 test "however pads are nested and ordered, each is built at its own height and tilt" (
@@ -145,7 +144,8 @@ test "however pads are nested and ordered, each is built at its own height and t
 
   pads.push(pads[1])
   rng.shuffle(edit pads)
-  expect Earthwork.of(ground, pads).demands == earthwork.demands
+  shuffled = Earthwork.of(ground, pads)
+  expect shuffled.demands == earthwork.demands and shuffled.needs_wall == earthwork.needs_wall
 }
 
 // Ground that has the shape of the pad's surface, and ends where that does.
@@ -179,9 +179,9 @@ test "inner pads grade a lot as they would grade ground of its shape, and a conf
       (ground.ground[cell], surface.ground[cell]) else panic("the lot is surveyed")
     error = (before + demand.change() - level - modeled.change()).abs()
     if is_apart {
-      expect error == 0 and (surface.is_at_edge(cell) or not demand.is_clash())
+      expect error == 0 and (surface.is_at_edge(cell) or not built.needs_wall[cell])
     } else {
-      expect demand.is_clash() or (error < least_clash and not modeled.is_clash())
+      expect built.needs_wall[cell] or (error < unit / 100 and not model.needs_wall[cell])
     }
   }
 }

@@ -30,7 +30,7 @@ pub const paving: Color = :rgb(206, 206, 212)
 pub const pad: Color = :rgb(128, 130, 136)
 pub const inner_slope: Color = :rgb(226, 140, 30)
 pub const inner_pads: [Color; 2] = [:rgb(96, 170, 240), :rgb(44, 108, 190)]  // By turns, inward.
-pub const clash: Color = :rgb(196, 96, 196)
+pub const wall: Color = :rgb(196, 96, 196)
 pub const alarm: Color = :rgb(220, 20, 20)
 pub const tag: Color = :rgb(16, 16, 20)
 pub const selected_tag: Color = :rgb(255, 232, 64)

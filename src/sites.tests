@@ -74,14 +74,14 @@ pub fn stripped(pads: [Pad], take survey: Survey = field()) -> App {
   planned(pads, survey, topsoil: 500)
 }
 
-pub fn expect_volumes(pads: [Pad], cut: F64, fill: F64, has_wall: Bool) {
-  expect_totals(planned(pads), cut, fill, has_wall)
+pub fn expect_volumes(pads: [Pad], cut: F64, fill: F64, needs_wall: Bool) {
+  expect_totals(planned(pads), cut, fill, needs_wall)
 }
 
-pub fn expect_totals(app: App, cut: F64, fill: F64, has_wall: Bool) {
+pub fn expect_totals(app: App, cut: F64, fill: F64, needs_wall: Bool) {
   expect (yards(app.totals.cut, app) - cut).abs() <= 0.2
   expect (yards(app.totals.fill, app) - fill).abs() <= 0.2
-  expect app.totals.has_clash == has_wall and app.totals.is_complete
+  expect app.totals.needs_wall == needs_wall and app.totals.is_complete
 }
 
 fn yards(volume: Int, app: App) -> F64 {

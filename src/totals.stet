@@ -13,7 +13,7 @@ pub data Totals {
   fill: Int = 0,
   spare_topsoil: Int = 0,  // It's stripped and not put back, and is no part of the haul.
   graded_cells: Int = 0,
-  has_clash: Bool = false,
+  needs_wall: Bool = false,  // Some cell may need one.
   is_complete: Bool = true,  // No pad or slope runs off the survey.
 }
 

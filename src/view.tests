@@ -124,7 +124,7 @@ type NoticeWords = Int where 0 <= it <= 80
 
 test "at 80 by 24, any warnings read whole in any view, and so do any notice and Together" (
   strays: StrayPads,
-  has_clash: Bool,
+  needs_wall: Bool,
   notice_words: NoticeWords,
   picture: Picture,
   is_together: Bool,
@@ -132,7 +132,7 @@ test "at 80 by 24, any warnings read whole in any view, and so do any notice and
   cell = each(1000, 10_000, 2_000_000)
   grid = Grid { west: -15 * cell, south: -15 * cell, spacing: cell, columns: 30, rows: 30 }
   mound = Pad { ..square_pad(0, 0, 1, 1), width: 10 * cell, length: 10 * cell }
-  pads = [mound, Pad { ..mound, x: cell, height: if has_clash { -1000 } else { 1000 } }]
+  pads = [mound, Pad { ..mound, x: cell, height: if needs_wall { -1000 } else { 1000 } }]
     + List.filled(strays, Pad { ..square_pad(0, 0, 1, 0), x: 20 * cell })
   var app =
     App.new("Flat", Survey.of(:feet, grid, _ => 0) else panic("it has cells"), Plan { pads })
@@ -142,7 +142,7 @@ test "at 80 by 24, any warnings read whole in any view, and so do any notice and
   frame = frame_after(edit app)
 
   expect reads_whole(warning_in(frame, :red), "off the survey") == (strays > 0)
-  expect reads_whole(warning_in(frame, :magenta), "wall") == has_clash
+  expect reads_whole(warning_in(frame, :magenta), "wall") == needs_wall
   expect reads_whole(warning_in(frame, :yellow), "too coarse") == frame.text().contains("ROUGH")
   expect frame.text().count("word") == notice_words
   expect frame.text().contains(if is_together { "g Together on" } else { "g Together off" })

@@ -19,10 +19,14 @@ pub fn add_up(work: Earthwork, layers: Layers) -> Totals {
   claim result.fill == fill_volume(work.demands, layers, work.demands.size)
   claim result.spare_topsoil == spare_volume(work.demands, layers, work.demands.size)
   claim result.graded_cells == graded_area(work.demands)
-  claim result.has_clash == any demand in work.demands { demand.is_clash() }
+  claim result.needs_wall == any needs_wall in work.needs_wall { needs_wall }
   claim result.is_complete == every runs_off in work.runs_off { not runs_off }
 
-  var totals = Totals { is_complete: not work.runs_off.has(true) }
+  var totals = Totals {
+    needs_wall: work.needs_wall.has(true),
+    is_complete: not work.runs_off.has(true),
+  }
+
   for cell, demand in work.demands {
     invariant totals.cut == cut_volume(work.demands, layers, cell)
     invariant totals.fill == fill_volume(work.demands, layers, cell)
@@ -33,7 +37,6 @@ pub fn add_up(work: Earthwork, layers: Layers) -> Totals {
     totals.fill += max(moved, 0)
     if is_paved(demand, layers.paving[cell]) { totals.spare_topsoil += layers.topsoil }
     if demand.is_graded() { totals.graded_cells += 1 }
-    if demand.is_clash() { totals.has_clash = true }
   }
 
   totals

@@ -1,16 +1,68 @@
-// Where a wall may be needed on a pad that has others inside it.
+// Where a wall may be needed.
 part proofs/walls
 
-import ./demand { least_clash }
+import ./demand { Demand }
 import ./inner_slope { regraded }
-import ./measure { Elevation, Point }
-import ./nesting { Nest, surface_at }
+import ./measure { Elevation, Point, unit }
+import ./nest_cells { cells_in_nests, is_in_nest }
+import ./nesting { Nest, nests_of, surface_at }
 import ./pad { Pad }
+import ./survey { Survey }
+
+// The smallest step that needs a wall. Smaller ones come from rounding, as between two tilted pads
+// in one plane.
+const least_step = unit / 100
+
+// Returns whether each cell needs a wall. `demands` already have the nests' surfaces.
+pub fn find_walls(demands: [Demand], survey: Survey, pads: [Pad]) -> List<Bool> {
+  require demands.size == survey.ground.size
+  claim result.size == demands.size
+  claim every cell, demand in demands {
+    if is_in_nest(cell, survey, pads) {
+      is_found_in_nest(result[cell], demand, cell, survey, pads)
+    } else {
+      result[cell] == is_thwarted_on_ground(demand)
+    }
+  }
+
+  var walls = demands.map(demand => is_thwarted_on_ground(demand))
+  nests = nests_of(pads)
+  for at, cell in cells_in_nests(survey, pads) {
+    invariant walls.size == demands.size
+    invariant every other, demand in demands {
+      if cells_in_nests(survey, pads)[..at].has(other) {
+        is_found_in_nest(walls[other], demand, other, survey, pads)
+      } else {
+        walls[other] == is_thwarted_on_ground(demand)
+      }
+    }
+
+    walls[cell] = needs_wall_in_nest(Spot.of(demands[cell], survey, cell), nests)
+  }
+
+  walls
+}
+
+fn is_thwarted_on_ground(demand: Demand) -> Bool {
+  falls_short(demand.change(), demand.fill) or falls_short(demand.change(), -demand.cut)
+}
 
 // A cell under an outer pad. `fill` and `cut` are the deepest that any pad asks of its ground.
-pub data Spot { center: Point, width: Int, ground: Elevation, finished: Int, fill: Int, cut: Int }
+data Spot { center: Point, width: Int, ground: Elevation, finished: Int, fill: Int, cut: Int }
 
-pub fn needs_wall(spot: Spot, nests: [Nest]) -> Bool {
+fn Spot.of(demand: Demand, survey: Survey, cell: Size) -> Spot {
+  ground = survey.ground[cell] else panic("a nest's cells are surveyed")
+  Spot {
+    center: survey.grid.center(cell),
+    width: survey.grid.spacing,
+    ground,
+    finished: ground + demand.change(),
+    fill: demand.fill,
+    cut: demand.cut,
+  }
+}
+
+fn needs_wall_in_nest(spot: Spot, nests: [Nest]) -> Bool {
   is_outsider_thwarted(spot, nests) or nests.any(nest => needs_wall_on(nest, spot, nests))
 }
 
@@ -50,7 +102,7 @@ fn leaves_step(nest: Nest, spot: Spot, nests: [Nest]) -> Bool {
 }
 
 fn is_step(nest: Nest, edge: Point, next: Point, spot: Spot, nests: [Nest]) -> Bool {
-  if not is_regraded(nest, edge, least_clash) or not differs_beyond(nest.outer, next, spot, nests) {
+  if not is_regraded(nest, edge, least_step) or not differs_beyond(nest.outer, next, spot, nests) {
     return false
   }
 
@@ -65,18 +117,18 @@ fn is_step(nest: Nest, edge: Point, next: Point, spot: Spot, nests: [Nest]) -> B
 // at `next`, just outside the pad. That may be a strip of lot that's narrower than a cell.
 fn differs_beyond(pad: Pad, next: Point, spot: Spot, nests: [Nest]) -> Bool {
   if not is_nested(pad, nests, next) {
-    return (spot.ground + spot.fill - spot.cut - spot.finished).abs() >= least_clash
+    return (spot.ground + spot.fill - spot.cut - spot.finished).abs() >= least_step
   }
 
   nests.any(lot => {
     rests_on(pad, lot.outer, nests, next)
-      and (lot.graded(spot.center) - spot.finished).abs() >= least_clash
+      and (lot.graded(spot.center) - spot.finished).abs() >= least_step
   })
 }
 
 // Whether less fill is placed, or less cut is dug, than is wanted.
 fn falls_short(change: Int, wanted: Int) -> Bool {
-  (if wanted > 0 { wanted - max(change, 0) } else { min(change, 0) - wanted }) >= least_clash
+  (if wanted > 0 { wanted - max(change, 0) } else { min(change, 0) - wanted }) >= least_step
 }
 
 // The fill (positive) or cut (negative) that takes the outer pad to the inner one or its slope.
@@ -105,7 +157,7 @@ fn is_changed(pad: Pad, nests: [Nest], point: Point) -> Bool {
 
 fn changes(nest: Nest, pad: Pad, point: Point) -> Bool {
   if nest.outer.is_inside(pad) { return is_regraded(nest, point, 1) }
-  Pad { ..nest.outer, side_slope: pad.side_slope } == pad and is_regraded(nest, point, least_clash)
+  Pad { ..nest.outer, side_slope: pad.side_slope } == pad and is_regraded(nest, point, least_step)
 }
 
 // Whether the outer pad covers the point, and one inside it moves its surface there by `least`.

@@ -14,7 +14,7 @@ pub fn of(app: App) -> List<Warning> {
   }
 
   if not numbers.is_empty() { warnings.push(running_off(numbers)) }
-  if app.totals.has_clash {
+  if app.totals.needs_wall {
     warnings.push(Warning {
       full: "Slopes clash between pads. A wall may be needed.",
       brief: "Slopes clash, may need walls.",

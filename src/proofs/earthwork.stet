@@ -122,64 +122,11 @@ pub proof fn higher_pads_are_laid_no_lower(
   }
 }
 
-spec fn has_wall_found(
-  demand: Demand,
-  before: Demand,
-  cell: Size,
-  survey: Survey,
-  pads: [Pad],
-) -> Bool {
-  opaque
-  demand == Demand { ..before, needs_wall: demand.needs_wall }
-    and spot_of(before, survey, cell) returns _
-    and nests_of(pads) returns _
-    and needs_wall(spot_of(before, survey, cell), nests_of(pads)) returns _
-    and demand.needs_wall == needs_wall(spot_of(before, survey, cell), nests_of(pads))
-}
-
 proof fn same_pads_meet_the_ground_alike(survey: Survey, pads: [Pad], others: [Pad]) {
   require every pad in pads { others.has(pad) }, every pad in others { pads.has(pad) }
   claim if Earthwork.on_ground(survey, pads) returns a
       and Earthwork.on_ground(survey, others) returns b {
     a.demands == b.demands and a.runs_off.has(true) == b.runs_off.has(true)
-  }
-}
-
-proof fn same_pads_finish_a_cell_alike(
-  survey: Survey,
-  pads: [Pad],
-  others: [Pad],
-  cell: Size,
-  first: Demand,
-  second: Demand,
-  a: Demand,
-  b: Demand,
-) {
-  require every pad in pads { others.has(pad) }, every pad in others { pads.has(pad) }
-  claim is_in_nest(cell, survey, pads) == is_in_nest(cell, survey, others)
-  claim if is_built(first, first, cell, survey, pads)
-      and is_built(second, first, cell, survey, others)
-      and has_wall_found(a, first, cell, survey, pads)
-      and has_wall_found(b, second, cell, survey, others) {
-    a == b
-  }
-
-  ground = if cell < survey.ground.size { survey.ground[cell] else 0 } else { 0 }
-  if survey.grid.center(cell) returns center {
-    nesting.same_pads_have_one_surface(
-      pads,
-      others,
-      center,
-      ground + net_depth(first),
-      ground + net_depth(second),
-    )
-  }
-
-  nesting.same_pads_nest_alike(pads, others)
-  if spot_of(first, survey, cell) returns spot
-      and nests_of(pads) returns nests
-      and nests_of(others) returns other_nests {
-    walls.like_nests_need_the_same_walls(spot, nests, other_nests)
   }
 }
 

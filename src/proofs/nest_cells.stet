@@ -1,5 +1,4 @@
-// Building the nests lowers no ground when pads are raised. The search for a balance depends on
-// this.
+// How the nests' cells depend on the pads' heights, and that they don't depend on their order.
 part of nest_cells
 
 pub proof fn nests_keep_the_order(
@@ -39,6 +38,30 @@ pub proof fn nests_keep_the_order(
       survey.grid.center(cell),
       ground + net_depth(lower[cell]),
       ground + net_depth(higher[cell]),
+    )
+  }
+}
+
+pub proof fn same_pads_build_a_cell_alike(
+  survey: Survey,
+  pads: [Pad],
+  others: [Pad],
+  cell: Size,
+  a: Demand,
+  b: Demand,
+) {
+  require every pad in pads { others.has(pad) }, every pad in others { pads.has(pad) }
+  claim is_in_nest(cell, survey, pads) == is_in_nest(cell, survey, others)
+  claim if is_built(a, a, cell, survey, pads) and is_built(b, a, cell, survey, others) { a == b }
+
+  ground = if cell < survey.ground.size { survey.ground[cell] else 0 } else { 0 }
+  if survey.grid.center(cell) returns center {
+    nesting.same_pads_have_one_surface(
+      pads,
+      others,
+      center,
+      ground + net_depth(a),
+      ground + net_depth(b),
     )
   }
 }

@@ -1,9 +1,70 @@
 // Why the order of the pads doesn't change where a wall is needed.
 part of walls
 
-pub proof fn like_nests_need_the_same_walls(spot: Spot, nests: [Nest], others: [Nest]) {
+spec fn is_found_in_nest(
+  needs_wall: Bool,
+  demand: Demand,
+  cell: Size,
+  survey: Survey,
+  pads: [Pad],
+) -> Bool {
+  opaque
+  Spot.of(demand, survey, cell) returns _
+    and nests_of(pads) returns _
+    and needs_wall_in_nest(Spot.of(demand, survey, cell), nests_of(pads)) returns _
+    and needs_wall == needs_wall_in_nest(Spot.of(demand, survey, cell), nests_of(pads))
+}
+
+pub proof fn same_pads_need_the_same_walls(
+  demands: [Demand],
+  survey: Survey,
+  pads: [Pad],
+  others: [Pad],
+) {
+  require demands.size == survey.ground.size
+  require every pad in pads { others.has(pad) }, every pad in others { pads.has(pad) }
+  claim if find_walls(demands, survey, pads) returns a
+      and find_walls(demands, survey, others) returns b {
+    a == b
+  }
+
+  if find_walls(demands, survey, pads) returns a and find_walls(demands, survey, others) returns b {
+    prove every cell in 0..a.size { a[cell] == b[cell] } by {
+      same_wall_in_cell(demands[cell], cell, survey, pads, others, a[cell], b[cell])
+    }
+  }
+}
+
+proof fn same_wall_in_cell(
+  demand: Demand,
+  cell: Size,
+  survey: Survey,
+  pads: [Pad],
+  others: [Pad],
+  a: Bool,
+  b: Bool,
+) {
+  require every pad in pads { others.has(pad) }, every pad in others { pads.has(pad) }
+  claim is_in_nest(cell, survey, pads) == is_in_nest(cell, survey, others)
+  claim if is_found_in_nest(a, demand, cell, survey, pads)
+      and is_found_in_nest(b, demand, cell, survey, others) {
+    a == b
+  }
+
+  nesting.same_pads_nest_alike(pads, others)
+  if Spot.of(demand, survey, cell) returns spot
+      and nests_of(pads) returns nests
+      and nests_of(others) returns other_nests {
+    like_nests_need_the_same_walls(spot, nests, other_nests)
+  }
+}
+
+proof fn like_nests_need_the_same_walls(spot: Spot, nests: [Nest], others: [Nest]) {
   require nesting.are_alike(nests, others)
-  claim if needs_wall(spot, nests) returns a and needs_wall(spot, others) returns b { a == b }
+  claim if needs_wall_in_nest(spot, nests) returns a
+      and needs_wall_in_nest(spot, others) returns b {
+    a == b
+  }
 
   same_outsiders(spot, nests, others)
   prove every nest in nests {
@@ -136,7 +197,7 @@ proof fn same_step(
     a == b
   }
 
-  same_regraded(nest, other, edge, least_clash)
+  same_regraded(nest, other, edge, least_step)
   same_beyond(nest.outer, next, spot, nests, others)
   prove nest.is_exposed(edge) == other.is_exposed(edge)
   nesting.like_nests_have_one_surface(nests, others, edge)
