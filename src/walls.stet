@@ -1,4 +1,17 @@
-// Where a wall may be needed.
+// Where a wall may be needed. A pad or a slope is "thwarted" in a cell if the fill or the cut that
+// it asks for isn't made there.
+//
+// Outside the nests, one situation needs a wall:
+// 1. `is_thwarted_on_ground`: a pad keeps its surface under a slope or a higher pad, or a fill
+//    slope and a cut slope offset each other.
+//
+// Under a pad that has others inside it, three do:
+// 2. `is_outsider_thwarted`: a pad or a slope that's graded into the ground runs into the nest.
+// 3. `is_inner_thwarted`: an inner pad or its slope loses to another on the pad that it rests on.
+// 4. `leaves_step`: an inner pad or its slope reaches the edge of a lot or a terrace, and what's
+//    beyond that edge is at another height.
+//
+// A pad that gives way to those inside it isn't thwarted, since that's what the user asked for.
 part proofs/walls
 
 import ./demand { Demand }
@@ -12,6 +25,9 @@ import ./survey { Survey }
 // The smallest step that needs a wall. Smaller ones come from rounding, as between two tilted pads
 // in one plane.
 const least_step = unit / 100
+
+// Lengths are whole thousandths, so this is the smallest lift that there can be.
+const any_lift = 1
 
 // Returns whether each cell needs a wall. `demands` already have the nests' surfaces.
 pub fn find_walls(demands: [Demand], survey: Survey, pads: [Pad]) -> List<Bool> {
@@ -69,26 +85,26 @@ fn needs_wall_in_nest(spot: Spot, nests: [Nest]) -> Bool {
 fn needs_wall_on(nest: Nest, spot: Spot, nests: [Nest]) -> Bool {
   nest.outer.covers(spot.center)
     and (leaves_step(nest, spot, nests)
-      or nest.inner.any(inner => is_thwarted(inner, nest.outer, spot, nests)))
-}
-
-// Whether the inner pad, or its slope, can't have its way on the outer pad.
-fn is_thwarted(inner: Pad, outer: Pad, spot: Spot, nests: [Nest]) -> Bool {
-  level = outer.level_at(spot.center)
-  falls_short(spot.finished - level, lift(inner, outer, spot.center))
-    and rests_on(inner, outer, nests, spot.center)
-    and not is_changed(inner, nests, spot.center)
+      or nest.inner.any(inner => is_inner_thwarted(inner, nest.outer, spot, nests)))
 }
 
 // Whether the deepest fill or cut isn't made, though the pad that asks for it meets the ground
-// here.
+// here. One that's inside a pad here, or gives way to those inside it, doesn't meet the ground.
 fn is_outsider_thwarted(spot: Spot, nests: [Nest]) -> Bool {
   [spot.fill, -spot.cut].any(change => {
     falls_short(spot.finished - spot.ground, change) and not nests.any(nest => {
-      (is_nested(nest.outer, nests, spot.center) or is_changed(nest.outer, nests, spot.center))
+      (is_nested(nest.outer, nests, spot.center) or gives_way(nest.outer, nests, spot.center))
         and nest.on_ground.change_at(spot.center, spot.ground) == change
     })
   })
+}
+
+// Whether the inner pad, or its slope, can't have its way on the outer pad.
+fn is_inner_thwarted(inner: Pad, outer: Pad, spot: Spot, nests: [Nest]) -> Bool {
+  level = outer.level_at(spot.center)
+  falls_short(spot.finished - level, lift(inner, outer, spot.center))
+    and rests_on(inner, outer, nests, spot.center)
+    and not gives_way(inner, nests, spot.center)
 }
 
 // Whether an inner pad's slope reaches the outer pad's edge beside this cell, at another height
@@ -101,8 +117,9 @@ fn leaves_step(nest: Nest, spot: Spot, nests: [Nest]) -> Bool {
   })
 }
 
+// `edge` is the outer pad's last point on one side of the cell, and `next` is just beyond it.
 fn is_step(nest: Nest, edge: Point, next: Point, spot: Spot, nests: [Nest]) -> Bool {
-  if not is_regraded(nest, edge, least_step) or not differs_beyond(nest.outer, next, spot, nests) {
+  if not has_lift(nest, edge, least_step) or not differs_beyond(nest.outer, next, spot, nests) {
     return false
   }
 
@@ -149,19 +166,26 @@ fn rests_on(pad: Pad, outer: Pad, nests: [Nest], point: Point) -> Bool {
   })
 }
 
-// Whether the pads inside this one change its surface at the point. A gentle slope may do so only
-// on a terrace, where it adds to whatever the terrace itself changes.
-fn is_changed(pad: Pad, nests: [Nest], point: Point) -> Bool {
-  nests.any(nest => changes(nest, pad, point))
+// Whether the pads inside this one move its surface at the point.
+fn gives_way(pad: Pad, nests: [Nest], point: Point) -> Bool {
+  nests.any(nest => overrides(nest, pad, point))
 }
 
-fn changes(nest: Nest, pad: Pad, point: Point) -> Bool {
-  if nest.outer.is_inside(pad) { return is_regraded(nest, point, 1) }
-  Pad { ..nest.outer, side_slope: pad.side_slope } == pad and is_regraded(nest, point, least_step)
+// Whether this nest moves the pad's surface, as the pad's own nest or as that of a terrace on it.
+fn overrides(nest: Nest, pad: Pad, point: Point) -> Bool {
+  // A gentle slope may show only on a terrace, since it's steepened on the pad itself. There it
+  // adds to whatever the terrace changes, so even the smallest lift can make up a whole step.
+  if nest.outer.is_inside(pad) { return has_lift(nest, point, any_lift) }
+  is_same_pad(nest.outer, pad) and has_lift(nest, point, least_step)
 }
 
-// Whether the outer pad covers the point, and one inside it moves its surface there by `least`.
-fn is_regraded(nest: Nest, point: Point, least: Int) -> Bool {
+// A nest lists its inner pads with steepened slopes, so one pad can have a different side slope in
+// each nest.
+fn is_same_pad(a: Pad, b: Pad) -> Bool { Pad { ..a, side_slope: b.side_slope } == b }
+
+// Whether the outer pad covers the point, and one inside it asks for `least` or more of fill or cut
+// there.
+fn has_lift(nest: Nest, point: Point, least: Int) -> Bool {
   nest.outer.covers(point)
     and nest.inner.any(inner => lift(inner, nest.outer, point).abs() >= least)
 }

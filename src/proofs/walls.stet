@@ -89,8 +89,8 @@ proof fn same_walls_on(nest: Nest, other: Nest, spot: Spot, nests: [Nest], other
 
   same_steps(nest, other, spot, nests, others)
   prove every inner in nest.inner {
-    if is_thwarted(inner, nest.outer, spot, nests) returns a
-        and is_thwarted(inner, nest.outer, spot, others) returns b {
+    if is_inner_thwarted(inner, nest.outer, spot, nests) returns a
+        and is_inner_thwarted(inner, nest.outer, spot, others) returns b {
       a == b
     }
   } by {
@@ -98,25 +98,24 @@ proof fn same_walls_on(nest: Nest, other: Nest, spot: Spot, nests: [Nest], other
   }
 }
 
-proof fn same_regraded(nest: Nest, other: Nest, point: Point, least: Int) {
+proof fn same_lift(nest: Nest, other: Nest, point: Point, least: Int) {
   require nest.is_like(other)
-  claim if is_regraded(nest, point, least) returns a
-      and is_regraded(other, point, least) returns b {
+  claim if has_lift(nest, point, least) returns a and has_lift(other, point, least) returns b {
     a == b
   }
 }
 
-proof fn same_changed(pad: Pad, point: Point, nests: [Nest], others: [Nest]) {
+proof fn same_giving_way(pad: Pad, point: Point, nests: [Nest], others: [Nest]) {
   require nesting.are_alike(nests, others)
-  claim if is_changed(pad, nests, point) returns a and is_changed(pad, others, point) returns b {
+  claim if gives_way(pad, nests, point) returns a and gives_way(pad, others, point) returns b {
     a == b
   }
 
   prove every nest in nests {
     every other in others {
       if nest.is_like(other)
-          and changes(nest, pad, point) returns a
-          and changes(other, pad, point) returns b {
+          and overrides(nest, pad, point) returns a
+          and overrides(other, pad, point) returns b {
         a == b
       }
     }
@@ -131,12 +130,12 @@ proof fn same_places(pad: Pad, outer: Pad, point: Point, nests: [Nest], others: 
 
 proof fn same_thwarted(inner: Pad, outer: Pad, spot: Spot, nests: [Nest], others: [Nest]) {
   require nesting.are_alike(nests, others)
-  claim if is_thwarted(inner, outer, spot, nests) returns a
-      and is_thwarted(inner, outer, spot, others) returns b {
+  claim if is_inner_thwarted(inner, outer, spot, nests) returns a
+      and is_inner_thwarted(inner, outer, spot, others) returns b {
     a == b
   }
 
-  same_changed(inner, spot.center, nests, others)
+  same_giving_way(inner, spot.center, nests, others)
 }
 
 proof fn same_beyond(pad: Pad, next: Point, spot: Spot, nests: [Nest], others: [Nest]) {
@@ -197,7 +196,7 @@ proof fn same_step(
     a == b
   }
 
-  same_regraded(nest, other, edge, least_step)
+  same_lift(nest, other, edge, least_step)
   same_beyond(nest.outer, next, spot, nests, others)
   prove nest.is_exposed(edge) == other.is_exposed(edge)
   nesting.like_nests_have_one_surface(nests, others, edge)
@@ -217,11 +216,11 @@ proof fn same_outsiders(spot: Spot, nests: [Nest], others: [Nest]) {
   }
 
   prove every nest in nests {
-    if is_changed(nest.outer, nests, spot.center) returns a
-        and is_changed(nest.outer, others, spot.center) returns b {
+    if gives_way(nest.outer, nests, spot.center) returns a
+        and gives_way(nest.outer, others, spot.center) returns b {
       a == b
     }
   } by {
-    same_changed(nest.outer, spot.center, nests, others)
+    same_giving_way(nest.outer, spot.center, nests, others)
   }
 }
