@@ -9,9 +9,10 @@ import ./totals { Shrinkage, Totals }
 // A site that isn't smooth costs at most this many more tries than halving alone would.
 const max_guesses = 12
 
-data Sample { height: Elevation, surplus: Int }
+// A height that was tried, and the totals there.
+pub data Trial { height: Elevation, totals: Totals }
 
-pub type Aim { guess: i128?, guesses_made: Int = 0, last: Sample? = none }
+pub type Aim { guess: i128?, guesses_made: Int = 0, last: Trial? = none }
 
 pub fn Aim.new(start: Elevation) -> Aim { Aim { guess: start } }
 
@@ -29,13 +30,13 @@ pub fn Aim.next(edit self, low: Elevation, high: Elevation) -> Elevation {
 
 // Aims along the line through this try and the last. With no last, it supposes that all the graded
 // ground rises with the pad.
-pub fn Aim.note(edit self, height: Elevation, totals: Totals, shrinkage: Shrinkage) {
-  surplus = totals.surplus(shrinkage)
+pub fn Aim.note(edit self, trial: Trial, shrinkage: Shrinkage) {
+  surplus = trial.totals.surplus(shrinkage)
   (rise, used) = match @last {
-    some(last) => (height - last.height, i128(last.surplus) - surplus)
-    none => (1, i128(totals.graded_cells) * 100)
+    some(last) => (trial.height - last.height, i128(last.totals.surplus(shrinkage)) - surplus)
+    none => (1, i128(trial.totals.graded_cells) * 100)
   }
 
-  if used != 0 { @guess = height + i128(surplus) * rise / used }
-  @last = Sample { height, surplus }
+  if used != 0 { @guess = trial.height + i128(surplus) * rise / used }
+  @last = trial
 }

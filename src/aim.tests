@@ -8,7 +8,8 @@ fn search(start: Elevation, surplus_at: fn(Int) -> Int) -> (Int, Int) {
   while high - low > 1 {
     height = aim.next(low, high)
     surplus = surplus_at(height)
-    aim.note(height, Totals { cut: max(surplus, 0), fill: max(-surplus, 0), graded_cells: 500 }, 0)
+    totals = Totals { cut: max(surplus, 0), fill: max(-surplus, 0), graded_cells: 500 }
+    aim.note(Trial { height, totals }, 0)
     if surplus < 0 { high = height } else { low = height }
     tries += 1
   }

@@ -2,16 +2,16 @@
 //
 // A height is workable if nothing runs off the survey. Raising a pad never lowers any ground, so
 // the surplus only falls, fill only spreads and cut only draws in. The heights that are too low
-// therefore all come before those that are too high, and bisection finds where they meet. That
-// only proposes two heights. They're judged by the same totals that the screen shows, and
+// therefore all come before those that are too high, and the search narrows in on where they cross.
+// That only proposes two heights. They're judged by the same totals that the screen shows, and
 // proofs/balance.stet shows that no other height could do better.
 //
 // There's one exception. Raising a steep pad without the pads inside it can end an inner pad's
-// endless fill slope, or start a cut slope. Bisection still tends to find a balance. If it doesn't,
-// the heights are split where that happens, and each stretch is searched in turn.
+// endless fill slope, or start a cut slope. The first crossing still tends to balance. If it
+// doesn't, the heights are split into stretches where that happens, and each is searched in turn.
 part proofs/balance
 
-import ./aim { Aim }
+import ./aim { Aim, Trial }
 import ./earthwork { Earthwork, footprint_of }
 import ./group { Group }
 import ./inner_slope { steady_until }
@@ -25,8 +25,6 @@ import ./steepening { all_steepened, steepened }
 import ./survey { Survey }
 import ./totals { Shrinkage, Totals }
 import ./volumes { add_up, totals_of }
-
-pub data Trial { height: Elevation, totals: Totals }
 
 pub type Outcome =
   | balanced(Trial)
@@ -66,47 +64,159 @@ pub fn balance(survey: Survey, plan: Plan, group: Group) -> Outcome {
     return :other_runs_off
   }
 
+  search = Search { survey, plan, group, others, layers: Layers.of(survey, plan) }
+  (lowest, highest) = group.height_range(plan.pads)
+  first = search.narrow(lowest, highest)
+
   // The present height is first so that it wins a tie, as when other pads hide this one.
-  (pad, (lowest, highest)) = (plan.pads[group.selected], group.height_range(plan.pads))
-  (nest, layers) = (Nest.of(pad, plan.pads), Layers.of(survey, plan))
-  (below, above) = bisect(survey, plan, group, others, layers, lowest, highest)
-  var trials = List<Trial>(), from: Int = lowest
-  for height in [pad.height, below, above] { add_trial(edit trials, survey, plan, group, height) }
-  while from <= highest and not trials.any(trial => trial.totals.is_balanced(plan.shrinkage)) {
-    invariant are_true(trials, survey, plan, group)
+  var trials = List<Trial>()
+  for height in [plan.pads[group.selected].height, first.below, first.above] {
+    search.add_trial(edit trials, height)
+  }
+
+  search.try_each_stretch(edit trials, first)
+  judge(trials, plan.shrinkage)
+}
+
+// All that's the same at every height.
+type Search {
+  survey: read Survey,
+  plan: read Plan,
+  group: Group,
+  others: Earthwork,  // That of the pads that stay put.
+  layers: Layers,
+}
+  claim is_prepared(@others, @layers, @survey, @plan, @group)
+
+// Two neighboring heights where the pad becomes too high, or those at an end of the range that was
+// searched if it never does. There they may be the same.
+data Crossing { below: Elevation, above: Elevation }
+
+// Tries the crossing in each stretch, from the lowest up, until some trial balances. `first` is the
+// one that was found among all the heights.
+fn Search.try_each_stretch(self, edit trials: List<Trial>, first: Crossing) {
+  spec range = @group.height_range(@plan.pads)
+  proved require @are_true(trials) and @is_crossing(first, range.0, range.1)
+  claim @are_true(trials)
+  claim (any trial in trials { trial.totals.is_balanced(@plan.shrinkage) })
+    or every height: Elevation { @is_matched(trials, height) }
+
+  (pad, (lowest, highest)) = (@plan.pads[@group.selected], @group.height_range(@plan.pads))
+  nest = Nest.of(pad, @plan.pads)
+  var from: Int = lowest
+  while from <= highest and not trials.any(trial => trial.totals.is_balanced(@plan.shrinkage)) {
+    invariant lowest <= from and @are_true(trials)
     invariant every height: Elevation {
-      if height < from { is_matched(trials, survey, plan, group, height) }
+      if height < from { @is_matched(trials, height) }
     }
 
-    to = if group.is_together { highest } else { steady_until(pad, nest.inner, from) }
+    to = if @group.is_together { highest } else { steady_until(pad, nest.inner, from) }
 
     // No inner slope comes or goes between these, so raising the pad lowers no ground.
-    prove is_stretch(plan, group, from, to)
+    prove is_stretch(@plan, @group, from, to)
 
-    // A stretch that's wholly below or above the first answer is usually settled by its nearer end.
-    (low, high) = if from <= below and above <= to {
-      (below, above)
-    } else if to <= below and not probe(survey, plan, group, others, layers, to).is_too_high {
-      (to, to)
-    } else if above <= from and probe(survey, plan, group, others, layers, from).is_too_high {
-      (from, from)
-    } else {
-      bisect(survey, plan, group, others, layers, from, to)
-    }
-
-    add_trial(edit trials, survey, plan, group, low)
-    add_trial(edit trials, survey, plan, group, high)
+    crossing = @crossing_in_stretch(from, to, first)
+    @add_trial(edit trials, crossing.below)
+    @add_trial(edit trials, crossing.above)
     prove every height: Elevation {
-      if from <= height <= to { is_matched(trials, survey, plan, group, height) }
+      if from <= height <= to { @is_matched(trials, height) }
     } by {
-      nearer_is_better(survey, plan, group, from, to, low, height, false)
-      nearer_is_better(survey, plan, group, from, to, high, height, true)
+      nearer_is_better(@survey, @plan, @group, from, to, crossing.below, height, false)
+      nearer_is_better(@survey, @plan, @group, from, to, crossing.above, height, true)
     }
 
     from = to + 1
   }
+}
 
-  judge(trials, plan.shrinkage)
+// The first crossing usually saves narrowing a stretch. It's either inside the stretch, or shows
+// which end is likely to settle it.
+fn Search.crossing_in_stretch(self, from: Elevation, to: Elevation, first: Crossing) -> Crossing {
+  spec range = @group.height_range(@plan.pads)
+  proved require range.0 <= from <= to <= range.1 and @is_crossing(first, range.0, range.1)
+  claim @is_crossing(result, from, to)
+
+  if from <= first.below and first.above <= to { return first }
+  if to <= first.below and not @is_too_high(@probe(to)) { return Crossing { below: to, above: to } }
+  if first.above <= from and @is_too_high(@probe(from)) {
+    return Crossing { below: from, above: from }
+  }
+
+  @narrow(from, to)
+}
+
+// Closes in on a crossing from both ends, trying the heights that `Aim` chooses.
+fn Search.narrow(self, from: Elevation, to: Elevation) -> Crossing {
+  proved require from <= to
+  claim @is_crossing(result, from, to)
+
+  var below = from, above = to, aim = Aim.new(@plan.pads[@group.selected].height)
+  while above - below > 1 {
+    height = aim.next(below, above)
+    found = @probe(height)
+    if @is_too_high(found) { above = height } else { below = height }
+    if found is :stays_on(trial) { aim.note(trial, @plan.shrinkage) }
+  }
+
+  Crossing { below, above }
+}
+
+// What the group's slopes do at one height.
+type Reach = fill_runs_off | cut_runs_off | stays_on(Trial)
+
+fn Search.is_too_high(self, reach: Reach) -> Bool {
+  match reach {
+    :fill_runs_off => true
+    :cut_runs_off => false
+    :stays_on(trial) => trial.totals.surplus(@plan.shrinkage) < 0
+  }
+}
+
+// It's quicker than `add_trial`, since it lays only the group's pads, stops once one runs off, and
+// looks for no walls.
+fn Search.probe(self, height: Elevation) -> Reach {
+  claim if @is_too_high(result) returns is_high {
+    was_judged(@survey, @plan, @group, height, is_high)
+  }
+
+  moved = plan_at(@plan, @group, height)
+  pads = moved.pads
+  proof the_rest_stays(@survey, @plan, @group, @others, height)
+  var all = copy @others
+  for at in 0..pads.size {
+    invariant earthwork.comes_from(all.demands, @survey, pads)
+    invariant every done in 0..pads.size {
+      if done < at or not @group.has(@plan.pads, done) {
+        earthwork.includes(all.demands, @survey, pads, done) and is_contained(@survey, pads, done)
+      }
+    }
+
+    if not @group.has(@plan.pads, at) { continue }
+    footprint = footprint_of(@survey, pads, at)
+    if footprint.touches.first_where(touch => touch.runs_off()) is some(touch) {
+      proof a_spill_decides(@survey, moved, at, touch.change > 0)
+      return if touch.change > 0 { :fill_runs_off } else { :cut_runs_off }
+    }
+
+    spec before = all.demands
+    all.add(footprint)
+    proof earthwork.one_more_pad_is_laid(@survey, pads, at, before, all.demands)
+  }
+
+  proof heights_leave_the_layers(@survey, @plan, moved)
+  proof any_order_adds_up(@survey, moved, all, @layers)
+  :stays_on(Trial { height, totals: add_up(all.with_nests(@survey, pads), @layers) })
+}
+
+// Adds the height with the totals that the screen would show there.
+fn Search.add_trial(self, edit trials: List<Trial>, height: Elevation) {
+  proved require @are_true(trials)
+  claim @are_true(trials) and any trial in trials { trial.height == height }
+  claim every trial in old trials { trials.has(trial) }
+
+  if not trials.any(trial => trial.height == height) {
+    trials.push(Trial { height, totals: totals_at(@survey, @plan, @group, height) })
+  }
 }
 
 // What the pads that stay put ask of the ground. The group still steepens any that are inside it.
@@ -127,22 +237,6 @@ fn left_behind(pads: [Pad], group: Group) -> List<Pad> {
   }
 
   rest
-}
-
-fn add_trial(
-  edit trials: List<Trial>,
-  survey: Survey,
-  plan: Plan,
-  group: Group,
-  height: Elevation,
-) {
-  proved require are_true(trials, survey, plan, group)
-  claim are_true(trials, survey, plan, group) and any trial in trials { trial.height == height }
-  claim every trial in old trials { trials.has(trial) }
-
-  if not trials.any(trial => trial.height == height) {
-    trials.push(Trial { height, totals: totals_at(survey, plan, group, height) })
-  }
 }
 
 fn totals_at(survey: Survey, plan: Plan, group: Group, height: Elevation) -> Totals {
@@ -177,77 +271,6 @@ pub spec fn cut_makes_fill(totals: Totals, shrinkage: Shrinkage) -> Bool {
     and -100 * totals.graded_cells
       <= spare(totals, shrinkage)
       <= (100 - shrinkage) * totals.graded_cells
-}
-
-// Returns two neighboring heights where the pad becomes too high, or the two at an end of the range
-// if it never does. It splits the range where the balance seems to be, and not always in half.
-fn bisect(
-  survey: Survey,
-  plan: Plan,
-  group: Group,
-  others: Earthwork,
-  layers: Layers,
-  from: Elevation,
-  to: Elevation,
-) -> (Elevation, Elevation) {
-  proved require from <= to and is_prepared(others, layers, survey, plan, group)
-  claim from <= result.0 <= result.1 <= to and result.1 <= result.0 + 1
-  claim result.0 == from or was_judged(survey, plan, group, result.0, false)
-  claim result.1 == to or was_judged(survey, plan, group, result.1, true)
-
-  var low = from, high = to, aim = Aim.new(plan.pads[group.selected].height)
-  while high - low > 1 {
-    middle = aim.next(low, high)
-    found = probe(survey, plan, group, others, layers, middle)
-    if found.is_too_high { high = middle } else { low = middle }
-    if found.totals is some(totals) { aim.note(middle, totals, plan.shrinkage) }
-  }
-
-  (low, high)
-}
-
-// There are no totals if a slope runs off the survey.
-data Probe { is_too_high: Bool, totals: Totals? = none }
-
-fn probe(
-  survey: Survey,
-  plan: Plan,
-  group: Group,
-  others: Earthwork,
-  layers: Layers,
-  height: Elevation,
-) -> Probe {
-  proved require is_prepared(others, layers, survey, plan, group)
-  claim was_judged(survey, plan, group, height, result.is_too_high)
-
-  moved = plan_at(plan, group, height)
-  pads = moved.pads
-  proof the_rest_stays(survey, plan, group, others, height)
-  var all = copy others
-  for at in 0..pads.size {
-    invariant earthwork.comes_from(all.demands, survey, pads)
-    invariant every done in 0..pads.size {
-      if done < at or not group.has(plan.pads, done) {
-        earthwork.includes(all.demands, survey, pads, done) and is_contained(survey, pads, done)
-      }
-    }
-
-    if not group.has(plan.pads, at) { continue }
-    footprint = footprint_of(survey, pads, at)
-    if footprint.touches.first_where(touch => touch.runs_off()) is some(touch) {
-      proof a_spill_decides(survey, moved, at, touch.change > 0)
-      return Probe { is_too_high: touch.change > 0 }
-    }
-
-    spec before = all.demands
-    all.add(footprint)
-    proof earthwork.one_more_pad_is_laid(survey, pads, at, before, all.demands)
-  }
-
-  proof heights_leave_the_layers(survey, plan, moved)
-  proof any_order_adds_up(survey, moved, all, layers)
-  totals = add_up(all.with_nests(survey, pads), layers)
-  Probe { is_too_high: totals.surplus(plan.shrinkage) < 0, totals }
 }
 
 fn judge(trials: [Trial], shrinkage: Shrinkage) -> Outcome {

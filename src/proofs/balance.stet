@@ -1,4 +1,4 @@
-// Why the two heights that bisection proposes are the only ones worth judging.
+// Why the two heights of a crossing are the only ones worth judging.
 part of balance
 
 // If the far height is workable or balances then so is the near one, which leaves no more over.
@@ -11,24 +11,27 @@ spec fn is_as_good(near: Totals, far: Totals, shrinkage: Shrinkage) -> Bool {
 }
 
 // Each trial has the totals that the screen would show at its height.
-spec fn are_true(trials: [Trial], survey: Survey, plan: Plan, group: Group) -> Bool {
+spec fn Search.are_true(self, trials: [Trial]) -> Bool {
   every trial in trials {
-    totals_at(survey, plan, group, trial.height) returns _
-      and trial.totals == totals_at(survey, plan, group, trial.height)
+    totals_at(@survey, @plan, @group, trial.height) returns _
+      and trial.totals == totals_at(@survey, @plan, @group, trial.height)
   }
 }
 
 // One of the trials does as well as this height.
-spec fn is_matched(
-  trials: [Trial],
-  survey: Survey,
-  plan: Plan,
-  group: Group,
-  height: Elevation,
-) -> Bool {
-  if totals_at(survey, plan, group, height) returns totals {
-    any trial in trials { is_as_good(trial.totals, totals, plan.shrinkage) }
+spec fn Search.is_matched(self, trials: [Trial], height: Elevation) -> Bool {
+  if totals_at(@survey, @plan, @group, height) returns totals {
+    any trial in trials { is_as_good(trial.totals, totals, @plan.shrinkage) }
   }
+}
+
+// The lower height is too low and the upper too high, unless it's at its end of the range.
+spec fn Search.is_crossing(self, crossing: Crossing, from: Int, to: Int) -> Bool {
+  (below, above) = (crossing.below, crossing.above)
+  from <= below <= above <= to
+    and above <= below + 1
+    and (below == from or was_judged(@survey, @plan, @group, below, false))
+    and (above == to or was_judged(@survey, @plan, @group, above, true))
 }
 
 // This pad's fill runs off the survey, or if `is_fill` is false, its cut does.
