@@ -74,5 +74,6 @@ spec fn is_built(
     and demand.cut == on_ground.cut
     and survey.ground.get(cell) is some(some(ground))
     and demand.pad is some(change)
+    and survey.grid.center(cell) returns _
     and nesting.is_surface_of(ground + change, pads, survey.grid.center(cell))
 }
