@@ -1,21 +1,36 @@
 # Cut and Fill Planner
 
-Place building pads on surveyed ground, in the terminal, and see how much earth has to leave or arrive. Side slopes run out from each pad until they meet the ground, and one key finds the height that balances the site. It allows for topsoil and paving, and lists the quantities to price from.
+This program tells a site contractor how much earth has to leave or arrive. You place building pads on surveyed ground, in the terminal, and side slopes run out from each pad until they meet the ground. One key finds the height that balances the site, and another lists the quantities to price from.
 
-    stet build                               # writes tmp/main
-    tmp/main                                 # a made-up sample lot
-    tmp/main examples/ridge.csv              # a survey
-    tmp/main examples/ridge.csv --plan bid.json
+## An example
+Build the program, and open the survey that comes with it. Use a color terminal of 80 by 24 or more, with a font that has Braille patterns.
 
-Press `a` to add a pad and `b` to balance it. It's best in a color terminal of 80 by 24 or more, with a font that has Braille patterns.
+    stet build
+    tmp/main examples/ridge.csv
 
-| Keys | |
+You see a contour map of a ridge. There's no saved plan yet, so the soil is taken to shrink by 15% when it's compacted.
+
+1. Press `a` to add a pad. It's 60 by 45 ft, at east 2180 and north 5125. The totals at the top show that you'd have to bring earth in:
+
+       Cut 3.4 cy   Fill 150.6 cy   Haul in 173.8 cy
+
+2. Press `b` to balance the site. The program says "The site balances with this pad at 655.282 ft.", and the totals become:
+
+       Cut 46.8 cy   Fill 39.8 cy   Haul out 0.0 cy   BALANCED
+
+3. Press `4` for the quantities. They show 2,700 square feet of unpaved pads and 995 of side slopes.
+4. Press `p` to save the plan in ridge.csv.plan.json, and `q` to quit. The same command opens it again.
+
+If you name no survey, a made-up sample lot opens.
+
+## The keys
+| Keys | What they do |
 |-|-|
 | `a` `x` Tab | add a pad, remove it, select the next |
 | arrows | slide the pad |
 | `w` `W` `l` `L` | make it wider, narrower, longer, shorter |
 | `+` `-` | raise or lower it |
-| `g` | turn Together on or off, so that the pad carries those inside it |
+| `g` | turn Together on or off, so that the arrows, `+`, `-` and `b` also move the pads inside this one |
 | `e` `E` `n` `N` | tilt its east or north side up or down |
 | `s` `S` | flatten or steepen its side slopes, shown as run to rise |
 | `v` `V` | make its paving thicker or thinner |
@@ -28,39 +43,33 @@ Press `a` to add a pad and `b` to balance it. It's best in a color terminal of 8
 | `r` `[` `]` | turn or move the section |
 | `u` `p` `q` | undo, save the plan, quit |
 
-While Together is on, the arrows, `+`, `-` and `b` move every pad that's inside the selected one by exactly as much as it moves, however deep the nest. Pads that are around it, partly overlap it or are the same rectangle stay put, and the other settings and `x` apply to the selected pad alone. So `b` finds the height at which the site balances with all of them moved. If a step would take any of the pads past a limit, none moves. One `u` takes back the whole move. Together starts off, is shown on the bottom line, and isn't saved or undone.
-
-Both maps have a north arrow and a scale bar under them. Each pad has a tag such as `P1`, which is yellow for the selected pad. The contour map writes no elevations on a level pad. There a pad is gray, one inside it is blue, lighter and darker by turns as they nest, and a slope that runs over a pad is orange.
-
-In the section, paving is a light gray band with `═` along its top. It's at least one character thick, so it may look thicker than it is, and the `═` is red over cut and blue over fill.
-
-The quantities have a row of area, cut and fill for each depth of paving, with its volume of paving, and then for unpaved pads, side slopes outside every pad, and the total. Below them are the topsoil stripped, put back and spare, and the size of the cells that it was all measured on. Areas are measured flat. Each figure is rounded by itself, so a column may not quite add up. If the figures are too wide for one line, a row takes more.
-
-A plan is saved in the working folder under its survey's name, as in ridge.csv.plan.json or sample.plan.json, unless `--plan` names a file. It's opened from there the next time. If that name already holds the plan of a survey in another folder, the program says so and leaves the file alone. `--plan` opens any plan on any survey in the same units. A survey that isn't an ordinary file, such as a pipe, has no lasting name, so it's refused without `--plan`.
-
-If the plan file has changed or appeared since this window opened or last saved it, a save writes nothing and says so, and the quit dialog's save doesn't quit. To replace the file, leave that warning on the screen for a second, and press `p` as the very next key. An earlier `p` writes nothing and starts the second again, and any other key withdraws the warning. A file that was deleted is just written again.
-
 ## Survey files
-Each line is an easting, a northing and an elevation, with commas or spaces between them. The points may be scattered and in any order. For other columns or another order, begin with a header that names `easting`, `northing` and `elevation` (or `x`, `y` and `z`), as examples/ridge.csv does. Under a header that's separated by tabs, as a spreadsheet writes it, a line that has tabs is split at them alone, so a cell may be empty or hold spaces or commas. Lengths are in feet and volumes in cubic yards, unless a line says `units meters`. A line that starts with `#` is a comment, so a first column such as `"#5 rebar"` needs its quotes. If any comments would read as shots without their `#`, the program says how many as it opens, and gives the first one's line. An elevation of -9,999 or lower looks like a mark for no data, so a survey that has one is refused by that line's number.
+Each line is a shot: an easting, a northing and an elevation, with commas or spaces between them. The shots may be scattered and in any order. For other columns or another order, begin with a header that names `easting`, `northing` and `elevation` (or `x`, `y` and `z`), as examples/ridge.csv does. A spreadsheet's export with tabs works too, if its header is separated by them.
+
+Lengths are in feet and volumes in cubic yards, unless a line says `units meters`. A line that starts with `#` is a comment, so a first column such as `"#5 rebar"` needs its quotes. An elevation of -9,999 or lower looks like a mark for no data, so the survey is refused by that line's number.
+
+## Saving
+A plan is saved in the working folder under its survey's name, unless you name a file, as in `tmp/main examples/ridge.csv --plan bid.json`. That opens any plan on any survey in the same units. You need `--plan` if the survey comes from a pipe, or if a survey of the same name in another folder already has a plan here.
+
+If the plan file has changed or appeared since this window opened or last saved it, a save writes nothing and warns you. To replace the file, leave that warning on the screen for a second, and press `p` as the very next key.
 
 ## How the earth is counted
-- The ground is flat across the Delaunay triangles between the points, and the survey ends at their convex outline. Volumes are added up over a grid of at most 400,000 square cells, which are a foot wide on the sample lot.
-- A cell is a pad's if its center is. A center that's exactly on a west or south edge counts, and one on an east or north edge doesn't. So a pad whose sides are whole numbers of cells has its exact area, and pads that abut share no cell and leave none out.
+- The ground is flat across the Delaunay triangles between the shots. Volumes are added up over at most 400,000 square cells.
 - Cut and haul are measured in the bank, and fill once it's compacted. At 15% shrinkage, 100 yards of cut make 85 of fill.
-- Graded ground is under a pad, or changed by a slope. Topsoil is stripped from all of it, and put back at the same depth wherever it's unpaved. What isn't put back is spare, and is shown under the totals. Topsoil is never cut or fill, doesn't shrink and isn't balanced.
-- A place has the paving of the innermost pad over it, even if that's none. If several are innermost, the thickest counts. Paving is bought, and isn't in the haul.
-- A pad's height is its finished surface. Cut and fill go from the stripped ground to the subgrade, which is that surface less the paving or the topsoil put back. Both depths go from 0 to 10 ft or m, and are 0 in plans that were saved without them.
-- Where slopes overlap, the deepest fill and the deepest cut count, and they offset each other. A pad keeps its surface under any slope, and of two pads that partly overlap or are the same rectangle, the lower wins. Ground where a slope can't have its way is purple, since it may need a wall.
-- A pad that lies wholly within another, edges included, is built at its own height and tilt, however deep the nest. Its slopes run over the outer pad until they meet its surface. Cut and fill are still measured from the stripped ground, and not from the outer pad.
-- Beyond the pad directly around it, an inner pad's slopes count as if they had been, from its own edge, no flatter than those of each pad in between. On the ground that's every pad that it's inside, and on a lot it's any terrace that's inside the lot and around it. So a building's 20:1 slope doesn't come out through a 2:1 bank. The pad still shows and saves the side slope that it was given. A step that's left at the edge of a lot or a terrace gets the wall warning.
-- Where the slopes of two inner pads conflict, the steeper is built, or the lower if they're equally steep, and the wall warning shows. If one of the two pads is inside the other, its slope is the one that's built.
+- Topsoil is stripped from all ground that's under a pad or changed by a slope, and put back wherever that's unpaved. The rest is spare. Neither topsoil nor paving is in the haul.
+- A pad's height is its finished surface. Cut and fill go from the stripped ground to the subgrade, which is that surface less the paving or the topsoil put back.
+- Where slopes overlap, the deepest fill and the deepest cut count, and they offset each other. A pad keeps its surface under any slope. Of two pads that partly overlap or are the same rectangle, the lower wins.
+- A pad that lies wholly within another, as a building does on its lot, is built at its own height. Its slopes run over the outer pad until they meet it.
+- Ground where a slope can't have its way is purple, and a warning says that it may need a wall.
 - Where a slope runs off the survey, the map has red `!` marks, and the totals say INCOMPLETE.
 
+NOTES.md has the finer rules.
+
 ## Limits
-- **One size of cell.** A wider survey has larger cells all over, even if only one distant shot makes it wide. If they're too coarse for the pads, the totals say ROUGH, and neither they nor a balance should be priced. Crop the survey to the work to get finer cells. ROUGH goes by the total cut and fill, so a small row's area or paving can be further out without it, if a pad's sides aren't whole numbers of cells.
+- **The whole survey has one size of cell.** A wider survey has larger cells all over, even if only one distant shot makes it wide. If they're too coarse for the pads, the totals say ROUGH, and neither they nor a balance should be priced. Crop the survey to the work to get finer cells. ROUGH goes by the total cut and fill, so a small row's area or paving can be further out without it, if a pad's sides aren't whole numbers of cells.
 - **The outline is convex.** The notch of an L-shaped lot counts as surveyed, so a pad there gets made-up ground and can say BALANCED with no flag.
 - **Slopes spread along joined ground.** A slope that breaks into a ravine or a bluff at one spot fills or cuts all along it, even behind where it has met the ground. That can add a lot of earth.
-- **A wrong shot gets no notice,** and nor does a header or a `units` line that's commented out. The survey is then read easting first, or in feet.
+- **A wrong shot gets no notice,** and nor does a header or a `units` line that's commented out. Without those lines, the survey is read easting first and in feet.
 - **Either diagonal of a grid survey's square may be taken,** so one more shot can change the totals far from it.
 - **On coarse cells, a step between pads can miss its wall warning.**
 - **A pad on a tilted lot with gentle banks can add earth beyond the lot,** even if it lies in the lot's own plane.
@@ -74,36 +83,24 @@ Each line is an easting, a northing and an elevation, with commas or spaces betw
 ## What's proved, and what's tested
 The proofs treat the survey as a grid of cells, and say what an answer is, but not how long it takes. That nothing overflows or is out of range is checked as the program runs.
 
-Proved:
+These are proved:
 - **A balance is real.** If `b` says that the site balances, the pad is at the height that it names, and nothing runs off the survey. The cut after shrinkage equals the fill, to within a layer 0.001 ft or m deep over the graded ground. The search's answer is checked for this on every call.
-- **A balance is found.** If any height of the selected pad balances the site with nothing running off, `b` finds one. That holds with any topsoil, paving or nesting, and with Together on, where the carried pads have to stay within the limit on elevations. Otherwise `b` says that none does, and leaves the plan alone. It changes only the heights of the selected pad and those that it carries.
-- **The closest height is the closest.** If no height balances, the search picks the one that leaves least to haul, of those where nothing runs off. That the message names it is only tested.
-- **A carried pad keeps its place.** When a pad carries others, each one inside it keeps its exact place and height relative to that pad's center, and all its other settings. No other pad changes, whatever order they're in. If a step would take a carried pad past a limit, nothing moves. A step that's taken is one entry for undo. How far the selected pad steps, and when its own limits stop it, are only tested.
-- **The totals are the plan's.** The cut, fill, haul and spare topsoil that are sent to the top of the screen are those of the present plan, with each cell counted once, from the stripped ground to the subgrade. They say BALANCED exactly when there's a pad and the site balances at the plan's shrinkage, and INCOMPLETE exactly when a pad is flagged as running off.
-- **Whole cells are measured exactly.** A pad whose sides are whole numbers of cells covers the centers of a block of just that many, wherever it is. Two pads that abut share no point and leave none between them, and a pad inside another covers none beyond it. That the table then gives each pad's exact area is only tested.
-- **Paving is the innermost pad's.** A surveyed cell has the thickest paving of the innermost pads over it, and none if no pad is. That depends on neither their heights nor their order.
-- **No material is lost or invented.** In the quantities, before rounding, fill, paving and topsoil put back, less cut and topsoil stripped, equal the net volume from the surveyed ground up to the finished surface.
-- **The rows add up.** Each graded cell is in the one row for its finish, and no row is empty. The rows add up to the table's total, whose cut, fill and spare topsoil match the totals at the top. The pads' order changes none of it.
-- **Overlaps count once.** Where pads overlap and none of them has another inside it, the lowest is built. Off the pads, a cell gets the deepest fill that any one slope needs, less the deepest cut. On a pad that has others inside it, the surface is that of one pad or one slope. Reordering or repeating pads changes no cell, volume or wall warning.
-- **A pad inside a pad is built.** It has its own height and tilt, however deep the nest, except under the pads inside it and their slopes. Its slope runs until it meets the outer pad, unless that pad is steeper, or another inner slope needs more or conflicts with it. Neither is promised where pads partly overlap or are the same rectangle, since the lower wins there.
-- **A gentle slope is steepened further out.** Beyond the pad directly around it, a pad's slope is the steepest of its own and those of the pads in between. That's the slope that the totals, the flag for running off and `b` go by.
-- **Slopes end at the ground.** Taken by itself, a side slope runs at its steepness from the pad's nearest point. It never stops before it meets the ground or the survey's edge, and never jumps to ground that it isn't joined to. It can still spread along a ravine, as Limits says. The step that turns its height into each cell's depth is only tested.
-- **Running off is flagged.** A pad is flagged if any of it is off the survey, or if it or its slope moves earth at the survey's edge. That edge is the convex outline, so the notch of an L-shaped lot counts as surveyed.
-- **A save is the plan.** What's saved reads back, in the survey's units, as the present plan, and a session starts with what its file holds, or with an empty plan if there's no file. A failed save never marks changes as saved. No file is changed except by one call that replaces it whole.
-- **A pipe needs `--plan`.** Without it, no session starts on a survey that was a pipe or a device when the program looked. The message and the exit code are only tested.
-- **A save checks the file first.** It only replaces contents that are in this window's record of what it opened, wrote or warned of. Nothing else holds a save back, unless the file can't be read or written, or is another survey's. Keeping that record after each save is only tested, and so is that a warning counts only after a quiet second on the screen, and only for the next key.
+- **A balance is found** if any height of the selected pad gives one, with nothing running off and no carried pad past the limit on elevations. That holds with any topsoil, paving or nesting. `b` changes only the heights of the selected pad and those that it carries. If no height will do, it says so and leaves the plan alone, and the search picks the height that leaves least to haul with nothing running off.
+- **A carried pad keeps its place** and height relative to the selected pad, and no other pad changes. If a step would take it past a limit, nothing moves.
+- **The totals are the present plan's,** with each cell counted once. They say BALANCED exactly when there's a pad and the site balances, and INCOMPLETE exactly when a pad is flagged as running off.
+- **Running off is flagged** if any of a pad is off the survey, or if it or its slope moves earth at the survey's edge.
+- **Overlaps count once.** Under a pad that has others inside it, a cell's surface is that of one pad or one slope. Any other cell has the lowest pad over it, or else the deepest fill less the deepest cut. Reordering or repeating pads changes no cell, volume or wall warning.
+- **A pad inside a pad is built** at its own height and tilt, except under the pads inside it and their slopes. Its slope runs until it meets the outer pad, unless that pad is steeper or another inner slope is in the way. Neither is promised where pads partly overlap or are the same rectangle. Further out, its slope is the steepest of its own and those of the pads in between.
+- **Slopes end at the ground.** Taken by itself, a slope runs at its steepness until it meets the ground or the survey's edge, and never jumps to ground that it isn't joined to.
+- **Whole cells are measured exactly.** A pad whose sides are whole numbers of cells covers the centers of just that many. Pads that abut share no point and leave no gap.
+- **Paving is the innermost pad's,** or the thickest if several pads are innermost.
+- **The quantities add up.** Each graded cell is in one row, and before rounding, the rows add up to the totals at the top. No material is lost or invented between the surveyed ground and the finished surface.
+- **A save is the plan.** It reads back as the present plan, and a session starts with what its file holds. A file is only ever replaced whole, and a failed save never marks changes as saved. Without `--plan`, no session starts on a survey that was a pipe or a device when the program looked.
+- **A save checks the file first.** It only replaces contents that are in this window's record of what it opened, wrote or warned of. Nothing else holds it back, unless the file can't be read or written, or is another survey's.
 
-Only tested:
-- That each key runs its action, and the wording of the reasons why `b` refuses. So is that the screen says when `b` is working, that keys pressed meanwhile act in order, and how long it takes.
-- That pads are carried just when Together is on, that only the arrows, `+`, `-` and `b` move a pad's center, and that `u` restores a whole move. So is that Together starts off, is always shown, and isn't saved or undone.
-- That an edit marks the plan as not saved, so that `q` asks first.
-- That a save goes to the file that was opened, and that survey files with the same name keep their plans apart.
-- That paving changes neither the finished surface, the wall warning nor what runs off. Topsoil plays no part in working those out.
-- That the table on the screen shows the present plan's quantities, with each figure in its place, rightly rounded and readable at 80 by 24, and gives the size of the cells.
-- That on a level lot, a pad whose slopes all meet the lot changes nothing beyond it.
-- Which of two conflicting inner slopes is built, and where an inner slope ends on an outer pad that's steeper than it.
-- Where cells lie and which are neighbors, which the proofs take as given, and that a pad which stays inside the survey isn't flagged.
-- How close the cells come to the true volumes. Unless the totals say ROUGH, a level pad on flat ground is within 5% or a yard of geometry. With paving, that's tested for a pad at grade. On uneven ground and where pads meet, that warning is only an estimate.
-- Reading and interpolating surveys, and converting volumes to yards or meters.
-- All that's drawn, including the warning that names the pads which run off, and where a wall may be needed.
-- That a save leaves a whole plan after a full disk, a kill, or another copy's save, and that a finished one survives a power loss. So is that of two windows which save at once, one is held back. The proofs rely on Stet's `replace_if_unchanged` for these, which can miss an edit that another program makes at the instant of the save.
+These are only tested:
+- **The keys and the screen.** Tests cover what each key does and how far it steps, undo, turning Together on and off, and asking before quitting. They also cover all that's drawn, the figures in the table, most messages, and how long `b` takes.
+- **Reading surveys.** That includes interpolating them, where the cells lie and which are neighbors, and converting volumes to yards or meters.
+- **How close the cells come to the true volumes.** Unless the totals say ROUGH, a level pad on flat ground is within 5% or a yard of geometry. With paving, that's tested for a pad at grade. Elsewhere that warning is only an estimate.
+- **The finer points of grading.** These are where a wall is needed, which of two conflicting inner slopes is built, where one ends on a steeper outer pad, and the step that turns a slope's height into each cell's depth. Tests also check that a pad which stays inside the survey isn't flagged, that one whose slopes all meet a level lot changes nothing beyond it, and that paving doesn't change the finished surface, the walls or what runs off.
+- **The rest of saving.** Tests check that a save goes to the file that was opened, that surveys of one name keep their plans apart, that the window keeps its record, and that a warning counts only after its second. They check that a plan stays whole after a full disk, a kill or a power loss, and that of two windows which save at once, one is held back. The proofs rely on Stet's `replace_if_unchanged` for those, which can miss an edit that another program makes at the instant of the save.

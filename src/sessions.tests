@@ -451,7 +451,7 @@ type Deed =
   | delete_file
   | edit_file
 
-// A model of one window, from README.md's rule for a plan file that has changed.
+// A model of one window, from the rules in README.md and NOTES.md for a plan file that has changed.
 type Window {
   program: HostProcess,
   shrinkage: Int,
